@@ -1,0 +1,3 @@
+# Simulator Approach Setup
+
+A full-screen form for the starting state of a simulated landing.

@@ -1,0 +1,78 @@
+// The form's fields, and how their values are typed and shown.
+//
+// A value is a whole number of *steps*, which are units of the field's last decimal place. So
+// 3.25° is 325, and a typed value is stored exactly.
+
+// `low` and `high` are in steps. Where physics sets no limit, it's the six digits that fit on the
+// screen.
+pub table Scale | unit: Str | steps_per_unit: Int | places: Int | low: Int | high: Int {
+  miles         | " NM"     | 100                 | 2           | 1        | 99_999_999
+  feet          | " ft"     | 1                   | 0           | 1        | 999_999
+  signed_feet   | " ft"     | 1                   | 0           | -999_999 | 999_999
+  slope         | "°"       | 100                 | 2           | 1        | 8_999
+  seconds       | " s"      | 10                  | 1           | 1        | 9_999_999
+  knots         | " kt"     | 10                  | 1           | 1        | 9_999_999
+  feet_a_minute | " ft/min" | 1                   | 0           | 1        | 999_999
+}
+
+pub table Field | label: Str         | scale: Scale   | meaning: Str {
+  distance      | "Distance"         | :miles         | "over the ground, to the touchdown point"
+  height        | "Height"           | :feet          | "above the touchdown point"
+  descent_angle | "Descent angle"    | :slope         | "of the path over the ground"
+  time          | "Time to runway"   | :seconds       | "in seconds, or as 2:30"
+  ground_speed  | "Ground speed"     | :knots         | "along the centerline"
+  descent_rate  | "Descent rate"     | :feet_a_minute | "positive downward"
+  elevation     | "Runway elevation" | :signed_feet   | "above sea level"
+  altitude      | "Altitude"         | :signed_feet   | "of the aircraft, above sea level"
+}
+
+pub type BadValue = not_a_number | too_many_places | out_of_range
+
+pub fn Field.allows(self, steps: Int) -> Bool { @scale.low <= steps <= @scale.high }
+
+// A value that the field can't hold exactly is refused, and never rounded.
+pub fn Field.parse(self, typed: Str) -> Int {
+  claim if succeeds { @allows(result) }
+
+  text = typed.trim()
+  steps = if self is :time and text.cut(':') is (minutes, some(seconds)) {
+    parse_minutes(minutes, seconds)
+  } else if text.strip_prefix("-") is some(size) {
+    -Int(parse_decimal(size, @scale))
+  } else {
+    Int(parse_decimal(text.trim_prefix("+"), @scale))
+  }
+
+  if not @allows(steps) { fail BadValue.out_of_range }
+  steps
+}
+
+// Reads the two halves of a time such as 2:05.5.
+fn parse_minutes(minutes: Str, seconds: Str) -> Int {
+  minute = 60 * Scale.seconds.steps_per_unit
+  if minutes.contains(".") or seconds.cut('.').0.size != 2 { fail BadValue.not_a_number }
+  rest = parse_decimal(seconds, :seconds)
+  if rest >= minute { fail BadValue.not_a_number }
+  60 * Int(parse_decimal(minutes, :seconds)) + rest
+}
+
+fn parse_decimal(text: Str, scale: Scale) -> u32 {
+  (whole, after_point) = text.cut('.')
+  fraction = after_point else ""
+  digits = whole + fraction
+  if digits.is_empty() or not digits.bytes.all(byte => byte.is_digit()) {
+    fail BadValue.not_a_number
+  }
+
+  kept = fraction.first_bytes(scale.places)
+  if fraction.bytes[kept.size..].any(byte => byte != '0') { fail BadValue.too_many_places }
+  steps = "0{whole}{kept.pad_end(scale.places, '0')}".to_int() else fail BadValue.out_of_range
+  u32.of(steps) else fail BadValue.out_of_range
+}
+
+// Returns a value in the field's own unit, such as 3.25 for 325 steps of an angle.
+pub fn Field.amount(self, steps: Int) -> F64 { F64(steps) / F64(@scale.steps_per_unit) }
+
+pub fn Field.number(self, steps: Int) -> Text { @amount(steps).to_fixed(@scale.places) }
+
+pub fn Field.with_unit(self, steps: Int) -> Text { "{@number(steps)}{@scale.unit}" }
