@@ -73,6 +73,16 @@ fn parse_decimal(text: Str, scale: Scale) -> u32 {
 // Returns a value in the field's own unit, such as 3.25 for 325 steps of an angle.
 pub fn Field.amount(self, steps: Int) -> F64 { F64(steps) / F64(@scale.steps_per_unit) }
 
+// Returns the nearest number of steps, or none if that's outside the field's range.
+pub fn Field.round(self, amount: F64) -> Int? {
+  steps = try (amount * F64(@scale.steps_per_unit)).round().to_int()
+  if @allows(steps) { steps } else { none }
+}
+
+pub fn Field.steps_between(self, first: F64, second: F64) -> F64 {
+  (first - second).abs() * F64(@scale.steps_per_unit)
+}
+
 pub fn Field.number(self, steps: Int) -> Text { @amount(steps).to_fixed(@scale.places) }
 
 pub fn Field.with_unit(self, steps: Int) -> Text { "{@number(steps)}{@scale.unit}" }

@@ -1,0 +1,77 @@
+// Works out what follows from some exact values, and remembers which of them each result came from.
+import ./field_set { FieldSet }
+import ./fields { Field }
+import ./rules { Rule }
+
+// Two routes to one field may differ by this much of a step, which allows for floating-point error.
+const noise = 0.01
+
+// A fixed value has no rule, and is its own source. `amount` is never rounded.
+pub data Known { amount: F64, sources: FieldSet, rule: Rule? = none }
+
+// Why some values can't all hold.
+pub type Clash = mismatch(Field, Known, Known) | out_of_range(Field, Known)
+
+pub fn Clash.sources(self) -> FieldSet {
+  match self {
+    :mismatch(_, first, second) => first.sources.union(second.sources)
+    :out_of_range(_, known) => known.sources
+  }
+}
+
+// Every rule whose inputs are known has been applied, and agrees with what's known.
+pub type Derivation {
+  values: [Known?; Field.all.size] = [none; Field.all.size],
+  is_applied: [Bool; Rule.all.size] = [false; Rule.all.size],
+}
+
+pub fn Derivation.new() -> Derivation { Derivation {} }
+
+pub fn Derivation.get(self, field: Field) -> Known? { @values[Int(field)] }
+
+// Returns what's known once this field is fixed too, or fails with a Clash.
+pub fn Derivation.fixing(self, field: Field, amount: F64) -> Derivation {
+  var next = self
+  next.learn(field, Known { amount, sources: FieldSet.only(field) })
+  next.apply_rules()
+  next
+}
+
+fn Derivation.apply_rules(edit self) {
+  while @next_rule() is some((rule, sources)) {
+    @is_applied[Int(rule)] = true
+    amount = rule.apply(input => @get(input)?.amount else panic("a rule reads only its inputs"))
+    @learn(rule.target, Known { amount, sources, rule })
+  }
+}
+
+// The rule with the fewest sources goes first, so a result doesn't name entries that it can do
+// without.
+fn Derivation.next_rule(self) -> (Rule, FieldSet)? {
+  var best: (Rule, FieldSet)? = none
+  for rule in Rule.all {
+    if @is_applied[Int(rule)] { continue }
+    sources = @sources_of(rule) else continue
+    if best is some((_, fewest)) and fewest.count() <= sources.count() { continue }
+    best = (rule, sources)
+  }
+
+  best
+}
+
+// Returns none unless all of the rule's inputs are known.
+fn Derivation.sources_of(self, rule: Rule) -> FieldSet? {
+  var sources = FieldSet.empty()
+  for input in rule.inputs { sources = sources.union(try @get(input)?.sources) }
+  sources
+}
+
+fn Derivation.learn(edit self, field: Field, found: Known) {
+  if @get(field) is some(known) {
+    if field.steps_between(known.amount, found.amount) <= noise { return }
+    fail Clash.mismatch(field, known, found)
+  }
+
+  if field.round(found.amount) is none { fail Clash.out_of_range(field, found) }
+  @values[Int(field)] = found
+}
