@@ -1,12 +1,21 @@
-// What the instructor has typed.
+// What the instructor has typed, and what follows from it.
+import ./derivation { Clash }
 import ./fields { Field }
+import ./solver { Derived, Entry, Solution }
 
-pub data Entry { field: Field, steps: Int }
+pub type Cell = typed(steps: Int) | derived(Derived) | undetermined
 
 // The entries are in the order that they were typed.
-pub type Form { pub readonly entries: List<Entry> }
+pub type Form { pub readonly entries: List<Entry>, solution: Solution }
+  // Every result comes from the entries that are there now, so a cleared one leaves nothing behind.
+  claim identical(@solution, solver.solve(@entries))
 
-pub fn Form.new() -> Form { Form { entries: [] } }
+pub fn Form.new() -> Form { Form.of([]) }
+
+fn Form.of(take entries: List<Entry>) -> Form {
+  solution = solver.solve(entries)
+  Form { entries, solution }
+}
 
 pub fn Form.typed(self, field: Field) -> Int? {
   @entries.first_where(entry => entry.field == field)?.steps
@@ -19,8 +28,9 @@ pub fn Form.enter(edit self, field: Field, steps: Int) {
     if other != field { @typed(other) == (old self).typed(other) }
   }
 
-  @entries.retain(entry => entry.field != field)
-  @entries.push(Entry { field, steps })
+  var entries = @entries.filter(entry => entry.field != field)
+  entries.push(Entry { field, steps })
+  self = Form.of(entries)
 }
 
 pub fn Form.clear(edit self, field: Field) {
@@ -29,5 +39,35 @@ pub fn Form.clear(edit self, field: Field) {
     if other != field { @typed(other) == (old self).typed(other) }
   }
 
-  @entries.retain(entry => entry.field != field)
+  self = Form.of(@entries.filter(entry => entry.field != field))
+}
+
+pub fn Form.cell(self, field: Field) -> Cell {
+  // A result never takes the place of a typed value, or passes for one.
+  claim match result {
+    :typed(steps) => @typed(field) == steps
+    :derived(_) | :undetermined => @typed(field) is none
+  }
+
+  if @typed(field) is some(steps) { return :typed(steps) }
+  if @solution.derived.get(field) is some(derived) { :derived(derived) } else { :undetermined }
+}
+
+pub fn Form.value(self, field: Field) -> Int? {
+  match @cell(field) {
+    :typed(steps) => steps
+    :derived(derived) => derived.steps
+    :undetermined => none
+  }
+}
+
+// Returns the derived fields that this entry helped to produce.
+pub fn Form.results_of(self, entry: Field) -> List<Field> {
+  Field.all.filter(field => @cell(field) is :derived(derived) and derived.sources.has(entry))
+}
+
+pub fn Form.conflicts(self) -> [Clash] { @solution.conflicts }
+
+pub fn Form.is_in_conflict(self, field: Field) -> Bool {
+  @conflicts().any(conflict => conflict.sources().has(field))
 }

@@ -1,0 +1,59 @@
+// Decides whether the entries fit together, and what they say about the other fields.
+import ./derivation { Clash, Derivation }
+import ./field_set { FieldSet }
+import ./fields { Field }
+import ./rules { Rule }
+
+pub data Entry { field: Field, steps: Int }
+
+// `sources` are the entries that produced the value, and `rule` was the last step.
+pub data Derived { steps: Int, sources: FieldSet, rule: Rule }
+
+// No entry is in two conflicts, and nothing is derived from an entry that's in one.
+pub data Solution { derived: Map<Field, Derived>, conflicts: List<Clash> }
+
+// The entries are in the order that they were typed, with at most one for each field.
+pub fn solve(entries: [Entry]) -> Solution {
+  var trusted = copy entries, conflicts = List<Clash>()
+  loop {
+    if fit(trusted) is some(found) { return Solution { derived: results(found), conflicts } }
+    conflict = find_conflict(trusted)
+    trusted.retain(entry => not conflict.sources().has(entry.field))
+    conflicts.push(conflict)
+  }
+}
+
+// Returns all that follows from the entries, or none if they conflict.
+fn fit(entries: [Entry]) -> Derivation? {
+  var found = Derivation.new()
+  for entry in entries {
+    found = found.fixing(entry.field, entry.amount()) catch _ { return none }
+  }
+
+  found
+}
+
+// Finds the entry after which the list stopped fitting, and says what's wrong with adding it.
+fn find_conflict(entries: [Entry]) -> Clash {
+  for at, entry in reverse entries {
+    earlier = fit(entries[..at]) else continue
+    _ = earlier.fixing(entry.field, entry.amount()) catch clash { return clash }
+    break
+  }
+
+  panic("entries that don't fit have a clash")
+}
+
+fn results(found: Derivation) -> Map<Field, Derived> {
+  var derived = Map<Field, Derived>()
+  for field in Field.all {
+    known = found.get(field) else continue
+    rule = known.rule else continue
+    steps = field.round(known.amount) else panic("what's known is in range")
+    derived[field] = Derived { steps, sources: known.sources, rule }
+  }
+
+  derived
+}
+
+fn Entry.amount(self) -> F64 { @field.amount(@steps) }
