@@ -8,7 +8,7 @@ pub type Mode =
   | editing(draft: Text)  // The form doesn't see a draft until it's confirmed.
 
 // What the last action did, or why it was refused.
-pub type Notice = refused(Field, BadValue) | cleared(Field, steps: Int)
+pub type Notice = refused(Field, BadValue) | cleared(Field, steps: Int) | nothing_to_clear(Field)
 
 pub type Action = move(rows: Int) | write(Text) | erase | confirm | cancel | clear
 
@@ -34,7 +34,7 @@ fn App.browse(edit self, action: Action) {
     :move(rows) => @move(rows)
     :write(text) => @mode = :editing(text)
     :confirm => {
-      steps = @form.typed(@selected)
+      steps = @form.value(@selected)
       @mode = :editing(steps.map(value => @selected.number(value)) else "")
     }
     :clear | :erase => @clear(@selected)
@@ -73,7 +73,11 @@ fn App.commit(edit self, draft: Str) {
 }
 
 fn App.clear(edit self, field: Field) {
-  steps = @form.typed(field) else return
+  steps = @form.typed(field) else {
+    @notice = :nothing_to_clear(field)
+    return
+  }
+
   @form.clear(field)
   @notice = :cleared(field, steps)
 }

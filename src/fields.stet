@@ -16,14 +16,14 @@ pub table Scale | unit: Str | steps_per_unit: Int | places: Int | low: Int | hig
 }
 
 pub table Field | label: Str         | scale: Scale   | meaning: Str {
-  distance      | "Distance"         | :miles         | "over the ground, to the touchdown point"
-  height        | "Height"           | :feet          | "above the touchdown point"
-  descent_angle | "Descent angle"    | :slope         | "of the path over the ground"
-  time          | "Time to runway"   | :seconds       | "in seconds, or as 2:30"
-  ground_speed  | "Ground speed"     | :knots         | "along the centerline"
-  descent_rate  | "Descent rate"     | :feet_a_minute | "positive downward"
-  elevation     | "Runway elevation" | :signed_feet   | "above sea level"
-  altitude      | "Altitude"         | :signed_feet   | "of the aircraft, above sea level"
+  distance      | "Distance"         | :miles         | "Over the ground, to the touchdown point"
+  height        | "Height"           | :feet          | "Above the touchdown point"
+  descent_angle | "Descent angle"    | :slope         | "Of the path over the ground"
+  time          | "Time to runway"   | :seconds       | "In seconds, or as 2:30"
+  ground_speed  | "Ground speed"     | :knots         | "Along the centerline"
+  descent_rate  | "Descent rate"     | :feet_a_minute | "Positive downward"
+  elevation     | "Runway elevation" | :signed_feet   | "Above sea level"
+  altitude      | "Altitude"         | :signed_feet   | "Of the aircraft, above sea level"
 }
 
 pub type BadValue = not_a_number | too_many_places | out_of_range

@@ -1,17 +1,20 @@
 // What the screen shows.
 import extra/term_ui as ui
-import extra/tui { Run, Style }
+import extra/tui { Style }
 import ./app { App }
 import ./fields { Field }
+import ./form { Form }
 import ./keys
 import ./wording
 
 const muted = Style { dim: true }
 const alarm = Style { color: :red, bold: true }
 
-const label_width = 17
+// The form also has a marker, a status, a scrollbar and borders. It leaves 30 of 80 columns.
+const label_width = 16
 const number_width = 9
 const unit_width = 8
+const form_width = 50
 
 // This runs again after every key, so it changes the state only inside a handler.
 pub fn show(edit app: App) {
@@ -23,30 +26,58 @@ pub fn show(edit app: App) {
 
   if ui.is_pressed(:char('q')) { ui.quit() }
 
-  ui.panel("Path", () => for field in Field.all { field_row(app, field) })
-  ui.spacer()
+  ui.row(height: :fill, () => {
+    ui.panel("Approach setup", width: :fixed(form_width), () => field_list(app))
+    ui.column(width: :fill, () => {
+      details_panel(app.form, app.selected)
+      status_panel(app.form)
+    })
+  })
+
   notice_line(app)
   ui.label(keys.help(app.mode), style: muted)
 }
 
+// The list only highlights the selection and keeps it in view. `App` is what moves it.
+fn field_list(app: App) {
+  _ = ui.list("fields", Field.all.size, Int(app.selected), at => field_row(app, Field.all[at]))
+}
+
 fn field_row(app: App, field: Field) {
-  is_selected = field == app.selected
-  (number, status, style) = if is_selected and app.mode is :editing(draft) {
+  (number, status, style) = if field == app.selected and app.mode is :editing(draft) {
     ("{draft.last_bytes(number_width - 1)}_", "editing", Style { color: :yellow, bold: true })
-  } else if app.form.typed(field) is some(steps) {
-    (field.number(steps), "typed", Style { bold: true })
   } else {
-    ("-", "undetermined", muted)
+    cell_look(app.form, field)
   }
 
+  is_source = app.form.cell(app.selected) is :derived(derived) and derived.sources.has(field)
+  marker = if is_source { "• " } else { "  " }
   value = number.pad_start(number_width) + field.scale.unit.pad_end(unit_width)
-  ui.styled_text(
-    [
-      Run { text: field.label.pad_end(label_width), style: Style { reverse: is_selected } },
-      Run { text: value + status, style },
-    ],
-    wraps: false,
-  )
+  ui.label(marker + field.label.pad_end(label_width) + value + status, style: style)
+}
+
+// Returns a field's number, the word for its status, and its style.
+fn cell_look(filled: Form, field: Field) -> (Text, Str, Style) {
+  match filled.cell(field) {
+    :typed(steps) if filled.is_in_conflict(field) => (field.number(steps), "typed, clash", alarm)
+    :typed(steps) => (field.number(steps), "typed", Style { bold: true })
+    :derived(derived) => (field.number(derived.steps), "derived", Style { color: :cyan })
+    :undetermined => ("-", "undetermined", muted)
+  }
+}
+
+fn details_panel(filled: Form, field: Field) {
+  ui.panel(field.label, height: :fit, () => {
+    ui.text(field.meaning, style: muted)
+    for line in wording.explanation(filled, field) { ui.text(line) }
+  })
+}
+
+fn status_panel(filled: Form) {
+  if filled.conflicts().is_empty() { return }
+  ui.panel("Conflict", height: :fill, gap: 1, border_style: alarm, () => {
+    for clash in filled.conflicts() { ui.text(wording.conflict(clash)) }
+  })
 }
 
 fn notice_line(app: App) {

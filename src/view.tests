@@ -18,10 +18,18 @@ fn screen_after(groups: [Str], size: (Int, Int) = (80, 24)) -> Text {
   screen
 }
 
-// Looks for text however it's spaced or wrapped.
+// Looks for text however it's spaced or wrapped, either across the screen or in the side panels.
 fn shows(screen: Str, text: Str) -> Bool {
-  screen.replace("│", " ").words().list().join(" ").contains(text)
+  side = screen.lines().map(line => line.cut_text("││").1 else "").join(" ")
+  [screen, side].any(part => part.replace("│", " ").words().list().join(" ").contains(text))
 }
+
+// Returns the keys that move from the top of the form to a field, type there, and move back.
+fn at(field: Field, typed: Str) -> Text { down.repeat(Int(field)) + typed + up.repeat(Int(field)) }
+
+fn select(field: Field) -> Text { down.repeat(Int(field)) }
+
+const glide = at(:distance, "5\r") + at(:descent_angle, "3\r")
 
 test "every field starts undetermined" {
   screen = screen_after([""])
@@ -59,4 +67,44 @@ test "clearing an entry says what it was" {
 
 test "a pasted number starts a draft" {
   expect shows(screen_after(["\x1b[200~4.5\n\x1b[201~"]), "Distance 4.5_ NM editing")
+}
+
+test "a derived field shows its formula, and the entries that produced it" {
+  screen = screen_after([glide, at(:elevation, "400\r"), select(:height)])
+  expect shows(screen, "Height 1592 ft derived") and shows(screen, "Altitude 1992 ft derived")
+  expect shows(screen, "= distance × tan(descent angle)")
+  expect shows(screen, "these entries: • Distance 5.00 NM • Descent angle 3.00°")
+  expect shows(screen, "• Distance 5.00 NM typed") and not shows(screen, "• Runway elevation")
+}
+
+test "a typed field shows what it goes into" {
+  expect shows(screen_after([glide, at(:elevation, "400\r")]), "It goes into Height and Altitude.")
+}
+
+test "an undetermined field shows what would fill it in" {
+  expect shows(screen_after([glide, select(:time)]), "or fill in: • Ground speed • Descent rate")
+}
+
+test "a derived value can be fixed as an entry, but not cleared" {
+  expect shows(screen_after([glide, select(:height), "\r\r"]), "Height 1592 ft typed")
+  screen = screen_after([glide, select(:height), delete])
+  expect shows(screen, "Height 1592 ft derived") and shows(screen, "Height isn't typed")
+}
+
+test "a conflict marks its entries, and gives both values" {
+  screen = screen_after([glide, at(:height, "2000\r")])
+  expect shows(screen, "Distance 5.00 NM typed, clash") and shows(screen, "2000 ft typed, clash")
+  expect shows(
+    screen,
+    "Height can't be both 1592 ft (from Distance and Descent angle) and 2000 ft (typed).",
+  )
+}
+
+test "a result that's out of range says what it would be" {
+  screen = screen_after([at(:elevation, "900\r"), at(:altitude, "500\r")])
+  expect shows(screen, "Height would be -400 ft (from Runway elevation and Altitude)")
+}
+
+test "a short screen scrolls to the selected field" {
+  expect shows(screen_after([select(:altitude)], (80, 7)), "Altitude - ft undetermined")
 }

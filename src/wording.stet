@@ -1,11 +1,17 @@
 // The sentences that the screen shows.
 import ./app { Notice }
+import ./derivation { Clash, Known }
 import ./fields { BadValue, Field }
+import ./form { Form }
+import ./rules { Rule }
+
+const max_hints = 3
 
 pub fn notice(event: Notice) -> Text {
   match event {
     :refused(field, problem) => bad_value(field, problem)
     :cleared(field, steps) => "Cleared {field.label}, which was {field.with_unit(steps)}."
+    :nothing_to_clear(field) => "{field.label} isn't typed, so there's nothing to clear."
   }
 }
 
@@ -19,4 +25,65 @@ fn bad_value(field: Field, problem: BadValue) -> Text {
 
 fn range(field: Field) -> Text {
   "from {field.number(field.scale.low)} to {field.with_unit(field.scale.high)}"
+}
+
+pub fn conflict(clash: Clash) -> Text {
+  match clash {
+    :mismatch(field, first, second) =>
+      "{field.label} can't be both {origin(field, first)} and {origin(field, second)}."
+    :out_of_range(field, known) =>
+      "{field.label} would be {origin(field, known)}, but has to be {range(field)}."
+  }
+}
+
+fn origin(field: Field, known: Known) -> Text {
+  source = if known.rule is none { "typed" } else { "from {labels(known.sources.list())}" }
+  "{known.amount.to_fixed(field.scale.places)}{field.scale.unit} ({source})"
+}
+
+// Returns the lines that explain how a field got its value, or how it could get one.
+pub fn explanation(filled: Form, field: Field) -> List<Text> {
+  match filled.cell(field) {
+    :typed(_) => ["Typed. {use_of_entry(filled, field)}"]
+    :derived(derived) => {
+      entries = derived.sources.list().filter_map(source => entry(filled, source))
+      ["= {derived.rule.formula}", "Derived from these entries:"] + entries
+    }
+    :undetermined if not filled.conflicts().is_empty() => [
+      "Undetermined. Nothing is derived from entries that conflict.",
+    ]
+    :undetermined => ["Undetermined. Type it, or fill in:"] + ways_to_derive(filled, field)
+  }
+}
+
+fn entry(filled: Form, field: Field) -> Text? {
+  "• {field.label} {field.with_unit(try filled.typed(field))}"
+}
+
+fn use_of_entry(filled: Form, field: Field) -> Text {
+  if filled.is_in_conflict(field) { return "It conflicts with other entries." }
+  results = filled.results_of(field)
+  if results.is_empty() { return "No result relies on it." }
+  "It goes into {labels(results)}."
+}
+
+// Lists what's missing for each of the field's rules, with the shortest lists first.
+fn ways_to_derive(filled: Form, field: Field) -> List<Text> {
+  var ways = List<List<Field>>()
+  for rule in Rule.all.filter(each_rule => each_rule.target == field) {
+    missing = rule.inputs.filter(input => filled.value(input) is none)
+    if not missing.is_empty() { ways.push_unique(missing) }
+  }
+
+  ways
+    .sorted_by(missing => missing.size)
+    .first_items(max_hints)
+    .map(missing => "• {labels(missing)}")
+}
+
+// Joins the labels as in "Distance, Height and Altitude".
+pub fn labels(list: [Field]) -> Text {
+  names = list.map(field => field.label)
+  if names.size < 2 { return names.join("") }
+  "{names[..names.size - 1].join(", ")} and {names[names.size - 1]}"
 }
