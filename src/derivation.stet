@@ -10,12 +10,16 @@ const noise = 0.01
 pub data Known { amount: F64, sources: FieldSet, rule: Rule? = none }
 
 // Why some values can't all hold.
-pub type Clash = mismatch(Field, Known, Known) | out_of_range(Field, Known)
+pub type Clash =
+  | mismatch(Field, Known, Known)
+  | out_of_range(Field, Known)
+  | no_value(Field, FieldSet)
 
 pub fn Clash.sources(self) -> FieldSet {
   match self {
     :mismatch(_, first, second) => first.sources.union(second.sources)
     :out_of_range(_, known) => known.sources
+    :no_value(_, sources) => sources
   }
 }
 
@@ -40,8 +44,12 @@ pub fn Derivation.fixing(self, field: Field, amount: F64) -> Derivation {
 fn Derivation.apply_rules(edit self) {
   while @next_rule() is some((rule, sources)) {
     @is_applied[Int(rule)] = true
-    amount = rule.apply(input => @get(input)?.amount else panic("a rule reads only its inputs"))
-    @learn(rule.target, Known { amount, sources, rule })
+    outcome = rule.apply(input => @get(input)?.amount else panic("a rule reads only its inputs"))
+    match outcome {
+      :amount(amount) => @learn(rule.target, Known { amount, sources, rule })
+      :impossible => fail Clash.no_value(rule.target, sources)
+      :open => {}
+    }
   }
 }
 

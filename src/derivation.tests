@@ -1,3 +1,6 @@
+import random
+import ./samples { Flight, random_flight, shuffled_fields }
+
 fn derive(values: [(Field, F64)]) -> Derivation {
   var derivation = Derivation.new()
   for (field, amount) in values { derivation = derivation.fixing(field, amount) }
@@ -41,4 +44,68 @@ test "an aircraft that's at or below the runway is a clash" {
 
 test "a result that's too large for its field is a clash" {
   expect derive([(:distance, 500.0), (:descent_angle, 89.0)]) fails :out_of_range(:height, _)
+}
+
+test "a reported wind gives its parts, the ground speed and the heading" {
+  derivation = derive([
+    (:airspeed, 140.0),
+    (:runway_heading, 240.0),
+    (:wind_direction, 270.0),
+    (:wind_speed, 20.0),
+  ])
+  expect derivation.shown(:headwind) == "17.3" and derivation.shown(:crosswind) == "10.0"
+  expect derivation.shown(:crab_angle) == "4.1" and derivation.shown(:heading) == "244.1"
+  expect derivation.shown(:ground_speed) == "122.3"
+}
+
+test "directions wrap around north, which is 360" {
+  expect derive([(:runway_heading, 10.0), (:wind_direction, 350.0)]).shown(:wind_angle) == "-20.0"
+  expect derive([(:runway_heading, 350.0), (:wind_angle, 10.0)]).shown(:wind_direction) == "360.0"
+  expect derive([(:runway_heading, 0.0), (:heading, 360.0)]).shown(:crab_angle) == "0.0"
+  expect derive([(:runway_heading, 270.0), (:wind_direction, 90.0)]).shown(:wind_angle) == "180.0"
+}
+
+test "a calm needs no direction, and doesn't get one" {
+  derivation = derive([(:wind_speed, 0.0), (:airspeed, 140.0), (:runway_heading, 90.0)])
+  expect derivation.shown(:ground_speed) == "140.0" and derivation.shown(:heading) == "90.0"
+  expect derivation.shown(:wind_direction) == "?"
+}
+
+test "a wind that the aircraft can't fly in is a clash" {
+  expect derive([(:airspeed, 40.0), (:crosswind, 50.0)]) fails :no_value(:crab_angle, _)
+  expect derive([(:airspeed, 40.0), (:crosswind, 0.0), (:headwind, 50.0)]) fails :out_of_range(
+    :ground_speed, _,
+  )
+  expect derive([(:runway_heading, 90.0), (:heading, 270.0)]) fails :out_of_range(:crab_angle, _)
+  expect derive([(:wind_angle, 120.0), (:headwind, 10.0)]) fails :out_of_range(:wind_speed, _)
+}
+
+fn derive_from(flight: Flight, given: [Field]) -> Derivation {
+  derive(given.map(field => (field, flight.amount(field))))
+}
+
+// A guess would differ from the flight, which the derivation never sees.
+test "any values of a real flight give only that flight's other values" (seed: u64) {
+  var rng = random.new(seed)
+  for _ in 0..20 {
+    flight = random_flight(edit rng)
+    order = shuffled_fields(edit rng)
+    derivation = derive_from(flight, order[..1 + rng.below(order.size)])
+    for field in Field.all {
+      known = derivation.get(field) else continue
+      expect field.steps_between(known.amount, flight.amount(field)) < 0.01
+    }
+  }
+}
+
+test "a result's sources were given, and are enough by themselves" (seed: u64) {
+  var rng = random.new(seed)
+  flight = random_flight(edit rng)
+  given = copy shuffled_fields(edit rng)[..1 + rng.below(9)]
+  derivation = derive_from(flight, given)
+  for field in Field.all {
+    sources = derivation.get(field)?.sources.list() else continue
+    expect sources.all(source => given.has(source))
+    expect derive_from(flight, sources).get(field) is not none
+  }
 }

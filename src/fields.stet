@@ -5,25 +5,44 @@
 
 // `low` and `high` are in steps. Where physics sets no limit, it's the six digits that fit on the
 // screen.
-pub table Scale | unit: Str | steps_per_unit: Int | places: Int | low: Int | high: Int {
-  miles         | " NM"     | 100                 | 2           | 1        | 99_999_999
-  feet          | " ft"     | 1                   | 0           | 1        | 999_999
-  signed_feet   | " ft"     | 1                   | 0           | -999_999 | 999_999
-  slope         | "°"       | 100                 | 2           | 1        | 8_999
-  seconds       | " s"      | 10                  | 1           | 1        | 9_999_999
-  knots         | " kt"     | 10                  | 1           | 1        | 9_999_999
-  feet_a_minute | " ft/min" | 1                   | 0           | 1        | 999_999
+pub table Scale    | unit: Str | steps_per_unit: Int | places: Int | low: Int   | high: Int {
+  miles            | " NM"     | 100                 | 2           | 1          | 99_999_999
+  feet             | " ft"     | 1                   | 0           | 1          | 999_999
+  signed_feet      | " ft"     | 1                   | 0           | -999_999   | 999_999
+  slope            | "°"       | 100                 | 2           | 1          | 8_999
+  seconds          | " s"      | 10                  | 1           | 1          | 9_999_999
+  knots            | " kt"     | 10                  | 1           | 1          | 9_999_999
+  feet_a_minute    | " ft/min" | 1                   | 0           | 1          | 999_999
+  wind_knots       | " kt"     | 10                  | 1           | 0          | 9_999_999
+  signed_knots     | " kt"     | 10                  | 1           | -9_999_999 | 9_999_999
+  bearing          | "°"       | 10                  | 1           | 0          | 3_600
+  relative_bearing | "°"       | 10                  | 1           | -1_800     | 1_800
+  crab             | "°"       | 10                  | 1           | -899       | 899
 }
 
-pub table Field | label: Str         | scale: Scale   | meaning: Str {
-  distance      | "Distance"         | :miles         | "Over the ground, to the touchdown point"
-  height        | "Height"           | :feet          | "Above the touchdown point"
-  descent_angle | "Descent angle"    | :slope         | "Of the path over the ground"
-  time          | "Time to runway"   | :seconds       | "In seconds, or as 2:30"
-  ground_speed  | "Ground speed"     | :knots         | "Along the centerline"
-  descent_rate  | "Descent rate"     | :feet_a_minute | "Positive downward"
-  elevation     | "Runway elevation" | :signed_feet   | "Above sea level"
-  altitude      | "Altitude"         | :signed_feet   | "Of the aircraft, above sea level"
+// On these scales, `low` and `high` are the same direction.
+fn Scale.is_circular(self) -> Bool { self is :bearing | :relative_bearing }
+
+const full_circle = 360
+
+pub table Field  | label: Str         | scale: Scale      | meaning: Str {
+  distance       | "Distance"         | :miles            | "Over the ground, to the touchdown point"
+  height         | "Height"           | :feet             | "Above the touchdown point"
+  descent_angle  | "Descent angle"    | :slope            | "Of the path over the ground"
+  time           | "Time to runway"   | :seconds          | "In seconds, or as 2:30"
+  ground_speed   | "Ground speed"     | :knots            | "Along the centerline"
+  descent_rate   | "Descent rate"     | :feet_a_minute    | "Positive downward"
+  elevation      | "Runway elevation" | :signed_feet      | "Above sea level"
+  altitude       | "Altitude"         | :signed_feet      | "Of the aircraft, above sea level"
+  airspeed       | "True airspeed"    | :knots            | "Horizontal, through the air"
+  runway_heading | "Runway heading"   | :bearing          | "Also the aircraft's track"
+  wind_direction | "Wind direction"   | :bearing          | "Where the wind comes from"
+  wind_speed     | "Wind speed"       | :wind_knots       | "0 for a calm"
+  wind_angle     | "Wind angle"       | :relative_bearing | "Off the runway heading, negative from the left"
+  headwind       | "Headwind"         | :signed_knots     | "Negative for a tailwind"
+  crosswind      | "Crosswind"        | :signed_knots     | "Negative from the left"
+  crab_angle     | "Crab angle"       | :crab             | "Negative with the nose left"
+  heading        | "Aircraft heading" | :bearing          | "Where the nose points"
 }
 
 pub type BadValue = not_a_number | too_many_places | out_of_range
@@ -73,15 +92,24 @@ fn parse_decimal(text: Str, scale: Scale) -> u32 {
 // Returns a value in the field's own unit, such as 3.25 for 325 steps of an angle.
 pub fn Field.amount(self, steps: Int) -> F64 { F64(steps) / F64(@scale.steps_per_unit) }
 
-// Returns the nearest number of steps, or none if that's outside the field's range.
+// Returns the nearest number of steps, or none if that's outside the field's range. Directions
+// wrap around, and north is 360°.
 pub fn Field.round(self, amount: F64) -> Int? {
   steps = try (amount * F64(@scale.steps_per_unit)).round().to_int()
+  if @scale.is_circular() {
+    return @scale.high - (@scale.high - steps).floor_mod(full_circle * @scale.steps_per_unit)
+  }
+
   if @allows(steps) { steps } else { none }
 }
 
 pub fn Field.steps_between(self, first: F64, second: F64) -> F64 {
-  (first - second).abs() * F64(@scale.steps_per_unit)
+  difference = if @scale.is_circular() { turn(first, second) } else { second - first }
+  difference.abs() * F64(@scale.steps_per_unit)
 }
+
+// Returns the shorter turn between two directions, which is negative to the left.
+pub fn turn(from: F64, to: F64) -> F64 { (to - from + 180.0).floor_mod(360.0) - 180.0 }
 
 pub fn Field.number(self, steps: Int) -> Text { @amount(steps).to_fixed(@scale.places) }
 

@@ -1,5 +1,5 @@
 // The geometry that links the fields. Each relation has one rule for each way of solving it.
-import ./fields { Field }
+import ./fields { Field, turn }
 
 const feet_per_mile = 1852.0 / 0.3048
 const seconds_per_hour = 3600.0
@@ -8,27 +8,65 @@ const seconds_per_minute = 60.0
 // One knot, in feet a minute.
 const knot = feet_per_mile / 60.0
 
-pub table Rule          | target: Field  | inputs: [Field]                 | formula: Str {
-  height_by_slope       | :height        | [:distance, :descent_angle]     | "distance × tan(descent angle)"
-  distance_by_slope     | :distance      | [:height, :descent_angle]       | "height ÷ tan(descent angle)"
-  slope_by_lengths      | :descent_angle | [:distance, :height]            | "atan(height ÷ distance)"
-  distance_by_time      | :distance      | [:time, :ground_speed]          | "ground speed × time"
-  time_by_distance      | :time          | [:distance, :ground_speed]      | "distance ÷ ground speed"
-  speed_by_time         | :ground_speed  | [:distance, :time]              | "distance ÷ time"
-  height_by_time        | :height        | [:time, :descent_rate]          | "descent rate × time"
-  time_by_height        | :time          | [:height, :descent_rate]        | "height ÷ descent rate"
-  rate_by_time          | :descent_rate  | [:height, :time]                | "height ÷ time"
-  rate_by_slope         | :descent_rate  | [:descent_angle, :ground_speed] | "ground speed × tan(descent angle)"
-  speed_by_slope        | :ground_speed  | [:descent_angle, :descent_rate] | "descent rate ÷ tan(descent angle)"
-  slope_by_speeds       | :descent_angle | [:ground_speed, :descent_rate]  | "atan(descent rate ÷ ground speed)"
-  altitude_by_sum       | :altitude      | [:height, :elevation]           | "runway elevation + height"
-  height_by_altitude    | :height        | [:elevation, :altitude]         | "altitude − runway elevation"
-  elevation_by_altitude | :elevation     | [:height, :altitude]            | "altitude − height"
+// Anything smaller than this is floating-point error, as in cos(90°).
+const nearly_zero = 1e-8
+
+pub table Rule            | target: Field   | inputs: [Field]                         | formula: Str {
+  height_by_slope         | :height         | [:distance, :descent_angle]             | "distance × tan(descent angle)"
+  distance_by_slope       | :distance       | [:height, :descent_angle]               | "height ÷ tan(descent angle)"
+  slope_by_lengths        | :descent_angle  | [:distance, :height]                    | "atan(height ÷ distance)"
+  distance_by_time        | :distance       | [:time, :ground_speed]                  | "ground speed × time"
+  time_by_distance        | :time           | [:distance, :ground_speed]              | "distance ÷ ground speed"
+  speed_by_time           | :ground_speed   | [:distance, :time]                      | "distance ÷ time"
+  height_by_time          | :height         | [:time, :descent_rate]                  | "descent rate × time"
+  time_by_height          | :time           | [:height, :descent_rate]                | "height ÷ descent rate"
+  rate_by_time            | :descent_rate   | [:height, :time]                        | "height ÷ time"
+  rate_by_slope           | :descent_rate   | [:descent_angle, :ground_speed]         | "ground speed × tan(descent angle)"
+  speed_by_slope          | :ground_speed   | [:descent_angle, :descent_rate]         | "descent rate ÷ tan(descent angle)"
+  slope_by_speeds         | :descent_angle  | [:ground_speed, :descent_rate]          | "atan(descent rate ÷ ground speed)"
+  altitude_by_sum         | :altitude       | [:height, :elevation]                   | "runway elevation + height"
+  height_by_altitude      | :height         | [:elevation, :altitude]                 | "altitude − runway elevation"
+  elevation_by_altitude   | :elevation      | [:height, :altitude]                    | "altitude − height"
+
+  wind_angle_by_bearings  | :wind_angle     | [:runway_heading, :wind_direction]      | "wind direction − runway heading"
+  wind_direction_by_angle | :wind_direction | [:runway_heading, :wind_angle]          | "runway heading + wind angle"
+  runway_by_wind          | :runway_heading | [:wind_direction, :wind_angle]          | "wind direction − wind angle"
+  crab_by_headings        | :crab_angle     | [:runway_heading, :heading]             | "aircraft heading − runway heading"
+  heading_by_crab         | :heading        | [:runway_heading, :crab_angle]          | "runway heading + crab angle"
+  runway_by_crab          | :runway_heading | [:crab_angle, :heading]                 | "aircraft heading − crab angle"
+
+  headwind_by_angle       | :headwind       | [:wind_speed, :wind_angle]              | "wind speed × cos(wind angle)"
+  crosswind_by_angle      | :crosswind      | [:wind_speed, :wind_angle]              | "wind speed × sin(wind angle)"
+  wind_by_parts           | :wind_speed     | [:headwind, :crosswind]                 | "√(headwind² + crosswind²)"
+  wind_angle_by_parts     | :wind_angle     | [:headwind, :crosswind]                 | "atan2(crosswind, headwind)"
+  wind_by_headwind        | :wind_speed     | [:wind_angle, :headwind]                | "headwind ÷ cos(wind angle)"
+  wind_by_crosswind       | :wind_speed     | [:wind_angle, :crosswind]               | "crosswind ÷ sin(wind angle)"
+
+  crab_by_crosswind       | :crab_angle     | [:airspeed, :crosswind]                 | "asin(crosswind ÷ airspeed)"
+  crosswind_by_crab       | :crosswind      | [:airspeed, :crab_angle]                | "airspeed × sin(crab angle)"
+  airspeed_by_crab        | :airspeed       | [:crosswind, :crab_angle]               | "crosswind ÷ sin(crab angle)"
+  speed_by_headwind       | :ground_speed   | [:airspeed, :headwind, :crab_angle]     | "airspeed × cos(crab angle) − headwind"
+  headwind_by_speeds      | :headwind       | [:ground_speed, :airspeed, :crab_angle] | "airspeed × cos(crab angle) − ground speed"
+  airspeed_by_headwind    | :airspeed       | [:ground_speed, :headwind, :crab_angle] | "(ground speed + headwind) ÷ cos(crab angle)"
+  crab_by_parts           | :crab_angle     | [:ground_speed, :headwind, :crosswind]  | "atan2(crosswind, ground speed + headwind)"
+
+  calm_headwind           | :headwind       | [:wind_speed]                           | "0, in a calm"
+  calm_crosswind          | :crosswind      | [:wind_speed]                           | "0, in a calm"
+  wind_straight_across    | :headwind       | [:wind_angle]                           | "0, with the wind straight across"
+  wind_straight_along     | :crosswind      | [:wind_angle]                           | "0, with the wind along the runway"
+  crosswind_without_crab  | :crosswind      | [:crab_angle]                           | "0, with no crab angle"
+  crab_without_crosswind  | :crab_angle     | [:crosswind]                            | "0, with no crosswind"
 }
 
+// `open` means that these inputs allow any amount, and `impossible` that they allow none.
+pub type Outcome = amount(F64) | open | impossible
+
+// Whether having this rule's inputs is usually enough to fill in its target.
+pub fn Rule.is_general(self) -> Bool { @inputs.size > 1 }
+
 // `of` gives the amount of each of the rule's inputs, which is within that field's range.
-pub fn Rule.apply(self, of: fn(Field) -> F64) -> F64 {
-  match self {
+pub fn Rule.apply(self, of: fn(Field) -> F64) -> Outcome {
+  amount = match self {
     :height_by_slope => of(:distance) * feet_per_mile * tan(of(:descent_angle))
     :distance_by_slope => of(:height) / tan(of(:descent_angle)) / feet_per_mile
     :slope_by_lengths => angle(of(:height), of(:distance) * feet_per_mile)
@@ -44,8 +82,62 @@ pub fn Rule.apply(self, of: fn(Field) -> F64) -> F64 {
     :altitude_by_sum => of(:elevation) + of(:height)
     :height_by_altitude => of(:altitude) - of(:elevation)
     :elevation_by_altitude => of(:altitude) - of(:height)
+
+    :wind_angle_by_bearings => turn(of(:runway_heading), of(:wind_direction))
+    :wind_direction_by_angle => of(:runway_heading) + of(:wind_angle)
+    :runway_by_wind => of(:wind_direction) - of(:wind_angle)
+    :crab_by_headings => turn(of(:runway_heading), of(:heading))
+    :heading_by_crab => of(:runway_heading) + of(:crab_angle)
+    :runway_by_crab => of(:heading) - of(:crab_angle)
+
+    :headwind_by_angle => of(:wind_speed) * cos(of(:wind_angle))
+    :crosswind_by_angle => of(:wind_speed) * sin(of(:wind_angle))
+    :wind_by_parts => of(:headwind).hypot(of(:crosswind))
+    :wind_angle_by_parts => return direction(of(:crosswind), of(:headwind))
+    :wind_by_headwind => return quotient(of(:headwind), cos(of(:wind_angle)))
+    :wind_by_crosswind => return quotient(of(:crosswind), sin(of(:wind_angle)))
+
+    :crab_by_crosswind => return arcsine(of(:crosswind) / of(:airspeed))
+    :crosswind_by_crab => of(:airspeed) * sin(of(:crab_angle))
+    :airspeed_by_crab => return quotient(of(:crosswind), sin(of(:crab_angle)))
+    :speed_by_headwind => of(:airspeed) * cos(of(:crab_angle)) - of(:headwind)
+    :headwind_by_speeds => of(:airspeed) * cos(of(:crab_angle)) - of(:ground_speed)
+    :airspeed_by_headwind => (of(:ground_speed) + of(:headwind)) / cos(of(:crab_angle))
+    :crab_by_parts => angle(of(:crosswind), of(:ground_speed) + of(:headwind))
+
+    :calm_headwind | :calm_crosswind => return zero_if_zero(of(:wind_speed))
+    :wind_straight_across => return zero_if_zero(cos(of(:wind_angle)))
+    :wind_straight_along => return zero_if_zero(sin(of(:wind_angle)))
+    :crosswind_without_crab => return zero_if_zero(of(:crab_angle))
+    :crab_without_crosswind => return zero_if_zero(of(:crosswind))
   }
+
+  :amount(amount)
 }
+
+fn is_zero(number: F64) -> Bool { number.abs() < nearly_zero }
+
+fn zero_if_zero(number: F64) -> Outcome {
+  if is_zero(number) { :amount(0.0) } else { :open }
+}
+
+fn quotient(dividend: F64, divisor: F64) -> Outcome {
+  if not is_zero(divisor) { return :amount(dividend / divisor) }
+  if is_zero(dividend) { :open } else { :impossible }
+}
+
+fn arcsine(sine: F64) -> Outcome {
+  if sine.abs() > 1.0 { :impossible } else { :amount(sine.asin().to_degrees()) }
+}
+
+// A calm has no direction.
+fn direction(across: F64, along: F64) -> Outcome {
+  if is_zero(across.hypot(along)) { :open } else { :amount(angle(across, along)) }
+}
+
+fn sin(degrees: F64) -> F64 { degrees.to_radians().sin() }
+
+fn cos(degrees: F64) -> F64 { degrees.to_radians().cos() }
 
 fn tan(degrees: F64) -> F64 { degrees.to_radians().tan() }
 

@@ -1,4 +1,5 @@
 // Helpers that the tests of several modules share.
+import random
 import ./fields { Field }
 import ./form { Form }
 
@@ -11,4 +12,70 @@ pub fn form_with(entries: [(Field, Str)]) -> Form {
 // Returns "?" for a field that's undetermined.
 pub fn shown(filled: Form, field: Field) -> Text {
   filled.value(field).map(steps => field.number(steps)) else "?"
+}
+
+// Any approach is fixed by these seven numbers, and `amount` works out the rest with vectors. It
+// shares no code with the rules.
+pub data Flight {
+  miles: F64,
+  slope: F64,
+  knots: F64,
+  elevation: F64,
+  track: F64,
+  wind_from: F64,
+  wind_knots: F64,
+}
+
+pub fn Flight.amount(self, field: Field) -> F64 {
+  feet = @miles * 6076.115485564304 * @slope.to_radians().tan()
+  hours = @miles / @knots
+  (north, east) = (@track.to_radians().cos(), @track.to_radians().sin())
+  wind_north = -@wind_knots * @wind_from.to_radians().cos()
+  wind_east = -@wind_knots * @wind_from.to_radians().sin()
+  (air_north, air_east) = (@knots * north - wind_north, @knots * east - wind_east)
+  nose = air_east.atan2(air_north).to_degrees()
+  match field {
+    :distance => @miles
+    :height => feet
+    :descent_angle => @slope
+    :time => hours * 3600.0
+    :ground_speed => @knots
+    :descent_rate => feet / (hours * 60.0)
+    :elevation => @elevation
+    :altitude => @elevation + feet
+    :airspeed => air_north.hypot(air_east)
+    :runway_heading => @track
+    :wind_direction => @wind_from
+    :wind_speed => @wind_knots
+    :wind_angle => (@wind_from - @track + 540.0).floor_mod(360.0) - 180.0
+    :headwind => -(wind_north * north + wind_east * east)
+    :crosswind => wind_north * east - wind_east * north
+    :crab_angle => (nose - @track + 540.0).floor_mod(360.0) - 180.0
+    :heading => nose.floor_mod(360.0)
+  }
+}
+
+// Calms, and winds straight along or across the runway, come up often. The wind can be stronger
+// than the ground speed, unless it's from behind.
+pub fn random_flight(edit rng: random.Rng) -> Flight {
+  knots = 20.0 + F64(rng.below(2800)) / 10.0
+  track = F64(rng.below(360))
+  off_runway = if rng.below(3) == 0 { 90.0 * F64(rng.below(4)) } else { F64(rng.below(360)) }
+  strongest = if 90.0 <= off_runway <= 270.0 { knots.to_int_clamped(0, 90) - 5 } else { 90 }
+  Flight {
+    miles: F64(20 + rng.below(3000)) / 100.0,
+    slope: F64(100 + rng.below(1100)) / 100.0,
+    knots,
+    elevation: F64(rng.below(10_000) - 1000),
+    track,
+    wind_from: (track + off_runway).floor_mod(360.0),
+    wind_knots: if rng.below(6) == 0 { 0.0 } else { F64(1 + rng.below(strongest)) },
+  }
+}
+
+pub fn shuffled_fields(edit rng: random.Rng) -> List<Field> {
+  var order = List<Field>()
+  order.extend(Field.all)
+  rng.shuffle(edit order)
+  order
 }

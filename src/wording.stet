@@ -33,12 +33,14 @@ pub fn conflict(clash: Clash) -> Text {
       "{field.label} can't be both {origin(field, first)} and {origin(field, second)}."
     :out_of_range(field, known) =>
       "{field.label} would be {origin(field, known)}, but has to be {range(field)}."
+    :no_value(field, sources) => "No value of {field.label} fits {labels(sources.list())}."
   }
 }
 
 fn origin(field: Field, known: Known) -> Text {
   source = if known.rule is none { "typed" } else { "from {labels(known.sources.list())}" }
-  "{known.amount.to_fixed(field.scale.places)}{field.scale.unit} ({source})"
+  in_range = field.round(known.amount).map(steps => field.number(steps))
+  "{in_range else known.amount.to_fixed(field.scale.places)}{field.scale.unit} ({source})"
 }
 
 // Returns the lines that explain how a field got its value, or how it could get one.
@@ -70,7 +72,7 @@ fn use_of_entry(filled: Form, field: Field) -> Text {
 // Lists what's missing for each of the field's rules, with the shortest lists first.
 fn ways_to_derive(filled: Form, field: Field) -> List<Text> {
   var ways = List<List<Field>>()
-  for rule in Rule.all.filter(each_rule => each_rule.target == field) {
+  for rule in Rule.all.filter(each_rule => each_rule.target == field and each_rule.is_general()) {
     missing = rule.inputs.filter(input => filled.value(input) is none)
     if not missing.is_empty() { ways.push_unique(missing) }
   }
