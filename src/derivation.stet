@@ -23,10 +23,14 @@ pub fn Clash.sources(self) -> FieldSet {
   }
 }
 
+// A rule's two answers, such as a crosswind of the same strength from either side.
+pub data Fork { rule: Rule, sources: FieldSet, low: F64, high: F64 }
+
 // Every rule whose inputs are known has been applied, and agrees with what's known.
 pub type Derivation {
   values: [Known?; Field.all.size] = [none; Field.all.size],
   is_applied: [Bool; Rule.all.size] = [false; Rule.all.size],
+  forks: List<Fork> = [],
 }
 
 pub fn Derivation.new() -> Derivation { Derivation {} }
@@ -35,10 +39,54 @@ pub fn Derivation.get(self, field: Field) -> Known? { @values[Int(field)] }
 
 // Returns what's known once this field is fixed too, or fails with a Clash.
 pub fn Derivation.fixing(self, field: Field, amount: F64) -> Derivation {
-  var next = self
+  var next = copy self
   next.learn(field, Known { amount, sources: FieldSet.only(field) })
   next.apply_rules()
+  while next.forced_choice() is some((target, known)) {
+    next.learn(target, known)
+    next.apply_rules()
+  }
+
   next
+}
+
+// Returns the two amounts that are left for a field that isn't known.
+pub fn Derivation.fork_for(self, field: Field) -> Fork? {
+  if @get(field) is not none { return none }
+  @forks.first_where(fork => fork.rule.target == field)
+}
+
+// Finds a fork with one answer that leads to a clash. The other answer then also relies on the
+// entries that ruled it out.
+fn Derivation.forced_choice(self) -> (Field, Known)? {
+  for fork in @forks {
+    Fork { rule, sources, low, high } = fork
+    if @get(rule.target) is not none { continue }
+    (amount, reasons) = match (@objection(fork, low), @objection(fork, high)) {
+      (none, none) => continue
+      (none, some(against_high)) => (low, against_high)
+      (some(against_low), none) => (high, against_low)
+      (some(against_low), some(against_high)) =>
+        fail Clash.no_value(rule.target, sources.union(against_low).union(against_high))
+    }
+
+    return (rule.target, Known { amount, sources: sources.union(reasons), rule })
+  }
+
+  none
+}
+
+// Returns the entries that rule out this answer, or none if it's possible.
+fn Derivation.objection(self, fork: Fork, amount: F64) -> FieldSet? {
+  var trial = self
+  {
+    trial.learn(fork.rule.target, Known { amount, sources: fork.sources, rule: fork.rule })
+    trial.apply_rules()
+  } catch clash {
+    return clash.sources()
+  }
+
+  none
 }
 
 fn Derivation.apply_rules(edit self) {
@@ -47,6 +95,7 @@ fn Derivation.apply_rules(edit self) {
     outcome = rule.apply(input => @get(input)?.amount else panic("a rule reads only its inputs"))
     match outcome {
       :amount(amount) => @learn(rule.target, Known { amount, sources, rule })
+      :either(low, high) => @forks.push(Fork { rule, sources, low, high })
       :impossible => fail Clash.no_value(rule.target, sources)
       :open => {}
     }

@@ -109,3 +109,103 @@ test "a result's sources were given, and are enough by themselves" (seed: u64) {
     expect derive_from(flight, sources).get(field) is not none
   }
 }
+
+test "the side that a crosswind is from isn't guessed, but the ground speed doesn't need it" {
+  derivation = derive([(:wind_speed, 10.0), (:headwind, 6.0), (:airspeed, 140.0)])
+  expect derivation.shown(:crosswind) == "?" and derivation.shown(:ground_speed) == "133.8"
+  expect derivation.fork_for(:crosswind) is some(fork) and (fork.low, fork.high) == (-8.0, 8.0)
+}
+
+test "an entry that rules out one of two answers is a source of the other" {
+  derivation = derive([(:wind_speed, 10.0), (:headwind, 6.0), (:crab_angle, -4.0)])
+  expect derivation.shown(:crosswind) == "-8.0"
+  expect derivation.get(:crosswind)?.sources.list() == [:wind_speed, :headwind, :crab_angle]
+}
+
+test "a part of the wind can be as strong as the whole, but no stronger" {
+  expect derive([(:wind_speed, 10.0), (:headwind, -10.0)]).shown(:wind_angle) == "180.0"
+  expect derive([(:wind_speed, 10.0), (:headwind, 10.1)]) fails :no_value(:crosswind, _)
+}
+
+const plain_flight = Flight {
+  miles: 5.0,
+  slope: 3.0,
+  knots: 120.0,
+  elevation: 400.0,
+  track: 240.0,
+  wind_from: 277.0,
+  wind_knots: 19.0,
+}
+
+// Returns how fast a field changes with each of the flight's seven numbers, scaled to length 1.
+fn gradient(field: Field) -> List<F64> {
+  (base, nudge) = (plain_flight, 1e-5)
+  nudged = [
+    Flight { ..base, miles: base.miles + nudge },
+    Flight { ..base, slope: base.slope + nudge },
+    Flight { ..base, knots: base.knots + nudge },
+    Flight { ..base, elevation: base.elevation + nudge },
+    Flight { ..base, track: base.track + nudge },
+    Flight { ..base, wind_from: base.wind_from + nudge },
+    Flight { ..base, wind_knots: base.wind_knots + nudge },
+  ]
+  normalized(nudged.map(flight => flight.amount(field) - base.amount(field)))
+}
+
+fn dot(first: [F64], second: [F64]) -> F64 {
+  var total = 0.0
+  for at, number in first { total += number * second[at] }
+  total
+}
+
+fn normalized(vector: [F64]) -> List<F64> {
+  length = dot(vector, vector).sqrt()
+  vector.map(number => number / length)
+}
+
+// Counts how many of the fields can vary independently, by Gram-Schmidt.
+fn freedom(given: [Field]) -> Int {
+  var axes = List<List<F64>>()
+  for field in given {
+    var rest = gradient(field)
+    for axis in axes {
+      share = dot(rest, axis)
+      for at, number in axis { rest[at] -= share * number }
+    }
+
+    if dot(rest, rest) > 1e-9 { axes.push(normalized(rest)) }
+  }
+
+  axes.size
+}
+
+fn subsets(group: [Field], size: Int) -> List<List<Field>> {
+  if size == 0 { return [[]] }
+  if group.is_empty() { return [] }
+  subsets(group[1..], size - 1).map(rest => [group[0]] + rest) + subsets(group[1..], size)
+}
+
+fn Derivation.is_full_or_forked(self, group: [Field]) -> Bool {
+  group.all(field => @get(field) is not none) or group.any(field => @fork_for(field) is not none)
+}
+
+test "any four independent values fill in the path" {
+  path = Field.all[..=Int(Field.altitude)]
+  for given in subsets(path, 4) {
+    derivation = derive_from(plain_flight, given)
+    expect path.all(field => derivation.get(field) is not none) == (freedom(given) == 4)
+  }
+}
+
+test "the runway heading and any three independent values fill in the wind, or leave two choices" {
+  wind = [Field.ground_speed] + Field.all[Int(Field.airspeed)..]
+  for given in subsets(wind, 4) {
+    if not given.has(:runway_heading) or freedom(given) < 4 { continue }
+    expect derive_from(plain_flight, given).is_full_or_forked(wind)
+  }
+}
+
+test "the runway heading follows from the aircraft's heading, a speed and the wind" {
+  given = [each(Field.airspeed, Field.ground_speed), :heading, :wind_direction, :wind_speed]
+  expect derive_from(plain_flight, given).shown(:runway_heading) == "240.0"
+}

@@ -61,6 +61,9 @@ pub fn Form.value(self, field: Field) -> Int? {
   }
 }
 
+// Returns the two values that an undetermined field could have, if the entries leave no others.
+pub fn Form.choice(self, field: Field) -> (Int, Int)? { @solution.choices.get(field) }
+
 // Returns the derived fields that this entry helped to produce.
 pub fn Form.results_of(self, entry: Field) -> List<Field> {
   Field.all.filter(field => @cell(field) is :derived(derived) and derived.sources.has(entry))

@@ -11,58 +11,76 @@ const knot = feet_per_mile / 60.0
 // Anything smaller than this is floating-point error, as in cos(90°).
 const nearly_zero = 1e-8
 
-pub table Rule            | target: Field   | inputs: [Field]                         | formula: Str {
-  height_by_slope         | :height         | [:distance, :descent_angle]             | "distance × tan(descent angle)"
-  distance_by_slope       | :distance       | [:height, :descent_angle]               | "height ÷ tan(descent angle)"
-  slope_by_lengths        | :descent_angle  | [:distance, :height]                    | "atan(height ÷ distance)"
-  distance_by_time        | :distance       | [:time, :ground_speed]                  | "ground speed × time"
-  time_by_distance        | :time           | [:distance, :ground_speed]              | "distance ÷ ground speed"
-  speed_by_time           | :ground_speed   | [:distance, :time]                      | "distance ÷ time"
-  height_by_time          | :height         | [:time, :descent_rate]                  | "descent rate × time"
-  time_by_height          | :time           | [:height, :descent_rate]                | "height ÷ descent rate"
-  rate_by_time            | :descent_rate   | [:height, :time]                        | "height ÷ time"
-  rate_by_slope           | :descent_rate   | [:descent_angle, :ground_speed]         | "ground speed × tan(descent angle)"
-  speed_by_slope          | :ground_speed   | [:descent_angle, :descent_rate]         | "descent rate ÷ tan(descent angle)"
-  slope_by_speeds         | :descent_angle  | [:ground_speed, :descent_rate]          | "atan(descent rate ÷ ground speed)"
-  altitude_by_sum         | :altitude       | [:height, :elevation]                   | "runway elevation + height"
-  height_by_altitude      | :height         | [:elevation, :altitude]                 | "altitude − runway elevation"
-  elevation_by_altitude   | :elevation      | [:height, :altitude]                    | "altitude − height"
+pub table Rule            | target: Field   | inputs: [Field]                                     | formula: Str {
+  height_by_slope         | :height         | [:distance, :descent_angle]                         | "distance × tan(descent angle)"
+  distance_by_slope       | :distance       | [:height, :descent_angle]                           | "height ÷ tan(descent angle)"
+  slope_by_lengths        | :descent_angle  | [:distance, :height]                                | "atan(height ÷ distance)"
+  distance_by_time        | :distance       | [:time, :ground_speed]                              | "ground speed × time"
+  time_by_distance        | :time           | [:distance, :ground_speed]                          | "distance ÷ ground speed"
+  speed_by_time           | :ground_speed   | [:distance, :time]                                  | "distance ÷ time"
+  height_by_time          | :height         | [:time, :descent_rate]                              | "descent rate × time"
+  time_by_height          | :time           | [:height, :descent_rate]                            | "height ÷ descent rate"
+  rate_by_time            | :descent_rate   | [:height, :time]                                    | "height ÷ time"
+  rate_by_slope           | :descent_rate   | [:descent_angle, :ground_speed]                     | "ground speed × tan(descent angle)"
+  speed_by_slope          | :ground_speed   | [:descent_angle, :descent_rate]                     | "descent rate ÷ tan(descent angle)"
+  slope_by_speeds         | :descent_angle  | [:ground_speed, :descent_rate]                      | "atan(descent rate ÷ ground speed)"
+  altitude_by_sum         | :altitude       | [:height, :elevation]                               | "runway elevation + height"
+  height_by_altitude      | :height         | [:elevation, :altitude]                             | "altitude − runway elevation"
+  elevation_by_altitude   | :elevation      | [:height, :altitude]                                | "altitude − height"
 
-  wind_angle_by_bearings  | :wind_angle     | [:runway_heading, :wind_direction]      | "wind direction − runway heading"
-  wind_direction_by_angle | :wind_direction | [:runway_heading, :wind_angle]          | "runway heading + wind angle"
-  runway_by_wind          | :runway_heading | [:wind_direction, :wind_angle]          | "wind direction − wind angle"
-  crab_by_headings        | :crab_angle     | [:runway_heading, :heading]             | "aircraft heading − runway heading"
-  heading_by_crab         | :heading        | [:runway_heading, :crab_angle]          | "runway heading + crab angle"
-  runway_by_crab          | :runway_heading | [:crab_angle, :heading]                 | "aircraft heading − crab angle"
+  wind_angle_by_bearings  | :wind_angle     | [:runway_heading, :wind_direction]                  | "wind direction − runway heading"
+  wind_direction_by_angle | :wind_direction | [:runway_heading, :wind_angle]                      | "runway heading + wind angle"
+  runway_by_wind          | :runway_heading | [:wind_direction, :wind_angle]                      | "wind direction − wind angle"
+  crab_by_headings        | :crab_angle     | [:runway_heading, :heading]                         | "aircraft heading − runway heading"
+  heading_by_crab         | :heading        | [:runway_heading, :crab_angle]                      | "runway heading + crab angle"
+  runway_by_crab          | :runway_heading | [:crab_angle, :heading]                             | "aircraft heading − crab angle"
 
-  headwind_by_angle       | :headwind       | [:wind_speed, :wind_angle]              | "wind speed × cos(wind angle)"
-  crosswind_by_angle      | :crosswind      | [:wind_speed, :wind_angle]              | "wind speed × sin(wind angle)"
-  wind_by_parts           | :wind_speed     | [:headwind, :crosswind]                 | "√(headwind² + crosswind²)"
-  wind_angle_by_parts     | :wind_angle     | [:headwind, :crosswind]                 | "atan2(crosswind, headwind)"
-  wind_by_headwind        | :wind_speed     | [:wind_angle, :headwind]                | "headwind ÷ cos(wind angle)"
-  wind_by_crosswind       | :wind_speed     | [:wind_angle, :crosswind]               | "crosswind ÷ sin(wind angle)"
+  headwind_by_angle       | :headwind       | [:wind_speed, :wind_angle]                          | "wind speed × cos(wind angle)"
+  crosswind_by_angle      | :crosswind      | [:wind_speed, :wind_angle]                          | "wind speed × sin(wind angle)"
+  wind_by_parts           | :wind_speed     | [:headwind, :crosswind]                             | "√(headwind² + crosswind²)"
+  wind_angle_by_parts     | :wind_angle     | [:headwind, :crosswind]                             | "atan2(crosswind, headwind)"
+  wind_by_headwind        | :wind_speed     | [:wind_angle, :headwind]                            | "headwind ÷ cos(wind angle)"
+  wind_by_crosswind       | :wind_speed     | [:wind_angle, :crosswind]                           | "crosswind ÷ sin(wind angle)"
 
-  crab_by_crosswind       | :crab_angle     | [:airspeed, :crosswind]                 | "asin(crosswind ÷ airspeed)"
-  crosswind_by_crab       | :crosswind      | [:airspeed, :crab_angle]                | "airspeed × sin(crab angle)"
-  airspeed_by_crab        | :airspeed       | [:crosswind, :crab_angle]               | "crosswind ÷ sin(crab angle)"
-  speed_by_headwind       | :ground_speed   | [:airspeed, :headwind, :crab_angle]     | "airspeed × cos(crab angle) − headwind"
-  headwind_by_speeds      | :headwind       | [:ground_speed, :airspeed, :crab_angle] | "airspeed × cos(crab angle) − ground speed"
-  airspeed_by_headwind    | :airspeed       | [:ground_speed, :headwind, :crab_angle] | "(ground speed + headwind) ÷ cos(crab angle)"
-  crab_by_parts           | :crab_angle     | [:ground_speed, :headwind, :crosswind]  | "atan2(crosswind, ground speed + headwind)"
+  crab_by_crosswind       | :crab_angle     | [:airspeed, :crosswind]                             | "asin(crosswind ÷ airspeed)"
+  crosswind_by_crab       | :crosswind      | [:airspeed, :crab_angle]                            | "airspeed × sin(crab angle)"
+  airspeed_by_crab        | :airspeed       | [:crosswind, :crab_angle]                           | "crosswind ÷ sin(crab angle)"
+  speed_by_headwind       | :ground_speed   | [:airspeed, :headwind, :crab_angle]                 | "airspeed × cos(crab angle) − headwind"
+  headwind_by_speeds      | :headwind       | [:ground_speed, :airspeed, :crab_angle]             | "airspeed × cos(crab angle) − ground speed"
+  airspeed_by_headwind    | :airspeed       | [:ground_speed, :headwind, :crab_angle]             | "(ground speed + headwind) ÷ cos(crab angle)"
+  crab_by_parts           | :crab_angle     | [:ground_speed, :headwind, :crosswind]              | "atan2(crosswind, ground speed + headwind)"
 
-  calm_headwind           | :headwind       | [:wind_speed]                           | "0, in a calm"
-  calm_crosswind          | :crosswind      | [:wind_speed]                           | "0, in a calm"
-  wind_straight_across    | :headwind       | [:wind_angle]                           | "0, with the wind straight across"
-  wind_straight_along     | :crosswind      | [:wind_angle]                           | "0, with the wind along the runway"
-  crosswind_without_crab  | :crosswind      | [:crab_angle]                           | "0, with no crab angle"
-  crab_without_crosswind  | :crab_angle     | [:crosswind]                            | "0, with no crosswind"
+  headwind_by_triangle    | :headwind       | [:ground_speed, :airspeed, :wind_speed]             | "the wind triangle, from its three sides"
+  speed_by_triangle       | :ground_speed   | [:airspeed, :wind_speed, :headwind]                 | "√(airspeed² − wind speed² + headwind²) − headwind"
+  airspeed_by_triangle    | :airspeed       | [:ground_speed, :wind_speed, :headwind]             | "the wind triangle, by the law of cosines"
+  wind_by_triangle        | :wind_speed     | [:ground_speed, :airspeed, :headwind]               | "the wind triangle, by the law of cosines"
+  wind_by_angles          | :wind_speed     | [:ground_speed, :wind_angle, :crab_angle]           | "the wind triangle, by the law of sines"
+  crab_by_airspeed        | :crab_angle     | [:airspeed, :wind_direction, :wind_speed, :heading] | "the drift that the wind causes"
+  crab_by_ground_speed    | :crab_angle     | [:ground_speed, :wind_direction, :wind_speed, :heading] | "the drift that the wind causes"
+
+  crosswind_root          | :crosswind      | [:wind_speed, :headwind]                            | "±√(wind speed² − headwind²)"
+  headwind_root           | :headwind       | [:wind_speed, :crosswind]                           | "±√(wind speed² − crosswind²)"
+  crosswind_speeds_root   | :crosswind      | [:ground_speed, :airspeed, :headwind]               | "±√(airspeed² − (ground speed + headwind)²)"
+  wind_root               | :wind_speed     | [:ground_speed, :airspeed, :wind_angle]             | "the wind triangle's third side"
+  airspeed_root           | :airspeed       | [:ground_speed, :wind_speed, :crab_angle]           | "the wind triangle's third side"
+
+  calm_headwind           | :headwind       | [:wind_speed]                                       | "0, in a calm"
+  calm_crosswind          | :crosswind      | [:wind_speed]                                       | "0, in a calm"
+  wind_straight_across    | :headwind       | [:wind_angle]                                       | "0, with the wind straight across"
+  wind_straight_along     | :crosswind      | [:wind_angle]                                       | "0, with the wind along the runway"
+  crosswind_without_crab  | :crosswind      | [:crab_angle]                                       | "0, with no crab angle"
+  crab_without_crosswind  | :crab_angle     | [:crosswind]                                        | "0, with no crosswind"
 }
 
 // `open` means that these inputs allow any amount, and `impossible` that they allow none.
-pub type Outcome = amount(F64) | open | impossible
+pub type Outcome = amount(F64) | either(F64, F64) | open | impossible
 
 // Whether having this rule's inputs is usually enough to fill in its target.
-pub fn Rule.is_general(self) -> Bool { @inputs.size > 1 }
+pub fn Rule.is_general(self) -> Bool {
+  has_two_roots =
+    self is :crosswind_root | :headwind_root | :crosswind_speeds_root | :wind_root | :airspeed_root
+  @inputs.size > 1 and not has_two_roots
+}
 
 // `of` gives the amount of each of the rule's inputs, which is within that field's range.
 pub fn Rule.apply(self, of: fn(Field) -> F64) -> Outcome {
@@ -105,6 +123,41 @@ pub fn Rule.apply(self, of: fn(Field) -> F64) -> Outcome {
     :airspeed_by_headwind => (of(:ground_speed) + of(:headwind)) / cos(of(:crab_angle))
     :crab_by_parts => angle(of(:crosswind), of(:ground_speed) + of(:headwind))
 
+    :headwind_by_triangle => {
+      (ground, air, wind) = (of(:ground_speed), of(:airspeed), of(:wind_speed))
+      (square(air) - square(ground) - square(wind)) / (2.0 * ground)
+    }
+    :speed_by_triangle => {
+      along = square(of(:airspeed)) - square(of(:wind_speed)) + square(of(:headwind))
+      if along < 0.0 { return :impossible }
+      along.sqrt() - of(:headwind)
+    }
+    :airspeed_by_triangle => {
+      ground = of(:ground_speed)
+      return root(square(of(:wind_speed)) + ground * (ground + 2.0 * of(:headwind)))
+    }
+    :wind_by_triangle => {
+      ground = of(:ground_speed)
+      return root(square(of(:airspeed)) - ground * (ground + 2.0 * of(:headwind)))
+    }
+    :wind_by_angles => {
+      crab = of(:crab_angle)
+      return quotient(of(:ground_speed) * sin(crab), sin(of(:wind_angle) - crab))
+    }
+    :crab_by_airspeed => {
+      (wind, off_nose) = (of(:wind_speed), of(:wind_direction) - of(:heading))
+      angle(wind * sin(off_nose), of(:airspeed) - wind * cos(off_nose))
+    }
+    :crab_by_ground_speed =>
+      return arcsine(of(:wind_speed) * sin(of(:wind_direction) - of(:heading)) / of(:ground_speed))
+
+    :crosswind_root => return roots(0.0, square(of(:wind_speed)) - square(of(:headwind)))
+    :headwind_root => return roots(0.0, square(of(:wind_speed)) - square(of(:crosswind)))
+    :crosswind_speeds_root =>
+      return roots(0.0, square(of(:airspeed)) - square(of(:ground_speed) + of(:headwind)))
+    :wind_root => return third_side(of(:ground_speed), 180.0 - of(:wind_angle), of(:airspeed))
+    :airspeed_root => return third_side(of(:ground_speed), of(:crab_angle), of(:wind_speed))
+
     :calm_headwind | :calm_crosswind => return zero_if_zero(of(:wind_speed))
     :wind_straight_across => return zero_if_zero(cos(of(:wind_angle)))
     :wind_straight_along => return zero_if_zero(sin(of(:wind_angle)))
@@ -124,6 +177,28 @@ fn zero_if_zero(number: F64) -> Outcome {
 fn quotient(dividend: F64, divisor: F64) -> Outcome {
   if not is_zero(divisor) { return :amount(dividend / divisor) }
   if is_zero(dividend) { :open } else { :impossible }
+}
+
+fn square(number: F64) -> F64 { number * number }
+
+fn root(squared: F64) -> Outcome {
+  outcome = roots(0.0, squared)
+  if outcome is :either(_, positive) { :amount(positive) } else { outcome }
+}
+
+// Returns middle ± √squared.
+fn roots(middle: F64, squared: F64) -> Outcome {
+  if is_zero(squared) { return :amount(middle) }
+  if squared < 0.0 {
+    :impossible
+  } else {
+    :either(middle - squared.sqrt(), middle + squared.sqrt())
+  }
+}
+
+// Solves a triangle from one side, the angle at its end, and the side that's opposite that angle.
+fn third_side(side: F64, corner: F64, opposite: F64) -> Outcome {
+  roots(side * cos(corner), square(opposite) - square(side * sin(corner)))
 }
 
 fn arcsine(sine: F64) -> Outcome {

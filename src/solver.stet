@@ -9,14 +9,22 @@ pub data Entry { field: Field, steps: Int }
 // `sources` are the entries that produced the value, and `rule` was the last step.
 pub data Derived { steps: Int, sources: FieldSet, rule: Rule }
 
-// No entry is in two conflicts, and nothing is derived from an entry that's in one.
-pub data Solution { derived: Map<Field, Derived>, conflicts: List<Clash> }
+// No entry is in two conflicts, and nothing is derived from an entry that's in one. `choices` has
+// the fields for which the entries leave just two values.
+pub data Solution {
+  derived: Map<Field, Derived>,
+  choices: Map<Field, (Int, Int)>,
+  conflicts: List<Clash>,
+}
 
 // The entries are in the order that they were typed, with at most one for each field.
 pub fn solve(entries: [Entry]) -> Solution {
   var trusted = copy entries, conflicts = List<Clash>()
   loop {
-    if fit(trusted) is some(found) { return Solution { derived: results(found), conflicts } }
+    if fit(trusted) is some(found) {
+      return Solution { derived: results(found), choices: choices(found), conflicts }
+    }
+
     conflict = find_conflict(trusted)
     trusted.retain(entry => not conflict.sources().has(entry.field))
     conflicts.push(conflict)
@@ -49,11 +57,24 @@ fn results(found: Derivation) -> Map<Field, Derived> {
   for field in Field.all {
     known = found.get(field) else continue
     rule = known.rule else continue
-    steps = field.round(known.amount) else panic("what's known is in range")
-    derived[field] = Derived { steps, sources: known.sources, rule }
+    derived[field] = Derived { steps: rounded(field, known.amount), sources: known.sources, rule }
   }
 
   derived
+}
+
+fn choices(found: Derivation) -> Map<Field, (Int, Int)> {
+  var pairs = Map<Field, (Int, Int)>()
+  for field in Field.all {
+    fork = found.fork_for(field) else continue
+    pairs[field] = (rounded(field, fork.low), rounded(field, fork.high))
+  }
+
+  pairs
+}
+
+fn rounded(field: Field, amount: F64) -> Int {
+  field.round(amount) else panic("an amount that's out of range is a clash")
 }
 
 fn Entry.amount(self) -> F64 { @field.amount(@steps) }

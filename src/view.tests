@@ -108,3 +108,9 @@ test "a result that's out of range says what it would be" {
 test "a short screen scrolls to the selected field" {
   expect shows(screen_after([select(:altitude)], (80, 7)), "Altitude - ft undetermined")
 }
+
+test "a field with two possible values shows both" {
+  screen = screen_after([at(:wind_speed, "10\r"), at(:headwind, "6\r"), select(:crosswind)])
+  expect shows(screen, "Crosswind - kt undetermined")
+  expect shows(screen, "Type either -8.0 kt or 8.0 kt.")
+}

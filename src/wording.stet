@@ -54,6 +54,9 @@ pub fn explanation(filled: Form, field: Field) -> List<Text> {
     :undetermined if not filled.conflicts().is_empty() => [
       "Undetermined. Nothing is derived from entries that conflict.",
     ]
+    :undetermined if filled.choice(field) is some((low, high)) => [
+      "Undetermined. Type either {field.with_unit(low)} or {field.with_unit(high)}.",
+    ]
     :undetermined => ["Undetermined. Type it, or fill in:"] + ways_to_derive(filled, field)
   }
 }
