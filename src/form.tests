@@ -1,4 +1,5 @@
-import ./samples { form_with, shown }
+import random
+import ./samples { exact_fields, form_for, form_with, random_flight, shown, shuffled_fields }
 
 fn Form.conflicting(self) -> List<List<Field>> {
   @conflicts().map(conflict => conflict.sources().list())
@@ -65,4 +66,90 @@ test "two separate conflicts are both found" {
 test "retyping an entry replaces it" {
   filled = form_with([(:distance, "5"), (:descent_angle, "3"), (:distance, "10")])
   expect filled.conflicts().is_empty() and shown(filled, :height) == "3184"
+}
+
+test "a value that's only been rounded is no conflict, in any order" {
+  var entries: List<(Field, Str)> = [
+    (:time, "128.6"),
+    (:ground_speed, "140"),
+    (:descent_rate, "743"),
+    (:height, "1592"),
+    (:distance, "5"),
+  ]
+  var rng = random.new(each(0..20))
+  rng.shuffle(edit entries)
+  filled = form_with(entries)
+  expect filled.conflicts().is_empty() and shown(filled, :descent_angle) == "3.00"
+}
+
+test "a value that's off by more than rounding is a conflict" {
+  expect form_with([(:elevation, "100"), (:height, "1500"), (:altitude, each("1599", "1601"))])
+      .conflicts().size
+    == 1
+  expect form_with([(:distance, "5"), (:descent_angle, "3"), (:height, each("1589", "1595"))])
+      .conflicts().size
+    == 1
+}
+
+test "0 and 360 are the same direction, and each stays as it was typed" {
+  filled = form_with([(:runway_heading, "0"), (:crab_angle, "0"), (:heading, "360")])
+  expect filled.conflicts().is_empty()
+  expect shown(filled, :runway_heading) == "0.0" and shown(filled, :heading) == "360.0"
+}
+
+test "a conflict is blamed on the entries that cause it, and not on rounded ones" {
+  filled = form_with([
+    (:descent_rate, "743"),
+    (:time, "128.6"),
+    (:height, "1592"),
+    (:wind_speed, "5"),
+    (:headwind, "9"),
+  ])
+  expect filled.conflicting() == [[:wind_speed, :headwind]]
+}
+
+test "a whole setup can be copied into a blank form, in any order" {
+  var rng = random.new(each(0..30))
+  flight = random_flight(edit rng)
+  expect form_for(flight, shuffled_fields(edit rng)).conflicts().is_empty()
+}
+
+test "accepting derived values as entries changes no value" (seed: u64) {
+  var rng = random.new(seed)
+  original = form_for(random_flight(edit rng), exact_fields)
+  var filled = copy original
+  for field in shuffled_fields(edit rng).filter(field => original.typed(field) is none) {
+    filled.enter(field, original.value(field) else continue)
+    expect filled.conflicts().is_empty()
+    expect Field.all.all(other => filled.value(other) == original.value(other))
+  }
+}
+
+// A few values for each field, so that entries often agree, and often just fail to.
+fn likely_steps(field: Field, choice: u8) -> Int {
+  scale = field.scale
+  typical = [0, 1, 10, 90, 100, 180, -10, -90].map(units => units * scale.steps_per_unit)
+  allowed = (typical + [scale.low, scale.high]).filter(steps => field.allows(steps))
+  allowed[choice % allowed.size]
+}
+
+test "whatever is typed, each result relies on entries that are there and not in conflict" (
+  changes: [(Field, u8?); 14],
+) {
+  var filled = Form.new()
+  for (changed, choice) in changes {
+    if choice is some(index) {
+      filled.enter(changed, likely_steps(changed, index))
+    } else {
+      filled.clear(changed)
+    }
+
+    for field in Field.all {
+      if filled.is_in_conflict(field) { expect filled.cell(field) is :typed(_) }
+      :derived(derived) = filled.cell(field) else continue
+      expect field.allows(derived.steps) and derived.sources.count() > 0
+      expect derived.sources.list()
+        .all(source => filled.cell(source) is :typed(_) and not filled.is_in_conflict(source))
+    }
+  }
 }

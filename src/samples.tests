@@ -79,3 +79,24 @@ pub fn shuffled_fields(edit rng: random.Rng) -> List<Field> {
   rng.shuffle(edit order)
   order
 }
+
+// The seven fields that `random_flight` chooses, which therefore need no rounding.
+pub const exact_fields = [
+  Field.distance,
+  :descent_angle,
+  :ground_speed,
+  :elevation,
+  :runway_heading,
+  :wind_direction,
+  :wind_speed,
+]
+
+// Types the flight's values, as they'd be shown, into these fields in turn.
+pub fn form_for(flight: Flight, order: [Field]) -> Form {
+  var filled = Form.new()
+  for field in order {
+    filled.enter(field, field.round(flight.amount(field)) else panic("a flight is in range"))
+  }
+
+  filled
+}

@@ -4,6 +4,9 @@ import ./field_set { FieldSet }
 import ./fields { Field }
 import ./rules { Rule }
 
+// Half a step, and a little more so that an exact tie can be rounded either way.
+const rounding = 0.500_001
+
 pub data Entry { field: Field, steps: Int }
 
 // `sources` are the entries that produced the value, and `rule` was the last step.
@@ -32,13 +35,30 @@ pub fn solve(entries: [Entry]) -> Solution {
 }
 
 // Returns all that follows from the entries, or none if they conflict.
-fn fit(entries: [Entry]) -> Derivation? {
-  var found = Derivation.new()
-  for entry in entries {
-    found = found.fixing(entry.field, entry.amount()) catch _ { return none }
+//
+// Someone who types more values than are needed has had to round some of them. So the entries fit
+// if some can be taken as exact, and each of the others is what those give, rounded.
+fn fit(entries: [Entry]) -> Derivation? { fit_from(Derivation.new(), entries, 0) }
+
+// Each entry from `at` on is first tried as exact, and then as one that the others have to give.
+// So the earliest entries are the sources wherever that works.
+fn fit_from(found: Derivation, entries: [Entry], at: Int) -> Derivation? {
+  if entries.any(entry => entry.is_contradicted_by(found)) { return none }
+  entry = entries.get(at) else {
+    return if entries.all(typed => found.get(typed.field) is not none) { copy found } else { none }
   }
 
-  found
+  if found.get(entry.field) is none {
+    with_entry: Derivation? = found.fixing(entry.field, entry.amount()) catch _ { none }
+    if with_entry is some(next) and fit_from(next, entries, at + 1) is some(whole) { return whole }
+  }
+
+  fit_from(found, entries, at + 1)
+}
+
+fn Entry.is_contradicted_by(self, found: Derivation) -> Bool {
+  known = found.get(@field) else return false
+  @field.steps_between(known.amount, @amount()) > rounding
 }
 
 // Finds the entry after which the list stopped fitting, and says what's wrong with adding it.
