@@ -1,16 +1,24 @@
 // The state of the interface, and what the instructor can do to it. This module knows nothing about
 // the screen or the keys.
 import ./fields { BadValue, Field }
-import ./form { Form }
+import ./form { Form, Offer }
+
+pub data Menu { offers: List<Offer>, chosen: Size } where chosen < offers.size
 
 pub type Mode =
   | browsing
   | editing(draft: Text)  // The form doesn't see a draft until it's confirmed.
+  | releasing(Menu)
 
 // What the last action did, or why it was refused.
-pub type Notice = refused(Field, BadValue) | cleared(Field, steps: Int) | nothing_to_clear(Field)
+pub type Notice =
+  | refused(Field, BadValue)
+  | cleared(Field, steps: Int)
+  | nothing_to_clear(Field)
+  | released(Field, steps: Int)
+  | no_conflict
 
-pub type Action = move(rows: Int) | write(Text) | erase | confirm | cancel | clear
+pub type Action = move(rows: Int) | write(Text) | erase | confirm | cancel | clear | release
 
 pub type App {
   pub readonly form: Form,
@@ -26,6 +34,7 @@ pub fn App.apply(edit self, action: Action) {
   match copy @mode {
     :browsing => @browse(action)
     :editing(draft) => @edit_draft(draft, action)
+    :releasing(menu) => @choose_offer(menu, action)
   }
 }
 
@@ -38,6 +47,7 @@ fn App.browse(edit self, action: Action) {
       @mode = :editing(steps.map(value => @selected.number(value)) else "")
     }
     :clear | :erase => @clear(@selected)
+    :release => @open_offers()
     :cancel => {}
   }
 }
@@ -53,6 +63,7 @@ fn App.edit_draft(edit self, draft: Str, action: Action) {
       @commit(draft)
       if @mode is :browsing { @move(rows) }
     }
+    :release => {}
   }
 }
 
@@ -80,6 +91,30 @@ fn App.clear(edit self, field: Field) {
 
   @form.clear(field)
   @notice = :cleared(field, steps)
+}
+
+fn App.open_offers(edit self) {
+  offers = @form.offers()
+  if offers.is_empty() {
+    @notice = :no_conflict
+  } else {
+    @mode = :releasing(Menu { offers, chosen: 0 })
+  }
+}
+
+fn App.choose_offer(edit self, menu: Menu, action: Action) {
+  match action {
+    :move(rows) =>
+      @mode = :releasing(Menu { ..menu, chosen: (menu.chosen + rows).floor_mod(menu.offers.size) })
+    :confirm => {
+      entry = menu.offers[menu.chosen].entry
+      @form.clear(entry.field)
+      @notice = :released(entry.field, entry.steps)
+      @mode = :browsing
+    }
+    :cancel => @mode = :browsing
+    :write(_) | :erase | :clear | :release => {}
+  }
 }
 
 fn App.move(edit self, rows: Int) {

@@ -5,6 +5,9 @@ import ./solver { Derived, Entry, Solution }
 
 pub type Cell = typed(steps: Int) | derived(Derived) | undetermined
 
+// What would happen if an entry were released. `becomes` is the value that its field would get.
+pub data Offer { entry: Entry, becomes: Int?, conflicts_left: Size }
+
 // The entries are in the order that they were typed.
 pub type Form { pub readonly entries: List<Entry>, solution: Solution }
   // Every result comes from the entries that are there now, so a cleared one leaves nothing behind.
@@ -73,4 +76,19 @@ pub fn Form.conflicts(self) -> [Clash] { @solution.conflicts }
 
 pub fn Form.is_in_conflict(self, field: Field) -> Bool {
   @conflicts().any(conflict => conflict.sources().has(field))
+}
+
+// Offers each entry that's in a conflict. Those that settle the most come first, and then the
+// oldest, since the newest is likeliest to be what the instructor wants.
+pub fn Form.offers(self) -> List<Offer> {
+  @entries
+    .filter(entry => @is_in_conflict(entry.field))
+    .map(entry => @offer(entry))
+    .sorted_by(offer => offer.conflicts_left)
+}
+
+fn Form.offer(self, entry: Entry) -> Offer {
+  var without = copy self
+  without.clear(entry.field)
+  Offer { entry, becomes: without.value(entry.field), conflicts_left: without.conflicts().size }
 }

@@ -153,3 +153,29 @@ test "whatever is typed, each result relies on entries that are there and not in
     }
   }
 }
+
+test "an entry that settles a conflict is offered before those that don't" {
+  filled = form_with([
+    (:distance, "5"),
+    (:descent_angle, "3"),
+    (:time, "120"),
+    (:descent_rate, "796"),
+    (:height, "2000"),
+  ])
+  expect filled.offers().map(offer => (offer.entry.field, offer.conflicts_left))
+    == [(:height, 0), (:distance, 1), (:descent_angle, 1)]
+}
+
+test "taking the first offer each time settles any form" (choices: [u8?; Field.all.size]) {
+  var filled = Form.new()
+  for at, field in Field.all {
+    filled.enter(field, likely_steps(field, choices[at] else continue))
+  }
+
+  while not filled.conflicts().is_empty() {
+    offer = filled.offers()[0]
+    expect filled.typed(offer.entry.field) == offer.entry.steps
+    filled.clear(offer.entry.field)
+    expect filled.value(offer.entry.field) == offer.becomes
+  }
+}

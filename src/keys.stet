@@ -19,12 +19,13 @@ pub fn action_for(event: Event, mode: Mode) -> Action? {
 // A draft takes every character, so that "1,5" is refused instead of being read as 15.
 fn char_action(char: Char, mode: Mode) -> Action? {
   if mode is :editing(_) or char is '0'..='9' | '-' | '+' | '.' | ',' { return :write("{char}") }
-  none
+  if char is 'r' { :release } else { none }
 }
 
 pub fn help(mode: Mode) -> Str {
   match mode {
-    :browsing => "↑↓ move  0-9 type  Enter edit  Del clear  q quit"
+    :browsing => "↑↓ move  0-9 type  Enter edit  Del clear  r release  q quit"
     :editing(_) => "Enter accept  ↑↓ accept and move  Esc cancel"
+    :releasing(_) => "↑↓ choose  Enter release  Esc keep them all"
   }
 }

@@ -1,7 +1,7 @@
 // What the screen shows.
 import extra/term_ui as ui
 import extra/tui { Style }
-import ./app { App }
+import ./app { App, Menu }
 import ./fields { Field }
 import ./form { Form }
 import ./keys
@@ -36,6 +36,7 @@ pub fn show(edit app: App) {
 
   notice_line(app)
   ui.label(keys.help(app.mode), style: muted)
+  if app.mode is :releasing(menu) { release_dialog(menu) }
 }
 
 // The list only highlights the selection and keeps it in view. `App` is what moves it.
@@ -76,7 +77,21 @@ fn details_panel(filled: Form, field: Field) {
 fn status_panel(filled: Form) {
   if filled.conflicts().is_empty() { return }
   ui.panel("Conflict", height: :fill, gap: 1, border_style: alarm, () => {
+    ui.text("Press r to release a value.", style: alarm)
     for clash in filled.conflicts() { ui.text(wording.conflict(clash)) }
+  })
+}
+
+fn release_dialog(menu: Menu) {
+  ui.dialog("release", "Release which value?", width: :at_most(76), () => {
+    count = menu.offers.size
+    _ = ui.list(
+      "offers",
+      count,
+      menu.chosen,
+      height: :fixed(count),
+      at => ui.label(wording.offer(menu.offers[at])),
+    )
   })
 }
 

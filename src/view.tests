@@ -114,3 +114,25 @@ test "a field with two possible values shows both" {
   expect shows(screen, "Crosswind - kt undetermined")
   expect shows(screen, "Type either -8.0 kt or 8.0 kt.")
 }
+
+const too_high = glide + at(:height, "2000\r")
+
+test "r offers each entry of a conflict, with what it would become" {
+  screen = screen_after([too_high, at(:elevation, "400\r"), "r"])
+  expect shows(screen, "Distance 5.00 NM → 6.28 NM")
+  expect shows(screen, "Descent angle 3.00° → 3.77°")
+  expect shows(screen, "Height 2000 ft → 1592 ft")
+  expect not shows(screen, "400 ft →")
+}
+
+test "Enter releases the chosen entry, and says what it was" {
+  screen = screen_after([too_high, "r", down, "\r"])
+  expect shows(screen, "Descent angle 3.77° derived") and shows(screen, "Distance 5.00 NM typed")
+  expect shows(screen, "Released Descent angle, which was 3.00°.") and not shows(screen, "clash")
+}
+
+test "Esc releases nothing, and other keys don't reach the form meanwhile" {
+  expect screen_after([too_high, "r", down, "7", delete, escape]) == screen_after([too_high])
+}
+
+test "r says so if there's no conflict" { expect shows(screen_after([glide, "r"]), "no conflict") }

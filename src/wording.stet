@@ -2,7 +2,7 @@
 import ./app { Notice }
 import ./derivation { Clash, Known }
 import ./fields { BadValue, Field }
-import ./form { Form }
+import ./form { Form, Offer }
 import ./rules { Rule }
 
 const max_hints = 3
@@ -12,6 +12,8 @@ pub fn notice(event: Notice) -> Text {
     :refused(field, problem) => bad_value(field, problem)
     :cleared(field, steps) => "Cleared {field.label}, which was {field.with_unit(steps)}."
     :nothing_to_clear(field) => "{field.label} isn't typed, so there's nothing to clear."
+    :released(field, steps) => "Released {field.label}, which was {field.with_unit(steps)}."
+    :no_conflict => "There's no conflict, so nothing needs to be released."
   }
 }
 
@@ -29,18 +31,36 @@ fn range(field: Field) -> Text {
 
 pub fn conflict(clash: Clash) -> Text {
   match clash {
-    :mismatch(field, first, second) =>
-      "{field.label} can't be both {origin(field, first)} and {origin(field, second)}."
+    :mismatch(field, first, second) => {
+      // Two amounts that round to the same value need more places to show how they differ.
+      extra_places = if field.round(first.amount) == field.round(second.amount) { 2 } else { 0 }
+      both = [first, second].map(known => origin(field, known, extra_places))
+      "{field.label} can't be both {both.join(" and ")}."
+    }
     :out_of_range(field, known) =>
-      "{field.label} would be {origin(field, known)}, but has to be {range(field)}."
+      "{field.label} would be {origin(field, known, 0)}, but has to be {range(field)}."
     :no_value(field, sources) => "No value of {field.label} fits {labels(sources.list())}."
   }
 }
 
-fn origin(field: Field, known: Known) -> Text {
+fn origin(field: Field, known: Known, extra_places: Int) -> Text {
+  number = if extra_places == 0
+      and known.rule is not none
+      and field.round(known.amount) is some(steps) {
+    field.number(steps)
+  } else {
+    known.amount.to_fixed(field.scale.places + extra_places)
+  }
+
   source = if known.rule is none { "typed" } else { "from {labels(known.sources.list())}" }
-  in_range = field.round(known.amount).map(steps => field.number(steps))
-  "{in_range else known.amount.to_fixed(field.scale.places)}{field.scale.unit} ({source})"
+  "{number}{field.scale.unit} ({source})"
+}
+
+pub fn offer(choice: Offer) -> Text {
+  field = choice.entry.field
+  becomes = choice.becomes.map(steps => field.with_unit(steps)) else "undetermined"
+  rest = if choice.conflicts_left > 0 { ", but a conflict remains" } else { "" }
+  "{field.label} {field.with_unit(choice.entry.steps)} → {becomes}{rest}"
 }
 
 // Returns the lines that explain how a field got its value, or how it could get one.

@@ -1,0 +1,11 @@
+import ./field_set { FieldSet }
+
+test "two amounts that round to the same value are shown with more places" {
+  typed = Known { amount: 33.0, sources: FieldSet.only(:wind_speed) }
+  sources = FieldSet.only(:headwind).union(FieldSet.only(:crosswind))
+  expect conflict(:mismatch(:wind_speed, typed, Known {
+    amount: 33.021,
+    sources,
+    rule: :wind_by_parts,
+  })) == "Wind speed can't be both 33.000 kt (typed) and 33.021 kt (from Headwind and Crosswind)."
+}
