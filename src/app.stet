@@ -1,7 +1,10 @@
 // The state of the interface, and what the instructor can do to it. This module knows nothing about
 // the screen or the keys.
+import io
+import ./export { Refusal }
 import ./fields { BadValue, Field }
 import ./form { Form, Offer }
+import ./solver { Entry }
 
 pub data Menu { offers: List<Offer>, chosen: Size } where chosen < offers.size
 
@@ -9,6 +12,7 @@ pub type Mode =
   | browsing
   | editing(draft: Text)  // The form doesn't see a draft until it's confirmed.
   | releasing(Menu)
+  | asking_to_replace
 
 // What the last action did, or why it was refused.
 pub type Notice =
@@ -17,17 +21,33 @@ pub type Notice =
   | nothing_to_clear(Field)
   | released(Field, steps: Int)
   | no_conflict
+  | not_exported(Refusal)
+  | not_saved(reason: Text)
 
-pub type Action = move(rows: Int) | write(Text) | erase | confirm | cancel | clear | release
+pub type Action =
+  | move(rows: Int)
+  | write(Text)
+  | erase
+  | confirm
+  | cancel
+  | clear
+  | release
+  | export
+  | agree
 
 pub type App {
+  pub readonly file: Path,
   pub readonly form: Form,
   pub readonly selected: Field = :distance,
   pub readonly mode: Mode = :browsing,
   pub readonly notice: Notice? = none,
+  last_export: List<Entry>? = none,
 }
 
-pub fn App.new() -> App { App { form: Form.new() } }
+pub fn App.new(file: Path) -> App { App { file, form: Form.new() } }
+
+// Whether the file was written from the entries as they are now.
+pub fn App.is_exported(self) -> Bool { @last_export == @form.entries }
 
 pub fn App.apply(edit self, action: Action) {
   @notice = none
@@ -35,6 +55,10 @@ pub fn App.apply(edit self, action: Action) {
     :browsing => @browse(action)
     :editing(draft) => @edit_draft(draft, action)
     :releasing(menu) => @choose_offer(menu, action)
+    :asking_to_replace => {
+      if action is :agree | :cancel { @mode = :browsing }
+      if action is :agree { @export(may_replace: true) }
+    }
   }
 }
 
@@ -48,7 +72,8 @@ fn App.browse(edit self, action: Action) {
     }
     :clear | :erase => @clear(@selected)
     :release => @open_offers()
-    :cancel => {}
+    :export => @export(may_replace: false)
+    :cancel | :agree => {}
   }
 }
 
@@ -63,7 +88,7 @@ fn App.edit_draft(edit self, draft: Str, action: Action) {
       @commit(draft)
       if @mode is :browsing { @move(rows) }
     }
-    :release => {}
+    :release | :export | :agree => {}
   }
 }
 
@@ -113,8 +138,22 @@ fn App.choose_offer(edit self, menu: Menu, action: Action) {
       @mode = :browsing
     }
     :cancel => @mode = :browsing
-    :write(_) | :erase | :clear | :release => {}
+    :write(_) | :erase | :clear | :release | :export | :agree => {}
   }
+}
+
+fn App.export(edit self, may_replace: Bool) {
+  export.save(@form, @file, may_replace) catch e {
+    match e {
+      Refusal(reason) => @notice = :not_exported(reason)
+      io.Error(problem) if problem.reason is :exists => @mode = :asking_to_replace
+      io.Error(problem) => @notice = :not_saved("{problem.reason}")
+    }
+
+    return
+  }
+
+  @last_export = @form.entries
 }
 
 fn App.move(edit self, rows: Int) {

@@ -19,13 +19,20 @@ pub fn action_for(event: Event, mode: Mode) -> Action? {
 // A draft takes every character, so that "1,5" is refused instead of being read as 15.
 fn char_action(char: Char, mode: Mode) -> Action? {
   if mode is :editing(_) or char is '0'..='9' | '-' | '+' | '.' | ',' { return :write("{char}") }
-  if char is 'r' { :release } else { none }
+  match char {
+    'r' => :release
+    'x' => :export
+    'y' if mode is :asking_to_replace => :agree
+    'n' if mode is :asking_to_replace => :cancel
+    else => none
+  }
 }
 
 pub fn help(mode: Mode) -> Str {
   match mode {
-    :browsing => "↑↓ move  0-9 type  Enter edit  Del clear  r release  q quit"
+    :browsing => "↑↓ move  0-9 type  Enter edit  Del clear  r release  x export  q quit"
     :editing(_) => "Enter accept  ↑↓ accept and move  Esc cancel"
     :releasing(_) => "↑↓ choose  Enter release  Esc keep them all"
+    :asking_to_replace => "y yes  n no"
   }
 }

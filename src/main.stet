@@ -1,4 +1,4 @@
-// approach
+// approach [FILE]
 //
 // A form for the starting state of a simulated landing.
 import cli
@@ -10,7 +10,11 @@ import ./app { App }
 import ./view
 
 // Sets up a simulated approach to a runway.
-data Options is cli.Cli {}
+data Options {
+  file: cli.File?,  // where to export the starting state (default: approach.json)
+}
+
+Options is cli.Cli { file as "FILE" }
 
 // How long the program has to finish after a signal such as SIGTERM.
 const time_to_stop = 5s
@@ -31,8 +35,8 @@ fn run_on_screen(edit app: App) -> ui.Ending {
 }
 
 fn main() -> u8 {
-  _ = cli.read<Options>("approach") catch e { return cli.report(e) }
-  var app = App.new()
+  options = cli.read<Options>("approach") catch e { return cli.report(e) }
+  var app = App.new(options.file?.path() else "approach.json")
   ending = run_on_screen(edit app) catch e {
     return io.report(1, "approach: can't use the terminal: {e}")
   }

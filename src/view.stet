@@ -2,6 +2,7 @@
 import extra/term_ui as ui
 import extra/tui { Style }
 import ./app { App, Menu }
+import ./export
 import ./fields { Field }
 import ./form { Form }
 import ./keys
@@ -9,6 +10,7 @@ import ./wording
 
 const muted = Style { dim: true }
 const alarm = Style { color: :red, bold: true }
+const success = Style { color: :green, bold: true }
 
 // The form also has a marker, a status, a scrollbar and borders. It leaves 30 of 80 columns.
 const label_width = 16
@@ -30,13 +32,17 @@ pub fn show(edit app: App) {
     ui.panel("Approach setup", width: :fixed(form_width), () => field_list(app))
     ui.column(width: :fill, () => {
       details_panel(app.form, app.selected)
-      status_panel(app.form)
+      status_panel(app)
     })
   })
 
   notice_line(app)
   ui.label(keys.help(app.mode), style: muted)
-  if app.mode is :releasing(menu) { release_dialog(menu) }
+  match app.mode {
+    :releasing(menu) => release_dialog(menu)
+    :asking_to_replace => question("Replace the file?", "{app.file.display()} already exists.")
+    :browsing | :editing(_) => {}
+  }
 }
 
 // The list only highlights the selection and keeps it in view. `App` is what moves it.
@@ -45,7 +51,7 @@ fn field_list(app: App) {
 }
 
 fn field_row(app: App, field: Field) {
-  (number, status, style) = if field == app.selected and app.mode is :editing(draft) {
+  (number, word, style) = if field == app.selected and app.mode is :editing(draft) {
     ("{draft.last_bytes(number_width - 1)}_", "editing", Style { color: :yellow, bold: true })
   } else {
     cell_look(app.form, field)
@@ -54,7 +60,7 @@ fn field_row(app: App, field: Field) {
   is_source = app.form.cell(app.selected) is :derived(derived) and derived.sources.has(field)
   marker = if is_source { "• " } else { "  " }
   value = number.pad_start(number_width) + field.scale.unit.pad_end(unit_width)
-  ui.label(marker + field.label.pad_end(label_width) + value + status, style: style)
+  ui.label(marker + field.label.pad_end(label_width) + value + word, style: style)
 }
 
 // Returns a field's number, the word for its status, and its style.
@@ -74,11 +80,25 @@ fn details_panel(filled: Form, field: Field) {
   })
 }
 
-fn status_panel(filled: Form) {
-  if filled.conflicts().is_empty() { return }
-  ui.panel("Conflict", height: :fill, gap: 1, border_style: alarm, () => {
-    ui.text("Press r to release a value.", style: alarm)
-    for clash in filled.conflicts() { ui.text(wording.conflict(clash)) }
+fn status_panel(app: App) {
+  match export.refusal(app.form) {
+    some(:conflict) => {
+      clashes = app.form.conflicts().map(clash => wording.conflict(clash))
+      status("Conflict", alarm, "Press r to release a value.", clashes)
+    }
+    some(:incomplete(missing)) => status("Incomplete", Style {}, wording.undetermined(missing), [
+      "Type any value that you know.",
+    ])
+    none if app.is_exported() =>
+      status("Exported", success, "This setup was saved.", [app.file.display()])
+    none => status("Ready", success, "Press x to export.", [app.file.display()])
+  }
+}
+
+fn status(title: Str, style: Style, headline: Str, paragraphs: [Text]) {
+  ui.panel(title, height: :fill, gap: 1, border_style: style, () => {
+    ui.text(headline, style: style)
+    for paragraph in paragraphs { ui.text(paragraph) }
   })
 }
 
@@ -95,7 +115,15 @@ fn release_dialog(menu: Menu) {
   })
 }
 
+fn question(title: Str, text: Str) {
+  ui.dialog("question", title, () => {
+    ui.text(text)
+    ui.label("y yes  n no", style: muted)
+  })
+}
+
 fn notice_line(app: App) {
   notice = app.notice else return ui.label("")
-  ui.label(wording.notice(notice), style: if notice is :refused(_, _) { alarm } else { Style {} })
+  is_refusal = notice is :refused(_, _) | :not_exported(_) | :not_saved(_)
+  ui.text(wording.notice(notice), style: if is_refusal { alarm } else { Style {} })
 }

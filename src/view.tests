@@ -1,4 +1,8 @@
 // These tests type into the view and read its screen, with no terminal.
+import io
+import system { FakeDisk }
+
+with Fs, Disk, FileInfo, FileControl = FakeDisk.new()
 
 const up = "\x1b[A"
 const down = "\x1b[B"
@@ -8,7 +12,7 @@ const backspace = "\x7f"
 
 // Returns the screen after each group of keys has been typed in turn.
 fn screen_after(groups: [Str], size: (Int, Int) = (80, 24)) -> Text {
-  var app = App.new(), session = ui.Session.new(size), screen = ""
+  var app = App.new("out.json"), session = ui.Session.new(size), screen = ""
   for group in groups {
     session.send_keys(group, uses_alt: false)
     screen =
@@ -136,3 +140,49 @@ test "Esc releases nothing, and other keys don't reach the form meanwhile" {
 }
 
 test "r says so if there's no conflict" { expect shows(screen_after([glide, "r"]), "no conflict") }
+
+const calm = glide
+  + at(:elevation, "400\r")
+  + at(:airspeed, "140\r")
+  + at(:runway_heading, "240\r")
+  + at(:wind_speed, "0\r")
+
+test "x exports a finished setup, and the status follows later changes" {
+  expect shows(screen_after([calm]), "Press x to export.") and not io.exists("out.json")
+  expect shows(screen_after([calm, "x"]), "This setup was saved.")
+  expect io.read_text("out.json").contains(`"altitude_ft": 1992`)
+  expect shows(screen_after([calm, "xy", "6\r"]), "Press x to export.")
+}
+
+test "x says why it can't export" {
+  expect shows(
+    screen_after([calm, at(:height, "2000\r"), "xy"]),
+    "Not exported: the setup has a conflict.",
+  )
+  expect shows(
+    screen_after([calm, at(:elevation, delete), "xy"]),
+    "Not exported: Runway elevation and Altitude are undetermined.",
+  )
+  expect not io.exists("out.json")
+}
+
+test "x in a draft doesn't export the value that's being replaced" {
+  expect shows(screen_after([calm, "6x"]), "Distance 6x_") and not io.exists("out.json")
+}
+
+test "a file is replaced only after y" {
+  io.save("out.json", "mine")
+  expect shows(screen_after([calm, "x", each("", "\r", "x", "7\r")]), "out.json already exists.")
+  expect shows(screen_after([calm, "x", each("n", escape), "y"]), "Press x to export.")
+  expect io.read_text("out.json") == "mine"
+  expect shows(screen_after([calm, "xy"]), "This setup was saved.")
+  expect io.read_text("out.json").contains("distance_nm")
+}
+
+test "a failed export says so, and keeps the entries and the old file" {
+  io.save("out.json", "mine")
+  Fs.free_bytes = 0
+  screen = screen_after([calm, "xy"])
+  expect shows(screen, "Not exported: the file can't be written") and shows(screen, "5.00 NM typed")
+  expect shows(screen, "Press x to export.") and io.read_text("out.json") == "mine"
+}

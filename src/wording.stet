@@ -1,6 +1,7 @@
 // The sentences that the screen shows.
 import ./app { Notice }
 import ./derivation { Clash, Known }
+import ./export
 import ./fields { BadValue, Field }
 import ./form { Form, Offer }
 import ./rules { Rule }
@@ -14,6 +15,10 @@ pub fn notice(event: Notice) -> Text {
     :nothing_to_clear(field) => "{field.label} isn't typed, so there's nothing to clear."
     :released(field, steps) => "Released {field.label}, which was {field.with_unit(steps)}."
     :no_conflict => "There's no conflict, so nothing needs to be released."
+    :not_exported(:conflict) =>
+      "Not exported: the setup has a conflict. Press r to release a value."
+    :not_exported(:incomplete(missing)) => "Not exported: {undetermined(missing)}"
+    :not_saved(reason) => "Not exported: the file can't be written: {reason}."
   }
 }
 
@@ -27,6 +32,11 @@ fn bad_value(field: Field, problem: BadValue) -> Text {
 
 fn range(field: Field) -> Text {
   "from {field.number(field.scale.low)} to {field.with_unit(field.scale.high)}"
+}
+
+pub fn undetermined(missing: [Field]) -> Text {
+  if missing.size > 3 { return "{missing.size} fields are undetermined." }
+  "{labels(missing)} {if missing.size == 1 { "is" } else { "are" }} undetermined."
 }
 
 pub fn conflict(clash: Clash) -> Text {
@@ -71,6 +81,9 @@ pub fn explanation(filled: Form, field: Field) -> List<Text> {
       entries = derived.sources.list().filter_map(source => entry(filled, source))
       ["= {derived.rule.formula}", "Derived from these entries:"] + entries
     }
+    :undetermined if not export.is_needed(filled, field) => [
+      "Undetermined, and not needed in a calm.",
+    ]
     :undetermined if not filled.conflicts().is_empty() => [
       "Undetermined. Nothing is derived from entries that conflict.",
     ]
