@@ -8,11 +8,13 @@ import ./solver { Entry }
 
 pub data Menu { offers: List<Offer>, chosen: Size } where chosen < offers.size
 
+pub type Question = replace_file | discard_entries
+
 pub type Mode =
   | browsing
   | editing(draft: Text)  // The form doesn't see a draft until it's confirmed.
   | releasing(Menu)
-  | asking_to_replace
+  | asking(Question)
 
 // What the last action did, or why it was refused.
 pub type Notice =
@@ -34,6 +36,7 @@ pub type Action =
   | release
   | export
   | agree
+  | quit
 
 pub type App {
   pub readonly file: Path,
@@ -41,6 +44,7 @@ pub type App {
   pub readonly selected: Field = :distance,
   pub readonly mode: Mode = :browsing,
   pub readonly notice: Notice? = none,
+  pub readonly has_quit: Bool = false,
   last_export: List<Entry>? = none,
 }
 
@@ -55,10 +59,7 @@ pub fn App.apply(edit self, action: Action) {
     :browsing => @browse(action)
     :editing(draft) => @edit_draft(draft, action)
     :releasing(menu) => @choose_offer(menu, action)
-    :asking_to_replace => {
-      if action is :agree | :cancel { @mode = :browsing }
-      if action is :agree { @export(may_replace: true) }
-    }
+    :asking(question) => @answer(question, action)
   }
 }
 
@@ -73,6 +74,8 @@ fn App.browse(edit self, action: Action) {
     :clear | :erase => @clear(@selected)
     :release => @open_offers()
     :export => @export(may_replace: false)
+    :quit if @form.entries.is_empty() or @is_exported() => @has_quit = true
+    :quit => @mode = :asking(:discard_entries)
     :cancel | :agree => {}
   }
 }
@@ -88,7 +91,7 @@ fn App.edit_draft(edit self, draft: Str, action: Action) {
       @commit(draft)
       if @mode is :browsing { @move(rows) }
     }
-    :release | :export | :agree => {}
+    :release | :export | :agree | :quit => {}
   }
 }
 
@@ -138,7 +141,16 @@ fn App.choose_offer(edit self, menu: Menu, action: Action) {
       @mode = :browsing
     }
     :cancel => @mode = :browsing
-    :write(_) | :erase | :clear | :release | :export | :agree => {}
+    :write(_) | :erase | :clear | :release | :export | :agree | :quit => {}
+  }
+}
+
+fn App.answer(edit self, question: Question, action: Action) {
+  if action is :agree | :cancel { @mode = :browsing }
+  if action is not :agree { return }
+  match question {
+    :replace_file => @export(may_replace: true)
+    :discard_entries => @has_quit = true
   }
 }
 
@@ -146,7 +158,7 @@ fn App.export(edit self, may_replace: Bool) {
   export.save(@form, @file, may_replace) catch e {
     match e {
       Refusal(reason) => @notice = :not_exported(reason)
-      io.Error(problem) if problem.reason is :exists => @mode = :asking_to_replace
+      io.Error(problem) if problem.reason is :exists => @mode = :asking(:replace_file)
       io.Error(problem) => @notice = :not_saved("{problem.reason}")
     }
 

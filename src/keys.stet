@@ -22,8 +22,9 @@ fn char_action(char: Char, mode: Mode) -> Action? {
   match char {
     'r' => :release
     'x' => :export
-    'y' if mode is :asking_to_replace => :agree
-    'n' if mode is :asking_to_replace => :cancel
+    'q' => :quit
+    'y' if mode is :asking(_) => :agree
+    'n' if mode is :asking(_) => :cancel
     else => none
   }
 }
@@ -33,6 +34,6 @@ pub fn help(mode: Mode) -> Str {
     :browsing => "↑↓ move  0-9 type  Enter edit  Del clear  r release  x export  q quit"
     :editing(_) => "Enter accept  ↑↓ accept and move  Esc cancel"
     :releasing(_) => "↑↓ choose  Enter release  Esc keep them all"
-    :asking_to_replace => "y yes  n no"
+    :asking(_) => "y yes  n no"
   }
 }

@@ -23,10 +23,9 @@ pub fn show(edit app: App) {
   ui.intercept_keys(event => {
     action = keys.action_for(event, app.mode) else return false
     app.apply(action)
+    if app.has_quit { ui.quit() }
     true
   })
-
-  if ui.is_pressed(:char('q')) { ui.quit() }
 
   ui.row(height: :fill, () => {
     ui.panel("Approach setup", width: :fixed(form_width), () => field_list(app))
@@ -40,7 +39,8 @@ pub fn show(edit app: App) {
   ui.label(keys.help(app.mode), style: muted)
   match app.mode {
     :releasing(menu) => release_dialog(menu)
-    :asking_to_replace => question("Replace the file?", "{app.file.display()} already exists.")
+    :asking(:discard_entries) => question("Quit?", "These entries haven't been exported.")
+    :asking(:replace_file) => question("Replace the file?", "{app.file.display()} already exists.")
     :browsing | :editing(_) => {}
   }
 }

@@ -186,3 +186,17 @@ test "a failed export says so, and keeps the entries and the old file" {
   expect shows(screen, "Not exported: the file can't be written") and shows(screen, "5.00 NM typed")
   expect shows(screen, "Press x to export.") and io.read_text("out.json") == "mine"
 }
+
+fn quits_after(typed: Str) -> Bool {
+  var app = App.new("out.json"), session = ui.Session.new((80, 24))
+  session.send_keys(typed, uses_alt: false)
+  _ = session.render((edit provider) => with ui.View = edit provider { show(edit app) })
+  session.has_quit()
+}
+
+test "q asks first only if entries would be lost" {
+  expect quits_after("q") and quits_after(calm + "xq")
+  expect not quits_after(calm + "6\rq") and not quits_after("5\rqny")
+  expect shows(screen_after(["5\rq"]), "These entries haven't been exported.")
+  expect quits_after("5\rqy")
+}
