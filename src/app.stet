@@ -54,12 +54,45 @@ pub fn App.new(file: Path) -> App { App { file, form: Form.new() } }
 pub fn App.is_exported(self) -> Bool { @last_export == @form.entries }
 
 pub fn App.apply(edit self, action: Action) {
+  // Only the entry that the instructor is acting on can change.
+  claim every field: Field {
+    if not (old self).is_aimed_at(field, action) { @form.typed(field) == (old @form).typed(field) }
+  }
+
+  // It gets a new value only from the draft.
+  claim every field: Field {
+    if @form.typed(field) is some(steps) and (old @form).typed(field) != steps {
+      old @mode is :editing(draft) and field.parse(draft) returns parsed and parsed == steps
+    }
+  }
+
+  // It never disappears without a notice of what it was.
+  claim every field: Field {
+    if (old @form).typed(field) is some(steps) and @form.typed(field) is none {
+      @notice == :cleared(field, steps) or @notice == :released(field, steps)
+    }
+  }
+
+  // A valid draft is always accepted, even if it causes a conflict.
+  claim if old @mode is :editing(draft) and action is :confirm and not draft.is_blank() {
+    if (old @selected).parse(draft) returns steps { @form.typed(old @selected) == steps }
+  }
+
   @notice = none
   match copy @mode {
     :browsing => @browse(action)
     :editing(draft) => @edit_draft(draft, action)
     :releasing(menu) => @choose_offer(menu, action)
     :asking(question) => @answer(question, action)
+  }
+}
+
+spec fn App.is_aimed_at(self, field: Field, action: Action) -> Bool {
+  match @mode {
+    :browsing => action is :clear | :erase and field == @selected
+    :editing(_) => action is :confirm | :move(_) and field == @selected
+    :releasing(menu) => action is :confirm and field == menu.offers[menu.chosen].entry.field
+    :asking(_) => false
   }
 }
 
@@ -135,9 +168,10 @@ fn App.choose_offer(edit self, menu: Menu, action: Action) {
     :move(rows) =>
       @mode = :releasing(Menu { ..menu, chosen: (menu.chosen + rows).floor_mod(menu.offers.size) })
     :confirm => {
-      entry = menu.offers[menu.chosen].entry
-      @form.clear(entry.field)
-      @notice = :released(entry.field, entry.steps)
+      field = menu.offers[menu.chosen].entry.field
+      steps = @form.typed(field) else panic("only entries are offered")
+      @form.clear(field)
+      @notice = :released(field, steps)
       @mode = :browsing
     }
     :cancel => @mode = :browsing
