@@ -166,16 +166,22 @@ test "an entry that settles a conflict is offered before those that don't" {
     == [(:height, 0), (:distance, 1), (:descent_angle, 1)]
 }
 
-test "taking the first offer each time settles any form" (choices: [u8?; Field.all.size]) {
+fn expect_offers_settle(choices: [(Field, u8)]) {
   var filled = Form.new()
-  for at, field in Field.all {
-    filled.enter(field, likely_steps(field, choices[at] else continue))
-  }
-
+  for (field, choice) in choices { filled.enter(field, likely_steps(field, choice)) }
   while not filled.conflicts().is_empty() {
     offer = filled.offers()[0]
     expect filled.typed(offer.entry.field) == offer.entry.steps
     filled.clear(offer.entry.field)
     expect filled.value(offer.entry.field) == offer.becomes
   }
+}
+
+test "taking the first offer each time settles any form" (choices: [(Field, u8); 10]) {
+  expect_offers_settle(choices)
+}
+
+test "offers settle a form whose every field is typed" {
+  var rng = random.new(each(0..4))
+  expect_offers_settle(Field.all.map(field => (field, u8(rng.below(256)))))
 }

@@ -24,52 +24,60 @@ pub data Solution {
 pub fn solve(entries: [Entry]) -> Solution {
   var trusted = copy entries, conflicts = List<Clash>()
   loop {
-    if fit(trusted) is some(found) {
-      return Solution { derived: results(found), choices: choices(found), conflicts }
+    found = derive_all(trusted) catch conflict {
+      trusted.retain(entry => not conflict.sources().has(entry.field))
+      conflicts.push(conflict)
+      continue
     }
 
-    conflict = find_conflict(trusted)
-    trusted.retain(entry => not conflict.sources().has(entry.field))
-    conflicts.push(conflict)
+    return Solution { derived: results(found), choices: choices(found), conflicts }
   }
 }
 
-// Returns all that follows from the entries, or none if they conflict.
-//
+// Returns all that follows from the entries. If they don't fit, it finds the entry at which they
+// stopped fitting, and fails with the Clash that adding it causes.
+fn derive_all(entries: [Entry]) -> Derivation {
+  for count in reverse 0..=entries.size {
+    :fits(earlier) = fit(Derivation.new(), entries[..count], 0) else continue
+    var found = earlier
+    for entry in entries[count..] { found = found.fixing(entry.field, entry.amount()) }
+    return found
+  }
+
+  panic("an empty list fits")
+}
+
+// `blames` has the entries that can't all be exact.
+type Attempt = fits(Derivation) | blames(FieldSet)
+
 // Someone who types more values than are needed has had to round some of them. So the entries fit
 // if some can be taken as exact, and each of the others is what those give, rounded.
-fn fit(entries: [Entry]) -> Derivation? { fit_from(Derivation.new(), entries, 0) }
+//
+// Each entry from `at` on is first tried as exact, so the earliest are the sources wherever that
+// works. It's tried as rounded only if it's to blame, which keeps the search short.
+fn fit(found: Derivation, entries: [Entry], at: Int) -> Attempt {
+  for entry in entries {
+    known = found.get(entry.field) else continue
+    is_close = entry.field.steps_between(known.amount, entry.amount()) <= rounding
+    if not is_close { return :blames(known.sources) }
+  }
 
-// Each entry from `at` on is first tried as exact, and then as one that the others have to give.
-// So the earliest entries are the sources wherever that works.
-fn fit_from(found: Derivation, entries: [Entry], at: Int) -> Derivation? {
-  if entries.any(entry => entry.is_contradicted_by(found)) { return none }
   entry = entries.get(at) else {
-    return if entries.all(typed => found.get(typed.field) is not none) { copy found } else { none }
+    is_all_known = entries.all(typed => found.get(typed.field) is not none)
+    return if is_all_known { :fits(copy found) } else { :blames(FieldSet.empty()) }
   }
 
-  if found.get(entry.field) is none {
-    with_entry: Derivation? = found.fixing(entry.field, entry.amount()) catch _ { none }
-    if with_entry is some(next) and fit_from(next, entries, at + 1) is some(whole) { return whole }
+  if found.get(entry.field) is not none { return fit(found, entries, at + 1) }
+
+  as_exact = fit(found.fixing(entry.field, entry.amount()), entries, at + 1) catch clash {
+    :blames(clash.sources())
   }
 
-  fit_from(found, entries, at + 1)
-}
+  :blames(suspects) = as_exact else return as_exact
+  if not suspects.has(entry.field) { return as_exact }
 
-fn Entry.is_contradicted_by(self, found: Derivation) -> Bool {
-  known = found.get(@field) else return false
-  @field.steps_between(known.amount, @amount()) > rounding
-}
-
-// Finds the entry after which the list stopped fitting, and says what's wrong with adding it.
-fn find_conflict(entries: [Entry]) -> Clash {
-  for at, entry in reverse entries {
-    earlier = fit(entries[..at]) else continue
-    _ = earlier.fixing(entry.field, entry.amount()) catch clash { return clash }
-    break
-  }
-
-  panic("entries that don't fit have a clash")
+  as_rounded = fit(found, entries, at + 1)
+  if as_rounded is :blames(others) { :blames(suspects.union(others)) } else { as_rounded }
 }
 
 fn results(found: Derivation) -> Map<Field, Derived> {
