@@ -89,3 +89,76 @@ test "the file describes the flight that the entries came from" (seed: u64) {
     expect field.steps_between(state.at(key(field)).float(), flight.amount(field)) < 0.501
   }
 }
+
+// Whether `error` can be zero when each of these fields is moved by up to half a step.
+fn can_hold(state: json.Doc, linked: [Field], error: fn([F64]) -> F64) -> Bool {
+  var low = F64.infinity(), high = -F64.infinity()
+  for corner in 0..Int(3).pow(linked.size) {
+    amounts = List.filled_by(linked.size, at => {
+      shift = F64(corner / Int(3).pow(at) % 3 - 1) * 0.52 * linked[at].amount(1)
+      (state.at(key(linked[at])).as_float() else 0.0) + shift  // A calm's direction can be any.
+    })
+
+    low = low.min_ignoring_nan(error(amounts))
+    high = high.max_ignoring_nan(error(amounts))
+  }
+
+  low <= 0.0 <= high
+}
+
+fn sine(degrees: F64) -> F64 { degrees.to_radians().sin() }
+
+fn cosine(degrees: F64) -> F64 { degrees.to_radians().cos() }
+
+// Checks the file's own numbers against a textbook's equations.
+fn expect_flyable(file: Str) {
+  state = json.parse(file)
+  expect can_hold(
+    state,
+    [:distance, :height, :descent_angle],
+    v => v[1] * cosine(v[2]) - v[0] * 6076.1155 * sine(v[2]),
+  )
+  expect can_hold(state, [:distance, :ground_speed, :time], v => v[0] * 3600.0 - v[1] * v[2])
+  expect can_hold(state, [:height, :descent_rate, :time], v => v[0] * 60.0 - v[1] * v[2])
+  expect can_hold(state, [:altitude, :elevation, :height], v => v[0] - v[1] - v[2])
+  expect can_hold(state, [:headwind, :wind_speed, :wind_angle], v => v[0] - v[1] * cosine(v[2]))
+  expect can_hold(state, [:crosswind, :wind_speed, :wind_angle], v => v[0] - v[1] * sine(v[2]))
+  expect can_hold(state, [:crosswind, :airspeed, :crab_angle], v => v[0] - v[1] * sine(v[2]))
+  expect can_hold(
+    state,
+    [:ground_speed, :headwind, :airspeed, :crab_angle],
+    v => v[0] + v[1] - v[2] * cosine(v[3]),
+  )
+  expect can_hold(
+    state,
+    [:heading, :runway_heading, :crab_angle],
+    v => sine((v[0] - v[1] - v[2]) / 2.0),
+  )
+  if state.at("wind_speed_kt").float() > 0.0 {
+    expect can_hold(
+      state,
+      [:wind_direction, :runway_heading, :wind_angle],
+      v => sine((v[0] - v[1] - v[2]) / 2.0),
+    )
+  }
+}
+
+// Values that are only a little wrong are the likeliest to slip through.
+test "whatever is exported can be flown, even if entries were nearly right" {
+  var rng = random.new(each(0..10)), saved = 0, refused = 0
+  for _ in 0..40 {
+    flight = random_flight(edit rng)
+    var filled = Form.new()
+    for field in shuffled_fields(edit rng)[..8 + rng.below(4)] {
+      slip = if rng.below(3) == 0 { rng.below(21) - 10 } else { 0 }
+      filled.enter(field, field.round(flight.amount(field) + field.amount(slip)) else continue)
+    }
+
+    if refusal(filled) is :conflict { refused += 1 }
+    if refusal(filled) is not none { continue }
+    expect_flyable(exported(filled))
+    saved += 1
+  }
+
+  expect saved > 0 and refused > 0
+}

@@ -185,3 +185,23 @@ test "offers settle a form whose every field is typed" {
   var rng = random.new(each(0..4))
   expect_offers_settle(Field.all.map(field => (field, u8(rng.below(256)))))
 }
+
+test "either of a field's two possible values can be typed" {
+  var rng = random.new(each(0..50))
+  given = each(
+    [Field.wind_speed, :headwind][..],
+    [Field.wind_speed, :crosswind][..],
+    [Field.ground_speed, :airspeed, :wind_speed][..],
+    [Field.ground_speed, :airspeed, :wind_angle][..],
+    [Field.ground_speed, :wind_speed, :crab_angle][..],
+  )
+  filled = form_for(random_flight(edit rng), given)
+  for field in Field.all {
+    (low, high) = filled.choice(field) else continue
+    for steps in [low, high] {
+      var chosen = copy filled
+      chosen.enter(field, steps)
+      expect chosen.conflicts().is_empty()
+    }
+  }
+}

@@ -200,3 +200,36 @@ test "q asks first only if entries would be lost" {
   expect shows(screen_after(["5\rq"]), "These entries haven't been exported.")
   expect quits_after("5\rqy")
 }
+
+const likely_keys = [
+  up,
+  down,
+  down,
+  down,
+  delete,
+  escape,
+  backspace,
+  "\r",
+  "\r",
+  "5\r",
+  "140\r",
+  "0\r",
+  "-",
+  ".",
+  "é",
+  "r",
+  "r\r",
+  "x",
+  "y",
+  "n",
+  "\x1b[6~",
+]
+
+test "no keys make the view panic, on a screen of any size" (
+  choices: [u8; 40],
+  columns: u8,
+  rows: u8,
+) {
+  typed = choices.map(choice => likely_keys[choice % likely_keys.size])
+  _ = screen_after(typed, (columns % 100, rows % 30))
+}
