@@ -4,4 +4,5 @@ stet 55 sha384:26ddffcae810c9e652173bd82c143449b901fbec22662ef3d37be99e9c436ea6b
 limits src/main.stet
   may run nothing
   may edit args, approach.json
-  only src/export may use files
+  only src/export may use files except files.read
+  only src/export, test/run may use files.read

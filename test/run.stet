@@ -1,19 +1,29 @@
-// Types into the built program, PROGRAM, on a terminal of its own, and checks what it draws.
-//
-// Keep this to starting, a key or two and quitting. Test whole screens with a ui.Session.
+// Types into the built program, PROGRAM, on a terminal of its own, and checks what it draws and
+// saves. Whole screens are tested in src/view.tests.
 import exec
+import io
 import net
 import settings
 import tasks
 import extra/tui
 
-// Plays the program's output on `screen`, which is a terminal emulator, until that shows `text`.
-fn wait_for(terminal: net.Conn, edit screen: tui.Pane, text: Str) {
+const up = "\x1b[A"
+const down = "\x1b[B"
+
+// Sends the keys, and plays the program's output on a terminal emulator until that shows `text`.
+fn type_until(terminal: net.Conn, edit screen: tui.Pane, keys: Str, text: Str) {
+  terminal.add(keys.bytes)
   while not screen.frame(0).text().contains(text) {
-    output = tasks.limit_waits(10s, () => terminal.next()) catch _ { none }
+    output = tasks.limit_waits(20s, () => terminal.next()) catch _ { none }
     _ = screen.push(output else panic("it didn't show {text}, but {screen.frame(0).text()}"))
   }
 }
+
+// Typing every field is the most that the solver can be given.
+const every_field = [
+  "5", "1592", "3", "2:27.2", "122.3", "649", "400", "1992", "140", "240", "210", "20", "-30",
+  "17.3", "-10", "-4.1", "235.9",
+]
 
 fn main() {
   program = settings.program("PROGRAM") else panic("PROGRAM isn't set")
@@ -25,15 +35,22 @@ fn main() {
     input_permit: exec.any_input(),
   }
 
-  :started(child) = exec.start(program, options) else panic("it didn't start")
+  :started(child) = exec.start("{program} lesson.json", options) else panic("it didn't start")
   terminal = Exec.stream(child, :input) else panic("it has no terminal")
   var screen = tui.Pane.new(80, 24, 0)
-  wait_for(terminal, edit screen, "Distance")
-  terminal.add("5\r".bytes)
-  wait_for(terminal, edit screen, "5.00 NM")
-  terminal.add("qy".bytes)
+  type_until(terminal, edit screen, "", "Distance")
+  type_until(terminal, edit screen, every_field.join(down) + down, "Press x to export.")
+
+  type_until(terminal, edit screen, "{up}{up}{up}25\rx", "Not exported: the setup has a conflict.")
+  if io.exists("lesson.json") { panic("it exported a conflict") }
+
+  type_until(terminal, edit screen, "r", "Crosswind 25.0 kt → -10.0 kt")
+  type_until(terminal, edit screen, "\rx", "This setup was saved.")
+  saved = io.read_text("lesson.json")
+  if not saved.contains(`"crosswind_kt": -10.0`) { panic("it saved {saved}") }
 
   // Read to the end, since it can't end while the terminal's buffer is full.
-  while tasks.limit_waits(10s, () => terminal.next()) is not none {}
+  terminal.add("q".bytes)
+  while tasks.limit_waits(20s, () => terminal.next()) is not none {}
   if not exec.wait_for_end(child) is :exited(0) { panic("it didn't end cleanly") }
 }
