@@ -18,3 +18,26 @@
 5. When my entries conflict, I'm told which, and I choose the one to release.
 6. A contradictory setup is never exported. The file describes one approach that can be flown, with
    the values that the screen shows.
+
+## Other rules
+- A field has a fixed number of decimal places, and a value with more is refused, not rounded.
+- Distance, height, time, descent angle, descent rate, ground speed and airspeed have to be above
+  zero, and the descent and crab angles below 90°. No value has more than six whole digits. A typed
+  value outside its range is refused, and entries that would derive one are a conflict.
+- Extra entries agree if some of the entries, taken as exact, give each of the others once rounded.
+  The earliest are taken as exact wherever that works, and only those are named as sources. If
+  several were rounded, there may be no such choice, and a small difference is reported as a
+  conflict. Clearing an entry can bring that about too.
+- A conflict is reported once the form can derive the value that it's about. So an incomplete setup
+  may hide one, such as a headwind above the airspeed before the crosswind is known.
+- Nothing is derived from an entry while it's in a conflict.
+- Offers that leave the fewest conflicts come first, and then the oldest entries.
+- If the entries allow two values, such as a crosswind from either side, the field stays undetermined
+  and shows both.
+- The runway heading is derived from the wind direction and wind angle, from the aircraft heading
+  and crab angle, or from the aircraft heading, the wind's direction and speed, and the airspeed or
+  ground speed. In rarer combinations it has to be typed.
+- A calm needs no wind direction or wind angle, and one that has no value is exported as null.
+- Directions share one north, true or magnetic. A derived north is 360°, and 0 can be typed too.
+- A time can be typed as 2:30, and is shown in seconds.
+- The form starts blank each time. An export is never read back.
