@@ -1,5 +1,5 @@
 import random
-import ./samples { Flight, random_flight, shuffled_fields }
+import ./samples { Flight, plain_flight, random_flight, shuffled_fields }
 
 fn derive(values: [(Field, F64)]) -> Derivation {
   var derivation = Derivation.new()
@@ -34,6 +34,12 @@ test "a second value for a field is a clash" {
   expect derive([(:distance, 5.0), (:descent_angle, 3.0), (:height, 2000.0)]) fails :mismatch(
     :height, _, _,
   )
+}
+
+test "two routes to a field may differ by a hundredth of a step, and no more" {
+  path: List<(Field, F64)> = [(:elevation, 100.0), (:height, 1500.0)]
+  expect derive(path + [(:altitude, each(1599.991, 1600.009))]).shown(:altitude) == "1600"
+  expect derive(path + [(:altitude, each(1599.989, 1600.011))]) fails :mismatch(:altitude, _, _)
 }
 
 test "an aircraft that's at or below the runway is a clash" {
@@ -122,19 +128,16 @@ test "an entry that rules out one of two answers is a source of the other" {
   expect derivation.get(:crosswind)?.sources.list() == [:wind_speed, :headwind, :crab_angle]
 }
 
+test "a field whose two answers are both ruled out is a clash" {
+  // The wind would have to be -21.6 kt or -166.3 kt.
+  expect derive([(:ground_speed, 100.0), (:airspeed, 80.0), (:wind_angle, 20.0)]) fails :no_value(
+    :wind_speed, _,
+  )
+}
+
 test "a part of the wind can be as strong as the whole, but no stronger" {
   expect derive([(:wind_speed, 10.0), (:headwind, -10.0)]).shown(:wind_angle) == "180.0"
   expect derive([(:wind_speed, 10.0), (:headwind, 10.1)]) fails :no_value(:crosswind, _)
-}
-
-const plain_flight = Flight {
-  miles: 5.0,
-  slope: 3.0,
-  knots: 120.0,
-  elevation: 400.0,
-  track: 240.0,
-  wind_from: 277.0,
-  wind_knots: 19.0,
 }
 
 // Returns how fast a field changes with each of the flight's seven numbers, scaled to length 1.

@@ -63,6 +63,19 @@ test "two separate conflicts are both found" {
   expect filled.conflicting() == [[:elevation, :altitude], [:distance, :time, :ground_speed]]
 }
 
+test "speeds and angles that no wind can give are a conflict, in any order" {
+  var entries = each<List<(Field, Str)>>(
+    // A wind from ahead can't add to the ground speed.
+    [(:ground_speed, "100"), (:airspeed, "80"), (:wind_angle, "20")],
+    // A wind straight on the nose can't be the reason for a crab angle.
+    [(:ground_speed, "100"), (:wind_angle, "10"), (:crab_angle, "10")],
+  )
+  fields = entries.map(entry => entry.0)
+  var rng = random.new(each(0..12))
+  rng.shuffle(edit entries)
+  expect form_with(entries).conflicting() == [fields]
+}
+
 test "retyping an entry replaces it" {
   filled = form_with([(:distance, "5"), (:descent_angle, "3"), (:distance, "10")])
   expect filled.conflicts().is_empty() and shown(filled, :height) == "3184"

@@ -55,6 +55,17 @@ pub fn Flight.amount(self, field: Field) -> F64 {
   }
 }
 
+// Nothing about this flight is a special case.
+pub const plain_flight = Flight {
+  miles: 5.0,
+  slope: 3.0,
+  knots: 120.0,
+  elevation: 400.0,
+  track: 240.0,
+  wind_from: 277.0,
+  wind_knots: 19.0,
+}
+
 // Calms, and winds straight along or across the runway, come up often. The wind can be stronger
 // than the ground speed, unless it's from behind.
 pub fn random_flight(edit rng: random.Rng) -> Flight {
