@@ -78,3 +78,144 @@ test "the smallest values that can be typed aren't taken for zero" {
   // This is the crosswind of 0.1 kt at 0.1° off the runway.
   expect Rule.crab_without_crosswind.on_values([0.000_17]) is :open
 }
+
+// The formulas on the screen are only text, so the tests below read them as an instructor would.
+
+fn skip(edit text: Str, token: Str) -> Bool {
+  rest = text.trim_start().strip_prefix(token) else return false
+  text = rest
+  true
+}
+
+// Reads a sum from the start of the text, and returns its value for this flight.
+fn read_sum(edit text: Str, flight: Flight) -> F64 {
+  var total = read_product(edit text, flight)
+  loop {
+    if skip(edit text, "+") {
+      total += read_product(edit text, flight)
+    } else if skip(edit text, "−") {
+      total -= read_product(edit text, flight)
+    } else {
+      return total
+    }
+  }
+}
+
+fn read_product(edit text: Str, flight: Flight) -> F64 {
+  var product = read_term(edit text, flight)
+  loop {
+    if skip(edit text, "×") {
+      product *= read_term(edit text, flight)
+    } else if skip(edit text, "÷") {
+      product /= read_term(edit text, flight)
+    } else {
+      return product
+    }
+  }
+}
+
+fn read_term(edit text: Str, flight: Flight) -> F64 {
+  name = ["", "√", "sin", "cos", "tan", "asin", "atan", "atan2"].first_where(
+    function => text.trim_start().starts_with("{function}(")
+  )
+  value = if name is some(function) {
+    expect skip(edit text, "{function}(")
+    first = read_sum(edit text, flight)
+    second = if skip(edit text, ",") { some(read_sum(edit text, flight)) } else { none }
+    expect skip(edit text, ")")
+    call(function, first, second)
+  } else {
+    read_field(edit text, flight)
+  }
+
+  if skip(edit text, "²") { value * value } else { value }
+}
+
+fn call(function: Str, first: F64, second: F64?) -> F64 {
+  match (function, second) {
+    ("", none) => first
+    ("√", none) => first.sqrt()
+    ("sin", none) => first.sin()
+    ("cos", none) => first.cos()
+    ("tan", none) => first.tan()
+    ("asin", none) => first.asin()
+    ("atan", none) => first.atan()
+    ("atan2", some(adjacent)) => first.atan2(adjacent)
+    else => panic("{function} has the wrong number of arguments")
+  }
+}
+
+fn read_field(edit text: Str, flight: Flight) -> F64 {
+  for field in Field.all {
+    if skip(edit text, name_in_formulas(field)) { return flight.amount(field) * si_unit(field) }
+  }
+
+  panic("no field's name is at the start of {text}")
+}
+
+fn name_in_formulas(field: Field) -> Text {
+  match field {
+    :time => "time"
+    :airspeed => "airspeed"
+    else => field.label.lower_ascii()
+  }
+}
+
+// A formula leaves out the conversions, so it's worked out in meters, seconds and radians.
+fn si_unit(field: Field) -> F64 {
+  match field.scale.unit {
+    " NM" => 1852.0
+    " ft" => 0.3048
+    " s" => 1.0
+    " kt" => 1852.0 / 3600.0
+    " ft/min" => 0.3048 / 60.0
+    "°" => F64(1).to_radians()
+    else => panic("{field.label} has an unknown unit")
+  }
+}
+
+fn Rule.has_symbols(self) -> Bool {
+  not ["the ", "0, "].any(start => @formula.starts_with(start))
+}
+
+test "a formula in symbols names its rule's inputs, and gives the flight's value" {
+  rule = each(Rule.all.filter(each_rule => each_rule.has_symbols()))
+  expect Field.all.filter(field => rule.formula.contains(name_in_formulas(field))) == rule.inputs
+
+  var text = rule.formula
+  has_two_roots = skip(edit text, "±")
+  amount = read_sum(edit text, plain_flight) / si_unit(rule.target)
+  expect text.is_empty() and is_true_of(plain_flight, rule.target, amount)
+  expect has_two_roots == (rule.on(plain_flight) is :either(_, _))
+}
+
+test "a formula that says 0 is used in just the case that it names" {
+  rule = each(Rule.all.filter(each_rule => each_rule.formula.starts_with("0, ")))
+  (input, zero_at): (Field, List<F64>) = match rule.formula {
+    "0, in a calm" => (:wind_speed, [0.0])
+    "0, with the wind straight across" => (:wind_angle, [-90.0, 90.0])
+    "0, with the wind along the runway" => (:wind_angle, [0.0, 180.0])
+    "0, with no crab angle" => (:crab_angle, [0.0])
+    "0, with no crosswind" => (:crosswind, [0.0])
+    else => panic("{rule.formula} is an unknown case")
+  }
+
+  expect rule.inputs == [input]
+  for amount in [-90.0, 0.0, 45.0, 90.0, 180.0] {
+    expect rule.on_values([amount]) == if zero_at.has(amount) { :amount(0.0) } else { :open }
+  }
+}
+
+test "a formula in words describes what its rule is given" {
+  rule = each(Rule.all.filter(each_rule => each_rule.formula.starts_with("the ")))
+  sides = rule.inputs.count(input => input is :ground_speed | :airspeed | :wind_speed)
+  corners = rule.inputs.count(input => input is :wind_angle | :crab_angle)
+  expect rule.formula == match (sides, corners) {
+    (3, 0) => "the wind triangle, from its three sides"
+    (2, 0) if rule.target is :crab_angle => "the drift that the wind causes"
+    (2, 0) => "the wind triangle, by the law of cosines"
+    (2, 1) => "the wind triangle's third side"
+    (1, 2) => "the wind triangle, by the law of sines"
+    else => panic("{rule.name} doesn't solve the wind triangle")
+  }
+}
