@@ -1,6 +1,7 @@
 // These tests type into the view and read its screen, with no terminal.
 import io
 import system { FakeDisk }
+import ./samples { form_for, plain_flight }
 
 with Fs, Disk, FileInfo, FileControl = FakeDisk.new()
 
@@ -13,19 +14,24 @@ const backspace = "\x7f"
 // Returns the screen after each group of keys has been typed in turn.
 fn screen_after(groups: [Str], size: (Int, Int) = (80, 24)) -> Text {
   var app = App.new("out.json"), session = ui.Session.new(size), screen = ""
-  for group in groups {
-    session.send_keys(group, uses_alt: false)
-    screen =
-      session.render((edit provider) => with ui.View = edit provider { show(edit app) }).text()
-  }
-
+  for group in groups { screen = press(edit session, edit app, group) }
   screen
+}
+
+fn press(edit session: ui.Session, edit app: App, typed: Str) -> Text {
+  session.send_keys(typed, uses_alt: false)
+  session.render((edit provider) => with ui.View = edit provider { show(edit app) }).text()
+}
+
+fn side_panels(screen: Str) -> Text {
+  screen.lines().map(line => line.cut_text("││").1 else "").join(" ")
 }
 
 // Looks for text however it's spaced or wrapped, either across the screen or in the side panels.
 fn shows(screen: Str, text: Str) -> Bool {
-  side = screen.lines().map(line => line.cut_text("││").1 else "").join(" ")
-  [screen, side].any(part => part.replace("│", " ").words().list().join(" ").contains(text))
+  [screen, side_panels(screen)].any(
+    part => part.replace("│", " ").words().list().join(" ").contains(text)
+  )
 }
 
 // Returns the keys that move from the top of the form to a field, type there, and move back.
@@ -81,12 +87,75 @@ test "a derived field shows its formula, and the entries that produced it" {
   expect shows(screen, "• Distance 5.00 NM typed") and not shows(screen, "• Runway elevation")
 }
 
+// Returns the words in a field's row of the form.
+fn row(screen: Str, field: Field) -> Text {
+  cells = screen.lines()[1 + Int(field)].split_text("│").list()
+  cells[1].words().list().join(" ")
+}
+
+// Between them, these make every field a source.
+const ways_to_fill: List<List<Field>> = [
+  [
+    :distance,
+    :descent_angle,
+    :ground_speed,
+    :elevation,
+    :runway_heading,
+    :wind_direction,
+    :wind_speed,
+  ],
+  [:height, :time, :altitude, :airspeed, :headwind, :crosswind, :heading],
+  [:descent_rate, :ground_speed, :wind_angle, :crab_angle],
+]
+
+test "each row has its field's value and status, and a dot if the selected result relies on it" {
+  given = each(ways_to_fill)
+  filled = form_for(plain_flight, given)
+  expect given.all(field => not filled.results_of(field).is_empty())
+  typed = filled.entries.map(entry => at(entry.field, "{entry.field.number(entry.steps)}\r"))
+  var app = App.new("out.json"), session = ui.Session.new((80, 24))
+  _ = press(edit session, edit app, typed.join(""))
+  for selected in Field.all {
+    screen = press(edit session, edit app, if selected is :distance { "" } else { down })
+    sources = if filled.cell(selected) is :derived(derived) { derived.sources.list() } else { [] }
+    for field in Field.all {
+      dot = if sources.has(field) { "• " } else { "" }
+      value = filled.value(field).map(steps => field.with_unit(steps)) else "-{field.scale.unit}"
+      word = match (given.has(field), filled.value(field)) {
+        (true, _) => "typed"
+        (false, some(_)) => "derived"
+        (false, none) => "undetermined"
+      }
+
+      expect row(screen, field) == "{dot}{field.label} {value} {word}"
+      expect shows(side_panels(screen), "• {field.label} {value}") == sources.has(field)
+    }
+  }
+}
+
+test "the widest values are shown in full" {
+  field = each(Field.all)
+  steps = each(field.scale.low, field.scale.high)
+  screen = screen_after([at(field, "{field.number(steps)}\r")])
+  expect row(screen, field) == "{field.label} {field.with_unit(steps)} typed"
+}
+
 test "a typed field shows what it goes into" {
+  expect shows(screen_after(["5\r"]), "Typed. No result relies on it.")
+  expect shows(screen_after([too_high]), "Typed. It conflicts with other entries.")
   expect shows(screen_after([glide, at(:elevation, "400\r")]), "It goes into Height and Altitude.")
 }
 
 test "an undetermined field shows what would fill it in" {
   expect shows(screen_after([glide, select(:time)]), "or fill in: • Ground speed • Descent rate")
+}
+
+test "an undetermined field says so if a calm or a conflict is the reason" {
+  expect shows(screen_after([calm, select(:wind_angle)]), "Undetermined, and not needed in a calm.")
+  expect shows(
+    screen_after([too_high, select(:time)]),
+    "Nothing is derived from entries that conflict.",
+  )
 }
 
 test "a derived value can be fixed as an entry, but not cleared" {
@@ -109,6 +178,17 @@ test "a result that's out of range says what it would be" {
   expect shows(screen, "Height would be -400 ft (from Runway elevation and Altitude)")
 }
 
+test "a field that no value fits names the entries that rule it out" {
+  screen =
+    screen_after([at(:ground_speed, "100\r"), at(:airspeed, "80\r"), at(:wind_angle, "20\r")])
+  expect shows(screen, "No value of Wind speed fits Ground speed, True airspeed and Wind angle.")
+}
+
+test "every conflict is explained" {
+  screen = screen_after([at(:wind_speed, "5\r"), at(:headwind, "9\r"), too_high], (80, 30))
+  expect shows(screen, "No value of Crosswind fits") and shows(screen, "Height can't be both")
+}
+
 test "a short screen scrolls to the selected field" {
   expect shows(screen_after([select(:altitude)], (80, 7)), "Altitude - ft undetermined")
 }
@@ -127,6 +207,14 @@ test "r offers each entry of a conflict, with what it would become" {
   expect shows(screen, "Descent angle 3.00° → 3.77°")
   expect shows(screen, "Height 2000 ft → 1592 ft")
   expect not shows(screen, "400 ft →")
+}
+
+test "an offer says whether a conflict would remain" {
+  both_ways = glide + at(:time, "120\r") + at(:descent_rate, "796\r") + at(:height, "2000\r")
+  screen = screen_after([both_ways, "r"])
+  expect shows(screen, "Height 2000 ft → 1592 ft") and not shows(screen, "1592 ft, but")
+  expect shows(screen, "Distance 5.00 NM → undetermined, but a conflict remains")
+  expect not shows(screen_after([too_high, "r"]), "a conflict remains")
 }
 
 test "Enter releases the chosen entry, and says what it was" {
@@ -189,8 +277,7 @@ test "a failed export says so, and keeps the entries and the old file" {
 
 fn quits_after(typed: Str) -> Bool {
   var app = App.new("out.json"), session = ui.Session.new((80, 24))
-  session.send_keys(typed, uses_alt: false)
-  _ = session.render((edit provider) => with ui.View = edit provider { show(edit app) })
+  _ = press(edit session, edit app, typed)
   session.has_quit()
 }
 
