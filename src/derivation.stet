@@ -32,17 +32,62 @@ pub type Derivation {
   is_applied: [Bool; Rule.all.size] = [false; Rule.all.size],
   forks: List<Fork> = [],
 }
+  // Every value, and every pair of answers, is traced back to values that were fixed.
+  claim every field: Field {
+    if @get(field) is some(known) { @can_cite(known.sources) }
+  }
+  claim every fork in @forks { @can_cite(fork.sources) }
 
-pub fn Derivation.new() -> Derivation { Derivation {} }
+pub spec fn Derivation.is_fixed(self, field: Field) -> Bool {
+  @get(field) is some(known) and known.rule is none
+}
+
+// Whether the set has at least one field, and only fixed ones.
+pub spec fn Derivation.can_cite(self, sources: FieldSet) -> Bool {
+  sources.has_any() and every source: Field {
+    if sources.has(source) { @is_fixed(source) }
+  }
+}
+
+// Whether every value that `earlier` has is still here, and no others are fixed.
+spec fn Derivation.follows_from(self, earlier: Derivation) -> Bool {
+  every field: Field {
+    if earlier.get(field) is some(known) {
+      identical(@get(field), some(known))
+    } else {
+      not @is_fixed(field)
+    }
+  }
+}
+
+pub fn Derivation.new() -> Derivation {
+  claim every field: Field { result.get(field) is none }
+
+  Derivation {}
+}
 
 pub fn Derivation.get(self, field: Field) -> Known? { @values[Int(field)] }
 
 // Returns what's known once this field is fixed too, or fails with a Clash.
 pub fn Derivation.fixing(self, field: Field, amount: F64) -> Derivation {
+  claim if succeeds {
+    every other: Field {
+      if result.is_fixed(other) { other == field or @is_fixed(other) }
+    }
+  }
+
+  claim if fails clash {
+    clash.sources().has_any() and every source: Field {
+      if clash.sources().has(source) { source == field or @is_fixed(source) }
+    }
+  }
+
   var next = copy self
   next.learn(field, Known { amount, sources: FieldSet.only(field) })
   next.apply_rules()
   while next.forced_choice() is some((target, known)) {
+    decreases next.values.count(value => value is none)
+
     next.learn(target, known)
     next.apply_rules()
   }
@@ -59,6 +104,11 @@ pub fn Derivation.fork_for(self, field: Field) -> Fork? {
 // Finds a fork with one answer that leads to a clash. The other answer then also relies on the
 // entries that ruled it out.
 fn Derivation.forced_choice(self) -> (Field, Known)? {
+  claim if fails clash { @can_cite(clash.sources()) }
+  claim if succeeds and result is some((target, known)) {
+    @get(target) is none and known.rule is not none and @can_cite(known.sources)
+  }
+
   for fork in @forks {
     Fork { rule, sources, low, high } = fork
     if @get(rule.target) is not none { continue }
@@ -78,6 +128,9 @@ fn Derivation.forced_choice(self) -> (Field, Known)? {
 
 // Returns the entries that rule out this answer, or none if it's possible.
 fn Derivation.objection(self, fork: Fork, amount: F64) -> FieldSet? {
+  proved require @can_cite(fork.sources)
+  claim if result is some(sources) { @can_cite(sources) }
+
   var trial = self
   {
     trial.learn(fork.rule.target, Known { amount, sources: fork.sources, rule: fork.rule })
@@ -90,7 +143,13 @@ fn Derivation.objection(self, fork: Fork, amount: F64) -> FieldSet? {
 }
 
 fn Derivation.apply_rules(edit self) {
+  claim @follows_from(old self)
+  claim if fails clash { @can_cite(clash.sources()) }
+
   while @next_rule() is some((rule, sources)) {
+    invariant @follows_from(old self)
+    decreases @is_applied.count(is_applied => not is_applied)
+
     @is_applied[Int(rule)] = true
     outcome = rule.apply(input => @get(input)?.amount else panic("a rule reads only its inputs"))
     match outcome {
@@ -105,8 +164,14 @@ fn Derivation.apply_rules(edit self) {
 // The rule with the fewest sources goes first, so a result doesn't name entries that it can do
 // without.
 fn Derivation.next_rule(self) -> (Rule, FieldSet)? {
+  claim if result is some((rule, sources)) { not @is_applied[Int(rule)] and @can_cite(sources) }
+
   var best: (Rule, FieldSet)? = none
   for rule in Rule.all {
+    invariant if best is some((chosen, fewest)) {
+      not @is_applied[Int(chosen)] and @can_cite(fewest)
+    }
+
     if @is_applied[Int(rule)] { continue }
     sources = @sources_of(rule) else continue
     if best is some((_, fewest)) and fewest.count() <= sources.count() { continue }
@@ -118,12 +183,25 @@ fn Derivation.next_rule(self) -> (Rule, FieldSet)? {
 
 // Returns none unless all of the rule's inputs are known.
 fn Derivation.sources_of(self, rule: Rule) -> FieldSet? {
+  claim if result is some(sources) { @can_cite(sources) }
+
   var sources = FieldSet.empty()
-  for input in rule.inputs { sources = sources.union(try @get(input)?.sources) }
+  for at, input in rule.inputs {
+    invariant at == 0 or sources.has_any()
+    invariant every source: Field {
+      if sources.has(source) { @is_fixed(source) }
+    }
+
+    sources = sources.union(try @get(input)?.sources)
+  }
+
   sources
 }
 
 fn Derivation.learn(edit self, field: Field, found: Known) {
+  proved require @can_cite(found.sources)
+    or (found.rule is none and found.sources == FieldSet.only(field))
+
   if @get(field) is some(known) {
     if field.steps_between(known.amount, found.amount) <= noise { return }
     fail Clash.mismatch(field, known, found)

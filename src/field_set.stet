@@ -3,18 +3,40 @@ import ./fields { Field }
 
 pub type FieldSet { bits: u32 }
 
-pub fn FieldSet.empty() -> FieldSet { FieldSet { bits: 0 } }
+pub fn FieldSet.empty() -> FieldSet {
+  claim every field: Field { not result.has(field) }
 
-pub fn FieldSet.only(field: Field) -> FieldSet { FieldSet { bits: u32(1) << Int(field) } }
+  FieldSet { bits: 0 }
+}
 
-pub fn FieldSet.has(self, field: Field) -> Bool { (@bits & FieldSet.only(field).bits) != 0 }
+pub fn FieldSet.only(field: Field) -> FieldSet {
+  claim every other: Field { result.has(other) == (other == field) }
 
-pub fn FieldSet.union(self, other: FieldSet) -> FieldSet { FieldSet { bits: @bits | other.bits } }
+  FieldSet { bits: bit(field) }
+}
+
+fn bit(field: Field) -> u32 { u32(1) << Int(field) }
+
+pub fn FieldSet.has(self, field: Field) -> Bool { (@bits & bit(field)) != 0 }
+
+pub fn FieldSet.union(self, other: FieldSet) -> FieldSet {
+  claim every field: Field { result.has(field) == (@has(field) or other.has(field)) }
+
+  FieldSet { bits: @bits | other.bits }
+}
 
 pub fn FieldSet.count(self) -> Int { @bits.count_ones() }
 
 // The fields come in the order of the form.
-pub fn FieldSet.list(self) -> List<Field> { Field.all.filter(field => @has(field)) }
+pub fn FieldSet.list(self) -> List<Field> {
+  claim every field: Field { result.has(field) == @has(field) }
+
+  Field.all.filter(field => @has(field))
+}
+
+pub spec fn FieldSet.has_any(self) -> Bool {
+  any field: Field { @has(field) }
+}
 
 test "a set has just the fields that were put in it" (fields: List<Field>) {
   var set = FieldSet.empty()

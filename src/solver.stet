@@ -22,8 +22,42 @@ pub data Solution {
 
 // The entries are in the order that they were typed, with at most one for each field.
 pub fn solve(entries: [Entry]) -> Solution {
+  // A conflict names at least one entry, and nothing else, so there's always something to release.
+  claim every conflict in result.conflicts { are_entries(conflict.sources(), entries) }
+
+  // No entry is in two conflicts.
+  claim every at, conflict in result.conflicts {
+    every field: Field {
+      if conflict.sources().has(field) { not is_blamed(field, result.conflicts[..at]) }
+    }
+  }
+
+  // A result names at least one entry, and nothing else. None of them is in a conflict.
+  claim every field: Field {
+    if result.derived.get(field) is some(derived) {
+      are_entries(derived.sources, entries) and every source: Field {
+        if derived.sources.has(source) { not is_blamed(source, result.conflicts) }
+      }
+    }
+  }
+
+  claim terminates
+
   var trusted = copy entries, conflicts = List<Clash>()
   loop {
+    invariant every entry in trusted {
+      entries.has(entry) and not is_blamed(entry.field, conflicts)
+    }
+
+    invariant every conflict in conflicts { are_entries(conflict.sources(), entries) }
+    invariant every at, conflict in conflicts {
+      every field: Field {
+        if conflict.sources().has(field) { not is_blamed(field, conflicts[..at]) }
+      }
+    }
+
+    decreases trusted.size
+
     found = derive_all(trusted) catch conflict {
       trusted.retain(entry => not conflict.sources().has(entry.field))
       conflicts.push(conflict)
@@ -34,13 +68,41 @@ pub fn solve(entries: [Entry]) -> Solution {
   }
 }
 
+pub spec fn is_entry(field: Field, entries: [Entry]) -> Bool {
+  any entry in entries { entry.field == field }
+}
+
+pub spec fn are_entries(sources: FieldSet, entries: [Entry]) -> Bool {
+  sources.has_any() and every source: Field {
+    if sources.has(source) { is_entry(source, entries) }
+  }
+}
+
+pub spec fn is_blamed(field: Field, conflicts: [Clash]) -> Bool {
+  any conflict in conflicts { conflict.sources().has(field) }
+}
+
+spec fn fixes_only(found: Derivation, entries: [Entry]) -> Bool {
+  every field: Field {
+    if found.is_fixed(field) { is_entry(field, entries) }
+  }
+}
+
 // Returns all that follows from the entries. If they don't fit, it finds the entry at which they
 // stopped fitting, and fails with the Clash that adding it causes.
 fn derive_all(entries: [Entry]) -> Derivation {
+  claim if succeeds { fixes_only(result, entries) }
+  claim if fails clash { are_entries(clash.sources(), entries) }
+
   for count in reverse 0..=entries.size {
     :fits(earlier) = fit(Derivation.new(), entries[..count], 0) else continue
     var found = earlier
-    for entry in entries[count..] { found = found.fixing(entry.field, entry.amount()) }
+    for entry in entries[count..] {
+      invariant fixes_only(found, entries)
+
+      found = found.fixing(entry.field, entry.amount())
+    }
+
     return found
   }
 
@@ -56,6 +118,10 @@ type Attempt = fits(Derivation) | blames(FieldSet)
 // Each entry from `at` on is first tried as exact, so the earliest are the sources wherever that
 // works. It's tried as rounded only if it's to blame, which keeps the search short.
 fn fit(found: Derivation, entries: [Entry], at: Int) -> Attempt {
+  proved require fixes_only(found, entries)
+  claim if result is :fits(fitted) { fixes_only(fitted, entries) }
+  decreases max(entries.size - at, 0)
+
   for entry in entries {
     known = found.get(entry.field) else continue
     is_close = entry.field.steps_between(known.amount, entry.amount()) <= rounding
@@ -81,6 +147,10 @@ fn fit(found: Derivation, entries: [Entry], at: Int) -> Attempt {
 }
 
 fn results(found: Derivation) -> Map<Field, Derived> {
+  claim every field: Field {
+    if result.get(field) is some(derived) { found.can_cite(derived.sources) }
+  }
+
   var derived = Map<Field, Derived>()
   for field in Field.all {
     known = found.get(field) else continue
