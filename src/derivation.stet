@@ -1,7 +1,7 @@
 // Works out what follows from some exact values, and remembers which of them each result came from.
 import ./field_set { FieldSet }
 import ./fields { Field }
-import ./rules { Rule }
+import ./rules { Outcome, Rule }
 
 // Two routes to one field may differ by this much of a step, which allows for floating-point error.
 const noise = 0.01
@@ -26,9 +26,11 @@ pub fn Clash.sources(self) -> FieldSet {
 // A rule's two answers, such as a crosswind of the same strength from either side.
 pub data Fork { rule: Rule, sources: FieldSet, low: F64, high: F64 }
 
+type Values = [Known?; Field.all.size]
+
 // Every rule whose inputs are known has been applied, and agrees with what's known.
 pub type Derivation {
-  values: [Known?; Field.all.size] = [none; Field.all.size],
+  values: Values = [none; Field.all.size],
   is_applied: [Bool; Rule.all.size] = [false; Rule.all.size],
   forks: List<Fork> = [],
 }
@@ -37,31 +39,14 @@ pub type Derivation {
     if @get(field) is some(known) { @can_cite(known.sources) }
   }
   claim every fork in @forks { @can_cite(fork.sources) }
-
-pub spec fn Derivation.is_fixed(self, field: Field) -> Bool {
-  @get(field) is some(known) and known.rule is none
-}
-
-// Whether the set has at least one field, and only fixed ones.
-pub spec fn Derivation.can_cite(self, sources: FieldSet) -> Bool {
-  sources.has_any() and every source: Field {
-    if sources.has(source) { @is_fixed(source) }
+  // A rule that has been applied still holds.
+  claim every rule: Rule {
+    if @is_applied[Int(rule)] { @has_inputs(rule) and @obeys(rule) }
   }
-}
-
-// Whether every value that `earlier` has is still here, and no others are fixed.
-spec fn Derivation.follows_from(self, earlier: Derivation) -> Bool {
-  every field: Field {
-    if earlier.get(field) is some(known) {
-      identical(@get(field), some(known))
-    } else {
-      not @is_fixed(field)
-    }
-  }
-}
 
 pub fn Derivation.new() -> Derivation {
   claim every field: Field { result.get(field) is none }
+  claim result.obeys_all_rules()
 
   Derivation {}
 }
@@ -70,12 +55,19 @@ pub fn Derivation.get(self, field: Field) -> Known? { @values[Int(field)] }
 
 // Returns what's known once this field is fixed too, or fails with a Clash.
 pub fn Derivation.fixing(self, field: Field, amount: F64) -> Derivation {
+  // No earlier value changes, and the new one is there, with all that the rules make of it.
+  claim if succeeds { result.keeps(self) and result.obeys_all_rules() }
+  claim if succeeds {
+    result.get(field) is some(known) and is_near(field, known.amount, amount)
+  }
+
   claim if succeeds {
     every other: Field {
       if result.is_fixed(other) { other == field or @is_fixed(other) }
     }
   }
 
+  // A clash blames at least one fixed value, and nothing else.
   claim if fails clash {
     clash.sources().has_any() and every source: Field {
       if clash.sources().has(source) { source == field or @is_fixed(source) }
@@ -144,32 +136,41 @@ fn Derivation.objection(self, fork: Fork, amount: F64) -> FieldSet? {
 
 fn Derivation.apply_rules(edit self) {
   claim @follows_from(old self)
+  claim if succeeds { @is_settled() }
   claim if fails clash { @can_cite(clash.sources()) }
 
   while @next_rule() is some((rule, sources)) {
     invariant @follows_from(old self)
     decreases @is_applied.count(is_applied => not is_applied)
 
-    @is_applied[Int(rule)] = true
     outcome = rule.apply(input => @get(input)?.amount else panic("a rule reads only its inputs"))
+    prove identical(outcome, outcome_for(@values, rule)) by { cases rule }
+    spec before = @values
     match outcome {
       :amount(amount) => @learn(rule.target, Known { amount, sources, rule })
       :either(low, high) => @forks.push(Fork { rule, sources, low, high })
       :impossible => fail Clash.no_value(rule.target, sources)
       :open => {}
     }
+
+    proof only_inputs_matter(before, @values, rule)
+    @is_applied[Int(rule)] = true
   }
 }
 
 // The rule with the fewest sources goes first, so a result doesn't name entries that it can do
 // without.
 fn Derivation.next_rule(self) -> (Rule, FieldSet)? {
-  claim if result is some((rule, sources)) { not @is_applied[Int(rule)] and @can_cite(sources) }
+  claim if result is some((rule, sources)) {
+    not @is_applied[Int(rule)] and @has_inputs(rule) and @can_cite(sources)
+  }
+
+  claim if result is none { @is_settled() }
 
   var best: (Rule, FieldSet)? = none
   for rule in Rule.all {
     invariant if best is some((chosen, fewest)) {
-      not @is_applied[Int(chosen)] and @can_cite(fewest)
+      not @is_applied[Int(chosen)] and @has_inputs(chosen) and @can_cite(fewest)
     }
 
     if @is_applied[Int(rule)] { continue }
@@ -184,6 +185,7 @@ fn Derivation.next_rule(self) -> (Rule, FieldSet)? {
 // Returns none unless all of the rule's inputs are known.
 fn Derivation.sources_of(self, rule: Rule) -> FieldSet? {
   claim if result is some(sources) { @can_cite(sources) }
+  claim (result is not none) == @has_inputs(rule)
 
   var sources = FieldSet.empty()
   for at, input in rule.inputs {
@@ -208,5 +210,81 @@ fn Derivation.learn(edit self, field: Field, found: Known) {
   }
 
   if field.round(found.amount) is none { fail Clash.out_of_range(field, found) }
+  spec before = self
   @values[Int(field)] = found
+  prove every rule: Rule {
+    if before.has_inputs(rule) {
+      identical(outcome_for(before.values, rule), outcome_for(@values, rule))
+    }
+  } by {
+    only_inputs_matter(before.values, @values, rule)
+  }
+}
+
+// The rest of this file defines the terms that the claims use.
+
+pub spec fn Derivation.is_fixed(self, field: Field) -> Bool {
+  @get(field) is some(known) and known.rule is none
+}
+
+// Whether the set has at least one field, and only fixed ones.
+pub spec fn Derivation.can_cite(self, sources: FieldSet) -> Bool {
+  sources.has_any() and every source: Field {
+    if sources.has(source) { @is_fixed(source) }
+  }
+}
+
+pub spec fn Derivation.keeps(self, earlier: Derivation) -> Bool {
+  every field: Field {
+    if earlier.get(field) is not none { identical(@get(field), earlier.get(field)) }
+  }
+}
+
+// Whether nothing but results has been added since `earlier`.
+spec fn Derivation.follows_from(self, earlier: Derivation) -> Bool {
+  @keeps(earlier) and every field: Field {
+    if @is_fixed(field) { earlier.is_fixed(field) }
+  }
+}
+
+pub spec fn Derivation.has_inputs(self, rule: Rule) -> Bool {
+  every input in rule.inputs { @get(input) is not none }
+}
+
+spec fn Derivation.is_settled(self) -> Bool {
+  every rule: Rule {
+    if @has_inputs(rule) { @is_applied[Int(rule)] }
+  }
+}
+
+pub spec fn Derivation.obeys_all_rules(self) -> Bool {
+  every rule: Rule {
+    if @has_inputs(rule) { @obeys(rule) }
+  }
+}
+
+// This asks nothing of a rule that has two answers. Once its target is known, that's checked by the
+// rules that solve the same relation in other ways.
+pub spec fn Derivation.obeys(self, rule: Rule) -> Bool {
+  match outcome_for(@values, rule) {
+    :amount(amount) =>
+      @get(rule.target) is some(known) and is_near(rule.target, known.amount, amount)
+    :impossible => false
+    :either(_, _) | :open => true
+  }
+}
+
+// The limit isn't written as `noise`, so that the proof fails if that grows.
+pub spec fn is_near(field: Field, first: F64, second: F64) -> Bool {
+  identical(first, second) or field.steps_between(first, second) <= 0.01
+}
+
+spec fn outcome_for(values: Values, rule: Rule) -> Outcome {
+  opaque
+  rule.apply(input => values[Int(input)]?.amount else 0.0)
+}
+
+proof fn only_inputs_matter(first: Values, second: Values, rule: Rule) {
+  require every input in rule.inputs { identical(first[Int(input)], second[Int(input)]) }
+  claim identical(outcome_for(first, rule), outcome_for(second, rule)) by { cases rule }
 }

@@ -21,6 +21,7 @@ pub fn refusal(filled: Form) -> Refusal? {
 pub fn save(filled: Form, file: Path, may_replace: Bool) {
   claim before io.save(_, _) { is_finished(filled) and may_replace }
   claim before io.save_new(_, _) { is_finished(filled) }
+  claim if not filled.is_consistent() { io.save never called and io.save_new never called }
   claim never uses files except [io.save, io.save_new]
   claim if succeeds { io.save returned _ or io.save_new returned _ }
   claim if is_finished(filled) { io.save called or io.save_new called }

@@ -1,5 +1,5 @@
 // What the instructor has typed, and what follows from it.
-import ./derivation { Clash }
+import ./derivation { Clash, Derivation }
 import ./fields { Field }
 import ./solver { Derived, Entry, Solution }
 
@@ -12,6 +12,8 @@ pub data Offer { entry: Entry, becomes: Int?, conflicts_left: Size }
 pub type Form { pub readonly entries: List<Entry>, solution: Solution }
   // Every result comes from the entries that are there now, so a cleared one leaves nothing behind.
   claim identical(@solution, solver.solve(@entries))
+  // This repeats a claim of `solve`, for the proofs below.
+  claim any exact: Derivation { @solution.rests_on(exact, @entries) }
 
 pub fn Form.new() -> Form { Form.of([]) }
 
@@ -72,7 +74,34 @@ pub fn Form.results_of(self, entry: Field) -> List<Field> {
   Field.all.filter(field => @cell(field) is :derived(derived) and derived.sources.has(entry))
 }
 
-pub fn Form.conflicts(self) -> [Clash] { @solution.conflicts }
+pub fn Form.conflicts(self) -> [Clash] {
+  // No contradiction among the values that the form has goes unreported.
+  claim if result.is_empty() { @is_consistent() }
+
+  prove every exact: Derivation {
+    if @solution.conflicts.is_empty() and @solution.rests_on(exact, @entries) {
+      @is_rounded_from(exact)
+    }
+  }
+
+  @solution.conflicts
+}
+
+// Whether the form's values are some exact amounts, rounded, and those amounts obey every rule.
+pub spec fn Form.is_consistent(self) -> Bool {
+  any exact: Derivation { exact.obeys_all_rules() and @is_rounded_from(exact) }
+}
+
+pub spec fn Form.is_rounded_from(self, exact: Derivation) -> Bool {
+  every field: Field {
+    match @cell(field) {
+      :typed(steps) => solver.agrees(exact, Entry { field, steps })
+      :derived(derived) =>
+        exact.get(field) is some(known) and field.round(known.amount) == derived.steps
+      :undetermined => exact.get(field) is none
+    }
+  }
+}
 
 pub fn Form.is_in_conflict(self, field: Field) -> Bool {
   @conflicts().any(conflict => conflict.sources().has(field))

@@ -41,6 +41,10 @@ pub fn solve(entries: [Entry]) -> Solution {
     }
   }
 
+  // One set of exact amounts obeys every rule, and agrees with all the results and with every entry
+  // that's not in a conflict.
+  claim any exact: Derivation { result.rests_on(exact, entries) }
+
   claim terminates
 
   var trusted = copy entries, conflicts = List<Clash>()
@@ -49,6 +53,7 @@ pub fn solve(entries: [Entry]) -> Solution {
       entries.has(entry) and not is_blamed(entry.field, conflicts)
     }
 
+    invariant every entry in entries { trusted.has(entry) or is_blamed(entry.field, conflicts) }
     invariant every conflict in conflicts { are_entries(conflict.sources(), entries) }
     invariant every at, conflict in conflicts {
       every field: Field {
@@ -68,37 +73,22 @@ pub fn solve(entries: [Entry]) -> Solution {
   }
 }
 
-pub spec fn is_entry(field: Field, entries: [Entry]) -> Bool {
-  any entry in entries { entry.field == field }
-}
-
-pub spec fn are_entries(sources: FieldSet, entries: [Entry]) -> Bool {
-  sources.has_any() and every source: Field {
-    if sources.has(source) { is_entry(source, entries) }
-  }
-}
-
-pub spec fn is_blamed(field: Field, conflicts: [Clash]) -> Bool {
-  any conflict in conflicts { conflict.sources().has(field) }
-}
-
-spec fn fixes_only(found: Derivation, entries: [Entry]) -> Bool {
-  every field: Field {
-    if found.is_fixed(field) { is_entry(field, entries) }
-  }
-}
-
 // Returns all that follows from the entries. If they don't fit, it finds the entry at which they
 // stopped fitting, and fails with the Clash that adding it causes.
 fn derive_all(entries: [Entry]) -> Derivation {
-  claim if succeeds { fixes_only(result, entries) }
+  claim if succeeds { fixes_only(result, entries) and result.obeys_all_rules() }
+  claim if succeeds {
+    every entry in entries { agrees(result, entry) }
+  }
+
   claim if fails clash { are_entries(clash.sources(), entries) }
 
   for count in reverse 0..=entries.size {
     :fits(earlier) = fit(Derivation.new(), entries[..count], 0) else continue
     var found = earlier
-    for entry in entries[count..] {
-      invariant fixes_only(found, entries)
+    for at, entry in entries[count..] {
+      invariant fixes_only(found, entries) and found.obeys_all_rules()
+      invariant every done in 0..count + at { agrees(found, entries[done]) }
 
       found = found.fixing(entry.field, entry.amount())
     }
@@ -118,8 +108,12 @@ type Attempt = fits(Derivation) | blames(FieldSet)
 // Each entry from `at` on is first tried as exact, so the earliest are the sources wherever that
 // works. It's tried as rounded only if it's to blame, which keeps the search short.
 fn fit(found: Derivation, entries: [Entry], at: Int) -> Attempt {
-  proved require fixes_only(found, entries)
-  claim if result is :fits(fitted) { fixes_only(fitted, entries) }
+  proved require fixes_only(found, entries) and found.obeys_all_rules()
+  claim if result is :fits(fitted) { fixes_only(fitted, entries) and fitted.obeys_all_rules() }
+  claim if result is :fits(fitted) {
+    every entry in entries { agrees(fitted, entry) }
+  }
+
   decreases max(entries.size - at, 0)
 
   for entry in entries {
@@ -147,9 +141,7 @@ fn fit(found: Derivation, entries: [Entry], at: Int) -> Attempt {
 }
 
 fn results(found: Derivation) -> Map<Field, Derived> {
-  claim every field: Field {
-    if result.get(field) is some(derived) { found.can_cite(derived.sources) }
-  }
+  claim are_read_from(result, found)
 
   var derived = Map<Field, Derived>()
   for field in Field.all {
@@ -176,3 +168,53 @@ fn rounded(field: Field, amount: F64) -> Int {
 }
 
 fn Entry.amount(self) -> F64 { @field.amount(@steps) }
+
+// The rest of this file defines the terms that the claims use.
+
+pub spec fn Solution.rests_on(self, exact: Derivation, entries: [Entry]) -> Bool {
+  exact.obeys_all_rules()
+    and fixes_only(exact, entries)
+    and are_read_from(@derived, exact)
+    and every entry in entries { is_blamed(entry.field, @conflicts) or agrees(exact, entry) }
+}
+
+pub spec fn is_entry(field: Field, entries: [Entry]) -> Bool {
+  any entry in entries { entry.field == field }
+}
+
+pub spec fn are_entries(sources: FieldSet, entries: [Entry]) -> Bool {
+  sources.has_any() and every source: Field {
+    if sources.has(source) { is_entry(source, entries) }
+  }
+}
+
+pub spec fn is_blamed(field: Field, conflicts: [Clash]) -> Bool {
+  any conflict in conflicts { conflict.sources().has(field) }
+}
+
+// Whether the entry is its field's exact amount, rounded. The limit isn't written as `rounding`, so
+// that the proof fails if that grows.
+pub spec fn agrees(exact: Derivation, entry: Entry) -> Bool {
+  exact.get(entry.field) is some(known)
+    and (identical(known.amount, entry.amount())
+      or entry.field.steps_between(known.amount, entry.amount()) <= 0.500_001)
+}
+
+// Whether these are all of the derivation's results, each rounded, with its own rule and sources.
+pub spec fn are_read_from(derived: Map<Field, Derived>, exact: Derivation) -> Bool {
+  every field: Field {
+    match derived.get(field) {
+      some(value) => exact.get(field) is some(known)
+        and known.rule == value.rule
+        and known.sources == value.sources
+        and field.round(known.amount) == value.steps
+      none => exact.get(field) is none or exact.is_fixed(field)
+    }
+  }
+}
+
+pub spec fn fixes_only(found: Derivation, entries: [Entry]) -> Bool {
+  every field: Field {
+    if found.is_fixed(field) { is_entry(field, entries) }
+  }
+}
