@@ -39,6 +39,14 @@ pub type Derivation {
     if @get(field) is some(known) { @can_cite(known.sources) }
   }
   claim every fork in @forks { @can_cite(fork.sources) }
+  // Each one is what its rule gives, and leaves out no source of that rule's inputs.
+  claim every field: Field {
+    if @get(field) is some(known) { @explains(field, known) }
+  }
+  claim every fork in @forks {
+    @covers_inputs(fork.rule, fork.sources)
+      and identical(outcome_for(@values, fork.rule), :either(fork.low, fork.high))
+  }
   // A rule that has been applied still holds.
   claim every rule: Rule {
     if @is_applied[Int(rule)] { @has_inputs(rule) and @obeys(rule) }
@@ -101,6 +109,24 @@ fn Derivation.forced_choice(self) -> (Field, Known)? {
     @get(target) is none and known.rule is not none and @can_cite(known.sources)
   }
 
+  claim if succeeds and result is some((target, known)) { @explains(target, known) }
+
+  // It never guesses, and never passes over an answer that's ruled out.
+  claim if succeeds and result is some((_, known)) {
+    any fork in @forks {
+      known.rule == fork.rule
+        and (@is_left(known, fork, fork.low, fork.high)
+          or @is_left(known, fork, fork.high, fork.low))
+    }
+  }
+
+  claim if succeeds and result is none {
+    every fork in @forks {
+      @get(fork.rule.target) is not none
+        or (@objection(fork, fork.low) is none and @objection(fork, fork.high) is none)
+    }
+  }
+
   for fork in @forks {
     Fork { rule, sources, low, high } = fork
     if @get(rule.target) is not none { continue }
@@ -120,7 +146,8 @@ fn Derivation.forced_choice(self) -> (Field, Known)? {
 
 // Returns the entries that rule out this answer, or none if it's possible.
 fn Derivation.objection(self, fork: Fork, amount: F64) -> FieldSet? {
-  proved require @can_cite(fork.sources)
+  proved require @forks.any(listed => identical(listed, fork))
+    and (identical(amount, fork.low) or identical(amount, fork.high))
   claim if result is some(sources) { @can_cite(sources) }
 
   var trial = self
@@ -162,7 +189,7 @@ fn Derivation.apply_rules(edit self) {
 // without.
 fn Derivation.next_rule(self) -> (Rule, FieldSet)? {
   claim if result is some((rule, sources)) {
-    not @is_applied[Int(rule)] and @has_inputs(rule) and @can_cite(sources)
+    not @is_applied[Int(rule)] and @covers_inputs(rule, sources) and @can_cite(sources)
   }
 
   claim if result is none { @is_settled() }
@@ -170,7 +197,7 @@ fn Derivation.next_rule(self) -> (Rule, FieldSet)? {
   var best: (Rule, FieldSet)? = none
   for rule in Rule.all {
     invariant if best is some((chosen, fewest)) {
-      not @is_applied[Int(chosen)] and @has_inputs(chosen) and @can_cite(fewest)
+      not @is_applied[Int(chosen)] and @covers_inputs(chosen, fewest) and @can_cite(fewest)
     }
 
     if @is_applied[Int(rule)] { continue }
@@ -184,12 +211,16 @@ fn Derivation.next_rule(self) -> (Rule, FieldSet)? {
 
 // Returns none unless all of the rule's inputs are known.
 fn Derivation.sources_of(self, rule: Rule) -> FieldSet? {
-  claim if result is some(sources) { @can_cite(sources) }
+  claim if result is some(sources) { @can_cite(sources) and @covers_inputs(rule, sources) }
   claim (result is not none) == @has_inputs(rule)
 
   var sources = FieldSet.empty()
   for at, input in rule.inputs {
     invariant at == 0 or sources.has_any()
+    invariant every done in 0..at {
+      @get(rule.inputs[done]) is some(known) and sources.has_all(known.sources)
+    }
+
     invariant every source: Field {
       if sources.has(source) { @is_fixed(source) }
     }
@@ -201,8 +232,7 @@ fn Derivation.sources_of(self, rule: Rule) -> FieldSet? {
 }
 
 fn Derivation.learn(edit self, field: Field, found: Known) {
-  proved require @can_cite(found.sources)
-    or (found.rule is none and found.sources == FieldSet.only(field))
+  proved require @explains(field, found) and (found.rule is none or @can_cite(found.sources))
 
   if @get(field) is some(known) {
     if field.steps_between(known.amount, found.amount) <= noise { return }
@@ -232,6 +262,31 @@ pub spec fn Derivation.can_cite(self, sources: FieldSet) -> Bool {
   sources.has_any() and every source: Field {
     if sources.has(source) { @is_fixed(source) }
   }
+}
+
+pub spec fn Derivation.explains(self, field: Field, known: Known) -> Bool {
+  rule = known.rule else return known.sources == FieldSet.only(field)
+  rule.target == field
+    and @covers_inputs(rule, known.sources)
+    and match outcome_for(@values, rule) {
+      :amount(amount) => identical(known.amount, amount)
+      :either(low, high) => identical(known.amount, low) or identical(known.amount, high)
+      :open | :impossible => false
+    }
+}
+
+// Whether the rule's inputs are all known, and rely on nothing outside the set.
+spec fn Derivation.covers_inputs(self, rule: Rule, sources: FieldSet) -> Bool {
+  every input in rule.inputs {
+    @get(input) is some(known) and sources.has_all(known.sources)
+  }
+}
+
+// Whether `known` is this answer of the fork, and names the entries that rule out the other.
+spec fn Derivation.is_left(self, known: Known, fork: Fork, answer: F64, other: F64) -> Bool {
+  identical(known.amount, answer)
+    and @objection(fork, other) is some(reasons)
+    and known.sources.has_all(reasons)
 }
 
 pub spec fn Derivation.keeps(self, earlier: Derivation) -> Bool {

@@ -38,6 +38,12 @@ pub spec fn FieldSet.has_any(self) -> Bool {
   any field: Field { @has(field) }
 }
 
+pub spec fn FieldSet.has_all(self, other: FieldSet) -> Bool {
+  every field: Field {
+    if other.has(field) { @has(field) }
+  }
+}
+
 test "a set has just the fields that were put in it" (fields: List<Field>) {
   var set = FieldSet.empty()
   for field in fields { set = set.union(FieldSet.only(field)) }
