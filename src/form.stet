@@ -1,5 +1,6 @@
 // What the instructor has typed, and what follows from it.
 import ./derivation { Clash, Derivation }
+import ./field_set { FieldSet }
 import ./fields { Field }
 import ./solver { Derived, Entry, Solution }
 
@@ -12,12 +13,29 @@ pub data Offer { entry: Entry, becomes: Int?, conflicts_left: Size }
 pub type Form { pub readonly entries: List<Entry>, solution: Solution }
   // Every result comes from the entries that are there now, so a cleared one leaves nothing behind.
   claim identical(@solution, solver.solve(@entries))
+  // A conflict names at least one entry, and nothing else.
+  claim every conflict in @solution.conflicts { solver.are_entries(conflict.sources(), @entries) }
+  // So does a result, and none of its entries is in a conflict.
+  claim every field: Field {
+    if @solution.derived.get(field) is some(derived) { @can_rely_on(derived.sources) }
+  }
+  // Each entry is in range, and none is hidden by another for its field.
+  claim every entry in @entries {
+    entry.field.allows(entry.steps) and @typed(entry.field) == entry.steps
+  }
   // This repeats a claim of `solve`, for the proofs below.
   claim any exact: Derivation { @solution.rests_on(exact, @entries) }
 
 pub fn Form.new() -> Form { Form.of([]) }
 
 fn Form.of(take entries: List<Entry>) -> Form {
+  proved require every entry in entries { entry.field.allows(entry.steps) }
+  proved require every first in entries {
+    every second in entries {
+      if first.field == second.field { first.steps == second.steps }
+    }
+  }
+
   solution = solver.solve(entries)
   Form { entries, solution }
 }
@@ -44,7 +62,7 @@ pub fn Form.clear(edit self, field: Field) {
     if other != field { @typed(other) == (old self).typed(other) }
   }
 
-  self = Form.of(@entries.filter(entry => entry.field != field))
+  self = @without(field)
 }
 
 pub fn Form.cell(self, field: Field) -> Cell {
@@ -54,11 +72,24 @@ pub fn Form.cell(self, field: Field) -> Cell {
     :derived(_) | :undetermined => @typed(field) is none
   }
 
+  claim if result is :derived(derived) { @can_rely_on(derived.sources) }
+
   if @typed(field) is some(steps) { return :typed(steps) }
   if @solution.derived.get(field) is some(derived) { :derived(derived) } else { :undetermined }
 }
 
+spec fn Form.can_rely_on(self, sources: FieldSet) -> Bool {
+  sources.has_any() and every source: Field {
+    if sources.has(source) {
+      @typed(source) is not none and not solver.is_blamed(source, @solution.conflicts)
+    }
+  }
+}
+
 pub fn Form.value(self, field: Field) -> Int? {
+  claim result
+    == if @typed(field) is some(steps) { some(steps) } else { @solution.derived.get(field)?.steps }
+
   match @cell(field) {
     :typed(steps) => steps
     :derived(derived) => derived.steps
@@ -71,6 +102,9 @@ pub fn Form.choice(self, field: Field) -> (Int, Int)? { @solution.choices.get(fi
 
 // Returns the derived fields that this entry helped to produce.
 pub fn Form.results_of(self, entry: Field) -> List<Field> {
+  // Nothing relies on a field that was cleared, or on an entry that's in a conflict.
+  claim if @typed(entry) is none or @is_in_conflict(entry) { result.is_empty() }
+
   Field.all.filter(field => @cell(field) is :derived(derived) and derived.sources.has(entry))
 }
 
@@ -104,20 +138,54 @@ pub spec fn Form.is_rounded_from(self, exact: Derivation) -> Bool {
 }
 
 pub fn Form.is_in_conflict(self, field: Field) -> Bool {
+  claim result == solver.is_blamed(field, @solution.conflicts)
+
   @conflicts().any(conflict => conflict.sources().has(field))
 }
 
 // Offers each entry that's in a conflict. Those that settle the most come first, and then the
 // oldest, since the newest is likeliest to be what the instructor wants.
 pub fn Form.offers(self) -> List<Offer> {
+  // There's always a way out of a conflict.
+  claim result.is_empty() == @conflicts().is_empty()
+
+  // The offers are just the entries that conflict, each with what releasing it would really do.
+  claim every entry in @entries {
+    if @is_in_conflict(entry.field) {
+      any offer in result { offer.entry == entry }
+    }
+  }
+
+  claim every offer in result {
+    @typed(offer.entry.field) == offer.entry.steps
+      and @is_in_conflict(offer.entry.field)
+      and @foretells(offer)
+  }
+
+  prove @conflicts().is_empty() or any entry in @entries { @is_in_conflict(entry.field) } by {
+    if not @conflicts().is_empty() {
+      prove solver.are_entries(@solution.conflicts[0].sources(), @entries)
+    }
+  }
+
   @entries
     .filter(entry => @is_in_conflict(entry.field))
     .map(entry => @offer(entry))
     .sorted_by(offer => offer.conflicts_left)
 }
 
+spec fn Form.foretells(self, offer: Offer) -> Bool {
+  after = @without(offer.entry.field)
+  offer.becomes == after.value(offer.entry.field) and offer.conflicts_left == after.conflicts().size
+}
+
+fn Form.without(self, field: Field) -> Form {
+  Form.of(@entries.filter(entry => entry.field != field))
+}
+
 fn Form.offer(self, entry: Entry) -> Offer {
-  var without = copy self
-  without.clear(entry.field)
+  claim result.entry == entry and @foretells(result)
+
+  without = @without(entry.field)
   Offer { entry, becomes: without.value(entry.field), conflicts_left: without.conflicts().size }
 }
