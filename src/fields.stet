@@ -3,6 +3,10 @@
 // A value is a whole number of *steps*, which are units of the field's last decimal place. So
 // 3.25° is 325, and a typed value is stored exactly.
 
+import decimal
+
+part proofs/digits
+
 // `low` and `high` are in steps. Where physics sets no limit, it's the six digits that fit on the
 // screen.
 pub table Scale    | unit: Str | steps_per_unit: Int | places: Int | low: Int   | high: Int {
@@ -51,7 +55,10 @@ pub fn Field.allows(self, steps: Int) -> Bool { @scale.low <= steps <= @scale.hi
 
 // A value that the field can't hold exactly is refused, and never rounded.
 pub fn Field.parse(self, typed: Str) -> Int {
-  claim if succeeds { @allows(result) }
+  claim if succeeds { @allows(result) and @spells(typed.trim(), result) }
+  claim every steps: Int {
+    if @allows(steps) and @spells(typed.trim(), steps) { succeeds and result == steps }
+  }
 
   text = typed.trim()
   steps = if self is :time and text.cut(':') is (minutes, some(seconds)) {
@@ -68,14 +75,30 @@ pub fn Field.parse(self, typed: Str) -> Int {
 
 // Reads the two halves of a time such as 2:05.5.
 fn parse_minutes(minutes: Str, seconds: Str) -> Int {
+  claim if succeeds { spells_minutes(minutes, seconds, result) }
+  claim every steps: Int {
+    if Field.time.allows(steps) and spells_minutes(minutes, seconds, steps) {
+      succeeds and result == steps
+    }
+  }
+
   minute = 60 * Scale.seconds.steps_per_unit
   if minutes.contains(".") or seconds.cut('.').0.size != 2 { fail BadValue.not_a_number }
   rest = parse_decimal(seconds, :seconds)
   if rest >= minute { fail BadValue.not_a_number }
+  prove if are_digits(minutes) {
+    spells_decimal(minutes, :seconds, 10 * value_of_digits(minutes, 10))
+  }
+
   60 * Int(parse_decimal(minutes, :seconds)) + rest
 }
 
 fn parse_decimal(text: Str, scale: Scale) -> u32 {
+  claim if succeeds { spells_decimal(text, scale, result) }
+  claim every steps: u32 {
+    if spells_decimal(text, scale, steps) { succeeds and result == steps }
+  }
+
   (whole, after_point) = text.cut('.')
   fraction = after_point else ""
   digits = whole + fraction
@@ -84,6 +107,7 @@ fn parse_decimal(text: Str, scale: Scale) -> u32 {
   }
 
   kept = fraction.first_bytes(scale.places)
+  proof padding_is_exact(whole, fraction, scale)
   if fraction.bytes[kept.size..].any(byte => byte != '0') { fail BadValue.too_many_places }
   steps = "0{whole}{kept.pad_end(scale.places, '0')}".to_int() else fail BadValue.out_of_range
   u32.of(steps) else fail BadValue.out_of_range
@@ -111,6 +135,48 @@ pub fn Field.steps_between(self, first: F64, second: F64) -> F64 {
 // Returns the shorter turn between two directions, which is negative to the left.
 pub fn turn(from: F64, to: F64) -> F64 { (to - from + 180.0).floor_mod(360.0) - 180.0 }
 
-pub fn Field.number(self, steps: Int) -> Text { @amount(steps).to_fixed(@scale.places) }
+pub fn Field.number(self, steps: Int) -> Text {
+  claim result == fixed_point_text(steps, @scale.places)
+
+  decimal.text(steps, @scale.places)
+}
 
 pub fn Field.with_unit(self, steps: Int) -> Text { "{@number(steps)}{@scale.unit}" }
+
+// Whether the text is a way to write exactly this many steps.
+pub spec fn Field.spells(self, text: [u8], steps: Int) -> Bool {
+  if self is :time and text.cut(':') is (minutes, some(seconds)) {
+    spells_minutes(minutes, seconds, steps)
+  } else if text.starts_with("-") {
+    spells_decimal(text[1..], @scale, -steps)
+  } else {
+    spells_decimal(text[Int(text.starts_with("+"))..], @scale, steps)
+  }
+}
+
+spec fn spells_minutes(minutes: [u8], seconds: [u8], tenths: Int) -> Bool {
+  rest = tenths - 600 * value_of_digits(minutes, 10)
+  are_digits(minutes)
+    and seconds.cut('.').0.size == 2
+    and rest < 600
+    and spells_decimal(seconds, :seconds, rest)
+}
+
+spec fn spells_decimal(text: [u8], scale: Scale, steps: Int) -> Bool {
+  (whole, after_point) = text.cut('.')
+  fraction = after_point else []
+  are_digits(whole + fraction)
+    and value_of_digits(whole + fraction, 10) * scale.steps_per_unit == steps * pow10(fraction.size)
+}
+
+spec fn are_digits(text: [u8]) -> Bool {
+  text.size > 0 and every byte in text { '0' <= byte <= '9' }
+}
+
+// What's shown stands for exactly the value, so accepting it as an entry changes nothing.
+pub proof fn shown_reads_back(field: Field, steps: Int) {
+  require field.allows(steps)
+  claim field.parse(field.number(steps)) == steps
+
+  shown_is_exact(field, steps)
+}
