@@ -1,10 +1,38 @@
 // Writes a finished setup as a simulator's starting state. No other module can reach a file.
 import io
-import json
+import json { Json }
 import ./fields { Field }
 import ./form { Form }
 
 pub type Refusal = conflict | incomplete(missing: List<Field>)
+
+type Whole = Decimal(0)
+type Tenths = Decimal(1)
+type Hundredths = Decimal(2)
+
+// Simulators read these names, so they don't follow the code's.
+data StartingState {
+  distance_nm: Hundredths?,
+  height_ft: Whole?,
+  descent_angle_deg: Hundredths?,
+  time_to_runway_s: Tenths?,
+  ground_speed_kt: Tenths?,
+  descent_rate_fpm: Whole?,
+  runway_elevation_ft: Whole?,
+  altitude_ft: Whole?,
+  true_airspeed_kt: Tenths?,
+  runway_heading_deg: Tenths?,
+  wind_direction_deg: Tenths?,
+  wind_speed_kt: Tenths?,
+  wind_angle_deg: Tenths?,
+  headwind_kt: Tenths?,
+  crosswind_kt: Tenths?,
+  crab_angle_deg: Tenths?,
+  aircraft_heading_deg: Tenths?,
+  typed: List<Text>,
+}
+
+StartingState is Json { writes_null = true }
 
 // A calm has no direction, so it's complete without one.
 pub fn is_needed(filled: Form, field: Field) -> Bool {
@@ -22,6 +50,10 @@ pub fn save(filled: Form, file: Path, may_replace: Bool) {
   claim before io.save(_, _) { is_finished(filled) and may_replace }
   claim before io.save_new(_, _) { is_finished(filled) }
   claim if not filled.is_consistent() { io.save never called and io.save_new never called }
+
+  // What's written is the form's values, and it goes to this file alone.
+  claim before io.save(path, contents) { path == file and describes(contents, filled) }
+  claim before io.save_new(path, contents) { path == file and describes(contents, filled) }
   claim never uses files except [io.save, io.save_new]
   claim if succeeds { io.save returned _ or io.save_new returned _ }
   claim if is_finished(filled) { io.save called or io.save_new called }
@@ -39,19 +71,73 @@ spec fn is_finished(filled: Form) -> Bool {
 }
 
 fn starting_state(filled: Form) -> Text {
-  var state = json.object()
-  for field in Field.all {
-    state = match filled.value(field) {
-      some(steps) => state.decimal(key(field), steps, field.scale.places)
-      none => state.raw(key(field), "null")
-    }
+  claim describes(result, filled)
+
+  state = StartingState {
+    distance_nm: number<Hundredths>(filled, :distance),
+    height_ft: number<Whole>(filled, :height),
+    descent_angle_deg: number<Hundredths>(filled, :descent_angle),
+    time_to_runway_s: number<Tenths>(filled, :time),
+    ground_speed_kt: number<Tenths>(filled, :ground_speed),
+    descent_rate_fpm: number<Whole>(filled, :descent_rate),
+    runway_elevation_ft: number<Whole>(filled, :elevation),
+    altitude_ft: number<Whole>(filled, :altitude),
+    true_airspeed_kt: number<Tenths>(filled, :airspeed),
+    runway_heading_deg: number<Tenths>(filled, :runway_heading),
+    wind_direction_deg: number<Tenths>(filled, :wind_direction),
+    wind_speed_kt: number<Tenths>(filled, :wind_speed),
+    wind_angle_deg: number<Tenths>(filled, :wind_angle),
+    headwind_kt: number<Tenths>(filled, :headwind),
+    crosswind_kt: number<Tenths>(filled, :crosswind),
+    crab_angle_deg: number<Tenths>(filled, :crab_angle),
+    aircraft_heading_deg: number<Tenths>(filled, :heading),
+    typed: Field.all.filter(field => filled.typed(field) is not none).map(field => key(field)),
   }
 
-  typed = Field.all.filter(field => filled.typed(field) is not none)
-  "{json.pretty(state.texts("typed", typed.map(field => key(field))).finish())}\n"
+  json.pretty(json.encode(state)) + "\n"
 }
 
-// Simulators read these names, so they're spelled out and don't follow the code's.
+fn number<D: Decimal>(filled: Form, field: Field) -> D? { D.units(try filled.value(field)) }
+
+// Whether a JSON reader finds the form's values in this text, and the names of its entries.
+pub spec fn describes(contents: [u8], filled: Form) -> Bool {
+  any state: StartingState { json.means(contents, state) and state.is_of(filled) }
+}
+
+spec fn StartingState.is_of(self, filled: Form) -> Bool {
+  (every field: Field { @has_value_of(filled, field) })
+    and @typed
+      == Field.all.filter(field => filled.typed(field) is not none).map(field => key(field))
+}
+
+spec fn StartingState.has_value_of(self, filled: Form, field: Field) -> Bool {
+  (steps, places) = (filled.value(field), field.scale.places)
+  match field {
+    :distance => is_exactly(@distance_nm, steps, places)
+    :height => is_exactly(@height_ft, steps, places)
+    :descent_angle => is_exactly(@descent_angle_deg, steps, places)
+    :time => is_exactly(@time_to_runway_s, steps, places)
+    :ground_speed => is_exactly(@ground_speed_kt, steps, places)
+    :descent_rate => is_exactly(@descent_rate_fpm, steps, places)
+    :elevation => is_exactly(@runway_elevation_ft, steps, places)
+    :altitude => is_exactly(@altitude_ft, steps, places)
+    :airspeed => is_exactly(@true_airspeed_kt, steps, places)
+    :runway_heading => is_exactly(@runway_heading_deg, steps, places)
+    :wind_direction => is_exactly(@wind_direction_deg, steps, places)
+    :wind_speed => is_exactly(@wind_speed_kt, steps, places)
+    :wind_angle => is_exactly(@wind_angle_deg, steps, places)
+    :headwind => is_exactly(@headwind_kt, steps, places)
+    :crosswind => is_exactly(@crosswind_kt, steps, places)
+    :crab_angle => is_exactly(@crab_angle_deg, steps, places)
+    :heading => is_exactly(@aircraft_heading_deg, steps, places)
+  }
+}
+
+spec fn is_exactly<D: Decimal>(written: D?, steps: Int?, places: Int) -> Bool {
+  written?.units == steps and D.places == places
+}
+
+// Each field's name in a StartingState, for the list of those that were typed.
 table key(field: Field) -> Text {
   :distance       => "distance_nm"
   :height         => "height_ft"
