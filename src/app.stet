@@ -74,8 +74,47 @@ pub fn App.apply(edit self, action: Action) {
   }
 
   // A valid draft is always accepted, even if it causes a conflict.
-  claim if old @mode is :editing(draft) and action is :confirm and not draft.is_blank() {
+  claim if old @mode is :editing(draft) and action is :confirm | :move(_) and not draft.is_blank() {
     if (old @selected).parse(draft) returns steps { @form.typed(old @selected) == steps }
+  }
+
+  // An entry goes whenever it's cleared or released.
+  claim every field: Field {
+    if old @mode is not :editing(_) and (old self).is_aimed_at(field, action) {
+      @form.typed(field) is none
+    }
+  }
+
+  // A file is written only when that's asked for, and has the values that the form has now.
+  claim before io.save_new(path, contents) {
+    (old self).is_export(action) and path == old @file and export.describes(contents, old @form)
+  }
+
+  claim before io.save(path, contents) {
+    (old self).is_leave_to_replace(action)
+      and path == old @file
+      and export.describes(contents, old @form)
+  }
+
+  claim if (old self).is_export(action) or (old self).is_leave_to_replace(action) {
+    export.save called and identical(@form, old @form)
+  }
+
+  // The question about replacing is asked only by an export that failed, and a no withdraws it.
+  claim if @mode is :asking(:replace_file) and old @mode is not :asking(:replace_file) {
+    (old self).is_export(action) and export.save failed _
+  }
+
+  claim if old @mode is :asking(_) and action is :cancel { @mode is :browsing }
+  claim @file == old @file
+
+  // Entries count as exported just when they've been saved.
+  claim @last_export == if export.save returned _ { some(@form.entries) } else { old @last_export }
+
+  // It doesn't quit with entries that weren't exported, unless the instructor agrees to that.
+  claim if @has_quit and not old @has_quit {
+    (action is :quit and (@form.entries.is_empty() or @last_export == @form.entries))
+      or (old @mode is :asking(:discard_entries) and action is :agree)
   }
 
   @notice = none
@@ -94,6 +133,12 @@ spec fn App.is_aimed_at(self, field: Field, action: Action) -> Bool {
     :releasing(menu) => action is :confirm and field == menu.offers[menu.chosen].entry.field
     :asking(_) => false
   }
+}
+
+pub spec fn App.is_export(self, action: Action) -> Bool { @mode is :browsing and action is :export }
+
+pub spec fn App.is_leave_to_replace(self, action: Action) -> Bool {
+  @mode is :asking(:replace_file) and action is :agree
 }
 
 fn App.browse(edit self, action: Action) {

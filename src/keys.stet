@@ -1,8 +1,32 @@
 // What each key does.
+import io
 import extra/tui { Event }
-import ./app { Action, Mode }
+import ./app { Action, App, Mode }
+import ./export
 
-pub fn action_for(event: Event, mode: Mode) -> Action? {
+// Returns false if the key has no use.
+pub fn press(edit app: App, event: Event) -> Bool {
+  claim before io.save_new(path, contents) {
+    is_letter(event, 'x') and path == old app.file and export.describes(contents, old app.form)
+  }
+
+  claim before io.save(path, contents) {
+    is_letter(event, 'y')
+      and old app.mode is :asking(:replace_file)
+      and path == old app.file
+      and export.describes(contents, old app.form)
+  }
+
+  action = action_for(event, app.mode) else return false
+  app.apply(action)
+  true
+}
+
+fn action_for(event: Event, mode: Mode) -> Action? {
+  // Outside a draft, x exports and y answers a question. No other key or paste does either.
+  claim (result is some(:export)) == (is_letter(event, 'x') and mode is not :editing(_))
+  claim (result is some(:agree)) == (is_letter(event, 'y') and mode is :asking(_))
+
   match event {
     :key(:up, :plain) | :key(:tab, :shift) => :move(-1)
     :key(:down, :plain) | :key(:tab, :plain) => :move(1)
@@ -14,6 +38,10 @@ pub fn action_for(event: Event, mode: Mode) -> Action? {
     :paste(text) => :write(text.trim())
     else => none
   }
+}
+
+pub spec fn is_letter(event: Event, letter: Char) -> Bool {
+  event is :key(:char(char), :plain) and char == letter
 }
 
 // A draft takes every character, so that "1,5" is refused instead of being read as 15.

@@ -7,7 +7,14 @@ import screen_io { ScreenIo }
 import terminal
 import extra/term_ui as ui
 import ./app { App }
+import ./export
+import ./keys
 import ./view
+
+// Only a key leads to an action, and only an action to a file, so their claims cover every write.
+claim never uses App.apply except [keys.press]
+claim never uses export.save except [App.apply]
+claim never uses files except [export.save]
 
 // Sets up a simulated approach to a runway.
 data Options {

@@ -21,10 +21,9 @@ const form_width = 50
 // This runs again after every key, so it changes the state only inside a handler.
 pub fn show(edit app: App) {
   ui.intercept_keys(event => {
-    action = keys.action_for(event, app.mode) else return false
-    app.apply(action)
+    is_handled = keys.press(edit app, event)
     if app.has_quit { ui.quit() }
-    true
+    is_handled
   })
 
   ui.row(height: :fill, () => {
