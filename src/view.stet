@@ -50,6 +50,13 @@ fn field_list(app: App) {
 }
 
 fn field_row(app: App, field: Field) {
+  // Unless it's being edited, the row has the field's value with its unit, and says what it is.
+  claim before ui.label(line) {
+    (field == app.selected and app.mode is :editing(_)) or reports(line, app.form, field)
+  }
+
+  claim ui.label called
+
   (number, word, style) = if field == app.selected and app.mode is :editing(draft) {
     ("{draft.last_bytes(number_width - 1)}_", "editing", Style { color: :yellow, bold: true })
   } else {
@@ -60,6 +67,19 @@ fn field_row(app: App, field: Field) {
   marker = if is_source { "• " } else { "  " }
   value = number.pad_start(number_width) + field.scale.unit.pad_end(unit_width)
   ui.label(marker + field.label.pad_end(label_width) + value + word, style: style)
+}
+
+spec fn reports(line: [u8], filled: Form, field: Field) -> Bool {
+  match filled.cell(field) {
+    :typed(steps) => has_value(line, field, steps)
+      and line.ends_with(if filled.is_in_conflict(field) { "typed, clash" } else { "typed" })
+    :derived(derived) => has_value(line, field, derived.steps) and line.ends_with("derived")
+    :undetermined => line.ends_with("undetermined")
+  }
+}
+
+spec fn has_value(line: [u8], field: Field, steps: Int) -> Bool {
+  line.contains(fixed_point_text(steps, field.scale.places) + field.scale.unit)
 }
 
 // Returns a field's number, the word for its status, and its style.
