@@ -33,7 +33,7 @@
 - Nothing is derived from an entry while it's in a conflict.
 - Offers that leave the fewest conflicts come first, and then the oldest entries.
 - If the entries allow two values, such as a crosswind from either side, the field stays undetermined
-  and shows both.
+  and shows both. Either can be typed as it's shown, and then stands for the unrounded value.
 - The runway heading is derived from the wind direction and wind angle, from the aircraft heading
   and crab angle, or from the aircraft heading, the wind's direction and speed, and the airspeed or
   ground speed. In rarer combinations it has to be typed.

@@ -75,6 +75,8 @@ pub fn Derivation.fixing(self, field: Field, amount: F64) -> Derivation {
     }
   }
 
+  claim if succeeds and @get(field) is none { result.unknown_count() < @unknown_count() }
+
   // A clash blames at least one fixed value, and nothing else.
   claim if fails clash {
     clash.sources().has_any() and every source: Field {
@@ -86,7 +88,7 @@ pub fn Derivation.fixing(self, field: Field, amount: F64) -> Derivation {
   next.learn(field, Known { amount, sources: FieldSet.only(field) })
   next.apply_rules()
   while next.forced_choice() is some((target, known)) {
-    decreases next.values.count(value => value is none)
+    decreases next.unknown_count()
 
     next.learn(target, known)
     next.apply_rules()
@@ -288,6 +290,8 @@ spec fn Derivation.is_left(self, known: Known, fork: Fork, answer: F64, other: F
     and @objection(fork, other) is some(reasons)
     and known.sources.has_all(reasons)
 }
+
+pub spec fn Derivation.unknown_count(self) -> Int { @values.count(value => value is none) }
 
 pub spec fn Derivation.keeps(self, earlier: Derivation) -> Bool {
   every field: Field {

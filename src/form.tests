@@ -199,6 +199,17 @@ test "offers settle a form whose every field is typed" {
   expect_offers_settle(Field.all.map(field => (field, u8(rng.below(256)))))
 }
 
+fn expect_choices_fit(filled: Form) {
+  for field in Field.all {
+    (low, high) = filled.choice(field) else continue
+    for steps in [low, high] {
+      var chosen = copy filled
+      chosen.enter(field, steps)
+      expect chosen.conflicts().is_empty()
+    }
+  }
+}
+
 test "either of a field's two possible values can be typed" {
   var rng = random.new(each(0..50))
   given = each(
@@ -208,13 +219,29 @@ test "either of a field's two possible values can be typed" {
     [Field.ground_speed, :airspeed, :wind_angle][..],
     [Field.ground_speed, :wind_speed, :crab_angle][..],
   )
-  filled = form_for(random_flight(edit rng), given)
-  for field in Field.all {
-    (low, high) = filled.choice(field) else continue
-    for steps in [low, high] {
-      var chosen = copy filled
-      chosen.enter(field, steps)
-      expect chosen.conflicts().is_empty()
-    }
+  expect_choices_fit(form_for(random_flight(edit rng), given))
+}
+
+test "so can those of any wind" (choices: [(u8, u8); 4]) {
+  wind = [Field.ground_speed] + Field.all[Int(Field.airspeed)..]
+  var filled = Form.new()
+  for (row, choice) in choices {
+    field = wind[row % wind.size]
+    filled.enter(field, likely_steps(field, choice))
+    if filled.conflicts().is_empty() { expect_choices_fit(filled) }
   }
+}
+
+test "a value that the form suggested fits, even if no other entry can pass for the rounded one" {
+  speeds: List<(Field, Str)> = [(:ground_speed, "150"), (:airspeed, "180"), (:wind_speed, "180")]
+  expect form_with(speeds).choice(:crosswind) == (-1636, 1636)
+
+  var entries = speeds + [(:crosswind, "-163.6")], rng = random.new(each(0..24))
+  rng.shuffle(edit entries)
+  filled = form_with(entries)
+  expect filled.conflicts().is_empty() and shown(filled, :crab_angle) == "-65.4"
+
+  // The crosswind chose the side, so it's one of the sources.
+  expect filled.results_of(:crosswind).has(:crab_angle)
+  expect form_with(speeds + [(:crosswind, each("163.5", "163.7"))]).conflicts().size == 1
 }

@@ -106,7 +106,8 @@ type Attempt = fits(Derivation) | blames(FieldSet)
 // if some can be taken as exact, and each of the others is what those give, rounded.
 //
 // Each entry from `at` on is first tried as exact, so the earliest are the sources wherever that
-// works. It's tried as rounded only if it's to blame, which keeps the search short.
+// works. It's tried as rounded only if it's to blame, which keeps the search short. Where the
+// exact ones leave its field two amounts, a rounded entry picks one of those.
 fn fit(found: Derivation, entries: [Entry], at: Int) -> Attempt {
   proved require fixes_only(found, entries) and found.obeys_all_rules()
   claim if result is :fits(fitted) { fixes_only(fitted, entries) and fitted.obeys_all_rules() }
@@ -114,17 +115,17 @@ fn fit(found: Derivation, entries: [Entry], at: Int) -> Attempt {
     every entry in entries { agrees(fitted, entry) }
   }
 
-  decreases max(entries.size - at, 0)
+  decreases (max(entries.size - at, 0), found.unknown_count())
 
   for entry in entries {
     known = found.get(entry.field) else continue
-    is_close = entry.field.steps_between(known.amount, entry.amount()) <= rounding
-    if not is_close { return :blames(known.sources) }
+    if not entry.is_rounded_from(known.amount) { return :blames(known.sources) }
   }
 
   entry = entries.get(at) else {
-    is_all_known = entries.all(typed => found.get(typed.field) is not none)
-    return if is_all_known { :fits(copy found) } else { :blames(FieldSet.empty()) }
+    if entries.all(typed => found.get(typed.field) is not none) { return :fits(copy found) }
+    (field, amount) = picked_answer(found, entries) else return :blames(FieldSet.empty())
+    return fit(found.fixing(field, amount), entries, at) catch clash { :blames(clash.sources()) }
   }
 
   if found.get(entry.field) is not none { return fit(found, entries, at + 1) }
@@ -138,6 +139,20 @@ fn fit(found: Derivation, entries: [Entry], at: Int) -> Attempt {
 
   as_rounded = fit(found, entries, at + 1)
   if as_rounded is :blames(others) { :blames(suspects.union(others)) } else { as_rounded }
+}
+
+// Finds an entry that's one of its field's two possible amounts, rounded, and returns that amount.
+fn picked_answer(found: Derivation, entries: [Entry]) -> (Field, F64)? {
+  claim if result is some((field, _)) { is_entry(field, entries) and found.get(field) is none }
+
+  for entry in entries {
+    fork = found.fork_for(entry.field) else continue
+    for amount in [fork.low, fork.high] {
+      if entry.is_rounded_from(amount) { return (entry.field, amount) }
+    }
+  }
+
+  none
 }
 
 fn results(found: Derivation) -> Map<Field, Derived> {
@@ -165,6 +180,10 @@ fn choices(found: Derivation) -> Map<Field, (Int, Int)> {
 
 fn rounded(field: Field, amount: F64) -> Int {
   field.round(amount) else panic("an amount that's out of range is a clash")
+}
+
+fn Entry.is_rounded_from(self, amount: F64) -> Bool {
+  @field.steps_between(amount, @amount()) <= rounding
 }
 
 fn Entry.amount(self) -> F64 { @field.amount(@steps) }
