@@ -122,6 +122,10 @@ fn Derivation.forced_choice(self) -> (Field, Known)? {
     }
   }
 
+  claim if fails clash {
+    any fork in @forks { @blames_both(clash.sources(), fork) }
+  }
+
   claim if succeeds and result is none {
     every fork in @forks {
       @get(fork.rule.target) is not none
@@ -289,6 +293,15 @@ spec fn Derivation.is_left(self, known: Known, fork: Fork, answer: F64, other: F
   identical(known.amount, answer)
     and @objection(fork, other) is some(reasons)
     and known.sources.has_all(reasons)
+}
+
+// Whether the set has the entries behind the fork, and those that rule out each of its answers.
+spec fn Derivation.blames_both(self, sources: FieldSet, fork: Fork) -> Bool {
+  sources.has_all(fork.sources)
+    and @objection(fork, fork.low) is some(against_low)
+    and sources.has_all(against_low)
+    and @objection(fork, fork.high) is some(against_high)
+    and sources.has_all(against_high)
 }
 
 pub spec fn Derivation.unknown_count(self) -> Int { @values.count(value => value is none) }

@@ -116,6 +116,19 @@ test "a result's sources were given, and are enough by themselves" (seed: u64) {
   }
 }
 
+// If a clash left one out, the instructor couldn't release it, and would blame the others.
+test "the values that a clash blames can't hold even by themselves" (seed: u64) {
+  var rng = random.new(seed)
+  for _ in 0..5 {
+    flights = [random_flight(edit rng), random_flight(edit rng)]
+    values = shuffled_fields(edit rng).map(field => (field, flights[rng.below(2)].amount(field)))
+    _ = derive(values) catch clash {
+      expect derive(values.filter(value => clash.sources().has(value.0))) fails _
+      continue
+    }
+  }
+}
+
 test "the side that a crosswind is from isn't guessed, but the ground speed doesn't need it" {
   derivation = derive([(:wind_speed, 10.0), (:headwind, 6.0), (:airspeed, 140.0)])
   expect derivation.shown(:crosswind) == "?" and derivation.shown(:ground_speed) == "133.8"
