@@ -3,6 +3,7 @@ import io
 import extra/tui { Event }
 import ./app { Action, App, Mode }
 import ./export
+import ./fields { Field }
 
 // Returns false if the key has no use.
 pub fn press(edit app: App, event: Event) -> Bool {
@@ -15,6 +16,11 @@ pub fn press(edit app: App, event: Event) -> Bool {
       and old app.mode is :asking(:replace_file)
       and path == old app.file
       and export.describes(contents, old app.form)
+  }
+
+  // No letter, digit, paste or other stray key changes an entry.
+  claim if event is not :key(:enter | :up | :down | :tab | :delete | :backspace, _) {
+    every field: Field { app.form.typed(field) == (old app.form).typed(field) }
   }
 
   action = action_for(event, app.mode) else return false

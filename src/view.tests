@@ -7,6 +7,7 @@ with Fs, Disk, FileInfo, FileControl = FakeDisk.new()
 
 const up = "\x1b[A"
 const down = "\x1b[B"
+const shift_tab = "\x1b[Z"
 const delete = "\x1b[3~"
 const escape = "\x1b"
 const backspace = "\x7f"
@@ -19,8 +20,12 @@ fn screen_after(groups: [Str], size: (Int, Int) = (80, 24)) -> Text {
 }
 
 fn press(edit session: ui.Session, edit app: App, typed: Str) -> Text {
+  frame_after(edit session, edit app, typed).text()
+}
+
+fn frame_after(edit session: ui.Session, edit app: App, typed: Str) -> tui.Frame {
   session.send_keys(typed, uses_alt: false)
-  session.render((edit provider) => with ui.View = edit provider { show(edit app) }).text()
+  session.render((edit provider) => with ui.View = edit provider { show(edit app) })
 }
 
 fn side_panels(screen: Str) -> Text {
@@ -57,6 +62,21 @@ test "the selection wraps around" {
   expect shows(screen_after([up, down, "5\r"]), "Distance 5.00 NM typed")
 }
 
+test "each way of moving accepts a draft, and goes the right way" {
+  expect shows(screen_after(["5", each(down, "\t"), "7\r"]), "Height 7 ft typed")
+  expect shows(screen_after(["5", each(up, shift_tab), "7\r"]), "Aircraft heading 7.0° typed")
+}
+
+test "no first character of a number is lost" {
+  expect shows(screen_after([".5\r"]), "Distance 0.50 NM typed")
+  expect shows(screen_after([select(:elevation), "-5\r"]), "Runway elevation -5 ft typed")
+  expect shows(screen_after([",5\r"]), "Distance ,5_ NM editing")
+}
+
+test "Delete empties a draft" {
+  expect shows(screen_after(["12", delete, "5\r"]), "Distance 5.00 NM")
+}
+
 test "Enter edits the value that's there, and Esc leaves it as it was" {
   expect shows(screen_after(["5\r\r", backspace, "7\r"]), "Distance 5.07 NM typed")
   expect shows(screen_after(["5\r9", escape]), "Distance 5.00 NM typed")
@@ -73,6 +93,10 @@ test "clearing an entry says what it was" {
   screen = screen_after(["5\r", each(delete, backspace, "1\x7f\r")])
   expect shows(screen, "Distance - NM undetermined")
   expect shows(screen, "Cleared Distance, which was 5.00 NM.")
+}
+
+test "a notice lasts until the next action" {
+  expect not shows(screen_after(["5\r", delete, "6\r"]), "Cleared")
 }
 
 test "a pasted number starts a draft" {
@@ -117,6 +141,10 @@ test "each row has its field's value and status, and a dot if the selected resul
   _ = press(edit session, edit app, typed.join(""))
   for selected in Field.all {
     screen = press(edit session, edit app, if selected is :distance { "" } else { down })
+    if filled.cell(selected) is :derived(derived) {
+      expect shows(screen, "= {derived.rule.formula} Derived from")
+    }
+
     sources = if filled.cell(selected) is :derived(derived) { derived.sources.list() } else { [] }
     for field in Field.all {
       dot = if sources.has(field) { "• " } else { "" }
@@ -148,6 +176,12 @@ test "a typed field shows what it goes into" {
 
 test "an undetermined field shows what would fill it in" {
   expect shows(screen_after([glide, select(:time)]), "or fill in: • Ground speed • Descent rate")
+
+  // The shortest way comes first.
+  expect shows(screen_after([at(:time, "90\r"), select(:height)]), "or fill in: • Descent rate •")
+
+  // Wind speed alone gives a headwind only in a calm, so that's not one of them.
+  expect shows(screen_after([select(:headwind)]), "or fill in: • Wind speed and Wind angle •")
 }
 
 test "an undetermined field says so if a calm or a conflict is the reason" {
@@ -221,6 +255,18 @@ test "Enter releases the chosen entry, and says what it was" {
   screen = screen_after([too_high, "r", down, "\r"])
   expect shows(screen, "Descent angle 3.77° derived") and shows(screen, "Distance 5.00 NM typed")
   expect shows(screen, "Released Descent angle, which was 3.00°.") and not shows(screen, "clash")
+}
+
+test "the offer that's highlighted is the one that's released" {
+  (moves, offer, notice) = each(
+    ("", "Distance 5.00 NM → 6.28 NM", "Released Distance"),
+    (down, "Descent angle 3.00° → 3.77°", "Released Descent angle"),
+    (up, "Height 2000 ft → 1592 ft", "Released Height"),
+  )
+  var app = App.new("out.json"), session = ui.Session.new((80, 24))
+  frame = frame_after(edit session, edit app, "{too_high}r{moves}")
+  expect ui.highlighted_text(frame).trim() == offer
+  expect shows(press(edit session, edit app, "\r"), notice)
 }
 
 test "Esc releases nothing, and other keys don't reach the form meanwhile" {

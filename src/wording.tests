@@ -10,6 +10,14 @@ test "two amounts that round to the same value are shown with more places" {
   })) == "Wind speed can't be both 33.000 kt (typed) and 33.021 kt (from Headwind and Crosswind)."
 }
 
+test "a typed north is quoted as it was typed, and a derived one as 360" {
+  sources = FieldSet.only(:runway_heading).union(FieldSet.only(:crab_angle))
+  derived = Known { amount: 0.0, sources, rule: :heading_by_crab }
+  typed = Known { amount: 0.0, sources: FieldSet.only(:heading) }
+  expect origin(:heading, typed, 0) == "0.0° (typed)"
+  expect origin(:heading, derived, 0) == "360.0° (from Runway heading and Crab angle)"
+}
+
 test "a few undetermined fields are named, and more are counted" {
   expect undetermined([:height]) == "Height is undetermined."
   expect undetermined(Field.all[..3]) == "Distance, Height and Descent angle are undetermined."
