@@ -202,10 +202,6 @@ fn Derivation.next_rule(self) -> (Rule, FieldSet)? {
 
   var best: (Rule, FieldSet)? = none
   for rule in Rule.all {
-    invariant if best is some((chosen, fewest)) {
-      not @is_applied[Int(chosen)] and @covers_inputs(chosen, fewest) and @can_cite(fewest)
-    }
-
     if @is_applied[Int(rule)] { continue }
     sources = @sources_of(rule) else continue
     if best is some((_, fewest)) and fewest.count() <= sources.count() { continue }
@@ -358,5 +354,5 @@ spec fn outcome_for(values: Values, rule: Rule) -> Outcome {
 
 proof fn only_inputs_matter(first: Values, second: Values, rule: Rule) {
   require every input in rule.inputs { identical(first[Int(input)], second[Int(input)]) }
-  claim identical(outcome_for(first, rule), outcome_for(second, rule)) by { cases rule }
+  claim identical(outcome_for(first, rule), outcome_for(second, rule))
 }

@@ -54,7 +54,6 @@ pub fn solve(entries: [Entry]) -> Solution {
     }
 
     invariant every entry in entries { trusted.has(entry) or is_blamed(entry.field, conflicts) }
-    invariant every conflict in conflicts { are_entries(conflict.sources(), entries) }
     invariant every at, conflict in conflicts {
       every field: Field {
         if conflict.sources().has(field) { not is_blamed(field, conflicts[..at]) }

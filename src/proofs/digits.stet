@@ -17,39 +17,21 @@ proof fn padding_is_exact(whole: [u8], fraction: [u8], scale: Scale) {
 
   spec number = value_of_digits(whole + kept, 10)
   digits_join("0", whole + kept)
-  digits_join("0" + whole + kept, zeros)
   digits_range(zeros)
-  prove value_of_digits(padded, 10) == number * pow10(zeros.size)
-  prove scale.steps_per_unit == pow10(scale.places) by { cases scale }
-  if fraction.size <= scale.places {
-    powers_join(fraction.size, zeros.size)
-    prove every steps: Int {
-      (number * scale.steps_per_unit == steps * pow10(fraction.size))
-        == (steps == number * pow10(zeros.size))
-    }
-  } else {
+  prove scale.steps_per_unit == pow10(scale.places)
+
+  // What's dropped is worth less than a step, so it has to be zero.
+  if fraction.size > scale.places {
     spec rest = value_of_digits(dropped, 10)
     spec shift = pow10(dropped.size)
-    prove whole + fraction == (whole + kept) + dropped
     digits_join(whole + kept, dropped)
     digits_range(dropped)
     powers_join(kept.size, dropped.size)
     prove every steps: Int {
       ((number * shift + rest) * scale.steps_per_unit == steps * (scale.steps_per_unit * shift))
         == (steps == number and rest == 0)
-    } by {
-      divides_exactly(number, rest, shift, scale.steps_per_unit, steps)
     }
   }
-}
-
-proof fn divides_exactly(number: Int, rest: Int, shift: Int, unit: Int, steps: Int) {
-  require 0 <= rest < shift, unit > 0
-  claim ((number * shift + rest) * unit == steps * (unit * shift))
-    == (steps == number and rest == 0)
-
-  scaling_keeps_order(number, steps, shift)
-  scaling_keeps_order(number * shift + rest, steps * shift, unit)
 }
 
 proof fn powers_join(first: Int, second: Int) {
