@@ -33,12 +33,13 @@ such as `"distance_nm": 6.28`, and a list of the fields that were `"typed"`.
 **What you type**
 - An action changes only the entry that you're acting on. That entry gets a new value only from what
   you typed, and never goes away without a notice of what it was. Only Enter, Delete, Backspace and
-  the keys that move can change one. Which of those does what is only tested.
+  the keys that move can change one. Which of those does what, and putting a draft together from its
+  keys, are only tested.
 - A number is stored exactly as you wrote it, or refused. Every number that's in the field's range
   and fits its places is accepted, and so is every value in range as the form shows it.
-- A field counts as typed exactly when it has an entry, and then has that entry's value. Unless you're
-  editing it, the text of its row has its value and unit, if it has a value, and says whether it's
-  typed, derived or undetermined. Laying the rows out on the screen is only tested.
+- A field counts as typed exactly when it has an entry, and then has that entry's value. Unless
+  you're editing it, the text of its row has its value and unit, if it has a value, and says whether
+  it's typed, derived or undetermined. Laying the rows out on the screen is only tested.
 
 **Results and conflicts**
 - The results are always the solver's answer for the entries that are there now, so nothing is kept
@@ -46,13 +47,13 @@ such as `"distance_nm": 6.28`, and a list of the fields that were `"typed"`.
 - A result is what its rule gives, rounded. It names at least one entry, and all those behind that
   rule's inputs, but never an entry in a conflict or a field that isn't typed. That it names no more
   than it needs is only tested.
-- If no conflict is reported, the form's values are some exact amounts, rounded, that obey every rule
-  whose inputs are known, to a hundredth of the last place. This leaves out a rule where it has two
-  answers. That the rules are the right geometry, and are enough to show a contradiction, is only
-  tested, and so is the floating-point arithmetic that rounds and compares amounts.
+- If no conflict is reported, the form's values are some exact amounts, rounded, that obey every
+  rule whose inputs are known, to a hundredth of the last place. This leaves out a rule where it has
+  two answers. That the rules are the right geometry, and are enough to show a contradiction, is
+  only tested, and so is the floating-point arithmetic that rounds and compares amounts.
 - A conflict names at least one entry, and only entries. Each of those is offered for release, with
-  the value that it would really get and the number of conflicts that would be left. That the entries
-  really contradict each other, and the order of the offers, are only tested.
+  the value that it would really get and the number of conflicts that would be left. That the
+  entries really contradict each other, and the order of the offers, are only tested.
 
 **The file**
 - It's written only at `x`, or at `y` when you're asked about replacing it, and only that `y` can
@@ -61,22 +62,22 @@ such as `"distance_nm": 6.28`, and a list of the fields that were `"typed"`.
   write it, unless you're in a draft or a dialog.
 - A JSON reader finds in it the values that the form has at that key, each with its field's places,
   and a name for each typed field. How those names are spelled is only tested.
-- Entries count as exported only once they've been saved, and `q` doesn't quit with others unless you
-  agree.
+- The action for `q` doesn't quit with entries that weren't saved, unless you agree to that.
 
 The proofs assume the claims of Stet's libraries, and say nothing of a key at which the program
-panics. That solving and drawing don't panic is only tested. One rule is checked at run time: the
-program can reach no file but the one that it exports to.
+panics. That solving and drawing don't panic is only tested, as is the view's passing on of keys.
+The limit on files, to approach.json and the one on the command line, is checked at run time.
 
 ## What's only tested
-Besides what's named above, the fields' ranges, the sentences, the dots that mark a result's sources,
-and that the form fills in all that it can. Where a rule has two answers, the step that picks one is
-proved to do so only if the other leads to a clash, but that no result is ever a guess is only tested.
+Besides what's named above, the fields' ranges, the sentences, the dots that mark a result's
+sources, and that the form fills in all that it can. Where a rule has two answers, the step that
+picks one is proved to do so only if the other leads to a clash, but that no result is ever a guess
+is only tested.
 
-Generated flights are worked out by a separate vector model, and compared with each rule and with the
-form. Each formula that's shown in symbols is read and worked out for one such flight, and exported
-files are checked against the textbook equations. A script drives the built program with every field
-typed.
+Generated flights are worked out by a separate vector model, and compared with each rule and with
+the form. Each formula that's shown in symbols is read and worked out for one such flight, and
+exported files are checked against the textbook equations. A script drives the built program with
+every field typed.
 
 ## Where things are
 | File in src/ | What it has |

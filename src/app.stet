@@ -87,18 +87,20 @@ pub fn App.apply(edit self, action: Action) {
 
   // A file is written only when that's asked for, and has the values that the form has now.
   claim before io.save_new(path, contents) {
-    (old self).is_export(action) and path == old @file and export.describes(contents, old @form)
+    (old self).is_export(action) and path == old @file and export.is_export_of(contents, old @form)
   }
 
   claim before io.save(path, contents) {
     (old self).is_leave_to_replace(action)
       and path == old @file
-      and export.describes(contents, old @form)
+      and export.is_export_of(contents, old @form)
   }
 
   claim if (old self).is_export(action) or (old self).is_leave_to_replace(action) {
     export.save called and identical(@form, old @form)
   }
+
+  claim if (old self).is_export(action) and export.is_finished(old @form) { io.save_new called }
 
   // The question about replacing is asked only by an export that failed, and a no withdraws it.
   claim if @mode is :asking(:replace_file) and old @mode is not :asking(:replace_file) {

@@ -63,7 +63,7 @@ pub fn save(filled: Form, file: Path, may_replace: Bool) {
   if may_replace { io.save(file, state) } else { io.save_new(file, state) }
 }
 
-spec fn is_finished(filled: Form) -> Bool {
+pub spec fn is_finished(filled: Form) -> Bool {
   filled.conflicts().is_empty() and every field: Field {
     filled.value(field) is not none
       or (filled.value(:wind_speed) == 0 and (field == :wind_direction or field == :wind_angle))
@@ -99,8 +99,13 @@ fn starting_state(filled: Form) -> Text {
 
 fn number<D: Decimal>(filled: Form, field: Field) -> D? { D.units(try filled.value(field)) }
 
+// Whether the text may be saved for this form.
+pub spec fn is_export_of(contents: [u8], filled: Form) -> Bool {
+  is_finished(filled) and describes(contents, filled)
+}
+
 // Whether a JSON reader finds the form's values in this text, and the names of its entries.
-pub spec fn describes(contents: [u8], filled: Form) -> Bool {
+spec fn describes(contents: [u8], filled: Form) -> Bool {
   any state: StartingState { json.means(contents, state) and state.is_of(filled) }
 }
 

@@ -72,7 +72,10 @@ pub fn Form.cell(self, field: Field) -> Cell {
     :derived(_) | :undetermined => @typed(field) is none
   }
 
-  claim if result is :derived(derived) { @can_rely_on(derived.sources) }
+  // A result is the solver's, with its rule and all of its sources.
+  claim if result is :derived(derived) {
+    @solution.derived.get(field) == derived and @can_rely_on(derived.sources)
+  }
 
   if @typed(field) is some(steps) { return :typed(steps) }
   if @solution.derived.get(field) is some(derived) { :derived(derived) } else { :undetermined }

@@ -8,14 +8,20 @@ import ./fields { Field }
 // Returns false if the key has no use.
 pub fn press(edit app: App, event: Event) -> Bool {
   claim before io.save_new(path, contents) {
-    is_letter(event, 'x') and path == old app.file and export.describes(contents, old app.form)
+    is_letter(event, 'x') and path == old app.file and export.is_export_of(contents, old app.form)
   }
 
   claim before io.save(path, contents) {
     is_letter(event, 'y')
       and old app.mode is :asking(:replace_file)
       and path == old app.file
-      and export.describes(contents, old app.form)
+      and export.is_export_of(contents, old app.form)
+  }
+
+  claim if is_letter(event, 'x')
+      and old app.mode is :browsing
+      and export.is_finished(old app.form) {
+    io.save_new called
   }
 
   // No letter, digit, paste or other stray key changes an entry.
