@@ -1,14 +1,5 @@
 # Notes
 
-## Open questions about the spec
-- **Which simulator reads the output?** The spec names none, so the export is a flat JSON file with
-  the unit in each name.
-- **Which fields?** The spec says "distances, heights, speeds and winds". The form covers a straight
-  descent along the runway's centerline in a steady wind, over flat ground, in aviation units.
-  Airspeed is true and horizontal, so there's no temperature, pressure or indicated airspeed.
-- **May an incomplete setup be exported?** The spec only forbids a contradictory one. A simulator
-  can't start from an unknown value, so an incomplete one is refused too, and nothing has a default.
-
 ## Rules that must always hold
 1. A value that I typed stays exactly as I typed it, until I retype, clear or release it.
 2. Each field says whether it's typed, derived or undetermined, and a derived one names the entries
@@ -20,6 +11,10 @@
    the values that the screen shows.
 
 ## Other rules
+- The form covers a straight descent along the runway's centerline in a steady wind, over flat
+  ground, in aviation units. Airspeed is true and horizontal, so there's no temperature, pressure or
+  indicated airspeed.
+- The export is one flat JSON object. An incomplete setup is refused, and nothing has a default.
 - A field has a fixed number of decimal places, and a value with more is refused, not rounded.
 - Distance, height, time, descent angle, descent rate, ground speed and airspeed have to be above
   zero, and the descent and crab angles below 90°. No value has more than six whole digits. A typed
