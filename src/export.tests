@@ -52,6 +52,21 @@ test "the file has every field, and says which were typed" {
     """
 }
 
+test "a suggested value is exported as it was typed, with the results of the unrounded one" {
+  file = exported(form_with([
+    (:wind_speed, "10"),
+    (:crosswind, "5"),
+    (:headwind, "8.7"),
+    (:runway_heading, "240"),
+    (:airspeed, "140"),
+    (:distance, "5"),
+    (:descent_angle, "3"),
+    (:elevation, "400"),
+  ]))
+  expect file.contains(`"headwind_kt": 8.7,`) and file.contains(`"ground_speed_kt": 131.3,`)
+  expect file.contains(`"wind_direction_deg": 270.0,`)
+}
+
 test "a calm is exported with no direction" {
   expect exported(form_with(calm)).contains(`"wind_direction_deg": null`)
 }

@@ -5,6 +5,10 @@ fn Form.conflicting(self) -> List<List<Field>> {
   @conflicts().map(conflict => conflict.sources().list())
 }
 
+fn Form.sources(self, field: Field) -> List<Field> {
+  if @cell(field) is :derived(derived) { derived.sources.list() } else { [] }
+}
+
 test "clearing an entry clears all that relied on it, and nothing else" {
   var filled = form_with([
     (:distance, "5"),
@@ -244,4 +248,80 @@ test "a value that the form suggested fits, even if no other entry can pass for 
   // The crosswind chose the side, so it's one of the sources.
   expect filled.results_of(:crosswind).has(:crab_angle)
   expect form_with(speeds + [(:crosswind, each("163.5", "163.7"))]).conflicts().size == 1
+}
+
+test "the other value that it suggested fits too" {
+  filled = form_with([
+    (:ground_speed, "150"),
+    (:airspeed, "180"),
+    (:wind_speed, "180"),
+    (:crosswind, "163.6"),
+  ])
+  expect filled.conflicts().is_empty() and shown(filled, :crab_angle) == "65.4"
+}
+
+// These leave a headwind of -8.66 or 8.66 kt, which the form suggests as -8.7 or 8.7.
+const either_headwind: List<(Field, Str)> = [(:wind_speed, "10"), (:crosswind, "5")]
+
+test "a result names the entries behind a suggested value, and changes if one is cleared" {
+  var filled = form_with(either_headwind + [(:headwind, "8.7")])
+  expect shown(filled, :wind_angle) == "30.0"
+  expect filled.sources(:wind_angle) == [:wind_speed, :headwind, :crosswind]
+  expect filled.results_of(:wind_speed) == [:wind_angle]
+
+  filled.clear(:wind_speed)
+  expect shown(filled, :wind_angle) == "29.9"
+  expect filled.sources(:wind_angle) == [:headwind, :crosswind]
+  expect filled.cell(:wind_speed) is :derived(_) and shown(filled, :wind_speed) == "10.0"
+}
+
+test "so does a result that's derived from that result" {
+  filled = form_with(either_headwind + [(:headwind, "-8.7"), (:runway_heading, "240")])
+  expect shown(filled, :wind_angle) == "150.0" and shown(filled, :wind_direction) == "30.0"
+  expect filled.sources(:wind_angle) == [:wind_speed, :headwind, :crosswind]
+  expect filled.sources(:wind_direction) == [:runway_heading, :wind_speed, :headwind, :crosswind]
+}
+
+test "a result that was there before the suggested value doesn't name it" {
+  filled = form_with([
+    (:ground_speed, "130"),
+    (:airspeed, "140"),
+    (:wind_speed, "20"),
+    (:crosswind, "17.9"),
+  ])
+  expect shown(filled, :crab_angle) == "7.4" and shown(filled, :headwind) == "8.8"
+  expect filled.sources(:crab_angle) == [:ground_speed, :airspeed, :wind_speed, :crosswind]
+  expect filled.sources(:headwind) == [:ground_speed, :airspeed, :wind_speed]
+}
+
+test "a later result names those entries only if it uses the suggested value" {
+  filled = form_with(
+    either_headwind + [
+      (:headwind, "8.7"),
+      (:runway_heading, "240"),
+      (:airspeed, "140"),
+      (:distance, "5"),
+      (:descent_angle, "3"),
+      (:elevation, "400"),
+    ]
+  )
+  expect shown(filled, :ground_speed) == "131.3"
+  expect filled.sources(:ground_speed) == [:airspeed, :wind_speed, :headwind, :crosswind]
+  expect shown(filled, :crab_angle) == "2.0"
+  expect filled.sources(:crab_angle) == [:airspeed, :crosswind]
+  expect shown(filled, :height) == "1592" and filled.sources(:height) == [:distance, :descent_angle]
+}
+
+test "an extra entry that only agrees with the others is no source" {
+  filled = form_with([(:headwind, "8.7"), (:crosswind, "5"), (:wind_speed, "10")])
+  expect shown(filled, :wind_angle) == "29.9"
+  expect filled.sources(:wind_angle) == [:headwind, :crosswind]
+  expect filled.results_of(:wind_speed).is_empty()
+}
+
+test "a conflict with a suggested value offers the entries behind it too" {
+  filled = form_with(either_headwind + [(:headwind, "8.7"), (:wind_angle, "40")])
+  offers = filled.offers()
+  expect offers.map(offer => offer.entry.field) == [:wind_angle, :wind_speed, :crosswind, :headwind]
+  expect offers[0].becomes == 300
 }

@@ -233,6 +233,30 @@ test "a field with two possible values shows both" {
   expect shows(screen, "Type either -8.0 kt or 8.0 kt.")
 }
 
+const suggested_headwind = at(:wind_speed, "10\r") + at(:crosswind, "5\r") + at(:headwind, "8.7\r")
+
+test "a result of a suggested value lists and marks the entries behind that value" {
+  screen = screen_after([suggested_headwind, select(:wind_angle)])
+  expect row(screen, :wind_angle) == "Wind angle 30.0° derived"
+  expect shows(screen, "these entries: • Wind speed 10.0 kt • Headwind 8.7 kt • Crosswind 5.0 kt")
+  expect Field.all.filter(field => row(screen, field).starts_with("•"))
+    == [:wind_speed, :headwind, :crosswind]
+  expect shows(screen_after([suggested_headwind, select(:wind_speed)]), "It goes into Wind angle.")
+}
+
+test "a conflict with that result names them too" {
+  typed = suggested_headwind + at(:wind_angle, "40\r")
+  expect shows(
+    screen_after([typed]),
+    "can't be both 30.0° (from Wind speed, Headwind and Crosswind) and 40.0° (typed).",
+  )
+
+  var app = App.new("out.json"), session = ui.Session.new((80, 24))
+  frame = frame_after(edit session, edit app, "{typed}r")
+  expect ui.highlighted_text(frame).trim() == "Wind angle 40.0° → 30.0°"
+  expect shows(frame.text(), "Wind speed 10.0 kt →")
+}
+
 const too_high = glide + at(:height, "2000\r")
 
 test "r offers each entry of a conflict, with what it would become" {
