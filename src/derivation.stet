@@ -71,7 +71,9 @@ pub fn Derivation.fixing(self, field: Field, amount: F64) -> Derivation {
 
   claim if succeeds {
     every other: Field {
-      if result.is_fixed(other) { other == field or @is_fixed(other) }
+      if result.is_fixed(other) and not @is_fixed(other) {
+        other == field and identical(result.get(field)?.amount, some(amount))
+      }
     }
   }
 

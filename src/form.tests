@@ -226,11 +226,12 @@ test "either of a field's two possible values can be typed" {
   expect_choices_fit(form_for(random_flight(edit rng), given))
 }
 
+const wind_fields = [Field.ground_speed] + Field.all[Int(Field.airspeed)..]
+
 test "so can those of any wind" (choices: [(u8, u8); 4]) {
-  wind = [Field.ground_speed] + Field.all[Int(Field.airspeed)..]
   var filled = Form.new()
   for (row, choice) in choices {
-    field = wind[row % wind.size]
+    field = wind_fields[row % wind_fields.size]
     filled.enter(field, likely_steps(field, choice))
     if filled.conflicts().is_empty() { expect_choices_fit(filled) }
   }
@@ -324,4 +325,38 @@ test "a conflict with a suggested value offers the entries behind it too" {
   offers = filled.offers()
   expect offers.map(offer => offer.entry.field) == [:wind_angle, :wind_speed, :crosswind, :headwind]
   expect offers[0].becomes == 300
+}
+
+fn expect_sources_give_results(filled: Form) {
+  for field in Field.all {
+    :derived(derived) = filled.cell(field) else continue
+    var retyped = Form.new()
+    for entry in filled.entries {
+      if derived.sources.has(entry.field) { retyped.enter(entry.field, entry.steps) }
+    }
+
+    expect retyped.value(field) == derived.steps
+  }
+}
+
+test "a result's entries give it in a blank form, whichever suggested values were typed" (
+  seed: u64,
+) {
+  var rng = random.new(seed)
+  for _ in 0..20 {
+    flight = random_flight(edit rng)
+    var filled = Form.new()
+    for field in shuffled_fields(edit rng).filter(field => wind_fields.has(field)) {
+      if filled.value(field) is not none { continue }
+      steps = if filled.choice(field) is some((low, high)) {
+        if rng.below(2) == 0 { low } else { high }
+      } else {
+        field.round(flight.amount(field)) else panic("a flight is in range")
+      }
+
+      filled.enter(field, steps)
+      expect_sources_give_results(filled)
+      if filled.conflicts().is_empty() { expect_choices_fit(filled) }
+    }
+  }
 }

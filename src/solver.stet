@@ -231,8 +231,14 @@ pub spec fn are_read_from(derived: Map<Field, Derived>, exact: Derivation) -> Bo
   }
 }
 
+// Whether every fixed value is an entry, exactly as it was typed. Any other amount has to come from
+// a rule, and so names the entries behind that rule's inputs.
 pub spec fn fixes_only(found: Derivation, entries: [Entry]) -> Bool {
   every field: Field {
-    if found.is_fixed(field) { is_entry(field, entries) }
+    if found.is_fixed(field) {
+      any entry in entries {
+        entry.field == field and identical(found.get(field)?.amount, some(entry.amount()))
+      }
+    }
   }
 }
