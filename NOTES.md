@@ -2,13 +2,14 @@
 
 ## Rules that must always hold
 1. A value that I typed stays exactly as I typed it, until I retype, clear or release it.
-2. Each field says whether it's typed, derived or undetermined, and a derived one names the entries
-   that produced it.
+2. Each field says whether it's typed, derived or undetermined, and a derived one names every entry
+   that it relies on. If I type just those into a blank form, in the same order, I get the same value.
 3. When I clear an entry, nothing that relied only on it is left behind.
 4. The form never guesses. A derived value is the only one that my entries allow.
 5. When my entries conflict, I'm told which, and I choose the one to release.
 6. A contradictory setup is never exported. The file describes one approach that can be flown, with
    the values that the screen shows.
+7. Either value that the form suggests for a field can be typed as it's shown, without a conflict.
 
 ## Other rules
 - The form covers a straight descent along the runway's centerline in a steady wind, over flat
@@ -20,15 +21,16 @@
   zero, and the descent and crab angles below 90°. No value has more than six whole digits. A typed
   value outside its range is refused, and entries that would derive one are a conflict.
 - Extra entries agree if some of the entries, taken as exact, give each of the others once rounded.
-  The earliest are taken as exact wherever that works, and only those are named as sources. If
-  several were rounded, there may be no such choice, and a small difference is reported as a
-  conflict. Clearing an entry can bring that about too.
+  The earliest are taken as exact wherever that works, and an entry that only agrees with them
+  isn't named as a source. If several were rounded, there may be no such choice, and a small
+  difference is reported as a conflict. Clearing an entry can bring that about too.
 - A conflict is reported once the form can derive the value that it's about. So an incomplete setup
   may hide one, such as a headwind above the airspeed before the crosswind is known.
 - Nothing is derived from an entry while it's in a conflict.
 - Offers that leave the fewest conflicts come first, and then the oldest entries.
 - If the entries allow two values, such as a crosswind from either side, the field stays undetermined
-  and shows both. Either can be typed as it's shown, and then stands for the unrounded value.
+  and shows both. One that's typed as it's shown stands for the unrounded value. A result or a
+  conflict that uses that value names the entries behind it, as well as the one that was typed.
 - The runway heading is derived from the wind direction and wind angle, from the aircraft heading
   and crab angle, or from the aircraft heading, the wind's direction and speed, and the airspeed or
   ground speed. In rarer combinations it has to be typed.

@@ -6,7 +6,8 @@ import ./rules { Outcome, Rule }
 // Two routes to one field may differ by this much of a step, which allows for floating-point error.
 const noise = 0.01
 
-// A fixed value has no rule, and is its own source. `amount` is never rounded.
+// A fixed value has no rule, and is its own source. A picked one is an answer of its rule, so it
+// has that rule's sources as well as itself. `amount` is never rounded.
 pub data Known { amount: F64, sources: FieldSet, rule: Rule? = none }
 
 // Why some values can't all hold.
@@ -34,7 +35,7 @@ pub type Derivation {
   is_applied: [Bool; Rule.all.size] = [false; Rule.all.size],
   forks: List<Fork> = [],
 }
-  // Every value, and every pair of answers, is traced back to values that were fixed.
+  // Every value, and every pair of answers, is traced back to values that were fixed or picked.
   claim every field: Field {
     if @get(field) is some(known) { @can_cite(known.sources) }
   }
@@ -63,31 +64,53 @@ pub fn Derivation.get(self, field: Field) -> Known? { @values[Int(field)] }
 
 // Returns what's known once this field is fixed too, or fails with a Clash.
 pub fn Derivation.fixing(self, field: Field, amount: F64) -> Derivation {
+  @given(field, Known { amount, sources: FieldSet.only(field) })
+}
+
+// The same, for a field that's only said to be one of a fork's answers. The amount is the fork's,
+// so whatever uses it relies on the fork's sources too.
+pub fn Derivation.picking(self, fork: Fork, amount: F64) -> Derivation {
+  proved require @is_answer(fork, amount)
+
+  field = fork.rule.target
+  @given(field, Known {
+    amount,
+    sources: fork.sources.union(FieldSet.only(field)),
+    rule: fork.rule,
+  })
+}
+
+fn Derivation.given(self, field: Field, found: Known) -> Derivation {
+  proved require @explains(field, found) and found.sources.has(field)
+  proved require every source: Field {
+    if found.sources.has(source) { source == field or @is_given(source) }
+  }
+
   // No earlier value changes, and the new one is there, with all that the rules make of it.
   claim if succeeds { result.keeps(self) and result.obeys_all_rules() }
   claim if succeeds {
-    result.get(field) is some(known) and is_near(field, known.amount, amount)
+    result.get(field) is some(known) and is_near(field, known.amount, found.amount)
   }
 
   claim if succeeds {
     every other: Field {
-      if result.is_fixed(other) and not @is_fixed(other) {
-        other == field and identical(result.get(field)?.amount, some(amount))
+      if result.is_given(other) and not @is_given(other) {
+        other == field and identical(result.get(field), some(found))
       }
     }
   }
 
   claim if succeeds and @get(field) is none { result.unknown_count() < @unknown_count() }
 
-  // A clash blames at least one fixed value, and nothing else.
+  // A clash blames at least one given value, and nothing else.
   claim if fails clash {
     clash.sources().has_any() and every source: Field {
-      if clash.sources().has(source) { source == field or @is_fixed(source) }
+      if clash.sources().has(source) { source == field or @is_given(source) }
     }
   }
 
   var next = copy self
-  next.learn(field, Known { amount, sources: FieldSet.only(field) })
+  next.learn(field, found)
   next.apply_rules()
   while next.forced_choice() is some((target, known)) {
     decreases next.unknown_count()
@@ -154,8 +177,7 @@ fn Derivation.forced_choice(self) -> (Field, Known)? {
 
 // Returns the entries that rule out this answer, or none if it's possible.
 fn Derivation.objection(self, fork: Fork, amount: F64) -> FieldSet? {
-  proved require @forks.any(listed => identical(listed, fork))
-    and (identical(amount, fork.low) or identical(amount, fork.high))
+  proved require @is_answer(fork, amount)
   claim if result is some(sources) { @can_cite(sources) }
 
   var trial = self
@@ -226,7 +248,7 @@ fn Derivation.sources_of(self, rule: Rule) -> FieldSet? {
     }
 
     invariant every source: Field {
-      if sources.has(source) { @is_fixed(source) }
+      if sources.has(source) { @is_given(source) }
     }
 
     sources = sources.union(try @get(input)?.sources)
@@ -236,7 +258,10 @@ fn Derivation.sources_of(self, rule: Rule) -> FieldSet? {
 }
 
 fn Derivation.learn(edit self, field: Field, found: Known) {
-  proved require @explains(field, found) and (found.rule is none or @can_cite(found.sources))
+  proved require @explains(field, found) and found.sources.has_any()
+  proved require every source: Field {
+    if found.sources.has(source) { source == field or @is_given(source) }
+  }
 
   if @get(field) is some(known) {
     if field.steps_between(known.amount, found.amount) <= noise { return }
@@ -261,11 +286,21 @@ pub spec fn Derivation.is_fixed(self, field: Field) -> Bool {
   @get(field) is some(known) and known.rule is none
 }
 
-// Whether the set has at least one field, and only fixed ones.
+// Whether the field was fixed or picked.
+pub spec fn Derivation.is_given(self, field: Field) -> Bool {
+  @get(field) is some(known) and known.sources.has(field)
+}
+
+// Whether the set has at least one field, and only given ones.
 pub spec fn Derivation.can_cite(self, sources: FieldSet) -> Bool {
   sources.has_any() and every source: Field {
-    if sources.has(source) { @is_fixed(source) }
+    if sources.has(source) { @is_given(source) }
   }
+}
+
+pub spec fn Derivation.is_answer(self, fork: Fork, amount: F64) -> Bool {
+  @forks.any(listed => identical(listed, fork))
+    and (identical(amount, fork.low) or identical(amount, fork.high))
 }
 
 pub spec fn Derivation.explains(self, field: Field, known: Known) -> Bool {
@@ -313,7 +348,7 @@ pub spec fn Derivation.keeps(self, earlier: Derivation) -> Bool {
 // Whether nothing but results has been added since `earlier`.
 spec fn Derivation.follows_from(self, earlier: Derivation) -> Bool {
   @keeps(earlier) and every field: Field {
-    if @is_fixed(field) { earlier.is_fixed(field) }
+    if @is_given(field) { earlier.is_given(field) }
   }
 }
 

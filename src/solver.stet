@@ -1,5 +1,5 @@
 // Decides whether the entries fit together, and what they say about the other fields.
-import ./derivation { Clash, Derivation }
+import ./derivation { Clash, Derivation, Fork }
 import ./field_set { FieldSet }
 import ./fields { Field }
 import ./rules { Rule }
@@ -123,8 +123,8 @@ fn fit(found: Derivation, entries: [Entry], at: Int) -> Attempt {
 
   entry = entries.get(at) else {
     if entries.all(typed => found.get(typed.field) is not none) { return :fits(copy found) }
-    (field, amount) = picked_answer(found, entries) else return :blames(FieldSet.empty())
-    return fit(found.fixing(field, amount), entries, at) catch clash { :blames(clash.sources()) }
+    (fork, amount) = picked_answer(found, entries) else return :blames(FieldSet.empty())
+    return fit(found.picking(fork, amount), entries, at) catch clash { :blames(clash.sources()) }
   }
 
   if found.get(entry.field) is not none { return fit(found, entries, at + 1) }
@@ -141,13 +141,17 @@ fn fit(found: Derivation, entries: [Entry], at: Int) -> Attempt {
 }
 
 // Finds an entry that's one of its field's two possible amounts, rounded, and returns that amount.
-fn picked_answer(found: Derivation, entries: [Entry]) -> (Field, F64)? {
-  claim if result is some((field, _)) { is_entry(field, entries) and found.get(field) is none }
+fn picked_answer(found: Derivation, entries: [Entry]) -> (Fork, F64)? {
+  claim if result is some((fork, amount)) {
+    found.is_answer(fork, amount)
+      and is_entry(fork.rule.target, entries)
+      and found.get(fork.rule.target) is none
+  }
 
   for entry in entries {
     fork = found.fork_for(entry.field) else continue
     for amount in [fork.low, fork.high] {
-      if entry.is_rounded_from(amount) { return (entry.field, amount) }
+      if entry.is_rounded_from(amount) { return (fork, amount) }
     }
   }
 
@@ -231,13 +235,15 @@ pub spec fn are_read_from(derived: Map<Field, Derived>, exact: Derivation) -> Bo
   }
 }
 
-// Whether every fixed value is an entry, exactly as it was typed. Any other amount has to come from
-// a rule, and so names the entries behind that rule's inputs.
+// Whether every given value is an entry, and every fixed one is exactly as it was typed. Any other
+// amount has to come from a rule, and so names the entries behind that rule's inputs.
 pub spec fn fixes_only(found: Derivation, entries: [Entry]) -> Bool {
   every field: Field {
-    if found.is_fixed(field) {
+    if found.is_given(field) {
       any entry in entries {
-        entry.field == field and identical(found.get(field)?.amount, some(entry.amount()))
+        entry.field == field
+          and (not found.is_fixed(field)
+            or identical(found.get(field)?.amount, some(entry.amount())))
       }
     }
   }
