@@ -327,6 +327,36 @@ test "a conflict with a suggested value offers the entries behind it too" {
   expect offers[0].becomes == 300
 }
 
+// By themselves, the first three give a wind angle of 29.9°. The ground speed fits only if the
+// headwind was rounded from 8.66 kt, which makes the angle 30.0°.
+const rounded_by_speeds: List<(Field, Str)> = [
+  (:headwind, "8.7"),
+  (:crosswind, "5"),
+  (:wind_speed, "10"),
+  (:elevation, "400"),
+  (:airspeed, "140"),
+  (:ground_speed, "131.3"),
+]
+
+test "a result names the entries that make another one count as rounded" {
+  var filled = form_with(rounded_by_speeds)
+  expect shown(filled, :wind_angle) == "30.0"
+  expect filled.sources(:wind_angle)
+    == [:ground_speed, :airspeed, :wind_speed, :headwind, :crosswind]
+  expect filled.sources(:crab_angle) == [:airspeed, :crosswind]
+  expect filled.results_of(:ground_speed) == [:wind_angle]
+
+  filled.clear(:ground_speed)
+  expect shown(filled, :wind_angle) == "29.9"
+}
+
+test "a conflict with that result names the same entries" {
+  filled = form_with(rounded_by_speeds + [(:wind_angle, "40")])
+  expect filled.conflicts() is [:mismatch(:wind_angle, result, _)]
+    and result.sources.list() == [:ground_speed, :airspeed, :wind_speed, :headwind, :crosswind]
+  expect filled.offers().size == 6 and filled.offers()[0].becomes == 300
+}
+
 fn expect_sources_give_results(filled: Form) {
   for field in Field.all {
     :derived(derived) = filled.cell(field) else continue
