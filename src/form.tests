@@ -390,3 +390,15 @@ test "a result's entries give it in a blank form, whichever suggested values wer
     }
   }
 }
+
+// The wind's speed and both its parts are one value too many, so one of them has been rounded, and
+// the other entries can decide which.
+test "a result's entries give it in a blank form, whichever entries were rounded" (seed: u64) {
+  var rng = random.new(seed)
+  for _ in 0..40 {
+    extra = shuffled_fields(edit rng).filter(field => wind_fields.has(field))
+    var given = [Field.wind_speed, :headwind, :crosswind] + extra[..1 + rng.below(4)]
+    rng.shuffle(edit given)
+    expect_sources_give_results(form_for(random_flight(edit rng), given))
+  }
+}
