@@ -21,9 +21,10 @@
   zero, and the descent and crab angles below 90°. No value has more than six whole digits. A typed
   value outside its range is refused, and entries that would derive one are a conflict.
 - Extra entries agree if some of the entries, taken as exact, give each of the others once rounded.
-  The earliest are taken as exact wherever that works, and an entry that only agrees with them
-  isn't named as a source. If several were rounded, there may be no such choice, and a small
-  difference is reported as a conflict. Clearing an entry can bring that about too.
+  The earliest are taken as exact wherever that works, and a result doesn't name an entry that
+  only agrees with its sources. If several were rounded, there may be no such choice, and a small
+  difference is reported as a conflict. Clearing an entry can bring that about too, or change which
+  ones are exact, which can move a result that didn't name it.
 - A conflict is reported once the form can derive the value that it's about. So an incomplete setup
   may hide one, such as a headwind above the airspeed before the crosswind is known.
 - Nothing is derived from an entry while it's in a conflict.
@@ -31,6 +32,8 @@
 - If the entries allow two values, such as a crosswind from either side, the field stays undetermined
   and shows both. One that's typed as it's shown stands for the unrounded value. A result or a
   conflict that uses that value names the entries behind it, as well as the one that was typed.
+- If it takes further entries to make one stand for an unrounded value, a result that would differ
+  without them names those too. So does a conflict with that result.
 - The runway heading is derived from the wind direction and wind angle, from the aircraft heading
   and crab angle, or from the aircraft heading, the wind's direction and speed, and the airspeed or
   ground speed. In rarer combinations it has to be typed.

@@ -47,6 +47,11 @@ such as `"distance_nm": 6.28`, and a list of the fields that were `"typed"`.
 - A result is what its rule gives, rounded. It names at least one entry, and all those behind that
   rule's inputs, but never an entry in a conflict or a field that isn't typed. That it names no more
   than it needs is only tested.
+- Every amount that goes into a result is exactly as you typed it, or is a rule's answer. So a
+  result that uses the unrounded amount of a suggested value names the entries behind that amount.
+- Each result is checked, every time, by fitting just the entries that it names, in the same order.
+  They give the same value, or else it names every entry that's not in a conflict. That typing them
+  into a blank form gives what this check does is only tested.
 - If no conflict is reported, the form's values are some exact amounts, rounded, that obey every
   rule whose inputs are known, to a hundredth of the last place. This leaves out a rule where it has
   two answers. That the rules are the right geometry, and are enough to show a contradiction, is
@@ -70,9 +75,10 @@ The limit on files, to approach.json and the one on the command line, is checked
 
 ## What's only tested
 Besides what's named above, the fields' ranges, the sentences, the dots that mark a result's
-sources, and that the form fills in all that it can. Where a rule has two answers, the step that
-picks one is proved to do so only if the other leads to a clash, but that no result is ever a guess
-is only tested.
+sources, that either suggested value can be typed without a conflict, and that the form fills in all
+that it can. Where a rule has two answers and you've typed neither, the step that chooses one is
+proved to do so only if the other leads to a clash, but that no result is ever a guess is only
+tested.
 
 Generated flights are worked out by a separate vector model, and compared with each rule and with
 the form. Each formula that's shown in symbols is read and worked out for one such flight, and

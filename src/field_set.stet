@@ -25,6 +25,12 @@ pub fn FieldSet.union(self, other: FieldSet) -> FieldSet {
   FieldSet { bits: @bits | other.bits }
 }
 
+pub fn FieldSet.without(self, field: Field) -> FieldSet {
+  claim every other: Field { result.has(other) == (@has(other) and other != field) }
+
+  FieldSet { bits: @bits & ~bit(field) }
+}
+
 pub fn FieldSet.count(self) -> Int { @bits.count_ones() }
 
 // The fields come in the order of the form.

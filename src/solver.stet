@@ -1,5 +1,5 @@
 // Decides whether the entries fit together, and what they say about the other fields.
-import ./derivation { Clash, Derivation, Fork }
+import ./derivation { Clash, Derivation, Fork, Known }
 import ./field_set { FieldSet }
 import ./fields { Field }
 import ./rules { Rule }
@@ -68,7 +68,13 @@ pub fn solve(entries: [Entry]) -> Solution {
       continue
     }
 
-    return Solution { derived: results(found), choices: choices(found), conflicts }
+    prove every source: Field {
+      if is_entry(source, trusted) {
+        is_entry(source, entries) and not is_blamed(source, conflicts)
+      }
+    }
+
+    return Solution { derived: results(found, trusted), choices: choices(found), conflicts }
   }
 }
 
@@ -89,7 +95,13 @@ fn derive_all(entries: [Entry]) -> Derivation {
       invariant fixes_only(found, entries) and found.obeys_all_rules()
       invariant every done in 0..count + at { agrees(found, entries[done]) }
 
-      found = found.fixing(entry.field, entry.amount())
+      found = found.fixing(entry.field, entry.amount()) catch clash {
+        // A value that was there before this entry names what it named as a result.
+        :mismatch(field, first, second) = clash else fail clash
+        if found.get(field) is none { fail clash }
+        sources = relied_on(entries[..count + at], field, first)
+        fail Clash.mismatch(field, Known { ..first, sources }, second)
+      }
     }
 
     return found
@@ -158,17 +170,70 @@ fn picked_answer(found: Derivation, entries: [Entry]) -> (Fork, F64)? {
   none
 }
 
-fn results(found: Derivation) -> Map<Field, Derived> {
+fn results(found: Derivation, entries: [Entry]) -> Map<Field, Derived> {
+  proved require fixes_only(found, entries)
   claim are_read_from(result, found)
+  claim every field: Field {
+    if result.get(field) is some(derived) {
+      are_entries(derived.sources, entries)
+        and found.get(field) is some(known)
+        and derived.sources == relied_on(entries, field, known)
+    }
+  }
 
   var derived = Map<Field, Derived>()
   for field in Field.all {
     known = found.get(field) else continue
     rule = known.rule else continue
-    derived[field] = Derived { steps: rounded(field, known.amount), sources: known.sources, rule }
+    sources = relied_on(entries, field, known)
+    derived[field] = Derived { steps: rounded(field, known.amount), sources, rule }
   }
 
   derived
+}
+
+// Returns the entries that it takes to get a value that this list gives. Those are usually just its
+// sources. But an entry may stand for an unrounded amount only because others don't fit with the
+// typed one, and then the value relies on those others too.
+fn relied_on(entries: [Entry], field: Field, known: Known) -> FieldSet {
+  // They give the value in a blank form, or else no entry is left out.
+  claim are_enough(result, entries, field, known)
+    or every entry in entries { result.has(entry.field) }
+
+  // They're the value's sources, and others only if those aren't enough.
+  claim result.has_all(known.sources)
+  claim if are_enough(known.sources, entries, field, known) { result == known.sources }
+  claim every source: Field {
+    if result.has(source) { known.sources.has(source) or is_entry(source, entries) }
+  }
+
+  if are_enough(known.sources, entries, field, known) { return known.sources }
+
+  var needed = known.sources
+  for at, entry in entries {
+    invariant needed.has_all(known.sources)
+      and every done in 0..at { needed.has(entries[done].field) }
+    invariant every source: Field {
+      if needed.has(source) { known.sources.has(source) or is_entry(source, entries) }
+    }
+
+    needed = needed.union(FieldSet.only(entry.field))
+  }
+
+  for entry in entries {
+    if known.sources.has(entry.field) { continue }
+    fewer = needed.without(entry.field)
+    if are_enough(fewer, entries, field, known) { needed = fewer }
+  }
+
+  needed
+}
+
+// Whether the chosen entries fit by themselves, in the same order, and would show the same value.
+fn are_enough(chosen: FieldSet, entries: [Entry], field: Field, known: Known) -> Bool {
+  fit(Derivation.new(), entries.filter(entry => chosen.has(entry.field)), 0) is :fits(found)
+    and found.get(field) is some(again)
+    and field.round(again.amount) == field.round(known.amount)
 }
 
 fn choices(found: Derivation) -> Map<Field, (Int, Int)> {
@@ -222,13 +287,14 @@ pub spec fn agrees(exact: Derivation, entry: Entry) -> Bool {
       or entry.field.steps_between(known.amount, entry.amount()) <= 0.500_001)
 }
 
-// Whether these are all of the derivation's results, each rounded, with its own rule and sources.
+// Whether these are all of the derivation's results, each rounded, with its own rule and all of its
+// sources.
 pub spec fn are_read_from(derived: Map<Field, Derived>, exact: Derivation) -> Bool {
   every field: Field {
     match derived.get(field) {
       some(value) => exact.get(field) is some(known)
         and known.rule == value.rule
-        and known.sources == value.sources
+        and value.sources.has_all(known.sources)
         and field.round(known.amount) == value.steps
       none => exact.get(field) is none or exact.is_fixed(field)
     }
