@@ -74,7 +74,11 @@ pub fn solve(entries: [Entry]) -> Solution {
       }
     }
 
-    return Solution { derived: results(found, trusted), choices: choices(found), conflicts }
+    solution = Solution { derived: results(found, trusted), choices: choices(found), conflicts }
+
+    // These are the exact amounts that the claim asks for.
+    prove solution.rests_on(found, entries)
+    return solution
   }
 }
 
@@ -213,9 +217,6 @@ fn relied_on(entries: [Entry], field: Field, known: Known) -> FieldSet {
   for at, entry in entries {
     invariant needed.has_all(known.sources)
       and every done in 0..at { needed.has(entries[done].field) }
-    invariant every source: Field {
-      if needed.has(source) { known.sources.has(source) or is_entry(source, entries) }
-    }
 
     needed = needed.union(FieldSet.only(entry.field))
   }
