@@ -1,9 +1,16 @@
 # Notes
 
+## Open questions about the spec
+- **Should an extra entry be named if it only decides which others count as exact?** Type Wind angle
+  -27, Crab angle -2.3, Crosswind -12.3, True airspeed 307.7 and Headwind 24.1. Wind speed is
+  27.1 kt, as the two entries that it names give, and no result names Headwind. Yet clearing
+  Headwind makes it 27.2 kt. For now, a result names no such entry if its own give its value.
+
 ## Rules that must always hold
 1. A value that I typed stays exactly as I typed it, until I retype, clear or release it.
 2. Each field says whether it's typed, derived or undetermined, and a derived one names every entry
-   that it relies on. If I type just those into a blank form, in the same order, I get the same value.
+   that it relies on. If I type just those into a blank form, in the same order, I get the same
+   value.
 3. When I clear an entry, nothing that relied only on it is left behind.
 4. The form never guesses. A derived value is the only one that my entries allow.
 5. When my entries conflict, I'm told which, and I choose the one to release.
