@@ -261,6 +261,18 @@ test "the other value that it suggested fits too" {
   expect filled.conflicts().is_empty() and shown(filled, :crab_angle) == "65.4"
 }
 
+// The speeds and the headwind leave a crosswind of -29.75 or 29.75 kt, and a wind of 31.11 kt.
+test "a suggested value fits even if it's typed before the entries behind it" {
+  filled = form_with([
+    (:crosswind, "-29.8"),
+    (:headwind, "-9.1"),
+    (:wind_speed, "31.1"),
+    (:ground_speed, "126.9"),
+    (:airspeed, "121.5"),
+  ])
+  expect filled.conflicts().is_empty() and shown(filled, :crab_angle) == "-14.2"
+}
+
 // These leave a headwind of -8.66 or 8.66 kt, which the form suggests as -8.7 or 8.7.
 const either_headwind: List<(Field, Str)> = [(:wind_speed, "10"), (:crosswind, "5")]
 
