@@ -273,6 +273,38 @@ test "a suggested value fits even if it's typed before the entries behind it" {
   expect filled.conflicts().is_empty() and shown(filled, :crab_angle) == "-14.2"
 }
 
+const triangle_fields = [
+  Field.ground_speed,
+  :airspeed,
+  :wind_speed,
+  :wind_angle,
+  :headwind,
+  :crosswind,
+  :crab_angle,
+]
+
+// The search skips the entries that it doesn't blame, and which those are depends on the order.
+test "entries that fit with a suggested value fit in any order" {
+  var rng = random.new(each(0..10))
+  for _ in 0..1000 {
+    order = shuffled_fields(edit rng).filter(field => triangle_fields.has(field))
+    var filled = form_for(random_flight(edit rng), order[..3])
+    open = order.first_where(field => filled.choice(field) is not none) else continue
+    (low, high) = filled.choice(open) else panic("it has a choice")
+    filled.enter(open, if rng.below(2) == 0 { low } else { high })
+    for field in order[3..][..1 + rng.below(4)] {
+      if filled.cell(field) is :derived(derived) { filled.enter(field, derived.steps) }
+    }
+
+    expect filled.conflicts().is_empty()
+    var entries = copy filled.entries
+    for _ in 0..3 {
+      rng.shuffle(edit entries)
+      expect solver.solve(entries).conflicts.is_empty()
+    }
+  }
+}
+
 // These leave a headwind of -8.66 or 8.66 kt, which the form suggests as -8.7 or 8.7.
 const either_headwind: List<(Field, Str)> = [(:wind_speed, "10"), (:crosswind, "5")]
 
