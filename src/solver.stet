@@ -139,7 +139,9 @@ fn fit(found: Derivation, entries: [Entry], at: Int) -> Attempt {
 
   entry = entries.get(at) else {
     if entries.all(typed => found.get(typed.field) is not none) { return :fits(copy found) }
-    (fork, amount) = picked_answer(found, entries) else return :blames(FieldSet.empty())
+    (fork, amount) =
+      picked_answer(found, entries) else return :blames(sources_of_answers(found, entries))
+
     return fit(found.picking(fork, amount), entries, at) catch clash { :blames(clash.sources()) }
   }
 
@@ -172,6 +174,18 @@ fn picked_answer(found: Derivation, entries: [Entry]) -> (Fork, F64)? {
   }
 
   none
+}
+
+// Returns the entries behind the amounts that `picked_answer` has to choose from. If none of those
+// matches, it may be one of these entries that was rounded.
+fn sources_of_answers(found: Derivation, entries: [Entry]) -> FieldSet {
+  var sources = FieldSet.empty()
+  for entry in entries {
+    fork = found.fork_for(entry.field) else continue
+    sources = sources.union(fork.sources)
+  }
+
+  sources
 }
 
 fn results(found: Derivation, entries: [Entry]) -> Map<Field, Derived> {
