@@ -80,6 +80,20 @@ test "speeds and angles that no wind can give are a conflict, in any order" {
   expect form_with(entries).conflicting() == [fields]
 }
 
+// The time was rounded, and as typed it leaves a headwind of 0.03 kt.
+test "what rounding leaves of a calm doesn't give the runway a heading" {
+  filled = form_with([
+    (:distance, "5"),
+    (:time, "128.6"),
+    (:airspeed, "140"),
+    (:crab_angle, "0"),
+    (:wind_speed, "0"),
+    (:wind_direction, "270"),
+  ])
+  expect filled.conflicts().is_empty()
+  expect shown(filled, :wind_angle) == "?" and shown(filled, :runway_heading) == "?"
+}
+
 test "retyping an entry replaces it" {
   filled = form_with([(:distance, "5"), (:descent_angle, "3"), (:distance, "10")])
   expect filled.conflicts().is_empty() and shown(filled, :height) == "3184"
