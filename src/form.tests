@@ -94,6 +94,21 @@ test "what rounding leaves of a calm doesn't give the runway a heading" {
   expect shown(filled, :wind_angle) == "?" and shown(filled, :runway_heading) == "?"
 }
 
+// A flight's track and its wind's direction are drawn apart, so a guess at either would be far off.
+test "in a calm, any direction that's derived is the flight's own" (seed: u64) {
+  var rng = random.new(seed)
+  for _ in 0..40 {
+    flight = samples.Flight { ..random_flight(edit rng), wind_knots: 0.0 }
+    others = shuffled_fields(edit rng).filter(field => field is not :airspeed | :wind_speed)
+    given = others.first_items(3 + rng.below(6)) + [Field.airspeed, :wind_speed]
+    filled = form_for(flight, given)
+    for field in [Field.runway_heading, :wind_direction, :wind_angle, :heading] {
+      :derived(derived) = filled.cell(field) else continue
+      expect field.steps_between(field.amount(derived.steps), flight.amount(field)) < 0.5
+    }
+  }
+}
+
 test "retyping an entry replaces it" {
   filled = form_with([(:distance, "5"), (:descent_angle, "3"), (:distance, "10")])
   expect filled.conflicts().is_empty() and shown(filled, :height) == "3184"
