@@ -205,9 +205,11 @@ fn arcsine(sine: F64) -> Outcome {
   if sine.abs() > 1.0 { :impossible } else { :amount(sine.asin().to_degrees()) }
 }
 
-// A calm has no direction.
+// A calm has no direction. Any wind that's shown as 0.0 kt is one, since rounded entries seldom
+// leave exactly none.
 fn direction(across: F64, along: F64) -> Outcome {
-  if is_zero(across.hypot(along)) { :open } else { :amount(angle(across, along)) }
+  is_calm = Field.wind_speed.round(across.hypot(along)) == 0
+  if is_calm { :open } else { :amount(angle(across, along)) }
 }
 
 fn sin(degrees: F64) -> F64 { degrees.to_radians().sin() }
