@@ -80,6 +80,22 @@ test "speeds and angles that no wind can give are a conflict, in any order" {
   expect form_with(entries).conflicting() == [fields]
 }
 
+test "two entries that no third could reconcile are a conflict, and a third isn't blamed" {
+  pair = each<List<(Field, Str)>>(
+    [(:airspeed, "140"), (:headwind, "150")],
+    // The aircraft would have to fly backward.
+    [(:ground_speed, "20"), (:headwind, "-30")],
+    // The nose has to turn toward the wind, and not past it.
+    [(:wind_angle, "-30"), (:crab_angle, "5")],
+    [(:wind_angle, "3"), (:crab_angle, "5")],
+  )
+  fields = pair.map(entry => entry.0)
+  expect form_with(pair).conflicting() == [fields]
+
+  third: List<(Field, Str)> = [(if fields.has(:headwind) { :crosswind } else { :airspeed }, "90")]
+  expect form_with(third + pair).conflicting() == [fields]
+}
+
 // The time was rounded, and as typed it leaves a headwind of 0.03 kt.
 test "what rounding leaves of a calm doesn't give the runway a heading" {
   filled = form_with([
