@@ -350,6 +350,41 @@ test "entries that fit with a suggested value fit in any order" {
   }
 }
 
+// Whether more entries can fill in the wind triangle without a conflict. The largest that it tries
+// is above any wind that the test's values give.
+fn can_finish_triangle(filled: Form) -> Bool {
+  if not filled.conflicts().is_empty() { return false }
+  missing = triangle_fields.filter(field => filled.value(field) is none)
+  for field in missing {
+    values: List<Int> = if filled.choice(field) is some((low, high)) {
+      [low, high]
+    } else {
+      [0, 50, 1000, 10_000]
+    }
+
+    for steps in values.filter(steps => field.allows(steps)) {
+      var next = copy filled
+      next.enter(field, steps)
+      if can_finish_triangle(next) { return true }
+    }
+  }
+
+  missing.is_empty()
+}
+
+test "speeds and angles that show no conflict can always be finished" {
+  var rng = random.new(each(0..10))
+  for _ in 0..200 {
+    var filled = Form.new()
+    for field in shuffled_fields(edit rng).filter(field => triangle_fields.has(field))[..3] {
+      values =
+        [0, 100, 300, 900, 1500, 1800, -100, -300, -900, -1500].filter(steps => field.allows(steps))
+      filled.enter(field, values[rng.below(values.size)])
+      if filled.conflicts().is_empty() { expect can_finish_triangle(filled) }
+    }
+  }
+}
+
 // These leave a headwind of -8.66 or 8.66 kt, which the form suggests as -8.7 or 8.7.
 const either_headwind: List<(Field, Str)> = [(:wind_speed, "10"), (:crosswind, "5")]
 
