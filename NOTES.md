@@ -32,8 +32,9 @@
   only agrees with its sources. If several were rounded, there may be no such choice, and a small
   difference is reported as a conflict. Clearing an entry can bring that about too, or change which
   ones are exact, which can move a result that didn't name it.
-- A conflict is reported once the form can derive the value that it's about. So an incomplete setup
-  may hide one, such as a headwind above the airspeed before the crosswind is known.
+- Two entries that no third could reconcile are a conflict at once, such as a headwind above the
+  airspeed. But a wind direction and an aircraft heading may hide one until the runway heading is
+  known.
 - Nothing is derived from an entry while it's in a conflict.
 - Offers that leave the fewest conflicts come first, and then the oldest entries.
 - If the entries allow two values, such as a crosswind from either side, the field stays undetermined

@@ -79,7 +79,10 @@ test "a calm needs no direction, and doesn't get one" {
 
 test "a wind that the aircraft can't fly in is a clash" {
   expect derive([(:airspeed, 40.0), (:crosswind, 50.0)]) fails :no_value(:crab_angle, _)
-  expect derive([(:airspeed, 40.0), (:crosswind, 0.0), (:headwind, 50.0)]) fails :out_of_range(
+  expect derive([(:airspeed, 40.0), (:crosswind, 0.0), (:headwind, 50.0)]) fails :no_value(
+    :ground_speed, _,
+  )
+  expect derive([(:airspeed, 40.0), (:crosswind, 30.0), (:headwind, 30.0)]) fails :out_of_range(
     :ground_speed, _,
   )
   expect derive([(:runway_heading, 90.0), (:heading, 270.0)]) fails :out_of_range(:crab_angle, _)

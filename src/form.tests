@@ -68,16 +68,21 @@ test "two separate conflicts are both found" {
 }
 
 test "speeds and angles that no wind can give are a conflict, in any order" {
-  var entries = each<List<(Field, Str)>>(
+  (typed, blamed) = each<(List<(Field, Str)>, List<Field>)>(
     // A wind from ahead can't add to the ground speed.
-    [(:ground_speed, "100"), (:airspeed, "80"), (:wind_angle, "20")],
-    // A wind straight on the nose can't be the reason for a crab angle.
-    [(:ground_speed, "100"), (:wind_angle, "10"), (:crab_angle, "10")],
+    (
+      [(:ground_speed, "100"), (:airspeed, "80"), (:wind_angle, "20")],
+      [:ground_speed, :airspeed, :wind_angle],
+    ),
+    // A wind straight on the nose can't be the reason for a crab angle, at any ground speed.
+    (
+      [(:ground_speed, "100"), (:wind_angle, "10"), (:crab_angle, "10")],
+      [:wind_angle, :crab_angle],
+    ),
   )
-  fields = entries.map(entry => entry.0)
-  var rng = random.new(each(0..12))
+  var entries = copy typed, rng = random.new(each(0..12))
   rng.shuffle(edit entries)
-  expect form_with(entries).conflicting() == [fields]
+  expect form_with(entries).conflicting() == [blamed]
 }
 
 test "two entries that no third could reconcile are a conflict, and a third isn't blamed" {

@@ -70,16 +70,23 @@ pub table Rule            | target: Field   | inputs: [Field]                   
   wind_straight_along     | :crosswind      | [:wind_angle]                                       | "0, with the wind along the runway"
   crosswind_without_crab  | :crosswind      | [:crab_angle]                                       | "0, with no crab angle"
   crab_without_crosswind  | :crab_angle     | [:crosswind]                                        | "0, with no crosswind"
+
+  speed_limit             | :ground_speed   | [:airspeed, :headwind]                              | "none, unless the airspeed is above the headwind"
+  airspeed_limit          | :airspeed       | [:ground_speed, :headwind]                          | "none, unless the ground speed is above the tailwind"
+  wind_limit              | :wind_speed     | [:wind_angle, :crab_angle]                          | "none, unless the nose is between the runway and the wind"
 }
 
 // `open` means that these inputs allow any amount, and `impossible` that they allow none.
 pub type Outcome = amount(F64) | either(F64, F64) | open | impossible
 
+// A limit never gives an amount. It only finds two values that no third could reconcile.
+fn Rule.is_limit(self) -> Bool { self is :speed_limit | :airspeed_limit | :wind_limit }
+
 // Whether having this rule's inputs is usually enough to fill in its target.
 pub fn Rule.is_general(self) -> Bool {
   has_two_roots =
     self is :crosswind_root | :headwind_root | :crosswind_speeds_root | :wind_root | :airspeed_root
-  @inputs.size > 1 and not has_two_roots
+  @inputs.size > 1 and not has_two_roots and not @is_limit()
 }
 
 // `of` gives the amount of each of the rule's inputs, which is within that field's range.
@@ -163,6 +170,10 @@ pub fn Rule.apply(self, of: fn(Field) -> F64) -> Outcome {
     :wind_straight_along => return zero_if_zero(sin(of(:wind_angle)))
     :crosswind_without_crab => return zero_if_zero(of(:crab_angle))
     :crab_without_crosswind => return zero_if_zero(of(:crosswind))
+
+    :speed_limit => return possible_if(of(:airspeed) > of(:headwind))
+    :airspeed_limit => return possible_if(of(:ground_speed) > -of(:headwind))
+    :wind_limit => return possible_if(is_into_wind(of(:crab_angle), of(:wind_angle)))
   }
 
   :amount(amount)
@@ -172,6 +183,18 @@ fn is_zero(number: F64) -> Bool { number.abs() < nearly_zero }
 
 fn zero_if_zero(number: F64) -> Outcome {
   if is_zero(number) { :amount(0.0) } else { :open }
+}
+
+fn possible_if(is_possible: Bool) -> Outcome {
+  if is_possible { :open } else { :impossible }
+}
+
+// The nose turns toward the wind, and not as far as it. A crab angle that's shown as 0.0° fits any
+// wind angle, since the wind may be a calm.
+fn is_into_wind(crab: F64, wind_angle: F64) -> Bool {
+  if Field.crab_angle.round(crab) == 0 { return true }
+  side = if crab > 0.0 { 1.0 } else { -1.0 }
+  crab.abs() < side * wind_angle < 180.0
 }
 
 fn quotient(dividend: F64, divisor: F64) -> Outcome {

@@ -31,14 +31,14 @@ test "no rule contradicts a real flight" (seed: u64) {
   }
 }
 
-test "on an ordinary flight, only the rules about special cases have nothing to say" {
+test "on an ordinary flight, only the limits and the special cases have nothing to say" {
   rule = each(Rule.all)
-  expect (rule.on(plain_flight) is :open) == (rule.inputs.size == 1)
+  expect (rule.on(plain_flight) is :open) == (rule.inputs.size == 1 or rule.is_limit())
   expect (rule.on(plain_flight) is :amount(_)) == rule.is_general()
 }
 
 test "each input of a rule makes a difference, so no entry is named for nothing" {
-  rule = each(Rule.all.filter(each_rule => each_rule.inputs.size > 1))
+  rule = each(Rule.all.filter(each_rule => each_rule.inputs.size > 1 and not each_rule.is_limit()))
   for nudged in rule.inputs {
     outcome =
       rule.apply(input => plain_flight.amount(input) + if input == nudged { 0.1 } else { 0.0 })
@@ -67,6 +67,19 @@ test "sides and angles that make no triangle are impossible" {
   expect Rule.crosswind_speeds_root.on_values([90.0, 100.0, 10.1]) is :impossible
   expect Rule.wind_root.on_values([100.0, 49.9, 150.0]) is :impossible
   expect Rule.airspeed_root.on_values([100.0, 49.9, 30.0]) is :impossible
+}
+
+test "a limit allows the last value that can be flown, and not the next" {
+  expect Rule.speed_limit.on_values([140.0, 139.9]) is :open
+  expect Rule.speed_limit.on_values([140.0, 140.0]) is :impossible
+  expect Rule.airspeed_limit.on_values([20.0, -19.9]) is :open
+  expect Rule.airspeed_limit.on_values([20.0, -20.0]) is :impossible
+
+  side = each(1.0, -1.0)
+  expect Rule.wind_limit.on_values([side * each(5.1, 179.9), side * 5.0]) is :open
+  expect Rule.wind_limit.on_values([side * each(5.0, 180.0, -30.0), side * 5.0]) is :impossible
+  expect Rule.wind_limit.on_values([side * 30.0, -side * 0.04]) is :open
+  expect Rule.wind_limit.on_values([side * 30.0, -side * 0.1]) is :impossible
 }
 
 test "the smallest values that can be typed aren't taken for zero" {
@@ -175,7 +188,7 @@ fn si_unit(field: Field) -> F64 {
 }
 
 fn Rule.has_symbols(self) -> Bool {
-  not ["the ", "0, "].any(start => @formula.starts_with(start))
+  not ["the ", "0, ", "none, "].any(start => @formula.starts_with(start))
 }
 
 test "a formula in symbols names its rule's inputs, and gives the flight's value" {
