@@ -175,6 +175,15 @@ test "a conflict is blamed on the entries that cause it, and not on rounded ones
   expect filled.conflicting() == [[:wind_speed, :headwind]]
 }
 
+test "a conflict names the entries that are at fault, and not others that could be rounded" {
+  // The last three fit, with a crab angle of 1.14°. It's the wind that's too weak.
+  filled =
+    form_with([(:wind_speed, "4"), (:crab_angle, "1.1"), (:airspeed, "206.9"), (:crosswind, "4.1")])
+  expect filled.conflicting() == [[:wind_speed, :crosswind]]
+  expect filled.offers().map(offer => (offer.entry.field, offer.conflicts_left))
+    == [(:wind_speed, 0), (:crosswind, 0)]
+}
+
 test "a whole setup can be copied into a blank form, in any order" {
   var rng = random.new(each(0..30))
   flight = random_flight(edit rng)
