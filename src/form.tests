@@ -184,6 +184,24 @@ test "a conflict names the entries that are at fault, and not others that could 
     == [(:wind_speed, 0), (:crosswind, 0)]
 }
 
+// Entries that are only a little wrong are the likeliest to pass the blame to rounded ones.
+test "the entries that a conflict names also conflict in a blank form" {
+  var rng = random.new(each(0..10))
+  for _ in 0..300 {
+    flight = random_flight(edit rng)
+    given = shuffled_fields(edit rng).filter(field => wind_fields.has(field))
+    entries = given[..4 + rng.below(5)].filter_map(field => {
+      slip = if rng.below(4) == 0 { rng.below(5) - 2 } else { 0 }
+      some(Entry { field, steps: try field.round(flight.amount(field) + field.amount(slip)) })
+    })
+
+    for conflict in solver.solve(entries).conflicts {
+      named = entries.filter(entry => conflict.sources().has(entry.field))
+      expect not solver.solve(named).conflicts.is_empty()
+    }
+  }
+}
+
 test "a whole setup can be copied into a blank form, in any order" {
   var rng = random.new(each(0..30))
   flight = random_flight(edit rng)
