@@ -57,8 +57,11 @@ such as `"distance_nm": 6.28`, and a list of the fields that were `"typed"`.
   two answers. That the rules are the right geometry, and are enough to show a contradiction, is
   only tested, and so is the floating-point arithmetic that rounds and compares amounts.
 - A conflict names at least one entry, and only entries. Each of those is offered for release, with
-  the value that it would really get and the number of conflicts that would be left. That the
-  entries really contradict each other, and the order of the offers, are only tested.
+  the value that it would really get and the number of conflicts that would be left. The order of
+  the offers is only tested.
+- The step that names a conflict's entries checks them, every time, by fitting just those. They
+  don't fit, or else it names every entry that's not in an earlier conflict. That each conflict goes
+  through that step, and that entries which don't fit really contradict each other, are only tested.
 
 **The file**
 - It's written only at `x`, or at `y` when you're asked about replacing it, and only that `y` can

@@ -15,12 +15,13 @@ pub type Clash =
   | mismatch(Field, Known, Known)
   | out_of_range(Field, Known)
   | no_value(Field, FieldSet)
+  | no_fit(FieldSet)  // It takes them all to rule out rounding, so no one field shows why.
 
 pub fn Clash.sources(self) -> FieldSet {
   match self {
     :mismatch(_, first, second) => first.sources.union(second.sources)
     :out_of_range(_, known) => known.sources
-    :no_value(_, sources) => sources
+    :no_value(_, sources) | :no_fit(sources) => sources
   }
 }
 

@@ -62,7 +62,8 @@ pub fn solve(entries: [Entry]) -> Solution {
 
     decreases trusted.size
 
-    found = derive_all(trusted) catch conflict {
+    found = derive_all(trusted) catch clash {
+      conflict = real_conflict(trusted, clash)
       trusted.retain(entry => not conflict.sources().has(entry.field))
       conflicts.push(conflict)
       continue
@@ -112,6 +113,35 @@ fn derive_all(entries: [Entry]) -> Derivation {
   }
 
   panic("an empty list fits")
+}
+
+// A clash shows that its entries can't all be exact, but they may still fit once one is rounded. In
+// that case others are at fault, so this drops entries for as long as the rest still don't fit.
+fn real_conflict(entries: [Entry], clash: Clash) -> Clash {
+  proved require are_entries(clash.sources(), entries)
+  claim are_entries(result.sources(), entries)
+
+  // Its entries don't fit in a blank form, or else no entry is left out.
+  claim fit_alone(result.sources(), entries) is none
+    or every entry in entries { result.sources().has(entry.field) }
+
+  claim if fit_alone(clash.sources(), entries) is none { identical(result, clash) }
+
+  if fit_alone(clash.sources(), entries) is none { return clash }
+
+  var at_fault = fields_of(entries)
+  for entry in reverse entries {
+    fewer = at_fault.without(entry.field)
+    if fit_alone(fewer, entries) is none { at_fault = fewer }
+  }
+
+  if at_fault.list().is_empty() { panic("an empty list fits") }
+
+  _ = derive_all(entries.filter(entry => at_fault.has(entry.field))) catch theirs {
+    if fit_alone(theirs.sources(), entries) is none { return theirs }
+  }
+
+  :no_fit(at_fault)
 }
 
 // `blames` has the entries that can't all be exact.
@@ -227,14 +257,7 @@ fn relied_on(entries: [Entry], field: Field, known: Known) -> FieldSet {
 
   if are_enough(known.sources, entries, field, known) { return known.sources }
 
-  var needed = known.sources
-  for at, entry in entries {
-    invariant needed.has_all(known.sources)
-      and every done in 0..at { needed.has(entries[done].field) }
-
-    needed = needed.union(FieldSet.only(entry.field))
-  }
-
+  var needed = known.sources.union(fields_of(entries))
   for entry in entries {
     if known.sources.has(entry.field) { continue }
     fewer = needed.without(entry.field)
@@ -244,11 +267,25 @@ fn relied_on(entries: [Entry], field: Field, known: Known) -> FieldSet {
   needed
 }
 
-// Whether the chosen entries fit by themselves, in the same order, and would show the same value.
+// Whether the chosen entries would show the same value by themselves.
 fn are_enough(chosen: FieldSet, entries: [Entry], field: Field, known: Known) -> Bool {
-  fit(Derivation.new(), entries.filter(entry => chosen.has(entry.field)), 0) is :fits(found)
+  fit_alone(chosen, entries) is some(found)
     and found.get(field) is some(again)
     and field.round(again.amount) == field.round(known.amount)
+}
+
+// Returns what the chosen entries give by themselves, in the same order, or none if they don't fit.
+fn fit_alone(chosen: FieldSet, entries: [Entry]) -> Derivation? {
+  attempt = fit(Derivation.new(), entries.filter(entry => chosen.has(entry.field)), 0)
+  if attempt is :fits(found) { found } else { none }
+}
+
+fn fields_of(entries: [Entry]) -> FieldSet {
+  claim every field: Field { result.has(field) == is_entry(field, entries) }
+
+  var set = FieldSet.empty()
+  for entry in entries { set = set.union(FieldSet.only(entry.field)) }
+  set
 }
 
 fn choices(found: Derivation) -> Map<Field, (Int, Int)> {

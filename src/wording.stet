@@ -50,6 +50,7 @@ pub fn conflict(clash: Clash) -> Text {
     :out_of_range(field, known) =>
       "{field.label} would be {origin(field, known, 0)}, but has to be {range(field)}."
     :no_value(field, sources) => "No value of {field.label} fits {labels(sources.list())}."
+    :no_fit(sources) => "{labels(sources.list())} don't quite agree."
   }
 }
 

@@ -10,6 +10,11 @@ test "two amounts that round to the same value are shown with more places" {
   })) == "Wind speed can't be both 33.000 kt (typed) and 33.021 kt (from Headwind and Crosswind)."
 }
 
+test "entries that don't fit, with no one field to show why, are all named" {
+  sources = FieldSet.only(:wind_speed).union(FieldSet.only(:headwind))
+  expect conflict(:no_fit(sources)) == "Wind speed and Headwind don't quite agree."
+}
+
 test "a typed north is quoted as it was typed, and a derived one as 360" {
   sources = FieldSet.only(:runway_heading).union(FieldSet.only(:crab_angle))
   derived = Known { amount: 0.0, sources, rule: :heading_by_crab }
