@@ -244,6 +244,11 @@ test "a result of a suggested value lists and marks the entries behind that valu
   expect shows(screen_after([suggested_headwind, select(:wind_speed)]), "It goes into Wind angle.")
 }
 
+test "accepting an entry as it is moves no result" {
+  screen = screen_after([suggested_headwind, select(:wind_speed), "\r", each("\r", down)])
+  expect row(screen, :wind_angle) == "Wind angle 30.0° derived"
+}
+
 test "a conflict with that result names them too" {
   typed = suggested_headwind + at(:wind_angle, "40\r")
   expect shows(
@@ -310,6 +315,10 @@ test "x exports a finished setup, and the status follows later changes" {
   expect shows(screen_after([calm, "x"]), "This setup was saved.")
   expect io.read_text("out.json").contains(`"altitude_ft": 1992`)
   expect shows(screen_after([calm, "xy", "6\r"]), "Press x to export.")
+}
+
+test "accepting an entry as it is doesn't undo an export" {
+  expect shows(screen_after([calm, "x", each("\r\r", "5\r")]), "This setup was saved.")
 }
 
 test "x says why it can't export" {
