@@ -59,6 +59,11 @@ pub fn App.apply(edit self, action: Action) {
     if not (old self).is_aimed_at(field, action) { @form.typed(field) == (old @form).typed(field) }
   }
 
+  // Unless it does, every result stays as it was too.
+  claim if every field: Field { @form.typed(field) == (old @form).typed(field) } {
+    identical(@form, old @form)
+  }
+
   // It gets a new value only from the draft.
   claim every field: Field {
     if @form.typed(field) is some(steps) and (old @form).typed(field) != steps {
