@@ -37,6 +37,7 @@
   known.
 - Nothing is derived from an entry while it's in a conflict.
 - Offers that leave the fewest conflicts come first, and then the oldest entries.
+- An entry that gets a new value becomes the newest. One that's accepted unchanged keeps its place.
 - If the entries allow two values, such as a crosswind from either side, the field stays undetermined
   and shows both. One that's typed as it's shown stands for the unrounded value. A result or a
   conflict that uses that value names the entries behind it, as well as the one that was typed.

@@ -35,6 +35,7 @@ such as `"distance_nm": 6.28`, and a list of the fields that were `"typed"`.
   you typed, and never goes away without a notice of what it was. Only Enter, Delete, Backspace and
   the keys that move can change one. Which of those does what, and putting a draft together from its
   keys, are only tested.
+- An action that changes no entry's value changes no result.
 - A number is stored exactly as you wrote it, or refused. Every number that's in the field's range
   and fits its places is accepted, and so is every value in range as the form shows it.
 - A field counts as typed exactly when it has an entry, and then has that entry's value. Unless

@@ -51,6 +51,9 @@ pub fn Form.enter(edit self, field: Field, steps: Int) {
     if other != field { @typed(other) == (old self).typed(other) }
   }
 
+  // The order decides which entries count as exact, so one that hasn't changed keeps its place.
+  if @typed(field) == steps { return }
+
   var entries = @entries.filter(entry => entry.field != field)
   entries.push(Entry { field, steps })
   self = Form.of(entries)
