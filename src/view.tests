@@ -207,6 +207,18 @@ test "a conflict marks its entries, and gives both values" {
   )
 }
 
+test "a conflict near north gives both directions as bearings" {
+  screen = screen_after([
+    at(:airspeed, "307.5\r"),
+    at(:heading, "6\r"),
+    at(:headwind, "42.3\r"),
+    at(:wind_direction, "37\r"),
+    at(:crosswind, "31.9\r"),
+  ])
+  expect shows(screen, "Runway heading can't be both 359.979° (from")
+  expect shows(screen, "and 0.045° (from")
+}
+
 test "a result that's out of range says what it would be" {
   screen = screen_after([at(:elevation, "900\r"), at(:altitude, "500\r")])
   expect shows(screen, "Height would be -400 ft (from Runway elevation and Altitude)")
