@@ -28,3 +28,13 @@ test "a few undetermined fields are named, and more are counted" {
   expect undetermined(Field.all[..3]) == "Distance, Height and Descent angle are undetermined."
   expect undetermined(Field.all[..4]) == "4 fields are undetermined."
 }
+
+test "a derived direction is quoted within its field's range, to any number of places" {
+  field = each(Field.runway_heading, :wind_direction, :wind_angle, :heading)
+  rule = Rule.all.first_where(each_rule => each_rule.target == field)
+  amount = each(-0.021, 0.045, 12.34, 179.99, 180.02) + each(-360.0, 0.0, 360.0)
+  sentence = origin(field, Known { amount, sources: FieldSet.only(:headwind), rule }, each(0, 2))
+  quoted = sentence.cut_text("°").0.to_float() else panic("it starts with a number")
+  expect field.amount(field.scale.low) <= quoted <= field.amount(field.scale.high)
+  expect field.steps_between(quoted, amount) <= 0.501
+}
