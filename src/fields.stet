@@ -127,6 +127,13 @@ pub fn Field.round(self, amount: F64) -> Int? {
   if @allows(steps) { steps } else { none }
 }
 
+// Brings a direction into the field's range without rounding it. Other amounts stay as they are.
+pub fn Field.wrap(self, amount: F64) -> F64 {
+  if not @scale.is_circular() { return amount }
+  high = @amount(@scale.high)
+  high - (high - amount).floor_mod(F64(full_circle))
+}
+
 pub fn Field.steps_between(self, first: F64, second: F64) -> F64 {
   difference = if @scale.is_circular() { turn(first, second) } else { second - first }
   difference.abs() * F64(@scale.steps_per_unit)

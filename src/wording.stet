@@ -55,12 +55,13 @@ pub fn conflict(clash: Clash) -> Text {
 }
 
 fn origin(field: Field, known: Known, extra_places: Int) -> Text {
-  number = if extra_places == 0
-      and known.rule is not none
-      and field.round(known.amount) is some(steps) {
+  places = field.scale.places + extra_places
+  number = if known.rule is none {
+    known.amount.to_fixed(places)
+  } else if extra_places == 0 and field.round(known.amount) is some(steps) {
     field.number(steps)
   } else {
-    known.amount.to_fixed(field.scale.places + extra_places)
+    field.wrap(known.amount).to_fixed(places)
   }
 
   source = if known.rule is none { "typed" } else { "from {labels(known.sources.list())}" }
