@@ -168,6 +168,11 @@ test "the widest values are shown in full" {
   expect row(screen, field) == "{field.label} {field.with_unit(steps)} typed"
 }
 
+test "a wide value keeps its sign while it's edited" {
+  screen = screen_after([select(:headwind), "-123456.7\r\r"])
+  expect row(screen, :headwind) == "Headwind -123456.7_ kt editing"
+}
+
 test "a typed field shows what it goes into" {
   expect shows(screen_after(["5\r"]), "Typed. No result relies on it.")
   expect shows(screen_after([too_high]), "Typed. It conflicts with other entries.")
