@@ -173,6 +173,15 @@ test "a wide value keeps its sign while it's edited" {
   expect row(screen, :headwind) == "Headwind -123456.7_ kt editing"
 }
 
+test "a draft is shown in full if any value is as wide, and otherwise shows that it's cut" {
+  field = each(Field.all)
+  draft = "123456789012".first_bytes(each(1..=12))
+  widest = Field.all.map(other => other.number(other.scale.low).size).max() else panic("no fields")
+  number = if draft.size <= widest { "{draft}" } else { "…{draft.last_bytes(widest - 1)}" }
+  screen = screen_after([select(field), draft])
+  expect shows(screen, "{number}_{field.scale.unit} editing")
+}
+
 test "a typed field shows what it goes into" {
   expect shows(screen_after(["5\r"]), "Typed. No result relies on it.")
   expect shows(screen_after([too_high]), "Typed. It conflicts with other entries.")
