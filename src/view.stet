@@ -58,7 +58,7 @@ fn field_row(app: App, field: Field) {
   claim ui.label called
 
   (number, word, style) = if field == app.selected and app.mode is :editing(draft) {
-    ("{draft.last_bytes(number_width - 1)}_", "editing", Style { color: :yellow, bold: true })
+    ("{visible_part(draft)}_", "editing", Style { color: :yellow, bold: true })
   } else {
     cell_look(app.form, field)
   }
@@ -67,6 +67,11 @@ fn field_row(app: App, field: Field) {
   marker = if is_source { "• " } else { "  " }
   value = number.pad_start(number_width) + field.scale.unit.pad_end(unit_width)
   ui.label(marker + field.label.pad_end(label_width) + value + word, style: style)
+}
+
+// The widest value fits, though its cursor pushes the rest of the row along by one.
+fn visible_part(draft: Str) -> Text {
+  if draft.size <= number_width { draft } else { "…{draft.last_bytes(number_width - 1)}" }
 }
 
 spec fn reports(line: [u8], filled: Form, field: Field) -> Bool {
