@@ -83,8 +83,10 @@ spec fn reports(line: [u8], filled: Form, field: Field) -> Bool {
   }
 }
 
+// The spaces leave no room in the column for a sign or another digit.
 spec fn has_value(line: [u8], field: Field, steps: Int) -> Bool {
-  line.contains(fixed_point_text(steps, field.scale.places) + field.scale.unit)
+  number = fixed_point_text(steps, field.scale.places)
+  line.contains(repeated_byte(' ', max(number_width - number.size, 0)) + number + field.scale.unit)
 }
 
 // Returns a field's number, the word for its status, and its style.
