@@ -5,6 +5,21 @@
   -27, Crab angle -2.3, Crosswind -12.3, True airspeed 307.7 and Headwind 24.1. Wind speed is
   27.1 kt, as the two entries that it names give, and no result names Headwind. Yet clearing
   Headwind makes it 27.2 kt. For now, a result names no such entry if its own give its value.
+  Accepting a derived value as an entry can move others in the same way. The move is usually one
+  step, but can be many knots where a speed comes from a crab angle under 1°, and rarely a result
+  becomes undetermined. The alternative is to name every entry whose clearing would change a result,
+  which makes the lists longer.
+- **Should entries agree whenever some real flight rounds to all of them?** Crosswind -15.5,
+  Headwind -34.7 and Wind angle -156 are all shown for a wind of 38 kt at -156°. By themselves
+  they're a conflict, because no two of them, taken as exact, give the third. So clearing Wind speed
+  from those four causes one. About 3% of drawn forms that are copied from a real flight do this.
+  For now, some entries have to be exact. The alternative is to let all of them be rounded, and then
+  a result wouldn't be exactly what its named entries give by hand.
+- **Should the form do more with a wind direction and an aircraft heading before the runway heading
+  is known?** Wind direction 270 and Aircraft heading 240 put the wind on the right, yet Crosswind
+  -10 is no conflict until more is typed. With Ground speed and True airspeed in its place, the form
+  suggests no runway heading, though at most two fit. Such a setup is incomplete, so it can't be
+  exported. For now, it waits for more entries. The alternative is several more rules for the wind.
 
 ## Rules that must always hold
 1. A value that I typed stays exactly as I typed it, until I retype, clear or release it.

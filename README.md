@@ -79,10 +79,10 @@ The limit on files, to approach.json and the one on the command line, is checked
 
 ## What's only tested
 Besides what's named above, the fields' ranges, the sentences, the dots that mark a result's
-sources, that either suggested value can be typed without a conflict, and that the form fills in all
-that it can. Where a rule has two answers and you've typed neither, the step that chooses one is
-proved to do so only if the other leads to a clash, but that no result is ever a guess is only
-tested.
+sources, that either suggested value can be typed without a conflict, that entries which fit do so
+in any order, and that the form fills in all that it can. Where a rule has two answers and you've
+typed neither, the step that chooses one is proved to do so only if the other leads to a clash, but
+that no result is ever a guess is only tested.
 
 Generated flights are worked out by a separate vector model, and compared with each rule and with
 the form. Each formula that's shown in symbols is read and worked out for one such flight, and
