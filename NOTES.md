@@ -61,8 +61,8 @@
 - The runway heading is derived from the wind direction and wind angle, from the aircraft heading
   and crab angle, or from the aircraft heading, the wind's direction and speed, and the airspeed or
   ground speed. In rarer combinations it has to be typed.
-- Any wind that's shown as 0.0 kt is a calm, and no direction is derived from its speeds. It needs no
-  wind direction or wind angle, and one that has no value is exported as null.
+- Any wind that's shown as 0.0 kt is a calm, and no direction is derived from its speeds. It needs
+  no wind direction or wind angle, and one that has no value is exported as null.
 - Directions share one north, true or magnetic. A derived north is 360°, and 0 can be typed too.
 - A time can be typed as 2:30, and is shown in seconds.
 - The form starts blank each time. An export is never read back.
