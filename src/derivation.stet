@@ -30,10 +30,23 @@ pub data Fork { rule: Rule, sources: FieldSet, low: F64, high: F64 }
 
 type Values = [Known?; Field.all.size]
 
-// Every rule whose inputs are known has been applied, and agrees with what's known.
+// A rule whose inputs are all known, with the sources of those inputs. The lowest rank goes first.
+data Step { rule: Rule, sources: FieldSet, rank: Int }
+
+// The rule with the fewest sources goes first, so a result doesn't name entries that it can do
+// without. A tie goes by the order of the rules.
+fn Step.new(rule: Rule, sources: FieldSet) -> Step {
+  Step { rule, sources, rank: sources.count() * Rule.all.size + Int(rule) }
+}
+
+// For each field, the rules that have it as an input.
+const readers = Field.all.map(field => Rule.all.filter(rule => rule.inputs.has(field)))
+
+// Every rule whose inputs are known has been applied, and agrees with what's known. Only while a
+// new value is being followed up do some wait on the agenda.
 pub type Derivation {
   values: Values = [none; Field.all.size],
-  is_applied: [Bool; Rule.all.size] = [false; Rule.all.size],
+  agenda: List<Step> = [],
   forks: List<Fork> = [],
 }
   // Every value, and every pair of answers, is traced back to values that were fixed or picked.
@@ -49,9 +62,14 @@ pub type Derivation {
     @covers_inputs(fork.rule, fork.sources)
       and identical(outcome_for(@values, fork.rule), :either(fork.low, fork.high))
   }
-  // A rule that has been applied still holds.
+  // A rule whose inputs are known holds, or has yet to be applied.
   claim every rule: Rule {
-    if @is_applied[Int(rule)] { @has_inputs(rule) and @obeys(rule) }
+    if @has_inputs(rule) {
+      @obeys(rule) or any step in @agenda { step.rule == rule }
+    }
+  }
+  claim every step in @agenda {
+    @covers_inputs(step.rule, step.sources) and @can_cite(step.sources)
   }
 
 pub fn Derivation.new() -> Derivation {
@@ -112,8 +130,17 @@ fn Derivation.given(self, field: Field, found: Known) -> Derivation {
 
   var next = copy self
   next.learn(field, found)
+  spec learned = next
+  prove learned.keeps(self)
+  prove every other: Field {
+    if learned.is_given(other) and not @is_given(other) {
+      other == field and identical(learned.get(field), some(found))
+    }
+  }
+
   next.apply_rules()
   while next.forced_choice() is some((target, known)) {
+    invariant next.follows_from(learned)
     decreases next.unknown_count()
 
     next.learn(target, known)
@@ -193,14 +220,15 @@ fn Derivation.objection(self, fork: Fork, amount: F64) -> FieldSet? {
 }
 
 fn Derivation.apply_rules(edit self) {
-  claim @follows_from(old self)
-  claim if succeeds { @is_settled() }
+  claim @follows_from(old self) and @unknown_count() <= (old self).unknown_count()
+  claim if succeeds { @obeys_all_rules() }
   claim if fails clash { @can_cite(clash.sources()) }
 
-  while @next_rule() is some((rule, sources)) {
-    invariant @follows_from(old self)
-    decreases @is_applied.count(is_applied => not is_applied)
+  while @agenda.find_min_by(step => step.rank) is some(at) {
+    invariant @follows_from(old self) and @unknown_count() <= (old self).unknown_count()
+    decreases (@unknown_count(), @agenda.size)
 
+    Step { rule, sources, .. } = @agenda[at]
     outcome = rule.apply(input => @get(input)?.amount else panic("a rule reads only its inputs"))
     prove identical(outcome, outcome_for(@values, rule)) by { cases rule }
     spec before = @values
@@ -212,49 +240,48 @@ fn Derivation.apply_rules(edit self) {
     }
 
     proof only_inputs_matter(before, @values, rule)
-    @is_applied[Int(rule)] = true
+    _ = @agenda.swap_remove(at)
   }
 }
 
-// The rule with the fewest sources goes first, so a result doesn't name entries that it can do
-// without.
-fn Derivation.next_rule(self) -> (Rule, FieldSet)? {
-  claim if result is some((rule, sources)) {
-    not @is_applied[Int(rule)] and @covers_inputs(rule, sources) and @can_cite(sources)
+// Adds the rules that were waiting only for this field.
+fn add_steps(edit agenda: List<Step>, values: Values, field: Field) {
+  claim agenda.size >= old agenda.size
+  claim every at in 0..old agenda.size { agenda[at] == (old agenda)[at] }
+  claim every at in old agenda.size..agenda.size {
+    agenda[at].rule.inputs.has(field)
+      and are_sources_of(values, agenda[at].rule, agenda[at].sources)
   }
 
-  claim if result is none { @is_settled() }
-
-  var best: (Rule, FieldSet)? = none
-  for rule in Rule.all {
-    if @is_applied[Int(rule)] { continue }
-    sources = @sources_of(rule) else continue
-    if best is some((_, fewest)) and fewest.count() <= sources.count() { continue }
-    best = (rule, sources)
+  claim every rule: Rule {
+    if rule.inputs.has(field) and every input in rule.inputs { values[Int(input)] is not none } {
+      any step in agenda { step.rule == rule }
+    }
   }
 
-  best
+  prove every rule: Rule { readers[Int(field)].has(rule) == rule.inputs.has(field) } by {
+    cases field
+  }
+
+  for done, rule in readers[Int(field)] {
+    invariant every earlier in readers[Int(field)][..done] {
+      if every input in earlier.inputs { values[Int(input)] is not none } {
+        any step in agenda { step.rule == earlier }
+      }
+    }
+
+    sources = sources_of(values, rule) else continue
+    agenda.push(Step(rule, sources))
+  }
 }
 
 // Returns none unless all of the rule's inputs are known.
-fn Derivation.sources_of(self, rule: Rule) -> FieldSet? {
-  claim if result is some(sources) { @can_cite(sources) and @covers_inputs(rule, sources) }
-  claim (result is not none) == @has_inputs(rule)
+fn sources_of(values: Values, rule: Rule) -> FieldSet? {
+  claim (result is not none) == every input in rule.inputs { values[Int(input)] is not none }
+  claim if result is some(sources) { are_sources_of(values, rule, sources) }
 
   var sources = FieldSet.empty()
-  for at, input in rule.inputs {
-    invariant at == 0 or sources.has_any()
-    invariant every done in 0..at {
-      @get(rule.inputs[done]) is some(known) and sources.has_all(known.sources)
-    }
-
-    invariant every source: Field {
-      if sources.has(source) { @is_given(source) }
-    }
-
-    sources = sources.union(try @get(input)?.sources)
-  }
-
+  for input in rule.inputs { sources = sources.union(try values[Int(input)]?.sources) }
   sources
 }
 
@@ -262,6 +289,25 @@ fn Derivation.learn(edit self, field: Field, found: Known) {
   proved require @explains(field, found) and found.sources.has_any()
   proved require every source: Field {
     if found.sources.has(source) { source == field or @is_given(source) }
+  }
+
+  claim if fails or (old self).get(field) is not none { identical(self, old self) }
+  claim if succeeds and (old self).get(field) is none {
+    identical(@get(field), some(found)) and @unknown_count() < (old self).unknown_count()
+  }
+
+  claim every other: Field {
+    if other != field { identical(@get(other), (old self).get(other)) }
+  }
+
+  claim if succeeds {
+    @get(field) is some(known) and is_near(field, known.amount, found.amount)
+  }
+
+  claim if fails clash {
+    clash.sources().has_any() and every source: Field {
+      if clash.sources().has(source) { found.sources.has(source) or @is_given(source) }
+    }
   }
 
   if @get(field) is some(known) {
@@ -272,6 +318,8 @@ fn Derivation.learn(edit self, field: Field, found: Known) {
   if field.round(found.amount) is none { fail Clash.out_of_range(field, found) }
   spec before = self
   @values[Int(field)] = found
+  add_steps(edit @agenda, @values, field)
+  prove every at in before.agenda.size..@agenda.size { @agenda[at].sources.has_all(found.sources) }
   prove every rule: Rule {
     if before.has_inputs(rule) {
       identical(outcome_for(before.values, rule), outcome_for(@values, rule))
@@ -322,6 +370,20 @@ spec fn Derivation.covers_inputs(self, rule: Rule, sources: FieldSet) -> Bool {
   }
 }
 
+// Whether the set has all the sources of the rule's inputs, and no others.
+spec fn are_sources_of(values: Values, rule: Rule, sources: FieldSet) -> Bool {
+  (every input in rule.inputs {
+    values[Int(input)] is some(known) and sources.has_all(known.sources)
+  })
+    and every source: Field {
+      if sources.has(source) {
+        any input in rule.inputs {
+          values[Int(input)] is some(known) and known.sources.has(source)
+        }
+      }
+    }
+}
+
 // Whether `known` is this answer of the fork, and names the entries that rule out the other.
 spec fn Derivation.is_left(self, known: Known, fork: Fork, answer: F64, other: F64) -> Bool {
   identical(known.amount, answer)
@@ -355,12 +417,6 @@ spec fn Derivation.follows_from(self, earlier: Derivation) -> Bool {
 
 pub spec fn Derivation.has_inputs(self, rule: Rule) -> Bool {
   every input in rule.inputs { @get(input) is not none }
-}
-
-spec fn Derivation.is_settled(self) -> Bool {
-  every rule: Rule {
-    if @has_inputs(rule) { @is_applied[Int(rule)] }
-  }
 }
 
 pub spec fn Derivation.obeys_all_rules(self) -> Bool {
