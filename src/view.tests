@@ -44,6 +44,11 @@ fn at(field: Field, typed: Str) -> Text { down.repeat(Int(field)) + typed + up.r
 
 fn select(field: Field) -> Text { down.repeat(Int(field)) }
 
+// Returns the keys that type these entries in turn, and end at the top of the form.
+fn typing(entries: [(Field, Str)]) -> Text {
+  entries.map(((field, number)) => at(field, "{number}\r")).join("")
+}
+
 const glide = at(:distance, "5\r") + at(:descent_angle, "3\r")
 
 test "every field starts undetermined" {
@@ -304,6 +309,44 @@ test "an offer says whether a conflict would remain" {
   expect shows(screen, "Height 2000 ft → 1592 ft") and not shows(screen, "1592 ft, but")
   expect shows(screen, "Distance 5.00 NM → undetermined, but a conflict remains")
   expect not shows(screen_after([too_high, "r"]), "a conflict remains")
+}
+
+fn first_offer(typed: Str) -> Text {
+  var app = App.new("out.json"), session = ui.Session.new((80, 24))
+  ui.highlighted_text(frame_after(edit session, edit app, "{typed}r")).trim()
+}
+
+// Height, time and rate were all rounded, so they fit with the speed and distance, but not alone.
+const wrong_angle = typing([
+  (:height, "5597"),
+  (:descent_angle, "5.05"),
+  (:time, "285.2"),
+  (:descent_rate, "1178"),
+  (:ground_speed, "142.9"),
+  (:distance, "11.32"),
+])
+
+const wrong_crab = typing([
+  (:ground_speed, "65.7"),
+  (:airspeed, "67.4"),
+  (:wind_speed, "12.6"),
+  (:wind_angle, "87.9"),
+  (:crab_angle, "14.8"),
+  (:crosswind, "12.6"),
+])
+
+test "the one wrong entry among rounded ones is marked, named and offered first" {
+  (typed, field, wrong, right) = each(
+    (wrong_angle, Field.descent_angle, "5.05°", "4.65°"),
+    (wrong_crab, Field.crab_angle, "14.8°", "10.8°"),
+  )
+  screen = screen_after([typed])
+  expect row(screen, field) == "{field.label} {wrong} typed, clash"
+  expect shows(screen, "{field.label} can't be both {right} (from")
+  expect first_offer(typed) == "{field.label} {wrong} → {right}"
+
+  settled = screen_after([typed, "r\r"])
+  expect row(settled, field) == "{field.label} {right} derived" and not shows(settled, "clash")
 }
 
 test "Enter releases the chosen entry, and says what it was" {
