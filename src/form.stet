@@ -155,6 +155,13 @@ pub fn Form.offers(self) -> List<Offer> {
   // There's always a way out of a conflict.
   claim result.is_empty() == @conflicts().is_empty()
 
+  // If one release would settle everything, it's among them.
+  claim every entry in @entries {
+    if not @conflicts().is_empty() and @without(entry.field).conflicts().is_empty() {
+      any offer in result { offer.entry == entry }
+    }
+  }
+
   // The offers are just the entries that conflict, each with what releasing it would really do.
   claim every entry in @entries {
     if @is_in_conflict(entry.field) {

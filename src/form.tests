@@ -1,5 +1,7 @@
 import random
-import ./samples { exact_fields, form_for, form_with, random_flight, shown, shuffled_fields }
+import ./samples {
+  exact_fields, form_for, form_with, random_flight, shown, shuffled_fields, wind_fields,
+}
 
 fn Form.conflicting(self) -> List<List<Field>> {
   @conflicts().map(conflict => conflict.sources().list())
@@ -302,8 +304,6 @@ test "either of a field's two possible values can be typed" {
   )
   expect_choices_fit(form_for(random_flight(edit rng), given))
 }
-
-const wind_fields = [Field.ground_speed] + Field.all[Int(Field.airspeed)..]
 
 test "so can those of any wind" (choices: [(u8, u8); 4]) {
   var filled = Form.new()

@@ -2,6 +2,7 @@
 import random
 import ./fields { Field }
 import ./form { Form }
+import ./solver { Entry }
 
 pub fn form_with(entries: [(Field, Str)]) -> Form {
   var filled = Form.new()
@@ -91,6 +92,9 @@ pub fn shuffled_fields(edit rng: random.Rng) -> List<Field> {
   order
 }
 
+const path_fields = Field.all[..=Int(Field.altitude)]
+pub const wind_fields = [Field.ground_speed] + Field.all[Int(Field.airspeed)..]
+
 // The seven fields that `random_flight` chooses, which therefore need no rounding.
 pub const exact_fields = [
   Field.distance,
@@ -109,5 +113,30 @@ pub fn form_for(flight: Flight, order: [Field]) -> Form {
     filled.enter(field, field.round(flight.amount(field)) else panic("a flight is in range"))
   }
 
+  filled
+}
+
+// Draws some of a flight's values, as they'd be shown, from its path or from its wind. That makes
+// it likely that there are more than are needed, so some count as rounded.
+pub fn copied_entries(edit rng: random.Rng) -> List<Entry> {
+  flight = random_flight(edit rng)
+  group = if rng.below(2) == 0 { path_fields[..] } else { wind_fields[..] }
+  given = shuffled_fields(edit rng).filter(field => group.has(field))
+  given[..4 + rng.below(4)].map(field => Entry {
+    field,
+    steps: field.round(flight.amount(field)) else panic("a flight is in range"),
+  })
+}
+
+// Moves one of the entries by up to 40 steps, if its field allows that.
+pub fn mistype(edit rng: random.Rng, edit entries: List<Entry>) {
+  edit entry = entries[rng.below(entries.size)]
+  steps = entry.steps + rng.below(81) - 40
+  if entry.field.allows(steps) { entry.steps = steps }
+}
+
+pub fn form_of(entries: [Entry]) -> Form {
+  var filled = Form.new()
+  for entry in entries { filled.enter(entry.field, entry.steps) }
   filled
 }

@@ -1,4 +1,6 @@
+import random
 import ./field_set { FieldSet }
+import ./samples { copied_entries, form_of, mistype }
 
 test "two amounts that round to the same value are shown with more places" {
   typed = Known { amount: 33.0, sources: FieldSet.only(:wind_speed) }
@@ -37,4 +39,21 @@ test "a derived direction is quoted within its field's range, to any number of p
   quoted = sentence.cut_text("°").0.to_float() else panic("it starts with a number")
   expect field.amount(field.scale.low) <= quoted <= field.amount(field.scale.high)
   expect field.steps_between(quoted, amount) <= 0.501
+}
+
+test "any entry whose release would leave no conflict is marked, named and offered" {
+  var rng = random.new(each(0..10))
+  for _ in 0..300 {
+    var entries = copied_entries(edit rng)
+    mistype(edit rng, edit entries)
+    filled = form_of(entries)
+    if filled.conflicts().is_empty() { continue }
+    offers = filled.offers()
+    for typed in entries {
+      if not form_of(entries.filter(other => other != typed)).conflicts().is_empty() { continue }
+      expect filled.is_in_conflict(typed.field)
+      expect filled.conflicts().any(clash => conflict(clash).contains(typed.field.label))
+      expect offers.any(choice => choice.entry == typed and choice.conflicts_left == 0)
+    }
+  }
 }
