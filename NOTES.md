@@ -28,7 +28,8 @@
    value.
 3. When I clear an entry, nothing that relied only on it is left behind.
 4. The form never guesses. A derived value is the only one that my entries allow.
-5. When my entries conflict, I'm told which, and I choose the one to release.
+5. When my entries conflict, I'm told which, and I choose the one to release. If releasing one entry
+   would leave no conflict, that entry is marked, named in a conflict's sentence, and offered.
 6. A contradictory setup is never exported. The file describes one approach that can be flown, with
    the values that the screen shows.
 7. Either value that the form suggests for a field can be typed as it's shown, without a conflict.

@@ -60,6 +60,7 @@ such as `"distance_nm": 6.28`, and a list of the fields that were `"typed"`.
 - A conflict names at least one entry, and only entries. Each of those is offered for release, with
   the value that it would really get and the number of conflicts that would be left. The order of
   the offers is only tested.
+- If releasing one entry would leave no conflict, that entry is in a conflict, and so is offered.
 - The step that names a conflict's entries checks them, every time, by fitting just those. They
   don't fit, or else it names every entry that's not in an earlier conflict. That each conflict goes
   through that step, and that entries which don't fit really contradict each other, are only tested.

@@ -23,8 +23,10 @@ pub type Form { pub readonly entries: List<Entry>, solution: Solution }
   claim every entry in @entries {
     entry.field.allows(entry.steps) and @typed(entry.field) == entry.steps
   }
-  // This repeats a claim of `solve`, for the proofs below.
+  // These repeat claims of `solve`, for the proofs below.
   claim any exact: Derivation { @solution.rests_on(exact, @entries) }
+  claim @solution.conflicts.is_empty() == solver.all_fit(@entries)
+  claim @solution.conflicts.is_empty() or @solution.blames_culprits(@entries)
 
 pub fn Form.new() -> Form { Form.of([]) }
 
@@ -54,7 +56,7 @@ pub fn Form.enter(edit self, field: Field, steps: Int) {
   // The order decides which entries count as exact, so one that hasn't changed keeps its place.
   if @typed(field) == steps { return }
 
-  var entries = @entries.filter(entry => entry.field != field)
+  var entries = solver.without(@entries, field)
   entries.push(Entry { field, steps })
   self = Form.of(entries)
 }
@@ -146,7 +148,7 @@ pub spec fn Form.is_rounded_from(self, exact: Derivation) -> Bool {
 pub fn Form.is_in_conflict(self, field: Field) -> Bool {
   claim result == solver.is_blamed(field, @solution.conflicts)
 
-  @conflicts().any(conflict => conflict.sources().has(field))
+  @solution.blames(field)
 }
 
 // Offers each entry that's in a conflict. Those that settle the most come first, and then the
@@ -157,8 +159,10 @@ pub fn Form.offers(self) -> List<Offer> {
 
   // If one release would settle everything, it's among them.
   claim every entry in @entries {
-    if not @conflicts().is_empty() and @without(entry.field).conflicts().is_empty() {
-      any offer in result { offer.entry == entry }
+    if @without(entry.field) returns after {
+      if not @conflicts().is_empty() and after.conflicts().is_empty() {
+        any offer in result { offer.entry == entry }
+      }
     }
   }
 
@@ -181,6 +185,14 @@ pub fn Form.offers(self) -> List<Offer> {
     }
   }
 
+  prove every entry in @entries {
+    if @without(entry.field) returns after {
+      if not @conflicts().is_empty() and after.conflicts().is_empty() {
+        @is_in_conflict(entry.field)
+      }
+    }
+  }
+
   @entries
     .filter(entry => @is_in_conflict(entry.field))
     .map(entry => @offer(entry))
@@ -192,9 +204,7 @@ spec fn Form.foretells(self, offer: Offer) -> Bool {
   offer.becomes == after.value(offer.entry.field) and offer.conflicts_left == after.conflicts().size
 }
 
-fn Form.without(self, field: Field) -> Form {
-  Form.of(@entries.filter(entry => entry.field != field))
-}
+fn Form.without(self, field: Field) -> Form { Form.of(solver.without(@entries, field)) }
 
 fn Form.offer(self, entry: Entry) -> Offer {
   claim result.entry == entry and @foretells(result)

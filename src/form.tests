@@ -262,6 +262,22 @@ test "an entry that settles a conflict is offered before those that don't" {
     == [(:height, 0), (:distance, 1), (:descent_angle, 1)]
 }
 
+test "a release that settles everything is offered even if no one field shows why" {
+  filled = form_with([
+    (:wind_angle, "-95"),
+    (:headwind, "-1"),
+    (:wind_speed, "11"),
+    (:airspeed, "22.2"),
+    (:crosswind, "-11"),
+    (:crab_angle, "-29.5"),
+    (:runway_heading, "302"),
+    (:heading, "272.5"),
+  ])
+  expect filled.conflicts() is [:no_fit(_)]
+  expect filled.offers().map(offer => (offer.entry.field, offer.conflicts_left))
+    == [(:wind_angle, 0), (:airspeed, 0), (:crosswind, 0), (:crab_angle, 1)]
+}
+
 fn expect_offers_settle(choices: [(Field, u8)]) {
   var filled = Form.new()
   for (field, choice) in choices { filled.enter(field, likely_steps(field, choice)) }

@@ -22,33 +22,61 @@ pub data Solution {
 
 // The entries are in the order that they were typed, with at most one for each field.
 pub fn solve(entries: [Entry]) -> Solution {
-  // A conflict names at least one entry, and nothing else, so there's always something to release.
-  claim every conflict in result.conflicts { are_entries(conflict.sources(), entries) }
+  claim result.accounts_for(entries)
 
-  // No entry is in two conflicts.
-  claim every at, conflict in result.conflicts {
-    every field: Field {
-      if conflict.sources().has(field) { not is_blamed(field, result.conflicts[..at]) }
-    }
-  }
-
-  // A result names at least one entry, and nothing else. None of them is in a conflict.
-  claim every field: Field {
-    if result.derived.get(field) is some(derived) {
-      are_entries(derived.sources, entries) and every source: Field {
-        if derived.sources.has(source) { not is_blamed(source, result.conflicts) }
-      }
-    }
-  }
-
-  // One set of exact amounts obeys every rule, and agrees with all the results and with every entry
-  // that's not in a conflict.
-  claim any exact: Derivation { result.rests_on(exact, entries) }
+  // There's a conflict just when the entries don't fit, and then every culprit is in one.
+  claim result.conflicts.is_empty() == all_fit(entries)
+  claim result.conflicts.is_empty() or result.blames_culprits(entries)
 
   claim terminates
 
+  solution = solve_blaming(none, entries)
+  if solution.conflicts.is_empty() { return solution }
+
+  // Rounded entries may fail to fit by themselves, and yet fit among others. So they can have been
+  // blamed in place of the one entry that's wrong.
+  is_overlooked =
+    entries.any(entry => not solution.blames(entry.field) and is_culprit(entry.field, entries))
+  if not is_overlooked { return solution }
+  culprits = fields_of(entries.filter(entry => is_culprit(entry.field, entries)))
+  solve_blaming(conflict_naming(culprits, entries), entries)
+}
+
+pub fn Solution.blames(self, field: Field) -> Bool {
+  claim result == is_blamed(field, @conflicts)
+
+  @conflicts.any(conflict => conflict.sources().has(field))
+}
+
+// Sets aside the entries of one conflict after another, until the rest fit. `first` comes before
+// any that it finds.
+fn solve_blaming(first: Clash?, entries: [Entry]) -> Solution {
+  proved require if first is some(conflict) { are_entries(conflict.sources(), entries) }
+  claim if first is some(conflict) {
+    result.conflicts.size > 0 and identical(result.conflicts[0], conflict)
+  } else {
+    result.conflicts.is_empty() == all_fit(entries)
+  }
+
+  claim result.accounts_for(entries)
+  claim terminates
+
   var trusted = copy entries, conflicts = List<Clash>()
+  if first is some(conflict) {
+    trusted.retain(entry => not conflict.sources().has(entry.field))
+    conflicts.push(conflict)
+  }
+
   loop {
+    invariant if first is some(conflict) {
+      conflicts.size > 0 and identical(conflicts[0], conflict)
+    } else if conflicts.is_empty() {
+      identical(trusted, entries)
+    } else {
+      not all_fit(entries)
+    }
+
+    invariant every conflict in conflicts { are_entries(conflict.sources(), entries) }
     invariant every entry in trusted {
       entries.has(entry) and not is_blamed(entry.field, conflicts)
     }
@@ -81,6 +109,18 @@ pub fn solve(entries: [Entry]) -> Solution {
     prove solution.rests_on(found, entries)
     return solution
   }
+}
+
+// Whether the other entries fit without this one.
+pub fn is_culprit(field: Field, entries: [Entry]) -> Bool { all_fit(without(entries, field)) }
+
+pub fn without(entries: [Entry], field: Field) -> List<Entry> {
+  entries.filter(entry => entry.field != field)
+}
+
+pub fn all_fit(entries: [Entry]) -> Bool {
+  _ = derive_all(entries) catch _ { return false }
+  true
 }
 
 // Returns all that follows from the entries. If they don't fit, it finds the entry at which they
@@ -116,7 +156,7 @@ fn derive_all(entries: [Entry]) -> Derivation {
 }
 
 // A clash shows that its entries can't all be exact, but they may still fit once one is rounded. In
-// that case others are at fault, so this drops entries for as long as the rest still don't fit.
+// that case others are at fault.
 fn real_conflict(entries: [Entry], clash: Clash) -> Clash {
   proved require are_entries(clash.sources(), entries)
   claim are_entries(result.sources(), entries)
@@ -129,12 +169,7 @@ fn real_conflict(entries: [Entry], clash: Clash) -> Clash {
 
   if fit_alone(clash.sources(), entries) is none { return clash }
 
-  var at_fault = fields_of(entries)
-  for entry in reverse entries {
-    fewer = at_fault.without(entry.field)
-    if fit_alone(fewer, entries) is none { at_fault = fewer }
-  }
-
+  at_fault = fewest_at_fault(entries, FieldSet.empty())
   if at_fault.list().is_empty() { panic("an empty list fits") }
 
   _ = derive_all(entries.filter(entry => at_fault.has(entry.field))) catch theirs {
@@ -142,6 +177,49 @@ fn real_conflict(entries: [Entry], clash: Clash) -> Clash {
   }
 
   :no_fit(at_fault)
+}
+
+// Returns a conflict that names all of the culprits.
+fn conflict_naming(culprits: FieldSet, entries: [Entry]) -> Clash {
+  proved require are_entries(culprits, entries)
+  claim are_entries(result.sources(), entries) and result.sources().has_all(culprits)
+
+  // Its entries don't fit in a blank form, or else no entry is left out.
+  claim fit_alone(result.sources(), entries) is none
+    or every entry in entries { result.sources().has(entry.field) }
+
+  // With a culprit typed last, the clash says what the others make of it.
+  for entry in entries {
+    if not culprits.has(entry.field) { continue }
+    _ = derive_all(without(entries, entry.field) + [entry]) catch clash {
+      names_all = culprits.list().all(field => clash.sources().has(field))
+      if names_all and fit_alone(clash.sources(), entries) is none { return clash }
+      continue
+    }
+  }
+
+  :no_fit(fewest_at_fault(entries, culprits))
+}
+
+// Drops entries, other than those in `kept`, for as long as the rest still don't fit.
+fn fewest_at_fault(entries: [Entry], kept: FieldSet) -> FieldSet {
+  claim fit_alone(result, entries) is none or every entry in entries { result.has(entry.field) }
+  claim every field: Field {
+    if result.has(field) {
+      is_entry(field, entries)
+    } else {
+      not (kept.has(field) and is_entry(field, entries))
+    }
+  }
+
+  var at_fault = fields_of(entries)
+  for entry in reverse entries {
+    if kept.has(entry.field) { continue }
+    fewer = at_fault.without(entry.field)
+    if fit_alone(fewer, entries) is none { at_fault = fewer }
+  }
+
+  at_fault
 }
 
 // `blames` has the entries that can't all be exact.
@@ -309,6 +387,34 @@ fn Entry.is_rounded_from(self, amount: F64) -> Bool {
 fn Entry.amount(self) -> F64 { @field.amount(@steps) }
 
 // The rest of this file defines the terms that the claims use.
+
+pub spec fn Solution.accounts_for(self, entries: [Entry]) -> Bool {
+  // A conflict names at least one entry, and nothing else, so there's always something to release.
+  (every conflict in @conflicts { are_entries(conflict.sources(), entries) })
+    // No entry is in two conflicts.
+    and (every at, conflict in @conflicts {
+      every field: Field {
+        if conflict.sources().has(field) { not is_blamed(field, @conflicts[..at]) }
+      }
+    })
+    // A result names at least one entry, and nothing else. None of them is in a conflict.
+    and (every field: Field {
+      if @derived.get(field) is some(derived) {
+        are_entries(derived.sources, entries) and every source: Field {
+          if derived.sources.has(source) { not is_blamed(source, @conflicts) }
+        }
+      }
+    })
+    // One set of exact amounts obeys every rule, and agrees with all the results and with every
+    // entry that's not in a conflict.
+    and any exact: Derivation { @rests_on(exact, entries) }
+}
+
+pub spec fn Solution.blames_culprits(self, entries: [Entry]) -> Bool {
+  every entry in entries {
+    if is_culprit(entry.field, entries) { is_blamed(entry.field, @conflicts) }
+  }
+}
 
 pub spec fn Solution.rests_on(self, exact: Derivation, entries: [Entry]) -> Bool {
   exact.obeys_all_rules()
