@@ -193,6 +193,54 @@ test "a typed field shows what it goes into" {
   expect shows(screen_after([glide, at(:elevation, "400\r")]), "It goes into Height and Altitude.")
 }
 
+// Returns all that's said about the selected entry, from "Typed." on.
+fn said_of_entry(screen: Str) -> Text {
+  panel = screen.lines().map(line => line.cut_text("││").1 else "╰").join(" ")
+  after = panel.cut_text("Typed.").1 else panic("an entry is selected")
+  "Typed. {after.cut_text("╰").0.replace("│", " ").words().list().join(" ")}"
+}
+
+test "an entry says so if clearing it would move results that don't name it" {
+  typed = typing([
+    (:headwind, "-8"),
+    (:crab_angle, "7.2"),
+    (:crosswind, "14.6"),
+    (:wind_direction, "176.8"),
+    (:runway_heading, "58"),
+    (:wind_speed, "16.7"),
+  ])
+  screen = screen_after([typed, select(:wind_speed)])
+  expect row(screen, :ground_speed) == "Ground speed 123.6 kt derived"
+  expect row(screen, :airspeed) == "True airspeed 116.5 kt derived"
+  expect said_of_entry(screen) == "Typed. Clearing it would change Ground speed and True airspeed."
+  expect said_of_entry(screen_after([typed, select(:headwind)])) == "Typed. No result relies on it."
+
+  cleared = screen_after([typed, select(:wind_speed), delete])
+  expect row(cleared, :ground_speed) == "Ground speed 123.2 kt derived"
+  expect row(cleared, :airspeed) == "True airspeed 116.1 kt derived"
+}
+
+test "an entry says so if clearing it would cause a conflict, and can still be cleared" {
+  wind = typing([
+    (:wind_speed, "38"),
+    (:wind_angle, "-156"),
+    (:crosswind, "-15.5"),
+    (:headwind, "-34.7"),
+  ])
+  (typed, said) = each<(Text, Str)>(
+    (wind, "Typed. Clearing it would cause a conflict."),
+    (
+      wind + at(:airspeed, "140\r"),
+      "Typed. It goes into Ground speed and Crab angle. Clearing it would cause a conflict.",
+    ),
+  )
+  screen = screen_after([typed, select(:wind_speed)])
+  expect said_of_entry(screen) == said and not shows(screen, "clash")
+
+  cleared = screen_after([typed, select(:wind_speed), delete])
+  expect shows(cleared, "Cleared Wind speed") and shows(cleared, "-34.7 kt typed, clash")
+}
+
 test "an undetermined field shows what would fill it in" {
   expect shows(screen_after([glide, select(:time)]), "or fill in: • Ground speed • Descent rate")
 
