@@ -1,7 +1,8 @@
 // These tests type into the view and read its screen, with no terminal.
 import io
+import random
 import system { FakeDisk }
-import ./samples { form_for, plain_flight }
+import ./samples { copied_entries, form_for, mistype, plain_flight }
 
 with Fs, Disk, FileInfo, FileControl = FakeDisk.new()
 
@@ -239,6 +240,62 @@ test "an entry says so if clearing it would cause a conflict, and can still be c
 
   cleared = screen_after([typed, select(:wind_speed), delete])
   expect shows(cleared, "Cleared Wind speed") and shows(cleared, "-34.7 kt typed, clash")
+}
+
+// Works out what should be said of the selected entry, by pressing Delete and comparing the forms.
+fn truth_about_entry(app: App) -> Text {
+  if app.form.is_in_conflict(app.selected) { return "Typed. It conflicts with other entries." }
+  var cleared = copy app
+  cleared.apply(:clear)
+  (now, after) = (app.form, cleared.form)
+
+  var named = List<Field>(), moved = List<Field>()
+  for field in Field.all {
+    :derived(derived) = now.cell(field) else continue
+    if derived.sources.has(app.selected) {
+      named.push(field)
+    } else if after.value(field) != derived.steps {
+      moved.push(field)
+    }
+  }
+
+  var truth = "Typed."
+  if not named.is_empty() { truth.add(" It goes into {wording.labels(named)}.") }
+  if Field.all.any(field => after.is_in_conflict(field) and not now.is_in_conflict(field)) {
+    truth.add(" Clearing it would cause a conflict.")
+  } else if not moved.is_empty() {
+    truth.add(" Clearing it would change {wording.labels(moved)}.")
+  }
+
+  if truth == "Typed." { "Typed. No result relies on it." } else { truth }
+}
+
+fn expect_truth_about_entry(app: App) {
+  if app.form.typed(app.selected) is none { return }
+  var shown = copy app, session = ui.Session.new((80, 24))
+  expect said_of_entry(press(edit session, edit shown, "")) == truth_about_entry(app)
+}
+
+test "what an entry says is what clearing it does, after any change or move" {
+  var rng = random.new(each(0..10))
+  for _ in 0..20 {
+    var entries = copied_entries(edit rng), app = App.new("out.json")
+    if rng.below(3) == 0 { mistype(edit rng, edit entries) }
+    for entry in entries {
+      app.apply(:move(Int(entry.field) - Int(app.selected)))
+      app.apply(:write(entry.field.number(entry.steps)))
+      app.apply(:confirm)
+      expect_truth_about_entry(app)
+    }
+
+    // Releasing another entry changes the form and leaves the selection where it is.
+    app.apply(:release)
+    app.apply(if app.mode is :releasing(_) and rng.below(2) == 0 { :confirm } else { :cancel })
+    for _ in Field.all {
+      expect_truth_about_entry(app)
+      app.apply(:move(1))
+    }
+  }
 }
 
 test "an undetermined field shows what would fill it in" {
