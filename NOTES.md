@@ -1,14 +1,6 @@
 # Notes
 
 ## Open questions about the spec
-- **Should an extra entry be named if it only decides which others count as exact?** Type Wind angle
-  -27, Crab angle -2.3, Crosswind -12.3, True airspeed 307.7 and Headwind 24.1. Wind speed is
-  27.1 kt, as the two entries that it names give, and no result names Headwind. Yet clearing
-  Headwind makes it 27.2 kt. For now, a result names no such entry if its own give its value.
-  Accepting a derived value as an entry can move others in the same way. The move is usually one
-  step, but can be many knots where a speed comes from a crab angle under 1°, and rarely a result
-  becomes undetermined. The alternative is to name every entry whose clearing would change a result,
-  which makes the lists longer.
 - **Should entries agree whenever some real flight rounds to all of them?** Crosswind -15.5,
   Headwind -34.7 and Wind angle -156 are all shown for a wind of 38 kt at -156°. By themselves
   they're a conflict, because no two of them, taken as exact, give the third. So clearing Wind speed
@@ -33,6 +25,8 @@
 6. A contradictory setup is never exported. The file describes one approach that can be flown, with
    the values that the screen shows.
 7. Either value that the form suggests for a field can be typed as it's shown, without a conflict.
+8. If the form says that no result relies on an entry, clearing it changes no derived value and
+   causes no conflict.
 
 ## Other rules
 - The form covers a straight descent along the runway's centerline in a steady wind, over flat
@@ -48,6 +42,9 @@
   only agrees with its sources. If several were rounded, there may be no such choice, and a small
   difference is reported as a conflict. Clearing an entry can bring that about too, or change which
   ones are exact, which can move a result that didn't name it.
+- A selected entry that's not in a conflict lists the results that name it. It adds that clearing it
+  would cause a conflict, if that would put an entry into one that isn't in one now. Otherwise it
+  lists any other results that would change or become undetermined. Delete doesn't ask first.
 - Two entries that no third could reconcile are a conflict at once, such as a headwind above the
   airspeed. But a wind direction and an aircraft heading may hide one until the runway heading is
   known.

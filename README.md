@@ -2,8 +2,9 @@
 
 A full-screen form for the starting state of a simulated landing. Type whichever distances, heights,
 speeds and winds you know, and the rest fill themselves in. Each field is marked as typed, derived
-or undetermined, and the selected one shows its formula and the entries that produced it. If entries
-conflict, the form says why and offers them for release.
+or undetermined, and the selected one shows its formula and the entries that produced it, or for
+an entry, what clearing it would do. If entries conflict, the form says why and offers them for
+release.
 
 ## Running it
     stet build
@@ -61,6 +62,9 @@ such as `"distance_nm": 6.28`, and a list of the fields that were `"typed"`.
   the value that it would really get and the number of conflicts that would be left. The order of
   the offers is only tested.
 - If releasing one entry would leave no conflict, that entry is in a conflict, and so is offered.
+- For a selected entry that's not in a conflict, the form knows whether clearing it would put another
+  into one, and if not, just which results would change without naming it. That's never out of date.
+  Turning it into a sentence, such as "No result relies on it", is only tested.
 - The step that names a conflict's entries checks them, every time, by fitting just those. They
   don't fit, or else it names every entry that's not in an earlier conflict. That each conflict goes
   through that step, and that entries which don't fit really contradict each other, are only tested.

@@ -3,7 +3,7 @@
 import io
 import ./export { Refusal }
 import ./fields { BadValue, Field }
-import ./form { Form, Offer }
+import ./form { Form, Offer, SideEffect }
 import ./solver { Entry }
 
 pub data Menu { offers: List<Offer>, chosen: Size } where chosen < offers.size
@@ -42,13 +42,18 @@ pub type App {
   pub readonly file: Path,
   pub readonly form: Form,
   pub readonly selected: Field = :distance,
+  pub readonly side_effect: SideEffect? = none,  // of clearing the selected field
   pub readonly mode: Mode = :browsing,
   pub readonly notice: Notice? = none,
   pub readonly has_quit: Bool = false,
   last_export: List<Entry>? = none,
 }
 
-pub fn App.new(file: Path) -> App { App { file, form: Form.new() } }
+pub fn App.new(file: Path) -> App {
+  claim result.knows_side_effect()
+
+  App { file, form: Form.new() }
+}
 
 // Whether the file was written from the entries as they are now.
 pub fn App.is_exported(self) -> Bool { @last_export == @form.entries }
@@ -124,6 +129,9 @@ pub fn App.apply(edit self, action: Action) {
       or (old @mode is :asking(:discard_entries) and action is :agree)
   }
 
+  claim if (old self).knows_side_effect() { @knows_side_effect() }
+
+  (selected, entries) = (@selected, copy @form.entries)
   @notice = none
   match copy @mode {
     :browsing => @browse(action)
@@ -131,7 +139,13 @@ pub fn App.apply(edit self, action: Action) {
     :releasing(menu) => @choose_offer(menu, action)
     :asking(question) => @answer(question, action)
   }
+
+  if @selected != selected or @form.entries != entries {
+    @side_effect = @form.side_effect(@selected)
+  }
 }
+
+spec fn App.knows_side_effect(self) -> Bool { @side_effect == @form.side_effect(@selected) }
 
 spec fn App.is_aimed_at(self, field: Field, action: Action) -> Bool {
   match @mode {

@@ -9,6 +9,10 @@ pub type Cell = typed(steps: Int) | derived(Derived) | undetermined
 // What would happen if an entry were released. `becomes` is the value that its field would get.
 pub data Offer { entry: Entry, becomes: Int?, conflicts_left: Size }
 
+// What clearing an entry would do, besides changing the results that name it. It can do more
+// because it may be what decides which of the other entries count as exact.
+pub type SideEffect = new_conflict | changes(results: List<Field>)
+
 // The entries are in the order that they were typed.
 pub type Form { pub readonly entries: List<Entry>, solution: Solution }
   // Every result comes from the entries that are there now, so a cleared one leaves nothing behind.
@@ -114,6 +118,41 @@ pub fn Form.results_of(self, entry: Field) -> List<Field> {
   claim if @typed(entry) is none or @is_in_conflict(entry) { result.is_empty() }
 
   Field.all.filter(field => @cell(field) is :derived(derived) and derived.sources.has(entry))
+}
+
+// Returns none if there'd be no side effect, or unless the field is an entry outside any conflict.
+// This solves the form again, so it's too slow to call while drawing.
+pub fn Form.side_effect(self, cleared: Field) -> SideEffect? {
+  claim if @typed(cleared) is not none and not @is_in_conflict(cleared) {
+    spec after = @without(cleared)
+    (result is some(:new_conflict))
+      == any field: Field { after.is_in_conflict(field) and not @is_in_conflict(field) }
+  }
+
+  // Short of a conflict, it lists just the results that would change without naming the entry.
+  claim if @typed(cleared) is not none
+      and not @is_in_conflict(cleared)
+      and result is not some(:new_conflict) {
+    every field: Field {
+      (result is some(:changes(results)) and results.has(field))
+        == (@cell(field) is :derived(derived)
+          and not derived.sources.has(cleared)
+          and @without(cleared).value(field) != derived.steps)
+    }
+  }
+
+  if @typed(cleared) is none or @is_in_conflict(cleared) { return none }
+  after = @without(cleared)
+  if Field.all.any(field => after.is_in_conflict(field) and not @is_in_conflict(field)) {
+    return :new_conflict
+  }
+
+  moved = Field.all.filter(
+    field => @cell(field) is :derived(derived)
+      and not derived.sources.has(cleared)
+      and after.value(field) != derived.steps
+  )
+  if moved.is_empty() { none } else { :changes(moved) }
 }
 
 pub fn Form.conflicts(self) -> [Clash] {

@@ -29,7 +29,7 @@ pub fn show(edit app: App) {
   ui.row(height: :fill, () => {
     ui.panel("Approach setup", width: :fixed(form_width), () => field_list(app))
     ui.column(width: :fill, () => {
-      details_panel(app.form, app.selected)
+      details_panel(app)
       status_panel(app)
     })
   })
@@ -99,10 +99,11 @@ fn cell_look(filled: Form, field: Field) -> (Text, Str, Style) {
   }
 }
 
-fn details_panel(filled: Form, field: Field) {
+fn details_panel(app: App) {
+  field = app.selected
   ui.panel(field.label, height: :fit, () => {
     ui.text(field.meaning, style: muted)
-    for line in wording.explanation(filled, field) { ui.text(line) }
+    for line in wording.explanation(app.form, field, app.side_effect) { ui.text(line) }
   })
 }
 

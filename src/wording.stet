@@ -3,7 +3,7 @@ import ./app { Notice }
 import ./derivation { Clash, Known }
 import ./export
 import ./fields { BadValue, Field }
-import ./form { Form, Offer }
+import ./form { Form, Offer, SideEffect }
 import ./rules { Rule }
 
 const max_hints = 3
@@ -76,9 +76,9 @@ pub fn offer(choice: Offer) -> Text {
 }
 
 // Returns the lines that explain how a field got its value, or how it could get one.
-pub fn explanation(filled: Form, field: Field) -> List<Text> {
+pub fn explanation(filled: Form, field: Field, side_effect: SideEffect?) -> List<Text> {
   match filled.cell(field) {
-    :typed(_) => ["Typed. {use_of_entry(filled, field)}"]
+    :typed(_) => ["Typed. {use_of_entry(filled, field, side_effect)}"]
     :derived(derived) => {
       entries = derived.sources.list().filter_map(source => entry(filled, source))
       ["= {derived.rule.formula}", "Derived from these entries:"] + entries
@@ -100,11 +100,18 @@ fn entry(filled: Form, field: Field) -> Text? {
   "• {field.label} {field.with_unit(try filled.typed(field))}"
 }
 
-fn use_of_entry(filled: Form, field: Field) -> Text {
+fn use_of_entry(filled: Form, field: Field, side_effect: SideEffect?) -> Text {
   if filled.is_in_conflict(field) { return "It conflicts with other entries." }
   results = filled.results_of(field)
-  if results.is_empty() { return "No result relies on it." }
-  "It goes into {labels(results)}."
+  var sentences = List<Text>()
+  if not results.is_empty() { sentences.push("It goes into {labels(results)}.") }
+  match side_effect {
+    some(:new_conflict) => sentences.push("Clearing it would cause a conflict.")
+    some(:changes(others)) => sentences.push("Clearing it would change {labels(others)}.")
+    none => {}
+  }
+
+  if sentences.is_empty() { "No result relies on it." } else { sentences.join(" ") }
 }
 
 // Lists what's missing for each of the field's rules, with the shortest lists first.
