@@ -343,6 +343,48 @@ test "a conflict near north gives both directions as bearings" {
   expect shows(screen, "and 0.045° (from")
 }
 
+fn wind_and_nose(direction: Str, heading: Str, crosswind: Str) -> Text {
+  typing([(:wind_direction, direction), (:heading, heading), (:crosswind, crosswind)])
+}
+
+fn clashing(screen: Str) -> List<Field> {
+  Field.all.filter(field => row(screen, field).ends_with("clash"))
+}
+
+test "a crosswind from a side that the wind isn't on is a conflict at once" {
+  (direction, heading, crosswind) = each(
+    ("270", "240", "-10"),
+    ("10", "350", "-5"),
+    ("240", "240", "5"),
+    ("60", "240", "5"),
+    ("60.1", "240.1", each("0.1", "-0.1")),
+    ("0", "360", each("0.1", "-0.1")),
+  )
+  screen = screen_after([wind_and_nose(direction, heading, crosswind)])
+  expect clashing(screen) == [:wind_direction, :crosswind, :heading]
+  expect shows(screen, "fits Wind direction, Crosswind and Aircraft heading.")
+}
+
+test "a crosswind from the wind's side fits, and so does none" {
+  typed = each(wind_and_nose("270", "240", "10"), wind_and_nose("10", "350", "5"))
+  expect clashing(screen_after([typed])).is_empty()
+
+  screen = screen_after([wind_and_nose("270", "240", "0")])
+  expect row(screen, :runway_heading) == "Runway heading 240.0° derived"
+  expect row(screen, :wind_speed) == "Wind speed 0.0 kt derived"
+}
+
+test "with the runway heading typed, only releasing that crosswind settles things" {
+  typed = at(:runway_heading, "235\r") + wind_and_nose("270", "240", "-10")
+  expect first_offer(typed) == "Crosswind -10.0 kt → undetermined"
+  others = screen_after([typed, "r"]).lines().filter(line => line.contains("→"))[1..]
+  expect not others.is_empty() and others.all(line => line.contains("but a conflict remains"))
+
+  settled = screen_after([typed, "r\r"])
+  expect row(settled, :wind_angle) == "Wind angle 35.0° derived"
+  expect row(settled, :crab_angle) == "Crab angle 5.0° derived"
+}
+
 test "a result that's out of range says what it would be" {
   screen = screen_after([at(:elevation, "900\r"), at(:altitude, "500\r")])
   expect shows(screen, "Height would be -400 ft (from Runway elevation and Altitude)")
