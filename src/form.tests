@@ -433,6 +433,26 @@ test "speeds and angles that show no conflict can always be finished" {
   }
 }
 
+// Once there's a runway heading, the rules work out the whole wind, and find any contradiction.
+test "a wind direction, a heading and a crosswind conflict just if no runway heading fits them" {
+  var rng = random.new(each(0..10))
+  for off_nose in 0..3600 by 150 {
+    heading = rng.below(3600)
+    var entries: List<Entry> = [
+      Entry { field: :heading, steps: heading },
+      Entry { field: :wind_direction, steps: (heading + off_nose).floor_mod(3600) },
+      Entry { field: :crosswind, steps: 50 * (rng.below(5) - 2) },
+    ]
+    rng.shuffle(edit entries)
+    can_finish = [-100, -50, 0, 50, 100].any(crab => {
+      runway = Entry { field: :runway_heading, steps: (heading - crab).floor_mod(3600) }
+      solver.solve(entries + [runway]).conflicts.is_empty()
+    })
+
+    expect solver.solve(entries).conflicts.is_empty() == can_finish
+  }
+}
+
 // These leave a headwind of -8.66 or 8.66 kt, which the form suggests as -8.7 or 8.7.
 const either_headwind: List<(Field, Str)> = [(:wind_speed, "10"), (:crosswind, "5")]
 
