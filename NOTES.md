@@ -7,11 +7,6 @@
   from those four causes one. About 3% of drawn forms that are copied from a real flight do this.
   For now, some entries have to be exact. The alternative is to let all of them be rounded, and then
   a result wouldn't be exactly what its named entries give by hand.
-- **Should the form do more with a wind direction and an aircraft heading before the runway heading
-  is known?** Wind direction 270 and Aircraft heading 240 put the wind on the right, yet Crosswind
-  -10 is no conflict until more is typed. With Ground speed and True airspeed in its place, the form
-  suggests no runway heading, though at most two fit. Such a setup is incomplete, so it can't be
-  exported. For now, it waits for more entries. The alternative is several more rules for the wind.
 
 ## Rules that must always hold
 1. A value that I typed stays exactly as I typed it, until I retype, clear or release it.
@@ -46,8 +41,11 @@
   would cause a conflict, if that would put an entry into one that isn't in one now. Otherwise it
   lists any other results that would change or become undetermined. Delete doesn't ask first.
 - Two entries that no third could reconcile are a conflict at once, such as a headwind above the
-  airspeed. But a wind direction and an aircraft heading may hide one until the runway heading is
-  known.
+  airspeed.
+- A wind direction, an aircraft heading and a crosswind conflict at once if the crosswind is from the
+  opposite side, or isn't zero with the wind exactly on the nose or tail. Just those three are
+  blamed. But they fit if other entries give a runway heading, and show that the wind was only
+  rounded to the nose or tail.
 - Nothing is derived from an entry while it's in a conflict.
 - Offers that leave the fewest conflicts come first, and then the oldest entries.
 - An entry that gets a new value becomes the newest. One that's accepted unchanged keeps its place.

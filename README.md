@@ -30,6 +30,12 @@ heading 240 and Wind speed 0, and press `x`.
 The file is one JSON object. It has each field as the screen shows it, under a name with its unit,
 such as `"distance_nm": 6.28`, and a list of the fields that were `"typed"`.
 
+## Conflicts that may surprise you
+**Some contradictions wait for the runway heading.** A crosswind from the wrong side of the nose is a
+conflict at once. But Wind direction and Aircraft heading can contradict other entries unnoticed
+until the runway heading is typed or derived, as 240 and 240 do a Headwind of -10. The form doesn't
+suggest a runway heading for them, and such a setup is incomplete, so it can't be exported.
+
 ## What's proved
 **What you type**
 - An action changes only the entry that you're acting on. That entry gets a new value only from what
@@ -67,7 +73,8 @@ such as `"distance_nm": 6.28`, and a list of the fields that were `"typed"`.
   Turning it into a sentence, such as "No result relies on it", is only tested.
 - The step that names a conflict's entries checks them, every time, by fitting just those. They
   don't fit, or else it names every entry that's not in an earlier conflict. That each conflict goes
-  through that step, and that entries which don't fit really contradict each other, are only tested.
+  through such a step, and that entries which don't fit really contradict each other, are only
+  tested. A crosswind from the wrong side is the exception: finding it is only tested.
 
 **The file**
 - It's written only at `x`, or at `y` when you're asked about replacing it, and only that `y` can

@@ -453,6 +453,59 @@ test "a wind direction, a heading and a crosswind conflict just if no runway hea
   }
 }
 
+// The wind is 0.04° to the right of the nose, so the three conflict by themselves but not here.
+const nearly_on_the_nose: List<(Field, Str)> = [
+  (:heading, "324.6"),
+  (:runway_heading, "324.5"),
+  (:airspeed, "163.6"),
+  (:crosswind, "0.1"),
+  (:wind_direction, "324.6"),
+  (:ground_speed, "84"),
+]
+
+test "a crosswind fits a wind that other entries show is only rounded to the nose" {
+  filled = form_with(nearly_on_the_nose)
+  expect filled.conflicts().is_empty() and shown(filled, :wind_speed) == "79.6"
+  expect form_with(nearly_on_the_nose + [(:elevation, "900"), (:altitude, "500")]).conflicting()
+    == [[:elevation, :altitude]]
+}
+
+test "such a wind doesn't change which entries count as exact" {
+  filled = form_with([
+    (:heading, "10.7"),
+    (:distance, "11.46"),
+    (:descent_rate, "2108"),
+    (:wind_direction, "10.7"),
+    (:airspeed, "10100"),
+    (:crab_angle, "0"),
+    (:time, "412.6"),
+    (:wind_speed, "10000"),
+    (:ground_speed, "100"),
+    (:crosswind, "0.1"),
+    (:headwind, "10000"),
+    (:descent_angle, "11.76"),
+    (:wind_angle, "0"),
+  ])
+  expect filled.conflicts().is_empty() and shown(filled, :height) == "14495"
+}
+
+test "a crosswind from the wrong side is blamed on those three entries, whatever else is typed" {
+  extra = each<(Field, Str)>(
+    (:runway_heading, each("235", "245")),
+    (:airspeed, "140"),
+    (:wind_speed, "20"),
+  )
+  var entries: List<(Field, Str)> = [
+    extra,
+    (:wind_direction, "270"),
+    (:heading, "240"),
+    (:crosswind, "-10"),
+  ]
+  var rng = random.new(each(0..12))
+  rng.shuffle(edit entries)
+  expect form_with(entries).conflicting() == [[:wind_direction, :crosswind, :heading]]
+}
+
 // These leave a headwind of -8.66 or 8.66 kt, which the form suggests as -8.7 or 8.7.
 const either_headwind: List<(Field, Str)> = [(:wind_speed, "10"), (:crosswind, "5")]
 

@@ -7,6 +7,8 @@ import ./rules { Rule }
 // Half a step, and a little more so that an exact tie can be rounded either way.
 const rounding = 0.500_001
 
+const half_turn = 180 * Field.heading.scale.steps_per_unit
+
 pub data Entry { field: Field, steps: Int }
 
 // `sources` are the entries that produced the value, and `rule` was the last step.
@@ -91,7 +93,7 @@ fn solve_blaming(first: Clash?, entries: [Entry]) -> Solution {
     decreases trusted.size
 
     found = derive_all(trusted) catch clash {
-      conflict = real_conflict(trusted, clash)
+      conflict = wrong_side_behind(trusted, clash) else real_conflict(trusted, clash)
       trusted.retain(entry => not conflict.sources().has(entry.field))
       conflicts.push(conflict)
       continue
@@ -149,10 +151,36 @@ fn derive_all(entries: [Entry]) -> Derivation {
       }
     }
 
+    if found.get(:runway_heading) is none and wrong_side(entries) is some(clash) { fail clash }
     return found
   }
 
   panic("an empty list fits")
+}
+
+// A crosswind comes from the side of the nose that the wind is on. The rules see to that once
+// there's a runway heading. This isn't one of them, because it would change which entries count as
+// exact in a finished setup whose wind only rounds to the nose.
+fn wrong_side(entries: [Entry]) -> Clash? {
+  claim if result is some(clash) { are_entries(clash.sources(), entries) }
+
+  direction = try entries.first_where(entry => entry.field is :wind_direction)
+  heading = try entries.first_where(entry => entry.field is :heading)
+  crosswind = try entries.first_where(entry => entry.field is :crosswind)
+  off_nose = (direction.steps - heading.steps).floor_mod(2 * half_turn)
+  side = if off_nose == 0 { 0 } else { (half_turn - off_nose).sign() }
+  if crosswind.steps == 0 or crosswind.steps.sign() == side { return none }
+  :no_value(:runway_heading, fields_of([direction, heading, crosswind]))
+}
+
+// If a clash involves a crosswind from the wrong side, this blames just the three entries that show
+// it, and not others such as the runway heading.
+fn wrong_side_behind(entries: [Entry], clash: Clash) -> Clash? {
+  claim if result is some(conflict) { are_entries(conflict.sources(), entries) }
+
+  conflict = try wrong_side(entries)
+  is_involved = conflict.sources().list().any(field => clash.sources().has(field))
+  if is_involved { conflict } else { none }
 }
 
 // A clash shows that its entries can't all be exact, but they may still fit once one is rounded. In
