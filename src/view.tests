@@ -411,6 +411,16 @@ test "a field with two possible values shows both" {
   expect shows(screen, "Type either -8.0 kt or 8.0 kt.")
 }
 
+test "two possible values that are shown alike are given once" {
+  typed = typing([(:airspeed, "57"), (:crab_angle, "0.1"), (:wind_speed, "0.1")])
+  screen = screen_after([typed, select(:headwind)])
+  expect row(screen, :headwind) == "Headwind - kt undetermined"
+  expect shows(screen, "Undetermined. Type 0.0 kt.")
+
+  accepted = screen_after([typed, at(:headwind, "0.0\r")])
+  expect row(accepted, :headwind) == "Headwind 0.0 kt typed" and clashing(accepted).is_empty()
+}
+
 const suggested_headwind = at(:wind_speed, "10\r") + at(:crosswind, "5\r") + at(:headwind, "8.7\r")
 
 test "a result of a suggested value lists and marks the entries behind that value" {
