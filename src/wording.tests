@@ -1,6 +1,7 @@
 import random
 import ./field_set { FieldSet }
-import ./samples { copied_entries, form_of, mistype }
+import ./samples { copied_entries, form_of, mistype, shuffled_fields, wind_fields }
+import ./solver { Entry }
 
 test "two amounts that round to the same value are shown with more places" {
   typed = Known { amount: 33.0, sources: FieldSet.only(:wind_speed) }
@@ -54,6 +55,30 @@ test "any entry whose release would leave no conflict is marked, named and offer
       expect filled.is_in_conflict(typed.field)
       expect filled.conflicts().any(clash => conflict(clash).contains(typed.field.label))
       expect offers.any(choice => choice.entry == typed and choice.conflicts_left == 0)
+    }
+  }
+}
+
+// A field's two possible amounts are closest in the lightest winds.
+test "a suggestion gives each possible value once, and each can be typed" {
+  var rng = random.new(each(0..10))
+  for _ in 0..1000 {
+    given = shuffled_fields(edit rng).filter(field => wind_fields.has(field))
+    filled = form_of(given[..3].map(field => Entry {
+      field,
+      steps: if field is :airspeed | :ground_speed { 570 + rng.below(3) } else { 1 + rng.below(2) },
+    }))
+
+    if not filled.conflicts().is_empty() { continue }
+    for field in Field.all {
+      (low, high) = filled.choice(field) else continue
+      words = explanation(filled, field, none).join(" ").words().list().map(word => "{word}")
+      suggested = words.filter_map(word => field.parse(word) catch _ { return none })
+      expect suggested == Set.of([low, high]).keys()
+      expect words.has("either") == (suggested.size == 2)
+      for steps in suggested {
+        expect form_of(filled.entries + [Entry { field, steps }]).conflicts().is_empty()
+      }
     }
   }
 }
