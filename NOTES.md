@@ -50,8 +50,9 @@
 - Offers that leave the fewest conflicts come first, and then the oldest entries.
 - An entry that gets a new value becomes the newest. One that's accepted unchanged keeps its place.
 - If the entries allow two values, such as a crosswind from either side, the field stays undetermined
-  and shows both. One that's typed as it's shown stands for the unrounded value. A result or a
-  conflict that uses that value names the entries behind it, as well as the one that was typed.
+  and shows both, or just one if they're shown alike. One that's typed as it's shown stands for the
+  unrounded value. A result or a conflict that uses that value names the entries behind it, as well
+  as the one that was typed.
 - If it takes further entries to make one stand for an unrounded value, a result that would differ
   without them names those too. So does a conflict with that result.
 - The runway heading is derived from the wind direction and wind angle, from the aircraft heading

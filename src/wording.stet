@@ -90,10 +90,16 @@ pub fn explanation(filled: Form, field: Field, side_effect: SideEffect?) -> List
       "Undetermined. Nothing is derived from entries that conflict.",
     ]
     :undetermined if filled.choice(field) is some((low, high)) => [
-      "Undetermined. Type either {field.with_unit(low)} or {field.with_unit(high)}.",
+      "Undetermined. Type {suggestion(field, low, high)}.",
     ]
     :undetermined => ["Undetermined. Type it, or fill in:"] + ways_to_derive(filled, field)
   }
+}
+
+// Two amounts that are close can round to one value.
+fn suggestion(field: Field, low: Int, high: Int) -> Text {
+  if low == high { return field.with_unit(low) }
+  "either {field.with_unit(low)} or {field.with_unit(high)}"
 }
 
 fn entry(filled: Form, field: Field) -> Text? {
