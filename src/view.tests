@@ -460,6 +460,16 @@ test "r offers each entry of a conflict, with what it would become" {
   expect not shows(screen, "400 ft →")
 }
 
+test "the offers can be read with the sentence that explains their conflict" {
+  screen = screen_after([too_high, "r"])
+  expect shows(screen, "Distance 5.00 NM → 6.28 NM") and shows(screen, "Height 2000 ft → 1592 ft")
+  expect shows(screen, "Descent angle 3.00° → 3.77°")
+  expect shows(
+    screen,
+    "Height can't be both 1592 ft (from Distance and Descent angle) and 2000 ft (typed).",
+  )
+}
+
 test "an offer says whether a conflict would remain" {
   both_ways = glide + at(:time, "120\r") + at(:descent_rate, "796\r") + at(:height, "2000\r")
   screen = screen_after([both_ways, "r"])
