@@ -2,7 +2,7 @@
 import io
 import random
 import system { FakeDisk }
-import ./samples { copied_entries, form_for, mistype, plain_flight }
+import ./samples { copied_entries, form_for, mistype, plain_flight, shuffled_fields }
 
 with Fs, Disk, FileInfo, FileControl = FakeDisk.new()
 
@@ -468,6 +468,25 @@ test "the offers can be read with the sentence that explains their conflict" {
     screen,
     "Height can't be both 1592 ft (from Distance and Descent angle) and 2000 ft (typed).",
   )
+}
+
+// With every field typed at random, there are several conflicts, and the most offers.
+test "whichever offer is selected, all of it and of its conflict's sentence can be read" {
+  var rng = random.new(each(0..10))
+  var app = App.new("out.json"), session = ui.Session.new((80, 24))
+  typed = shuffled_fields(edit rng)
+    .map(field => at(field, "{field.number(1 + rng.below(field.scale.high))}\r"))
+  _ = press(edit session, edit app, typed.join(""))
+  offers = app.form.offers()
+  expect not offers.is_empty()
+  for position, offer in offers {
+    frame = frame_after(edit session, edit app, if position == 0 { "r" } else { down })
+    expect ui.highlighted_text(frame).trim() == wording.offer(offer)
+    expect app.form.conflicts().any(
+      clash => clash.sources().has(offer.entry.field)
+        and shows(frame.text(), wording.conflict(clash))
+    )
+  }
 }
 
 test "an offer says whether a conflict would remain" {
