@@ -48,6 +48,8 @@
   rounded to the nose or tail.
 - Nothing is derived from an entry while it's in a conflict.
 - Offers that leave the fewest conflicts come first, and then the oldest entries.
+- While I choose among the offers, the selected one and the whole sentence of its conflict can both
+  be read. If there's no room for every offer as well, the list scrolls.
 - An entry that gets a new value becomes the newest. One that's accepted unchanged keeps its place.
 - If the entries allow two values, such as a crosswind from either side, the field stays undetermined
   and shows both, or just one if they're shown alike. One that's typed as it's shown stands for the

@@ -19,7 +19,7 @@ for a terminal of at least 80 by 24.
 | A digit, `-` or `.` | Starts a new value. Enter or a move accepts it, and Esc drops it |
 | Enter | Edits the value that's shown. Enter again makes a derived value an entry |
 | Delete, Backspace | Clears the entry |
-| `r` | Lists the entries that conflict, and what each would become if you released it |
+| `r` | Lists the entries that conflict, why, and what each would become if you released it |
 | `x` | Exports, and asks before it replaces a file |
 | `q` | Quits, and asks first if the entries weren't exported. Ctrl-C doesn't ask |
 

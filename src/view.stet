@@ -2,6 +2,7 @@
 import extra/term_ui as ui
 import extra/tui { Style }
 import ./app { App, Menu }
+import ./derivation { Clash }
 import ./export
 import ./fields { Field }
 import ./form { Form }
@@ -37,7 +38,7 @@ pub fn show(edit app: App) {
   notice_line(app)
   ui.label(keys.help(app.mode), style: muted)
   match app.mode {
-    :releasing(menu) => release_dialog(menu)
+    :releasing(menu) => release_dialog(menu, app.form.conflicts())
     :asking(:discard_entries) => question("Quit?", "These entries haven't been exported.")
     :asking(:replace_file) => question("Replace the file?", "{app.file.display()} already exists.")
     :browsing | :editing(_) => {}
@@ -129,16 +130,22 @@ fn status(title: Str, style: Style, headline: Str, paragraphs: [Text]) {
   })
 }
 
-fn release_dialog(menu: Menu) {
-  ui.dialog("release", "Release which value?", width: :at_most(76), () => {
+// This covers the status panel, so it repeats the sentence of the chosen offer's conflict. If they
+// don't both fit, it's the list that scrolls.
+fn release_dialog(menu: Menu, conflicts: [Clash]) {
+  chosen = menu.offers[menu.chosen].entry.field
+  conflict = conflicts.first_where(clash => clash.sources().has(chosen))
+    else panic("only entries in a conflict are offered")
+  ui.dialog("release", "Release which value?", width: :fill, gap: 1, () => {
     count = menu.offers.size
     _ = ui.list(
       "offers",
       count,
       menu.chosen,
-      height: :fixed(count),
+      height: :at_most(count),
       at => ui.label(wording.offer(menu.offers[at])),
     )
+    ui.text(wording.conflict(conflict))
   })
 }
 

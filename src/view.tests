@@ -2,7 +2,11 @@
 import io
 import random
 import system { FakeDisk }
+import ./derivation { Known }
+import ./field_set { FieldSet }
+import ./form { Offer }
 import ./samples { copied_entries, form_for, mistype, plain_flight, shuffled_fields }
+import ./solver { Entry }
 
 with Fs, Disk, FileInfo, FileControl = FakeDisk.new()
 
@@ -487,6 +491,28 @@ test "whichever offer is selected, all of it and of its conflict's sentence can 
         and shows(frame.text(), wording.conflict(clash))
     )
   }
+}
+
+test "the longest sentence can be read beside the longest list of offers" {
+  var sources = FieldSet.empty()
+  for field in Field.all { sources = sources.union(FieldSet.only(field)) }
+  known = Known { amount: -999_999.9, sources, rule: :headwind_by_angle }
+  clash = Clash.mismatch(:headwind, known, known)
+  offers = Field.all.map(field => Offer {
+    entry: Entry { field, steps: field.scale.low },
+    becomes: field.scale.high,
+    conflicts_left: 1,
+  })
+
+  menu = Menu { offers, chosen: each(0..Field.all.size) }
+
+  var session = ui.Session.new((80, 24))
+  frame = session.render((edit provider) => with ui.View = edit provider {
+    release_dialog(menu, [clash])
+  })
+
+  expect ui.highlighted_text(frame).trim() == wording.offer(offers[menu.chosen])
+  expect shows(frame.text(), wording.conflict(clash))
 }
 
 test "an offer says whether a conflict would remain" {
