@@ -1,12 +1,7 @@
 # Notes
 
 ## Open questions about the spec
-- **Should entries agree whenever some real flight rounds to all of them?** Crosswind -15.5,
-  Headwind -34.7 and Wind angle -156 are all shown for a wind of 38 kt at -156°. By themselves
-  they're a conflict, because no two of them, taken as exact, give the third. So clearing Wind speed
-  from those four causes one. About 3% of drawn forms that are copied from a real flight do this.
-  For now, some entries have to be exact. The alternative is to let all of them be rounded, and then
-  a result wouldn't be exactly what its named entries give by hand.
+None.
 
 ## Rules that must always hold
 1. A value that I typed stays exactly as I typed it, until I retype, clear or release it.

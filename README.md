@@ -31,6 +31,18 @@ The file is one JSON object. It has each field as the screen shows it, under a n
 such as `"distance_nm": 6.28`, and a list of the fields that were `"typed"`.
 
 ## Conflicts that may surprise you
+**Several rounded values copied from one real flight can be called a conflict.** The form takes some
+entries as exact, so that you can check a result by hand, and those have to give each of the others
+once rounded. Wind angle -156, Crosswind -15.5 and Headwind -34.7 all come from a wind of 38 kt, but
+no two of them give the third, so they conflict.
+
+**Clearing an entry can cause this.** With Wind speed 38 typed as well, those three fit, and clearing
+it makes them conflict. A selected entry warns you with "Clearing it would cause a conflict."
+
+**If it happens,** press `r` and release one of the values. The form derives it from the others, and
+the offer shows what it will become. Or type the entry that you cleared again. To avoid it, type only
+the fields that are still undetermined.
+
 **Some contradictions wait for the runway heading.** A crosswind from the wrong side of the nose is a
 conflict at once. But Wind direction and Aircraft heading can contradict other entries unnoticed
 until the runway heading is typed or derived, as 240 and 240 do a Headwind of -10. The form doesn't
