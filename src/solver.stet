@@ -120,14 +120,15 @@ pub fn without(entries: [Entry], field: Field) -> List<Entry> {
   entries.filter(entry => entry.field != field)
 }
 
+// This is quicker than `derive_all`, since it doesn't look for the reason.
 pub fn all_fit(entries: [Entry]) -> Bool {
-  _ = derive_all(entries) catch _ { return false }
-  true
+  fit(Derivation.new(), entries, 0) is :fits(found) and unseen_wrong_side(found, entries) is none
 }
 
 // Returns all that follows from the entries. If they don't fit, it finds the entry at which they
 // stopped fitting, and fails with the Clash that adding it causes.
 fn derive_all(entries: [Entry]) -> Derivation {
+  claim succeeds == all_fit(entries)
   claim if succeeds { fixes_only(result, entries) and result.obeys_all_rules() }
   claim if succeeds {
     every entry in entries { agrees(result, entry) }
@@ -135,12 +136,16 @@ fn derive_all(entries: [Entry]) -> Derivation {
 
   claim if fails clash { are_entries(clash.sources(), entries) }
 
-  for count in reverse 0..=entries.size {
+  if fit(Derivation.new(), entries, 0) is :fits(found) {
+    if unseen_wrong_side(found, entries) is some(clash) { fail clash }
+    return found
+  }
+
+  for count in reverse 0..entries.size {
     :fits(earlier) = fit(Derivation.new(), entries[..count], 0) else continue
     var found = earlier
     for at, entry in entries[count..] {
       invariant fixes_only(found, entries) and found.obeys_all_rules()
-      invariant every done in 0..count + at { agrees(found, entries[done]) }
 
       found = found.fixing(entry.field, entry.amount()) catch clash {
         // A value that was there before this entry names what it named as a result.
@@ -151,16 +156,20 @@ fn derive_all(entries: [Entry]) -> Derivation {
       }
     }
 
-    if found.get(:runway_heading) is none and wrong_side(entries) is some(clash) { fail clash }
-    return found
+    fail Clash.no_fit(fields_of(entries))
   }
 
   panic("an empty list fits")
 }
 
-// A crosswind comes from the side of the nose that the wind is on. The rules see to that once
-// there's a runway heading. This isn't one of them, because it would change which entries count as
-// exact in a finished setup whose wind only rounds to the nose.
+// The rules find a crosswind from the wrong side once there's a runway heading. This isn't one of
+// them, because it would change which entries count as exact in a finished setup whose wind only
+// rounds to the nose.
+fn unseen_wrong_side(found: Derivation, entries: [Entry]) -> Clash? {
+  if found.get(:runway_heading) is none { wrong_side(entries) } else { none }
+}
+
+// A crosswind comes from the side of the nose that the wind is on.
 fn wrong_side(entries: [Entry]) -> Clash? {
   claim if result is some(clash) { are_entries(clash.sources(), entries) }
 
