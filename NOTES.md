@@ -37,8 +37,8 @@ None.
   lists any other results that would change or become undetermined. Delete doesn't ask first.
 - Two entries that no third could reconcile are a conflict at once, such as a headwind above the
   airspeed.
-- A wind direction, an aircraft heading and a crosswind conflict at once if the crosswind is from the
-  opposite side, or isn't zero with the wind exactly on the nose or tail. Just those three are
+- A wind direction, an aircraft heading and a crosswind conflict at once if the crosswind is from
+  the opposite side, or isn't zero with the wind exactly on the nose or tail. Just those three are
   blamed. But they fit if other entries give a runway heading, and show that the wind was only
   rounded to the nose or tail.
 - Nothing is derived from an entry while it's in a conflict.
@@ -46,10 +46,10 @@ None.
 - While I choose among the offers, the selected one and the whole sentence of its conflict can both
   be read. If there's no room for every offer as well, the list scrolls.
 - An entry that gets a new value becomes the newest. One that's accepted unchanged keeps its place.
-- If the entries allow two values, such as a crosswind from either side, the field stays undetermined
-  and shows both, or just one if they're shown alike. One that's typed as it's shown stands for the
-  unrounded value. A result or a conflict that uses that value names the entries behind it, as well
-  as the one that was typed.
+- If the entries allow two values, such as a crosswind from either side, the field stays
+  undetermined and shows both, or just one if they're shown alike. One that's typed as it's shown
+  stands for the unrounded value. A result or a conflict that uses that value names the entries
+  behind it, as well as the one that was typed.
 - If it takes further entries to make one stand for an unrounded value, a result that would differ
   without them names those too. So does a conflict with that result.
 - The runway heading is derived from the wind direction and wind angle, from the aircraft heading

@@ -36,15 +36,16 @@ entries as exact, so that you can check a result by hand, and those have to give
 once rounded. Wind angle -156, Crosswind -15.5 and Headwind -34.7 all come from a wind of 38 kt, but
 no two of them give the third, so they conflict.
 
-**Clearing an entry can cause this.** With Wind speed 38 typed as well, those three fit, and clearing
-it makes them conflict. A selected entry warns you with "Clearing it would cause a conflict."
+**Clearing an entry can cause this.** With Wind speed 38 typed as well, those three fit, and
+clearing it makes them conflict. A selected entry warns you with "Clearing it would cause a
+conflict."
 
 **If it happens,** press `r` and release one of the values. The form derives it from the others, and
-the offer shows what it will become. Or type the entry that you cleared again. To avoid it, type only
-the fields that are still undetermined.
+the offer shows what it will become. Or type the entry that you cleared again. To avoid it, type
+only the fields that are still undetermined.
 
-**Some contradictions wait for the runway heading.** A crosswind from the wrong side of the nose is a
-conflict at once. But Wind direction and Aircraft heading can contradict other entries unnoticed
+**Some contradictions wait for the runway heading.** A crosswind from the wrong side of the nose is
+a conflict at once. But Wind direction and Aircraft heading can contradict other entries unnoticed
 until the runway heading is typed or derived, as 240 and 240 do a Headwind of -10. The form doesn't
 suggest a runway heading for them, and such a setup is incomplete, so it can't be exported.
 
@@ -80,9 +81,9 @@ suggest a runway heading for them, and such a setup is incomplete, so it can't b
   the value that it would really get and the number of conflicts that would be left. The order of
   the offers is only tested.
 - If releasing one entry would leave no conflict, that entry is in a conflict, and so is offered.
-- For a selected entry that's not in a conflict, the form knows whether clearing it would put another
-  into one, and if not, just which results would change without naming it. That's never out of date.
-  Turning it into a sentence, such as "No result relies on it", is only tested.
+- For a selected entry that's not in a conflict, the form knows whether clearing it would put
+  another into one, and if not, just which results would change without naming it. That's never out
+  of date. Turning it into a sentence, such as "No result relies on it", is only tested.
 - The step that names a conflict's entries checks them, every time, by fitting just those. They
   don't fit, or else it names every entry that's not in an earlier conflict. That each conflict goes
   through such a step, and that entries which don't fit really contradict each other, are only

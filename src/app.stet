@@ -129,6 +129,7 @@ pub fn App.apply(edit self, action: Action) {
       or (old @mode is :asking(:discard_entries) and action is :agree)
   }
 
+  // What it says of clearing the selected entry is never out of date.
   claim if (old self).knows_side_effect() { @knows_side_effect() }
 
   (selected, entries) = (@selected, copy @form.entries)

@@ -131,7 +131,6 @@ fn Derivation.given(self, field: Field, found: Known) -> Derivation {
   var next = copy self
   next.learn(field, found)
   spec learned = next
-  prove learned.keeps(self)
   prove every other: Field {
     if learned.is_given(other) and not @is_given(other) {
       other == field and identical(learned.get(field), some(found))
@@ -259,10 +258,7 @@ fn add_steps(edit agenda: List<Step>, values: Values, field: Field) {
     }
   }
 
-  prove every rule: Rule { readers[Int(field)].has(rule) == rule.inputs.has(field) } by {
-    cases field
-  }
-
+  prove every rule: Rule { readers[Int(field)].has(rule) == rule.inputs.has(field) }
   for done, rule in readers[Int(field)] {
     invariant every earlier in readers[Int(field)][..done] {
       if every input in earlier.inputs { values[Int(input)] is not none } {
