@@ -17,16 +17,33 @@ None.
 7. Either value that the form suggests for a field can be typed as it's shown, without a conflict.
 8. If the form says that no result relies on an entry, clearing it changes no derived value and
    causes no conflict.
+9. The form never assumes a temperature. A result that depends on the air names the entries that
+   fixed it, and goes when they do.
+10. An exported file's airspeeds, temperatures and heights describe the same air.
+11. Temperature, ISA deviation and Indicated airspeed are the *air fields*. If I type none of them,
+    I get the same values, conflicts and offers as from a form without them, and the same file, byte
+    for byte.
 
 ## Other rules
 - The form covers a straight descent along the runway's centerline in a steady wind, over flat
-  ground, in aviation units. Airspeed is true and horizontal, so there's no temperature, pressure or
-  indicated airspeed.
+  ground, in aviation units. Both airspeeds are horizontal.
+- The air fields are optional as a group. Until one is typed they aren't counted as undetermined,
+  and their names aren't in the file. After that, all three are needed.
+- Temperature and ISA deviation give each other at the runway's elevation. At the aircraft's
+  altitude, any two of ISA deviation and the airspeeds give the third. Neither relation is solved
+  backward for its height.
+- While an air field is typed, an Altitude or Runway elevation that would be shown outside -2000 to
+  36000 ft is a conflict, whose sentence gives that range. If its entries are in another conflict
+  too, that one may be reported first.
+- Time to runway, Descent angle, Runway elevation, ISA deviation, Indicated airspeed, Headwind and
+  Crosswind give the flight that fits them within the ranges, and conflict if none does. If two do,
+  True airspeed shows both. If three do, it stays undetermined and suggests none.
 - The export is one flat JSON object. An incomplete setup is refused, and nothing has a default.
 - A field has a fixed number of decimal places, and a value with more is refused, not rounded.
-- Distance, height, time, descent angle, descent rate, ground speed and airspeed have to be above
-  zero, and the descent and crab angles below 90°. No value has more than six whole digits. A typed
-  value outside its range is refused, and entries that would derive one are a conflict.
+- Distance, height, time, descent angle, descent rate, ground speed and airspeeds have to be above
+  zero, and the descent and crab angles below 90°. No value has more than six whole digits.
+  Temperature and ISA deviation are from -80.0 to 60.0°C. A typed value outside its range is
+  refused, and entries that would derive one are a conflict.
 - Extra entries agree if some of the entries, taken as exact, give each of the others once rounded.
   The earliest are taken as exact wherever that works, and a result doesn't name an entry that
   only agrees with its sources. If several were rounded, there may be no such choice, and a small
@@ -36,7 +53,8 @@ None.
   would cause a conflict, if that would put an entry into one that isn't in one now. Otherwise it
   lists any other results that would change or become undetermined. Delete doesn't ask first.
 - Two entries that no third could reconcile are a conflict at once, such as a headwind above the
-  airspeed.
+  airspeed. But a contradiction with an air field may wait until Altitude and Runway elevation have
+  values.
 - A wind direction, an aircraft heading and a crosswind conflict at once if the crosswind is from
   the opposite side, or isn't zero with the wind exactly on the nose or tail. Just those three are
   blamed. But they fit if other entries give a runway heading, and show that the wind was only
