@@ -1,7 +1,7 @@
 // Writes a finished setup as a simulator's starting state. No other module can reach a file.
 import io
 import json { Json }
-import ./fields { Field }
+import ./fields { Field, air_fields }
 import ./form { Form }
 
 pub type Refusal = conflict | incomplete(missing: List<Field>)
@@ -10,7 +10,8 @@ type Whole = Decimal(0)
 type Tenths = Decimal(1)
 type Hundredths = Decimal(2)
 
-// Simulators read these names, so they don't follow the code's.
+// Simulators read these names, so they don't follow the code's. A number with no value is written
+// as null, except that the air's are left out, since older simulators don't know them.
 data StartingState {
   distance_nm: Hundredths?,
   height_ft: Whole?,
@@ -20,6 +21,9 @@ data StartingState {
   descent_rate_fpm: Whole?,
   runway_elevation_ft: Whole?,
   altitude_ft: Whole?,
+  temperature_c: Tenths??,
+  isa_deviation_c: Tenths??,
+  indicated_airspeed_kt: Tenths??,
   true_airspeed_kt: Tenths?,
   runway_heading_deg: Tenths?,
   wind_direction_deg: Tenths?,
@@ -34,8 +38,12 @@ data StartingState {
 
 StartingState is Json { writes_null = true }
 
-// A calm has no direction, so it's complete without one.
+// The air's fields are optional as a group. A calm has no direction, so it's complete without one.
 pub fn is_needed(filled: Form, field: Field) -> Bool {
+  if air_fields.has(field) {
+    return air_fields.any(other => filled.typed(other) is not none)
+  }
+
   not (field is :wind_direction | :wind_angle and filled.value(:wind_speed) == 0)
 }
 
@@ -67,6 +75,10 @@ pub spec fn is_finished(filled: Form) -> Bool {
   filled.conflicts().is_empty() and every field: Field {
     filled.value(field) is not none
       or (filled.value(:wind_speed) == 0 and (field == :wind_direction or field == :wind_angle))
+      or (field is :temperature | :isa_deviation | :indicated_airspeed
+        and filled.typed(:temperature) is none
+        and filled.typed(:isa_deviation) is none
+        and filled.typed(:indicated_airspeed) is none)
   }
 }
 
@@ -82,6 +94,9 @@ fn starting_state(filled: Form) -> Text {
     descent_rate_fpm: number<Whole>(filled, :descent_rate),
     runway_elevation_ft: number<Whole>(filled, :elevation),
     altitude_ft: number<Whole>(filled, :altitude),
+    temperature_c: number_or_absent(filled, :temperature),
+    isa_deviation_c: number_or_absent(filled, :isa_deviation),
+    indicated_airspeed_kt: number_or_absent(filled, :indicated_airspeed),
     true_airspeed_kt: number<Tenths>(filled, :airspeed),
     runway_heading_deg: number<Tenths>(filled, :runway_heading),
     wind_direction_deg: number<Tenths>(filled, :wind_direction),
@@ -98,6 +113,10 @@ fn starting_state(filled: Form) -> Text {
 }
 
 fn number<D: Decimal>(filled: Form, field: Field) -> D? { D.units(try filled.value(field)) }
+
+fn number_or_absent(filled: Form, field: Field) -> Tenths?? {
+  if number<Tenths>(filled, field) is some(tenths) { some(some(tenths)) } else { none }
+}
 
 // Whether the text may be saved for this form.
 pub spec fn is_export_of(contents: [u8], filled: Form) -> Bool {
@@ -126,6 +145,9 @@ spec fn StartingState.has_value_of(self, filled: Form, field: Field) -> Bool {
     :descent_rate => is_exactly(@descent_rate_fpm, steps, places)
     :elevation => is_exactly(@runway_elevation_ft, steps, places)
     :altitude => is_exactly(@altitude_ft, steps, places)
+    :temperature => is_exactly_or_absent(@temperature_c, steps, places)
+    :isa_deviation => is_exactly_or_absent(@isa_deviation_c, steps, places)
+    :indicated_airspeed => is_exactly_or_absent(@indicated_airspeed_kt, steps, places)
     :airspeed => is_exactly(@true_airspeed_kt, steps, places)
     :runway_heading => is_exactly(@runway_heading_deg, steps, places)
     :wind_direction => is_exactly(@wind_direction_deg, steps, places)
@@ -142,23 +164,32 @@ spec fn is_exactly<D: Decimal>(written: D?, steps: Int?, places: Int) -> Bool {
   written?.units == steps and D.places == places
 }
 
+// The name is there just if the field has a value, so it's never null.
+spec fn is_exactly_or_absent(member: Tenths??, steps: Int?, places: Int) -> Bool {
+  written = member else return steps is none
+  steps is not none and is_exactly(written, steps, places)
+}
+
 // Each field's name in a StartingState, for the list of those that were typed.
 table key(field: Field) -> Text {
-  :distance       => "distance_nm"
-  :height         => "height_ft"
-  :descent_angle  => "descent_angle_deg"
-  :time           => "time_to_runway_s"
-  :ground_speed   => "ground_speed_kt"
-  :descent_rate   => "descent_rate_fpm"
-  :elevation      => "runway_elevation_ft"
-  :altitude       => "altitude_ft"
-  :airspeed       => "true_airspeed_kt"
-  :runway_heading => "runway_heading_deg"
-  :wind_direction => "wind_direction_deg"
-  :wind_speed     => "wind_speed_kt"
-  :wind_angle     => "wind_angle_deg"
-  :headwind       => "headwind_kt"
-  :crosswind      => "crosswind_kt"
-  :crab_angle     => "crab_angle_deg"
-  :heading        => "aircraft_heading_deg"
+  :distance           => "distance_nm"
+  :height             => "height_ft"
+  :descent_angle      => "descent_angle_deg"
+  :time               => "time_to_runway_s"
+  :ground_speed       => "ground_speed_kt"
+  :descent_rate       => "descent_rate_fpm"
+  :elevation          => "runway_elevation_ft"
+  :altitude           => "altitude_ft"
+  :temperature        => "temperature_c"
+  :isa_deviation      => "isa_deviation_c"
+  :indicated_airspeed => "indicated_airspeed_kt"
+  :airspeed           => "true_airspeed_kt"
+  :runway_heading     => "runway_heading_deg"
+  :wind_direction     => "wind_direction_deg"
+  :wind_speed         => "wind_speed_kt"
+  :wind_angle         => "wind_angle_deg"
+  :headwind           => "headwind_kt"
+  :crosswind          => "crosswind_kt"
+  :crab_angle         => "crab_angle_deg"
+  :heading            => "aircraft_heading_deg"
 }

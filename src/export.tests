@@ -1,6 +1,6 @@
 import random
 import system { FakeDisk }
-import ./samples { exact_fields, form_for, form_with, random_flight, shuffled_fields }
+import ./samples { exact_fields, form_for, form_with, random_flight, setup_fields, shuffled_fields }
 
 with Fs, Disk, FileInfo, FileControl = FakeDisk.new()
 
@@ -71,6 +71,35 @@ test "a calm is exported with no direction" {
   expect exported(form_with(calm)).contains(`"wind_direction_deg": null`)
 }
 
+test "once one of the air's fields is typed, all three are needed" {
+  typed = each(air_fields)
+  expect refusal(Form.new()) == :incomplete(setup_fields(has_air: false))
+  expect refusal(form_with([(typed, "10")]))
+    == :incomplete(Field.all.filter(field => field != typed))
+}
+
+test "the air's fields come after the altitude, and are listed in the form's order" {
+  file = exported(
+    form_with(
+      [(Field.indicated_airspeed, "136.8"), (:isa_deviation, "0"), (:temperature, "15")] + calm
+    )
+  )
+  expect file.contains("""
+      "altitude_ft": 1581,
+      "temperature_c": 15.0,
+      "isa_deviation_c": 0.0,
+      "indicated_airspeed_kt": 136.8,
+      "true_airspeed_kt": 140.0,
+    """)
+  expect file.contains("""
+        "runway_elevation_ft",
+        "temperature_c",
+        "isa_deviation_c",
+        "indicated_airspeed_kt",
+        "true_airspeed_kt",
+    """)
+}
+
 test "a contradictory or incomplete setup leaves the file alone" {
   before = exported(form_with(calm))
   expect exported(form_with(calm + [(:height, "2000")])) fails Refusal.conflict
@@ -85,10 +114,10 @@ test "a contradictory or incomplete setup leaves the file alone" {
 test "a form whose every field is typed is refused if any one of them is wrong" {
   var rng = random.new(7)
   flight = samples.Flight { ..random_flight(edit rng), wind_knots: 12.0 }
-  var filled = form_for(flight, Field.all)
+  var filled = form_for(flight, setup_fields(has_air: false))
   expect refusal(filled) is none
 
-  field = each(Field.all)
+  field = each(setup_fields(has_air: false))
   steps = filled.typed(field) else panic("it was typed")
   filled.enter(field, if steps > 200 { steps * 9 / 10 - 30 } else { steps + 100 })
   expect refusal(filled) == :conflict
@@ -100,7 +129,7 @@ test "the file describes the flight that the entries came from" (seed: u64) {
   order = shuffled_fields(edit rng)
   extra = copy order.filter(field => not exact_fields.has(field))[..rng.below(4)]
   state = json.parse(exported(form_for(flight, exact_fields + extra)))
-  for field in Field.all {
+  for field in setup_fields(has_air: false) {
     expect field.steps_between(state.at(key(field)).float(), flight.amount(field)) < 0.501
   }
 }

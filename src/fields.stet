@@ -22,6 +22,7 @@ pub table Scale    | unit: Str | steps_per_unit: Int | places: Int | low: Int   
   bearing          | "°"       | 10                  | 1           | 0          | 3_600
   relative_bearing | "°"       | 10                  | 1           | -1_800     | 1_800
   crab             | "°"       | 10                  | 1           | -899       | 899
+  celsius          | "°C"      | 10                  | 1           | -800       | 600
 }
 
 // On these scales, `low` and `high` are the same direction.
@@ -29,25 +30,31 @@ fn Scale.is_circular(self) -> Bool { self is :bearing | :relative_bearing }
 
 const full_circle = 360
 
-pub table Field  | label: Str         | scale: Scale      | meaning: Str {
-  distance       | "Distance"         | :miles            | "Over the ground, to the touchdown point"
-  height         | "Height"           | :feet             | "Above the touchdown point"
-  descent_angle  | "Descent angle"    | :slope            | "Of the path over the ground"
-  time           | "Time to runway"   | :seconds          | "In seconds, or as 2:30"
-  ground_speed   | "Ground speed"     | :knots            | "Along the centerline"
-  descent_rate   | "Descent rate"     | :feet_a_minute    | "Positive downward"
-  elevation      | "Runway elevation" | :signed_feet      | "Above sea level"
-  altitude       | "Altitude"         | :signed_feet      | "Of the aircraft, above sea level"
-  airspeed       | "True airspeed"    | :knots            | "Horizontal, through the air"
-  runway_heading | "Runway heading"   | :bearing          | "Also the aircraft's track"
-  wind_direction | "Wind direction"   | :bearing          | "Where the wind comes from"
-  wind_speed     | "Wind speed"       | :wind_knots       | "0 for a calm"
-  wind_angle     | "Wind angle"       | :relative_bearing | "Off the runway heading, negative from the left"
-  headwind       | "Headwind"         | :signed_knots     | "Negative for a tailwind"
-  crosswind      | "Crosswind"        | :signed_knots     | "Negative from the left"
-  crab_angle     | "Crab angle"       | :crab             | "Negative with the nose left"
-  heading        | "Aircraft heading" | :bearing          | "Where the nose points"
+pub table Field      | label: Str           | scale: Scale      | meaning: Str {
+  distance           | "Distance"           | :miles            | "Over the ground, to the touchdown point"
+  height             | "Height"             | :feet             | "Above the touchdown point"
+  descent_angle      | "Descent angle"      | :slope            | "Of the path over the ground"
+  time               | "Time to runway"     | :seconds          | "In seconds, or as 2:30"
+  ground_speed       | "Ground speed"       | :knots            | "Along the centerline"
+  descent_rate       | "Descent rate"       | :feet_a_minute    | "Positive downward"
+  elevation          | "Runway elevation"   | :signed_feet      | "Above sea level"
+  altitude           | "Altitude"           | :signed_feet      | "Of the aircraft, above sea level"
+  temperature        | "Temperature"        | :celsius          | "At the runway"
+  isa_deviation      | "ISA deviation"      | :celsius          | "How much warmer than standard, at every height"
+  indicated_airspeed | "Indicated airspeed" | :knots            | "What the pilot reads"
+  airspeed           | "True airspeed"      | :knots            | "Horizontal, through the air"
+  runway_heading     | "Runway heading"     | :bearing          | "Also the aircraft's track"
+  wind_direction     | "Wind direction"     | :bearing          | "Where the wind comes from"
+  wind_speed         | "Wind speed"         | :wind_knots       | "0 for a calm"
+  wind_angle         | "Wind angle"         | :relative_bearing | "Off the runway heading, negative from the left"
+  headwind           | "Headwind"           | :signed_knots     | "Negative for a tailwind"
+  crosswind          | "Crosswind"          | :signed_knots     | "Negative from the left"
+  crab_angle         | "Crab angle"         | :crab             | "Negative with the nose left"
+  heading            | "Aircraft heading"   | :bearing          | "Where the nose points"
 }
+
+// These depend on the air, so none of them has a value until one is typed.
+pub const air_fields = [Field.temperature, :isa_deviation, :indicated_airspeed]
 
 pub type BadValue = not_a_number | too_many_places | out_of_range
 

@@ -38,9 +38,10 @@ test "each field's range is the one in NOTES.md" {
     :height => "1 to 999999 ft"
     :descent_angle => "0.01 to 89.99°"
     :time => "0.1 to 999999.9 s"
-    :ground_speed | :airspeed => "0.1 to 999999.9 kt"
+    :ground_speed | :indicated_airspeed | :airspeed => "0.1 to 999999.9 kt"
     :descent_rate => "1 to 999999 ft/min"
     :elevation | :altitude => "-999999 to 999999 ft"
+    :temperature | :isa_deviation => "-80.0 to 60.0°C"
     :runway_heading | :wind_direction | :heading => "0.0 to 360.0°"
     :wind_speed => "0.0 to 999999.9 kt"
     :wind_angle => "-180.0 to 180.0°"

@@ -1,6 +1,6 @@
 // Helpers that the tests of several modules share.
 import random
-import ./fields { Field }
+import ./fields { Field, air_fields }
 import ./form { Form }
 import ./solver { Entry }
 
@@ -15,8 +15,8 @@ pub fn shown(filled: Form, field: Field) -> Text {
   filled.value(field).map(steps => field.number(steps)) else "?"
 }
 
-// Any approach is fixed by these seven numbers, and `amount` works out the rest with vectors. It
-// shares no code with the rules.
+// Any approach is fixed by these eight numbers, and `amount` works out the rest with vectors and
+// the gas law. It shares no code with the rules.
 pub data Flight {
   miles: F64,
   slope: F64,
@@ -25,6 +25,7 @@ pub data Flight {
   track: F64,
   wind_from: F64,
   wind_knots: F64,
+  celsius: F64 = 15.0,
 }
 
 pub fn Flight.amount(self, field: Field) -> F64 {
@@ -44,6 +45,9 @@ pub fn Flight.amount(self, field: Field) -> F64 {
     :descent_rate => feet / (hours * 60.0)
     :elevation => @elevation
     :altitude => @elevation + feet
+    :temperature => @celsius
+    :isa_deviation => @celsius - standard_celsius(@elevation)
+    :indicated_airspeed => air_north.hypot(air_east) * @relative_density(feet).sqrt()
     :airspeed => air_north.hypot(air_east)
     :runway_heading => @track
     :wind_direction => @wind_from
@@ -56,6 +60,15 @@ pub fn Flight.amount(self, field: Field) -> F64 {
   }
 }
 
+fn standard_celsius(altitude: F64) -> F64 { 15.0 - 6.5 * altitude * 0.3048 / 1000.0 }
+
+fn Flight.relative_density(self, height: F64) -> F64 {
+  standard = standard_celsius(@elevation + height)
+  outside = @celsius - (standard_celsius(@elevation) - standard)
+  pressure = (5.25588 * ((273.15 + standard) / 288.15).ln()).exp()
+  pressure / ((273.15 + outside) / 288.15)
+}
+
 // Nothing about this flight is a special case.
 pub const plain_flight = Flight {
   miles: 5.0,
@@ -65,6 +78,7 @@ pub const plain_flight = Flight {
   track: 240.0,
   wind_from: 277.0,
   wind_knots: 19.0,
+  celsius: 23.0,
 }
 
 // Calms, and winds straight along or across the runway, come up often. The wind can be stronger
@@ -85,9 +99,13 @@ pub fn random_flight(edit rng: random.Rng) -> Flight {
   }
 }
 
-pub fn shuffled_fields(edit rng: random.Rng) -> List<Field> {
-  var order = List<Field>()
-  order.extend(Field.all)
+// Returns the fields of a finished setup.
+pub fn setup_fields(has_air: Bool) -> List<Field> {
+  Field.all.filter(field => has_air or not air_fields.has(field))
+}
+
+pub fn shuffled_fields(edit rng: random.Rng, has_air: Bool = false) -> List<Field> {
+  var order = setup_fields(has_air)
   rng.shuffle(edit order)
   order
 }

@@ -13,11 +13,13 @@ const muted = Style { dim: true }
 const alarm = Style { color: :red, bold: true }
 const success = Style { color: :green, bold: true }
 
-// The form also has a marker, a status, a scrollbar and borders. It leaves 30 of 80 columns.
-const label_width = 16
-const number_width = 9
-const unit_width = 8
+// The form also has a marker, a status, a scrollbar and borders. It leaves 30 of 80 columns. To fit
+// in that, a label shares its room with the number, and the two push the unit along if they must.
+const number_end = 25
+const unit_end = 33
 const form_width = 50
+
+const widest_number = 9
 
 // This runs again after every key, so it changes the state only inside a handler.
 pub fn show(edit app: App) {
@@ -66,13 +68,13 @@ fn field_row(app: App, field: Field) {
 
   is_source = app.form.cell(app.selected) is :derived(derived) and derived.sources.has(field)
   marker = if is_source { "• " } else { "  " }
-  value = number.pad_start(number_width) + field.scale.unit.pad_end(unit_width)
-  ui.label(marker + field.label.pad_end(label_width) + value + word, style: style)
+  gap = " ".repeat(max(number_end - field.label.size - number.char_count(), 1))
+  labeled = field.label + gap + number + field.scale.unit
+  ui.label(marker + labeled.pad_end(unit_end) + word, style: style)
 }
 
-// The widest value fits, though its cursor pushes the rest of the row along by one.
 fn visible_part(draft: Str) -> Text {
-  if draft.size <= number_width { draft } else { "…{draft.last_bytes(number_width - 1)}" }
+  if draft.size <= widest_number { draft } else { "…{draft.last_bytes(widest_number - 1)}" }
 }
 
 spec fn reports(line: [u8], filled: Form, field: Field) -> Bool {
@@ -84,10 +86,11 @@ spec fn reports(line: [u8], filled: Form, field: Field) -> Bool {
   }
 }
 
-// The spaces leave no room in the column for a sign or another digit.
+// Only spaces come between the label and the number, so it has no other sign or digit.
 spec fn has_value(line: [u8], field: Field, steps: Int) -> Bool {
   number = fixed_point_text(steps, field.scale.places)
-  line.contains(repeated_byte(' ', max(number_width - number.size, 0)) + number + field.scale.unit)
+  gap = repeated_byte(' ', max(number_end - field.label.size - number.size, 1))
+  line.contains(field.label.bytes + gap + number + field.scale.unit)
 }
 
 // Returns a field's number, the word for its status, and its style.

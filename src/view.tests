@@ -4,6 +4,7 @@ import random
 import system { FakeDisk }
 import ./derivation { Known }
 import ./field_set { FieldSet }
+import ./fields { air_fields }
 import ./form { Offer }
 import ./samples { copied_entries, form_for, mistype, plain_flight, shuffled_fields }
 import ./solver { Entry }
@@ -318,6 +319,32 @@ test "an undetermined field says so if a calm or a conflict is the reason" {
     screen_after([too_high, select(:time)]),
     "Nothing is derived from entries that conflict.",
   )
+}
+
+test "the air's fields are optional until one is typed" {
+  field = each(air_fields)
+  expect shows(
+    screen_after([each("", calm, too_high), select(field)]),
+    "Undetermined, and optional.",
+  )
+  expect shows(screen_after([""]), "17 fields are undetermined.")
+
+  screen = screen_after([at(each(air_fields), "10\r"), select(field)])
+  expect shows(screen, "19 fields are undetermined.") and not shows(screen, "optional")
+}
+
+test "a temperature goes in tenths from -80 to 60" {
+  expect shows(screen_after([select(:temperature), "60.1\r"]), "has to be from -80.0 to 60.0°C.")
+  expect shows(screen_after([select(:temperature), "20.25\r"]), "goes in steps of 0.1°C.")
+  expect shows(screen_after([select(:temperature), "-80\r"]), "Temperature -80.0°C typed")
+}
+
+test "the longest label keeps its number and its status in line with the others" {
+  screen = screen_after([typing([(:indicated_airspeed, "140"), (:airspeed, "150")])])
+  expect screen.contains("│  Indicated airspeed  140.0 kt     typed ")
+  expect screen.contains("│  True airspeed       150.0 kt     typed ")
+  widest = screen_after([at(:indicated_airspeed, "999999.9\r")])
+  expect widest.contains("│  Indicated airspeed 999999.9 kt   typed ")
 }
 
 test "a derived value can be fixed as an entry, but not cleared" {

@@ -2,7 +2,7 @@
 import ./app { Notice }
 import ./derivation { Clash, Known }
 import ./export
-import ./fields { BadValue, Field }
+import ./fields { BadValue, Field, air_fields }
 import ./form { Form, Offer, SideEffect }
 import ./rules { Rule }
 
@@ -84,7 +84,7 @@ pub fn explanation(filled: Form, field: Field, side_effect: SideEffect?) -> List
       ["= {derived.rule.formula}", "Derived from these entries:"] + entries
     }
     :undetermined if not export.is_needed(filled, field) => [
-      "Undetermined, and not needed in a calm.",
+      "Undetermined, and {if air_fields.has(field) { "optional" } else { "not needed in a calm" }}.",
     ]
     :undetermined if not filled.conflicts().is_empty() => [
       "Undetermined. Nothing is derived from entries that conflict.",

@@ -21,8 +21,8 @@ fn type_until(terminal: net.Conn, edit screen: tui.Pane, keys: Str, text: Str) {
 
 // Typing every field is the most that the solver can be given.
 const every_field = [
-  "5", "1592", "3", "2:27.2", "122.3", "649", "400", "1992", "140", "240", "210", "20", "-30",
-  "17.3", "-10", "-4.1", "235.9",
+  "5", "1592", "3", "2:27.2", "122.3", "649", "400", "1992", "20", "5.8", "134.6", "140", "240",
+  "210", "20", "-30", "17.3", "-10", "-4.1", "235.9",
 ]
 
 fn main() {
