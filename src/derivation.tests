@@ -95,10 +95,11 @@ fn derive_from(flight: Flight, given: [Field]) -> Derivation {
 
 // A guess would differ from the flight, which the derivation never sees.
 test "any values of a real flight give only that flight's other values" (seed: u64) {
+  has_air = each(false, true)
   var rng = random.new(seed)
   for _ in 0..20 {
-    flight = random_flight(edit rng)
-    order = shuffled_fields(edit rng)
+    flight = random_flight(edit rng, has_air)
+    order = shuffled_fields(edit rng, has_air)
     derivation = derive_from(flight, order[..1 + rng.below(order.size)])
     for field in Field.all {
       known = derivation.get(field) else continue
@@ -108,9 +109,10 @@ test "any values of a real flight give only that flight's other values" (seed: u
 }
 
 test "a result's sources were given, and are enough by themselves" (seed: u64) {
+  has_air = each(false, true)
   var rng = random.new(seed)
-  flight = random_flight(edit rng)
-  given = copy shuffled_fields(edit rng)[..1 + rng.below(9)]
+  flight = random_flight(edit rng, has_air)
+  given = copy shuffled_fields(edit rng, has_air)[..1 + rng.below(9)]
   derivation = derive_from(flight, given)
   for field in Field.all {
     sources = derivation.get(field)?.sources.list() else continue
@@ -121,10 +123,12 @@ test "a result's sources were given, and are enough by themselves" (seed: u64) {
 
 // If a clash left one out, the instructor couldn't release it, and would blame the others.
 test "the values that a clash blames can't hold even by themselves" (seed: u64) {
+  has_air = each(false, true)
   var rng = random.new(seed)
   for _ in 0..5 {
-    flights = [random_flight(edit rng), random_flight(edit rng)]
-    values = shuffled_fields(edit rng).map(field => (field, flights[rng.below(2)].amount(field)))
+    flights = [random_flight(edit rng, has_air), random_flight(edit rng, has_air)]
+    values =
+      shuffled_fields(edit rng, has_air).map(field => (field, flights[rng.below(2)].amount(field)))
     _ = derive(values) catch clash {
       expect derive(values.filter(value => clash.sources().has(value.0))) fails _
       continue

@@ -112,24 +112,26 @@ test "a contradictory or incomplete setup leaves the file alone" {
 }
 
 test "a form whose every field is typed is refused if any one of them is wrong" {
+  has_air = each(false, true)
   var rng = random.new(7)
-  flight = samples.Flight { ..random_flight(edit rng), wind_knots: 12.0 }
-  var filled = form_for(flight, setup_fields(has_air: false))
+  flight = samples.Flight { ..random_flight(edit rng, has_air), wind_knots: 12.0 }
+  var filled = form_for(flight, setup_fields(has_air))
   expect refusal(filled) is none
 
-  field = each(setup_fields(has_air: false))
+  field = each(setup_fields(has_air))
   steps = filled.typed(field) else panic("it was typed")
   filled.enter(field, if steps > 200 { steps * 9 / 10 - 30 } else { steps + 100 })
   expect refusal(filled) == :conflict
 }
 
 test "the file describes the flight that the entries came from" (seed: u64) {
+  has_air = each(false, true)
   var rng = random.new(seed)
-  flight = random_flight(edit rng)
-  order = shuffled_fields(edit rng)
-  extra = copy order.filter(field => not exact_fields.has(field))[..rng.below(4)]
-  state = json.parse(exported(form_for(flight, exact_fields + extra)))
-  for field in setup_fields(has_air: false) {
+  flight = random_flight(edit rng, has_air)
+  order = shuffled_fields(edit rng, has_air)
+  extra = copy order.filter(field => not exact_fields(has_air).has(field))[..rng.below(4)]
+  state = json.parse(exported(form_for(flight, exact_fields(has_air) + extra)))
+  for field in setup_fields(has_air) {
     expect field.steps_between(state.at(key(field)).float(), flight.amount(field)) < 0.501
   }
 }
@@ -185,15 +187,32 @@ fn expect_flyable(file: Str) {
       v => sine((v[0] - v[1] - v[2]) / 2.0),
     )
   }
+
+  if air_fields.any(field => file.contains(key(field))) { expect_same_air(state) }
+}
+
+fn expect_same_air(state: json.Doc) {
+  expect air_fields.all(field => state.at(key(field)).as_float() is not none)
+  for field in [Field.elevation, :altitude] { expect -2000 <= state.at(key(field)).int() <= 36_000 }
+  expect can_hold(
+    state,
+    [:isa_deviation, :temperature, :elevation],
+    v => v[0] - (v[1] - (15.0 - 0.0019812 * v[2])),
+  )
+  expect can_hold(state, [:indicated_airspeed, :airspeed, :altitude, :isa_deviation], v => {
+    standard = 288.15 - 0.0019812 * v[2]
+    v[0] - v[1] * ((standard / 288.15).pow(5.25588) * 288.15 / (standard + v[3])).sqrt()
+  })
 }
 
 // Values that are only a little wrong are the likeliest to slip through.
 test "whatever is exported can be flown, even if entries were nearly right" {
+  has_air = each(false, true)
   var rng = random.new(each(0..10)), saved = 0, refused = 0
-  for _ in 0..40 {
-    flight = random_flight(edit rng)
+  for _ in 0..200 {
+    flight = random_flight(edit rng, has_air)
     var filled = Form.new()
-    for field in shuffled_fields(edit rng)[..8 + rng.below(4)] {
+    for field in shuffled_fields(edit rng, has_air)[..8 + Int(has_air) + rng.below(4)] {
       slip = if rng.below(3) == 0 { rng.below(21) - 10 } else { 0 }
       filled.enter(field, field.round(flight.amount(field) + field.amount(slip)) else continue)
     }

@@ -205,16 +205,18 @@ test "the entries that a conflict names also conflict in a blank form" {
 }
 
 test "a whole setup can be copied into a blank form, in any order" {
+  has_air = each(false, true)
   var rng = random.new(each(0..30))
-  flight = random_flight(edit rng)
-  expect form_for(flight, shuffled_fields(edit rng)).conflicts().is_empty()
+  flight = random_flight(edit rng, has_air)
+  expect form_for(flight, shuffled_fields(edit rng, has_air)).conflicts().is_empty()
 }
 
 test "accepting derived values as entries changes no value" (seed: u64) {
+  has_air = each(false, true)
   var rng = random.new(seed)
-  original = form_for(random_flight(edit rng), exact_fields)
+  original = form_for(random_flight(edit rng, has_air), exact_fields(has_air))
   var filled = copy original
-  for field in shuffled_fields(edit rng).filter(field => original.typed(field) is none) {
+  for field in shuffled_fields(edit rng, has_air).filter(field => original.typed(field) is none) {
     filled.enter(field, original.value(field) else continue)
     expect filled.conflicts().is_empty()
     expect Field.all.all(other => filled.value(other) == original.value(other))

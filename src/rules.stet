@@ -1,4 +1,5 @@
-// The geometry that links the fields. Each relation has one rule for each way of solving it.
+// The physics that links the fields. Each relation has one rule for each way of solving it,
+// except that the air never gives a height, which a tenth of a degree would move by some 50 ft.
 import ./fields { Field, turn }
 
 const feet_per_mile = 1852.0 / 0.3048
@@ -8,72 +9,85 @@ const seconds_per_minute = 60.0
 // One knot, in feet a minute.
 const knot = feet_per_mile / 60.0
 
+// The standard atmosphere cools by `lapse_rate` degrees a foot, and its pressure falls as a power
+// of its temperature.
+const sea_level_celsius = 15.0
+const sea_level_kelvin = 288.15
+const lapse_rate = 0.001_981_2
+const pressure_exponent = 5.255_88
+
 // Anything smaller than this is floating-point error, as in cos(90°).
 const nearly_zero = 1e-8
 
-pub table Rule            | target: Field   | inputs: [Field]                                     | formula: Str {
-  height_by_slope         | :height         | [:distance, :descent_angle]                         | "distance × tan(descent angle)"
-  distance_by_slope       | :distance       | [:height, :descent_angle]                           | "height ÷ tan(descent angle)"
-  slope_by_lengths        | :descent_angle  | [:distance, :height]                                | "atan(height ÷ distance)"
-  distance_by_time        | :distance       | [:time, :ground_speed]                              | "ground speed × time"
-  time_by_distance        | :time           | [:distance, :ground_speed]                          | "distance ÷ ground speed"
-  speed_by_time           | :ground_speed   | [:distance, :time]                                  | "distance ÷ time"
-  height_by_time          | :height         | [:time, :descent_rate]                              | "descent rate × time"
-  time_by_height          | :time           | [:height, :descent_rate]                            | "height ÷ descent rate"
-  rate_by_time            | :descent_rate   | [:height, :time]                                    | "height ÷ time"
-  rate_by_slope           | :descent_rate   | [:descent_angle, :ground_speed]                     | "ground speed × tan(descent angle)"
-  speed_by_slope          | :ground_speed   | [:descent_angle, :descent_rate]                     | "descent rate ÷ tan(descent angle)"
-  slope_by_speeds         | :descent_angle  | [:ground_speed, :descent_rate]                      | "atan(descent rate ÷ ground speed)"
-  altitude_by_sum         | :altitude       | [:height, :elevation]                               | "runway elevation + height"
-  height_by_altitude      | :height         | [:elevation, :altitude]                             | "altitude − runway elevation"
-  elevation_by_altitude   | :elevation      | [:height, :altitude]                                | "altitude − height"
+pub table Rule            | target: Field       | inputs: [Field]                                     | formula: Str {
+  height_by_slope         | :height             | [:distance, :descent_angle]                         | "distance × tan(descent angle)"
+  distance_by_slope       | :distance           | [:height, :descent_angle]                           | "height ÷ tan(descent angle)"
+  slope_by_lengths        | :descent_angle      | [:distance, :height]                                | "atan(height ÷ distance)"
+  distance_by_time        | :distance           | [:time, :ground_speed]                              | "ground speed × time"
+  time_by_distance        | :time               | [:distance, :ground_speed]                          | "distance ÷ ground speed"
+  speed_by_time           | :ground_speed       | [:distance, :time]                                  | "distance ÷ time"
+  height_by_time          | :height             | [:time, :descent_rate]                              | "descent rate × time"
+  time_by_height          | :time               | [:height, :descent_rate]                            | "height ÷ descent rate"
+  rate_by_time            | :descent_rate       | [:height, :time]                                    | "height ÷ time"
+  rate_by_slope           | :descent_rate       | [:descent_angle, :ground_speed]                     | "ground speed × tan(descent angle)"
+  speed_by_slope          | :ground_speed       | [:descent_angle, :descent_rate]                     | "descent rate ÷ tan(descent angle)"
+  slope_by_speeds         | :descent_angle      | [:ground_speed, :descent_rate]                      | "atan(descent rate ÷ ground speed)"
+  altitude_by_sum         | :altitude           | [:height, :elevation]                               | "runway elevation + height"
+  height_by_altitude      | :height             | [:elevation, :altitude]                             | "altitude − runway elevation"
+  elevation_by_altitude   | :elevation          | [:height, :altitude]                                | "altitude − height"
 
-  wind_angle_by_bearings  | :wind_angle     | [:runway_heading, :wind_direction]                  | "wind direction − runway heading"
-  wind_direction_by_angle | :wind_direction | [:runway_heading, :wind_angle]                      | "runway heading + wind angle"
-  runway_by_wind          | :runway_heading | [:wind_direction, :wind_angle]                      | "wind direction − wind angle"
-  crab_by_headings        | :crab_angle     | [:runway_heading, :heading]                         | "aircraft heading − runway heading"
-  heading_by_crab         | :heading        | [:runway_heading, :crab_angle]                      | "runway heading + crab angle"
-  runway_by_crab          | :runway_heading | [:crab_angle, :heading]                             | "aircraft heading − crab angle"
+  wind_angle_by_bearings  | :wind_angle         | [:runway_heading, :wind_direction]                  | "wind direction − runway heading"
+  wind_direction_by_angle | :wind_direction     | [:runway_heading, :wind_angle]                      | "runway heading + wind angle"
+  runway_by_wind          | :runway_heading     | [:wind_direction, :wind_angle]                      | "wind direction − wind angle"
+  crab_by_headings        | :crab_angle         | [:runway_heading, :heading]                         | "aircraft heading − runway heading"
+  heading_by_crab         | :heading            | [:runway_heading, :crab_angle]                      | "runway heading + crab angle"
+  runway_by_crab          | :runway_heading     | [:crab_angle, :heading]                             | "aircraft heading − crab angle"
 
-  headwind_by_angle       | :headwind       | [:wind_speed, :wind_angle]                          | "wind speed × cos(wind angle)"
-  crosswind_by_angle      | :crosswind      | [:wind_speed, :wind_angle]                          | "wind speed × sin(wind angle)"
-  wind_by_parts           | :wind_speed     | [:headwind, :crosswind]                             | "√(headwind² + crosswind²)"
-  wind_angle_by_parts     | :wind_angle     | [:headwind, :crosswind]                             | "atan2(crosswind, headwind)"
-  wind_by_headwind        | :wind_speed     | [:wind_angle, :headwind]                            | "headwind ÷ cos(wind angle)"
-  wind_by_crosswind       | :wind_speed     | [:wind_angle, :crosswind]                           | "crosswind ÷ sin(wind angle)"
+  headwind_by_angle       | :headwind           | [:wind_speed, :wind_angle]                          | "wind speed × cos(wind angle)"
+  crosswind_by_angle      | :crosswind          | [:wind_speed, :wind_angle]                          | "wind speed × sin(wind angle)"
+  wind_by_parts           | :wind_speed         | [:headwind, :crosswind]                             | "√(headwind² + crosswind²)"
+  wind_angle_by_parts     | :wind_angle         | [:headwind, :crosswind]                             | "atan2(crosswind, headwind)"
+  wind_by_headwind        | :wind_speed         | [:wind_angle, :headwind]                            | "headwind ÷ cos(wind angle)"
+  wind_by_crosswind       | :wind_speed         | [:wind_angle, :crosswind]                           | "crosswind ÷ sin(wind angle)"
 
-  crab_by_crosswind       | :crab_angle     | [:airspeed, :crosswind]                             | "asin(crosswind ÷ airspeed)"
-  crosswind_by_crab       | :crosswind      | [:airspeed, :crab_angle]                            | "airspeed × sin(crab angle)"
-  airspeed_by_crab        | :airspeed       | [:crosswind, :crab_angle]                           | "crosswind ÷ sin(crab angle)"
-  speed_by_headwind       | :ground_speed   | [:airspeed, :headwind, :crab_angle]                 | "airspeed × cos(crab angle) − headwind"
-  headwind_by_speeds      | :headwind       | [:ground_speed, :airspeed, :crab_angle]             | "airspeed × cos(crab angle) − ground speed"
-  airspeed_by_headwind    | :airspeed       | [:ground_speed, :headwind, :crab_angle]             | "(ground speed + headwind) ÷ cos(crab angle)"
-  crab_by_parts           | :crab_angle     | [:ground_speed, :headwind, :crosswind]              | "atan2(crosswind, ground speed + headwind)"
+  crab_by_crosswind       | :crab_angle         | [:airspeed, :crosswind]                             | "asin(crosswind ÷ airspeed)"
+  crosswind_by_crab       | :crosswind          | [:airspeed, :crab_angle]                            | "airspeed × sin(crab angle)"
+  airspeed_by_crab        | :airspeed           | [:crosswind, :crab_angle]                           | "crosswind ÷ sin(crab angle)"
+  speed_by_headwind       | :ground_speed       | [:airspeed, :headwind, :crab_angle]                 | "airspeed × cos(crab angle) − headwind"
+  headwind_by_speeds      | :headwind           | [:ground_speed, :airspeed, :crab_angle]             | "airspeed × cos(crab angle) − ground speed"
+  airspeed_by_headwind    | :airspeed           | [:ground_speed, :headwind, :crab_angle]             | "(ground speed + headwind) ÷ cos(crab angle)"
+  crab_by_parts           | :crab_angle         | [:ground_speed, :headwind, :crosswind]              | "atan2(crosswind, ground speed + headwind)"
 
-  headwind_by_triangle    | :headwind       | [:ground_speed, :airspeed, :wind_speed]             | "the wind triangle, from its three sides"
-  speed_by_triangle       | :ground_speed   | [:airspeed, :wind_speed, :headwind]                 | "√(airspeed² − wind speed² + headwind²) − headwind"
-  airspeed_by_triangle    | :airspeed       | [:ground_speed, :wind_speed, :headwind]             | "the wind triangle, by the law of cosines"
-  wind_by_triangle        | :wind_speed     | [:ground_speed, :airspeed, :headwind]               | "the wind triangle, by the law of cosines"
-  wind_by_angles          | :wind_speed     | [:ground_speed, :wind_angle, :crab_angle]           | "the wind triangle, by the law of sines"
-  crab_by_airspeed        | :crab_angle     | [:airspeed, :wind_direction, :wind_speed, :heading] | "the drift that the wind causes"
-  crab_by_ground_speed    | :crab_angle     | [:ground_speed, :wind_direction, :wind_speed, :heading] | "the drift that the wind causes"
+  headwind_by_triangle    | :headwind           | [:ground_speed, :airspeed, :wind_speed]             | "the wind triangle, from its three sides"
+  speed_by_triangle       | :ground_speed       | [:airspeed, :wind_speed, :headwind]                 | "√(airspeed² − wind speed² + headwind²) − headwind"
+  airspeed_by_triangle    | :airspeed           | [:ground_speed, :wind_speed, :headwind]             | "the wind triangle, by the law of cosines"
+  wind_by_triangle        | :wind_speed         | [:ground_speed, :airspeed, :headwind]               | "the wind triangle, by the law of cosines"
+  wind_by_angles          | :wind_speed         | [:ground_speed, :wind_angle, :crab_angle]           | "the wind triangle, by the law of sines"
+  crab_by_airspeed        | :crab_angle         | [:airspeed, :wind_direction, :wind_speed, :heading] | "the drift that the wind causes"
+  crab_by_ground_speed    | :crab_angle         | [:ground_speed, :wind_direction, :wind_speed, :heading] | "the drift that the wind causes"
 
-  crosswind_root          | :crosswind      | [:wind_speed, :headwind]                            | "±√(wind speed² − headwind²)"
-  headwind_root           | :headwind       | [:wind_speed, :crosswind]                           | "±√(wind speed² − crosswind²)"
-  crosswind_speeds_root   | :crosswind      | [:ground_speed, :airspeed, :headwind]               | "±√(airspeed² − (ground speed + headwind)²)"
-  wind_root               | :wind_speed     | [:ground_speed, :airspeed, :wind_angle]             | "the wind triangle's third side"
-  airspeed_root           | :airspeed       | [:ground_speed, :wind_speed, :crab_angle]           | "the wind triangle's third side"
+  crosswind_root          | :crosswind          | [:wind_speed, :headwind]                            | "±√(wind speed² − headwind²)"
+  headwind_root           | :headwind           | [:wind_speed, :crosswind]                           | "±√(wind speed² − crosswind²)"
+  crosswind_speeds_root   | :crosswind          | [:ground_speed, :airspeed, :headwind]               | "±√(airspeed² − (ground speed + headwind)²)"
+  wind_root               | :wind_speed         | [:ground_speed, :airspeed, :wind_angle]             | "the wind triangle's third side"
+  airspeed_root           | :airspeed           | [:ground_speed, :wind_speed, :crab_angle]           | "the wind triangle's third side"
 
-  calm_headwind           | :headwind       | [:wind_speed]                                       | "0, in a calm"
-  calm_crosswind          | :crosswind      | [:wind_speed]                                       | "0, in a calm"
-  wind_straight_across    | :headwind       | [:wind_angle]                                       | "0, with the wind straight across"
-  wind_straight_along     | :crosswind      | [:wind_angle]                                       | "0, with the wind along the runway"
-  crosswind_without_crab  | :crosswind      | [:crab_angle]                                       | "0, with no crab angle"
-  crab_without_crosswind  | :crab_angle     | [:crosswind]                                        | "0, with no crosswind"
+  calm_headwind           | :headwind           | [:wind_speed]                                       | "0, in a calm"
+  calm_crosswind          | :crosswind          | [:wind_speed]                                       | "0, in a calm"
+  wind_straight_across    | :headwind           | [:wind_angle]                                       | "0, with the wind straight across"
+  wind_straight_along     | :crosswind          | [:wind_angle]                                       | "0, with the wind along the runway"
+  crosswind_without_crab  | :crosswind          | [:crab_angle]                                       | "0, with no crab angle"
+  crab_without_crosswind  | :crab_angle         | [:crosswind]                                        | "0, with no crosswind"
 
-  speed_limit             | :ground_speed   | [:airspeed, :headwind]                              | "none, unless the airspeed is above the headwind"
-  airspeed_limit          | :airspeed       | [:ground_speed, :headwind]                          | "none, unless the ground speed is above the tailwind"
-  wind_limit              | :wind_speed     | [:wind_angle, :crab_angle]                          | "none, unless the nose is between the runway and the wind"
+  speed_limit             | :ground_speed       | [:airspeed, :headwind]                              | "none, unless the airspeed is above the headwind"
+  airspeed_limit          | :airspeed           | [:ground_speed, :headwind]                          | "none, unless the ground speed is above the tailwind"
+  wind_limit              | :wind_speed         | [:wind_angle, :crab_angle]                          | "none, unless the nose is between the runway and the wind"
+
+  deviation_by_lapse      | :isa_deviation      | [:elevation, :temperature]                          | "temperature − (15 − 0.0019812 × runway elevation)"
+  temperature_by_lapse    | :temperature        | [:elevation, :isa_deviation]                        | "15 − 0.0019812 × runway elevation + ISA deviation"
+  indicated_by_density    | :indicated_airspeed | [:altitude, :isa_deviation, :airspeed]              | "true airspeed × √(density ratio), for the altitude and ISA deviation"
+  airspeed_by_density     | :airspeed           | [:altitude, :isa_deviation, :indicated_airspeed]    | "indicated airspeed ÷ √(density ratio), for the altitude and ISA deviation"
+  deviation_by_density    | :isa_deviation      | [:altitude, :indicated_airspeed, :airspeed]         | "what gives the altitude a density ratio of (indicated airspeed ÷ true airspeed)²"
 }
 
 // `open` means that these inputs allow any amount, and `impossible` that they allow none.
@@ -174,9 +188,32 @@ pub fn Rule.apply(self, of: fn(Field) -> F64) -> Outcome {
     :speed_limit => return possible_if(of(:airspeed) > of(:headwind))
     :airspeed_limit => return possible_if(of(:ground_speed) > -of(:headwind))
     :wind_limit => return possible_if(is_into_wind(of(:crab_angle), of(:wind_angle)))
+
+    :deviation_by_lapse => of(:temperature) - standard_celsius(of(:elevation))
+    :temperature_by_lapse => standard_celsius(of(:elevation)) + of(:isa_deviation)
+    :indicated_by_density => of(:airspeed) * density_ratio(of(:altitude), of(:isa_deviation)).sqrt()
+    :airspeed_by_density =>
+      of(:indicated_airspeed) / density_ratio(of(:altitude), of(:isa_deviation)).sqrt()
+    :deviation_by_density => {
+      density = square(of(:indicated_airspeed) / of(:airspeed))
+      pressure_ratio(of(:altitude)) * sea_level_kelvin / density - standard_kelvin(of(:altitude))
+    }
   }
 
   :amount(amount)
+}
+
+fn standard_celsius(altitude: F64) -> F64 { sea_level_celsius - lapse_rate * altitude }
+
+fn standard_kelvin(altitude: F64) -> F64 { sea_level_kelvin - lapse_rate * altitude }
+
+// This and the density are 1 at sea level on a standard day.
+fn pressure_ratio(altitude: F64) -> F64 {
+  (standard_kelvin(altitude) / sea_level_kelvin).pow(pressure_exponent)
+}
+
+fn density_ratio(altitude: F64, deviation: F64) -> F64 {
+  pressure_ratio(altitude) * sea_level_kelvin / (standard_kelvin(altitude) + deviation)
 }
 
 fn is_zero(number: F64) -> Bool { number.abs() < nearly_zero }

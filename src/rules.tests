@@ -1,5 +1,6 @@
 // These tests try each rule alone, since in a form another rule can cover for one that's wrong.
 import random
+import ./fields { air_fields }
 import ./samples { Flight, plain_flight, random_flight }
 
 fn Rule.on(self, flight: Flight) -> Outcome {
@@ -13,14 +14,17 @@ fn Rule.on_values(self, values: [F64]) -> Outcome {
   @apply(input => values[@inputs.find(input) else panic("a rule reads only its inputs")])
 }
 
+fn Rule.uses_air(self) -> Bool { @inputs.any(input => air_fields.has(input)) }
+
 fn is_true_of(flight: Flight, field: Field, amount: F64) -> Bool {
   field.steps_between(amount, flight.amount(field)) < 0.001
 }
 
 test "no rule contradicts a real flight" (seed: u64) {
   var rng = random.new(seed)
-  flight = random_flight(edit rng)
-  for rule in Rule.all {
+  has_air = each(false, true)
+  flight = random_flight(edit rng, has_air)
+  for rule in Rule.all.filter(each_rule => has_air or not each_rule.uses_air()) {
     expect match rule.on(flight) {
       :amount(amount) => is_true_of(flight, rule.target, amount)
       :either(low, high) =>
@@ -138,7 +142,7 @@ fn read_term(edit text: Str, flight: Flight) -> F64 {
     expect skip(edit text, ")")
     call(function, first, second)
   } else {
-    read_field(edit text, flight)
+    read_number(edit text) else read_field(edit text, flight)
   }
 
   if skip(edit text, "²") { value * value } else { value }
@@ -156,6 +160,16 @@ fn call(function: Str, first: F64, second: F64?) -> F64 {
     ("atan2", some(adjacent)) => first.atan2(adjacent)
     else => panic("{function} has the wrong number of arguments")
   }
+}
+
+const number_bytes = ascii_set("0123456789.")
+
+fn read_number(edit text: Str) -> F64? {
+  rest = text.trim_start()
+  end = rest.skip(0, number_bytes)
+  number = try rest[..end].to_float()
+  text = rest[end..]
+  number
 }
 
 fn read_field(edit text: Str, flight: Flight) -> F64 {
@@ -188,7 +202,7 @@ fn si_unit(field: Field) -> F64 {
 }
 
 fn Rule.has_symbols(self) -> Bool {
-  not ["the ", "0, ", "none, "].any(start => @formula.starts_with(start))
+  not @uses_air() and not ["the ", "0, ", "none, "].any(start => @formula.starts_with(start))
 }
 
 test "a formula in symbols names its rule's inputs, and gives the flight's value" {
@@ -200,6 +214,30 @@ test "a formula in symbols names its rule's inputs, and gives the flight's value
   amount = read_sum(edit text, plain_flight) / si_unit(rule.target)
   expect text.is_empty() and is_true_of(plain_flight, rule.target, amount)
   expect has_two_roots == (rule.on(plain_flight) is :either(_, _))
+}
+
+// These formulas have constants in feet and degrees, so they're worked out in the form's own units.
+test "a formula for the air names its rule's inputs, and gives the flight's value" {
+  rule = each(Rule.all.filter(each_rule => each_rule.uses_air()))
+  var formula = rule.formula.lower_ascii()
+  expect Field.all.filter(field => formula.contains(field.label.lower_ascii())) == rule.inputs
+
+  density = square(plain_flight.amount(:indicated_airspeed) / plain_flight.amount(:airspeed))
+  backward = "what gives the altitude a density ratio of "
+  expected = if formula.starts_with(backward) { density } else { plain_flight.amount(rule.target) }
+  formula = formula.trim_prefix(backward).cut(',').0.replace("density ratio", "{density}")
+  for input in rule.inputs {
+    formula = formula.replace(input.label.lower_ascii(), "{plain_flight.amount(input)}")
+  }
+
+  var text = formula[..]
+  expect (read_sum(edit text, plain_flight) - expected).abs() < 1e-9
+  expect text.is_empty()
+}
+
+test "the density on a standard day is the one in ICAO's table" {
+  (altitude, listed) = each((-2000.0, 1.0598), (0.0, 1.0), (10_000.0, 0.7385), (36_000.0, 0.2981))
+  expect (density_ratio(altitude, 0.0) - listed).abs() < 0.0001
 }
 
 test "a formula that says 0 is used in just the case that it names" {

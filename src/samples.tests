@@ -81,9 +81,20 @@ pub const plain_flight = Flight {
   celsius: 23.0,
 }
 
+// A flight that has air also has a temperature, and stays where the standard atmosphere holds.
+pub fn random_flight(edit rng: random.Rng, has_air: Bool = false) -> Flight {
+  loop {
+    flight = random_path_and_wind(edit rng)
+    if not has_air { return flight }
+    if flight.amount(:altitude) <= 36_000.0 {
+      return Flight { ..flight, celsius: F64(rng.below(1100) - 600) / 10.0 }
+    }
+  }
+}
+
 // Calms, and winds straight along or across the runway, come up often. The wind can be stronger
 // than the ground speed, unless it's from behind.
-pub fn random_flight(edit rng: random.Rng) -> Flight {
+fn random_path_and_wind(edit rng: random.Rng) -> Flight {
   knots = 20.0 + F64(rng.below(2800)) / 10.0
   track = F64(rng.below(360))
   off_runway = if rng.below(3) == 0 { 90.0 * F64(rng.below(4)) } else { F64(rng.below(360)) }
@@ -112,9 +123,14 @@ pub fn shuffled_fields(edit rng: random.Rng, has_air: Bool = false) -> List<Fiel
 
 const path_fields = Field.all[..=Int(Field.altitude)]
 pub const wind_fields = [Field.ground_speed] + Field.all[Int(Field.airspeed)..]
+pub const air_and_heights = [Field.height] + Field.all[Int(Field.elevation)..=Int(Field.airspeed)]
 
-// The seven fields that `random_flight` chooses, which therefore need no rounding.
-pub const exact_fields = [
+// The fields that `random_flight` chooses, which therefore need no rounding.
+pub fn exact_fields(has_air: Bool) -> List<Field> {
+  chosen_fields.filter(field => has_air or field is not :temperature)
+}
+
+const chosen_fields = [
   Field.distance,
   :descent_angle,
   :ground_speed,
@@ -122,6 +138,7 @@ pub const exact_fields = [
   :runway_heading,
   :wind_direction,
   :wind_speed,
+  :temperature,
 ]
 
 // Types the flight's values, as they'd be shown, into these fields in turn.
@@ -134,12 +151,19 @@ pub fn form_for(flight: Flight, order: [Field]) -> Form {
   filled
 }
 
-// Draws some of a flight's values, as they'd be shown, from its path or from its wind. That makes
-// it likely that there are more than are needed, so some count as rounded.
-pub fn copied_entries(edit rng: random.Rng) -> List<Entry> {
-  flight = random_flight(edit rng)
-  group = if rng.below(2) == 0 { path_fields[..] } else { wind_fields[..] }
-  given = shuffled_fields(edit rng).filter(field => group.has(field))
+// Draws some of a flight's values, as they'd be shown, from its path, its wind or its air. That
+// makes it likely that there are more than are needed, so some count as rounded.
+pub fn copied_entries(edit rng: random.Rng, has_air: Bool) -> List<Entry> {
+  flight = random_flight(edit rng, has_air)
+  group = if has_air {
+    air_and_heights[..]
+  } else if rng.below(2) == 0 {
+    path_fields[..]
+  } else {
+    wind_fields[..]
+  }
+
+  given = shuffled_fields(edit rng, has_air).filter(field => group.has(field))
   given[..4 + rng.below(4)].map(field => Entry {
     field,
     steps: field.round(flight.amount(field)) else panic("a flight is in range"),

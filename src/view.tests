@@ -141,6 +141,9 @@ const ways_to_fill: List<List<Field>> = [
   ],
   [:height, :time, :altitude, :airspeed, :headwind, :crosswind, :heading],
   [:descent_rate, :ground_speed, :wind_angle, :crab_angle],
+  [:elevation, :altitude, :temperature, :indicated_airspeed],
+  [:elevation, :altitude, :isa_deviation, :airspeed],
+  [:altitude, :indicated_airspeed, :airspeed],
 ]
 
 test "each row has its field's value and status, and a dot if the selected result relies on it" {
@@ -282,9 +285,10 @@ fn expect_truth_about_entry(app: App) {
 }
 
 test "what an entry says is what clearing it does, after any change or move" {
+  has_air = each(false, true)
   var rng = random.new(each(0..10))
   for _ in 0..20 {
-    var entries = copied_entries(edit rng), app = App.new("out.json")
+    var entries = copied_entries(edit rng, has_air), app = App.new("out.json")
     if rng.below(3) == 0 { mistype(edit rng, edit entries) }
     for entry in entries {
       app.apply(:move(Int(entry.field) - Int(app.selected)))
@@ -503,9 +507,10 @@ test "the offers can be read with the sentence that explains their conflict" {
 
 // With every field typed at random, there are several conflicts, and the most offers.
 test "whichever offer is selected, all of it and of its conflict's sentence can be read" {
+  has_air = each(false, true)
   var rng = random.new(each(0..10))
   var app = App.new("out.json"), session = ui.Session.new((80, 24))
-  typed = shuffled_fields(edit rng)
+  typed = shuffled_fields(edit rng, has_air)
     .map(field => at(field, "{field.number(1 + rng.below(field.scale.high))}\r"))
   _ = press(edit session, edit app, typed.join(""))
   offers = app.form.offers()
@@ -660,6 +665,137 @@ test "a failed export says so, and keeps the entries and the old file" {
   screen = screen_after([calm, "xy"])
   expect shows(screen, "Not exported: the file can't be written") and shows(screen, "5.00 NM typed")
   expect shows(screen, "Press x to export.") and io.read_text("out.json") == "mine"
+}
+
+fn expect_derived(screen: Str, values: [(Field, Str)]) {
+  for (field, value) in values { expect row(screen, field) == "{field.label} {value} derived" }
+}
+
+fn undetermined(screen: Str) -> List<Field> {
+  Field.all.filter(field => row(screen, field).ends_with("undetermined"))
+}
+
+fn marked(screen: Str) -> List<Field> {
+  Field.all.filter(field => row(screen, field).starts_with("•"))
+}
+
+const hot_and_high: List<(Field, Str)> = [
+  (:distance, "5"),
+  (:descent_angle, "3"),
+  (:elevation, "5434"),
+  (:temperature, "30"),
+  (:indicated_airspeed, "140"),
+  (:runway_heading, "170"),
+  (:wind_speed, "0"),
+]
+
+test "an indicated airspeed and a temperature give the true airspeed, and are exported" {
+  screen = screen_after([typing(hot_and_high), select(:airspeed), "x"])
+  expect_derived(screen, [
+    (:altitude, "7026 ft"),
+    (:isa_deviation, "25.8°C"),
+    (:airspeed, "162.7 kt"),
+    (:ground_speed, "162.7 kt"),
+    (:time, "110.6 s"),
+  ])
+  expect marked(screen) == hot_and_high[..5].map(entry => entry.0)
+
+  file = io.read_text("out.json")
+  expect shows(
+    file,
+    `"temperature_c": 30.0, "isa_deviation_c": 25.8, "indicated_airspeed_kt": 140.0,`,
+  )
+  expect shows(file, `"runway_elevation_ft", "temperature_c", "indicated_airspeed_kt", "runway_`)
+}
+
+test "no temperature is assumed, and what relied on one goes with it" {
+  typed = typing(hot_and_high.filter(entry => entry.0 is not :temperature))
+  open = [Field.time, :ground_speed, :descent_rate, :temperature, :isa_deviation, :airspeed][..]
+    + [Field.wind_direction, :wind_angle]  // A calm never has these.
+  refused = screen_after([typed, "x"])
+  expect undetermined(refused) == open
+  expect shows(refused, "Not exported") and not io.exists("out.json")
+
+  standard_day = typed + at(:isa_deviation, "0\r")
+  screen = screen_after([standard_day])
+  expect_derived(screen, [(:temperature, "4.2°C"), (:airspeed, "155.6 kt")])
+  expect shows(screen, "Press x to export.")
+  expect undetermined(screen_after([standard_day, at(:isa_deviation, delete)])) == open
+}
+
+test "a setup is ready without the air, and adding it moves nothing else" {
+  typed = typing([
+    (:descent_angle, "3"),
+    (:height, "2000"),
+    (:elevation, "400"),
+    (:airspeed, "140"),
+    (:runway_heading, "240"),
+    (:wind_speed, "0"),
+  ])
+  before = screen_after([typed, "x"])
+  expect shows(before, "This setup was saved.")
+  expect shows(io.read_text("out.json"), `"altitude_ft": 2400, "true_airspeed_kt": 140.0,`)
+
+  after = screen_after([typed, at(:isa_deviation, "0\r")])
+  expect_derived(after, [(:temperature, "14.2°C"), (:indicated_airspeed, "135.1 kt")])
+  expect Field.all.filter(field => row(after, field) != row(before, field)) == air_fields
+}
+
+test "the two airspeeds give the ISA deviation, unless it would be out of range" {
+  speeds = typing([(:altitude, "5000"), (:indicated_airspeed, "120"), (:airspeed, "132")])
+  expect_derived(screen_after([speeds]), [(:isa_deviation, "11.9°C")])
+  expect undetermined(screen_after([speeds])).has(:temperature)
+
+  with_runway = speeds + at(:elevation, "3000\r")
+  expect_derived(screen_after([with_runway]), [(:temperature, "20.9°C")])
+
+  screen = screen_after([with_runway, at(:airspeed, "160\r")])
+  expect clashing(screen) == [:altitude, :indicated_airspeed, :airspeed]
+  expect shows(screen, "ISA deviation would be 148.0°C")
+}
+
+fn offers_after(typed: Str) -> List<Text> {
+  screen_after([typed, "r"])
+    .split_text("│")
+    .filter(part => part.contains("→"))
+    .map(part => "{part.trim()}")
+}
+
+test "the air gives no height, but conflicts with one that doesn't fit it" {
+  air = typing([
+    (:temperature, "10"),
+    (:isa_deviation, "0"),
+    (:indicated_airspeed, "140"),
+    (:airspeed, "150"),
+  ])
+  screen = screen_after([air])
+  expect clashing(screen).is_empty() and undetermined(screen).size == Field.all.size - 4
+  expect offers_after(air + at(:altitude, "2000\r")) == [
+    "ISA deviation 0.0°C → 23.4°C",
+    "Indicated airspeed 140.0 kt → 145.6 kt",
+    "True airspeed 150.0 kt → 144.2 kt",
+    "Altitude 2000 ft → undetermined",
+  ]
+}
+
+test "on a cold day, the true airspeed is below the indicated one" {
+  typed = typing([
+    (:height, "1000"),
+    (:time, "2:30"),
+    (:elevation, "400"),
+    (:temperature, "-20"),
+    (:indicated_airspeed, "65"),
+    (:runway_heading, "240"),
+    (:wind_direction, "240"),
+    (:wind_speed, "10"),
+  ])
+  expect_derived(screen_after([typed]), [
+    (:isa_deviation, "-34.2°C"),
+    (:airspeed, "62.2 kt"),
+    (:ground_speed, "52.2 kt"),
+    (:distance, "2.18 NM"),
+    (:descent_angle, "4.32°"),
+  ])
 }
 
 fn quits_after(typed: Str) -> Bool {

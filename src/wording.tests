@@ -43,9 +43,10 @@ test "a derived direction is quoted within its field's range, to any number of p
 }
 
 test "any entry whose release would leave no conflict is marked, named and offered" {
+  has_air = each(false, true)
   var rng = random.new(each(0..10))
   for _ in 0..300 {
-    var entries = copied_entries(edit rng)
+    var entries = copied_entries(edit rng, has_air)
     mistype(edit rng, edit entries)
     filled = form_of(entries)
     if filled.conflicts().is_empty() { continue }
