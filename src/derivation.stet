@@ -14,6 +14,7 @@ pub data Known { amount: F64, sources: FieldSet, rule: Rule? = none }
 pub type Clash =
   | mismatch(Field, Known, Known)
   | out_of_range(Field, Known)
+  | outside_air(Field, Known, FieldSet)  // The set also has the entries that bring in the air.
   | no_value(Field, FieldSet)
   | no_fit(FieldSet)  // It takes them all to rule out rounding, so no one field shows why.
 
@@ -21,7 +22,7 @@ pub fn Clash.sources(self) -> FieldSet {
   match self {
     :mismatch(_, first, second) => first.sources.union(second.sources)
     :out_of_range(_, known) => known.sources
-    :no_value(_, sources) | :no_fit(sources) => sources
+    :outside_air(_, _, sources) | :no_value(_, sources) | :no_fit(sources) => sources
   }
 }
 
@@ -235,6 +236,10 @@ fn Derivation.apply_rules(edit self) {
       :amount(amount) => @learn(rule.target, Known { amount, sources, rule })
       :either(low, high) => @forks.push(Fork { rule, sources, low, high })
       :impossible => fail Clash.no_value(rule.target, sources)
+      :outside_air => {
+        height = @get(rule.target) else panic("the air's limits read their targets")
+        fail Clash.outside_air(rule.target, height, sources)
+      }
       :open => {}
     }
 
@@ -355,7 +360,7 @@ pub spec fn Derivation.explains(self, field: Field, known: Known) -> Bool {
     and match outcome_for(@values, rule) {
       :amount(amount) => identical(known.amount, amount)
       :either(low, high) => identical(known.amount, low) or identical(known.amount, high)
-      :open | :impossible => false
+      :open | :impossible | :outside_air => false
     }
 }
 
@@ -427,7 +432,7 @@ pub spec fn Derivation.obeys(self, rule: Rule) -> Bool {
   match outcome_for(@values, rule) {
     :amount(amount) =>
       @get(rule.target) is some(known) and is_near(rule.target, known.amount, amount)
-    :impossible => false
+    :impossible | :outside_air => false
     :either(_, _) | :open => true
   }
 }

@@ -16,6 +16,10 @@ const sea_level_kelvin = 288.15
 const lapse_rate = 0.001_981_2
 const pressure_exponent = 5.255_88
 
+// The air's rules hold only between these heights, in feet.
+pub const air_floor = -2_000
+pub const air_ceiling = 36_000
+
 // Anything smaller than this is floating-point error, as in cos(90°).
 const nearly_zero = 1e-8
 
@@ -83,6 +87,14 @@ pub table Rule            | target: Field       | inputs: [Field]               
   airspeed_limit          | :airspeed           | [:ground_speed, :headwind]                          | "none, unless the ground speed is above the tailwind"
   wind_limit              | :wind_speed         | [:wind_angle, :crab_angle]                          | "none, unless the nose is between the runway and the wind"
 
+  // These come before the air's other rules, so that none of those is applied outside its range.
+  elevation_for_celsius   | :elevation          | [:elevation, :temperature]                          | "none, outside the standard atmosphere"
+  elevation_for_deviation | :elevation          | [:elevation, :isa_deviation]                        | "none, outside the standard atmosphere"
+  elevation_for_indicated | :elevation          | [:elevation, :indicated_airspeed]                   | "none, outside the standard atmosphere"
+  altitude_for_celsius    | :altitude           | [:altitude, :temperature]                           | "none, outside the standard atmosphere"
+  altitude_for_deviation  | :altitude           | [:altitude, :isa_deviation]                         | "none, outside the standard atmosphere"
+  altitude_for_indicated  | :altitude           | [:altitude, :indicated_airspeed]                    | "none, outside the standard atmosphere"
+
   deviation_by_lapse      | :isa_deviation      | [:elevation, :temperature]                          | "temperature − (15 − 0.0019812 × runway elevation)"
   temperature_by_lapse    | :temperature        | [:elevation, :isa_deviation]                        | "15 − 0.0019812 × runway elevation + ISA deviation"
   indicated_by_density    | :indicated_airspeed | [:altitude, :isa_deviation, :airspeed]              | "true airspeed × √(density ratio), for the altitude and ISA deviation"
@@ -91,10 +103,13 @@ pub table Rule            | target: Field       | inputs: [Field]               
 }
 
 // `open` means that these inputs allow any amount, and `impossible` that they allow none.
-pub type Outcome = amount(F64) | either(F64, F64) | open | impossible
+// `outside_air` means that the target is too high or too low for the air's rules.
+pub type Outcome = amount(F64) | either(F64, F64) | open | impossible | outside_air
 
 // A limit never gives an amount. It only finds two values that no third could reconcile.
-fn Rule.is_limit(self) -> Bool { self is :speed_limit | :airspeed_limit | :wind_limit }
+fn Rule.is_limit(self) -> Bool {
+  self is :speed_limit | :airspeed_limit | :wind_limit or @inputs.has(@target)
+}
 
 // Whether having this rule's inputs is usually enough to fill in its target.
 pub fn Rule.is_general(self) -> Bool {
@@ -189,6 +204,11 @@ pub fn Rule.apply(self, of: fn(Field) -> F64) -> Outcome {
     :airspeed_limit => return possible_if(of(:ground_speed) > -of(:headwind))
     :wind_limit => return possible_if(is_into_wind(of(:crab_angle), of(:wind_angle)))
 
+    :elevation_for_celsius | :elevation_for_deviation | :elevation_for_indicated =>
+      return air_limit(of(:elevation))
+    :altitude_for_celsius | :altitude_for_deviation | :altitude_for_indicated =>
+      return air_limit(of(:altitude))
+
     :deviation_by_lapse => of(:temperature) - standard_celsius(of(:elevation))
     :temperature_by_lapse => standard_celsius(of(:elevation)) + of(:isa_deviation)
     :indicated_by_density => of(:airspeed) * density_ratio(of(:altitude), of(:isa_deviation)).sqrt()
@@ -201,6 +221,13 @@ pub fn Rule.apply(self, of: fn(Field) -> F64) -> Outcome {
   }
 
   :amount(amount)
+}
+
+// A height is in range if it's shown that way. The margin is just under half a foot, since a tie
+// can also be typed as the foot beyond.
+fn air_limit(altitude: F64) -> Outcome {
+  margin = 0.499_99
+  if F64(air_floor) - margin < altitude < F64(air_ceiling) + margin { :open } else { :outside_air }
 }
 
 fn standard_celsius(altitude: F64) -> F64 { sea_level_celsius - lapse_rate * altitude }

@@ -30,7 +30,7 @@ test "no rule contradicts a real flight" (seed: u64) {
       :either(low, high) =>
         low < high and [low, high].any(one => is_true_of(flight, rule.target, one))
       :open => true
-      :impossible => false
+      :impossible | :outside_air => false
     }
   }
 }
@@ -218,7 +218,7 @@ test "a formula in symbols names its rule's inputs, and gives the flight's value
 
 // These formulas have constants in feet and degrees, so they're worked out in the form's own units.
 test "a formula for the air names its rule's inputs, and gives the flight's value" {
-  rule = each(Rule.all.filter(each_rule => each_rule.uses_air()))
+  rule = each(Rule.all.filter(each_rule => each_rule.uses_air() and not each_rule.is_limit()))
   var formula = rule.formula.lower_ascii()
   expect Field.all.filter(field => formula.contains(field.label.lower_ascii())) == rule.inputs
 

@@ -778,6 +778,19 @@ test "the air gives no height, but conflicts with one that doesn't fit it" {
   ]
 }
 
+test "an altitude above the standard atmosphere conflicts only with an entry for the air" {
+  expect clashing(screen_after([at(:altitude, "36001\r")])).is_empty()
+
+  typed = typing([(:altitude, "36001"), (:indicated_airspeed, "250")])
+  expect shows(
+    screen_after([typed]),
+    "would be 36001 ft (typed), but with Indicated airspeed it has to be from -2000 to 36000 ft.",
+  )
+  expect offers_after(typed)
+    == ["Altitude 36001 ft → undetermined", "Indicated airspeed 250.0 kt → undetermined"]
+  expect clashing(screen_after([typed, at(:altitude, "36000\r")])).is_empty()
+}
+
 test "on a cold day, the true airspeed is below the indicated one" {
   typed = typing([
     (:height, "1000"),

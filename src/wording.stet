@@ -4,9 +4,11 @@ import ./derivation { Clash, Known }
 import ./export
 import ./fields { BadValue, Field, air_fields }
 import ./form { Form, Offer, SideEffect }
-import ./rules { Rule }
+import ./rules { Rule, air_ceiling, air_floor }
 
 const max_hints = 3
+
+const air_range = "from {air_floor} to {air_ceiling} ft"
 
 pub fn notice(event: Notice) -> Text {
   match event {
@@ -49,6 +51,12 @@ pub fn conflict(clash: Clash) -> Text {
     }
     :out_of_range(field, known) =>
       "{field.label} would be {origin(field, known, 0)}, but has to be {range(field)}."
+    :outside_air(field, known, sources) => {
+      air = sources.list().filter(source => air_fields.has(source) or not known.sources.has(source))
+      limit = "with {labels(air)} it has to be {air_range}"
+      is_tie = field.round(known.amount) is some(feet) and air_floor <= feet <= air_ceiling
+      "{field.label} would be {origin(field, known, extra_places: Int(is_tie))}, but {limit}."
+    }
     :no_value(field, sources) => "No value of {field.label} fits {labels(sources.list())}."
     :no_fit(sources) => "{labels(sources.list())} don't quite agree."
   }

@@ -1,6 +1,6 @@
 import random
 import ./field_set { FieldSet }
-import ./samples { copied_entries, form_of, mistype, shuffled_fields, wind_fields }
+import ./samples { copied_entries, form_of, form_with, mistype, shuffled_fields, wind_fields }
 import ./solver { Entry }
 
 test "two amounts that round to the same value are shown with more places" {
@@ -82,4 +82,50 @@ test "a suggestion gives each possible value once, and each can be typed" {
       }
     }
   }
+}
+
+test "with any entry for the air, a height conflicts just if it's out of range, and gives the range" {
+  height = each(Field.altitude, Field.elevation)
+  feet = each(-999_999, -2001, -2000, 36_000, 36_001, 200_000, 999_999)
+  air = each<List<(Field, Str)>>(
+    [(:temperature, "-10")],
+    [(:isa_deviation, "0")],
+    [(:indicated_airspeed, "140")],
+    [(:isa_deviation, "0"), (each(Field.indicated_airspeed, :airspeed), "140")],
+  )
+  var entries = form_with(air).entries + [Entry { field: height, steps: feet }]
+  if each(false, true) { entries.reverse() }
+
+  filled = form_of(entries)
+  expect filled.conflicts().size == Int(feet < -2000 or feet > 36_000)
+  for clash in filled.conflicts() {
+    expect clash.sources().list()
+      == [height, entries.filter(entry => air_fields.has(entry.field))[0].field]
+    expect conflict(clash).ends_with("it has to be from -2000 to 36000 ft.")
+  }
+}
+
+fn conflicts_of(entries: [(Field, Str)]) -> List<Text> {
+  form_with(entries).conflicts().map(clash => conflict(clash))
+}
+
+test "a derived height has to be in that range too, as it's shown" {
+  limit = "but with Temperature it has to be from -2000 to 36000 ft."
+  expect conflicts_of([(:temperature, "0"), (:altitude, "0"), (:height, "2001")])
+    == ["Runway elevation would be -2001 ft (from Height and Altitude), {limit}"]
+
+  // The height is 1592.2 ft.
+  glide: List<(Field, Str)> = [(:temperature, "0"), (:distance, "5"), (:descent_angle, "3")]
+  expect conflicts_of(glide + [(:elevation, "34408")]).is_empty()
+  expect conflicts_of(glide + [(:elevation, "34409")])
+    == ["Altitude would be 36001 ft (from Distance, Descent angle and Runway elevation), {limit}"]
+}
+
+// Floating-point error puts this tie just under 36000.5 ft, and 36001 agrees with it all the same.
+test "an altitude that's half a foot too high is a conflict, however it's typed" {
+  tie: List<(Field, Str)> = [(:descent_rate, "1300"), (:time, "1523.1"), (:elevation, "3000")]
+  typed = each<List<(Field, Str)>>([], [(:altitude, "36001")])
+  expect conflicts_of(tie + typed).is_empty()
+  expect conflicts_of(tie + typed + [(:temperature, "0")]) is [sentence]
+    and sentence.starts_with("Altitude would be 36000.5 ft")
 }
