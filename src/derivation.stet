@@ -16,13 +16,15 @@ pub type Clash =
   | out_of_range(Field, Known)
   | outside_air(Field, Known, FieldSet)  // The set also has the entries that bring in the air.
   | no_value(Field, FieldSet)
+  | no_flight(FieldSet)
   | no_fit(FieldSet)  // It takes them all to rule out rounding, so no one field shows why.
 
 pub fn Clash.sources(self) -> FieldSet {
   match self {
     :mismatch(_, first, second) => first.sources.union(second.sources)
     :out_of_range(_, known) => known.sources
-    :outside_air(_, _, sources) | :no_value(_, sources) | :no_fit(sources) => sources
+    :outside_air(_, _, sources) | :no_value(_, sources) | :no_flight(sources) | :no_fit(sources) =>
+      sources
   }
 }
 
@@ -240,6 +242,7 @@ fn Derivation.apply_rules(edit self) {
         height = @get(rule.target) else panic("the air's limits read their targets")
         fail Clash.outside_air(rule.target, height, sources)
       }
+      :no_flight => fail Clash.no_flight(sources)
       :open => {}
     }
 
@@ -360,7 +363,7 @@ pub spec fn Derivation.explains(self, field: Field, known: Known) -> Bool {
     and match outcome_for(@values, rule) {
       :amount(amount) => identical(known.amount, amount)
       :either(low, high) => identical(known.amount, low) or identical(known.amount, high)
-      :open | :impossible | :outside_air => false
+      :open | :impossible | :outside_air | :no_flight => false
     }
 }
 
@@ -432,7 +435,7 @@ pub spec fn Derivation.obeys(self, rule: Rule) -> Bool {
   match outcome_for(@values, rule) {
     :amount(amount) =>
       @get(rule.target) is some(known) and is_near(rule.target, known.amount, amount)
-    :impossible | :outside_air => false
+    :impossible | :outside_air | :no_flight => false
     :either(_, _) | :open => true
   }
 }

@@ -1,4 +1,5 @@
 import random
+import ./fields { air_fields }
 import ./samples {
   exact_fields, form_for, form_with, random_flight, shown, shuffled_fields, wind_fields,
 }
@@ -647,5 +648,81 @@ test "a result's entries give it in a blank form, whichever entries were rounded
     var given = [Field.wind_speed, :headwind, :crosswind] + extra[..1 + rng.below(4)]
     rng.shuffle(edit given)
     expect_sources_give_results(form_for(random_flight(edit rng), given))
+  }
+}
+
+// Returns a timed descent to sea level on a standard day, at an indicated 100 kt.
+fn timed_descent(time: Str, angle: Str, headwind: Str, crosswind: Str) -> Form {
+  form_with([
+    (:time, time),
+    (:descent_angle, angle),
+    (:elevation, "0"),
+    (:isa_deviation, "0"),
+    (:indicated_airspeed, "100"),
+    (:headwind, headwind),
+    (:crosswind, crosswind),
+  ])
+}
+
+test "if two flights fit a timed descent, neither is picked, and either can be typed" {
+  filled = timed_descent("25:00", "6", "25", "98")
+  expect filled.conflicts().is_empty() and shown(filled, :altitude) == "?"
+  expect filled.choice(:airspeed) == (1043, 1172)
+  expect_choices_fit(filled)
+}
+
+test "nor is one of three" {
+  var filled = timed_descent("20:00", "9", "40", "92")
+  expect filled.conflicts().is_empty() and shown(filled, :airspeed) == "?"
+  expect filled.choice(:airspeed) is none
+
+  filled.enter(:airspeed, each(1027, 1175, 1519))
+  expect filled.conflicts().is_empty() and filled.value(:altitude) is not none
+}
+
+test "a flight that's out of range doesn't count among them" {
+  // The slowest of three flights would start under 0.005 NM out.
+  expect timed_descent("2", "89.4", "40", "92").choice(:airspeed) == (1199, 1479)
+
+  // So would it here, and the fastest would descend at over 999999 ft/min.
+  expect shown(timed_descent("1", "89.7", "40", "92"), :airspeed) == "119.9"
+}
+
+const timed_fields = [Field.time, :descent_angle, :elevation, :temperature, :indicated_airspeed]
+
+test "a flight's timed descent gives that flight or leaves it open, in any order" (seed: u64) {
+  var rng = random.new(seed)
+  for _ in 0..5 {
+    flight = random_flight(edit rng, has_air: true)
+    var given = timed_fields[..] + [Field.runway_heading, :wind_direction, :wind_speed]
+    rng.shuffle(edit given)
+
+    var exact = Derivation.new()
+    for field in given { exact = exact.fixing(field, flight.amount(field)) }
+    answers: List<F64> = if exact.fork_for(:airspeed) is some(fork) {
+      [fork.low, fork.high]
+    } else {
+      [exact.get(:airspeed)?.amount else panic("the true airspeed is undetermined")]
+    }
+
+    expect answers.any(knots => (knots - flight.amount(:airspeed)).abs() < 1e-6)
+
+    filled = form_for(flight, given)
+    expect_sources_give_results(filled)
+    expect_choices_fit(filled)
+  }
+}
+
+test "nothing about the air is derived without the entries that fix its temperature" (seed: u64) {
+  var rng = random.new(seed)
+  for _ in 0..10 {
+    given = copy shuffled_fields(edit rng, has_air: true)[..4 + rng.below(8)]
+    filled = form_for(random_flight(edit rng, has_air: true), given)
+    expect_sources_give_results(filled)
+    for field in air_fields {
+      if filled.cell(field) is :derived(_) {
+        expect filled.sources(field).any(source => air_fields.has(source))
+      }
+    }
   }
 }

@@ -2,6 +2,8 @@
 // except that the air never gives a height, which a tenth of a degree would move by some 50 ft.
 import ./fields { Field, turn }
 
+part timed_descent
+
 const feet_per_mile = 1852.0 / 0.3048
 const seconds_per_hour = 3600.0
 const seconds_per_minute = 60.0
@@ -19,6 +21,10 @@ const pressure_exponent = 5.255_88
 // The air's rules hold only between these heights, in feet.
 pub const air_floor = -2_000
 pub const air_ceiling = 36_000
+
+// A height is in that range if it's shown that way. This is just under half a foot, since a tie can
+// also be typed as the foot beyond.
+const air_margin = 0.499_99
 
 // Anything smaller than this is floating-point error, as in cos(90°).
 const nearly_zero = 1e-8
@@ -100,11 +106,13 @@ pub table Rule            | target: Field       | inputs: [Field]               
   indicated_by_density    | :indicated_airspeed | [:altitude, :isa_deviation, :airspeed]              | "true airspeed × √(density ratio), for the altitude and ISA deviation"
   airspeed_by_density     | :airspeed           | [:altitude, :isa_deviation, :indicated_airspeed]    | "indicated airspeed ÷ √(density ratio), for the altitude and ISA deviation"
   deviation_by_density    | :isa_deviation      | [:altitude, :indicated_airspeed, :airspeed]         | "what gives the altitude a density ratio of (indicated airspeed ÷ true airspeed)²"
+  airspeed_by_descent     | :airspeed           | timed_descent_inputs                                | "the speed that fits both the descent and the air where it starts"
 }
 
 // `open` means that these inputs allow any amount, and `impossible` that they allow none.
-// `outside_air` means that the target is too high or too low for the air's rules.
-pub type Outcome = amount(F64) | either(F64, F64) | open | impossible | outside_air
+// `outside_air` means that the target is too high or too low for the air's rules, and `no_flight`
+// that nothing fits within their range.
+pub type Outcome = amount(F64) | either(F64, F64) | open | impossible | outside_air | no_flight
 
 // A limit never gives an amount. It only finds two values that no third could reconcile.
 fn Rule.is_limit(self) -> Bool {
@@ -218,16 +226,27 @@ pub fn Rule.apply(self, of: fn(Field) -> F64) -> Outcome {
       density = square(of(:indicated_airspeed) / of(:airspeed))
       pressure_ratio(of(:altitude)) * sea_level_kelvin / density - standard_kelvin(of(:altitude))
     }
+    :airspeed_by_descent => {
+      descent = TimedDescent {
+        slope: tan(of(:descent_angle)),
+        minutes: of(:time) / seconds_per_minute,
+        elevation: of(:elevation),
+        deviation: of(:isa_deviation),
+        indicated: of(:indicated_airspeed),
+        headwind: of(:headwind),
+        crosswind: of(:crosswind),
+      }
+
+      return descent.airspeed()
+    }
   }
 
   :amount(amount)
 }
 
-// A height is in range if it's shown that way. The margin is just under half a foot, since a tie
-// can also be typed as the foot beyond.
 fn air_limit(altitude: F64) -> Outcome {
-  margin = 0.499_99
-  if F64(air_floor) - margin < altitude < F64(air_ceiling) + margin { :open } else { :outside_air }
+  is_inside = F64(air_floor) - air_margin < altitude < F64(air_ceiling) + air_margin
+  if is_inside { :open } else { :outside_air }
 }
 
 fn standard_celsius(altitude: F64) -> F64 { sea_level_celsius - lapse_rate * altitude }

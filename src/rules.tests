@@ -30,7 +30,7 @@ test "no rule contradicts a real flight" (seed: u64) {
       :either(low, high) =>
         low < high and [low, high].any(one => is_true_of(flight, rule.target, one))
       :open => true
-      :impossible | :outside_air => false
+      :impossible | :outside_air | :no_flight => false
     }
   }
 }
@@ -94,6 +94,50 @@ test "the smallest values that can be typed aren't taken for zero" {
 
   // This is the crosswind of 0.1 kt at 0.1° off the runway.
   expect Rule.crab_without_crosswind.on_values([0.000_17]) is :open
+}
+
+// Tries every foot of height in the ticket's relation, and returns those just above a flight.
+fn TimedDescent.scan(self) -> List<F64> {
+  var heights = List<F64>(), was_fast: Bool? = none
+  for altitude in -2000..=36_000 {
+    height = F64(altitude) + 0.5 - @elevation
+    along = height / @slope / 6076.115_485_564 / (@minutes / 60.0) + @headwind
+    if height < 0.0 { continue }
+    standard = 288.15 - 0.0019812 * (@elevation + height)
+    density = (standard / 288.15).pow(5.25588) * 288.15 / (standard + @deviation)
+    is_fast = along.max_ignoring_nan(0.0).hypot(@crosswind) * density.sqrt() > @indicated
+    if along > 0.0 and was_fast == some(not is_fast) { heights.push(height) }
+    was_fast = is_fast
+  }
+
+  heights
+}
+
+test "a timed descent has just the flights that a scan of every height finds" {
+  var rng = random.new(each(0..4)), counts = Set<Int>()
+  for _ in 0..500 {
+    // Several flights are likeliest in a crosswind that's nearly the indicated airspeed.
+    is_gale = rng.below(2) == 0
+    descent = TimedDescent {
+      slope: if is_gale { 0.12 } else { 0.01 + 0.3 * rng.float() },
+      minutes: if is_gale { 19.0 + 5.0 * rng.float() } else { 0.1 + 40.0 * rng.float() },
+      elevation: F64(rng.below(if is_gale { 3000 } else { 38_000 }) - 2000),
+      deviation: if is_gale { 5.0 * rng.float() } else { 140.0 * rng.float() - 80.0 },
+      indicated: 100.0,
+      headwind: if is_gale { 10.0 + 20.0 * rng.float() } else { 300.0 * rng.float() - 100.0 },
+      crosswind: if is_gale { 96.0 + 4.0 * rng.float() } else { 300.0 * rng.float() - 150.0 },
+    }
+
+    found = descent.ground_speeds()
+      .map(speed => speed * descent.feet_per_knot())
+      .filter(height => height > 0.5)
+    scanned = descent.scan()
+    expect found.size == scanned.size
+    for at, height in scanned { expect height - 1.0 <= found[at] <= height }
+    counts.add(found.size)
+  }
+
+  expect counts == Set.of([0, 1, 2, 3])
 }
 
 // The formulas on the screen are only text, so the tests below read them as an instructor would.
@@ -202,11 +246,11 @@ fn si_unit(field: Field) -> F64 {
 }
 
 fn Rule.has_symbols(self) -> Bool {
-  not @uses_air() and not ["the ", "0, ", "none, "].any(start => @formula.starts_with(start))
+  not ["the ", "0, ", "none, "].any(start => @formula.starts_with(start))
 }
 
 test "a formula in symbols names its rule's inputs, and gives the flight's value" {
-  rule = each(Rule.all.filter(each_rule => each_rule.has_symbols()))
+  rule = each(Rule.all.filter(each_rule => each_rule.has_symbols() and not each_rule.uses_air()))
   expect Field.all.filter(field => rule.formula.contains(name_in_formulas(field))) == rule.inputs
 
   var text = rule.formula
@@ -218,7 +262,7 @@ test "a formula in symbols names its rule's inputs, and gives the flight's value
 
 // These formulas have constants in feet and degrees, so they're worked out in the form's own units.
 test "a formula for the air names its rule's inputs, and gives the flight's value" {
-  rule = each(Rule.all.filter(each_rule => each_rule.uses_air() and not each_rule.is_limit()))
+  rule = each(Rule.all.filter(each_rule => each_rule.has_symbols() and each_rule.uses_air()))
   var formula = rule.formula.lower_ascii()
   expect Field.all.filter(field => formula.contains(field.label.lower_ascii())) == rule.inputs
 
@@ -266,6 +310,8 @@ test "a formula in words describes what its rule is given" {
     (2, 0) if rule.target is :crab_angle => "the drift that the wind causes"
     (2, 0) => "the wind triangle, by the law of cosines"
     (2, 1) => "the wind triangle's third side"
+    (0, 0) if rule.inputs == timed_descent_inputs =>
+      "the speed that fits both the descent and the air where it starts"
     (1, 2) => "the wind triangle, by the law of sines"
     else => panic("{rule.name} doesn't solve the wind triangle")
   }

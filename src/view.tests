@@ -791,6 +791,44 @@ test "an altitude above the standard atmosphere conflicts only with an entry for
   expect clashing(screen_after([typed, at(:altitude, "36000\r")])).is_empty()
 }
 
+const two_minutes_out: List<(Field, Str)> = [
+  (:time, "2:00"),
+  (:descent_angle, "3"),
+  (:elevation, "5434"),
+  (:temperature, "30"),
+  (:indicated_airspeed, "140"),
+  (:runway_heading, "170"),
+  (:wind_direction, "200"),
+  (:wind_speed, "20"),
+]
+
+test "a time, a slope and an indicated airspeed fill in the flight, in either order" {
+  typed = typing(each(two_minutes_out, two_minutes_out.reversed()))
+  screen = screen_after([typed, select(each(Field.altitude, Field.airspeed))])
+  expect_derived(screen, [
+    (:distance, "4.83 NM"),
+    (:height, "1538 ft"),
+    (:ground_speed, "144.9 kt"),
+    (:descent_rate, "769 ft/min"),
+    (:altitude, "6972 ft"),
+    (:airspeed, "162.6 kt"),
+    (:heading, "173.5°"),
+  ])
+  expect Set.of(marked(screen)) == Set.of(two_minutes_out.map(entry => entry.0))
+  expect marked(screen).all(field => shows(side_panels(screen), "• {field.label}"))
+  expect shows(screen, "Press x to export.")
+}
+
+test "they conflict if that flight would start too high, or never arrive" {
+  change = each(at(:time, "45:00\r"), at(:wind_speed, "300\r"))
+  screen = screen_after([typing(two_minutes_out), change])
+  expect clashing(screen).size == two_minutes_out.size
+  expect shows(
+    screen,
+    "No flight that starts at an altitude from -2000 to 36000 ft fits Descent angle,",
+  )
+}
+
 test "on a cold day, the true airspeed is below the indicated one" {
   typed = typing([
     (:height, "1000"),

@@ -58,6 +58,8 @@ pub fn conflict(clash: Clash) -> Text {
       "{field.label} would be {origin(field, known, extra_places: Int(is_tie))}, but {limit}."
     }
     :no_value(field, sources) => "No value of {field.label} fits {labels(sources.list())}."
+    :no_flight(sources) =>
+      "No flight that starts at an altitude {air_range} fits {labels(sources.list())}."
     :no_fit(sources) => "{labels(sources.list())} don't quite agree."
   }
 }
