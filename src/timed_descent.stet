@@ -12,8 +12,11 @@ const timed_descent_inputs: [Field] = [
   :crosswind,
 ]
 
-// This narrows the widest search, of some 1e9 kt, to the last bit of the slowest ground speed.
-const max_halvings = 100
+// Even by halves, this narrows the widest search, of some 1e9 kt, to a ground speed's last bit.
+const max_steps = 100
+
+// Each of Newton's steps doubles the digits that are right, so none is needed after one this small.
+const last_step = 1e-10
 
 data TimedDescent {
   slope: F64,  // the tangent of the descent angle
@@ -72,7 +75,7 @@ fn TimedDescent.ground_speeds(self) -> List<F64> {
     ends = replace(edit zeros, []) + [fastest]
     var start = slowest
     for end in ends {
-      if crossing(start, end, speed => @gap(speed, order)) is some(zero) { zeros.push(zero) }
+      if @crossing(order, start, end) is some(zero) { zeros.push(zero) }
       start = end
     }
   }
@@ -81,38 +84,39 @@ fn TimedDescent.ground_speeds(self) -> List<F64> {
 }
 
 // The gap is the square of the true airspeed that the air gives, less the square of the one that
-// the wind gives. This returns its derivative of that order, or for 0, the gap itself.
-fn TimedDescent.gap(self, ground_speed: F64, order: Int) -> F64 {
-  require 0 <= order <= 2
+// the wind gives. This returns it with its first three derivatives by the ground speed.
+fn TimedDescent.gap(self, ground_speed: F64) -> [F64; 4] {
+  along = ground_speed + @headwind
+  var gap = [-square(along) - square(@crosswind), -2.0 * along, -2.0, 0.0]
 
+  // The air's side is a sum of two terms, and each is a power of the standard temperature.
   altitude = @elevation + ground_speed * @feet_per_knot()
-
-  // Divided by the pressure, each part of the temperature is a power of the standard one.
+  per_kelvin = square(@indicated) / (pressure_ratio(altitude) * sea_level_kelvin)
   cooling = lapse_rate * @feet_per_knot() / standard_kelvin(altitude)
-  var standard = standard_kelvin(altitude), deviation = @deviation
-  for done in 0..order {
-    standard *= (pressure_exponent + F64(done - 1)) * cooling
-    deviation *= (pressure_exponent + F64(done)) * cooling
+  var standard = per_kelvin * standard_kelvin(altitude), deviation = per_kelvin * @deviation
+  for order in 0..gap.size {
+    gap[order] += standard + deviation
+    standard *= (pressure_exponent + F64(order - 1)) * cooling
+    deviation *= (pressure_exponent + F64(order)) * cooling
   }
 
-  by_air =
-    square(@indicated) * (standard + deviation) / (pressure_ratio(altitude) * sea_level_kelvin)
-  along = ground_speed + @headwind
-  by_air - [square(along) + square(@crosswind), 2.0 * along, 2.0][order]
+  gap
 }
 
-// Finds by bisection where the function changes sign, or returns none if it has one sign at both
-// ends.
-fn crossing(start: F64, end: F64, function: fn(F64) -> F64) -> F64? {
-  starts_below = function(start) < 0.0
-  if (function(end) < 0.0) == starts_below { return none }
+// Finds where the gap's derivative of this order changes sign, or returns none if it has one sign
+// at both ends. It takes Newton's steps, but halves the interval where one would leave it.
+fn TimedDescent.crossing(self, order: Int, start: F64, end: F64) -> F64? {
+  starts_below = @gap(start)[order] < 0.0
+  if (@gap(end)[order] < 0.0) == starts_below { return none }
 
-  var low = start, high = end
-  for _ in 0..max_halvings {
-    middle = (low + high) / 2.0
-    if not (low < middle < high) { break }
-    if (function(middle) < 0.0) == starts_below { low = middle } else { high = middle }
+  var low = start, high = end, speed = (start + end) / 2.0
+  for _ in 0..max_steps {
+    gap = @gap(speed)
+    if (gap[order] < 0.0) == starts_below { low = speed } else { high = speed }
+    next = speed - gap[order] / gap[order + 1]
+    if (next - speed).abs() <= last_step * speed { return next }
+    speed = if low < next < high { next } else { (low + high) / 2.0 }
   }
 
-  high
+  speed
 }
