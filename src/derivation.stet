@@ -43,7 +43,7 @@ fn Step.new(rule: Rule, sources: FieldSet) -> Step {
 }
 
 // For each field, the rules that have it as an input.
-const readers = Field.all.map(field => Rule.all.filter(rule => rule.inputs.has(field)))
+pub const readers = Field.all.map(field => Rule.all.filter(rule => rule.inputs.has(field)))
 
 // Every rule whose inputs are known has been applied, and agrees with what's known. Only while a
 // new value is being followed up do some wait on the agenda.

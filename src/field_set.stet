@@ -15,6 +15,12 @@ pub fn FieldSet.only(field: Field) -> FieldSet {
   FieldSet { bits: bit(field) }
 }
 
+pub fn FieldSet.of(fields: [Field]) -> FieldSet {
+  var set = FieldSet.empty()
+  for field in fields { set = set.union(FieldSet.only(field)) }
+  set
+}
+
 fn bit(field: Field) -> u32 { u32(1) << Int(field) }
 
 pub fn FieldSet.has(self, field: Field) -> Bool { (@bits & bit(field)) != 0 }
@@ -30,6 +36,12 @@ pub fn FieldSet.without(self, field: Field) -> FieldSet {
 
   FieldSet { bits: @bits & ~bit(field) }
 }
+
+pub fn FieldSet.difference(self, other: FieldSet) -> FieldSet {
+  FieldSet { bits: @bits & ~other.bits }
+}
+
+pub fn FieldSet.includes(self, other: FieldSet) -> Bool { other.difference(self).bits == 0 }
 
 pub fn FieldSet.count(self) -> Int { @bits.count_ones() }
 
@@ -51,8 +63,16 @@ pub spec fn FieldSet.has_all(self, other: FieldSet) -> Bool {
 }
 
 test "a set has just the fields that were put in it" (fields: List<Field>) {
-  var set = FieldSet.empty()
-  for field in fields { set = set.union(FieldSet.only(field)) }
+  set = FieldSet.of(fields)
   expect set.list() == Field.all.filter(field => fields.has(field))
   expect set.count() == set.list().size
+}
+
+test "a set includes another just if nothing of that one is left over" (
+  first: List<Field>,
+  second: List<Field>,
+) {
+  left = Field.all.filter(field => second.has(field) and not first.has(field))
+  expect FieldSet.of(second).difference(FieldSet.of(first)).list() == left
+  expect FieldSet.of(first).includes(FieldSet.of(second)) == left.is_empty()
 }

@@ -115,15 +115,18 @@ pub table Rule            | target: Field       | inputs: [Field]               
 pub type Outcome = amount(F64) | either(F64, F64) | open | impossible | outside_air | no_flight
 
 // A limit never gives an amount. It only finds two values that no third could reconcile.
-fn Rule.is_limit(self) -> Bool {
+pub fn Rule.is_limit(self) -> Bool {
   self is :speed_limit | :airspeed_limit | :wind_limit or @inputs.has(@target)
 }
+
+// One field alone can only show that another is zero, as a calm does for the headwind.
+pub fn Rule.gives_only_zero(self) -> Bool { @inputs.size == 1 }
 
 // Whether having this rule's inputs is usually enough to fill in its target.
 pub fn Rule.is_general(self) -> Bool {
   has_two_roots =
     self is :crosswind_root | :headwind_root | :crosswind_speeds_root | :wind_root | :airspeed_root
-  @inputs.size > 1 and not has_two_roots and not @is_limit()
+  not @gives_only_zero() and not has_two_roots and not @is_limit()
 }
 
 // `of` gives the amount of each of the rule's inputs, which is within that field's range.

@@ -285,6 +285,9 @@ test "the density on a standard day is the one in ICAO's table" {
 }
 
 test "a formula that says 0 is used in just the case that it names" {
+  expect Rule.all.all(
+    each_rule => each_rule.gives_only_zero() == each_rule.formula.starts_with("0, ")
+  )
   rule = each(Rule.all.filter(each_rule => each_rule.formula.starts_with("0, ")))
   (input, zero_at): (Field, List<F64>) = match rule.formula {
     "0, in a calm" => (:wind_speed, [0.0])

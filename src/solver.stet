@@ -1,7 +1,8 @@
 // Decides whether the entries fit together, and what they say about the other fields.
-import ./derivation { Clash, Derivation, Fork, Known }
+import ./dead_ends { DeadEnds }
+import ./derivation { Clash, Derivation, Fork, Known, readers }
 import ./field_set { FieldSet }
-import ./fields { Field }
+import ./fields { Field, air_fields }
 import ./rules { Rule }
 
 // Half a step, and a little more so that an exact tie can be rounded either way.
@@ -122,7 +123,7 @@ pub fn without(entries: [Entry], field: Field) -> List<Entry> {
 
 // This is quicker than `derive_all`, since it doesn't look for the reason.
 pub fn all_fit(entries: [Entry]) -> Bool {
-  fit(Derivation.new(), entries, 0) is :fits(found) and unseen_wrong_side(found, entries) is none
+  search(entries) is :fits(found) and unseen_wrong_side(found, entries) is none
 }
 
 // Returns all that follows from the entries. If they don't fit, it finds the entry at which they
@@ -136,13 +137,13 @@ fn derive_all(entries: [Entry]) -> Derivation {
 
   claim if fails clash { are_entries(clash.sources(), entries) }
 
-  if fit(Derivation.new(), entries, 0) is :fits(found) {
+  if search(entries) is :fits(found) {
     if unseen_wrong_side(found, entries) is some(clash) { fail clash }
     return found
   }
 
   for count in reverse 0..entries.size {
-    :fits(earlier) = fit(Derivation.new(), entries[..count], 0) else continue
+    :fits(earlier) = search(entries[..count]) else continue
     var found = earlier
     for at, entry in entries[count..] {
       invariant fixes_only(found, entries) and found.obeys_all_rules()
@@ -262,13 +263,43 @@ fn fewest_at_fault(entries: [Entry], kept: FieldSet) -> FieldSet {
 // `blames` has the entries that can't all be exact.
 type Attempt = fits(Derivation) | blames(FieldSet)
 
+// The air's fields give several times as many choices, so with those it skips dead ends. In
+// principle that can miss a fit which turns on a hundredth of a step, and other setups have to keep
+// their values exactly, so they're searched in full.
+fn search(entries: [Entry]) -> Attempt {
+  claim if result is :fits(fitted) { fixes_only(fitted, entries) and fitted.obeys_all_rules() }
+  claim if result is :fits(fitted) {
+    every entry in entries { agrees(fitted, entry) }
+  }
+
+  var learned: DeadEnds? = none
+  if entries.any(entry => air_fields.has(entry.field)) {
+    learned = DeadEnds(fields_of(entries), fields_of(entries.filter(entry => entry.steps != 0)))
+
+    // The order only decides which fit is found, and this one is quick to show that there's none.
+    sorted = entries.sorted_by(entry => -readers[Int(entry.field)].size)
+    if fit(Derivation.new(), FieldSet.empty(), sorted, 0, edit learned) is :blames(blamed) {
+      return :blames(blamed)
+    }
+  }
+
+  fit(Derivation.new(), FieldSet.empty(), entries, 0, edit learned)
+}
+
 // Someone who types more values than are needed has had to round some of them. So the entries fit
 // if some can be taken as exact, and each of the others is what those give, rounded.
 //
 // Each entry from `at` on is first tried as exact, so the earliest are the sources wherever that
 // works. It's tried as rounded only if it's to blame, which keeps the search short. Where the
-// exact ones leave its field two amounts, a rounded entry picks one of those.
-fn fit(found: Derivation, entries: [Entry], at: Int) -> Attempt {
+// exact ones leave its field two amounts, a rounded entry picks one of those. `exact` has those
+// that `found` has fixed.
+fn fit(
+  found: Derivation,
+  exact: FieldSet,
+  entries: [Entry],
+  at: Int,
+  edit learned: DeadEnds?,
+) -> Attempt {
   proved require fixes_only(found, entries) and found.obeys_all_rules()
   claim if result is :fits(fitted) { fixes_only(fitted, entries) and fitted.obeys_all_rules() }
   claim if result is :fits(fitted) {
@@ -279,7 +310,9 @@ fn fit(found: Derivation, entries: [Entry], at: Int) -> Attempt {
 
   for entry in entries {
     known = found.get(entry.field) else continue
-    if not entry.is_rounded_from(known.amount) { return :blames(known.sources) }
+    if not entry.is_rounded_from(known.amount) {
+      return dead_end(known.sources, exact, edit learned)
+    }
   }
 
   entry = entries.get(at) else {
@@ -287,20 +320,39 @@ fn fit(found: Derivation, entries: [Entry], at: Int) -> Attempt {
     (fork, amount) =
       picked_answer(found, entries) else return :blames(sources_of_answers(found, entries))
 
-    return fit(found.picking(fork, amount), entries, at) catch clash { :blames(clash.sources()) }
+    return fit(found.picking(fork, amount), exact, entries, at, edit learned) catch clash {
+      :blames(clash.sources())
+    }
   }
 
-  if found.get(entry.field) is not none { return fit(found, entries, at + 1) }
+  if found.get(entry.field) is not none { return fit(found, exact, entries, at + 1, edit learned) }
 
-  as_exact = fit(found.fixing(entry.field, entry.amount()), entries, at + 1) catch clash {
-    :blames(clash.sources())
+  with_entry = exact.union(FieldSet.only(entry.field))
+  as_exact = if learned?.within(with_entry) is some(blamed) {
+    Attempt.blames(blamed)
+  } else {
+    {
+      next = found.fixing(entry.field, entry.amount())
+      fit(next, with_entry, entries, at + 1, edit learned)
+    } catch clash {
+      dead_end(clash.sources(), with_entry, edit learned)
+    }
   }
 
   :blames(suspects) = as_exact else return as_exact
   if not suspects.has(entry.field) { return as_exact }
+  if learned?.ahead(exact, fields_of(entries[at + 1..])) is some(blamed) {
+    return :blames(suspects.union(blamed))
+  }
 
-  as_rounded = fit(found, entries, at + 1)
+  as_rounded = fit(found, exact, entries, at + 1, edit learned)
   if as_rounded is :blames(others) { :blames(suspects.union(others)) } else { as_rounded }
+}
+
+// A failure that involves a picked amount says nothing of that entry as an exact one.
+fn dead_end(blamed: FieldSet, exact: FieldSet, edit learned: DeadEnds?) -> Attempt {
+  if edit learned is some(known) and exact.includes(blamed) { known.add(blamed) }
+  :blames(blamed)
 }
 
 // Finds an entry that's one of its field's two possible amounts, rounded, and returns that amount.
@@ -391,7 +443,7 @@ fn are_enough(chosen: FieldSet, entries: [Entry], field: Field, known: Known) ->
 
 // Returns what the chosen entries give by themselves, in the same order, or none if they don't fit.
 fn fit_alone(chosen: FieldSet, entries: [Entry]) -> Derivation? {
-  attempt = fit(Derivation.new(), entries.filter(entry => chosen.has(entry.field)), 0)
+  attempt = search(entries.filter(entry => chosen.has(entry.field)))
   if attempt is :fits(found) { found } else { none }
 }
 

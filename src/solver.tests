@@ -1,3 +1,6 @@
+import random
+import ./samples { random_flight, shuffled_fields }
+
 // Returns the entries that the solver takes as rounded, or none if they conflict.
 fn taken_as_rounded(typed: [(Field, Str)]) -> List<Field>? {
   solution = solve(typed.map(((field, text)) => Entry { field, steps: field.parse(text) }))
@@ -14,4 +17,28 @@ test "an exact tie can be rounded either way, and a little more only one way" {
   past: List<(Field, Str)> = [(:time, "80.3"), (:descent_rate, "767")]
   expect taken_as_rounded(past + [(:height, "1027")]) == [:height]
   expect taken_as_rounded(past + [(:height, "1026")]) == [:descent_rate]
+}
+
+fn Attempt.values(self) -> List<Known?>? {
+  :fits(found) = self else return none
+  Field.all.map(field => found.get(field))
+}
+
+test "skipping dead ends finds just what the full search does" {
+  var rng = random.new(each(0..10)), fitted = 0
+  for _ in 0..100 {
+    flight = random_flight(edit rng, has_air: true)
+    given = shuffled_fields(edit rng, has_air: true)
+    entries = given[..6 + rng.below(13)].filter_map(field => {
+      slip = if rng.below(8) == 0 { rng.below(5) - 2 } else { 0 }
+      some(Entry { field, steps: try field.round(flight.amount(field) + field.amount(slip)) })
+    })
+
+    var learned: DeadEnds? = none
+    in_full = fit(Derivation.new(), FieldSet.empty(), entries, 0, edit learned)
+    expect search(entries).values() == in_full.values()
+    if in_full is :fits(_) { fitted += 1 }
+  }
+
+  expect 10 < fitted < 90
 }
