@@ -38,10 +38,12 @@ pub fn solve(entries: [Entry]) -> Solution {
 
   // Rounded entries may fail to fit by themselves, and yet fit among others. So they can have been
   // blamed in place of the one entry that's wrong.
-  is_overlooked =
-    entries.any(entry => not solution.blames(entry.field) and is_culprit(entry.field, entries))
-  if not is_overlooked { return solution }
-  culprits = fields_of(entries.filter(entry => is_culprit(entry.field, entries)))
+  overlooked =
+    entries.filter(entry => not solution.blames(entry.field) and is_culprit(entry.field, entries))
+  if overlooked.is_empty() { return solution }
+  blamed =
+    entries.filter(entry => solution.blames(entry.field) and is_culprit(entry.field, entries))
+  culprits = fields_of(overlooked).union(fields_of(blamed))
   solve_blaming(conflict_naming(culprits, entries), entries)
 }
 
