@@ -1,7 +1,9 @@
 # Notes
 
 ## Open questions about the spec
-None.
+- Should a typed Wind speed of 0 always be exact? Today it can count as rounded, like any entry. Time
+  to runway 2670.6, Wind angle -90, Distance 18.62, True airspeed 25.1 and Wind speed 0 leave a wind
+  of 0.03 kt, and so a Crab angle of -0.1° in a calm. Changing that would break rule 11, so it stays.
 
 ## Rules that must always hold
 1. A value that I typed stays exactly as I typed it, until I retype, clear or release it.

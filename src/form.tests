@@ -126,11 +126,31 @@ test "in a calm, any direction that's derived is the flight's own" (seed: u64) {
     others = shuffled_fields(edit rng).filter(field => field is not :airspeed | :wind_speed)
     given = others.first_items(3 + rng.below(6)) + [Field.airspeed, :wind_speed]
     filled = form_for(flight, given)
+
+    // A calm can be a wind of up to 0.05 kt, which turns a slow aircraft's nose by one step.
+    drift = (filled.value(:crab_angle) else 0).abs()
+    expect F64(drift) <= (10.0 * (0.05 / flight.knots).asin().to_degrees()).round()
     for field in [Field.runway_heading, :wind_direction, :wind_angle, :heading] {
       :derived(derived) = filled.cell(field) else continue
-      expect field.steps_between(field.amount(derived.steps), flight.amount(field)) < 0.5
+      expect field.steps_between(field.amount(derived.steps), flight.amount(field))
+        < 0.5 + F64(drift)
     }
   }
+}
+
+// The time was rounded, and as typed it leaves a crosswind of 0.03 kt. See the question in
+// NOTES.md.
+test "what rounding leaves of a calm can turn a slow aircraft's nose by one step" {
+  filled = form_with([
+    (:time, "2670.6"),
+    (:heading, "331"),
+    (:wind_angle, "-90"),
+    (:distance, "18.62"),
+    (:airspeed, "25.1"),
+    (:wind_speed, "0"),
+  ])
+  expect filled.conflicts().is_empty() and shown(filled, :crosswind) == "0.0"
+  expect shown(filled, :crab_angle) == "-0.1" and shown(filled, :runway_heading) == "331.1"
 }
 
 test "retyping an entry replaces it" {
