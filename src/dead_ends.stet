@@ -1,8 +1,13 @@
-// What one search for exact entries has learned, so that it can skip choices that are bound to
-// fail.
-import ./field_set { FieldSet }
-import ./fields { Field }
-import ./rules { Rule }
+// Shows quickly that some entries have no fit. It makes the same choices as `fit`, but in an order
+// of its own, and skips those that are bound to fail. It never decides which fit the form shows.
+part of solver
+
+fn is_hopeless(entries: [Entry]) -> Bool {
+  // The fields that the most rules read go first, since they fail soonest.
+  sorted = entries.sorted_by(entry => -readers[Int(entry.field)].size)
+  var dead_ends = DeadEnds(entries)
+  dead_ends.rule_out(Derivation.new(), FieldSet.empty(), sorted, 0) is not none
+}
 
 // A way in which one field might be derived.
 data Link { inputs: FieldSet, target: FieldSet, gives_only_zero: Bool }
@@ -14,23 +19,60 @@ const all_links = Rule.all.filter(rule => not rule.is_limit()).map(rule => Link 
 })
 
 // The entries in each of the `failed` sets can't all be exact.
-pub type DeadEnds { typed: FieldSet, links: List<Link>, failed: List<FieldSet> = [] }
+type DeadEnds { typed: FieldSet, links: List<Link>, failed: List<FieldSet> = [] }
 
-// `nonzero` has the typed fields whose values aren't zero.
-pub fn DeadEnds.new(typed: FieldSet, nonzero: FieldSet) -> DeadEnds {
+fn DeadEnds.new(entries: [Entry]) -> DeadEnds {
+  nonzero = fields_of(entries.filter(entry => entry.steps != 0))
   links = all_links.filter(link => not (link.gives_only_zero and nonzero.includes(link.target)))
-  DeadEnds { typed, links }
+  DeadEnds { typed: fields_of(entries), links }
 }
 
-pub fn DeadEnds.add(edit self, failed: FieldSet) { @failed.push(failed) }
+// Returns the entries to blame if no choice from `at` on fits. `found` has fixed the `exact` ones.
+fn DeadEnds.rule_out(
+  edit self,
+  found: Derivation,
+  exact: FieldSet,
+  entries: [Entry],
+  at: Int,
+) -> FieldSet? {
+  proved require fixes_only(found, entries) and found.obeys_all_rules()
+  decreases max(entries.size - at, 0)
 
-// Returns some of these entries that are known to fail together.
-pub fn DeadEnds.within(self, exact: FieldSet) -> FieldSet? {
-  @failed.first_where(failed => exact.includes(failed))
+  for entry in entries {
+    known = found.get(entry.field) else continue
+    if not entry.is_rounded_from(known.amount) { return @remember(known.sources) }
+  }
+
+  entry = entries.get(at) else {
+    return if fit(found, entries, at) is :blames(blamed) { blamed } else { none }
+  }
+
+  if found.get(entry.field) is not none { return @rule_out(found, exact, entries, at + 1) }
+
+  with_entry = exact.union(FieldSet.only(entry.field))
+  suspects = if @failed.first_where(failed => with_entry.includes(failed)) is some(failed) {
+    failed
+  } else {
+    {
+      next = found.fixing(entry.field, entry.amount())
+      try @rule_out(next, with_entry, entries, at + 1)
+    } catch clash {
+      @remember(clash.sources())
+    }
+  }
+
+  if not suspects.has(entry.field) { return suspects }
+  others = @ahead(exact, fields_of(entries[at + 1..])) else @rule_out(found, exact, entries, at + 1)
+  suspects.union(try others)
+}
+
+fn DeadEnds.remember(edit self, failed: FieldSet) -> FieldSet {
+  @failed.push(failed)
+  failed
 }
 
 // If no choice among the undecided entries can complete the exact ones, returns those to blame.
-pub fn DeadEnds.ahead(self, exact: FieldSet, undecided: FieldSet) -> FieldSet? {
+fn DeadEnds.ahead(self, exact: FieldSet, undecided: FieldSet) -> FieldSet? {
   var usable = undecided, blamed = FieldSet.empty()
   for failed in @failed {
     rest = failed.difference(exact)

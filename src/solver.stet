@@ -1,12 +1,16 @@
 // Decides whether the entries fit together, and what they say about the other fields.
-import ./dead_ends { DeadEnds }
 import ./derivation { Clash, Derivation, Fork, Known, readers }
 import ./field_set { FieldSet }
 import ./fields { Field, air_fields }
 import ./rules { Rule }
 
+part dead_ends
+
 // Half a step, and a little more so that an exact tie can be rounded either way.
 const rounding = 0.500_001
+
+// This many entries leave few enough choices to try them all.
+const few_entries = 12
 
 const half_turn = 180 * Field.heading.scale.steps_per_unit
 
@@ -44,6 +48,15 @@ pub fn solve(entries: [Entry]) -> Solution {
   blamed =
     entries.filter(entry => solution.blames(entry.field) and is_culprit(entry.field, entries))
   culprits = fields_of(overlooked).union(fields_of(blamed))
+  prove culprits.has(overlooked[0].field)
+  prove every entry in entries {
+    if is_culprit(entry.field, entries) { overlooked.has(entry) or blamed.has(entry) }
+  }
+
+  prove every entry in entries {
+    if is_culprit(entry.field, entries) { culprits.has(entry.field) }
+  }
+
   solve_blaming(conflict_naming(culprits, entries), entries)
 }
 
@@ -265,27 +278,21 @@ fn fewest_at_fault(entries: [Entry], kept: FieldSet) -> FieldSet {
 // `blames` has the entries that can't all be exact.
 type Attempt = fits(Derivation) | blames(FieldSet)
 
-// The air's fields give several times as many choices, so with those it skips dead ends. In
-// principle that can miss a fit which turns on a hundredth of a step, and other setups have to keep
-// their values exactly, so they're searched in full.
+// The air's fields give several times as many choices, so a quicker search first rules out long
+// lists that have no fit. That could miss one whose exact entries only agree to a hundredth of a
+// step, so it's never used without air, where the conflicts mustn't change.
 fn search(entries: [Entry]) -> Attempt {
   claim if result is :fits(fitted) { fixes_only(fitted, entries) and fitted.obeys_all_rules() }
   claim if result is :fits(fitted) {
     every entry in entries { agrees(fitted, entry) }
   }
 
-  var learned: DeadEnds? = none
-  if entries.any(entry => air_fields.has(entry.field)) {
-    learned = DeadEnds(fields_of(entries), fields_of(entries.filter(entry => entry.steps != 0)))
-
-    // The order only decides which fit is found, and this one is quick to show that there's none.
-    sorted = entries.sorted_by(entry => -readers[Int(entry.field)].size)
-    if fit(Derivation.new(), FieldSet.empty(), sorted, 0, edit learned) is :blames(blamed) {
-      return :blames(blamed)
-    }
+  has_air = entries.any(entry => air_fields.has(entry.field))
+  if has_air and entries.size > few_entries and is_hopeless(entries) {
+    return :blames(fields_of(entries))
   }
 
-  fit(Derivation.new(), FieldSet.empty(), entries, 0, edit learned)
+  fit(Derivation.new(), entries, 0)
 }
 
 // Someone who types more values than are needed has had to round some of them. So the entries fit
@@ -293,15 +300,8 @@ fn search(entries: [Entry]) -> Attempt {
 //
 // Each entry from `at` on is first tried as exact, so the earliest are the sources wherever that
 // works. It's tried as rounded only if it's to blame, which keeps the search short. Where the
-// exact ones leave its field two amounts, a rounded entry picks one of those. `exact` has those
-// that `found` has fixed.
-fn fit(
-  found: Derivation,
-  exact: FieldSet,
-  entries: [Entry],
-  at: Int,
-  edit learned: DeadEnds?,
-) -> Attempt {
+// exact ones leave its field two amounts, a rounded entry picks one of those.
+fn fit(found: Derivation, entries: [Entry], at: Int) -> Attempt {
   proved require fixes_only(found, entries) and found.obeys_all_rules()
   claim if result is :fits(fitted) { fixes_only(fitted, entries) and fitted.obeys_all_rules() }
   claim if result is :fits(fitted) {
@@ -312,9 +312,7 @@ fn fit(
 
   for entry in entries {
     known = found.get(entry.field) else continue
-    if not entry.is_rounded_from(known.amount) {
-      return dead_end(known.sources, exact, edit learned)
-    }
+    if not entry.is_rounded_from(known.amount) { return :blames(known.sources) }
   }
 
   entry = entries.get(at) else {
@@ -322,39 +320,20 @@ fn fit(
     (fork, amount) =
       picked_answer(found, entries) else return :blames(sources_of_answers(found, entries))
 
-    return fit(found.picking(fork, amount), exact, entries, at, edit learned) catch clash {
-      :blames(clash.sources())
-    }
+    return fit(found.picking(fork, amount), entries, at) catch clash { :blames(clash.sources()) }
   }
 
-  if found.get(entry.field) is not none { return fit(found, exact, entries, at + 1, edit learned) }
+  if found.get(entry.field) is not none { return fit(found, entries, at + 1) }
 
-  with_entry = exact.union(FieldSet.only(entry.field))
-  as_exact = if learned?.within(with_entry) is some(blamed) {
-    Attempt.blames(blamed)
-  } else {
-    {
-      next = found.fixing(entry.field, entry.amount())
-      fit(next, with_entry, entries, at + 1, edit learned)
-    } catch clash {
-      dead_end(clash.sources(), with_entry, edit learned)
-    }
+  as_exact = fit(found.fixing(entry.field, entry.amount()), entries, at + 1) catch clash {
+    :blames(clash.sources())
   }
 
   :blames(suspects) = as_exact else return as_exact
   if not suspects.has(entry.field) { return as_exact }
-  if learned?.ahead(exact, fields_of(entries[at + 1..])) is some(blamed) {
-    return :blames(suspects.union(blamed))
-  }
 
-  as_rounded = fit(found, exact, entries, at + 1, edit learned)
+  as_rounded = fit(found, entries, at + 1)
   if as_rounded is :blames(others) { :blames(suspects.union(others)) } else { as_rounded }
-}
-
-// A failure that involves a picked amount says nothing of that entry as an exact one.
-fn dead_end(blamed: FieldSet, exact: FieldSet, edit learned: DeadEnds?) -> Attempt {
-  if edit learned is some(known) and exact.includes(blamed) { known.add(blamed) }
-  :blames(blamed)
 }
 
 // Finds an entry that's one of its field's two possible amounts, rounded, and returns that amount.

@@ -19,12 +19,7 @@ test "an exact tie can be rounded either way, and a little more only one way" {
   expect taken_as_rounded(past + [(:height, "1026")]) == [:descent_rate]
 }
 
-fn Attempt.values(self) -> List<Known?>? {
-  :fits(found) = self else return none
-  Field.all.map(field => found.get(field))
-}
-
-test "skipping dead ends finds just what the full search does" {
+test "entries are hopeless just if the full search finds no fit" {
   var rng = random.new(each(0..10)), fitted = 0
   for _ in 0..100 {
     flight = random_flight(edit rng, has_air: true)
@@ -34,9 +29,8 @@ test "skipping dead ends finds just what the full search does" {
       some(Entry { field, steps: try field.round(flight.amount(field) + field.amount(slip)) })
     })
 
-    var learned: DeadEnds? = none
-    in_full = fit(Derivation.new(), FieldSet.empty(), entries, 0, edit learned)
-    expect search(entries).values() == in_full.values()
+    in_full = fit(Derivation.new(), entries, 0)
+    expect is_hopeless(entries) == (in_full is :blames(_))
     if in_full is :fits(_) { fitted += 1 }
   }
 
