@@ -1,6 +1,6 @@
 // Works out what follows from some exact values, and remembers which of them each result came from.
 import ./field_set { FieldSet }
-import ./fields { Field }
+import ./fields { Field, air_fields }
 import ./rules { Outcome, Rule }
 
 // Two routes to one field may differ by this much of a step, which allows for floating-point error.
@@ -57,6 +57,10 @@ pub type Derivation {
     if @get(field) is some(known) { @can_cite(known.sources) }
   }
   claim every fork in @forks { @can_cite(fork.sources) }
+  // No temperature is assumed: a value for the air always comes from one that was given.
+  claim every field in air_fields {
+    if @get(field) is some(known) { has_air(known.sources) }
+  }
   // Each one is what its rule gives, and leaves out no source of that rule's inputs.
   claim every field: Field {
     if @get(field) is some(known) { @explains(field, known) }
@@ -349,6 +353,10 @@ pub spec fn Derivation.can_cite(self, sources: FieldSet) -> Bool {
   sources.has_any() and every source: Field {
     if sources.has(source) { @is_given(source) }
   }
+}
+
+pub spec fn has_air(sources: FieldSet) -> Bool {
+  sources.has(:temperature) or sources.has(:isa_deviation) or sources.has(:indicated_airspeed)
 }
 
 pub spec fn Derivation.is_answer(self, fork: Fork, amount: F64) -> Bool {

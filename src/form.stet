@@ -1,7 +1,7 @@
 // What the instructor has typed, and what follows from it.
 import ./derivation { Clash, Derivation }
 import ./field_set { FieldSet }
-import ./fields { Field }
+import ./fields { Field, air_fields }
 import ./solver { Derived, Entry, Solution }
 
 pub type Cell = typed(steps: Int) | derived(Derived) | undetermined
@@ -84,6 +84,11 @@ pub fn Form.cell(self, field: Field) -> Cell {
   // A result is the solver's, with its rule and all of its sources.
   claim if result is :derived(derived) {
     @solution.derived.get(field) == derived and @can_rely_on(derived.sources)
+  }
+
+  // A result for the air names an entry for the air, so without one there's no such result.
+  claim if result is :derived(derived) and air_fields.has(field) {
+    derivation.has_air(derived.sources)
   }
 
   if @typed(field) is some(steps) { return :typed(steps) }

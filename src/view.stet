@@ -68,8 +68,9 @@ fn field_row(app: App, field: Field) {
 
   is_source = app.form.cell(app.selected) is :derived(derived) and derived.sources.has(field)
   marker = if is_source { "• " } else { "  " }
-  gap = " ".repeat(max(number_end - field.label.size - number.char_count(), 1))
-  labeled = field.label + gap + number + field.scale.unit
+  value = number.pad_start(number_end - field.label.size - 1) + field.scale.unit
+  labeled = field.label + " " + value
+  prove (marker + labeled.pad_end(unit_end) + word).contains(labeled)
   ui.label(marker + labeled.pad_end(unit_end) + word, style: style)
 }
 
@@ -89,8 +90,8 @@ spec fn reports(line: [u8], filled: Form, field: Field) -> Bool {
 // Only spaces come between the label and the number, so it has no other sign or digit.
 spec fn has_value(line: [u8], field: Field, steps: Int) -> Bool {
   number = fixed_point_text(steps, field.scale.places)
-  gap = repeated_byte(' ', max(number_end - field.label.size - number.size, 1))
-  line.contains(field.label.bytes + gap + number + field.scale.unit)
+  gap = repeated_byte(' ', number_end - field.label.size - 1 - number.char_count())
+  line.contains(field.label.bytes + " " + gap + number + field.scale.unit)
 }
 
 // Returns a field's number, the word for its status, and its style.
