@@ -9,6 +9,7 @@ import extra/tui
 
 const up = "\x1b[A"
 const down = "\x1b[B"
+const delete = "\x1b[3~"
 
 // Sends the keys, and plays the program's output on a terminal emulator until that shows `text`.
 fn type_until(terminal: net.Conn, edit screen: tui.Pane, keys: Str, text: Str) {
@@ -23,6 +24,30 @@ fn type_until(terminal: net.Conn, edit screen: tui.Pane, keys: Str, text: Str) {
 const every_field = [
   "5", "1592", "3", "2:27.2", "122.3", "649", "400", "1992", "20", "5.8", "134.6", "140", "240",
   "210", "20", "-30", "17.3", "-10", "-4.1", "235.9",
+]
+
+// A search for slow forms found this one, whose entries nearly fit. Each is a row and its value.
+const slowest_form = [
+  (10, "185.3"),
+  (16, "11.6"),
+  (3, "211.3"),
+  (2, "9.52"),
+  (5, "3932"),
+  (0, "13.59"),
+  (1, "13848"),
+  (8, "22.2"),
+  (18, "4.9"),
+  (7, "16281"),
+  (15, "61"),
+  (17, "21"),
+  (12, "46"),
+  (13, "106.9"),
+  (14, "24"),
+  (4, "231.5"),
+  (11, "244"),
+  (9, "12"),
+  (19, "50.9"),
+  (6, "2433"),
 ]
 
 fn main() {
@@ -48,6 +73,15 @@ fn main() {
   type_until(terminal, edit screen, "\rx", "This setup was saved.")
   saved = io.read_text("lesson.json")
   if not saved.contains(`"crosswind_kt": -10.0`) { panic("it saved {saved}") }
+
+  type_until(terminal, edit screen, "{delete}{down}".repeat(23), "17 fields are undetermined.")
+  for (row, value) in slowest_form {
+    keys = "{down.repeat(row)}{value}\r{up.repeat(row)}"
+    type_until(terminal, edit screen, keys, value)
+  }
+
+  type_until(terminal, edit screen, "r", "Wind direction 106.9° → 107.0°")
+  type_until(terminal, edit screen, "\rxy", "This setup was saved.")
 
   // Read to the end, since it can't end while the terminal's buffer is full.
   terminal.add("q".bytes)
