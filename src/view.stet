@@ -21,6 +21,9 @@ const form_width = 50
 
 const widest_number = 9
 
+// Besides the fields, there are two borders, the notice and the help.
+const full_height = Field.all.size + 4
+
 // This runs again after every key, so it changes the state only inside a handler.
 pub fn show(edit app: App) {
   ui.intercept_keys(event => {
@@ -29,6 +32,16 @@ pub fn show(edit app: App) {
     is_handled
   })
 
+  ui.with_size((columns, rows) => form_screen(app, columns, rows))
+  match app.mode {
+    :releasing(menu) => release_dialog(menu, app.form.conflicts())
+    :asking(:discard_entries) => question("Quit?", "These entries haven't been exported.")
+    :asking(:replace_file) => question("Replace the file?", "{app.file.display()} already exists.")
+    :browsing | :editing(_) => {}
+  }
+}
+
+fn form_screen(app: App, columns: Int, rows: Int) {
   ui.row(height: :fill, () => {
     ui.panel("Approach setup", width: :fixed(form_width), () => field_list(app))
     ui.column(width: :fill, () => {
@@ -38,13 +51,10 @@ pub fn show(edit app: App) {
   })
 
   notice_line(app)
-  ui.label(keys.help(app.mode), style: muted)
-  match app.mode {
-    :releasing(menu) => release_dialog(menu, app.form.conflicts())
-    :asking(:discard_entries) => question("Quit?", "These entries haven't been exported.")
-    :asking(:replace_file) => question("Replace the file?", "{app.file.display()} already exists.")
-    :browsing | :editing(_) => {}
-  }
+
+  // If there's no row to spare, a notice that wraps takes the help's row, and not a field's.
+  wraps = app.notice is some(notice) and wording.notice(notice).char_count() > columns
+  if not wraps or rows > full_height { ui.label(keys.help(app.mode), style: muted) }
 }
 
 // The list only highlights the selection and keeps it in view. `App` is what moves it.

@@ -646,6 +646,18 @@ test "x says why it can't export" {
   expect not io.exists("out.json")
 }
 
+test "a notice that takes two lines hides no field" {
+  wind = at(:runway_heading, delete) + typing([(:wind_speed, "10"), (:wind_angle, "30")])
+  rows = each(24, 25)
+  screen = screen_after([calm, wind, "x"], (80, rows))
+  expect shows(
+    screen,
+    "Not exported: Runway heading, Wind direction and Aircraft heading are undetermined.",
+  )
+  expect Field.all.all(field => row(screen, field).starts_with(field.label))
+  expect shows(screen, "q quit") == (rows == 25)
+}
+
 test "x in a draft doesn't export the value that's being replaced" {
   expect shows(screen_after([calm, "6x"]), "Distance 6x_") and not io.exists("out.json")
 }
