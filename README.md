@@ -1,10 +1,10 @@
 # Simulator Approach Setup
 
 A full-screen form for the starting state of a simulated landing. Type whichever distances, heights,
-speeds and winds you know, and the rest fill themselves in. Each field is marked as typed, derived
-or undetermined, and the selected one shows its formula and the entries that produced it, or for
-an entry, what clearing it would do. If entries conflict, the form says why and offers them for
-release.
+temperatures, speeds and winds you know, and the rest fill themselves in. Each field is marked as
+typed, derived or undetermined, and the selected one shows its formula and the entries that produced
+it, or for an entry, what clearing it would do. If entries conflict, the form says why and offers
+them for release.
 
 ## Running it
     stet build
@@ -29,6 +29,36 @@ heading 240 and Wind speed 0, and press `x`.
 
 The file is one JSON object. It has each field as the screen shows it, under a name with its unit,
 such as `"distance_nm": 6.28`, and a list of the fields that were `"typed"`.
+
+## Indicated airspeed and temperature
+In a blank form, try Distance 5, Descent angle 3, Runway elevation 5434, Temperature 30, Indicated
+airspeed 140, Runway heading 170 and Wind speed 0. That starts at an Altitude of 7026 ft, with an
+ISA deviation of 25.8°C and a True airspeed of 162.7 kt.
+
+**Temperature, ISA deviation and Indicated airspeed are optional, as a group.** Until you type one,
+they don't hold back an export, and the file doesn't mention them. After that all three are needed,
+and the file has `temperature_c`, `isa_deviation_c` and `indicated_airspeed_kt` after `altitude_ft`.
+
+**No temperature is assumed.** For a standard day, type an ISA deviation of 0.
+
+With heights in feet, and S = 288.15 − 0.0019812 × Altitude:
+
+    ISA deviation      = Temperature − (15 − 0.0019812 × Runway elevation)
+    density ratio      = (S ÷ 288.15)^5.25588 × 288.15 ÷ (S + ISA deviation)
+    Indicated airspeed = True airspeed × √(density ratio)
+
+- Temperature is the runway's, and the ISA deviation is alike at every height. Pressure is standard,
+  and compressibility and instrument error are ignored.
+- Both temperature fields go from -80.0 to 60.0°C. While any of the three is typed, an Altitude or
+  Runway elevation outside -2000 to 36000 ft is a conflict.
+- The relations aren't solved backward for Runway elevation or Altitude, since a tenth of a degree
+  or knot would move those by some 50 ft. So a contradiction with the three may go unnoticed until
+  both heights have values.
+- With a time in place of the distance, as in "two minutes out on a 3° slope", the altitude and the
+  true airspeed depend on each other. The form fills in the flight once Time to runway, Descent
+  angle, Runway elevation, ISA deviation, Indicated airspeed, Headwind and Crosswind have values.
+  It's a conflict if no flight fits, and if several do, you have to type one more value. Other such
+  circles may stay undetermined.
 
 ## Conflicts that may surprise you
 **Several rounded values copied from one real flight can be called a conflict.** The form takes some
@@ -68,6 +98,9 @@ suggest a runway heading for them, and such a setup is incomplete, so it can't b
 - A result is what its rule gives, rounded. It names at least one entry, and all those behind that
   rule's inputs, but never an entry in a conflict or a field that isn't typed. That it names no more
   than it needs is only tested.
+- A derived Temperature, ISA deviation or Indicated airspeed names one of those three that you
+  typed, so none has a value until you type one. That the entries it names are enough to fix the
+  temperature rests on the rules being right, which is only tested.
 - Every amount that goes into a result is exactly as you typed it, or is a rule's answer. So a
   result that uses the unrounded amount of a suggested value names the entries behind that amount.
 - Each result is checked, every time, by fitting just the entries that it names, in the same order.
@@ -75,7 +108,7 @@ suggest a runway heading for them, and such a setup is incomplete, so it can't b
   into a blank form gives what this check does is only tested.
 - If no conflict is reported, the form's values are some exact amounts, rounded, that obey every
   rule whose inputs are known, to a hundredth of the last place. This leaves out a rule where it has
-  two answers. That the rules are the right geometry, and are enough to show a contradiction, is
+  two answers. That the rules are the right physics, and are enough to show a contradiction, is
   only tested, and so is the floating-point arithmetic that rounds and compares amounts.
 - A conflict names at least one entry, and only entries. Each of those is offered for release, with
   the value that it would really get and the number of conflicts that would be left. The order of
@@ -96,6 +129,8 @@ suggest a runway heading for them, and such a setup is incomplete, so it can't b
   write it, unless you're in a draft or a dialog.
 - A JSON reader finds in it the values that the form has at that key, each with its field's places,
   and a name for each typed field. How those names are spelled is only tested.
+- If Temperature, ISA deviation or Indicated airspeed is typed, it has a value for all three. If
+  none is, it has none, and that it's then byte for byte the file of earlier versions is only tested.
 - The action for `q` doesn't quit with entries that weren't saved, unless you agree to that.
 
 The proofs assume the claims of Stet's libraries, and say nothing of a key at which the program
@@ -111,15 +146,18 @@ that no result is ever a guess is only tested.
 
 Generated flights are worked out by a separate vector model, and compared with each rule and with
 the form. Each formula that's shown in symbols is read and worked out for one such flight, and
-exported files are checked against the textbook equations. A script drives the built program with
-every field typed.
+exported files are checked against the textbook equations. The flights that fit a timed descent are
+compared with a scan of every height, and the quick search that rules out long lists of entries with
+the full one. A script drives the built program with every field typed, and with the slowest form
+that's known.
 
 ## Where things are
 | File in src/ | What it has |
 |-|-|
 | fields, rules | The fields with their units and ranges, and the relations between them |
+| timed_descent | The flights that fit a time, a slope and an indicated airspeed |
 | proofs/digits | Why numbers are read and shown exactly |
 | derivation, field_set | What follows from exact values, and from which of them |
-| solver | Rounding and conflicts |
+| solver, dead_ends | Rounding and conflicts, and a quick way to show that entries don't fit |
 | form, export | The entries, their results and the offers, and the file |
 | app, keys, view, wording, main | The interface |
