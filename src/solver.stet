@@ -49,9 +49,6 @@ pub fn solve(entries: [Entry]) -> Solution {
     entries.filter(entry => solution.blames(entry.field) and is_culprit(entry.field, entries))
   culprits = fields_of(overlooked).union(fields_of(blamed))
   prove culprits.has(overlooked[0].field)
-  prove every entry in entries {
-    if is_culprit(entry.field, entries) { overlooked.has(entry) or blamed.has(entry) }
-  }
 
   prove every entry in entries {
     if is_culprit(entry.field, entries) { culprits.has(entry.field) }

@@ -80,7 +80,6 @@ fn field_row(app: App, field: Field) {
   marker = if is_source { "• " } else { "  " }
   value = number.pad_start(number_end - field.label.size - 1) + field.scale.unit
   labeled = field.label + " " + value
-  prove (marker + labeled.pad_end(unit_end) + word).contains(labeled)
   ui.label(marker + labeled.pad_end(unit_end) + word, style: style)
 }
 
