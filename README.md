@@ -148,8 +148,8 @@ Generated flights are worked out by a separate vector model, and compared with e
 the form. Each formula that's shown in symbols is read and worked out for one such flight, and
 exported files are checked against the textbook equations. The flights that fit a timed descent are
 compared with a scan of every height, and the quick search that rules out long lists of entries with
-the full one. A script drives the built program with every field typed, and with the slowest form
-that's known.
+the full one. A script drives the built program with every field typed, and with one of the
+slowest forms that are known.
 
 ## Where things are
 | File in src/ | What it has |

@@ -27,7 +27,7 @@ const every_field = [
 ]
 
 // A search for slow forms found this one, whose entries nearly fit. Each is a row and its value.
-const slowest_form = [
+const slow_form = [
   (10, "185.3"),
   (16, "11.6"),
   (3, "211.3"),
@@ -75,7 +75,7 @@ fn main() {
   if not saved.contains(`"crosswind_kt": -10.0`) { panic("it saved {saved}") }
 
   type_until(terminal, edit screen, "{delete}{down}".repeat(23), "17 fields are undetermined.")
-  for (row, value) in slowest_form {
+  for (row, value) in slow_form {
     keys = "{down.repeat(row)}{value}\r{up.repeat(row)}"
     type_until(terminal, edit screen, keys, value)
   }
