@@ -1,9 +1,10 @@
 # Notes
 
 ## Open questions about the spec
-- Should a typed Wind speed of 0 always be exact? Today it can count as rounded, like any entry. Time
-  to runway 2670.6, Wind angle -90, Distance 18.62, True airspeed 25.1 and Wind speed 0 leave a wind
-  of 0.03 kt, and so a Crab angle of -0.1° in a calm. Changing that would break rule 11, so it stays.
+- What should a reopened file show if no order of its entries gives its other values? That happens
+  if it was edited by hand, or was exported while a typed calm could still count as rounded, as with
+  a Crab angle of -0.1°. Showing the file's values as derived would break rules 2, 4 and 6. So the
+  file opens, the form shows what its entries give, and the notice says what differs from the file.
 
 ## Rules that must always hold
 1. A value that I typed stays exactly as I typed it, until I retype, clear or release it.
@@ -25,6 +26,8 @@
 11. Temperature, ISA deviation and Indicated airspeed are the *air fields*. If I type none of them,
     I get the same values, conflicts and offers as from a form without them, and the same file, byte
     for byte.
+12. A reopened entry has exactly the value that the file gives it.
+13. A file that's refused leaves nothing in the form, and stays as it was.
 
 ## Other rules
 - The form covers a straight descent along the runway's centerline in a steady wind, over flat
@@ -51,6 +54,7 @@
   only agrees with its sources. If several were rounded, there may be no such choice, and a small
   difference is reported as a conflict. Clearing an entry can bring that about too, or change which
   ones are exact, which can move a result that didn't name it.
+- A typed Wind speed of 0 is exact wherever the entries fit that way, whenever it was typed.
 - A selected entry that's not in a conflict lists the results that name it. It adds that clearing it
   would cause a conflict, if that would put an entry into one that isn't in one now. Otherwise it
   lists any other results that would change or become undetermined. Delete doesn't ask first.
@@ -80,4 +84,12 @@
   no wind direction or wind angle, and one that has no value is exported as null.
 - Directions share one north, true or magnetic. A derived north is 360°, and 0 can be typed too.
 - A time can be typed as 2:30, and is shown in seconds.
-- The form starts blank each time. An export is never read back.
+- Only a file that's named on the command line is opened, and so approach.json isn't by default.
+- The file doesn't say in which order its entries were typed. They reopen in the form's order if
+  that gives the file's other values, and otherwise in an order that does.
+- A reopened lesson counts as exported only if the form has just the file's values. Either way, `q`
+  doesn't ask until an entry changes.
+- A file's entry has to be a JSON number, written in any way, that's in its field's range and needs
+  no more places. A file that gives a name twice is refused, and so is a folder, a pipe or a device.
+  Unknown names outside `typed` are ignored, and aren't exported again.
+- A file whose entries conflict or are incomplete opens, and can't be exported until that's mended.
