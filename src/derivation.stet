@@ -88,6 +88,10 @@ pub fn Derivation.new() -> Derivation {
 
 pub fn Derivation.get(self, field: Field) -> Known? { @values[Int(field)] }
 
+pub fn Derivation.is_fixed(self, field: Field) -> Bool {
+  @get(field) is some(known) and known.rule is none
+}
+
 // Returns what's known once this field is fixed too, or fails with a Clash.
 pub fn Derivation.fixing(self, field: Field, amount: F64) -> Derivation {
   @given(field, Known { amount, sources: FieldSet.only(field) })
@@ -338,10 +342,6 @@ fn Derivation.learn(edit self, field: Field, found: Known) {
 }
 
 // The rest of this file defines the terms that the claims use.
-
-pub spec fn Derivation.is_fixed(self, field: Field) -> Bool {
-  @get(field) is some(known) and known.rule is none
-}
 
 // Whether the field was fixed or picked.
 pub spec fn Derivation.is_given(self, field: Field) -> Bool {

@@ -126,31 +126,61 @@ test "in a calm, any direction that's derived is the flight's own" (seed: u64) {
     others = shuffled_fields(edit rng).filter(field => field is not :airspeed | :wind_speed)
     given = others.first_items(3 + rng.below(6)) + [Field.airspeed, :wind_speed]
     filled = form_for(flight, given)
-
-    // A calm can be a wind of up to 0.05 kt, which turns a slow aircraft's nose by one step.
-    drift = (filled.value(:crab_angle) else 0).abs()
-    expect F64(drift) <= (10.0 * (0.05 / flight.knots).asin().to_degrees()).round()
     for field in [Field.runway_heading, :wind_direction, :wind_angle, :heading] {
       :derived(derived) = filled.cell(field) else continue
-      expect field.steps_between(field.amount(derived.steps), flight.amount(field))
-        < 0.5 + F64(drift)
+      expect field.steps_between(field.amount(derived.steps), flight.amount(field)) < 0.5
     }
   }
 }
 
-// The time was rounded, and as typed it leaves a crosswind of 0.03 kt. See the question in
-// NOTES.md.
-test "what rounding leaves of a calm can turn a slow aircraft's nose by one step" {
+// The time was rounded, and as typed it would leave a crosswind of 0.03 kt.
+const slow_in_a_calm: List<(Field, Str)> = [
+  (:time, "2670.6"),
+  (:wind_angle, "-90"),
+  (:distance, "18.62"),
+  (:airspeed, "25.1"),
+]
+
+test "a calm is exact whenever it's typed, so it doesn't turn a slow aircraft's nose" {
+  var entries = slow_in_a_calm + [each<(Field, Str)>((:runway_heading, "240"), (:heading, "240"))]
+  entries.insert(each(0..=5), (:wind_speed, "0"))
+  filled = form_with(entries)
+  expect filled.conflicts().is_empty() and shown(filled, :crab_angle) == "0.0"
+  expect shown(filled, :heading) == "240.0" and shown(filled, :runway_heading) == "240.0"
+  expect filled.sources(:crab_angle) == [:wind_speed]
+}
+
+test "a calm is still rounded if the entries fit no other way" {
+  filled = form_with(
+    slow_in_a_calm + [(:wind_speed, "0"), (:crab_angle, "-0.1"), (:runway_heading, "240")]
+  )
+  expect filled.conflicts().is_empty() and shown(filled, :heading) == "239.9"
+}
+
+test "a calm that can be exact in its turn leaves the earlier entries exact too" {
   filled = form_with([
-    (:time, "2670.6"),
-    (:heading, "331"),
-    (:wind_angle, "-90"),
-    (:distance, "18.62"),
-    (:airspeed, "25.1"),
+    (:ground_speed, "140"),
+    (:airspeed, "140"),
     (:wind_speed, "0"),
+    (:altitude, "2000"),
+    (:isa_deviation, "0"),
   ])
-  expect filled.conflicts().is_empty() and shown(filled, :crosswind) == "0.0"
-  expect shown(filled, :crab_angle) == "-0.1" and shown(filled, :runway_heading) == "331.1"
+  expect filled.sources(:indicated_airspeed) == [:altitude, :isa_deviation, :airspeed]
+}
+
+test "when a calm was typed makes no difference to any value" {
+  has_air = each(false, true)
+  var rng = random.new(each(0..5))
+  for _ in 0..100 {
+    flight = samples.Flight { ..random_flight(edit rng, has_air), wind_knots: 0.0 }
+    others = shuffled_fields(edit rng, has_air).filter(field => field is not :wind_speed)
+    given = others.first_items(3 + rng.below(9))
+    first = form_for(flight, [Field.wind_speed] + given)
+    last = form_for(flight, given + [Field.wind_speed])
+    expect last.conflicts().is_empty() == first.conflicts().is_empty()
+    if not last.conflicts().is_empty() { continue }
+    expect Field.all.all(field => last.value(field) == first.value(field))
+  }
 }
 
 test "retyping an entry replaces it" {

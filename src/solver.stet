@@ -16,6 +16,8 @@ const half_turn = 180 * Field.heading.scale.steps_per_unit
 
 pub data Entry { field: Field, steps: Int }
 
+const calm = Entry { field: :wind_speed, steps: 0 }
+
 // `sources` are the entries that produced the value, and `rule` was the last step.
 pub data Derived { steps: Int, sources: FieldSet, rule: Rule }
 
@@ -289,7 +291,27 @@ fn search(entries: [Entry]) -> Attempt {
     return :blames(fields_of(entries))
   }
 
-  fit(Derivation.new(), entries, 0)
+  fit_with_exact_calm(entries)
+}
+
+// Like `fit`, but a calm is exact wherever the entries fit that way, even if it was typed last.
+// Otherwise what rounding leaves of the other entries would blow as a light wind.
+fn fit_with_exact_calm(entries: [Entry]) -> Attempt {
+  claim if result is :fits(fitted) { fixes_only(fitted, entries) and fitted.obeys_all_rules() }
+  claim if result is :fits(fitted) {
+    every entry in entries { agrees(fitted, entry) }
+  }
+
+  in_order = fit(Derivation.new(), entries, 0)
+  if not entries.has(calm) { return in_order }
+  if in_order is :fits(found) and found.is_fixed(calm.field) { return in_order }
+
+  still_air = Derivation.new().fixing(calm.field, calm.amount()) catch _ {
+    panic("a calm fits by itself")
+  }
+
+  calm_first = fit(still_air, entries, 0)
+  if calm_first is :fits(_) { calm_first } else { in_order }
 }
 
 // Someone who types more values than are needed has had to round some of them. So the entries fit
