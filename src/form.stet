@@ -34,6 +34,23 @@ pub type Form { pub readonly entries: List<Entry>, solution: Solution }
 
 pub fn Form.new() -> Form { Form.of([]) }
 
+// Returns a form with these entries, in an order that gives these results if one can be found. The
+// results only choose the order, so the form never shows one that its entries don't give.
+pub fn Form.restored(entries: [Entry], results: [Entry]) -> Form {
+  proved require every entry in entries { entry.field.allows(entry.steps) }
+  proved require every first in entries {
+    every second in entries {
+      if first.field == second.field { first.steps == second.steps }
+    }
+  }
+
+  claim every field: Field {
+    result.typed(field) == entries.first_where(entry => entry.field == field)?.steps
+  }
+
+  Form.of(solver.order_giving(results, entries))
+}
+
 fn Form.of(take entries: List<Entry>) -> Form {
   proved require every entry in entries { entry.field.allows(entry.steps) }
   proved require every first in entries {

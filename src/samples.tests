@@ -182,3 +182,26 @@ pub fn form_of(entries: [Entry]) -> Form {
   for entry in entries { filled.enter(entry.field, entry.steps) }
   filled
 }
+
+// Fills a form as an instructor might, in any order. It types round numbers or the flight's own,
+// takes suggestions, and accepts some derived values as entries. Round numbers often lead to ties.
+pub fn random_setup(edit rng: random.Rng, has_air: Bool) -> Form {
+  flight = random_flight(edit rng, has_air)
+  (coarseness, eagerness) = (if rng.below(2) == 0 { 1 } else { 50 }, rng.below(4))
+  var filled = Form.new()
+  for field in shuffled_fields(edit rng, has_air) {
+    steps = if filled.value(field) is some(derived) {
+      if rng.below(4) < eagerness { derived } else { continue }
+    } else if filled.choice(field) is some((low, high)) {
+      if rng.below(2) == 0 { low } else { high }
+    } else {
+      unit = field.amount(coarseness)
+      field.round((flight.amount(field) / unit).round() * unit) else continue
+    }
+
+    filled.enter(field, steps)
+    if not filled.conflicts().is_empty() { filled.clear(field) }
+  }
+
+  filled
+}

@@ -1,10 +1,11 @@
 // Decides whether the entries fit together, and what they say about the other fields.
+import random
 import ./derivation { Clash, Derivation, Fork, Known, readers }
 import ./field_set { FieldSet }
 import ./fields { Field, air_fields }
 import ./rules { Rule }
 
-part dead_ends
+part dead_ends, reordering
 
 // Half a step, and a little more so that an exact tie can be rounded either way.
 const rounding = 0.500_001
@@ -291,26 +292,26 @@ fn search(entries: [Entry]) -> Attempt {
     return :blames(fields_of(entries))
   }
 
-  fit_with_exact_calm(entries)
+  fit_with_exact_calm(entries, 0)
 }
 
 // Like `fit`, but a calm is exact wherever the entries fit that way, even if it was typed last.
 // Otherwise what rounding leaves of the other entries would blow as a light wind.
-fn fit_with_exact_calm(entries: [Entry]) -> Attempt {
+fn fit_with_exact_calm(entries: [Entry], at: Int) -> Attempt {
   claim if result is :fits(fitted) { fixes_only(fitted, entries) and fitted.obeys_all_rules() }
   claim if result is :fits(fitted) {
     every entry in entries { agrees(fitted, entry) }
   }
 
-  in_order = fit(Derivation.new(), entries, 0)
-  if not entries.has(calm) { return in_order }
+  in_order = fit(Derivation.new(), entries, at)
+  if not entries[at..].has(calm) { return in_order }
   if in_order is :fits(found) and found.is_fixed(calm.field) { return in_order }
 
   still_air = Derivation.new().fixing(calm.field, calm.amount()) catch _ {
     panic("a calm fits by itself")
   }
 
-  calm_first = fit(still_air, entries, 0)
+  calm_first = fit(still_air, entries, at)
   if calm_first is :fits(_) { calm_first } else { in_order }
 }
 

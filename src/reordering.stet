@@ -1,0 +1,35 @@
+// Finds an order in which some entries give known results. The order decides which entries count as
+// exact, and an exported file doesn't record it.
+part of solver
+
+// The most that any of half a million drawn setups needed was 28.
+const max_orders = 200
+
+// Returns the entries in an order that gives these results, which is the one they came in if that
+// will do. The caller has to check it, since there may be no such order.
+pub fn order_giving(results: [Entry], entries: [Entry]) -> List<Entry> {
+  claim is_permutation(result, entries)
+
+  var order = copy entries, to_try = results + entries, rng = random.new(0)
+  for _ in 0..max_orders {
+    if gives(order, results) { break }
+
+    // The search starts after the results, so they have to agree but are never taken as exact.
+    :fits(found) = fit_with_exact_calm(to_try, results.size) else break
+    order = to_try[results.size..].sorted_by(entry => not found.is_fixed(entry.field))
+
+    // That order can still miss, mostly at a tie. One agrees with the value on either side, but
+    // which is shown depends on the last bit of the arithmetic, and so on the route taken to it.
+    rng.shuffle(edit to_try[results.size..])
+  }
+
+  order
+}
+
+fn gives(entries: [Entry], results: [Entry]) -> Bool {
+  :fits(found) = search(entries) else return false
+  results.all(
+    shown => found.get(shown.field) is some(known)
+      and shown.field.round(known.amount) == shown.steps
+  )
+}
