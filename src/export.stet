@@ -1,8 +1,12 @@
-// Writes a finished setup as a simulator's starting state. No other module can reach a file.
+// Writes a finished setup as a simulator's starting state, and reads one back. No other module can
+// reach a file.
 import io
 import json { Json }
 import ./fields { Field, air_fields }
 import ./form { Form }
+import ./solver { Entry }
+
+part lesson
 
 pub type Refusal = conflict | incomplete(missing: List<Field>)
 
@@ -170,8 +174,8 @@ spec fn is_exactly_or_absent(member: Tenths??, steps: Int?, places: Int) -> Bool
   steps is not none and is_exactly(written, steps, places)
 }
 
-// Each field's name in a StartingState, for the list of those that were typed.
-table key(field: Field) -> Text {
+// Each field's name in a StartingState.
+pub table key(field: Field) -> Text {
   :distance           => "distance_nm"
   :height             => "height_ft"
   :descent_angle      => "descent_angle_deg"

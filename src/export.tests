@@ -225,3 +225,132 @@ test "whatever is exported can be flown, even if entries were nearly right" {
 
   expect saved > 0 and refused > 0
 }
+
+fn reopened(contents: Str) -> Lesson {
+  io.save("in.json", contents)
+  open("in.json") else panic("it was just saved")
+}
+
+test "any exported setup reopens with the same entries, and exports the same file" {
+  has_air = each(false, true)
+  var rng = random.new(each(0..10)), saved = 0
+  for _ in 0..50 {
+    filled = if rng.below(2) == 0 {
+      samples.random_setup(edit rng, has_air)
+    } else {
+      given = shuffled_fields(edit rng, has_air)
+      form_for(random_flight(edit rng, has_air), given[..10 + rng.below(given.size - 9)])
+    }
+
+    if refusal(filled) is not none { continue }
+    file = exported(filled)
+    lesson = reopened(file)
+    expect Field.all.all(field => lesson.form.typed(field) == filled.typed(field))
+    expect lesson.differing.is_empty() and exported(lesson.form) == file
+    saved += 1
+  }
+
+  expect saved > 20
+}
+
+fn with_only(field: Field, value: Str) -> Text {
+  `{"` + key(field) + `": ` + value + `, "typed": ["` + key(field) + `"]}`
+}
+
+test "an entry can be at either end of its field's range, and no further" {
+  field = each(Field.all)
+  (steps, outward) = each((field.scale.low, -1), (field.scale.high, 1))
+  expect reopened(with_only(field, field.number(steps))).form.entries == [Entry { field, steps }]
+  expect reopened(with_only(field, field.number(steps + outward))) fails Flaw.bad_value(_)
+}
+
+test "an entry is read exactly, however its number is written" {
+  number = each("5.1", "5.10", "5.1000000000000000000000", "51e-1", "0.51E1")
+  expect reopened(with_only(:distance, number)).form.typed(:distance) == 510
+}
+
+test "an entry that couldn't be typed is refused, and never rounded" {
+  value =
+    each("5.001", "5.1000000000000000000001", "1e400", `"5"`, `"5.0000000000000000"`, "true", "[5]")
+  expect reopened(with_only(:distance, value)) fails Flaw.bad_value(:distance)
+}
+
+test "a file needs to be one object, with a list of fields that have values" {
+  expect reopened(each("", `{"typed": []} {}`, `{"typed": [], "typed": []}`)) fails Flaw.not_json(_)
+  expect reopened(
+    each("5", `[{"typed": []}]`, `{"typed": null}`, `{"typed": "distance_nm"}`)
+  ) fails Flaw.no_typed_list
+  expect reopened(`{"typed": [7]}`) fails Flaw.unknown("7")
+  expect reopened(`{"typed": ["typed"]}`) fails Flaw.unknown(`"typed"`)
+  expect reopened(`{"height_ft": 9, "typed": ["height_ft", "height_ft"]}`) fails Flaw.repeated(
+    :height
+  )
+  expect reopened(each(with_only(:height, "null"), `{"typed": ["height_ft"]}`)) fails Flaw.no_value(
+    :height
+  )
+}
+
+test "a byte-order mark, unknown names and the order of the typed list make no difference" {
+  lesson = reopened(
+    "\u{feff}"
+      + `{"typed": ["height_ft", "runway_heading_deg"], "flaps": [1], `
+      + `"height_ft": 9, "runway_heading_deg": 0}`
+  )
+  other = reopened(
+    `{"height_ft": 9, "runway_heading_deg": 0, "typed": ["runway_heading_deg", "height_ft"]}`
+  )
+  expect lesson.form.entries == other.form.entries and lesson.differing.is_empty()
+  expect lesson.form.typed(:runway_heading) == 0
+}
+
+test "a value that the entries don't give is never shown, and is reported" {
+  file = exported(form_with(calm))
+  (field, before, after) = each(
+    (Field.height, "1592", each("2000", "1592.5", "null", `"high"`)),
+    (Field.wind_direction, `"wind_direction_deg": null`, `"wind_direction_deg": 90`),
+    (Field.wind_angle, `"wind_angle_deg": null`, `"wind_angle_deg": "none"`),
+  )
+  lesson = reopened(file.replace(before, after))
+  expect lesson.differing == [field] and exported(lesson.form) == file
+}
+
+test "entries that conflict are opened as they are, and can't be exported" {
+  file = exported(form_with(calm + [(:height, "1592")])).replace("1592", "2000")
+  lesson = reopened(file)
+  expect lesson.form.typed(:height) == 2000 and lesson.form.typed(:distance) == 500
+  expect exported(lesson.form) fails Refusal.conflict
+}
+
+// An earlier version wrote this, when a typed calm could count as rounded.
+const turned_by_a_calm = `{"distance_nm": 18.62, "height_ft": 5929, "descent_angle_deg": 3.00, `
+  + `"time_to_runway_s": 2670.6, "ground_speed_kt": 25.1, "descent_rate_fpm": 133, `
+  + `"runway_elevation_ft": 400, "altitude_ft": 6329, "true_airspeed_kt": 25.1, `
+  + `"runway_heading_deg": 240.0, "wind_direction_deg": 150.0, "wind_speed_kt": 0.0, `
+  + `"wind_angle_deg": -90.0, "headwind_kt": 0.0, "crosswind_kt": 0.0, "crab_angle_deg": -0.1, `
+  + `"aircraft_heading_deg": 239.9, "typed": ["distance_nm", "descent_angle_deg", `
+  + `"time_to_runway_s", "runway_elevation_ft", "true_airspeed_kt", "runway_heading_deg", `
+  + `"wind_speed_kt", "wind_angle_deg"]}`
+
+test "an old lesson whose calm turned the nose opens with that calm exact" {
+  lesson = reopened(turned_by_a_calm)
+  expect lesson.form.entries.size == 8 and refusal(lesson.form) is none
+  expect lesson.form.value(:crab_angle) == 0 and lesson.differing == [:crab_angle, :heading]
+}
+
+test "a file that isn't there is no lesson, and one that can't be read is refused" {
+  io.save("in.json", with_only(:height, "9"))
+  expect open("new.json") is none and open("in.json/new.json") is none
+
+  io.make_folders("folder")
+  expect open("folder") fails Flaw.unreadable(_)
+  expect open("/dev/null") fails Flaw.unreadable(_)
+
+  Fs.denied.push("in.json")
+  expect open("in.json") fails Flaw.unreadable(_)
+}
+
+test "no damage to a file makes opening it panic" (changes: [(u16, u8); 2]) {
+  var contents = exported(form_with(calm)).into_bytes()
+  for (at, byte) in changes { contents[at % contents.size] = byte }
+  _ = read_lesson(contents) catch _ {}
+}
