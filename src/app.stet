@@ -1,7 +1,7 @@
 // The state of the interface, and what the instructor can do to it. This module knows nothing about
 // the screen or the keys.
 import io
-import ./export { Refusal }
+import ./export { Flaw, Refusal }
 import ./fields { BadValue, Field }
 import ./form { Form, Offer, SideEffect }
 import ./solver { Entry }
@@ -16,8 +16,10 @@ pub type Mode =
   | releasing(Menu)
   | asking(Question)
 
-// What the last action did, or why it was refused.
+// What the last action did, or why it was refused. Before the first, it's what became of the file.
 pub type Notice =
+  | opened(file: Text, differing: List<Field>)
+  | not_opened(file: Text, Flaw)
   | refused(Field, BadValue)
   | cleared(Field, steps: Int)
   | nothing_to_clear(Field)
@@ -38,15 +40,18 @@ pub type Action =
   | agree
   | quit
 
+const first_field = Field.distance
+
 pub type App {
   pub readonly file: Path,
   pub readonly form: Form,
-  pub readonly selected: Field = :distance,
+  pub readonly selected: Field = first_field,
   pub readonly side_effect: SideEffect? = none,  // of clearing the selected field
   pub readonly mode: Mode = :browsing,
   pub readonly notice: Notice? = none,
   pub readonly has_quit: Bool = false,
-  last_export: List<Entry>? = none,
+  last_export: List<Entry>? = none,  // the entries that were last written or opened
+  has_other_results: Bool = false,   // whether the file's other values aren't what those give
 }
 
 pub fn App.new(file: Path) -> App {
@@ -55,8 +60,24 @@ pub fn App.new(file: Path) -> App {
   App { file, form: Form.new() }
 }
 
-// Whether the file was written from the entries as they are now.
-pub fn App.is_exported(self) -> Bool { @last_export == @form.entries }
+// Starts with the lesson that's in the file, or else with a blank form.
+pub fn App.open(file: Path) -> App {
+  lesson = (export.open(file) catch flaw {
+    return App { file, form: Form.new(), notice: :not_opened(file.display(), flaw) }
+  }) else return App.new(file)
+
+  App {
+    file,
+    form: lesson.form,
+    side_effect: lesson.form.side_effect(first_field),
+    notice: :opened(file.display(), lesson.differing),
+    last_export: lesson.form.entries,
+    has_other_results: not lesson.differing.is_empty(),
+  }
+}
+
+// Whether the file has the form as it is now.
+pub fn App.is_exported(self) -> Bool { @last_export == @form.entries and not @has_other_results }
 
 pub fn App.apply(edit self, action: Action) {
   // Only the entry that the instructor is acting on can change.
@@ -174,7 +195,7 @@ fn App.browse(edit self, action: Action) {
     :clear | :erase => @clear(@selected)
     :release => @open_offers()
     :export => @export(may_replace: false)
-    :quit if @form.entries.is_empty() or @is_exported() => @has_quit = true
+    :quit if @form.entries.is_empty() or @last_export == @form.entries => @has_quit = true
     :quit => @mode = :asking(:discard_entries)
     :cancel | :agree => {}
   }
@@ -267,6 +288,7 @@ fn App.export(edit self, may_replace: Bool) {
   }
 
   @last_export = @form.entries
+  @has_other_results = false
 }
 
 fn App.move(edit self, rows: Int) {

@@ -8,7 +8,7 @@ pub data Lesson { form: Form, differing: List<Field> }
 // Why a file is refused.
 pub type Flaw =
   | unreadable(reason: Text)
-  | not_json(reason: Text)
+  | not_json(reason: Text)  // such as "must be JSON, but is empty"
   | no_typed_list
   | unknown(name: Text)  // The name is written as JSON, since it may not be a string.
   | repeated(Field)
@@ -17,6 +17,8 @@ pub type Flaw =
 
 // Returns none if there's no such file.
 pub fn open(file: Path) -> Lesson? fails Flaw {
+  claim never uses files except [files.read]
+
   contents = {
     // Reading a pipe or a device might never end.
     kind = try io.stat(file)?.kind
@@ -30,7 +32,7 @@ pub fn open(file: Path) -> Lesson? fails Flaw {
 }
 
 fn read_lesson(contents: [u8]) -> Lesson fails Flaw {
-  state = json.parse(contents) catch problem { fail Flaw.not_json("{problem}") }
+  state = json.parse(contents) catch problem { fail Flaw.not_json("{problem.reason}") }
   typed = typed_fields(state)
   var entries = List<Entry>(), results = List<Entry>()
   for field in Field.all {

@@ -14,11 +14,11 @@ import ./view
 // Only a key leads to an action, and only an action to a file, so their claims cover every write.
 claim never uses App.apply except [keys.press]
 claim never uses export.save except [App.apply]
-claim never uses files except [export.save]
+claim never uses files except [export.save, export.open]
 
 // Sets up a simulated approach to a runway.
 data Options {
-  file: cli.File?,  // where to export the starting state (default: approach.json)
+  file: cli.File?,  // a lesson to reopen, and to export to (default: export to approach.json)
 }
 
 Options is cli.Cli { file as "FILE" }
@@ -43,7 +43,12 @@ fn run_on_screen(edit app: App) -> ui.Ending {
 
 fn main() -> u8 {
   options = cli.read<Options>("approach") catch e { return cli.report(e) }
-  var app = App.new(options.file?.path() else "approach.json")
+  var app = if options.file is some(file) {
+    App.open(file.path())
+  } else {
+    App.new("approach.json")
+  }
+
   ending = run_on_screen(edit app) catch e {
     return io.report(1, "approach: can't use the terminal: {e}")
   }

@@ -1,4 +1,5 @@
 // These tests run the real main on a fake terminal. Time is simulated, so waiting takes no time.
+import io
 import sockets { FakeSignals }
 import system { FakeDisk, FakeEnv, FakeLog, FakeStdin, FakeStdout }
 import unix { FakeTerminal }
@@ -36,4 +37,25 @@ test "the terminal is put back after SIGTERM" {
 test "it says so if there's no terminal" {
   Terminal.attached = false
   expect main() == 1 and Log.lines.any(line => line.contains("can't use the terminal"))
+}
+
+const lesson = `{"runway_heading_deg": 170.0, "typed": ["runway_heading_deg"]}`
+
+test "the file on the command line is opened, and isn't changed" {
+  run_as_written()
+  io.save("lesson.json", lesson)
+  Env.arguments = ["lesson.json"]
+  Stdin.after(1s, "q")
+  expect main() == 0 and Stdout.out.contains("Opened") and Stdout.out.contains("170.0")
+  expect io.read_text("lesson.json") == lesson
+}
+
+test "with no argument or no such file, the form is blank and has no notice" {
+  run_as_written()
+  io.save("approach.json", lesson)
+  Env.arguments = each<List<Text>>([], ["new.json"])
+  Stdin.after(1s, "q")
+  expect main() == 0 and Stdout.out.contains("undetermined")
+  expect not ["170.0", "typed", ".json"].any(text => Stdout.out.contains(text))
+  expect io.list_names(".") == ["approach.json"]
 }

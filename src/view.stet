@@ -171,6 +171,6 @@ fn question(title: Str, text: Str) {
 
 fn notice_line(app: App) {
   notice = app.notice else return ui.label("")
-  is_refusal = notice is :refused(_, _) | :not_exported(_) | :not_saved(_)
+  is_refusal = notice is :not_opened(_, _) | :refused(_, _) | :not_exported(_) | :not_saved(_)
   ui.text(wording.notice(notice), style: if is_refusal { alarm } else { Style {} })
 }

@@ -1,5 +1,6 @@
 // These tests type into the view and read its screen, with no terminal.
 import io
+import json
 import random
 import system { FakeDisk }
 import ./derivation { Known }
@@ -766,11 +767,10 @@ test "the two airspeeds give the ISA deviation, unless it would be out of range"
   expect shows(screen, "ISA deviation would be 148.0°C")
 }
 
-fn offers_after(typed: Str) -> List<Text> {
-  screen_after([typed, "r"])
-    .split_text("│")
-    .filter(part => part.contains("→"))
-    .map(part => "{part.trim()}")
+fn offers_after(typed: Str) -> List<Text> { offers_on(screen_after([typed, "r"])) }
+
+fn offers_on(screen: Str) -> List<Text> {
+  screen.split_text("│").filter(part => part.contains("→")).map(part => "{part.trim()}")
 }
 
 test "the air gives no height, but conflicts with one that doesn't fit it" {
@@ -872,6 +872,152 @@ test "q asks first only if entries would be lost" {
   expect not quits_after(calm + "6\rq") and not quits_after("5\rqny")
   expect shows(screen_after(["5\rq"]), "These entries haven't been exported.")
   expect quits_after("5\rqy")
+}
+
+// Exports these entries to lesson.json, and returns the file.
+fn export_lesson(entries: [(Field, Str)]) -> Text {
+  var app = App.new("lesson.json"), session = ui.Session.new((80, 24))
+  _ = press(edit session, edit app, typing(entries) + "xy")
+  io.read_text("lesson.json")
+}
+
+// Starts again with lesson.json, and returns the screen after these keys.
+fn reopened(typed: Str = "") -> Text {
+  var app = App.open("lesson.json"), session = ui.Session.new((80, 24))
+  press(edit session, edit app, typed)
+}
+
+fn quits_when_reopened(typed: Str) -> Bool {
+  var app = App.open("lesson.json"), session = ui.Session.new((80, 24))
+  _ = press(edit session, edit app, typed)
+  session.has_quit()
+}
+
+fn rows(screen: Str) -> List<Text> { Field.all.map(field => row(screen, field)) }
+
+test "a reopened lesson is the form that was exported, and exports the same file" {
+  file = export_lesson(hot_and_high)
+  screen = reopened()
+  expect shows(screen, "Opened lesson.json.") and shows(screen, "This setup was saved.")
+  expect rows(screen) == rows(screen_after([typing(hot_and_high)]))
+  expect Field.all.filter(field => row(screen, field).ends_with("typed"))
+    == hot_and_high.map(entry => entry.0)
+  expect_derived(screen, [(:altitude, "7026 ft"), (:airspeed, "162.7 kt")])
+  expect undetermined(screen) == [:wind_direction, :wind_angle]
+  expect quits_when_reopened("q")
+
+  expect shows(reopened("x"), "lesson.json already exists.")
+  var app = App.open("lesson.json"), session = ui.Session.new((80, 24))
+  io.save("lesson.json", "mine")
+  _ = press(edit session, edit app, "xy")
+  expect io.read_text("lesson.json") == file
+}
+
+test "a reopened entry can be retyped, which changes the form and not the file" {
+  file = export_lesson(hot_and_high)
+  colder = at(:temperature, "10\r")
+  screen = reopened(colder)
+  expect_derived(screen, [(:isa_deviation, "5.8°C"), (:airspeed, "157.2 kt"), (:time, "114.5 s")])
+  expect shows(screen, "Press x to export.") and io.read_text("lesson.json") == file
+  expect shows(reopened(colder + "q"), "These entries haven't been exported.")
+  expect not quits_when_reopened(colder + "q") and quits_when_reopened("\r\rq")
+}
+
+test "clearing a reopened entry clears what relied on it" {
+  _ = export_lesson(hot_and_high)
+  screen = reopened(delete)
+  expect undetermined(screen) == [
+    :distance,
+    :height,
+    :time,
+    :ground_speed,
+    :descent_rate,
+    :altitude,
+    :airspeed,
+    :wind_direction,
+    :wind_angle,
+  ]
+  expect_derived(screen, [(:isa_deviation, "25.8°C")])
+}
+
+test "reopened entries are older than a new one, however the file is laid out" {
+  file = export_lesson([
+    (:height, "2000"),
+    (:descent_angle, "3"),
+    (:elevation, "400"),
+    (:airspeed, "140"),
+    (:runway_heading, "240"),
+    (:wind_direction, "210"),
+    (:wind_speed, "20"),
+  ])
+  io.save("lesson.json", each(file, json.sort_keys(file) else panic("it's JSON")))
+  expect_derived(reopened(), [
+    (:distance, "6.28 NM"),
+    (:ground_speed, "122.3 kt"),
+    (:crosswind, "-10.0 kt"),
+    (:heading, "235.9°"),
+  ])
+  expect shows(reopened(select(:temperature)), "Undetermined, and optional.")
+  expect clashing(reopened("5\r")) == [:distance, :height, :descent_angle]
+  expect offers_on(reopened("5\rr"))
+    == ["Height 2000 ft → 1592 ft", "Descent angle 3.00° → 3.77°", "Distance 5.00 NM → 6.28 NM"]
+  expect shows(reopened("5\rx"), "Not exported: the setup has a conflict.")
+}
+
+test "a file that's refused gives a blank form and says why, and is left as it was" {
+  file = export_lesson(hot_and_high)
+  also_typed = `"typed": [`
+  distance_rule = "distance_nm has to be a number from 0.01 to 999999.99 NM, in steps of 0.01 NM."
+  (contents, reason) = each<(Text, Text)>(
+    ("", "it must be JSON, but is empty."),
+    ("hello", "it must be JSON, but has a syntax error at byte 0."),
+    (each("[1, 2]", `{"distance_nm": 5}`), `it isn't a JSON object with a "typed" list.`),
+    (
+      file.replace(also_typed, also_typed + `"flaps",`),
+      `it lists "flaps" as typed, which isn't a field.`,
+    ),
+    (
+      file.replace(also_typed, also_typed + json.quote("a".repeat(500)) + ","),
+      `a… as typed, which isn't a field.`,
+    ),
+    (
+      file.replace(also_typed, also_typed + `"distance_nm",`),
+      "it lists distance_nm as typed more than once.",
+    ),
+    (
+      file.replace(also_typed, also_typed + `"wind_direction_deg",`),
+      "wind_direction_deg is typed, but has no value.",
+    ),
+    (file.replace("5.00", each("-5", "5.001", `"five"`)), distance_rule),
+  )
+  io.save("lesson.json", contents)
+  screen = reopened()
+  expect shows(screen, "Can't open lesson.json:") and shows(screen, reason)
+  expect undetermined(screen) == Field.all and quits_when_reopened("q")
+  expect shows(reopened(calm + "x"), "lesson.json already exists.")
+  expect io.read_text("lesson.json") == contents
+}
+
+test "so does a file that can't be read" {
+  _ = export_lesson(hot_and_high)
+  Fs.denied.push("lesson.json")
+  screen = reopened()
+  expect shows(screen, "Can't open lesson.json: access is denied.")
+  expect undetermined(screen) == Field.all
+}
+
+test "a file whose other values don't follow from its entries says so, and isn't called saved" {
+  file = export_lesson(hot_and_high)
+  (before, after, difference) = each(
+    ("7026", "7000", "Altitude differs"),
+    ("162.7", "160", "Ground speed and True airspeed differ"),
+    ("5.00", "6", "6 fields differ"),
+  )
+  io.save("lesson.json", file.replace(before, after))
+  screen = reopened()
+  expect shows(screen, "Opened lesson.json, but {difference} from the file.")
+  expect shows(screen, "Press x to export.") and quits_when_reopened("q")
+  expect shows(reopened("xy"), "This setup was saved.") and shows(reopened(), "Opened lesson.json.")
 }
 
 const likely_keys = [

@@ -1,17 +1,23 @@
 // The sentences that the screen shows.
 import ./app { Notice }
 import ./derivation { Clash, Known }
-import ./export
+import ./export { Flaw }
 import ./fields { BadValue, Field, air_fields }
 import ./form { Form, Offer, SideEffect }
 import ./rules { Rule, air_ceiling, air_floor }
 
 const max_hints = 3
 
+// A file can list a name of any length, so a notice quotes only this many bytes of one.
+const longest_name = 40
+
 const air_range = "from {air_floor} to {air_ceiling} ft"
 
 pub fn notice(event: Notice) -> Text {
   match event {
+    :opened(file, []) => "Opened {file}."
+    :opened(file, differing) => "Opened {file}, but {differences(differing)} from the file."
+    :not_opened(file, problem) => "Can't open {file}: {flaw(problem)}."
     :refused(field, problem) => bad_value(field, problem)
     :cleared(field, steps) => "Cleared {field.label}, which was {field.with_unit(steps)}."
     :nothing_to_clear(field) => "{field.label} isn't typed, so there's nothing to clear."
@@ -22,6 +28,28 @@ pub fn notice(event: Notice) -> Text {
     :not_exported(:incomplete(missing)) => "Not exported: {undetermined(missing)}"
     :not_saved(reason) => "Not exported: the file can't be written: {reason}."
   }
+}
+
+fn differences(differing: [Field]) -> Text {
+  if differing.size > 3 { return "{differing.size} fields differ" }
+  "{labels(differing)} {if differing.size == 1 { "differs" } else { "differ" }}"
+}
+
+fn flaw(problem: Flaw) -> Text {
+  match problem {
+    :unreadable(reason) => reason
+    :not_json(reason) => "it {reason}"
+    :no_typed_list => `it isn't a JSON object with a "typed" list`
+    :unknown(name) => "it lists {shortened(name)} as typed, which isn't a field"
+    :repeated(field) => "it lists {export.key(field)} as typed more than once"
+    :no_value(field) => "{export.key(field)} is typed, but has no value"
+    :bad_value(field) =>
+      "{export.key(field)} has to be a number {range(field)}, in steps of {field.with_unit(1)}"
+  }
+}
+
+fn shortened(name: Str) -> Text {
+  if name.size <= longest_name { name } else { "{name.first_bytes(longest_name)}…" }
 }
 
 fn bad_value(field: Field, problem: BadValue) -> Text {
