@@ -62,6 +62,20 @@ pub fn App.new(file: Path) -> App {
 
 // Starts with the lesson that's in the file, or else with a blank form.
 pub fn App.open(file: Path) -> App {
+  claim never uses files except [files.read]
+  claim result.file == file and result.knows_side_effect()
+
+  // The form is the lesson's, or else nothing of the file is in it.
+  claim result.form.entries.is_empty() or result.notice is some(:opened(_, _))
+  claim if export.open failed _ { result.notice is some(:not_opened(_, _)) }
+  claim if result.notice is some(:opened(_, differing)) {
+    result.last_export == result.form.entries
+      and result.is_exported() == differing.is_empty()
+      and any export.open(path) returned some(lesson) {
+        path == file and identical(result.form, lesson.form) and differing == lesson.differing
+      }
+  }
+
   lesson = (export.open(file) catch flaw {
     return App { file, form: Form.new(), notice: :not_opened(file.display(), flaw) }
   }) else return App.new(file)
@@ -143,6 +157,7 @@ pub fn App.apply(edit self, action: Action) {
 
   // Entries count as exported just when they've been saved.
   claim @last_export == if export.save returned _ { some(@form.entries) } else { old @last_export }
+  claim @has_other_results == (old @has_other_results and not export.save returned _)
 
   // It doesn't quit with entries that weren't exported, unless the instructor agrees to that.
   claim if @has_quit and not old @has_quit {

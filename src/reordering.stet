@@ -10,17 +10,19 @@ const max_orders = 200
 pub fn order_giving(results: [Entry], entries: [Entry]) -> List<Entry> {
   claim is_permutation(result, entries)
 
-  var order = copy entries, to_try = results + entries, rng = random.new(0)
+  var order = copy entries, to_try = copy entries, rng = random.new(0)
   for _ in 0..max_orders {
+    invariant is_permutation(order, entries) and is_permutation(to_try, entries)
+
     if gives(order, results) { break }
 
     // The search starts after the results, so they have to agree but are never taken as exact.
-    :fits(found) = fit_with_exact_calm(to_try, results.size) else break
-    order = to_try[results.size..].sorted_by(entry => not found.is_fixed(entry.field))
+    :fits(found) = fit_with_exact_calm(results + copy to_try, results.size) else break
+    order = to_try.sorted_by(entry => not found.is_fixed(entry.field))
 
     // That order can still miss, mostly at a tie. One agrees with the value on either side, but
     // which is shown depends on the last bit of the arithmetic, and so on the route taken to it.
-    rng.shuffle(edit to_try[results.size..])
+    rng.shuffle(edit to_try)
   }
 
   order
