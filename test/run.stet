@@ -50,7 +50,8 @@ const slow_form = [
   (6, "2433"),
 ]
 
-fn main() {
+// Starts the program with lesson.json as its argument.
+fn start() -> exec.Child {
   program = settings.program("PROGRAM") else panic("PROGRAM isn't set")
   options = exec.Start {
     input: :terminal,
@@ -61,6 +62,31 @@ fn main() {
   }
 
   :started(child) = exec.start("{program} lesson.json", options) else panic("it didn't start")
+  child
+}
+
+fn quit(child: exec.Child, terminal: net.Conn) {
+  // Read to the end, since it can't end while the terminal's buffer is full.
+  terminal.add("q".bytes)
+  while tasks.limit_waits(20s, () => terminal.next()) is not none {}
+  if not exec.wait_for_end(child) is :exited(0) { panic("it didn't end cleanly") }
+}
+
+// Opens the lesson that was left, and exports it again.
+fn reopen() {
+  exported = io.read_text("lesson.json")
+  child = start()
+  terminal = Exec.stream(child, :input) else panic("it has no terminal")
+  var screen = tui.Pane.new(80, 24, 0)
+  type_until(terminal, edit screen, "", "Opened lesson.json.")
+  type_until(terminal, edit screen, "x", "lesson.json already exists.")
+  terminal.add("y".bytes)
+  quit(child, terminal)
+  if io.read_text("lesson.json") != exported { panic("it exported another file") }
+}
+
+fn main() {
+  child = start()
   terminal = Exec.stream(child, :input) else panic("it has no terminal")
   var screen = tui.Pane.new(80, 24, 0)
   type_until(terminal, edit screen, "", "Distance")
@@ -82,9 +108,6 @@ fn main() {
 
   type_until(terminal, edit screen, "r", "Wind direction 106.9° → 107.0°")
   type_until(terminal, edit screen, "\rxy", "This setup was saved.")
-
-  // Read to the end, since it can't end while the terminal's buffer is full.
-  terminal.add("q".bytes)
-  while tasks.limit_waits(20s, () => terminal.next()) is not none {}
-  if not exec.wait_for_end(child) is :exited(0) { panic("it didn't end cleanly") }
+  quit(child, terminal)
+  reopen()
 }
