@@ -10,8 +10,8 @@ them for release.
     stet build
     tmp/main lesson.json
 
-The argument is the file to export to, and is approach.json if it's left out. The screen is laid out
-for a terminal of at least 80 by 24.
+The argument is the file to export to, and is reopened if it exists. Without one, the form starts
+blank and exports to approach.json. The screen is laid out for a terminal of at least 80 by 24.
 
 | Key | What it does |
 |-|-|
@@ -21,7 +21,7 @@ for a terminal of at least 80 by 24.
 | Delete, Backspace | Clears the entry |
 | `r` | Lists the entries that conflict, why, and what each would become if you released it |
 | `x` | Exports, and asks before it replaces a file |
-| `q` | Quits, and asks first if the entries weren't exported. Ctrl-C doesn't ask |
+| `q` | Quits, and asks first if the entries aren't in the file. Ctrl-C doesn't ask |
 
 Try Distance 5 and Descent angle 3, which give a Height of 1592 ft. Type 2000 over that, press `r`,
 and release Distance, which becomes 6.28 NM. Add Runway elevation 400, True airspeed 140, Runway
@@ -29,6 +29,25 @@ heading 240 and Wind speed 0, and press `x`.
 
 The file is one JSON object. It has each field as the screen shows it, under a name with its unit,
 such as `"distance_nm": 6.28`, and a list of the fields that were `"typed"`.
+
+## Reopening a lesson
+Quit, and name the file again:
+
+    tmp/main lesson.json
+
+The notice says "Opened lesson.json.", and the form is as you exported it. To give that lesson
+another wind, type Wind direction 210 and Wind speed 20, and press `x` and then `y`. The file
+doesn't change until that `y`. To keep the old lesson too, copy the file first, and open the copy.
+
+- The reopened entries are like any others, and count as older than those that you type next. The
+  file doesn't record their order, so the form looks for one that gives the file's other values.
+- **Results always come from the entries.** If the file has other values, the notice says which, as
+  in "Opened lesson.json, but Altitude differs from the file." That can happen if it was edited by
+  hand. Rarely, it happens to an older lesson with a Wind speed of 0, which used to count as rounded
+  and is now exact wherever the entries fit that way.
+- The form starts blank, with a notice of what's wrong, if the file can't be read, isn't one JSON
+  object with a `"typed"` list, or lists a field that's unknown, repeated, or without a number that
+  you could type. Spacing and the order of names don't matter.
 
 ## Indicated airspeed and temperature
 In a blank form, try Distance 5, Descent angle 3, Runway elevation 5434, Temperature 30, Indicated
@@ -124,14 +143,20 @@ suggest a runway heading for them, and such a setup is incomplete, so it can't b
 
 **The file**
 - It's written only at `x`, or at `y` when you're asked about replacing it, and only that `y` can
-  replace one. Nothing else in the program uses a file.
+  replace one. Nothing else in the program uses a file, except that opening reads one.
 - Nothing is written while there's a conflict or a needed field has no value. Otherwise `x` tries to
   write it, unless you're in a draft or a dialog.
 - A JSON reader finds in it the values that the form has at that key, each with its field's places,
   and a name for each typed field. How those names are spelled is only tested.
 - If Temperature, ISA deviation or Indicated airspeed is typed, it has a value for all three. If
   none is, it has none, and that it's then byte for byte the file of earlier versions is only tested.
-- The action for `q` doesn't quit with entries that weren't saved, unless you agree to that.
+- The action for `q` doesn't quit with entries that weren't saved or opened, unless you agree.
+- Once a file is opened, the entries are just the fields that it lists as typed, each with exactly
+  the file's number. So has each result, or else it's counted as differing and the setup isn't
+  counted as exported. A file that's refused leaves no entry in the form.
+- It's only tested that the command line's file is opened, which files are refused, what the notice
+  says, and that an exported lesson reopens with the same results. The search for its order gives up
+  after 200 tries, and the most that half a million drawn setups needed was 28.
 
 The proofs assume the claims of Stet's libraries, and say nothing of a key at which the program
 panics. That solving and drawing don't panic is only tested, as is the view's passing on of keys.
@@ -140,16 +165,16 @@ The limit on files, to approach.json and the one on the command line, is checked
 ## What's only tested
 Besides what's named above, the fields' ranges, the sentences, the dots that mark a result's
 sources, that either suggested value can be typed without a conflict, that entries which fit do so
-in any order, and that the form fills in all that it can. Where a rule has two answers and you've
-typed neither, the step that chooses one is proved to do so only if the other leads to a clash, but
-that no result is ever a guess is only tested.
+in any order, that a calm is exact wherever it can be, and that the form fills in all that it can.
+Where a rule has two answers and you've typed neither, the step that chooses one is proved to do so
+only if the other leads to a clash, but that no result is ever a guess is only tested.
 
 Generated flights are worked out by a separate vector model, and compared with each rule and with
 the form. Each formula that's shown in symbols is read and worked out for one such flight, and
 exported files are checked against the textbook equations. The flights that fit a timed descent are
 compared with a scan of every height, and the quick search that rules out long lists of entries with
 the full one. A script drives the built program with every field typed, and with one of the
-slowest forms that are known.
+slowest forms that are known, which it then reopens.
 
 ## Where things are
 | File in src/ | What it has |
@@ -159,5 +184,6 @@ slowest forms that are known.
 | proofs/digits | Why numbers are read and shown exactly |
 | derivation, field_set | What follows from exact values, and from which of them |
 | solver, dead_ends | Rounding and conflicts, and a quick way to show that entries don't fit |
-| form, export | The entries, their results and the offers, and the file |
+| reordering | An order of the entries that gives a file's results |
+| form, export, lesson | The entries, their results and the offers, and writing and reading the file |
 | app, keys, view, wording, main | The interface |
