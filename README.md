@@ -102,8 +102,8 @@ suggest a runway heading for them, and such a setup is incomplete, so it can't b
 **What you type**
 - An action changes only the entry that you're acting on. That entry gets a new value only from what
   you typed, and never goes away without a notice of what it was. Only Enter, Delete, Backspace and
-  the keys that move can change one. Which of those does what, and putting a draft together from its
-  keys, are only tested.
+  the keys that move can change one. Which of those does what, and collecting the characters that
+  you type, are only tested.
 - An action that changes no entry's value changes no result.
 - A number is stored exactly as you wrote it, or refused. Every number that's in the field's range
   and fits its places is accepted, and so is every value in range as the form shows it.
@@ -111,52 +111,65 @@ suggest a runway heading for them, and such a setup is incomplete, so it can't b
   you're editing it, the text of its row has its value and unit, if it has a value, and says whether
   it's typed, derived or undetermined. Laying the rows out on the screen is only tested.
 
-**Results and conflicts**
-- The results are always the solver's answer for the entries that are there now, so nothing is kept
-  from one that was cleared. Solving always ends.
-- A result is what its rule gives, rounded. It names at least one entry, and all those behind that
-  rule's inputs, but never an entry in a conflict or a field that isn't typed. That it names no more
-  than it needs is only tested.
-- A derived Temperature, ISA deviation or Indicated airspeed names one of those three that you
-  typed, so none has a value until you type one. That the entries it names are enough to fix the
-  temperature rests on the rules being right, which is only tested.
-- Every amount that goes into a result is exactly as you typed it, or is a rule's answer. So a
-  result that uses the unrounded amount of a suggested value names the entries behind that amount.
-- Each result is checked, every time, by fitting just the entries that it names, in the same order.
-  They give the same value, or else it names every entry that's not in a conflict. That typing them
-  into a blank form gives what this check does is only tested.
-- If no conflict is reported, the form's values are some exact amounts, rounded, that obey every
-  rule whose inputs are known, to a hundredth of the last place. This leaves out a rule where it has
-  two answers. That the rules are the right physics, and are enough to show a contradiction, is
-  only tested, and so is the floating-point arithmetic that rounds and compares amounts.
+**Results**
+- Results come only from the entries that are there now, so nothing is kept from one that you
+  cleared. Working them out always ends.
+- A result is what its formula gives, rounded. Each number that goes into it is exactly as you typed
+  it, or is another formula's unrounded answer.
+- A result names at least one entry, and all those behind its formula's inputs, including those
+  behind a suggested value. It never names an entry in a conflict, or a field that isn't typed. That
+  it names no more than it needs is only tested.
+- Temperature, ISA deviation and Indicated airspeed have no value until you type one of them, and a
+  derived one names one that you typed.
+- If no conflict is reported, the values, before they're rounded, obey every formula whose inputs
+  are known, to a hundredth of the last place. This leaves out a formula where it has two answers.
+- For a selected entry that's not in a conflict, the form always knows whether clearing it would
+  cause one, and if not, which results would change although they don't name it. Turning that into a
+  sentence, such as "No result relies on it", is only tested.
+
+That the formulas are the right physics is only tested, and so is the arithmetic that rounds and
+compares their answers.
+
+**Conflicts**
 - A conflict names at least one entry, and only entries. Each of those is offered for release, with
   the value that it would really get and the number of conflicts that would be left. The order of
   the offers is only tested.
-- If releasing one entry would leave no conflict, that entry is in a conflict, and so is offered.
-- For a selected entry that's not in a conflict, the form knows whether clearing it would put
-  another into one, and if not, just which results would change without naming it. That's never out
-  of date. Turning it into a sentence, such as "No result relies on it", is only tested.
-- The step that names a conflict's entries checks them, every time, by fitting just those. They
-  don't fit, or else it names every entry that's not in an earlier conflict. That each conflict goes
-  through such a step, and that entries which don't fit really contradict each other, are only
-  tested. A crosswind from the wrong side is the exception: finding it is only tested.
+- If releasing one entry would leave no conflict, that entry is offered.
 
-**The file**
-- It's written only at `x`, or at `y` when you're asked about replacing it, and only that `y` can
-  replace one. Nothing else in the program uses a file, except that opening reads one.
+It isn't proved that every conflict is a real contradiction, or that every contradiction is reported
+at once. "Conflicts that may surprise you" has exceptions to both.
+
+**Checked while it runs**
+- The form solves again with just the entries that a result names. If they don't give the same
+  value, it names more, up to every entry that's not in a conflict.
+- It also solves again with just the entries that a conflict names. If they fit, it names others, up
+  to every entry that's not in an earlier conflict. A crosswind from the wrong side skips this check.
+
+The checks themselves are proved. That results and conflicts go through them, and that you'd get the
+same by typing those entries into a blank form in the same order, are only tested.
+
+**Exporting**
+- The file is written only at `x`, or at `y` when you're asked about replacing it, and only that `y`
+  can replace one. Nothing else in the program uses a file, except that opening reads one.
 - Nothing is written while there's a conflict or a needed field has no value. Otherwise `x` tries to
-  write it, unless you're in a draft or a dialog.
-- A JSON reader finds in it the values that the form has at that key, each with its field's places,
-  and a name for each typed field. How those names are spelled is only tested.
-- If Temperature, ISA deviation or Indicated airspeed is typed, it has a value for all three. If
-  none is, it has none, and that it's then byte for byte the file of earlier versions is only tested.
-- The action for `q` doesn't quit with entries that weren't saved or opened, unless you agree.
+  write the file, unless you're typing a value or in a dialog.
+- The file is JSON with exactly the values that the form has then, and a list of the typed fields.
+- If Temperature, ISA deviation or Indicated airspeed is typed, the file has a value for all three.
+  If none is, it has none. That it then matches earlier versions byte for byte is only tested.
+- `q` doesn't quit with entries other than those last saved or opened, unless you agree. It doesn't
+  look at whether the file has changed since.
+
+**Reopening**
 - Once a file is opened, the entries are just the fields that it lists as typed, each with exactly
-  the file's number. So has each result, or else it's counted as differing and the setup isn't
-  counted as exported. A file that's refused leaves no entry in the form.
-- It's only tested that the command line's file is opened, which files are refused, what the notice
-  says, and that an exported lesson reopens with the same results. The search for its order gives up
-  after 200 tries, and the most that half a million drawn setups needed was 28.
+  the file's number.
+- If a result isn't exactly the file's number, the setup doesn't count as exported. That the same
+  goes for an undetermined field that has a number in the file is only tested.
+- A file that's refused leaves no entry in the form.
+
+It's only tested that each field has the right name in the file, for both writing and reading. So is
+that the command line's file is opened, which files are refused, what the notice says, and that an
+exported lesson reopens with the same results. The search for its order gives up after 200 tries,
+and the most that half a million drawn setups needed was 28.
 
 The proofs assume the claims of Stet's libraries, and say nothing of a key at which the program
 panics. That solving and drawing don't panic is only tested, as is the view's passing on of keys.
@@ -166,8 +179,11 @@ The limit on files, to approach.json and the one on the command line, is checked
 Besides what's named above, the fields' ranges, the sentences, the dots that mark a result's
 sources, that either suggested value can be typed without a conflict, that entries which fit do so
 in any order, that a calm is exact wherever it can be, and that the form fills in all that it can.
-Where a rule has two answers and you've typed neither, the step that chooses one is proved to do so
-only if the other leads to a clash, but that no result is ever a guess is only tested.
+
+Where a formula has two answers and you've typed neither, the step that chooses one is proved to do
+so only if the other leads to a conflict. It isn't proved that no result is a guess, and one guess
+is known: if both answers are shown as 0.0 kt and you type that, the form may pick one, which can
+put a very light wind on the wrong side. REVIEWS.md has the case.
 
 Generated flights are worked out by a separate vector model, and compared with each rule and with
 the form. Each formula that's shown in symbols is read and worked out for one such flight, and
