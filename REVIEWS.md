@@ -45,3 +45,56 @@ Two small bugs, both seen in the built program at 80 by 24. Entries are typed in
   at some 85,000 kt, fitted in one order and not in another.
 - **Speed:** a search for slow forms got `r` up to 1.9 s with all twenty fields typed, just inside
   the two seconds that were asked for. The slowest made-up file took 4.5 s to open.
+
+## 2027-01-08, a second look at the same code (345e4a8)
+Three more bugs, all seen in the built program at 80 by 24. The two above are still open.
+
+### Bugs
+**1. A right Crab angle or Aircraft heading is called a conflict, and so is every other value.**
+- Input: Ground speed 130, True airspeed 140 and Wind speed 20. Crab angle says "Undetermined. Type
+  it", so type 7.4.
+- Right answer: no conflict, and a Crosswind of 17.9 kt. The three speeds, taken as exact, give
+  ±7.36°, and the form itself derives 7.4° if that Crosswind is typed instead. NOTES.md says that
+  entries agree if some, taken as exact, give the others once rounded. It also says that a field
+  with two possible values shows both, and that one which is typed stands for the unrounded value.
+  README.md's exception is for several rounded values, and here there's one.
+- What it did: it suggested neither value, and then marked all four entries, with "Headwind can't be
+  both 8.846 kt … and 8.834 kt". With Distance 5, Descent angle 3, Runway elevation 400 and Runway
+  heading 240 added, `x` is refused.
+- The same goes for those speeds with Runway heading 240 and Aircraft heading 247.4, and for True
+  airspeed 140, Wind speed 10, Headwind 5 and Crab angle 3.5. Through a scratch caller, no value at
+  all of the last field fitted in any of the three. The right Crab angle conflicted with 136 of 396
+  sets of the three speeds, and with 122 of 396 that had a Headwind, all in multiples of 5 kt.
+
+**2. Backspace is ignored on a terminal that sends it as Ctrl-H, so a wrong number is accepted.**
+- Input: after `stty erase '^H'`, type `12`, Backspace (byte 8), `5` and Enter into Wind speed.
+- Right answer: 15.0 kt, since Backspace erases a draft's last character.
+- What it did: it took 125.0 kt, with no notice.
+
+**3. README.md's way to avoid a false conflict doesn't always work, even apart from bug 1.**
+- Input: True airspeed 140, Wind speed 15 and Crab angle 6.2, as in a direct crosswind (6.15°).
+- Right answer: no conflict, since README.md says "To avoid it, type only the fields that are still
+  undetermined", and each of them was. They do fit once Wind angle 90 is added.
+- What it did: it said "No value of Headwind fits". Following that advice with the rounded values of
+  12,000 drawn flights, many with the wind along or across the runway, gave a conflict in 834. That
+  count includes bug 1.
+
+### For the owner to decide
+- **Should making a derived value an entry move other results?** Type Crab angle 2.3, Ground speed
+  57.9, Wind speed 5 and Headwind 4.3, and press Enter twice on True airspeed. Wind angle goes from
+  30.2° to 30.0°, with no notice. Some result moved a little in 61 of 11,166 drawn setups.
+- **Should a common mistake get a clearer sentence?** Ground speed 150, True airspeed 140 and Wind
+  angle 0 rightly conflict. But the form says that Headwind can't be both -10.0 kt and 10.0 kt, and
+  names the same three entries for each.
+
+### What I tried, and found sound
+- **Guesses:** 40,000 forms of two to four round entries for the wind and speeds, through a scratch
+  caller, against a separate numerical search for flights. It found no flight for a form in conflict,
+  and none with a value other than those derived or suggested. The contradictions that the form
+  missed were those that wait for the runway heading, as README.md says.
+- **Rounded entries, through that caller:** 48,000 forms each fitted in both of two orders or in
+  neither. All 14,666 suggested values could be typed, and accepting derived values caused no
+  conflict. Nothing panicked there, or in 60,000 forms with values swapped in from other flights.
+- **The terminal, in the built program:** Ctrl-Z and `fg`, Esc followed at once by a digit, an empty
+  paste, a 40 by 12 screen, a long path with spaces, odd arguments, and changing the wind after
+  fixing one of its results.
