@@ -85,6 +85,22 @@ test "no first character of a number is lost" {
   expect shows(screen_after([",5\r"]), "Distance ,5_ NM editing")
 }
 
+test "a number is refused if another character came before it" {
+  (field, typed) =
+    each((Field.temperature, "M05"), (Field.crosswind, "−10"), (Field.altitude, "FL100"))
+  before = select(field) + "30\r"
+  screen = screen_after([before, typed, "\r"])
+  expect row(screen, field) == "{field.label} {typed}_{field.scale.unit} editing"
+  expect shows(screen, "{field.label} needs a plain number")
+  expect screen_after([before, typed, "\r", escape]) == screen_after([before])
+}
+
+test "a space starts no value, and nor does y or n" {
+  (before, key) = (select(:temperature) + "30\r", each(" ", "\u{a0}", "\u{3000}", "y", "n"))
+  expect screen_after([before, key]) == screen_after([before])
+  expect row(screen_after([before, key, "-5\r"]), :temperature) == "Temperature -5.0°C typed"
+}
+
 test "Delete empties a draft" {
   expect shows(screen_after(["12", delete, "5\r"]), "Distance 5.00 NM")
 }
