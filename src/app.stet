@@ -111,6 +111,15 @@ pub fn App.apply(edit self, action: Action) {
     }
   }
 
+  // Whatever is written starts the draft, or is added to its end.
+  claim if action is :write(text) {
+    match old @mode {
+      :browsing => @mode == :editing(text)
+      :editing(draft) => @mode is :editing(longer) and longer == draft + text
+      :releasing(_) | :asking(_) => true
+    }
+  }
+
   // It never disappears without a notice of what it was.
   claim every field: Field {
     if (old @form).typed(field) is some(steps) and @form.typed(field) is none {

@@ -29,6 +29,15 @@ pub fn press(edit app: App, event: Event) -> Bool {
     every field: Field { app.form.typed(field) == (old app.form).typed(field) }
   }
 
+  // No character of a value is lost, whether it's the first or a later one.
+  claim if event is :key(:char(char), :plain) {
+    match old app.mode {
+      :browsing => is_reserved(char) or app.mode == :editing("{char}")
+      :editing(draft) => app.mode is :editing(longer) and longer == draft + "{char}"
+      :releasing(_) | :asking(_) => true
+    }
+  }
+
   action = action_for(event, app.mode) else return false
   app.apply(action)
   true
@@ -54,6 +63,10 @@ fn action_for(event: Event, mode: Mode) -> Action? {
 
 pub spec fn is_letter(event: Event, letter: Char) -> Bool {
   event is :key(:char(char), :plain) and char == letter
+}
+
+spec fn is_reserved(char: Char) -> Bool {
+  char is 'r' | 'x' | 'q' | 'y' | 'n' or "{char}".is_blank()
 }
 
 // A draft takes every character, so that "1,5" is refused instead of being read as 15.
