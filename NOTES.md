@@ -28,6 +28,7 @@
     for byte.
 12. A reopened entry has exactly the value that the file gives it.
 13. A file that's refused leaves nothing in the form, and stays as it was.
+14. A value that's accepted is all that I typed into it, less what I erased.
 
 ## Other rules
 - The form covers a straight descent along the runway's centerline in a steady wind, over flat
@@ -83,6 +84,8 @@
 - Any wind that's shown as 0.0 kt is a calm, and no direction is derived from its speeds. It needs
   no wind direction or wind angle, and one that has no value is exported as null.
 - Directions share one north, true or magnetic. A derived north is 360°, and 0 can be typed too.
+- A space of any kind, such as a no-break or zero-width one, starts no value. Ordinary spaces around
+  a number or a paste are ignored.
 - A time can be typed as 2:30, and is shown in seconds.
 - Only a file that's named on the command line is opened, and so approach.json isn't by default.
 - The file doesn't say in which order its entries were typed. They reopen in the form's order if

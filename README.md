@@ -16,7 +16,7 @@ blank and exports to approach.json. The screen is laid out for a terminal of at 
 | Key | What it does |
 |-|-|
 | ↑ ↓, Tab, Shift-Tab | Moves between fields |
-| A digit, `-` or `.` | Starts a new value. Enter or a move accepts it, and Esc drops it |
+| Any character but a space, `r`, `x`, `q`, `y` or `n` | Starts a new value. Enter or a move accepts it if it's a number, and Esc drops it |
 | Enter | Edits the value that's shown. Enter again makes a derived value an entry |
 | Delete, Backspace | Clears the entry |
 | `r` | Lists the entries that conflict, why, and what each would become if you released it |
@@ -102,8 +102,9 @@ suggest a runway heading for them, and such a setup is incomplete, so it can't b
 **What you type**
 - An action changes only the entry that you're acting on. That entry gets a new value only from what
   you typed, and never goes away without a notice of what it was. Only Enter, Delete, Backspace and
-  the keys that move can change one. Which of those does what, and collecting the characters that
-  you type, are only tested.
+  the keys that move can change one. Which of those does what is only tested.
+- Outside a dialog, every character that you type starts a value or is added to its end, except that
+  a space, `r`, `x`, `q`, `y` and `n` don't start one. Erasing is only tested.
 - An action that changes no entry's value changes no result.
 - A number is stored exactly as you wrote it, or refused. Every number that's in the field's range
   and fits its places is accepted, and so is every value in range as the form shows it.

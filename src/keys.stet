@@ -69,16 +69,18 @@ spec fn is_reserved(char: Char) -> Bool {
   char is 'r' | 'x' | 'q' | 'y' | 'n' or "{char}".is_blank()
 }
 
-// A draft takes every character, so that "1,5" is refused instead of being read as 15.
+// A draft takes any character, so that "1,5" and "M05" are refused, and not read as 15 and 5.
 fn char_action(char: Char, mode: Mode) -> Action? {
-  if mode is :editing(_) or char is '0'..='9' | '-' | '+' | '.' | ',' { return :write("{char}") }
+  text = "{char}"
+  if mode is :editing(_) { return :write(text) }
   match char {
     'r' => :release
     'x' => :export
     'q' => :quit
     'y' if mode is :asking(_) => :agree
     'n' if mode is :asking(_) => :cancel
-    else => none
+    'y' | 'n' => none
+    else => if text.is_blank() { none } else { :write(text) }
   }
 }
 
