@@ -18,6 +18,7 @@ const shift_tab = "\x1b[Z"
 const delete = "\x1b[3~"
 const escape = "\x1b"
 const backspace = "\x7f"
+const ctrl_h = "\x08"
 
 // Returns the screen after each group of keys has been typed in turn.
 fn screen_after(groups: [Str], size: (Int, Int) = (80, 24)) -> Text {
@@ -121,6 +122,15 @@ test "clearing an entry says what it was" {
   screen = screen_after(["5\r", each(delete, backspace, "1\x7f\r")])
   expect shows(screen, "Distance - NM undetermined")
   expect shows(screen, "Cleared Distance, which was 5.00 NM.")
+}
+
+test "Ctrl-H erases a character, or clears an entry" {
+  typed = select(:wind_speed) + "12{ctrl_h}5\r"
+  expect row(screen_after([typed]), :wind_speed) == "Wind speed 15.0 kt typed"
+
+  cleared = screen_after([typed, ctrl_h])
+  expect row(cleared, :wind_speed) == "Wind speed - kt undetermined"
+  expect shows(cleared, "Cleared Wind speed, which was 15.0 kt.")
 }
 
 test "a notice lasts until the next action" {
