@@ -133,6 +133,32 @@ test "Ctrl-H erases a character, or clears an entry" {
   expect shows(cleared, "Cleared Wind speed, which was 15.0 kt.")
 }
 
+// Digits come up most, so that what's left is often a number.
+const likely_characters = "01234567890123456789-+.,: rxqynMFLh−–é５😀".char_list()
+
+test "a value is all that was typed into it, less what either kind of Backspace erased" {
+  field = each(Field.all)
+  var rng = random.new(u64(Int(field)))
+  for _ in 0..20 {
+    var typed = "", left = ""
+    for _ in 0..=rng.below(8) {
+      char = likely_characters[rng.below(likely_characters.size)]
+      if rng.below(3) == 0 {
+        typed.add([backspace, ctrl_h][rng.below(2)])
+        _ = left.pop()
+      } else if not left.is_empty() or not " rxqyn".contains("{char}") {
+        typed.push_char(char)
+        left.push_char(char)
+      }
+    }
+
+    var app = App.new("out.json"), session = ui.Session.new((80, 24))
+    app.apply(:move(Int(field)))
+    _ = press(edit session, edit app, "{typed}\r")
+    expect app.form.typed(field) == (some(field.parse(left)) catch _ { none })
+  }
+}
+
 test "a notice lasts until the next action" {
   expect not shows(screen_after(["5\r", delete, "6\r"]), "Cleared")
 }
