@@ -18,7 +18,7 @@ blank and exports to approach.json. The screen is laid out for a terminal of at 
 | ↑ ↓, Tab, Shift-Tab | Moves between fields |
 | Any character but a space, `r`, `x`, `q`, `y` or `n` | Starts a new value. Enter or a move accepts it if it's a number, and Esc drops it |
 | Enter | Edits the value that's shown. Enter again makes a derived value an entry |
-| Delete, Backspace | Clears the entry |
+| Delete, Backspace | Clears the entry. Ctrl-H always counts as Backspace |
 | `r` | Lists the entries that conflict, why, and what each would become if you released it |
 | `x` | Exports, and asks before it replaces a file |
 | `q` | Quits, and asks first if the entries aren't in the file. Ctrl-C doesn't ask |

@@ -25,7 +25,8 @@ pub fn press(edit app: App, event: Event) -> Bool {
   }
 
   // No letter, digit, paste or other stray key changes an entry.
-  claim if event is not :key(:enter | :up | :down | :tab | :delete | :backspace, _) {
+  claim if event is not :key(:enter | :up | :down | :tab | :delete | :backspace, _)
+      | :key(:char('h'), :ctrl) {
     every field: Field { app.form.typed(field) == (old app.form).typed(field) }
   }
 
@@ -53,7 +54,7 @@ fn action_for(event: Event, mode: Mode) -> Action? {
     :key(:down, :plain) | :key(:tab, :plain) => :move(1)
     :key(:enter, :plain) => :confirm
     :key(:escape, :plain) => :cancel
-    :key(:backspace, :plain) => :erase
+    :key(:backspace, :plain) | :key(:char('h'), :ctrl) => :erase  // Terminals send either.
     :key(:delete, :plain) => :clear
     :key(:char(char), :plain) => char_action(char, mode)
     :paste(text) => :write(text.trim())
