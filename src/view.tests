@@ -1072,6 +1072,21 @@ test "a file whose other values don't follow from its entries says so, and isn't
   expect shows(reopened("xy"), "This setup was saved.") and shows(reopened(), "Opened lesson.json.")
 }
 
+// Starts with a file of this name that's refused, and returns the screen after these keys.
+fn refused_file(name: Str, typed: Str, size: (Int, Int)) -> Text {
+  io.save("./{name}", `{"a":1}`)
+  var app = App.open("./{name}"), session = ui.Session.new(size)
+  press(edit session, edit app, typed)
+}
+
+test "a notice that takes two lines because of wide characters hides no field" {
+  name = "羽田空港の横風着陸訓練第三回.json"
+  screen = refused_file(name, "", (80, 24))
+  expect shows(screen, "Aircraft heading") and undetermined(screen) == Field.all
+  expect shows(screen, name + `: it isn't a JSON object with a "typed" list.`)
+  expect not shows(screen, "q quit") and shows(refused_file(name, down, (80, 24)), "q quit")
+}
+
 const likely_keys = [
   up,
   down,
