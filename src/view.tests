@@ -1087,6 +1087,19 @@ test "a notice that takes two lines because of wide characters hides no field" {
   expect not shows(screen, "q quit") and shows(refused_file(name, down, (80, 24)), "q quit")
 }
 
+test "the help line goes just if a notice would otherwise hide a field, whatever is in it" {
+  // These take one column, two, or one for two characters. A tab takes several.
+  piece = each("a", "é", "羽", "😀", "e\u{301}", "a ", "\t", "a\n")
+  (name, rows) = (piece.repeat(each(1, 4, 6, 9, 12, 30, 60)) + ".json", each(24..=26))
+  screen = refused_file(name, "", (80, rows))
+  has_help = shows(screen, "q quit")
+  top = screen.lines().find_where(line => line.starts_with("Can't open")) else panic("it's refused")
+  notice_rows = rows - top - Int(has_help)
+  spare_rows = rows - (Field.all.size + 2) - notice_rows
+  expect has_help == (spare_rows > 0)
+  expect shows(screen, "Aircraft heading") == (spare_rows >= 0)
+}
+
 const likely_keys = [
   up,
   down,
