@@ -70,7 +70,7 @@
 - Offers that leave the fewest conflicts come first, and then the oldest entries.
 - While I choose among the offers, the selected one and the whole sentence of its conflict can both
   be read. If there's no room for every offer as well, the list scrolls.
-- A notice that takes two lines replaces the help line, if it would otherwise hide a field's row.
+- A notice of several lines replaces the help line, if it would otherwise hide a field's row.
 - An entry that gets a new value becomes the newest. One that's accepted unchanged keeps its place.
 - If the entries allow two values, such as a crosswind from either side, the field stays
   undetermined and shows both, or just one if they're shown alike. One that's typed as it's shown

@@ -53,9 +53,13 @@ fn form_screen(app: App, columns: Int, rows: Int) {
   notice_line(app)
 
   // If there's no row to spare, a notice that wraps takes the help's row, and not a field's.
-  wraps = app.notice is some(notice) and wording.notice(notice).char_count() > columns
-  if not wraps or rows > full_height { ui.label(keys.help(app.mode), style: muted) }
+  extra_rows = app.notice.map(notice => rows_taken(wording.notice(notice), columns) - 1) else 0
+  if extra_rows == 0 or rows >= full_height + extra_rows {
+    ui.label(keys.help(app.mode), style: muted)
+  }
 }
+
+fn rows_taken(text: Str, columns: Size) -> Int { tui.wrap([tui.Run { text }], columns).size }
 
 // The list only highlights the selection and keeps it in view. `App` is what moves it.
 fn field_list(app: App) {
