@@ -1072,6 +1072,51 @@ test "a file whose other values don't follow from its entries says so, and isn't
   expect shows(reopened("xy"), "This setup was saved.") and shows(reopened(), "Opened lesson.json.")
 }
 
+// These leave a crosswind of -0.047 or 0.047 kt.
+const light_wind: List<(Field, Str)> = [
+  (:distance, "5"),
+  (:time, "182"),
+  (:airspeed, "99.9"),
+  (:wind_speed, "1"),
+  (:crosswind, "0"),
+  (:descent_angle, "3"),
+  (:elevation, "400"),
+  (:runway_heading, "240"),
+]
+
+test "a crosswind that both sides show alike leaves the wind's side open, and isn't exported" {
+  screen = screen_after([typing(light_wind), select(:wind_angle), "x"])
+  expect clashing(screen).is_empty()
+  expect undetermined(screen) == air_fields[..] + [Field.wind_direction, :wind_angle]
+  expect_derived(screen, [(:crab_angle, "0.0°"), (:heading, "240.0°")])
+  expect shows(screen, "Type either -2.7° or 2.7°.")
+  expect shows(screen, "Not exported") and not io.exists("out.json")
+}
+
+test "either wind angle then settles it" {
+  (angle, direction) = each(("2.7", "242.7°"), ("-2.7", "237.3°"))
+  _ = export_lesson(light_wind + [(:wind_angle, angle)])
+  expect shows(reopened(), "This setup was saved.")
+  expect_derived(reopened(), [(:wind_direction, direction)])
+}
+
+test "a wind angle that's neither conflicts, and the sentence doesn't guess a side" {
+  screen = screen_after([typing(light_wind + [(:wind_angle, "30")])])
+  expect clashing(screen).has(:wind_angle) and not clashing(screen).has(:elevation)
+  expect not shows(screen, "2.7")
+}
+
+test "a headwind that's shown alike leaves open whether the wind is from ahead or behind" {
+  typed = typing([(:airspeed, "85"), (:crab_angle, "0.2"), (:wind_speed, "0.3"), (:headwind, "0")])
+  expect undetermined(screen_after([typed])).has(:wind_angle)
+  expect clashing(screen_after([typed, at(:wind_angle, each("", "81.5\r", "98.5\r"))])).is_empty()
+
+  // The two ground speeds are shown alike too, but the times that they give aren't.
+  screen = screen_after([typed, "5\r", select(:time)])
+  expect_derived(screen, [(:ground_speed, "85.0 kt")])
+  expect shows(screen, "Type either 211.7 s or 211.9 s.")
+}
+
 // Starts with a file of this name that's refused, and returns the screen after these keys.
 fn refused_file(name: Str, typed: Str, size: (Int, Int)) -> Text {
   io.save("./{name}", `{"a":1}`)
