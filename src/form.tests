@@ -1,7 +1,7 @@
 import random
 import ./fields { air_fields }
 import ./samples {
-  exact_fields, form_for, form_with, random_flight, shown, shuffled_fields, wind_fields,
+  Flight, exact_fields, form_for, form_with, random_flight, shown, shuffled_fields, wind_fields,
 }
 
 fn Form.conflicting(self) -> List<List<Field>> {
@@ -122,7 +122,7 @@ test "what rounding leaves of a calm doesn't give the runway a heading" {
 test "in a calm, any direction that's derived is the flight's own" (seed: u64) {
   var rng = random.new(seed)
   for _ in 0..40 {
-    flight = samples.Flight { ..random_flight(edit rng), wind_knots: 0.0 }
+    flight = Flight { ..random_flight(edit rng), wind_knots: 0.0 }
     others = shuffled_fields(edit rng).filter(field => field is not :airspeed | :wind_speed)
     given = others.first_items(3 + rng.below(6)) + [Field.airspeed, :wind_speed]
     filled = form_for(flight, given)
@@ -172,7 +172,7 @@ test "when a calm was typed makes no difference to any value" {
   has_air = each(false, true)
   var rng = random.new(each(0..5))
   for _ in 0..100 {
-    flight = samples.Flight { ..random_flight(edit rng, has_air), wind_knots: 0.0 }
+    flight = Flight { ..random_flight(edit rng, has_air), wind_knots: 0.0 }
     others = shuffled_fields(edit rng, has_air).filter(field => field is not :wind_speed)
     given = others.first_items(3 + rng.below(9))
     first = form_for(flight, [Field.wind_speed] + given)
@@ -449,6 +449,75 @@ test "entries that fit with a suggested value fit in any order" {
       expect solver.solve(entries).conflicts.is_empty()
     }
   }
+}
+
+// Draws two flights with a light wind from either side, or from ahead and behind, that are so close
+// that they're often shown alike. The fields that it returns need no rounding, and fit both.
+fn twin_flights(edit rng: random.Rng) -> (List<Flight>, List<Field>) {
+  base = random_flight(edit rng)
+  airspeed = F64(500 + rng.below(2000)) / 10.0
+  shared = [Field.distance, :descent_angle, :elevation, :runway_heading, :airspeed, :wind_speed]
+  if rng.below(2) == 0 {
+    seconds = (base.miles / airspeed * 3600.0).ceil()
+    knots = base.miles / seconds * 3600.0
+    wind_knots = next_tenth((airspeed - knots).abs())
+    headwind = (airspeed.powi(2) - knots.powi(2) - wind_knots.powi(2)) / (2.0 * knots)
+    off_runway = (headwind / wind_knots).acos().to_degrees()
+    twins = [-off_runway, off_runway].map(angle => Flight {
+      ..base,
+      knots,
+      wind_knots,
+      wind_from: base.track + angle,
+    })
+
+    return (twins, shared[..] + [Field.time])
+  }
+
+  crab = (F64(1 + rng.below(3)) / 10.0).to_radians()
+  wind_knots = next_tenth(airspeed * crab.sin())
+  ahead = (airspeed * crab.sin() / wind_knots).asin().to_degrees()
+  twins = [ahead, 180.0 - ahead].map(angle => Flight {
+    ..base,
+    knots: airspeed * crab.cos() - wind_knots * angle.to_radians().cos(),
+    wind_knots,
+    wind_from: base.track + angle,
+  })
+
+  (twins, shared[..] + [Field.crab_angle])
+}
+
+fn next_tenth(knots: F64) -> F64 { (knots * 10.0 + 0.001).ceil() / 10.0 }
+
+fn values_of(flight: Flight) -> List<Int?> {
+  Field.all.map(field => if air_fields.has(field) {
+    none
+  } else {
+    field.round(flight.amount(field))
+  })
+}
+
+test "while two flights both fit the entries, the form shows nothing that's true of only one" {
+  var rng = random.new(each(0..10)), alike = 0
+  for _ in 0..50 {
+    (twins, given) = twin_flights(edit rng)
+    (first, second) = (values_of(twins[0]), values_of(twins[1]))
+    var filled = form_for(twins[0], shuffled_fields(edit rng).filter(field => given.has(field)))
+    for field in shuffled_fields(edit rng)
+        .filter(field => first[Int(field)] == second[Int(field)]) {
+      if filled.choice(field) is none { continue }
+      if filled.value(field) is none { alike += 1 }
+      filled.enter(field, first[Int(field)] else panic("a flight is in range"))
+      expect filled.conflicts().is_empty()
+      for at, value in filled.values() {
+        expect value is none or (value == first[at] and value == second[at])
+      }
+
+      expect_choices_fit(filled)
+      expect_sources_give_results(filled)
+    }
+  }
+
+  expect alike > 0
 }
 
 // Whether more entries can fill in the wind triangle without a conflict. The largest that it tries
