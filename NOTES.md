@@ -12,7 +12,8 @@
    that it relies on. If I type just those into a blank form, in the same order, I get the same
    value.
 3. When I clear an entry, nothing that relied only on it is left behind.
-4. The form never guesses. A derived value is the only one that my entries allow.
+4. The form never guesses, or chooses between two flights that both fit my entries. A derived value
+   is the only one that they allow.
 5. When my entries conflict, I'm told which, and I choose the one to release. If releasing one entry
    would leave no conflict, that entry is marked, named in a conflict's sentence, and offered.
 6. A contradictory setup is never exported. The file describes one approach that can be flown, with
@@ -76,6 +77,11 @@
   undetermined and shows both, or just one if they're shown alike. One that's typed as it's shown
   stands for the unrounded value. A result or a conflict that uses that value names the entries
   behind it, as well as the one that was typed.
+- An entry that only chooses between two flights counts as rounded, even if it would fit as exact.
+  It stays exact if that changes no value, or if a newer entry would be exact in its place.
+- A value that both flights show alike chooses neither. Once it's typed, the fields that
+  they show alike are derived, and each of the others shows both of its values, until an entry tells
+  the flights apart. A value at an exact tie agrees with a flight whichever way that's rounded.
 - If it takes further entries to make one stand for an unrounded value, a result that would differ
   without them names those too. So does a conflict with that result.
 - The runway heading is derived from the wind direction and wind angle, from the aircraft heading

@@ -9,6 +9,11 @@ fn is_hopeless(entries: [Entry]) -> Bool {
   dead_ends.rule_out(Derivation.new(), FieldSet.empty(), sorted, 0) is not none
 }
 
+// Whether any rules lead from these entries to that one.
+fn might_give(earlier: [Entry], entry: Entry) -> Bool {
+  DeadEnds(earlier + [entry]).might_give_all(fields_of(earlier))
+}
+
 // A way in which one field might be derived.
 data Link { inputs: FieldSet, target: FieldSet, gives_only_zero: Bool }
 

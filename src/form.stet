@@ -1,8 +1,8 @@
 // What the instructor has typed, and what follows from it.
-import ./derivation { Clash, Derivation }
+import ./derivation { Clash }
 import ./field_set { FieldSet }
 import ./fields { Field, air_fields }
-import ./solver { Derived, Entry, Solution }
+import ./solver { Derived, Entry, Fit, Solution }
 
 pub type Cell = typed(steps: Int) | derived(Derived) | undetermined
 
@@ -28,7 +28,7 @@ pub type Form { pub readonly entries: List<Entry>, solution: Solution }
     entry.field.allows(entry.steps) and @typed(entry.field) == entry.steps
   }
   // These repeat claims of `solve`, for the proofs below.
-  claim any exact: Derivation { @solution.rests_on(exact, @entries) }
+  claim any exact: Fit { @solution.rests_on(exact, @entries) }
   claim @solution.conflicts.is_empty() == solver.all_fit(@entries)
   claim @solution.conflicts.is_empty() or @solution.blames_culprits(@entries)
 
@@ -181,7 +181,7 @@ pub fn Form.conflicts(self) -> [Clash] {
   // No contradiction among the values that the form has goes unreported.
   claim if result.is_empty() { @is_consistent() }
 
-  prove every exact: Derivation {
+  prove every exact: Fit {
     if @solution.conflicts.is_empty() and @solution.rests_on(exact, @entries) {
       @is_rounded_from(exact)
     }
@@ -192,16 +192,17 @@ pub fn Form.conflicts(self) -> [Clash] {
 
 // Whether the form's values are some exact amounts, rounded, and those amounts obey every rule.
 pub spec fn Form.is_consistent(self) -> Bool {
-  any exact: Derivation { exact.obeys_all_rules() and @is_rounded_from(exact) }
+  any exact: Fit { exact.flight.obeys_all_rules() and @is_rounded_from(exact) }
 }
 
-pub spec fn Form.is_rounded_from(self, exact: Derivation) -> Bool {
+pub spec fn Form.is_rounded_from(self, exact: Fit) -> Bool {
+  opaque
   every field: Field {
     match @cell(field) {
-      :typed(steps) => solver.agrees(exact, Entry { field, steps })
+      :typed(steps) => solver.agrees(exact.flight, Entry { field, steps })
       :derived(derived) =>
-        exact.get(field) is some(known) and field.round(known.amount) == derived.steps
-      :undetermined => exact.get(field) is none
+        exact.flight.get(field) is some(known) and field.round(known.amount) == derived.steps
+      :undetermined => exact.flight.get(field) is none or exact.is_disputed(field)
     }
   }
 }

@@ -1,4 +1,5 @@
 import random
+import ./derivation { Derivation }
 import ./fields { air_fields }
 import ./samples {
   Flight, exact_fields, form_for, form_with, random_flight, shown, shuffled_fields, wind_fields,
@@ -497,8 +498,8 @@ fn values_of(flight: Flight) -> List<Int?> {
 }
 
 test "while two flights both fit the entries, the form shows nothing that's true of only one" {
-  var rng = random.new(each(0..10)), alike = 0
-  for _ in 0..50 {
+  var rng = random.new(each(0..4)), alike = 0
+  for _ in 0..200 {
     (twins, given) = twin_flights(edit rng)
     (first, second) = (values_of(twins[0]), values_of(twins[1]))
     var filled = form_for(twins[0], shuffled_fields(edit rng).filter(field => given.has(field)))

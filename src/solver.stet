@@ -5,7 +5,7 @@ import ./field_set { FieldSet }
 import ./fields { Field, air_fields }
 import ./rules { Rule }
 
-part dead_ends, reordering
+part choosing, dead_ends, reordering
 
 // Half a step, and a little more so that an exact tie can be rounded either way.
 const rounding = 0.500_001
@@ -138,35 +138,35 @@ pub fn without(entries: [Entry], field: Field) -> List<Entry> {
 
 // This is quicker than `derive_all`, since it doesn't look for the reason.
 pub fn all_fit(entries: [Entry]) -> Bool {
-  search(entries) is :fits(found) and unseen_wrong_side(found, entries) is none
+  search(entries) is :fits(found) and unseen_wrong_side(found.flight, entries) is none
 }
 
 // Returns all that follows from the entries. If they don't fit, it finds the entry at which they
 // stopped fitting, and fails with the Clash that adding it causes.
-fn derive_all(entries: [Entry]) -> Derivation {
+fn derive_all(entries: [Entry]) -> Fit {
   claim succeeds == all_fit(entries)
-  claim if succeeds { fixes_only(result, entries) and result.obeys_all_rules() }
-  claim if succeeds {
-    every entry in entries { agrees(result, entry) }
-  }
-
+  claim if succeeds { result.is_of(entries) }
   claim if fails clash { are_entries(clash.sources(), entries) }
 
   if search(entries) is :fits(found) {
-    if unseen_wrong_side(found, entries) is some(clash) { fail clash }
+    if unseen_wrong_side(found.flight, entries) is some(clash) { fail clash }
     return found
   }
 
   for count in reverse 0..entries.size {
     :fits(earlier) = search(entries[..count]) else continue
-    var found = earlier
+    var found = earlier.flight
     for at, entry in entries[count..] {
       invariant fixes_only(found, entries) and found.obeys_all_rules()
 
       found = found.fixing(entry.field, entry.amount()) catch clash {
-        // A value that was there before this entry names what it named as a result.
         :mismatch(field, first, second) = clash else fail clash
         if found.get(field) is none { fail clash }
+
+        // If the flights differ there, the sentence mustn't give one's value as the field's.
+        if earlier.is_disputed(field) { fail Clash.no_fit(clash.sources()) }
+
+        // A value that was there before this entry names what it named as a result.
         sources = relied_on(entries[..count + at], field, first)
         fail Clash.mismatch(field, Known { ..first, sources }, second)
       }
@@ -276,16 +276,13 @@ fn fewest_at_fault(entries: [Entry], kept: FieldSet) -> FieldSet {
 }
 
 // `blames` has the entries that can't all be exact.
-type Attempt = fits(Derivation) | blames(FieldSet)
+type Attempt = fits(Fit) | blames(FieldSet)
 
 // The air's fields give several times as many choices, so a quicker search first rules out long
 // lists that have no fit. That could miss one whose exact entries only agree to a hundredth of a
 // step, so it's never used without air, where the conflicts mustn't change.
 fn search(entries: [Entry]) -> Attempt {
-  claim if result is :fits(fitted) { fixes_only(fitted, entries) and fitted.obeys_all_rules() }
-  claim if result is :fits(fitted) {
-    every entry in entries { agrees(fitted, entry) }
-  }
+  claim if result is :fits(fitted) { fitted.is_of(entries) }
 
   has_air = entries.any(entry => air_fields.has(entry.field))
   if has_air and entries.size > few_entries and is_hopeless(entries) {
@@ -298,14 +295,11 @@ fn search(entries: [Entry]) -> Attempt {
 // Like `fit`, but a calm is exact wherever the entries fit that way, even if it was typed last.
 // Otherwise what rounding leaves of the other entries would blow as a light wind.
 fn fit_with_exact_calm(entries: [Entry], at: Int) -> Attempt {
-  claim if result is :fits(fitted) { fixes_only(fitted, entries) and fitted.obeys_all_rules() }
-  claim if result is :fits(fitted) {
-    every entry in entries { agrees(fitted, entry) }
-  }
+  claim if result is :fits(fitted) { fitted.is_of(entries) }
 
-  in_order = fit(Derivation.new(), entries, at)
+  in_order = fit_with_rounded_choices(entries, at)
   if not entries[at..].has(calm) { return in_order }
-  if in_order is :fits(found) and found.is_fixed(calm.field) { return in_order }
+  if in_order is :fits(found) and found.is_exact(calm) { return in_order }
 
   still_air = Derivation.new().fixing(calm.field, calm.amount()) catch _ {
     panic("a calm fits by itself")
@@ -320,29 +314,14 @@ fn fit_with_exact_calm(entries: [Entry], at: Int) -> Attempt {
 //
 // Each entry from `at` on is first tried as exact, so the earliest are the sources wherever that
 // works. It's tried as rounded only if it's to blame, which keeps the search short. Where the
-// exact ones leave its field two amounts, a rounded entry picks one of those.
+// exact ones leave two flights, the rounded ones choose between those.
 fn fit(found: Derivation, entries: [Entry], at: Int) -> Attempt {
   proved require fixes_only(found, entries) and found.obeys_all_rules()
-  claim if result is :fits(fitted) { fixes_only(fitted, entries) and fitted.obeys_all_rules() }
-  claim if result is :fits(fitted) {
-    every entry in entries { agrees(fitted, entry) }
-  }
+  claim if result is :fits(fitted) { fitted.is_of(entries) }
+  decreases max(entries.size - at, 0)
 
-  decreases (max(entries.size - at, 0), found.unknown_count())
-
-  for entry in entries {
-    known = found.get(entry.field) else continue
-    if not entry.is_rounded_from(known.amount) { return :blames(known.sources) }
-  }
-
-  entry = entries.get(at) else {
-    if entries.all(typed => found.get(typed.field) is not none) { return :fits(copy found) }
-    (fork, amount) =
-      picked_answer(found, entries) else return :blames(sources_of_answers(found, entries))
-
-    return fit(found.picking(fork, amount), entries, at) catch clash { :blames(clash.sources()) }
-  }
-
+  entry = entries.get(at) else return choose(found, entries)
+  if disagreement(found, entries) is some(blamed) { return :blames(blamed) }
   if found.get(entry.field) is not none { return fit(found, entries, at + 1) }
 
   as_exact = fit(found.fixing(entry.field, entry.amount()), entries, at + 1) catch clash {
@@ -356,51 +335,48 @@ fn fit(found: Derivation, entries: [Entry], at: Int) -> Attempt {
   if as_rounded is :blames(others) { :blames(suspects.union(others)) } else { as_rounded }
 }
 
-// Finds an entry that's one of its field's two possible amounts, rounded, and returns that amount.
-fn picked_answer(found: Derivation, entries: [Entry]) -> (Fork, F64)? {
-  claim if result is some((fork, amount)) {
-    found.is_answer(fork, amount)
-      and is_entry(fork.rule.target, entries)
-      and found.get(fork.rule.target) is none
-  }
-
+// If an entry isn't its field's amount, rounded, this returns the sources of that amount.
+fn disagreement(found: Derivation, entries: [Entry]) -> FieldSet? {
   for entry in entries {
-    fork = found.fork_for(entry.field) else continue
-    for amount in [fork.low, fork.high] {
-      if entry.is_rounded_from(amount) { return (fork, amount) }
-    }
+    known = found.get(entry.field) else continue
+    if not entry.is_rounded_from(known.amount) { return known.sources }
   }
 
   none
 }
 
-// Returns the entries behind the amounts that `picked_answer` has to choose from. If none of those
-// matches, it may be one of these entries that was rounded.
-fn sources_of_answers(found: Derivation, entries: [Entry]) -> FieldSet {
-  var sources = FieldSet.empty()
-  for entry in entries {
-    fork = found.fork_for(entry.field) else continue
-    sources = sources.union(fork.sources)
-  }
-
-  sources
-}
-
-fn results(found: Derivation, entries: [Entry]) -> Map<Field, Derived> {
-  proved require fixes_only(found, entries)
+fn results(found: Fit, entries: [Entry]) -> Map<Field, Derived> {
+  proved require fixes_only(found.flight, entries)
   claim are_read_from(result, found)
   claim every field: Field {
     if result.get(field) is some(derived) {
       are_entries(derived.sources, entries)
-        and found.get(field) is some(known)
+        and found.flight.get(field) is some(known)
         and derived.sources == relied_on(entries, field, known)
     }
   }
 
   var derived = Map<Field, Derived>()
-  for field in Field.all {
-    known = found.get(field) else continue
+  for at, field in Field.all {
+    invariant every other: Field {
+      if Int(other) < at {
+        is_read_from(derived.get(other), found, other)
+      } else {
+        not derived.has(other)
+      }
+    }
+
+    invariant every other: Field {
+      if derived.get(other) is some(value) {
+        are_entries(value.sources, entries)
+          and found.flight.get(other) is some(known)
+          and value.sources == relied_on(entries, other, known)
+      }
+    }
+
+    known = found.flight.get(field) else continue
     rule = known.rule else continue
+    if found.is_disputed(field) { continue }
     sources = relied_on(entries, field, known)
     derived[field] = Derived { steps: rounded(field, known.amount), sources, rule }
   }
@@ -437,13 +413,11 @@ fn relied_on(entries: [Entry], field: Field, known: Known) -> FieldSet {
 
 // Whether the chosen entries would show the same value by themselves.
 fn are_enough(chosen: FieldSet, entries: [Entry], field: Field, known: Known) -> Bool {
-  fit_alone(chosen, entries) is some(found)
-    and found.get(field) is some(again)
-    and field.round(again.amount) == field.round(known.amount)
+  fit_alone(chosen, entries)?.shown(field) is some(again) and field.round(known.amount) == again
 }
 
 // Returns what the chosen entries give by themselves, in the same order, or none if they don't fit.
-fn fit_alone(chosen: FieldSet, entries: [Entry]) -> Derivation? {
+fn fit_alone(chosen: FieldSet, entries: [Entry]) -> Fit? {
   attempt = search(entries.filter(entry => chosen.has(entry.field)))
   if attempt is :fits(found) { found } else { none }
 }
@@ -456,13 +430,9 @@ fn fields_of(entries: [Entry]) -> FieldSet {
   set
 }
 
-fn choices(found: Derivation) -> Map<Field, (Int, Int)> {
+fn choices(found: Fit) -> Map<Field, (Int, Int)> {
   var pairs = Map<Field, (Int, Int)>()
-  for field in Field.all {
-    fork = found.fork_for(field) else continue
-    pairs[field] = (rounded(field, fork.low), rounded(field, fork.high))
-  }
-
+  for field in Field.all { pairs[field] = found.choice(field) else continue }
   pairs
 }
 
@@ -497,7 +467,7 @@ pub spec fn Solution.accounts_for(self, entries: [Entry]) -> Bool {
     })
     // One set of exact amounts obeys every rule, and agrees with all the results and with every
     // entry that's not in a conflict.
-    and any exact: Derivation { @rests_on(exact, entries) }
+    and any exact: Fit { @rests_on(exact, entries) }
 }
 
 pub spec fn Solution.blames_culprits(self, entries: [Entry]) -> Bool {
@@ -506,11 +476,14 @@ pub spec fn Solution.blames_culprits(self, entries: [Entry]) -> Bool {
   }
 }
 
-pub spec fn Solution.rests_on(self, exact: Derivation, entries: [Entry]) -> Bool {
-  exact.obeys_all_rules()
-    and fixes_only(exact, entries)
+pub spec fn Solution.rests_on(self, exact: Fit, entries: [Entry]) -> Bool {
+  opaque
+  exact.flight.obeys_all_rules()
+    and fixes_only(exact.flight, entries)
     and are_read_from(@derived, exact)
-    and every entry in entries { is_blamed(entry.field, @conflicts) or agrees(exact, entry) }
+    and every entry in entries {
+      is_blamed(entry.field, @conflicts) or agrees(exact.flight, entry)
+    }
 }
 
 pub spec fn is_entry(field: Field, entries: [Entry]) -> Bool {
@@ -535,18 +508,19 @@ pub spec fn agrees(exact: Derivation, entry: Entry) -> Bool {
       or entry.field.steps_between(known.amount, entry.amount()) <= 0.500_001)
 }
 
-// Whether these are all of the derivation's results, each rounded, with its own rule and all of its
-// sources.
-pub spec fn are_read_from(derived: Map<Field, Derived>, exact: Derivation) -> Bool {
-  every field: Field {
-    match derived.get(field) {
-      some(value) => exact.get(field) is some(known)
-        and known.rule == value.rule
-        and value.sources.has_all(known.sources)
-        and field.round(known.amount) == value.steps
-      none => exact.get(field) is none or exact.is_fixed(field)
-    }
-  }
+// Whether these are all of the results that the flights show alike, each rounded, with its own rule
+// and all of its sources.
+pub spec fn are_read_from(derived: Map<Field, Derived>, exact: Fit) -> Bool {
+  every field: Field { is_read_from(derived.get(field), exact, field) }
+}
+
+spec fn is_read_from(derived: Derived?, exact: Fit, field: Field) -> Bool {
+  known = exact.flight.get(field) else return derived is none
+  if known.rule is none or exact.is_disputed(field) { return derived is none }
+  derived is some(value)
+    and known.rule == value.rule
+    and value.sources.has_all(known.sources)
+    and field.round(known.amount) == value.steps
 }
 
 // Whether every given value is an entry, and every fixed one is exactly as it was typed. Any other

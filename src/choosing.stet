@@ -1,0 +1,128 @@
+// Where the exact entries leave two flights, such as a crosswind from either side, the rounded ones
+// choose between them.
+part of solver
+
+// The flights that fit some entries. There are `rivals` if an entry is what both of a fork's
+// answers give, and no other tells them apart.
+pub data Fit { flight: Derivation, rivals: List<Derivation> = [] }
+
+fn Fit.is_exact(self, entry: Entry) -> Bool { @flight.is_fixed(entry.field) }
+
+// Whether the flights would show the field differently, which leaves it undetermined.
+pub fn Fit.is_disputed(self, field: Field) -> Bool {
+  @rivals.any(rival => shown_in(rival, field) != shown_in(@flight, field))
+}
+
+fn Fit.shown(self, field: Field) -> Int? {
+  if @is_disputed(field) { none } else { shown_in(@flight, field) }
+}
+
+fn shown_in(flight: Derivation, field: Field) -> Int? { field.round(try flight.get(field)?.amount) }
+
+// Returns the two values that are left for a field that isn't shown, if there are no others.
+fn Fit.choice(self, field: Field) -> (Int, Int)? {
+  if @shown(field) is not none { return none }
+  var values = try possible_in(@flight, field)
+  for rival in @rivals { values.append(try possible_in(rival, field)) }
+  (low, high) = (try values.min(), try values.max())
+  if values.all(steps => steps == low or steps == high) { (low, high) } else { none }
+}
+
+fn possible_in(flight: Derivation, field: Field) -> List<Int>? {
+  fork = flight.fork_for(field) else return [try shown_in(flight, field)]
+  [rounded(field, fork.low), rounded(field, fork.high)]
+}
+
+fn Fit.looks_like(self, other: Fit) -> Bool {
+  Field.all.all(
+    field => @shown(field) == other.shown(field) and @choice(field) == other.choice(field)
+  )
+}
+
+// Finds the flights that give every entry, by trying both answers of each fork that it takes.
+fn choose(found: Derivation, entries: [Entry]) -> Attempt {
+  claim if fixes_only(found, entries) and found.obeys_all_rules() and result is :fits(fitted) {
+    fitted.is_of(entries)
+  }
+
+  decreases (found.unknown_count(), 1)
+
+  if disagreement(found, entries) is some(blamed) { return :blames(blamed) }
+  if entries.all(entry => found.get(entry.field) is not none) {
+    return :fits(Fit { flight: found })
+  }
+
+  for entry in entries {
+    fork = found.fork_for(entry.field) else continue
+    attempts = (pick(found, entries, fork, fork.low), pick(found, entries, fork, fork.high))
+    return match attempts {
+      (:fits(low), :fits(high)) =>
+        :fits(Fit { ..low, rivals: low.rivals + [high.flight] + high.rivals })
+      (:fits(left), :blames(_)) | (:blames(_), :fits(left)) => :fits(left)
+      (:blames(against_low), :blames(against_high)) => :blames(against_low.union(against_high))
+    }
+  }
+
+  :blames(FieldSet.empty())
+}
+
+fn pick(found: Derivation, entries: [Entry], fork: Fork, amount: F64) -> Attempt {
+  proved require found.is_answer(fork, amount) and found.get(fork.rule.target) is none
+  proved require is_entry(fork.rule.target, entries)
+  claim if fixes_only(found, entries) and result is :fits(fitted) { fitted.is_of(entries) }
+  decreases (found.unknown_count(), 0)
+
+  // An entry in the fork's own field can rule out an answer before anything is derived from it.
+  own = entries.first_where(entry => entry.field == fork.rule.target)
+  if own is some(entry) and not entry.is_rounded_from(amount) { return :blames(fork.sources) }
+
+  picked = found.picking(fork, amount) catch clash { return :blames(clash.sources()) }
+  choose(picked, entries)
+}
+
+// Like `fit`, but an entry that only chose between two flights counts as rounded. It may fit as
+// exact too, and then the flight would depend on the field that it was chosen in. It stays exact if
+// that makes no difference, or if a newer entry would be exact in its place.
+fn fit_with_rounded_choices(entries: [Entry], at: Int) -> Attempt {
+  claim if result is :fits(found) { found.is_of(entries) }
+  decreases (max(entries.size - at, 0), 1)
+
+  in_order = fit(Derivation.new(), entries, at)
+  :fits(found) = in_order else return in_order
+  position = exact_choice(found, entries, at) else return in_order
+
+  // The search starts after that entry, so it has to agree but is never taken as exact.
+  reordered = entries.sorted_by(entry => entry != entries[position])
+  as_choice = fit_with_rounded_choices(reordered, at + 1)
+  :fits(chosen) = as_choice else return in_order
+  is_replaced =
+    entries[position..].any(entry => chosen.is_exact(entry) and not found.is_exact(entry))
+  if is_replaced or chosen.looks_like(found) { in_order } else { as_choice }
+}
+
+// Returns the position of the newest entry that was taken as exact, though it only chose between
+// the flights that the form had when it was typed.
+fn exact_choice(found: Fit, entries: [Entry], at: Int) -> Int? {
+  claim if result is some(position) { at <= position < entries.size }
+  decreases (max(entries.size - at, 0), 0)
+
+  for position in reverse at..entries.size {
+    (earlier, entry) = (entries[at..position], entries[position])
+    if not found.is_exact(entry) or not might_give(earlier, entry) { continue }
+    :fits(before) = fit_with_rounded_choices(earlier, 0) else continue
+    if before.is_choice(entry) { return position }
+  }
+
+  none
+}
+
+fn Fit.is_choice(self, entry: Entry) -> Bool {
+  if @rivals.is_empty() and @flight.get(entry.field) is not none { return false }
+  ([@flight] + @rivals).any(flight => choose(flight, [entry]) is :fits(_))
+}
+
+spec fn Fit.is_of(self, entries: [Entry]) -> Bool {
+  fixes_only(@flight, entries)
+    and @flight.obeys_all_rules()
+    and every entry in entries { agrees(@flight, entry) }
+}
