@@ -1072,6 +1072,107 @@ test "a file whose other values don't follow from its entries says so, and isn't
   expect shows(reopened("xy"), "This setup was saved.") and shows(reopened(), "Opened lesson.json.")
 }
 
+// These leave a crosswind of -17.94 or 17.94 kt.
+const three_speeds: List<(Field, Str)> = [
+  (:distance, "5"),
+  (:descent_angle, "3"),
+  (:elevation, "400"),
+  (:runway_heading, "240"),
+  (:ground_speed, "130"),
+  (:airspeed, "140"),
+  (:wind_speed, "20"),
+]
+
+fn values_on(screen: Str) -> List<Text> {
+  rows(screen).map(line => line.replace(" typed", "").replace(" derived", ""))
+}
+
+test "a crosswind's side can be chosen in any field, and gives a lesson that reopens" {
+  choice = each<(Field, Str)>(
+    (:crab_angle, "7.4"),
+    (:heading, "247.4"),
+    (:wind_angle, "63.7"),
+    (:wind_direction, "303.7"),
+  )
+  values = values_on(screen_after([typing(three_speeds + [choice])]))
+  expect values == values_on(screen_after([typing(three_speeds + [(:crosswind, "17.9")])]))
+  expect values[Int(Field.wind_direction)..] == [
+    "Wind direction 303.7°",
+    "Wind speed 20.0 kt",
+    "Wind angle 63.7°",
+    "Headwind 8.8 kt",
+    "Crosswind 17.9 kt",
+    "Crab angle 7.4°",
+    "Aircraft heading 247.4°",
+  ]
+
+  _ = export_lesson(three_speeds + [choice])
+  expect values_on(reopened()) == values and shows(reopened(), "Opened lesson.json.")
+}
+
+test "so can the other side, and a result names the entries that chose it" {
+  expect_derived(screen_after([typing(three_speeds + [(:crab_angle, "-7.4")])]), [
+    (:crosswind, "-17.9 kt"),
+    (:wind_direction, "176.3°"),
+    (:heading, "232.6°"),
+  ])
+  expect marked(screen_after([typing(three_speeds + [(:heading, "232.6")]), select(:crosswind)]))
+    == [:ground_speed, :airspeed, :runway_heading, :wind_speed, :heading]
+}
+
+test "a crab angle chooses between a headwind and a tailwind" {
+  typed =
+    typing([(:ground_speed, "120"), (:wind_speed, "20"), (:crosswind, "12"), (:crab_angle, "5")])
+  expect_derived(screen_after([typed]), [
+    (:headwind, "16.0 kt"),
+    (:airspeed, "136.5 kt"),
+    (:wind_angle, "36.9°"),
+  ])
+  expect_derived(screen_after([typed, at(:crab_angle, "6.6\r")]), [
+    (:headwind, "-16.0 kt"),
+    (:airspeed, "104.7 kt"),
+    (:wind_angle, "143.1°"),
+  ])
+}
+
+test "clearing the crab angle that chose a side leaves it open again" {
+  typed = typing([(:airspeed, "140"), (:wind_speed, "10"), (:headwind, "5"), (:crab_angle, "3.5")])
+  expect_derived(screen_after([typed]), [
+    (:crosswind, "8.7 kt"),
+    (:wind_angle, "60.0°"),
+    (:ground_speed, "134.7 kt"),
+  ])
+  open = undetermined(screen_after([typed, at(:crab_angle, delete)]))
+  expect open.has(:crosswind) and open.has(:wind_angle)
+}
+
+test "a crab angle that no suggested value would derive is still a conflict" {
+  entries = each<List<(Field, Str)>>(three_speeds + [(:crab_angle, "7.3")], [
+    (:airspeed, "140"),
+    (:wind_speed, "15"),
+    (:crab_angle, "6.2"),
+  ])
+  expect clashing(screen_after([typing(entries)])).has(:crab_angle)
+}
+
+test "a lesson whose wind angle was exact, and its wind speed rounded, reopens that way" {
+  io.save(
+    "lesson.json",
+    """
+      \{"distance_nm": 5.00, "height_ft": 1592, "descent_angle_deg": 3.00, "time_to_runway_s": 138.5,
+      "ground_speed_kt": 130.0, "descent_rate_fpm": 690, "runway_elevation_ft": 400,
+      "altitude_ft": 1992, "true_airspeed_kt": 140.0, "runway_heading_deg": 240.0,
+      "wind_direction_deg": 303.7, "wind_speed_kt": 20.0, "wind_angle_deg": 63.7, "headwind_kt": 8.9,
+      "crosswind_kt": 17.9, "crab_angle_deg": 7.3, "aircraft_heading_deg": 247.3,
+      "typed": ["distance_nm", "descent_angle_deg", "ground_speed_kt", "runway_elevation_ft",
+      "true_airspeed_kt", "runway_heading_deg", "wind_speed_kt", "wind_angle_deg"]}
+      """,
+  )
+  screen = reopened()
+  expect shows(screen, "Opened lesson.json.") and shows(screen, "This setup was saved.")
+  expect_derived(screen, [(:headwind, "8.9 kt"), (:crab_angle, "7.3°"), (:heading, "247.3°")])
+}
+
 // These leave a crosswind of -0.047 or 0.047 kt.
 const light_wind: List<(Field, Str)> = [
   (:distance, "5"),
