@@ -452,6 +452,45 @@ test "entries that fit with a suggested value fit in any order" {
   }
 }
 
+fn Form.with_entry(self, field: Field, steps: Int) -> Form {
+  var next = copy self
+  next.enter(field, steps)
+  next
+}
+
+// Types each value that just one of two suggestions would derive, and returns how many there were.
+fn expect_any_field_chooses(filled: Form) -> Int {
+  var tried = 0
+  for suggesting in Field.all.filter(field => filled.typed(field) is none) {
+    (low, high) = filled.choice(suggesting) else continue
+    outcomes = [low, high].map(steps => filled.with_entry(suggesting, steps))
+    for field in Field.all.filter(field => outcomes[0].value(field) != outcomes[1].value(field)) {
+      for outcome in outcomes {
+        chosen = filled.with_entry(field, outcome.value(field) else continue)
+        expect chosen.conflicts().is_empty() and chosen.values() == outcome.values()
+        expect_sources_give_results(chosen)
+        tried += 1
+      }
+    }
+  }
+
+  tried
+}
+
+test "choosing between two suggested values gives the same flight, whichever field it's done in" {
+  has_air = each(false, true)
+  var rng = random.new(each(0..5)), tried = 0
+  for _ in 0..60 {
+    var filled = Form.new()
+    for entry in samples.random_setup(edit rng, has_air).entries {
+      filled.enter(entry.field, entry.steps)
+      tried += expect_any_field_chooses(filled)
+    }
+  }
+
+  expect tried > 50
+}
+
 // Draws two flights with a light wind from either side, or from ahead and behind, that are so close
 // that they're often shown alike. The fields that it returns need no rounding, and fit both.
 fn twin_flights(edit rng: random.Rng) -> (List<Flight>, List<Field>) {
@@ -505,8 +544,7 @@ test "while two flights both fit the entries, the form shows nothing that's true
     var filled = form_for(twins[0], shuffled_fields(edit rng).filter(field => given.has(field)))
     for field in shuffled_fields(edit rng)
         .filter(field => first[Int(field)] == second[Int(field)]) {
-      if filled.choice(field) is none { continue }
-      if filled.value(field) is none { alike += 1 }
+      if filled.choice(field) is not none { alike += 1 }
       filled.enter(field, first[Int(field)] else panic("a flight is in range"))
       expect filled.conflicts().is_empty()
       for at, value in filled.values() {
@@ -789,6 +827,7 @@ test "if two flights fit a timed descent, neither is picked, and either can be t
   expect filled.conflicts().is_empty() and shown(filled, :altitude) == "?"
   expect filled.choice(:airspeed) == (1043, 1172)
   expect_choices_fit(filled)
+  expect expect_any_field_chooses(filled) > 2
 }
 
 test "nor is one of three" {
