@@ -30,6 +30,7 @@
 12. A reopened entry has exactly the value that the file gives it.
 13. A file that's refused leaves nothing in the form, and stays as it was.
 14. A value that's accepted is all that I typed into it, less what I erased.
+15. Choosing between two suggested values gives the same flight, whichever field I choose in.
 
 ## Other rules
 - The form covers a straight descent along the runway's centerline in a steady wind, over flat
@@ -77,6 +78,8 @@
   undetermined and shows both, or just one if they're shown alike. One that's typed as it's shown
   stands for the unrounded value. A result or a conflict that uses that value names the entries
   behind it, as well as the one that was typed.
+- A value that just one of the two would derive chooses it in the same way, in any field. A result
+  then also names any entry that links that field to the two, such as the runway heading.
 - An entry that only chooses between two flights counts as rounded, even if it would fit as exact.
   It stays exact if that changes no value, or if a newer entry would be exact in its place.
 - A value that both flights show alike chooses neither. Once it's typed, the fields that

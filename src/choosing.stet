@@ -1,5 +1,5 @@
 // Where the exact entries leave two flights, such as a crosswind from either side, the rounded ones
-// choose between them.
+// choose between them. Any field in which the flights differ will do.
 part of solver
 
 // The flights that fit some entries. There are `rivals` if an entry is what both of a fork's
@@ -41,10 +41,7 @@ fn Fit.looks_like(self, other: Fit) -> Bool {
 
 // Finds the flights that give every entry, by trying both answers of each fork that it takes.
 fn choose(found: Derivation, entries: [Entry]) -> Attempt {
-  claim if fixes_only(found, entries) and found.obeys_all_rules() and result is :fits(fitted) {
-    fitted.is_of(entries)
-  }
-
+  claim if fixes_only(found, entries) and found.obeys_all_rules() { result.is_sound(entries) }
   decreases (found.unknown_count(), 1)
 
   if disagreement(found, entries) is some(blamed) { return :blames(blamed) }
@@ -52,31 +49,47 @@ fn choose(found: Derivation, entries: [Entry]) -> Attempt {
     return :fits(Fit { flight: found })
   }
 
-  for entry in entries {
-    fork = found.fork_for(entry.field) else continue
-    attempts = (pick(found, entries, fork, fork.low), pick(found, entries, fork, fork.high))
-    return match attempts {
-      (:fits(low), :fits(high)) =>
-        :fits(Fit { ..low, rivals: low.rivals + [high.flight] + high.rivals })
-      (:fits(left), :blames(_)) | (:blames(_), :fits(left)) => :fits(left)
-      (:blames(against_low), :blames(against_high)) => :blames(against_low.union(against_high))
-    }
+  fork = found.open_fork() else return :blames(FieldSet.empty())
+  attempts = (pick(found, entries, fork, fork.low), pick(found, entries, fork, fork.high))
+  (left, amount, reasons) = match attempts {
+    (:fits(low), :fits(high)) =>
+      return :fits(Fit { ..low, rivals: low.rivals + [high.flight] + high.rivals })
+    (:fits(low), :blames(against_high)) => (low, fork.low, against_high)
+    (:blames(against_low), :fits(high)) => (high, fork.high, against_low)
+    (:blames(against_low), :blames(against_high)) => return :blames(against_low.union(against_high))
   }
 
-  :blames(FieldSet.empty())
+  // The answer that's left is picked again, so that it names the entries that ruled out the other.
+  // Those can change the route to a result, which mustn't tip a tie.
+  again = pick(found, entries, fork, amount, reasons)
+  if again is :fits(named) and named.looks_like(left) { again } else { :fits(left) }
 }
 
-fn pick(found: Derivation, entries: [Entry], fork: Fork, amount: F64) -> Attempt {
+fn pick(
+  found: Derivation,
+  entries: [Entry],
+  fork: Fork,
+  amount: F64,
+  reasons: FieldSet = FieldSet.empty(),
+) -> Attempt {
   proved require found.is_answer(fork, amount) and found.get(fork.rule.target) is none
-  proved require is_entry(fork.rule.target, entries)
-  claim if fixes_only(found, entries) and result is :fits(fitted) { fitted.is_of(entries) }
+  claim if fixes_only(found, entries) and has_only_entries(reasons, entries) {
+    result.is_sound(entries)
+  }
+
   decreases (found.unknown_count(), 0)
 
   // An entry in the fork's own field can rule out an answer before anything is derived from it.
   own = entries.first_where(entry => entry.field == fork.rule.target)
-  if own is some(entry) and not entry.is_rounded_from(amount) { return :blames(fork.sources) }
+  if own is some(entry) and not entry.is_rounded_from(amount) {
+    return :blames(fork.sources.union(FieldSet.only(entry.field)))
+  }
 
-  picked = found.picking(fork, amount) catch clash { return :blames(clash.sources()) }
+  picked = found.picking(fork, amount, reasons) catch clash { return :blames(clash.sources()) }
+  prove if fixes_only(found, entries) and has_only_entries(reasons, entries) {
+    fixes_only(picked, entries)
+  }
+
   choose(picked, entries)
 }
 
@@ -125,4 +138,17 @@ spec fn Fit.is_of(self, entries: [Entry]) -> Bool {
   fixes_only(@flight, entries)
     and @flight.obeys_all_rules()
     and every entry in entries { agrees(@flight, entry) }
+}
+
+spec fn Attempt.is_sound(self, entries: [Entry]) -> Bool {
+  match self {
+    :fits(found) => found.is_of(entries)
+    :blames(blamed) => has_only_entries(blamed, entries)
+  }
+}
+
+spec fn has_only_entries(fields: FieldSet, entries: [Entry]) -> Bool {
+  every field: Field {
+    if fields.has(field) { is_entry(field, entries) }
+  }
 }

@@ -7,7 +7,7 @@ import ./rules { Outcome, Rule }
 const noise = 0.01
 
 // A fixed value has no rule, and is its own source. A picked one is an answer of its rule, so it
-// has that rule's sources as well as itself. `amount` is never rounded.
+// has that rule's sources as well as the reasons for picking it. `amount` is never rounded.
 pub data Known { amount: F64, sources: FieldSet, rule: Rule? = none }
 
 // Why some values can't all hold.
@@ -51,8 +51,9 @@ pub type Derivation {
   values: Values = [none; Field.all.size],
   agenda: List<Step> = [],
   forks: List<Fork> = [],
+  premises: FieldSet = FieldSet.empty(),  // the fields that were fixed, or were reasons for a pick
 }
-  // Every value, and every pair of answers, is traced back to values that were fixed or picked.
+  // Every value, and every pair of answers, is traced back to premises.
   claim every field: Field {
     if @get(field) is some(known) { @can_cite(known.sources) }
   }
@@ -97,24 +98,17 @@ pub fn Derivation.fixing(self, field: Field, amount: F64) -> Derivation {
   @given(field, Known { amount, sources: FieldSet.only(field) })
 }
 
-// The same, for a field that's only said to be one of a fork's answers. The amount is the fork's,
-// so whatever uses it relies on the fork's sources too.
-pub fn Derivation.picking(self, fork: Fork, amount: F64) -> Derivation {
+// The same, for one of a fork's answers. Whatever uses it relies on the fork's sources, and on the
+// fields whose values are the `reasons` for picking it.
+pub fn Derivation.picking(self, fork: Fork, amount: F64, reasons: FieldSet) -> Derivation {
   proved require @is_answer(fork, amount)
+  claim if succeeds and @get(fork.rule.target) is none { result.unknown_count() < @unknown_count() }
 
-  field = fork.rule.target
-  @given(field, Known {
-    amount,
-    sources: fork.sources.union(FieldSet.only(field)),
-    rule: fork.rule,
-  })
+  @given(fork.rule.target, Known { amount, sources: fork.sources.union(reasons), rule: fork.rule })
 }
 
 fn Derivation.given(self, field: Field, found: Known) -> Derivation {
-  proved require @explains(field, found) and found.sources.has(field)
-  proved require every source: Field {
-    if found.sources.has(source) { source == field or @is_given(source) }
-  }
+  proved require @explains(field, found) and found.sources.has_any()
 
   // No earlier value changes, and the new one is there, with all that the rules make of it.
   claim if succeeds { result.keeps(self) and result.obeys_all_rules() }
@@ -124,7 +118,13 @@ fn Derivation.given(self, field: Field, found: Known) -> Derivation {
 
   claim if succeeds {
     every other: Field {
-      if result.is_given(other) and not @is_given(other) {
+      if result.is_given(other) { @is_given(other) or found.sources.has(other) }
+    }
+  }
+
+  claim if succeeds {
+    every other: Field {
+      if result.is_fixed(other) and not @is_fixed(other) {
         other == field and identical(result.get(field), some(found))
       }
     }
@@ -135,19 +135,14 @@ fn Derivation.given(self, field: Field, found: Known) -> Derivation {
   // A clash blames at least one given value, and nothing else.
   claim if fails clash {
     clash.sources().has_any() and every source: Field {
-      if clash.sources().has(source) { source == field or @is_given(source) }
+      if clash.sources().has(source) { found.sources.has(source) or @is_given(source) }
     }
   }
 
   var next = copy self
+  next.premises = @premises.union(found.sources)
   next.learn(field, found)
   spec learned = next
-  prove every other: Field {
-    if learned.is_given(other) and not @is_given(other) {
-      other == field and identical(learned.get(field), some(found))
-    }
-  }
-
   next.apply_rules()
   while next.forced_choice() is some((target, known)) {
     invariant next.follows_from(learned)
@@ -164,6 +159,11 @@ fn Derivation.given(self, field: Field, found: Known) -> Derivation {
 pub fn Derivation.fork_for(self, field: Field) -> Fork? {
   if @get(field) is not none { return none }
   @forks.first_where(fork => fork.rule.target == field)
+}
+
+// Returns a fork whose field isn't known, if there is one.
+pub fn Derivation.open_fork(self) -> Fork? {
+  @forks.first_where(fork => @get(fork.rule.target) is none)
 }
 
 // Finds a fork with one answer that leads to a clash. The other answer then also relies on the
@@ -298,11 +298,9 @@ fn sources_of(values: Values, rule: Rule) -> FieldSet? {
 }
 
 fn Derivation.learn(edit self, field: Field, found: Known) {
-  proved require @explains(field, found) and found.sources.has_any()
-  proved require every source: Field {
-    if found.sources.has(source) { source == field or @is_given(source) }
-  }
+  proved require @explains(field, found) and @can_cite(found.sources)
 
+  claim @premises == old @premises
   claim if fails or (old self).get(field) is not none { identical(self, old self) }
   claim if succeeds and (old self).get(field) is none {
     identical(@get(field), some(found)) and @unknown_count() < (old self).unknown_count()
@@ -316,11 +314,7 @@ fn Derivation.learn(edit self, field: Field, found: Known) {
     @get(field) is some(known) and is_near(field, known.amount, found.amount)
   }
 
-  claim if fails clash {
-    clash.sources().has_any() and every source: Field {
-      if clash.sources().has(source) { found.sources.has(source) or @is_given(source) }
-    }
-  }
+  claim if fails clash { @can_cite(clash.sources()) }
 
   if @get(field) is some(known) {
     if field.steps_between(known.amount, found.amount) <= noise { return }
@@ -343,10 +337,7 @@ fn Derivation.learn(edit self, field: Field, found: Known) {
 
 // The rest of this file defines the terms that the claims use.
 
-// Whether the field was fixed or picked.
-pub spec fn Derivation.is_given(self, field: Field) -> Bool {
-  @get(field) is some(known) and known.sources.has(field)
-}
+pub spec fn Derivation.is_given(self, field: Field) -> Bool { @premises.has(field) }
 
 // Whether the set has at least one field, and only given ones.
 pub spec fn Derivation.can_cite(self, sources: FieldSet) -> Bool {
@@ -422,8 +413,8 @@ pub spec fn Derivation.keeps(self, earlier: Derivation) -> Bool {
 
 // Whether nothing but results has been added since `earlier`.
 spec fn Derivation.follows_from(self, earlier: Derivation) -> Bool {
-  @keeps(earlier) and every field: Field {
-    if @is_given(field) { earlier.is_given(field) }
+  @keeps(earlier) and @premises == earlier.premises and every field: Field {
+    if @is_fixed(field) { earlier.is_fixed(field) }
   }
 }
 

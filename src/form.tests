@@ -491,6 +491,40 @@ test "choosing between two suggested values gives the same flight, whichever fie
   expect tried > 50
 }
 
+test "it does even if the choice would also fit as exact, or a result is at a tie" {
+  entries = each<List<(Field, Str)>>(
+    // The crosswind is 1.9975 kt, so 2.0 is near enough to be exact.
+    [(:wind_speed, "20"), (:headwind, "19.9"), (:airspeed, "140"), (:heading, "240")],
+    // The ground speed is rounded, but with an exact crosswind the last two could be instead.
+    [
+      (:airspeed, "160"),
+      (:descent_angle, "7"),
+      (:ground_speed, "100"),
+      (:wind_speed, "65"),
+      (:headwind, "56.8"),
+    ],
+    // The descent angle has already chosen, and the headwind could be exact in its place.
+    [
+      (:crab_angle, "0"),
+      (:airspeed, "160.9"),
+      (:wind_speed, "0.1"),
+      (:descent_rate, "2322"),
+      (:descent_angle, "8.11"),
+      (:headwind, "0"),
+    ],
+    // One of the two heights is 22,687.5 ft.
+    [
+      (:distance, "27.5"),
+      (:elevation, "1500"),
+      (:descent_rate, "1100"),
+      (:crab_angle, "0"),
+      (:airspeed, "85"),
+      (:wind_speed, "5"),
+    ],
+  )
+  expect expect_any_field_chooses(form_with(entries)) > 2
+}
+
 // Draws two flights with a light wind from either side, or from ahead and behind, that are so close
 // that they're often shown alike. The fields that it returns need no rounding, and fit both.
 fn twin_flights(edit rng: random.Rng) -> (List<Flight>, List<Field>) {

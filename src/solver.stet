@@ -275,7 +275,7 @@ fn fewest_at_fault(entries: [Entry], kept: FieldSet) -> FieldSet {
   at_fault
 }
 
-// `blames` has the entries that can't all be exact.
+// `blames` has the entries that can't all be exact, and any rounded one that shows it.
 type Attempt = fits(Fit) | blames(FieldSet)
 
 // The air's fields give several times as many choices, so a quicker search first rules out long
@@ -335,11 +335,13 @@ fn fit(found: Derivation, entries: [Entry], at: Int) -> Attempt {
   if as_rounded is :blames(others) { :blames(suspects.union(others)) } else { as_rounded }
 }
 
-// If an entry isn't its field's amount, rounded, this returns the sources of that amount.
+// Returns the first entry that isn't its field's amount, rounded, with the sources of that amount.
 fn disagreement(found: Derivation, entries: [Entry]) -> FieldSet? {
   for entry in entries {
     known = found.get(entry.field) else continue
-    if not entry.is_rounded_from(known.amount) { return known.sources }
+    if not entry.is_rounded_from(known.amount) {
+      return known.sources.union(FieldSet.only(entry.field))
+    }
   }
 
   none
@@ -527,12 +529,11 @@ spec fn is_read_from(derived: Derived?, exact: Fit, field: Field) -> Bool {
 // amount has to come from a rule, and so names the entries behind that rule's inputs.
 pub spec fn fixes_only(found: Derivation, entries: [Entry]) -> Bool {
   every field: Field {
-    if found.is_given(field) {
-      any entry in entries {
-        entry.field == field
-          and (not found.is_fixed(field)
-            or identical(found.get(field)?.amount, some(entry.amount())))
+    (if found.is_given(field) { is_entry(field, entries) })
+      and if found.is_fixed(field) {
+        any entry in entries {
+          entry.field == field and identical(found.get(field)?.amount, some(entry.amount()))
+        }
       }
-    }
   }
 }
