@@ -57,7 +57,8 @@
   only agrees with its sources. If several were rounded, there may be no such choice, and a small
   difference is reported as a conflict. Clearing an entry can bring that about too, or change which
   ones are exact, which can move a result that didn't name it.
-- A typed Wind speed of 0 is exact wherever the entries fit that way, whenever it was typed.
+- A typed Wind speed of 0 is exact wherever the entries fit that way, whenever it was typed. So is
+  an entry that chooses a suggested calm in another field, such as a Crab angle of 0.
 - A selected entry that's not in a conflict lists the results that name it. It adds that clearing it
   would cause a conflict, if that would put an entry into one that isn't in one now. Otherwise it
   lists any other results that would change or become undetermined. Delete doesn't ask first.

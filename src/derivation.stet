@@ -161,6 +161,12 @@ pub fn Derivation.fork_for(self, field: Field) -> Fork? {
   @forks.first_where(fork => fork.rule.target == field)
 }
 
+// Returns the sources that a value has besides those of its rule's inputs. It only has any if it's
+// one of a fork's answers, and they're what ruled out the other.
+pub fn Derivation.reasons_for(self, known: Known) -> FieldSet? {
+  known.sources.difference(try sources_of(@values, try known.rule))
+}
+
 // Returns a fork whose field isn't known, if there is one.
 pub fn Derivation.open_fork(self) -> Fork? {
   @forks.first_where(fork => @get(fork.rule.target) is none)

@@ -461,10 +461,11 @@ fn Form.with_entry(self, field: Field, steps: Int) -> Form {
 // Types each value that just one of two suggestions would derive, and returns how many there were.
 fn expect_any_field_chooses(filled: Form) -> Int {
   var tried = 0
-  for suggesting in Field.all.filter(field => filled.typed(field) is none) {
+  open = Field.all.filter(field => filled.value(field) is none)
+  for suggesting in open {
     (low, high) = filled.choice(suggesting) else continue
     outcomes = [low, high].map(steps => filled.with_entry(suggesting, steps))
-    for field in Field.all.filter(field => outcomes[0].value(field) != outcomes[1].value(field)) {
+    for field in open.filter(field => outcomes[0].value(field) != outcomes[1].value(field)) {
       for outcome in outcomes {
         chosen = filled.with_entry(field, outcome.value(field) else continue)
         expect chosen.conflicts().is_empty() and chosen.values() == outcome.values()
@@ -523,6 +524,22 @@ test "it does even if the choice would also fit as exact, or a result is at a ti
     ],
   )
   expect expect_any_field_chooses(form_with(entries)) > 2
+}
+
+// The time was rounded, and as typed it would leave a wind of 0.04 kt.
+test "a suggested calm is exact, whichever field it's chosen in" {
+  filled = form_with([
+    (:airspeed, "110"),
+    (:distance, "5"),
+    (:time, "163.6"),
+    (:descent_angle, "10"),
+    (:runway_heading, "240"),
+    (:wind_angle, "130"),
+  ])
+  expect filled.choice(:wind_speed) == (0, 1414)
+  expect shown(filled, :descent_rate) == "1965"
+  expect shown(filled.with_entry(:crab_angle, 0), :descent_rate) == "1964"
+  expect expect_any_field_chooses(filled) > 2
 }
 
 // Draws two flights with a light wind from either side, or from ahead and behind, that are so close

@@ -298,15 +298,31 @@ fn fit_with_exact_calm(entries: [Entry], at: Int) -> Attempt {
   claim if result is :fits(fitted) { fitted.is_of(entries) }
 
   in_order = fit_with_rounded_choices(entries, at)
-  if not entries[at..].has(calm) { return in_order }
-  if in_order is :fits(found) and found.is_exact(calm) { return in_order }
+  calms = calm_entries(in_order, entries[at..])
+  if calms.all(entry => in_order is :fits(found) and found.is_exact(entry)) { return in_order }
 
-  still_air = Derivation.new().fixing(calm.field, calm.amount()) catch _ {
-    panic("a calm fits by itself")
+  var still_air = Derivation.new()
+  for entry in calms {
+    invariant fixes_only(still_air, entries) and still_air.obeys_all_rules()
+
+    still_air = still_air.fixing(entry.field, entry.amount()) catch _ { return in_order }
   }
 
   calm_first = fit(still_air, entries, at)
   if calm_first is :fits(_) { calm_first } else { in_order }
+}
+
+// Returns the entries that say that there's a calm. That's a Wind speed of 0, or else those that
+// chose it from two wind speeds, as a Crab angle of 0 can.
+fn calm_entries(attempt: Attempt, entries: [Entry]) -> List<Entry> {
+  claim every entry in result { entries.has(entry) }
+
+  if entries.has(calm) { return [calm] }
+  :fits(Fit { flight, .. }) = attempt else return []
+  wind = flight.get(calm.field) else return []
+  if not calm.is_rounded_from(wind.amount) { return [] }
+  reasons = flight.reasons_for(wind) else return []
+  entries.filter(entry => reasons.has(entry.field))
 }
 
 // Someone who types more values than are needed has had to round some of them. So the entries fit
