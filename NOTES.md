@@ -1,10 +1,7 @@
 # Notes
 
 ## Open questions about the spec
-- What should a reopened file show if no order of its entries gives its other values? That happens
-  if it was edited by hand, or was exported while a typed calm could still count as rounded, as with
-  a Crab angle of -0.1°. Showing the file's values as derived would break rules 2, 4 and 6. So the
-  file opens, the form shows what its entries give, and the notice says what differs from the file.
+None.
 
 ## Rules that must always hold
 1. A value that I typed stays exactly as I typed it, until I retype, clear or release it.
@@ -100,6 +97,7 @@
 - Only a file that's named on the command line is opened, and so approach.json isn't by default.
 - The file doesn't say in which order its entries were typed. They reopen in the form's order if
   that gives the file's other values, and otherwise in an order that does.
+- If no order gives them, the file opens with what its entries give, and a notice of what differs.
 - A reopened lesson counts as exported only if the form has just the file's values. Either way, `q`
   doesn't ask until an entry changes.
 - A file's entry has to be a JSON number, written in any way, that's in its field's range and needs

@@ -30,6 +30,14 @@ heading 240 and Wind speed 0, and press `x`.
 The file is one JSON object. It has each field as the screen shows it, under a name with its unit,
 such as `"distance_nm": 6.28`, and a list of the fields that were `"typed"`.
 
+## Choosing between two flights
+Ground speed 130, True airspeed 140 and Wind speed 20 fit a wind from either side, so Crosswind
+suggests -17.9 or 17.9 kt. Type one, or type any value that just one of them would derive, such as
+Crab angle 7.4. The flight is the same either way.
+
+**A value that both show alike chooses neither.** In a light wind, both crosswinds may be 0.0 kt.
+Typing that leaves Wind angle undetermined, and it suggests its own two values.
+
 ## Reopening a lesson
 Quit, and name the file again:
 
@@ -44,7 +52,8 @@ doesn't change until that `y`. To keep the old lesson too, copy the file first, 
 - **Results always come from the entries.** If the file has other values, the notice says which, as
   in "Opened lesson.json, but Altitude differs from the file." That can happen if it was edited by
   hand. Rarely, it happens to an older lesson with a Wind speed of 0, which used to count as rounded
-  and is now exact wherever the entries fit that way.
+  and is now exact wherever the entries fit that way, or to one with a light wind whose direction
+  its entries don't settle.
 - The form starts blank, with a notice of what's wrong, if the file can't be read, isn't one JSON
   object with a `"typed"` list, or lists a field that's unknown, repeated, or without a number that
   you could type. Spacing and the order of names don't matter.
@@ -90,8 +99,9 @@ clearing it makes them conflict. A selected entry warns you with "Clearing it wo
 conflict."
 
 **If it happens,** press `r` and release one of the values. The form derives it from the others, and
-the offer shows what it will become. Or type the entry that you cleared again. To avoid it, type
-only the fields that are still undetermined.
+the offer shows what it will become. Or type the entry that you cleared again. It's rarer if you
+type only the fields that are still undetermined, but can still happen near a limit. True airspeed
+140, Wind speed 15 and Crab angle 6.2 conflict, since taken as exact they need a crosswind of 15.1 kt.
 
 **Some contradictions wait for the runway heading.** A crosswind from the wrong side of the nose is
 a conflict at once. But Wind direction and Aircraft heading can contradict other entries unnoticed
@@ -119,7 +129,7 @@ suggest a runway heading for them, and such a setup is incomplete, so it can't b
   it, or is another formula's unrounded answer.
 - A result names at least one entry, and all those behind its formula's inputs, including those
   behind a suggested value. It never names an entry in a conflict, or a field that isn't typed. That
-  it names no more than it needs is only tested.
+  it names the entry that chose that value, and no more than it needs, is only tested.
 - Temperature, ISA deviation and Indicated airspeed have no value until you type one of them, and a
   derived one names one that you typed.
 - If no conflict is reported, the values, before they're rounded, obey every formula whose inputs
@@ -181,10 +191,10 @@ Besides what's named above, the fields' ranges, the sentences, the dots that mar
 sources, that either suggested value can be typed without a conflict, that entries which fit do so
 in any order, that a calm is exact wherever it can be, and that the form fills in all that it can.
 
-Where a formula has two answers and you've typed neither, the step that chooses one is proved to do
-so only if the other leads to a conflict. It isn't proved that no result is a guess, and one guess
-is known: if both answers are shown as 0.0 kt and you type that, the form may pick one, which can
-put a very light wind on the wrong side. REVIEWS.md has the case.
+Where a formula has two answers and exact entries leave one, the step that chooses it is proved to
+do so only if the other leads to a conflict. Choosing by a rounded entry is only tested, and so it
+isn't proved that no result is a guess. Drawn setups check that every field chooses as the suggested
+value does, and drawn pairs of flights that nothing is shown that's true of only one.
 
 Generated flights are worked out by a separate vector model, and compared with each rule and with
 the form. Each formula that's shown in symbols is read and worked out for one such flight, and
@@ -200,6 +210,7 @@ slowest forms that are known, which it then reopens.
 | timed_descent | The flights that fit a time, a slope and an indicated airspeed |
 | proofs/digits | Why numbers are read and shown exactly |
 | derivation, field_set | What follows from exact values, and from which of them |
+| choosing | The flights that are left where a formula has two answers, and what chooses one |
 | solver, dead_ends | Rounding and conflicts, and a quick way to show that entries don't fit |
 | reordering | An order of the entries that gives a file's results |
 | form, export, lesson | The entries, their results and the offers, and writing and reading the file |

@@ -1,4 +1,6 @@
 # Reviews
+The bugs below have since been fixed. Of the questions, the owner had a stray first character
+refused, and left the rest as they are.
 
 ## 2027-01-08, after "Reopen an exported lesson" (5cddcd7)
 Two small bugs, both seen in the built program at 80 by 24. Entries are typed in the order given.
