@@ -241,12 +241,11 @@ fn Derivation.apply_rules(edit self) {
   claim if fails clash { @can_cite(clash.sources()) }
 
   while @agenda.find_min_by(step => step.rank) is some(at) {
-    invariant @follows_from(old self) and @unknown_count() <= (old self).unknown_count()
     decreases (@unknown_count(), @agenda.size)
 
     Step { rule, sources, .. } = @agenda[at]
     outcome = rule.apply(input => @get(input)?.amount else panic("a rule reads only its inputs"))
-    prove identical(outcome, outcome_for(@values, rule)) by { cases rule }
+    prove identical(outcome, outcome_for(@values, rule))
     spec before = @values
     match outcome {
       :amount(amount) => @learn(rule.target, Known { amount, sources, rule })

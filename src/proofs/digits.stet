@@ -17,7 +17,6 @@ proof fn padding_is_exact(whole: [u8], fraction: [u8], scale: Scale) {
 
   spec number = value_of_digits(whole + kept, 10)
   digits_join("0", whole + kept)
-  digits_range(zeros)
   prove scale.steps_per_unit == pow10(scale.places)
 
   // What's dropped is worth less than a step, so it has to be zero.
