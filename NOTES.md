@@ -54,6 +54,7 @@ None.
   only agrees with its sources. If several were rounded, there may be no such choice, and a small
   difference is reported as a conflict. Clearing an entry can bring that about too, or change which
   ones are exact, which can move a result that didn't name it.
+- Making a result an entry may move other results within rounding, with no notice.
 - A typed Wind speed of 0 is exact wherever the entries fit that way, whenever it was typed. So is
   an entry that chooses a suggested calm in another field, such as a Crab angle of 0.
 - A selected entry that's not in a conflict lists the results that name it. It adds that clearing it
@@ -71,6 +72,7 @@ None.
 - While I choose among the offers, the selected one and the whole sentence of its conflict can both
   be read. If there's no room for every offer as well, the list scrolls.
 - A notice of several lines replaces the help line, if it would otherwise hide a field's row.
+- A notice goes at the next key that has a use, even one that says that the file differs.
 - An entry that gets a new value becomes the newest. One that's accepted unchanged keeps its place.
 - If the entries allow two values, such as a crosswind from either side, the field stays
   undetermined and shows both, or just one if they're shown alike. One that's typed as it's shown

@@ -101,7 +101,8 @@ conflict."
 **If it happens,** press `r` and release one of the values. The form derives it from the others, and
 the offer shows what it will become. Or type the entry that you cleared again. It's rarer if you
 type only the fields that are still undetermined, but can still happen near a limit. True airspeed
-140, Wind speed 15 and Crab angle 6.2 conflict, since taken as exact they need a crosswind of 15.1 kt.
+140, Wind speed 15 and Crab angle 6.2 conflict, since taken as exact they need a crosswind of
+15.1 kt.
 
 **Some contradictions wait for the runway heading.** A crosswind from the wrong side of the nose is
 a conflict at once. But Wind direction and Aircraft heading can contradict other entries unnoticed
