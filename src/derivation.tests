@@ -1,5 +1,5 @@
 import random
-import ./samples { Flight, plain_flight, random_flight, shuffled_fields }
+import ./samples { Flight, path_fields, plain_flight, random_flight, shuffled_fields, wind_fields }
 
 fn derive(values: [(Field, F64)]) -> Derivation {
   var derivation = Derivation.new()
@@ -213,18 +213,16 @@ fn Derivation.is_full_or_forked(self, group: [Field]) -> Bool {
 }
 
 test "any four independent values fill in the path" {
-  path = Field.all[..=Int(Field.altitude)]
-  for given in subsets(path, 4) {
+  for given in subsets(path_fields, 4) {
     derivation = derive_from(plain_flight, given)
-    expect path.all(field => derivation.get(field) is not none) == (freedom(given) == 4)
+    expect path_fields.all(field => derivation.get(field) is not none) == (freedom(given) == 4)
   }
 }
 
 test "the runway heading and any three independent values fill in the wind, or leave two choices" {
-  wind = [Field.ground_speed] + Field.all[Int(Field.airspeed)..]
-  for given in subsets(wind, 4) {
+  for given in subsets(wind_fields, 4) {
     if not given.has(:runway_heading) or freedom(given) < 4 { continue }
-    expect derive_from(plain_flight, given).is_full_or_forked(wind)
+    expect derive_from(plain_flight, given).is_full_or_forked(wind_fields)
   }
 }
 

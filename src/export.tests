@@ -1,6 +1,9 @@
 import random
 import system { FakeDisk }
-import ./samples { exact_fields, form_for, form_with, random_flight, setup_fields, shuffled_fields }
+import ./samples {
+  exact_fields, form_from_entries, form_from_flight, form_from_text, random_flight, setup_fields,
+  shuffled_fields, slipped_entries,
+}
 
 with Fs, Disk, FileInfo, FileControl = FakeDisk.new()
 
@@ -19,7 +22,7 @@ fn exported(filled: Form) -> Text {
 }
 
 test "the file has every field, and says which were typed" {
-  expect exported(form_with(calm + [(:wind_direction, "210"), (:wind_speed, "20")])) == """
+  expect exported(form_from_text(calm + [(:wind_direction, "210"), (:wind_speed, "20")])) == """
     \{
       "distance_nm": 5.00,
       "height_ft": 1592,
@@ -53,7 +56,7 @@ test "the file has every field, and says which were typed" {
 }
 
 test "a suggested value is exported as it was typed, with the results of the unrounded one" {
-  file = exported(form_with([
+  file = exported(form_from_text([
     (:wind_speed, "10"),
     (:crosswind, "5"),
     (:headwind, "8.7"),
@@ -68,19 +71,19 @@ test "a suggested value is exported as it was typed, with the results of the unr
 }
 
 test "a calm is exported with no direction" {
-  expect exported(form_with(calm)).contains(`"wind_direction_deg": null`)
+  expect exported(form_from_text(calm)).contains(`"wind_direction_deg": null`)
 }
 
 test "once one of the air's fields is typed, all three are needed" {
   typed = each(air_fields)
   expect refusal(Form.new()) == :incomplete(setup_fields(has_air: false))
-  expect refusal(form_with([(typed, "10")]))
+  expect refusal(form_from_text([(typed, "10")]))
     == :incomplete(Field.all.filter(field => field != typed))
 }
 
 test "the air's fields come after the altitude, and are listed in the form's order" {
   file = exported(
-    form_with(
+    form_from_text(
       [(Field.indicated_airspeed, "136.8"), (:isa_deviation, "0"), (:temperature, "15")] + calm
     )
   )
@@ -101,13 +104,13 @@ test "the air's fields come after the altitude, and are listed in the form's ord
 }
 
 test "a contradictory or incomplete setup leaves the file alone" {
-  before = exported(form_with(calm))
-  expect exported(form_with(calm + [(:height, "2000")])) fails Refusal.conflict
-  expect exported(form_with(calm[..2] + calm[3..])) fails Refusal.incomplete([
+  before = exported(form_from_text(calm))
+  expect exported(form_from_text(calm + [(:height, "2000")])) fails Refusal.conflict
+  expect exported(form_from_text(calm[..2] + calm[3..])) fails Refusal.incomplete([
     :elevation,
     :altitude,
   ])
-  expect exported(form_with(calm + [(:wind_speed, "0.1")])) fails Refusal.incomplete(_)
+  expect exported(form_from_text(calm + [(:wind_speed, "0.1")])) fails Refusal.incomplete(_)
   expect io.read_text("out.json") == before
 }
 
@@ -115,7 +118,7 @@ test "a form whose every field is typed is refused if any one of them is wrong" 
   has_air = each(false, true)
   var rng = random.new(7)
   flight = samples.Flight { ..random_flight(edit rng, has_air), wind_knots: 12.0 }
-  var filled = form_for(flight, setup_fields(has_air))
+  var filled = form_from_flight(flight, setup_fields(has_air))
   expect refusal(filled) is none
 
   field = each(setup_fields(has_air))
@@ -130,7 +133,7 @@ test "the file describes the flight that the entries came from" (seed: u64) {
   flight = random_flight(edit rng, has_air)
   order = shuffled_fields(edit rng, has_air)
   extra = copy order.filter(field => not exact_fields(has_air).has(field))[..rng.below(4)]
-  state = json.parse(exported(form_for(flight, exact_fields(has_air) + extra)))
+  state = json.parse(exported(form_from_flight(flight, exact_fields(has_air) + extra)))
   for field in setup_fields(has_air) {
     expect field.steps_between(state.at(key(field)).float(), flight.amount(field)) < 0.501
   }
@@ -211,12 +214,10 @@ test "whatever is exported can be flown, even if entries were nearly right" {
   var rng = random.new(each(0..10)), saved = 0, refused = 0
   for _ in 0..200 {
     flight = random_flight(edit rng, has_air)
-    var filled = Form.new()
-    for field in shuffled_fields(edit rng, has_air)[..8 + Int(has_air) + rng.below(4)] {
-      slip = if rng.below(3) == 0 { rng.below(21) - 10 } else { 0 }
-      filled.enter(field, field.round(flight.amount(field) + field.amount(slip)) else continue)
-    }
-
+    given = shuffled_fields(edit rng, has_air)
+    count = 8 + Int(has_air) + rng.below(4)
+    entries = slipped_entries(edit rng, flight, given[..count], one_in: 3, max_steps: 10)
+    filled = form_from_entries(entries)
     if refusal(filled) is :conflict { refused += 1 }
     if refusal(filled) is not none { continue }
     expect_flyable(exported(filled))
@@ -239,7 +240,7 @@ test "any exported setup reopens with the same entries, and exports the same fil
       samples.random_setup(edit rng, has_air)
     } else {
       given = shuffled_fields(edit rng, has_air)
-      form_for(random_flight(edit rng, has_air), given[..10 + rng.below(given.size - 9)])
+      form_from_flight(random_flight(edit rng, has_air), given[..10 + rng.below(given.size - 9)])
     }
 
     if refusal(filled) is not none { continue }
@@ -304,7 +305,7 @@ test "a byte-order mark, unknown names and the order of the typed list make no d
 }
 
 test "a value that the entries don't give is never shown, and is reported" {
-  file = exported(form_with(calm))
+  file = exported(form_from_text(calm))
   (field, before, after) = each(
     (Field.height, "1592", each("2000", "1592.5", "null", `"high"`)),
     (Field.wind_direction, `"wind_direction_deg": null`, `"wind_direction_deg": 90`),
@@ -315,7 +316,7 @@ test "a value that the entries don't give is never shown, and is reported" {
 }
 
 test "entries that conflict are opened as they are, and can't be exported" {
-  file = exported(form_with(calm + [(:height, "1592")])).replace("1592", "2000")
+  file = exported(form_from_text(calm + [(:height, "1592")])).replace("1592", "2000")
   lesson = reopened(file)
   expect lesson.form.typed(:height) == 2000 and lesson.form.typed(:distance) == 500
   expect exported(lesson.form) fails Refusal.conflict
@@ -350,7 +351,7 @@ test "a file that isn't there is no lesson, and one that can't be read is refuse
 }
 
 test "no damage to a file makes opening it panic" (changes: [(u16, u8); 2]) {
-  var contents = exported(form_with(calm)).into_bytes()
+  var contents = exported(form_from_text(calm)).into_bytes()
   for (at, byte) in changes { contents[at % contents.size] = byte }
   _ = read_lesson(contents) catch _ {}
 }

@@ -2,7 +2,8 @@ import random
 import ./derivation { Derivation }
 import ./fields { air_fields }
 import ./samples {
-  Flight, exact_fields, form_for, form_with, random_flight, shown, shuffled_fields, wind_fields,
+  Flight, exact_fields, form_from_flight, form_from_text, random_flight, shown, shuffled_fields,
+  slipped_entries, wind_fields,
 }
 
 fn Form.conflicting(self) -> List<List<Field>> {
@@ -14,7 +15,7 @@ fn Form.sources(self, field: Field) -> List<Field> {
 }
 
 test "clearing an entry clears all that relied on it, and nothing else" {
-  var filled = form_with([
+  var filled = form_from_text([
     (:distance, "5"),
     (:descent_angle, "3"),
     (:ground_speed, "140"),
@@ -33,7 +34,7 @@ test "clearing an entry clears all that relied on it, and nothing else" {
 
 test "a result that other entries also give survives a clear" {
   var filled =
-    form_with([(:distance, "5"), (:ground_speed, "150"), (:time, "120"), (:height, "1500")])
+    form_from_text([(:distance, "5"), (:ground_speed, "150"), (:time, "120"), (:height, "1500")])
   filled.clear(:distance)
   expect shown(filled, :descent_angle) == "2.83" and shown(filled, :distance) == "5.00"
   expect filled.cell(:distance) is :derived(derived)
@@ -41,27 +42,36 @@ test "a result that other entries also give survives a clear" {
 }
 
 test "a conflict keeps every typed value, and names just the entries that are in it" {
-  filled =
-    form_with([(:distance, "5"), (:ground_speed, "140"), (:descent_angle, "3"), (:height, "2000")])
+  filled = form_from_text([
+    (:distance, "5"),
+    (:ground_speed, "140"),
+    (:descent_angle, "3"),
+    (:height, "2000"),
+  ])
   expect filled.conflicting() == [[:distance, :height, :descent_angle]]
   expect filled.cell(:distance) == :typed(500) and filled.cell(:height) == :typed(2000)
   expect filled.cell(:descent_angle) == :typed(300)
 }
 
 test "nothing is derived from an entry that's in a conflict" {
-  filled =
-    form_with([(:elevation, "400"), (:distance, "5"), (:descent_angle, "3"), (:height, "2000")])
+  filled = form_from_text([
+    (:elevation, "400"),
+    (:distance, "5"),
+    (:descent_angle, "3"),
+    (:height, "2000"),
+  ])
   expect filled.cell(:altitude) is :undetermined
 }
 
 test "the entries outside a conflict still give their results" {
-  filled = form_with([(:elevation, "900"), (:altitude, "500"), (:distance, "5"), (:time, "120")])
+  filled =
+    form_from_text([(:elevation, "900"), (:altitude, "500"), (:distance, "5"), (:time, "120")])
   expect filled.conflicting() == [[:elevation, :altitude]]
   expect shown(filled, :ground_speed) == "150.0"
 }
 
 test "two separate conflicts are both found" {
-  filled = form_with([
+  filled = form_from_text([
     (:elevation, "900"),
     (:altitude, "500"),
     (:distance, "5"),
@@ -86,7 +96,7 @@ test "speeds and angles that no wind can give are a conflict, in any order" {
   )
   var entries = copy typed, rng = random.new(each(0..12))
   rng.shuffle(edit entries)
-  expect form_with(entries).conflicting() == [blamed]
+  expect form_from_text(entries).conflicting() == [blamed]
 }
 
 test "two entries that no third could reconcile are a conflict, and a third isn't blamed" {
@@ -99,15 +109,15 @@ test "two entries that no third could reconcile are a conflict, and a third isn'
     [(:wind_angle, "3"), (:crab_angle, "5")],
   )
   fields = pair.map(entry => entry.0)
-  expect form_with(pair).conflicting() == [fields]
+  expect form_from_text(pair).conflicting() == [fields]
 
   third: List<(Field, Str)> = [(if fields.has(:headwind) { :crosswind } else { :airspeed }, "90")]
-  expect form_with(third + pair).conflicting() == [fields]
+  expect form_from_text(third + pair).conflicting() == [fields]
 }
 
 // The time was rounded, and as typed it leaves a headwind of 0.03 kt.
 test "what rounding leaves of a calm doesn't give the runway a heading" {
-  filled = form_with([
+  filled = form_from_text([
     (:distance, "5"),
     (:time, "128.6"),
     (:airspeed, "140"),
@@ -126,7 +136,7 @@ test "in a calm, any direction that's derived is the flight's own" (seed: u64) {
     flight = Flight { ..random_flight(edit rng), wind_knots: 0.0 }
     others = shuffled_fields(edit rng).filter(field => field is not :airspeed | :wind_speed)
     given = others.first_items(3 + rng.below(6)) + [Field.airspeed, :wind_speed]
-    filled = form_for(flight, given)
+    filled = form_from_flight(flight, given)
     for field in [Field.runway_heading, :wind_direction, :wind_angle, :heading] {
       :derived(derived) = filled.cell(field) else continue
       expect field.steps_between(field.amount(derived.steps), flight.amount(field)) < 0.5
@@ -145,21 +155,21 @@ const slow_in_a_calm: List<(Field, Str)> = [
 test "a calm is exact whenever it's typed, so it doesn't turn a slow aircraft's nose" {
   var entries = slow_in_a_calm + [each<(Field, Str)>((:runway_heading, "240"), (:heading, "240"))]
   entries.insert(each(0..=5), (:wind_speed, "0"))
-  filled = form_with(entries)
+  filled = form_from_text(entries)
   expect filled.conflicts().is_empty() and shown(filled, :crab_angle) == "0.0"
   expect shown(filled, :heading) == "240.0" and shown(filled, :runway_heading) == "240.0"
   expect filled.sources(:crab_angle) == [:wind_speed]
 }
 
 test "a calm is still rounded if the entries fit no other way" {
-  filled = form_with(
+  filled = form_from_text(
     slow_in_a_calm + [(:wind_speed, "0"), (:crab_angle, "-0.1"), (:runway_heading, "240")]
   )
   expect filled.conflicts().is_empty() and shown(filled, :heading) == "239.9"
 }
 
 test "a calm that can be exact in its turn leaves the earlier entries exact too" {
-  filled = form_with([
+  filled = form_from_text([
     (:ground_speed, "140"),
     (:airspeed, "140"),
     (:wind_speed, "0"),
@@ -176,8 +186,8 @@ test "when a calm was typed makes no difference to any value" {
     flight = Flight { ..random_flight(edit rng, has_air), wind_knots: 0.0 }
     others = shuffled_fields(edit rng, has_air).filter(field => field is not :wind_speed)
     given = others.first_items(3 + rng.below(9))
-    first = form_for(flight, [Field.wind_speed] + given)
-    last = form_for(flight, given + [Field.wind_speed])
+    first = form_from_flight(flight, [Field.wind_speed] + given)
+    last = form_from_flight(flight, given + [Field.wind_speed])
     expect last.conflicts().is_empty() == first.conflicts().is_empty()
     if not last.conflicts().is_empty() { continue }
     expect Field.all.all(field => last.value(field) == first.value(field))
@@ -185,7 +195,7 @@ test "when a calm was typed makes no difference to any value" {
 }
 
 test "retyping an entry replaces it" {
-  filled = form_with([(:distance, "5"), (:descent_angle, "3"), (:distance, "10")])
+  filled = form_from_text([(:distance, "5"), (:descent_angle, "3"), (:distance, "10")])
   expect filled.conflicts().is_empty() and shown(filled, :height) == "3184"
 }
 
@@ -199,27 +209,27 @@ test "a value that's only been rounded is no conflict, in any order" {
   ]
   var rng = random.new(each(0..20))
   rng.shuffle(edit entries)
-  filled = form_with(entries)
+  filled = form_from_text(entries)
   expect filled.conflicts().is_empty() and shown(filled, :descent_angle) == "3.00"
 }
 
 test "a value that's off by more than rounding is a conflict" {
-  expect form_with([(:elevation, "100"), (:height, "1500"), (:altitude, each("1599", "1601"))])
+  expect form_from_text([(:elevation, "100"), (:height, "1500"), (:altitude, each("1599", "1601"))])
       .conflicts().size
     == 1
-  expect form_with([(:distance, "5"), (:descent_angle, "3"), (:height, each("1589", "1595"))])
+  expect form_from_text([(:distance, "5"), (:descent_angle, "3"), (:height, each("1589", "1595"))])
       .conflicts().size
     == 1
 }
 
 test "0 and 360 are the same direction, and each stays as it was typed" {
-  filled = form_with([(:runway_heading, "0"), (:crab_angle, "0"), (:heading, "360")])
+  filled = form_from_text([(:runway_heading, "0"), (:crab_angle, "0"), (:heading, "360")])
   expect filled.conflicts().is_empty()
   expect shown(filled, :runway_heading) == "0.0" and shown(filled, :heading) == "360.0"
 }
 
 test "a conflict is blamed on the entries that cause it, and not on rounded ones" {
-  filled = form_with([
+  filled = form_from_text([
     (:descent_rate, "743"),
     (:time, "128.6"),
     (:height, "1592"),
@@ -231,8 +241,12 @@ test "a conflict is blamed on the entries that cause it, and not on rounded ones
 
 test "a conflict names the entries that are at fault, and not others that could be rounded" {
   // The last three fit, with a crab angle of 1.14°. It's the wind that's too weak.
-  filled =
-    form_with([(:wind_speed, "4"), (:crab_angle, "1.1"), (:airspeed, "206.9"), (:crosswind, "4.1")])
+  filled = form_from_text([
+    (:wind_speed, "4"),
+    (:crab_angle, "1.1"),
+    (:airspeed, "206.9"),
+    (:crosswind, "4.1"),
+  ])
   expect filled.conflicting() == [[:wind_speed, :crosswind]]
   expect filled.offers().map(offer => (offer.entry.field, offer.conflicts_left))
     == [(:wind_speed, 0), (:crosswind, 0)]
@@ -244,11 +258,8 @@ test "the entries that a conflict names also conflict in a blank form" {
   for _ in 0..300 {
     flight = random_flight(edit rng)
     given = shuffled_fields(edit rng).filter(field => wind_fields.has(field))
-    entries = given[..4 + rng.below(5)].filter_map(field => {
-      slip = if rng.below(4) == 0 { rng.below(5) - 2 } else { 0 }
-      some(Entry { field, steps: try field.round(flight.amount(field) + field.amount(slip)) })
-    })
-
+    count = 4 + rng.below(5)
+    entries = slipped_entries(edit rng, flight, given[..count], one_in: 4, max_steps: 2)
     for conflict in solver.solve(entries).conflicts {
       named = entries.filter(entry => conflict.sources().has(entry.field))
       expect not solver.solve(named).conflicts.is_empty()
@@ -260,13 +271,13 @@ test "a whole setup can be copied into a blank form, in any order" {
   has_air = each(false, true)
   var rng = random.new(each(0..30))
   flight = random_flight(edit rng, has_air)
-  expect form_for(flight, shuffled_fields(edit rng, has_air)).conflicts().is_empty()
+  expect form_from_flight(flight, shuffled_fields(edit rng, has_air)).conflicts().is_empty()
 }
 
 test "accepting derived values as entries changes no value" (seed: u64) {
   has_air = each(false, true)
   var rng = random.new(seed)
-  original = form_for(random_flight(edit rng, has_air), exact_fields(has_air))
+  original = form_from_flight(random_flight(edit rng, has_air), exact_fields(has_air))
   var filled = copy original
   for field in shuffled_fields(edit rng, has_air).filter(field => original.typed(field) is none) {
     filled.enter(field, original.value(field) else continue)
@@ -305,7 +316,7 @@ test "whatever is typed, each result relies on entries that are there and not in
 }
 
 test "an entry that settles a conflict is offered before those that don't" {
-  filled = form_with([
+  filled = form_from_text([
     (:distance, "5"),
     (:descent_angle, "3"),
     (:time, "120"),
@@ -317,7 +328,7 @@ test "an entry that settles a conflict is offered before those that don't" {
 }
 
 test "a release that settles everything is offered even if no one field shows why" {
-  filled = form_with([
+  filled = form_from_text([
     (:wind_angle, "-95"),
     (:headwind, "-1"),
     (:wind_speed, "11"),
@@ -372,7 +383,7 @@ test "either of a field's two possible values can be typed" {
     [Field.ground_speed, :airspeed, :wind_angle][..],
     [Field.ground_speed, :wind_speed, :crab_angle][..],
   )
-  expect_choices_fit(form_for(random_flight(edit rng), given))
+  expect_choices_fit(form_from_flight(random_flight(edit rng), given))
 }
 
 test "so can those of any wind" (choices: [(u8, u8); 4]) {
@@ -386,20 +397,20 @@ test "so can those of any wind" (choices: [(u8, u8); 4]) {
 
 test "a value that the form suggested fits, even if no other entry can pass for the rounded one" {
   speeds: List<(Field, Str)> = [(:ground_speed, "150"), (:airspeed, "180"), (:wind_speed, "180")]
-  expect form_with(speeds).choice(:crosswind) == (-1636, 1636)
+  expect form_from_text(speeds).choice(:crosswind) == (-1636, 1636)
 
   var entries = speeds + [(:crosswind, "-163.6")], rng = random.new(each(0..24))
   rng.shuffle(edit entries)
-  filled = form_with(entries)
+  filled = form_from_text(entries)
   expect filled.conflicts().is_empty() and shown(filled, :crab_angle) == "-65.4"
 
   // The crosswind chose the side, so it's one of the sources.
   expect filled.results_of(:crosswind).has(:crab_angle)
-  expect form_with(speeds + [(:crosswind, each("163.5", "163.7"))]).conflicts().size == 1
+  expect form_from_text(speeds + [(:crosswind, each("163.5", "163.7"))]).conflicts().size == 1
 }
 
 test "the other value that it suggested fits too" {
-  filled = form_with([
+  filled = form_from_text([
     (:ground_speed, "150"),
     (:airspeed, "180"),
     (:wind_speed, "180"),
@@ -410,7 +421,7 @@ test "the other value that it suggested fits too" {
 
 // The speeds and the headwind leave a crosswind of -29.75 or 29.75 kt, and a wind of 31.11 kt.
 test "a suggested value fits even if it's typed before the entries behind it" {
-  filled = form_with([
+  filled = form_from_text([
     (:crosswind, "-29.8"),
     (:headwind, "-9.1"),
     (:wind_speed, "31.1"),
@@ -435,7 +446,7 @@ test "entries that fit with a suggested value fit in any order" {
   var rng = random.new(each(0..10))
   for _ in 0..1000 {
     order = shuffled_fields(edit rng).filter(field => triangle_fields.has(field))
-    var filled = form_for(random_flight(edit rng), order[..3])
+    var filled = form_from_flight(random_flight(edit rng), order[..3])
     open = order.first_where(field => filled.choice(field) is not none) else continue
     (low, high) = filled.choice(open) else panic("it has a choice")
     filled.enter(open, if rng.below(2) == 0 { low } else { high })
@@ -523,12 +534,12 @@ test "it does even if the choice would also fit as exact, or a result is at a ti
       (:wind_speed, "5"),
     ],
   )
-  expect expect_any_field_chooses(form_with(entries)) > 2
+  expect expect_any_field_chooses(form_from_text(entries)) > 2
 }
 
 // The time was rounded, and as typed it would leave a wind of 0.04 kt.
 test "a suggested calm is exact, whichever field it's chosen in" {
-  filled = form_with([
+  filled = form_from_text([
     (:airspeed, "110"),
     (:distance, "5"),
     (:time, "163.6"),
@@ -592,7 +603,8 @@ test "while two flights both fit the entries, the form shows nothing that's true
   for _ in 0..200 {
     (twins, given) = twin_flights(edit rng)
     (first, second) = (values_of(twins[0]), values_of(twins[1]))
-    var filled = form_for(twins[0], shuffled_fields(edit rng).filter(field => given.has(field)))
+    var filled =
+      form_from_flight(twins[0], shuffled_fields(edit rng).filter(field => given.has(field)))
     for field in shuffled_fields(edit rng)
         .filter(field => first[Int(field)] == second[Int(field)]) {
       if filled.choice(field) is not none { alike += 1 }
@@ -676,14 +688,15 @@ const nearly_on_the_nose: List<(Field, Str)> = [
 ]
 
 test "a crosswind fits a wind that other entries show is only rounded to the nose" {
-  filled = form_with(nearly_on_the_nose)
+  filled = form_from_text(nearly_on_the_nose)
   expect filled.conflicts().is_empty() and shown(filled, :wind_speed) == "79.6"
-  expect form_with(nearly_on_the_nose + [(:elevation, "900"), (:altitude, "500")]).conflicting()
+  expect form_from_text(nearly_on_the_nose + [(:elevation, "900"), (:altitude, "500")])
+      .conflicting()
     == [[:elevation, :altitude]]
 }
 
 test "such a wind doesn't change which entries count as exact" {
-  filled = form_with([
+  filled = form_from_text([
     (:heading, "10.7"),
     (:distance, "11.46"),
     (:descent_rate, "2108"),
@@ -715,14 +728,14 @@ test "a crosswind from the wrong side is blamed on those three entries, whatever
   ]
   var rng = random.new(each(0..12))
   rng.shuffle(edit entries)
-  expect form_with(entries).conflicting() == [[:wind_direction, :crosswind, :heading]]
+  expect form_from_text(entries).conflicting() == [[:wind_direction, :crosswind, :heading]]
 }
 
 // These leave a headwind of -8.66 or 8.66 kt, which the form suggests as -8.7 or 8.7.
 const either_headwind: List<(Field, Str)> = [(:wind_speed, "10"), (:crosswind, "5")]
 
 test "a result names the entries behind a suggested value, and changes if one is cleared" {
-  var filled = form_with(either_headwind + [(:headwind, "8.7")])
+  var filled = form_from_text(either_headwind + [(:headwind, "8.7")])
   expect shown(filled, :wind_angle) == "30.0"
   expect filled.sources(:wind_angle) == [:wind_speed, :headwind, :crosswind]
   expect filled.results_of(:wind_speed) == [:wind_angle]
@@ -734,14 +747,14 @@ test "a result names the entries behind a suggested value, and changes if one is
 }
 
 test "so does a result that's derived from that result" {
-  filled = form_with(either_headwind + [(:headwind, "-8.7"), (:runway_heading, "240")])
+  filled = form_from_text(either_headwind + [(:headwind, "-8.7"), (:runway_heading, "240")])
   expect shown(filled, :wind_angle) == "150.0" and shown(filled, :wind_direction) == "30.0"
   expect filled.sources(:wind_angle) == [:wind_speed, :headwind, :crosswind]
   expect filled.sources(:wind_direction) == [:runway_heading, :wind_speed, :headwind, :crosswind]
 }
 
 test "a result that was there before the suggested value doesn't name it" {
-  filled = form_with([
+  filled = form_from_text([
     (:ground_speed, "130"),
     (:airspeed, "140"),
     (:wind_speed, "20"),
@@ -753,7 +766,7 @@ test "a result that was there before the suggested value doesn't name it" {
 }
 
 test "a later result names those entries only if it uses the suggested value" {
-  filled = form_with(
+  filled = form_from_text(
     either_headwind + [
       (:headwind, "8.7"),
       (:runway_heading, "240"),
@@ -771,14 +784,14 @@ test "a later result names those entries only if it uses the suggested value" {
 }
 
 test "an extra entry that only agrees with the others is no source" {
-  filled = form_with([(:headwind, "8.7"), (:crosswind, "5"), (:wind_speed, "10")])
+  filled = form_from_text([(:headwind, "8.7"), (:crosswind, "5"), (:wind_speed, "10")])
   expect shown(filled, :wind_angle) == "29.9"
   expect filled.sources(:wind_angle) == [:headwind, :crosswind]
   expect filled.results_of(:wind_speed).is_empty()
 }
 
 test "a conflict with a suggested value offers the entries behind it too" {
-  filled = form_with(either_headwind + [(:headwind, "8.7"), (:wind_angle, "40")])
+  filled = form_from_text(either_headwind + [(:headwind, "8.7"), (:wind_angle, "40")])
   offers = filled.offers()
   expect offers.map(offer => offer.entry.field) == [:wind_angle, :wind_speed, :crosswind, :headwind]
   expect offers[0].becomes == 300
@@ -796,7 +809,7 @@ const rounded_by_speeds: List<(Field, Str)> = [
 ]
 
 test "a result names the entries that make another one count as rounded" {
-  var filled = form_with(rounded_by_speeds)
+  var filled = form_from_text(rounded_by_speeds)
   expect shown(filled, :wind_angle) == "30.0"
   expect filled.sources(:wind_angle)
     == [:ground_speed, :airspeed, :wind_speed, :headwind, :crosswind]
@@ -808,7 +821,7 @@ test "a result names the entries that make another one count as rounded" {
 }
 
 test "a conflict with that result names the same entries" {
-  filled = form_with(rounded_by_speeds + [(:wind_angle, "40")])
+  filled = form_from_text(rounded_by_speeds + [(:wind_angle, "40")])
   expect filled.conflicts() is [:mismatch(:wind_angle, result, _)]
     and result.sources.list() == [:ground_speed, :airspeed, :wind_speed, :headwind, :crosswind]
   expect filled.offers().size == 6 and filled.offers()[0].becomes == 300
@@ -856,13 +869,13 @@ test "a result's entries give it in a blank form, whichever entries were rounded
     extra = shuffled_fields(edit rng).filter(field => wind_fields.has(field))
     var given = [Field.wind_speed, :headwind, :crosswind] + extra[..1 + rng.below(4)]
     rng.shuffle(edit given)
-    expect_sources_give_results(form_for(random_flight(edit rng), given))
+    expect_sources_give_results(form_from_flight(random_flight(edit rng), given))
   }
 }
 
 // Returns a timed descent to sea level on a standard day, at an indicated 100 kt.
 fn timed_descent(time: Str, angle: Str, headwind: Str, crosswind: Str) -> Form {
-  form_with([
+  form_from_text([
     (:time, time),
     (:descent_angle, angle),
     (:elevation, "0"),
@@ -917,7 +930,7 @@ test "a flight's timed descent gives that flight or leaves it open, in any order
 
     expect answers.any(knots => (knots - flight.amount(:airspeed)).abs() < 1e-6)
 
-    filled = form_for(flight, given)
+    filled = form_from_flight(flight, given)
     expect_sources_give_results(filled)
     expect_choices_fit(filled)
   }
@@ -927,7 +940,7 @@ test "nothing about the air is derived without the entries that fix its temperat
   var rng = random.new(seed)
   for _ in 0..10 {
     given = copy shuffled_fields(edit rng, has_air: true)[..4 + rng.below(8)]
-    filled = form_for(random_flight(edit rng, has_air: true), given)
+    filled = form_from_flight(random_flight(edit rng, has_air: true), given)
     expect_sources_give_results(filled)
     for field in air_fields {
       if filled.cell(field) is :derived(_) {
@@ -951,13 +964,13 @@ fn Form.without_order(self) -> Form {
 fn Form.order(self) -> List<Field> { @entries.map(entry => entry.field) }
 
 test "entries are restored in the order given, if that gives their results" {
-  filled = form_with([(:descent_angle, "3"), (:height, "1592"), (:distance, "5")])
+  filled = form_from_text([(:descent_angle, "3"), (:height, "1592"), (:distance, "5")])
   expect filled.without_order().order() == [:distance, :height, :descent_angle]
 }
 
 test "otherwise they're restored in an order that does" {
-  filled = form_with(either_headwind + [(:headwind, "8.7")])
-  other = form_with([(:headwind, "8.7"), (:crosswind, "5"), (:wind_speed, "10")])
+  filled = form_from_text(either_headwind + [(:headwind, "8.7")])
+  other = form_from_text([(:headwind, "8.7"), (:crosswind, "5"), (:wind_speed, "10")])
   expect shown(filled.without_order(), :wind_angle) == "30.0"
   expect shown(other.without_order(), :wind_angle) == "29.9"
 }
@@ -977,7 +990,7 @@ test "a result near a tie is restored as it was shown, whichever way it went" {
   var rng = random.new(0), heights = Set<Text>()
   for _ in 0..50 {
     rng.shuffle(edit entries)
-    filled = form_with(entries)
+    filled = form_from_text(entries)
     expect filled.without_order().values() == filled.values()
     heights.add(shown(filled, :height))
   }
@@ -986,7 +999,7 @@ test "a result near a tie is restored as it was shown, whichever way it went" {
 }
 
 test "a result that the entries don't give isn't restored" {
-  entries = form_with([(:distance, "5"), (:descent_angle, "3")]).entries
+  entries = form_from_text([(:distance, "5"), (:descent_angle, "3")]).entries
   filled = Form.restored(entries, [Entry { field: each(Field.height, :altitude), steps: 2000 }])
   expect filled.entries == entries
   expect shown(filled, :height) == "1592" and shown(filled, :altitude) == "?"

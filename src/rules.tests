@@ -96,7 +96,8 @@ test "the smallest values that can be typed aren't taken for zero" {
   expect Rule.crab_without_crosswind.on_values([0.000_17]) is :open
 }
 
-// Tries every foot of height in the ticket's relation, and returns those just above a flight.
+// Tries every foot of height, and returns those just above a flight. That's where the speed that
+// the descent takes has the right indicated airspeed, by the density ratio in README.md.
 fn TimedDescent.scan(self) -> List<F64> {
   var heights = List<F64>(), was_fast: Bool? = none
   for altitude in -2000..=36_000 {

@@ -4,10 +4,19 @@ import ./fields { Field, air_fields }
 import ./form { Form }
 import ./solver { Entry }
 
-pub fn form_with(entries: [(Field, Str)]) -> Form {
+// These three each type some entries into a blank form, in turn.
+pub fn form_from_entries(entries: [Entry]) -> Form {
   var filled = Form.new()
-  for (field, typed) in entries { filled.enter(field, field.parse(typed)) }
+  for entry in entries { filled.enter(entry.field, entry.steps) }
   filled
+}
+
+pub fn form_from_text(entries: [(Field, Str)]) -> Form {
+  form_from_entries(entries.map(((field, typed)) => Entry { field, steps: field.parse(typed) }))
+}
+
+pub fn form_from_flight(flight: Flight, order: [Field]) -> Form {
+  form_from_entries(flight.entries(order))
 }
 
 // Returns "?" for a field that's undetermined.
@@ -121,7 +130,7 @@ pub fn shuffled_fields(edit rng: random.Rng, has_air: Bool = false) -> List<Fiel
   order
 }
 
-const path_fields = Field.all[..=Int(Field.altitude)]
+pub const path_fields = Field.all[..=Int(Field.altitude)]
 pub const wind_fields = [Field.ground_speed] + Field.all[Int(Field.airspeed)..]
 pub const air_and_heights = [Field.height] + Field.all[Int(Field.elevation)..=Int(Field.airspeed)]
 
@@ -141,14 +150,27 @@ const chosen_fields = [
   :temperature,
 ]
 
-// Types the flight's values, as they'd be shown, into these fields in turn.
-pub fn form_for(flight: Flight, order: [Field]) -> Form {
-  var filled = Form.new()
-  for field in order {
-    filled.enter(field, field.round(flight.amount(field)) else panic("a flight is in range"))
-  }
+// Returns the flight's values in these fields, as they'd be shown.
+fn Flight.entries(self, order: [Field]) -> List<Entry> {
+  order.map(field => Entry {
+    field,
+    steps: field.round(@amount(field)) else panic("a flight is in range"),
+  })
+}
 
-  filled
+// The same, but about one value in `one_in` slips by up to `max_steps` either way. One that slips
+// out of its field's range is left out.
+pub fn slipped_entries(
+  edit rng: random.Rng,
+  flight: Flight,
+  order: [Field],
+  one_in: Int,
+  max_steps: Int,
+) -> List<Entry> {
+  order.filter_map(field => {
+    slip = if rng.below(one_in) == 0 { rng.below(2 * max_steps + 1) - max_steps } else { 0 }
+    some(Entry { field, steps: try field.round(flight.amount(field) + field.amount(slip)) })
+  })
 }
 
 // Draws some of a flight's values, as they'd be shown, from its path, its wind or its air. That
@@ -164,10 +186,7 @@ pub fn copied_entries(edit rng: random.Rng, has_air: Bool) -> List<Entry> {
   }
 
   given = shuffled_fields(edit rng, has_air).filter(field => group.has(field))
-  given[..4 + rng.below(4)].map(field => Entry {
-    field,
-    steps: field.round(flight.amount(field)) else panic("a flight is in range"),
-  })
+  flight.entries(given[..4 + rng.below(4)])
 }
 
 // Moves one of the entries by up to 40 steps, if its field allows that.
@@ -175,12 +194,6 @@ pub fn mistype(edit rng: random.Rng, edit entries: List<Entry>) {
   edit entry = entries[rng.below(entries.size)]
   steps = entry.steps + rng.below(81) - 40
   if entry.field.allows(steps) { entry.steps = steps }
-}
-
-pub fn form_of(entries: [Entry]) -> Form {
-  var filled = Form.new()
-  for entry in entries { filled.enter(entry.field, entry.steps) }
-  filled
 }
 
 // Fills a form as an instructor might, in any order. It types round numbers or the flight's own,

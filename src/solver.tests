@@ -1,5 +1,5 @@
 import random
-import ./samples { random_flight, shuffled_fields }
+import ./samples { random_flight, shuffled_fields, slipped_entries }
 
 // Returns the entries that the solver takes as rounded, or none if they conflict.
 fn taken_as_rounded(typed: [(Field, Str)]) -> List<Field>? {
@@ -24,11 +24,8 @@ test "entries are hopeless just if the full search finds no fit" {
   for _ in 0..100 {
     flight = random_flight(edit rng, has_air: true)
     given = shuffled_fields(edit rng, has_air: true)
-    entries = given[..6 + rng.below(13)].filter_map(field => {
-      slip = if rng.below(8) == 0 { rng.below(5) - 2 } else { 0 }
-      some(Entry { field, steps: try field.round(flight.amount(field) + field.amount(slip)) })
-    })
-
+    count = 6 + rng.below(13)
+    entries = slipped_entries(edit rng, flight, given[..count], one_in: 8, max_steps: 2)
     in_full = fit(Derivation.new(), entries, 0)
     expect is_hopeless(entries) == (in_full is :blames(_))
     if in_full is :fits(_) { fitted += 1 }

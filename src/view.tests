@@ -7,7 +7,7 @@ import ./derivation { Known }
 import ./field_set { FieldSet }
 import ./fields { air_fields }
 import ./form { Offer }
-import ./samples { copied_entries, form_for, mistype, plain_flight, shuffled_fields }
+import ./samples { copied_entries, form_from_flight, mistype, plain_flight, shuffled_fields }
 import ./solver { Entry }
 
 with Fs, Disk, FileInfo, FileControl = FakeDisk.new()
@@ -201,7 +201,7 @@ const ways_to_fill: List<List<Field>> = [
 
 test "each row has its field's value and status, and a dot if the selected result relies on it" {
   given = each(ways_to_fill)
-  filled = form_for(plain_flight, given)
+  filled = form_from_flight(plain_flight, given)
   expect given.all(field => not filled.results_of(field).is_empty())
   typed = filled.entries.map(entry => at(entry.field, "{entry.field.number(entry.steps)}\r"))
   var app = App.new("out.json"), session = ui.Session.new((80, 24))

@@ -1,6 +1,8 @@
 import random
 import ./field_set { FieldSet }
-import ./samples { copied_entries, form_of, form_with, mistype, shuffled_fields, wind_fields }
+import ./samples {
+  copied_entries, form_from_entries, form_from_text, mistype, shuffled_fields, wind_fields,
+}
 import ./solver { Entry }
 
 test "two amounts that round to the same value are shown with more places" {
@@ -48,11 +50,14 @@ test "any entry whose release would leave no conflict is marked, named and offer
   for _ in 0..300 {
     var entries = copied_entries(edit rng, has_air)
     mistype(edit rng, edit entries)
-    filled = form_of(entries)
+    filled = form_from_entries(entries)
     if filled.conflicts().is_empty() { continue }
     offers = filled.offers()
     for typed in entries {
-      if not form_of(entries.filter(other => other != typed)).conflicts().is_empty() { continue }
+      if not form_from_entries(entries.filter(other => other != typed)).conflicts().is_empty() {
+        continue
+      }
+
       expect filled.is_in_conflict(typed.field)
       expect filled.conflicts().any(clash => conflict(clash).contains(typed.field.label))
       expect offers.any(choice => choice.entry == typed and choice.conflicts_left == 0)
@@ -65,7 +70,7 @@ test "a suggestion gives each possible value once, and each can be typed" {
   var rng = random.new(each(0..10))
   for _ in 0..1000 {
     given = shuffled_fields(edit rng).filter(field => wind_fields.has(field))
-    filled = form_of(given[..3].map(field => Entry {
+    filled = form_from_entries(given[..3].map(field => Entry {
       field,
       steps: if field is :airspeed | :ground_speed { 570 + rng.below(3) } else { 1 + rng.below(2) },
     }))
@@ -78,7 +83,7 @@ test "a suggestion gives each possible value once, and each can be typed" {
       expect suggested == Set.of([low, high]).keys()
       expect words.has("either") == (suggested.size == 2)
       for steps in suggested {
-        expect form_of(filled.entries + [Entry { field, steps }]).conflicts().is_empty()
+        expect form_from_entries(filled.entries + [Entry { field, steps }]).conflicts().is_empty()
       }
     }
   }
@@ -93,10 +98,10 @@ test "with any entry for the air, a height conflicts just if it's out of range, 
     [(:indicated_airspeed, "140")],
     [(:isa_deviation, "0"), (each(Field.indicated_airspeed, :airspeed), "140")],
   )
-  var entries = form_with(air).entries + [Entry { field: height, steps: feet }]
+  var entries = form_from_text(air).entries + [Entry { field: height, steps: feet }]
   if each(false, true) { entries.reverse() }
 
-  filled = form_of(entries)
+  filled = form_from_entries(entries)
   expect filled.conflicts().size == Int(feet < -2000 or feet > 36_000)
   for clash in filled.conflicts() {
     expect clash.sources().list()
@@ -106,7 +111,7 @@ test "with any entry for the air, a height conflicts just if it's out of range, 
 }
 
 fn conflicts_of(entries: [(Field, Str)]) -> List<Text> {
-  form_with(entries).conflicts().map(clash => conflict(clash))
+  form_from_text(entries).conflicts().map(clash => conflict(clash))
 }
 
 test "a derived height has to be in that range too, as it's shown" {
