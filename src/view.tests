@@ -8,54 +8,14 @@ import ./field_set { FieldSet }
 import ./fields { air_fields }
 import ./form { Offer }
 import ./samples { copied_entries, form_from_flight, mistype, plain_flight, shuffled_fields }
+import ./screens/harness {
+  Program, all_rows, at, backspace, clashing, ctrl_h, delete, down, escape, expect_derived,
+  export_lesson, first_offer, highlighted, lesson, marked, offers_on, quits_after, reopened, row,
+  screen_after, select, shift_tab, shows, side_panels, typing, undetermined, up,
+}
 import ./solver { Entry }
 
 with Fs, Disk, FileInfo, FileControl = FakeDisk.new()
-
-const up = "\x1b[A"
-const down = "\x1b[B"
-const shift_tab = "\x1b[Z"
-const delete = "\x1b[3~"
-const escape = "\x1b"
-const backspace = "\x7f"
-const ctrl_h = "\x08"
-
-// Returns the screen after each group of keys has been typed in turn.
-fn screen_after(groups: [Str], size: (Int, Int) = (80, 24)) -> Text {
-  var app = App.new("out.json"), session = ui.Session.new(size), screen = ""
-  for group in groups { screen = press(edit session, edit app, group) }
-  screen
-}
-
-fn press(edit session: ui.Session, edit app: App, typed: Str) -> Text {
-  frame_after(edit session, edit app, typed).text()
-}
-
-fn frame_after(edit session: ui.Session, edit app: App, typed: Str) -> tui.Frame {
-  session.send_keys(typed, uses_alt: false)
-  session.render((edit provider) => with ui.View = edit provider { show(edit app) })
-}
-
-fn side_panels(screen: Str) -> Text {
-  screen.lines().map(line => line.cut_text("││").1 else "").join(" ")
-}
-
-// Looks for text however it's spaced or wrapped, either across the screen or in the side panels.
-fn shows(screen: Str, text: Str) -> Bool {
-  [screen, side_panels(screen)].any(
-    part => part.replace("│", " ").words().list().join(" ").contains(text)
-  )
-}
-
-// Returns the keys that move from the top of the form to a field, type there, and move back.
-fn at(field: Field, typed: Str) -> Text { down.repeat(Int(field)) + typed + up.repeat(Int(field)) }
-
-fn select(field: Field) -> Text { down.repeat(Int(field)) }
-
-// Returns the keys that type these entries in turn, and end at the top of the form.
-fn typing(entries: [(Field, Str)]) -> Text {
-  entries.map(((field, number)) => at(field, "{number}\r")).join("")
-}
 
 const glide = at(:distance, "5\r") + at(:descent_angle, "3\r")
 
@@ -152,10 +112,9 @@ test "a value is all that was typed into it, less what either kind of Backspace 
       }
     }
 
-    var app = App.new("out.json"), session = ui.Session.new((80, 24))
-    app.apply(:move(Int(field)))
-    _ = press(edit session, edit app, "{typed}\r")
-    expect app.form.typed(field) == (some(field.parse(left)) catch _ { none })
+    var program = Program()
+    _ = program.press(select(field) + "{typed}\r")
+    expect program.app.form.typed(field) == (some(field.parse(left)) catch _ { none })
   }
 }
 
@@ -173,12 +132,6 @@ test "a derived field shows its formula, and the entries that produced it" {
   expect shows(screen, "= distance × tan(descent angle)")
   expect shows(screen, "these entries: • Distance 5.00 NM • Descent angle 3.00°")
   expect shows(screen, "• Distance 5.00 NM typed") and not shows(screen, "• Runway elevation")
-}
-
-// Returns the words in a field's row of the form.
-fn row(screen: Str, field: Field) -> Text {
-  cells = screen.lines()[1 + Int(field)].split_text("│").list()
-  cells[1].words().list().join(" ")
 }
 
 // Between them, these make every field a source.
@@ -204,10 +157,10 @@ test "each row has its field's value and status, and a dot if the selected resul
   filled = form_from_flight(plain_flight, given)
   expect given.all(field => not filled.results_of(field).is_empty())
   typed = filled.entries.map(entry => at(entry.field, "{entry.field.number(entry.steps)}\r"))
-  var app = App.new("out.json"), session = ui.Session.new((80, 24))
-  _ = press(edit session, edit app, typed.join(""))
+  var program = Program()
+  _ = program.press(typed.join(""))
   for selected in Field.all {
-    screen = press(edit session, edit app, if selected is :distance { "" } else { down })
+    screen = program.press(if selected is :distance { "" } else { down }).text()
     if filled.cell(selected) is :derived(derived) {
       expect shows(screen, "= {derived.rule.formula} Derived from")
     }
@@ -333,8 +286,8 @@ fn truth_about_entry(app: App) -> Text {
 
 fn expect_truth_about_entry(app: App) {
   if app.form.typed(app.selected) is none { return }
-  var shown = copy app, session = ui.Session.new((80, 24))
-  expect said_of_entry(press(edit session, edit shown, "")) == truth_about_entry(app)
+  var program = Program(app)
+  expect said_of_entry(program.press("").text()) == truth_about_entry(app)
 }
 
 test "what an entry says is what clearing it does, after any change or move" {
@@ -435,10 +388,6 @@ fn wind_and_nose(direction: Str, heading: Str, crosswind: Str) -> Text {
   typing([(:wind_direction, direction), (:heading, heading), (:crosswind, crosswind)])
 }
 
-fn clashing(screen: Str) -> List<Field> {
-  Field.all.filter(field => row(screen, field).ends_with("clash"))
-}
-
 test "a crosswind from a side that the wind isn't on is a conflict at once" {
   (direction, heading, crosswind) = each(
     ("270", "240", "-10"),
@@ -515,8 +464,7 @@ test "a result of a suggested value lists and marks the entries behind that valu
   screen = screen_after([suggested_headwind, select(:wind_angle)])
   expect row(screen, :wind_angle) == "Wind angle 30.0° derived"
   expect shows(screen, "these entries: • Wind speed 10.0 kt • Headwind 8.7 kt • Crosswind 5.0 kt")
-  expect Field.all.filter(field => row(screen, field).starts_with("•"))
-    == [:wind_speed, :headwind, :crosswind]
+  expect marked(screen) == [:wind_speed, :headwind, :crosswind]
   expect shows(screen_after([suggested_headwind, select(:wind_speed)]), "It goes into Wind angle.")
 }
 
@@ -532,9 +480,9 @@ test "a conflict with that result names them too" {
     "can't be both 30.0° (from Wind speed, Headwind and Crosswind) and 40.0° (typed).",
   )
 
-  var app = App.new("out.json"), session = ui.Session.new((80, 24))
-  frame = frame_after(edit session, edit app, "{typed}r")
-  expect ui.highlighted_text(frame).trim() == "Wind angle 40.0° → 30.0°"
+  var program = Program()
+  frame = program.press("{typed}r")
+  expect highlighted(frame) == "Wind angle 40.0° → 30.0°"
   expect shows(frame.text(), "Wind speed 10.0 kt →")
 }
 
@@ -562,16 +510,16 @@ test "the offers can be read with the sentence that explains their conflict" {
 test "whichever offer is selected, all of it and of its conflict's sentence can be read" {
   has_air = each(false, true)
   var rng = random.new(each(0..10))
-  var app = App.new("out.json"), session = ui.Session.new((80, 24))
+  var program = Program()
   typed = shuffled_fields(edit rng, has_air)
     .map(field => at(field, "{field.number(1 + rng.below(field.scale.high))}\r"))
-  _ = press(edit session, edit app, typed.join(""))
-  offers = app.form.offers()
+  _ = program.press(typed.join(""))
+  offers = program.app.form.offers()
   expect not offers.is_empty()
   for position, offer in offers {
-    frame = frame_after(edit session, edit app, if position == 0 { "r" } else { down })
-    expect ui.highlighted_text(frame).trim() == wording.offer(offer)
-    expect app.form.conflicts().any(
+    frame = program.press(if position == 0 { "r" } else { down })
+    expect highlighted(frame) == wording.offer(offer)
+    expect program.app.form.conflicts().any(
       clash => clash.sources().has(offer.entry.field)
         and shows(frame.text(), wording.conflict(clash))
     )
@@ -596,7 +544,7 @@ test "the longest sentence can be read beside the longest list of offers" {
     release_dialog(menu, [clash])
   })
 
-  expect ui.highlighted_text(frame).trim() == wording.offer(offers[menu.chosen])
+  expect highlighted(frame) == wording.offer(offers[menu.chosen])
   expect shows(frame.text(), wording.conflict(clash))
 }
 
@@ -606,11 +554,6 @@ test "an offer says whether a conflict would remain" {
   expect shows(screen, "Height 2000 ft → 1592 ft") and not shows(screen, "1592 ft, but")
   expect shows(screen, "Distance 5.00 NM → undetermined, but a conflict remains")
   expect not shows(screen_after([too_high, "r"]), "a conflict remains")
-}
-
-fn first_offer(typed: Str) -> Text {
-  var app = App.new("out.json"), session = ui.Session.new((80, 24))
-  ui.highlighted_text(frame_after(edit session, edit app, "{typed}r")).trim()
 }
 
 // Height, time and rate were all rounded, so they fit with the speed and distance, but not alone.
@@ -658,10 +601,10 @@ test "the offer that's highlighted is the one that's released" {
     (down, "Descent angle 3.00° → 3.77°", "Released Descent angle"),
     (up, "Height 2000 ft → 1592 ft", "Released Height"),
   )
-  var app = App.new("out.json"), session = ui.Session.new((80, 24))
-  frame = frame_after(edit session, edit app, "{too_high}r{moves}")
-  expect ui.highlighted_text(frame).trim() == offer
-  expect shows(press(edit session, edit app, "\r"), notice)
+  var program = Program()
+  frame = program.press("{too_high}r{moves}")
+  expect highlighted(frame) == offer
+  expect shows(program.press("\r").text(), notice)
 }
 
 test "Esc releases nothing, and other keys don't reach the form meanwhile" {
@@ -730,18 +673,6 @@ test "a failed export says so, and keeps the entries and the old file" {
   screen = screen_after([calm, "xy"])
   expect shows(screen, "Not exported: the file can't be written") and shows(screen, "5.00 NM typed")
   expect shows(screen, "Press x to export.") and io.read_text("out.json") == "mine"
-}
-
-fn expect_derived(screen: Str, values: [(Field, Str)]) {
-  for (field, value) in values { expect row(screen, field) == "{field.label} {value} derived" }
-}
-
-fn undetermined(screen: Str) -> List<Field> {
-  Field.all.filter(field => row(screen, field).ends_with("undetermined"))
-}
-
-fn marked(screen: Str) -> List<Field> {
-  Field.all.filter(field => row(screen, field).starts_with("•"))
 }
 
 const hot_and_high: List<(Field, Str)> = [
@@ -819,12 +750,6 @@ test "the two airspeeds give the ISA deviation, unless it would be out of range"
   expect shows(screen, "ISA deviation would be 148.0°C")
 }
 
-fn offers_after(typed: Str) -> List<Text> { offers_on(screen_after([typed, "r"])) }
-
-fn offers_on(screen: Str) -> List<Text> {
-  screen.split_text("│").filter(part => part.contains("→")).map(part => "{part.trim()}")
-}
-
 test "the air gives no height, but conflicts with one that doesn't fit it" {
   air = typing([
     (:temperature, "10"),
@@ -834,7 +759,7 @@ test "the air gives no height, but conflicts with one that doesn't fit it" {
   ])
   screen = screen_after([air])
   expect clashing(screen).is_empty() and undetermined(screen).size == Field.all.size - 4
-  expect offers_after(air + at(:altitude, "2000\r")) == [
+  expect offers_on(screen_after([air, at(:altitude, "2000\r"), "r"])) == [
     "ISA deviation 0.0°C → 23.4°C",
     "Indicated airspeed 140.0 kt → 145.6 kt",
     "True airspeed 150.0 kt → 144.2 kt",
@@ -850,7 +775,7 @@ test "an altitude above the standard atmosphere conflicts only with an entry for
     screen_after([typed]),
     "would be 36001 ft (typed), but with Indicated airspeed it has to be from -2000 to 36000 ft.",
   )
-  expect offers_after(typed)
+  expect offers_on(screen_after([typed, "r"]))
     == ["Altitude 36001 ft → undetermined", "Indicated airspeed 250.0 kt → undetermined"]
   expect clashing(screen_after([typed, at(:altitude, "36000\r")])).is_empty()
 }
@@ -913,12 +838,6 @@ test "on a cold day, the true airspeed is below the indicated one" {
   ])
 }
 
-fn quits_after(typed: Str) -> Bool {
-  var app = App.new("out.json"), session = ui.Session.new((80, 24))
-  _ = press(edit session, edit app, typed)
-  session.has_quit()
-}
-
 test "q asks first only if entries would be lost" {
   expect quits_after("q") and quits_after(calm + "xq")
   expect not quits_after(calm + "6\rq") and not quits_after("5\rqny")
@@ -926,43 +845,22 @@ test "q asks first only if entries would be lost" {
   expect quits_after("5\rqy")
 }
 
-// Exports these entries to lesson.json, and returns the file.
-fn export_lesson(entries: [(Field, Str)]) -> Text {
-  var app = App.new("lesson.json"), session = ui.Session.new((80, 24))
-  _ = press(edit session, edit app, typing(entries) + "xy")
-  io.read_text("lesson.json")
-}
-
-// Starts again with lesson.json, and returns the screen after these keys.
-fn reopened(typed: Str = "") -> Text {
-  var app = App.open("lesson.json"), session = ui.Session.new((80, 24))
-  press(edit session, edit app, typed)
-}
-
-fn quits_when_reopened(typed: Str) -> Bool {
-  var app = App.open("lesson.json"), session = ui.Session.new((80, 24))
-  _ = press(edit session, edit app, typed)
-  session.has_quit()
-}
-
-fn rows(screen: Str) -> List<Text> { Field.all.map(field => row(screen, field)) }
-
 test "a reopened lesson is the form that was exported, and exports the same file" {
   file = export_lesson(hot_and_high)
   screen = reopened()
   expect shows(screen, "Opened lesson.json.") and shows(screen, "This setup was saved.")
-  expect rows(screen) == rows(screen_after([typing(hot_and_high)]))
+  expect all_rows(screen) == all_rows(screen_after([typing(hot_and_high)]))
   expect Field.all.filter(field => row(screen, field).ends_with("typed"))
     == hot_and_high.map(entry => entry.0)
   expect_derived(screen, [(:altitude, "7026 ft"), (:airspeed, "162.7 kt")])
   expect undetermined(screen) == [:wind_direction, :wind_angle]
-  expect quits_when_reopened("q")
+  expect quits_after("q", App.open(lesson))
 
   expect shows(reopened("x"), "lesson.json already exists.")
-  var app = App.open("lesson.json"), session = ui.Session.new((80, 24))
-  io.save("lesson.json", "mine")
-  _ = press(edit session, edit app, "xy")
-  expect io.read_text("lesson.json") == file
+  var program = Program(App.open(lesson))
+  io.save(lesson, "mine")
+  _ = program.press("xy")
+  expect io.read_text(lesson) == file
 }
 
 test "a reopened entry can be retyped, which changes the form and not the file" {
@@ -970,9 +868,9 @@ test "a reopened entry can be retyped, which changes the form and not the file" 
   colder = at(:temperature, "10\r")
   screen = reopened(colder)
   expect_derived(screen, [(:isa_deviation, "5.8°C"), (:airspeed, "157.2 kt"), (:time, "114.5 s")])
-  expect shows(screen, "Press x to export.") and io.read_text("lesson.json") == file
+  expect shows(screen, "Press x to export.") and io.read_text(lesson) == file
   expect shows(reopened(colder + "q"), "These entries haven't been exported.")
-  expect not quits_when_reopened(colder + "q") and quits_when_reopened("\r\rq")
+  expect not quits_after(colder + "q", App.open(lesson)) and quits_after("\r\rq", App.open(lesson))
 }
 
 test "clearing a reopened entry clears what relied on it" {
@@ -1002,7 +900,7 @@ test "reopened entries are older than a new one, however the file is laid out" {
     (:wind_direction, "210"),
     (:wind_speed, "20"),
   ])
-  io.save("lesson.json", each(file, json.sort_keys(file) else panic("it's JSON")))
+  io.save(lesson, each(file, json.sort_keys(file) else panic("it's JSON")))
   expect_derived(reopened(), [
     (:distance, "6.28 NM"),
     (:ground_speed, "122.3 kt"),
@@ -1042,12 +940,12 @@ test "a file that's refused gives a blank form and says why, and is left as it w
     ),
     (file.replace("5.00", each("-5", "5.001", `"five"`)), distance_rule),
   )
-  io.save("lesson.json", contents)
+  io.save(lesson, contents)
   screen = reopened()
   expect shows(screen, "Can't open lesson.json:") and shows(screen, reason)
-  expect undetermined(screen) == Field.all and quits_when_reopened("q")
+  expect undetermined(screen) == Field.all and quits_after("q", App.open(lesson))
   expect shows(reopened(calm + "x"), "lesson.json already exists.")
-  expect io.read_text("lesson.json") == contents
+  expect io.read_text(lesson) == contents
 }
 
 test "so does a file that can't be read" {
@@ -1065,10 +963,10 @@ test "a file whose other values don't follow from its entries says so, and isn't
     ("162.7", "160", "Ground speed and True airspeed differ"),
     ("5.00", "6", "6 fields differ"),
   )
-  io.save("lesson.json", file.replace(before, after))
+  io.save(lesson, file.replace(before, after))
   screen = reopened()
   expect shows(screen, "Opened lesson.json, but {difference} from the file.")
-  expect shows(screen, "Press x to export.") and quits_when_reopened("q")
+  expect shows(screen, "Press x to export.") and quits_after("q", App.open(lesson))
   expect shows(reopened("xy"), "This setup was saved.") and shows(reopened(), "Opened lesson.json.")
 }
 
@@ -1084,7 +982,7 @@ const three_speeds: List<(Field, Str)> = [
 ]
 
 fn values_on(screen: Str) -> List<Text> {
-  rows(screen).map(line => line.replace(" typed", "").replace(" derived", ""))
+  all_rows(screen).map(line => line.replace(" typed", "").replace(" derived", ""))
 }
 
 test "a crosswind's side can be chosen in any field, and gives a lesson that reopens" {
@@ -1156,18 +1054,15 @@ test "a crab angle that no suggested value would derive is still a conflict" {
 }
 
 test "a lesson whose wind angle was exact, and its wind speed rounded, reopens that way" {
-  io.save(
-    "lesson.json",
-    """
-      \{"distance_nm": 5.00, "height_ft": 1592, "descent_angle_deg": 3.00, "time_to_runway_s": 138.5,
-      "ground_speed_kt": 130.0, "descent_rate_fpm": 690, "runway_elevation_ft": 400,
-      "altitude_ft": 1992, "true_airspeed_kt": 140.0, "runway_heading_deg": 240.0,
-      "wind_direction_deg": 303.7, "wind_speed_kt": 20.0, "wind_angle_deg": 63.7, "headwind_kt": 8.9,
-      "crosswind_kt": 17.9, "crab_angle_deg": 7.3, "aircraft_heading_deg": 247.3,
-      "typed": ["distance_nm", "descent_angle_deg", "ground_speed_kt", "runway_elevation_ft",
-      "true_airspeed_kt", "runway_heading_deg", "wind_speed_kt", "wind_angle_deg"]}
-      """,
-  )
+  io.save(lesson, """
+    \{"distance_nm": 5.00, "height_ft": 1592, "descent_angle_deg": 3.00, "time_to_runway_s": 138.5,
+    "ground_speed_kt": 130.0, "descent_rate_fpm": 690, "runway_elevation_ft": 400,
+    "altitude_ft": 1992, "true_airspeed_kt": 140.0, "runway_heading_deg": 240.0,
+    "wind_direction_deg": 303.7, "wind_speed_kt": 20.0, "wind_angle_deg": 63.7, "headwind_kt": 8.9,
+    "crosswind_kt": 17.9, "crab_angle_deg": 7.3, "aircraft_heading_deg": 247.3,
+    "typed": ["distance_nm", "descent_angle_deg", "ground_speed_kt", "runway_elevation_ft",
+    "true_airspeed_kt", "runway_heading_deg", "wind_speed_kt", "wind_angle_deg"]}
+    """)
   screen = reopened()
   expect shows(screen, "Opened lesson.json.") and shows(screen, "This setup was saved.")
   expect_derived(screen, [(:headwind, "8.9 kt"), (:crab_angle, "7.3°"), (:heading, "247.3°")])
@@ -1218,26 +1113,26 @@ test "a headwind that's shown alike leaves open whether the wind is from ahead o
   expect shows(screen, "Type either 211.7 s or 211.9 s.")
 }
 
-// Starts with a file of this name that's refused, and returns the screen after these keys.
-fn refused_file(name: Str, typed: Str, size: (Int, Int)) -> Text {
+// Opens a file of this name, which is refused.
+fn refusing(name: Str) -> App {
   io.save("./{name}", `{"a":1}`)
-  var app = App.open("./{name}"), session = ui.Session.new(size)
-  press(edit session, edit app, typed)
+  App.open("./{name}")
 }
 
 test "a notice that takes two lines because of wide characters hides no field" {
   name = "羽田空港の横風着陸訓練第三回.json"
-  screen = refused_file(name, "", (80, 24))
+  refused = refusing(name)
+  screen = screen_after([""], app: refused)
   expect shows(screen, "Aircraft heading") and undetermined(screen) == Field.all
   expect shows(screen, name + `: it isn't a JSON object with a "typed" list.`)
-  expect not shows(screen, "q quit") and shows(refused_file(name, down, (80, 24)), "q quit")
+  expect not shows(screen, "q quit") and shows(screen_after([down], app: refused), "q quit")
 }
 
 test "the help line goes just if a notice would otherwise hide a field, whatever is in it" {
   // These take one column, two, or one for two characters. A tab takes several.
   piece = each("a", "é", "羽", "😀", "e\u{301}", "a ", "\t", "a\n")
   (name, rows) = (piece.repeat(each(1, 4, 6, 9, 12, 30, 60)) + ".json", each(24..=26))
-  screen = refused_file(name, "", (80, rows))
+  screen = screen_after([""], (80, rows), refusing(name))
   has_help = shows(screen, "q quit")
   top = screen.lines().find_where(line => line.starts_with("Can't open")) else panic("it's refused")
   notice_rows = rows - top - Int(has_help)
