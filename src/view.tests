@@ -9,15 +9,15 @@ import ./fields { air_fields }
 import ./form { Offer }
 import ./samples { copied_entries, form_from_flight, mistype, plain_flight, shuffled_fields }
 import ./screens/harness {
-  Program, all_rows, at, backspace, clashing, ctrl_h, delete, down, escape, expect_derived,
+  Program, all_rows, backspace, clashing, clearing, ctrl_h, delete, down, escape, expect_derived,
   export_lesson, first_offer, highlighted, lesson, marked, offers_on, quits_after, reopened, row,
-  screen_after, select, shift_tab, shows, side_panels, typing, undetermined, up,
+  screen_after, select, shift_tab, shows, side_panels, typing, typing_steps, undetermined, up,
 }
 import ./solver { Entry }
 
 with Fs, Disk, FileInfo, FileControl = FakeDisk.new()
 
-const glide = at(:distance, "5\r") + at(:descent_angle, "3\r")
+const glide = typing([(:distance, "5"), (:descent_angle, "3")])
 
 test "every field starts undetermined" {
   screen = screen_after([""])
@@ -127,7 +127,7 @@ test "a pasted number starts a draft" {
 }
 
 test "a derived field shows its formula, and the entries that produced it" {
-  screen = screen_after([glide, at(:elevation, "400\r"), select(:height)])
+  screen = screen_after([glide, typing([(:elevation, "400")]), select(:height)])
   expect shows(screen, "Height 1592 ft derived") and shows(screen, "Altitude 1992 ft derived")
   expect shows(screen, "= distance × tan(descent angle)")
   expect shows(screen, "these entries: • Distance 5.00 NM • Descent angle 3.00°")
@@ -156,9 +156,8 @@ test "each row has its field's value and status, and a dot if the selected resul
   given = each(ways_to_fill)
   filled = form_from_flight(plain_flight, given)
   expect given.all(field => not filled.results_of(field).is_empty())
-  typed = filled.entries.map(entry => at(entry.field, "{entry.field.number(entry.steps)}\r"))
   var program = Program()
-  _ = program.press(typed.join(""))
+  _ = program.press(typing_steps(filled.entries))
   for selected in Field.all {
     screen = program.press(if selected is :distance { "" } else { down }).text()
     if filled.cell(selected) is :derived(derived) {
@@ -184,7 +183,7 @@ test "each row has its field's value and status, and a dot if the selected resul
 test "the widest values are shown in full" {
   field = each(Field.all)
   steps = each(field.scale.low, field.scale.high)
-  screen = screen_after([at(field, "{field.number(steps)}\r")])
+  screen = screen_after([typing_steps([Entry { field, steps }])])
   expect row(screen, field) == "{field.label} {field.with_unit(steps)} typed"
 }
 
@@ -205,7 +204,10 @@ test "a draft is shown in full if any value is as wide, and otherwise shows that
 test "a typed field shows what it goes into" {
   expect shows(screen_after(["5\r"]), "Typed. No result relies on it.")
   expect shows(screen_after([too_high]), "Typed. It conflicts with other entries.")
-  expect shows(screen_after([glide, at(:elevation, "400\r")]), "It goes into Height and Altitude.")
+  expect shows(
+    screen_after([glide, typing([(:elevation, "400")])]),
+    "It goes into Height and Altitude.",
+  )
 }
 
 // Returns all that's said about the selected entry, from "Typed." on.
@@ -245,7 +247,7 @@ test "an entry says so if clearing it would cause a conflict, and can still be c
   (typed, said) = each<(Text, Str)>(
     (wind, "Typed. Clearing it would cause a conflict."),
     (
-      wind + at(:airspeed, "140\r"),
+      wind + typing([(:airspeed, "140")]),
       "Typed. It goes into Ground speed and Crab angle. Clearing it would cause a conflict.",
     ),
   )
@@ -317,7 +319,10 @@ test "an undetermined field shows what would fill it in" {
   expect shows(screen_after([glide, select(:time)]), "or fill in: • Ground speed • Descent rate")
 
   // The shortest way comes first.
-  expect shows(screen_after([at(:time, "90\r"), select(:height)]), "or fill in: • Descent rate •")
+  expect shows(
+    screen_after([typing([(:time, "90")]), select(:height)]),
+    "or fill in: • Descent rate •",
+  )
 
   // Wind speed alone gives a headwind only in a calm, so that's not one of them.
   expect shows(screen_after([select(:headwind)]), "or fill in: • Wind speed and Wind angle •")
@@ -339,7 +344,7 @@ test "the air's fields are optional until one is typed" {
   )
   expect shows(screen_after([""]), "17 fields are undetermined.")
 
-  screen = screen_after([at(each(air_fields), "10\r"), select(field)])
+  screen = screen_after([typing([(each(air_fields), "10")]), select(field)])
   expect shows(screen, "19 fields are undetermined.") and not shows(screen, "optional")
 }
 
@@ -353,7 +358,7 @@ test "the longest label keeps its number and its status in line with the others"
   screen = screen_after([typing([(:indicated_airspeed, "140"), (:airspeed, "150")])])
   expect screen.contains("│  Indicated airspeed  140.0 kt     typed ")
   expect screen.contains("│  True airspeed       150.0 kt     typed ")
-  widest = screen_after([at(:indicated_airspeed, "999999.9\r")])
+  widest = screen_after([typing([(:indicated_airspeed, "999999.9")])])
   expect widest.contains("│  Indicated airspeed 999999.9 kt   typed ")
 }
 
@@ -364,7 +369,7 @@ test "a derived value can be fixed as an entry, but not cleared" {
 }
 
 test "a conflict marks its entries, and gives both values" {
-  screen = screen_after([glide, at(:height, "2000\r")])
+  screen = screen_after([glide, typing([(:height, "2000")])])
   expect shows(screen, "Distance 5.00 NM typed, clash") and shows(screen, "2000 ft typed, clash")
   expect shows(
     screen,
@@ -374,11 +379,13 @@ test "a conflict marks its entries, and gives both values" {
 
 test "a conflict near north gives both directions as bearings" {
   screen = screen_after([
-    at(:airspeed, "307.5\r"),
-    at(:heading, "6\r"),
-    at(:headwind, "42.3\r"),
-    at(:wind_direction, "37\r"),
-    at(:crosswind, "31.9\r"),
+    typing([
+      (:airspeed, "307.5"),
+      (:heading, "6"),
+      (:headwind, "42.3"),
+      (:wind_direction, "37"),
+      (:crosswind, "31.9"),
+    ]),
   ])
   expect shows(screen, "Runway heading can't be both 359.979° (from")
   expect shows(screen, "and 0.045° (from")
@@ -412,7 +419,7 @@ test "a crosswind from the wind's side fits, and so does none" {
 }
 
 test "with the runway heading typed, only releasing that crosswind settles things" {
-  typed = at(:runway_heading, "235\r") + wind_and_nose("270", "240", "-10")
+  typed = typing([(:runway_heading, "235")]) + wind_and_nose("270", "240", "-10")
   expect first_offer(typed) == "Crosswind -10.0 kt → undetermined"
   others = screen_after([typed, "r"]).lines().filter(line => line.contains("→"))[1..]
   expect not others.is_empty() and others.all(line => line.contains("but a conflict remains"))
@@ -423,18 +430,17 @@ test "with the runway heading typed, only releasing that crosswind settles thing
 }
 
 test "a result that's out of range says what it would be" {
-  screen = screen_after([at(:elevation, "900\r"), at(:altitude, "500\r")])
+  screen = screen_after([typing([(:elevation, "900"), (:altitude, "500")])])
   expect shows(screen, "Height would be -400 ft (from Runway elevation and Altitude)")
 }
 
 test "a field that no value fits names the entries that rule it out" {
-  screen =
-    screen_after([at(:ground_speed, "100\r"), at(:airspeed, "80\r"), at(:wind_angle, "20\r")])
+  screen = screen_after([typing([(:ground_speed, "100"), (:airspeed, "80"), (:wind_angle, "20")])])
   expect shows(screen, "No value of Wind speed fits Ground speed, True airspeed and Wind angle.")
 }
 
 test "every conflict is explained" {
-  screen = screen_after([at(:wind_speed, "5\r"), at(:headwind, "9\r"), too_high], (80, 30))
+  screen = screen_after([typing([(:wind_speed, "5"), (:headwind, "9")]), too_high], (80, 30))
   expect shows(screen, "No value of Crosswind fits") and shows(screen, "Height can't be both")
 }
 
@@ -443,7 +449,7 @@ test "a short screen scrolls to the selected field" {
 }
 
 test "a field with two possible values shows both" {
-  screen = screen_after([at(:wind_speed, "10\r"), at(:headwind, "6\r"), select(:crosswind)])
+  screen = screen_after([typing([(:wind_speed, "10"), (:headwind, "6")]), select(:crosswind)])
   expect shows(screen, "Crosswind - kt undetermined")
   expect shows(screen, "Type either -8.0 kt or 8.0 kt.")
 }
@@ -454,11 +460,11 @@ test "two possible values that are shown alike are given once" {
   expect row(screen, :headwind) == "Headwind - kt undetermined"
   expect shows(screen, "Undetermined. Type 0.0 kt.")
 
-  accepted = screen_after([typed, at(:headwind, "0.0\r")])
+  accepted = screen_after([typed, typing([(:headwind, "0.0")])])
   expect row(accepted, :headwind) == "Headwind 0.0 kt typed" and clashing(accepted).is_empty()
 }
 
-const suggested_headwind = at(:wind_speed, "10\r") + at(:crosswind, "5\r") + at(:headwind, "8.7\r")
+const suggested_headwind = typing([(:wind_speed, "10"), (:crosswind, "5"), (:headwind, "8.7")])
 
 test "a result of a suggested value lists and marks the entries behind that value" {
   screen = screen_after([suggested_headwind, select(:wind_angle)])
@@ -474,7 +480,7 @@ test "accepting an entry as it is moves no result" {
 }
 
 test "a conflict with that result names them too" {
-  typed = suggested_headwind + at(:wind_angle, "40\r")
+  typed = suggested_headwind + typing([(:wind_angle, "40")])
   expect shows(
     screen_after([typed]),
     "can't be both 30.0° (from Wind speed, Headwind and Crosswind) and 40.0° (typed).",
@@ -486,10 +492,10 @@ test "a conflict with that result names them too" {
   expect shows(frame.text(), "Wind speed 10.0 kt →")
 }
 
-const too_high = glide + at(:height, "2000\r")
+const too_high = glide + typing([(:height, "2000")])
 
 test "r offers each entry of a conflict, with what it would become" {
-  screen = screen_after([too_high, at(:elevation, "400\r"), "r"])
+  screen = screen_after([too_high, typing([(:elevation, "400")]), "r"])
   expect shows(screen, "Distance 5.00 NM → 6.28 NM")
   expect shows(screen, "Descent angle 3.00° → 3.77°")
   expect shows(screen, "Height 2000 ft → 1592 ft")
@@ -511,9 +517,9 @@ test "whichever offer is selected, all of it and of its conflict's sentence can 
   has_air = each(false, true)
   var rng = random.new(each(0..10))
   var program = Program()
-  typed = shuffled_fields(edit rng, has_air)
-    .map(field => at(field, "{field.number(1 + rng.below(field.scale.high))}\r"))
-  _ = program.press(typed.join(""))
+  entries = shuffled_fields(edit rng, has_air)
+    .map(field => Entry { field, steps: 1 + rng.below(field.scale.high) })
+  _ = program.press(typing_steps(entries))
   offers = program.app.form.offers()
   expect not offers.is_empty()
   for position, offer in offers {
@@ -549,7 +555,7 @@ test "the longest sentence can be read beside the longest list of offers" {
 }
 
 test "an offer says whether a conflict would remain" {
-  both_ways = glide + at(:time, "120\r") + at(:descent_rate, "796\r") + at(:height, "2000\r")
+  both_ways = glide + typing([(:time, "120"), (:descent_rate, "796"), (:height, "2000")])
   screen = screen_after([both_ways, "r"])
   expect shows(screen, "Height 2000 ft → 1592 ft") and not shows(screen, "1592 ft, but")
   expect shows(screen, "Distance 5.00 NM → undetermined, but a conflict remains")
@@ -614,10 +620,7 @@ test "Esc releases nothing, and other keys don't reach the form meanwhile" {
 test "r says so if there's no conflict" { expect shows(screen_after([glide, "r"]), "no conflict") }
 
 const calm = glide
-  + at(:elevation, "400\r")
-  + at(:airspeed, "140\r")
-  + at(:runway_heading, "240\r")
-  + at(:wind_speed, "0\r")
+  + typing([(:elevation, "400"), (:airspeed, "140"), (:runway_heading, "240"), (:wind_speed, "0")])
 
 test "x exports a finished setup, and the status follows later changes" {
   expect shows(screen_after([calm]), "Press x to export.") and not io.exists("out.json")
@@ -632,18 +635,18 @@ test "accepting an entry as it is doesn't undo an export" {
 
 test "x says why it can't export" {
   expect shows(
-    screen_after([calm, at(:height, "2000\r"), "xy"]),
+    screen_after([calm, typing([(:height, "2000")]), "xy"]),
     "Not exported: the setup has a conflict.",
   )
   expect shows(
-    screen_after([calm, at(:elevation, delete), "xy"]),
+    screen_after([calm, clearing(:elevation), "xy"]),
     "Not exported: Runway elevation and Altitude are undetermined.",
   )
   expect not io.exists("out.json")
 }
 
 test "a notice that takes two lines hides no field" {
-  wind = at(:runway_heading, delete) + typing([(:wind_speed, "10"), (:wind_angle, "30")])
+  wind = clearing(:runway_heading) + typing([(:wind_speed, "10"), (:wind_angle, "30")])
   rows = each(24, 25)
   screen = screen_after([calm, wind, "x"], (80, rows))
   expect shows(
@@ -712,11 +715,11 @@ test "no temperature is assumed, and what relied on one goes with it" {
   expect undetermined(refused) == open
   expect shows(refused, "Not exported") and not io.exists("out.json")
 
-  standard_day = typed + at(:isa_deviation, "0\r")
+  standard_day = typed + typing([(:isa_deviation, "0")])
   screen = screen_after([standard_day])
   expect_derived(screen, [(:temperature, "4.2°C"), (:airspeed, "155.6 kt")])
   expect shows(screen, "Press x to export.")
-  expect undetermined(screen_after([standard_day, at(:isa_deviation, delete)])) == open
+  expect undetermined(screen_after([standard_day, clearing(:isa_deviation)])) == open
 }
 
 test "a setup is ready without the air, and adding it moves nothing else" {
@@ -732,7 +735,7 @@ test "a setup is ready without the air, and adding it moves nothing else" {
   expect shows(before, "This setup was saved.")
   expect shows(io.read_text("out.json"), `"altitude_ft": 2400, "true_airspeed_kt": 140.0,`)
 
-  after = screen_after([typed, at(:isa_deviation, "0\r")])
+  after = screen_after([typed, typing([(:isa_deviation, "0")])])
   expect_derived(after, [(:temperature, "14.2°C"), (:indicated_airspeed, "135.1 kt")])
   expect Field.all.filter(field => row(after, field) != row(before, field)) == air_fields
 }
@@ -742,10 +745,10 @@ test "the two airspeeds give the ISA deviation, unless it would be out of range"
   expect_derived(screen_after([speeds]), [(:isa_deviation, "11.9°C")])
   expect undetermined(screen_after([speeds])).has(:temperature)
 
-  with_runway = speeds + at(:elevation, "3000\r")
+  with_runway = speeds + typing([(:elevation, "3000")])
   expect_derived(screen_after([with_runway]), [(:temperature, "20.9°C")])
 
-  screen = screen_after([with_runway, at(:airspeed, "160\r")])
+  screen = screen_after([with_runway, typing([(:airspeed, "160")])])
   expect clashing(screen) == [:altitude, :indicated_airspeed, :airspeed]
   expect shows(screen, "ISA deviation would be 148.0°C")
 }
@@ -759,7 +762,7 @@ test "the air gives no height, but conflicts with one that doesn't fit it" {
   ])
   screen = screen_after([air])
   expect clashing(screen).is_empty() and undetermined(screen).size == Field.all.size - 4
-  expect offers_on(screen_after([air, at(:altitude, "2000\r"), "r"])) == [
+  expect offers_on(screen_after([air, typing([(:altitude, "2000")]), "r"])) == [
     "ISA deviation 0.0°C → 23.4°C",
     "Indicated airspeed 140.0 kt → 145.6 kt",
     "True airspeed 150.0 kt → 144.2 kt",
@@ -768,7 +771,7 @@ test "the air gives no height, but conflicts with one that doesn't fit it" {
 }
 
 test "an altitude above the standard atmosphere conflicts only with an entry for the air" {
-  expect clashing(screen_after([at(:altitude, "36001\r")])).is_empty()
+  expect clashing(screen_after([typing([(:altitude, "36001")])])).is_empty()
 
   typed = typing([(:altitude, "36001"), (:indicated_airspeed, "250")])
   expect shows(
@@ -777,7 +780,7 @@ test "an altitude above the standard atmosphere conflicts only with an entry for
   )
   expect offers_on(screen_after([typed, "r"]))
     == ["Altitude 36001 ft → undetermined", "Indicated airspeed 250.0 kt → undetermined"]
-  expect clashing(screen_after([typed, at(:altitude, "36000\r")])).is_empty()
+  expect clashing(screen_after([typed, typing([(:altitude, "36000")])])).is_empty()
 }
 
 const two_minutes_out: List<(Field, Str)> = [
@@ -809,7 +812,7 @@ test "a time, a slope and an indicated airspeed fill in the flight, in either or
 }
 
 test "they conflict if that flight would start too high, or never arrive" {
-  change = each(at(:time, "45:00\r"), at(:wind_speed, "300\r"))
+  change = typing([each<(Field, Str)>((:time, "45:00"), (:wind_speed, "300"))])
   screen = screen_after([typing(two_minutes_out), change])
   expect clashing(screen).size == two_minutes_out.size
   expect shows(
@@ -865,7 +868,7 @@ test "a reopened lesson is the form that was exported, and exports the same file
 
 test "a reopened entry can be retyped, which changes the form and not the file" {
   file = export_lesson(hot_and_high)
-  colder = at(:temperature, "10\r")
+  colder = typing([(:temperature, "10")])
   screen = reopened(colder)
   expect_derived(screen, [(:isa_deviation, "5.8°C"), (:airspeed, "157.2 kt"), (:time, "114.5 s")])
   expect shows(screen, "Press x to export.") and io.read_text(lesson) == file
@@ -1026,7 +1029,7 @@ test "a crab angle chooses between a headwind and a tailwind" {
     (:airspeed, "136.5 kt"),
     (:wind_angle, "36.9°"),
   ])
-  expect_derived(screen_after([typed, at(:crab_angle, "6.6\r")]), [
+  expect_derived(screen_after([typed, typing([(:crab_angle, "6.6")])]), [
     (:headwind, "-16.0 kt"),
     (:airspeed, "104.7 kt"),
     (:wind_angle, "143.1°"),
@@ -1040,7 +1043,7 @@ test "clearing the crab angle that chose a side leaves it open again" {
     (:wind_angle, "60.0°"),
     (:ground_speed, "134.7 kt"),
   ])
-  open = undetermined(screen_after([typed, at(:crab_angle, delete)]))
+  open = undetermined(screen_after([typed, clearing(:crab_angle)]))
   expect open.has(:crosswind) and open.has(:wind_angle)
 }
 
@@ -1105,7 +1108,8 @@ test "a wind angle that's neither conflicts, and the sentence doesn't guess a si
 test "a headwind that's shown alike leaves open whether the wind is from ahead or behind" {
   typed = typing([(:airspeed, "85"), (:crab_angle, "0.2"), (:wind_speed, "0.3"), (:headwind, "0")])
   expect undetermined(screen_after([typed])).has(:wind_angle)
-  expect clashing(screen_after([typed, at(:wind_angle, each("", "81.5\r", "98.5\r"))])).is_empty()
+  angle = each("", typing([(:wind_angle, "81.5")]), typing([(:wind_angle, "98.5")]))
+  expect clashing(screen_after([typed, angle])).is_empty()
 
   // The two ground speeds are shown alike too, but the times that they give aren't.
   screen = screen_after([typed, "5\r", select(:time)])

@@ -4,6 +4,7 @@ import extra/term_ui as ui
 import extra/tui
 import ../app { App }
 import ../fields { Field }
+import ../solver { Entry }
 import ../view
 
 pub const up = "\x1b[A"
@@ -17,13 +18,20 @@ pub const ctrl_h = "\x08"
 // Returns the keys that move from the top of the form to a field.
 pub fn select(field: Field) -> Text { down.repeat(Int(field)) }
 
-// Returns the keys that move from the top of the form to a field, type there, and move back.
-pub fn at(field: Field, typed: Str) -> Text { select(field) + typed + up.repeat(Int(field)) }
-
 // Returns the keys that type these entries in turn, and end at the top of the form.
 pub fn typing(entries: [(Field, Str)]) -> Text {
-  entries.map(((field, number)) => at(field, "{number}\r")).join("")
+  entries.map(((field, number)) => keys_in(field, "{number}\r")).join("")
 }
+
+// The same, for entries that are given in steps.
+pub fn typing_steps(entries: [Entry]) -> Text {
+  entries.map(entry => typing([(entry.field, entry.field.number(entry.steps))])).join("")
+}
+
+// Returns the keys that clear an entry, and end at the top of the form.
+pub fn clearing(field: Field) -> Text { keys_in(field, delete) }
+
+fn keys_in(field: Field, typed: Str) -> Text { select(field) + typed + up.repeat(Int(field)) }
 
 fn blank() -> App { App.new("out.json") }
 
