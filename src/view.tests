@@ -7,17 +7,16 @@ import ./derivation { Known }
 import ./field_set { FieldSet }
 import ./fields { air_fields }
 import ./form { Offer }
-import ./samples { copied_entries, form_from_flight, mistype, plain_flight, shuffled_fields }
+import ./samples { form_from_flight, plain_flight, shuffled_fields }
 import ./screens/harness {
-  Program, all_rows, backspace, clashing, clearing, ctrl_h, delete, down, escape, expect_derived,
+  Program, all_rows, backspace, clashing, clearing, delete, down, escape, expect_derived,
   export_lesson, first_offer, highlighted, lesson, marked, offers_on, quits_after, reopened, row,
-  screen_after, select, shift_tab, shows, side_panels, typing, typing_steps, undetermined, up,
+  screen_after, select, shows, side_panels, typing, typing_steps, undetermined, up,
 }
+import ./screens/setups { calm, glide, hot_and_high, too_high }
 import ./solver { Entry }
 
 with Fs, Disk, FileInfo, FileControl = FakeDisk.new()
-
-const glide = typing([(:distance, "5"), (:descent_angle, "3")])
 
 test "every field starts undetermined" {
   screen = screen_after([""])
@@ -26,112 +25,8 @@ test "every field starts undetermined" {
   }
 }
 
-test "a number is accepted by Enter, or by moving on" {
-  expect shows(screen_after(["5"]), "Distance 5_ NM editing")
-  expect shows(screen_after(["5", each("\r", down, up, "\t")]), "Distance 5.00 NM typed")
-}
-
-test "the selection wraps around" {
-  expect shows(screen_after([up, down, "5\r"]), "Distance 5.00 NM typed")
-}
-
-test "each way of moving accepts a draft, and goes the right way" {
-  expect shows(screen_after(["5", each(down, "\t"), "7\r"]), "Height 7 ft typed")
-  expect shows(screen_after(["5", each(up, shift_tab), "7\r"]), "Aircraft heading 7.0° typed")
-}
-
-test "no first character of a number is lost" {
-  expect shows(screen_after([".5\r"]), "Distance 0.50 NM typed")
-  expect shows(screen_after([select(:elevation), "-5\r"]), "Runway elevation -5 ft typed")
-  expect shows(screen_after([",5\r"]), "Distance ,5_ NM editing")
-}
-
-test "a number is refused if another character came before it" {
-  (field, typed) =
-    each((Field.temperature, "M05"), (Field.crosswind, "−10"), (Field.altitude, "FL100"))
-  before = select(field) + "30\r"
-  screen = screen_after([before, typed, "\r"])
-  expect row(screen, field) == "{field.label} {typed}_{field.scale.unit} editing"
-  expect shows(screen, "{field.label} needs a plain number")
-  expect screen_after([before, typed, "\r", escape]) == screen_after([before])
-}
-
-test "a space starts no value, and nor does y or n" {
-  (before, key) = (select(:temperature) + "30\r", each(" ", "\u{a0}", "\u{3000}", "y", "n"))
-  expect screen_after([before, key]) == screen_after([before])
-  expect row(screen_after([before, key, "-5\r"]), :temperature) == "Temperature -5.0°C typed"
-}
-
-test "Delete empties a draft" {
-  expect shows(screen_after(["12", delete, "5\r"]), "Distance 5.00 NM")
-}
-
-test "Enter edits the value that's there, and Esc leaves it as it was" {
-  expect shows(screen_after(["5\r\r", backspace, "7\r"]), "Distance 5.07 NM typed")
-  expect shows(screen_after(["5\r9", escape]), "Distance 5.00 NM typed")
-}
-
-test "a draft that's refused stays open, and says why" {
-  screen = screen_after(["5\r1,5", down])
-  expect shows(screen, "Distance 1,5_ NM editing") and shows(screen, "needs a plain number")
-  expect shows(screen_after(["5.125\r"]), "Distance goes in steps of 0.01 NM.")
-  expect shows(screen_after([down, down, "90\r"]), "has to be from 0.01 to 89.99°.")
-}
-
-test "clearing an entry says what it was" {
-  screen = screen_after(["5\r", each(delete, backspace, "1\x7f\r")])
-  expect shows(screen, "Distance - NM undetermined")
-  expect shows(screen, "Cleared Distance, which was 5.00 NM.")
-}
-
-test "Ctrl-H erases a character, or clears an entry" {
-  typed = select(:wind_speed) + "12{ctrl_h}5\r"
-  expect row(screen_after([typed]), :wind_speed) == "Wind speed 15.0 kt typed"
-
-  cleared = screen_after([typed, ctrl_h])
-  expect row(cleared, :wind_speed) == "Wind speed - kt undetermined"
-  expect shows(cleared, "Cleared Wind speed, which was 15.0 kt.")
-}
-
-// Digits come up most, so that what's left is often a number.
-const likely_characters = "01234567890123456789-+.,: rxqynMFLh−–é５😀".char_list()
-
-test "a value is all that was typed into it, less what either kind of Backspace erased" {
-  field = each(Field.all)
-  var rng = random.new(u64(Int(field)))
-  for _ in 0..20 {
-    var typed = "", left = ""
-    for _ in 0..=rng.below(8) {
-      char = likely_characters[rng.below(likely_characters.size)]
-      if rng.below(3) == 0 {
-        typed.add([backspace, ctrl_h][rng.below(2)])
-        _ = left.pop()
-      } else if not left.is_empty() or not " rxqyn".contains("{char}") {
-        typed.push_char(char)
-        left.push_char(char)
-      }
-    }
-
-    var program = Program()
-    _ = program.press(select(field) + "{typed}\r")
-    expect program.app.form.typed(field) == (some(field.parse(left)) catch _ { none })
-  }
-}
-
 test "a notice lasts until the next action" {
   expect not shows(screen_after(["5\r", delete, "6\r"]), "Cleared")
-}
-
-test "a pasted number starts a draft" {
-  expect shows(screen_after(["\x1b[200~4.5\n\x1b[201~"]), "Distance 4.5_ NM editing")
-}
-
-test "a derived field shows its formula, and the entries that produced it" {
-  screen = screen_after([glide, typing([(:elevation, "400")]), select(:height)])
-  expect shows(screen, "Height 1592 ft derived") and shows(screen, "Altitude 1992 ft derived")
-  expect shows(screen, "= distance × tan(descent angle)")
-  expect shows(screen, "these entries: • Distance 5.00 NM • Descent angle 3.00°")
-  expect shows(screen, "• Distance 5.00 NM typed") and not shows(screen, "• Runway elevation")
 }
 
 // Between them, these make every field a source.
@@ -201,141 +96,6 @@ test "a draft is shown in full if any value is as wide, and otherwise shows that
   expect shows(screen, "{number}_{field.scale.unit} editing")
 }
 
-test "a typed field shows what it goes into" {
-  expect shows(screen_after(["5\r"]), "Typed. No result relies on it.")
-  expect shows(screen_after([too_high]), "Typed. It conflicts with other entries.")
-  expect shows(
-    screen_after([glide, typing([(:elevation, "400")])]),
-    "It goes into Height and Altitude.",
-  )
-}
-
-// Returns all that's said about the selected entry, from "Typed." on.
-fn said_of_entry(screen: Str) -> Text {
-  panel = screen.lines().map(line => line.cut_text("││").1 else "╰").join(" ")
-  after = panel.cut_text("Typed.").1 else panic("an entry is selected")
-  "Typed. {after.cut_text("╰").0.replace("│", " ").words().list().join(" ")}"
-}
-
-test "an entry says so if clearing it would move results that don't name it" {
-  typed = typing([
-    (:headwind, "-8"),
-    (:crab_angle, "7.2"),
-    (:crosswind, "14.6"),
-    (:wind_direction, "176.8"),
-    (:runway_heading, "58"),
-    (:wind_speed, "16.7"),
-  ])
-  screen = screen_after([typed, select(:wind_speed)])
-  expect row(screen, :ground_speed) == "Ground speed 123.6 kt derived"
-  expect row(screen, :airspeed) == "True airspeed 116.5 kt derived"
-  expect said_of_entry(screen) == "Typed. Clearing it would change Ground speed and True airspeed."
-  expect said_of_entry(screen_after([typed, select(:headwind)])) == "Typed. No result relies on it."
-
-  cleared = screen_after([typed, select(:wind_speed), delete])
-  expect row(cleared, :ground_speed) == "Ground speed 123.2 kt derived"
-  expect row(cleared, :airspeed) == "True airspeed 116.1 kt derived"
-}
-
-test "an entry says so if clearing it would cause a conflict, and can still be cleared" {
-  wind = typing([
-    (:wind_speed, "38"),
-    (:wind_angle, "-156"),
-    (:crosswind, "-15.5"),
-    (:headwind, "-34.7"),
-  ])
-  (typed, said) = each<(Text, Str)>(
-    (wind, "Typed. Clearing it would cause a conflict."),
-    (
-      wind + typing([(:airspeed, "140")]),
-      "Typed. It goes into Ground speed and Crab angle. Clearing it would cause a conflict.",
-    ),
-  )
-  screen = screen_after([typed, select(:wind_speed)])
-  expect said_of_entry(screen) == said and not shows(screen, "clash")
-
-  cleared = screen_after([typed, select(:wind_speed), delete])
-  expect shows(cleared, "Cleared Wind speed") and shows(cleared, "-34.7 kt typed, clash")
-}
-
-// Works out what should be said of the selected entry, by pressing Delete and comparing the forms.
-fn truth_about_entry(app: App) -> Text {
-  if app.form.is_in_conflict(app.selected) { return "Typed. It conflicts with other entries." }
-  var cleared = copy app
-  cleared.apply(:clear)
-  (now, after) = (app.form, cleared.form)
-
-  var named = List<Field>(), moved = List<Field>()
-  for field in Field.all {
-    :derived(derived) = now.cell(field) else continue
-    if derived.sources.has(app.selected) {
-      named.push(field)
-    } else if after.value(field) != derived.steps {
-      moved.push(field)
-    }
-  }
-
-  var truth = "Typed."
-  if not named.is_empty() { truth.add(" It goes into {wording.labels(named)}.") }
-  if Field.all.any(field => after.is_in_conflict(field) and not now.is_in_conflict(field)) {
-    truth.add(" Clearing it would cause a conflict.")
-  } else if not moved.is_empty() {
-    truth.add(" Clearing it would change {wording.labels(moved)}.")
-  }
-
-  if truth == "Typed." { "Typed. No result relies on it." } else { truth }
-}
-
-fn expect_truth_about_entry(app: App) {
-  if app.form.typed(app.selected) is none { return }
-  var program = Program(app)
-  expect said_of_entry(program.press("").text()) == truth_about_entry(app)
-}
-
-test "what an entry says is what clearing it does, after any change or move" {
-  has_air = each(false, true)
-  var rng = random.new(each(0..10))
-  for _ in 0..20 {
-    var entries = copied_entries(edit rng, has_air), app = App.new("out.json")
-    if rng.below(3) == 0 { mistype(edit rng, edit entries) }
-    for entry in entries {
-      app.apply(:move(Int(entry.field) - Int(app.selected)))
-      app.apply(:write(entry.field.number(entry.steps)))
-      app.apply(:confirm)
-      expect_truth_about_entry(app)
-    }
-
-    // Releasing another entry changes the form and leaves the selection where it is.
-    app.apply(:release)
-    app.apply(if app.mode is :releasing(_) and rng.below(2) == 0 { :confirm } else { :cancel })
-    for _ in Field.all {
-      expect_truth_about_entry(app)
-      app.apply(:move(1))
-    }
-  }
-}
-
-test "an undetermined field shows what would fill it in" {
-  expect shows(screen_after([glide, select(:time)]), "or fill in: • Ground speed • Descent rate")
-
-  // The shortest way comes first.
-  expect shows(
-    screen_after([typing([(:time, "90")]), select(:height)]),
-    "or fill in: • Descent rate •",
-  )
-
-  // Wind speed alone gives a headwind only in a calm, so that's not one of them.
-  expect shows(screen_after([select(:headwind)]), "or fill in: • Wind speed and Wind angle •")
-}
-
-test "an undetermined field says so if a calm or a conflict is the reason" {
-  expect shows(screen_after([calm, select(:wind_angle)]), "Undetermined, and not needed in a calm.")
-  expect shows(
-    screen_after([too_high, select(:time)]),
-    "Nothing is derived from entries that conflict.",
-  )
-}
-
 test "the air's fields are optional until one is typed" {
   field = each(air_fields)
   expect shows(
@@ -360,12 +120,6 @@ test "the longest label keeps its number and its status in line with the others"
   expect screen.contains("│  True airspeed       150.0 kt     typed ")
   widest = screen_after([typing([(:indicated_airspeed, "999999.9")])])
   expect widest.contains("│  Indicated airspeed 999999.9 kt   typed ")
-}
-
-test "a derived value can be fixed as an entry, but not cleared" {
-  expect shows(screen_after([glide, select(:height), "\r\r"]), "Height 1592 ft typed")
-  screen = screen_after([glide, select(:height), delete])
-  expect shows(screen, "Height 1592 ft derived") and shows(screen, "Height isn't typed")
 }
 
 test "a conflict marks its entries, and gives both values" {
@@ -492,8 +246,6 @@ test "a conflict with that result names them too" {
   expect shows(frame.text(), "Wind speed 10.0 kt →")
 }
 
-const too_high = glide + typing([(:height, "2000")])
-
 test "r offers each entry of a conflict, with what it would become" {
   screen = screen_after([too_high, typing([(:elevation, "400")]), "r"])
   expect shows(screen, "Distance 5.00 NM → 6.28 NM")
@@ -619,9 +371,6 @@ test "Esc releases nothing, and other keys don't reach the form meanwhile" {
 
 test "r says so if there's no conflict" { expect shows(screen_after([glide, "r"]), "no conflict") }
 
-const calm = glide
-  + typing([(:elevation, "400"), (:airspeed, "140"), (:runway_heading, "240"), (:wind_speed, "0")])
-
 test "x exports a finished setup, and the status follows later changes" {
   expect shows(screen_after([calm]), "Press x to export.") and not io.exists("out.json")
   expect shows(screen_after([calm, "x"]), "This setup was saved.")
@@ -677,16 +426,6 @@ test "a failed export says so, and keeps the entries and the old file" {
   expect shows(screen, "Not exported: the file can't be written") and shows(screen, "5.00 NM typed")
   expect shows(screen, "Press x to export.") and io.read_text("out.json") == "mine"
 }
-
-const hot_and_high: List<(Field, Str)> = [
-  (:distance, "5"),
-  (:descent_angle, "3"),
-  (:elevation, "5434"),
-  (:temperature, "30"),
-  (:indicated_airspeed, "140"),
-  (:runway_heading, "170"),
-  (:wind_speed, "0"),
-]
 
 test "an indicated airspeed and a temperature give the true airspeed, and are exported" {
   screen = screen_after([typing(hot_and_high), select(:airspeed), "x"])

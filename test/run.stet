@@ -1,5 +1,5 @@
 // Types into the built program, PROGRAM, on a terminal of its own, and checks what it draws and
-// saves. Whole screens are tested in src/view.tests.
+// saves. Whole screens are tested in src/view.tests and src/screens.
 import exec
 import io
 import net
