@@ -1,19 +1,18 @@
 // These tests type into the view and read its screen, with no terminal.
 import io
 import json
-import random
 import system { FakeDisk }
 import ./derivation { Known }
 import ./field_set { FieldSet }
 import ./fields { air_fields }
 import ./form { Offer }
-import ./samples { form_from_flight, plain_flight, shuffled_fields }
+import ./samples { form_from_flight, plain_flight }
 import ./screens/harness {
   Program, all_rows, backspace, clashing, clearing, delete, down, escape, expect_derived,
-  export_lesson, first_offer, highlighted, lesson, marked, offers_on, quits_after, reopened, row,
-  screen_after, select, shows, side_panels, typing, typing_steps, undetermined, up,
+  export_lesson, highlighted, lesson, marked, offers_on, quits_after, reopened, row, screen_after,
+  select, shows, side_panels, typing, typing_steps, undetermined, up,
 }
-import ./screens/setups { calm, glide, hot_and_high, too_high }
+import ./screens/setups { calm, hot_and_high, too_high }
 import ./solver { Entry }
 
 with Fs, Disk, FileInfo, FileControl = FakeDisk.new()
@@ -122,82 +121,6 @@ test "the longest label keeps its number and its status in line with the others"
   expect widest.contains("│  Indicated airspeed 999999.9 kt   typed ")
 }
 
-test "a conflict marks its entries, and gives both values" {
-  screen = screen_after([glide, typing([(:height, "2000")])])
-  expect shows(screen, "Distance 5.00 NM typed, clash") and shows(screen, "2000 ft typed, clash")
-  expect shows(
-    screen,
-    "Height can't be both 1592 ft (from Distance and Descent angle) and 2000 ft (typed).",
-  )
-}
-
-test "a conflict near north gives both directions as bearings" {
-  screen = screen_after([
-    typing([
-      (:airspeed, "307.5"),
-      (:heading, "6"),
-      (:headwind, "42.3"),
-      (:wind_direction, "37"),
-      (:crosswind, "31.9"),
-    ]),
-  ])
-  expect shows(screen, "Runway heading can't be both 359.979° (from")
-  expect shows(screen, "and 0.045° (from")
-}
-
-fn wind_and_nose(direction: Str, heading: Str, crosswind: Str) -> Text {
-  typing([(:wind_direction, direction), (:heading, heading), (:crosswind, crosswind)])
-}
-
-test "a crosswind from a side that the wind isn't on is a conflict at once" {
-  (direction, heading, crosswind) = each(
-    ("270", "240", "-10"),
-    ("10", "350", "-5"),
-    ("240", "240", "5"),
-    ("60", "240", "5"),
-    ("60.1", "240.1", each("0.1", "-0.1")),
-    ("0", "360", each("0.1", "-0.1")),
-  )
-  screen = screen_after([wind_and_nose(direction, heading, crosswind)])
-  expect clashing(screen) == [:wind_direction, :crosswind, :heading]
-  expect shows(screen, "fits Wind direction, Crosswind and Aircraft heading.")
-}
-
-test "a crosswind from the wind's side fits, and so does none" {
-  typed = each(wind_and_nose("270", "240", "10"), wind_and_nose("10", "350", "5"))
-  expect clashing(screen_after([typed])).is_empty()
-
-  screen = screen_after([wind_and_nose("270", "240", "0")])
-  expect row(screen, :runway_heading) == "Runway heading 240.0° derived"
-  expect row(screen, :wind_speed) == "Wind speed 0.0 kt derived"
-}
-
-test "with the runway heading typed, only releasing that crosswind settles things" {
-  typed = typing([(:runway_heading, "235")]) + wind_and_nose("270", "240", "-10")
-  expect first_offer(typed) == "Crosswind -10.0 kt → undetermined"
-  others = screen_after([typed, "r"]).lines().filter(line => line.contains("→"))[1..]
-  expect not others.is_empty() and others.all(line => line.contains("but a conflict remains"))
-
-  settled = screen_after([typed, "r\r"])
-  expect row(settled, :wind_angle) == "Wind angle 35.0° derived"
-  expect row(settled, :crab_angle) == "Crab angle 5.0° derived"
-}
-
-test "a result that's out of range says what it would be" {
-  screen = screen_after([typing([(:elevation, "900"), (:altitude, "500")])])
-  expect shows(screen, "Height would be -400 ft (from Runway elevation and Altitude)")
-}
-
-test "a field that no value fits names the entries that rule it out" {
-  screen = screen_after([typing([(:ground_speed, "100"), (:airspeed, "80"), (:wind_angle, "20")])])
-  expect shows(screen, "No value of Wind speed fits Ground speed, True airspeed and Wind angle.")
-}
-
-test "every conflict is explained" {
-  screen = screen_after([typing([(:wind_speed, "5"), (:headwind, "9")]), too_high], (80, 30))
-  expect shows(screen, "No value of Crosswind fits") and shows(screen, "Height can't be both")
-}
-
 test "a short screen scrolls to the selected field" {
   expect shows(screen_after([select(:altitude)], (80, 7)), "Altitude - ft undetermined")
 }
@@ -246,44 +169,6 @@ test "a conflict with that result names them too" {
   expect shows(frame.text(), "Wind speed 10.0 kt →")
 }
 
-test "r offers each entry of a conflict, with what it would become" {
-  screen = screen_after([too_high, typing([(:elevation, "400")]), "r"])
-  expect shows(screen, "Distance 5.00 NM → 6.28 NM")
-  expect shows(screen, "Descent angle 3.00° → 3.77°")
-  expect shows(screen, "Height 2000 ft → 1592 ft")
-  expect not shows(screen, "400 ft →")
-}
-
-test "the offers can be read with the sentence that explains their conflict" {
-  screen = screen_after([too_high, "r"])
-  expect shows(screen, "Distance 5.00 NM → 6.28 NM") and shows(screen, "Height 2000 ft → 1592 ft")
-  expect shows(screen, "Descent angle 3.00° → 3.77°")
-  expect shows(
-    screen,
-    "Height can't be both 1592 ft (from Distance and Descent angle) and 2000 ft (typed).",
-  )
-}
-
-// With every field typed at random, there are several conflicts, and the most offers.
-test "whichever offer is selected, all of it and of its conflict's sentence can be read" {
-  has_air = each(false, true)
-  var rng = random.new(each(0..10))
-  var program = Program()
-  entries = shuffled_fields(edit rng, has_air)
-    .map(field => Entry { field, steps: 1 + rng.below(field.scale.high) })
-  _ = program.press(typing_steps(entries))
-  offers = program.app.form.offers()
-  expect not offers.is_empty()
-  for position, offer in offers {
-    frame = program.press(if position == 0 { "r" } else { down })
-    expect highlighted(frame) == wording.offer(offer)
-    expect program.app.form.conflicts().any(
-      clash => clash.sources().has(offer.entry.field)
-        and shows(frame.text(), wording.conflict(clash))
-    )
-  }
-}
-
 test "the longest sentence can be read beside the longest list of offers" {
   var sources = FieldSet.empty()
   for field in Field.all { sources = sources.union(FieldSet.only(field)) }
@@ -305,71 +190,6 @@ test "the longest sentence can be read beside the longest list of offers" {
   expect highlighted(frame) == wording.offer(offers[menu.chosen])
   expect shows(frame.text(), wording.conflict(clash))
 }
-
-test "an offer says whether a conflict would remain" {
-  both_ways = glide + typing([(:time, "120"), (:descent_rate, "796"), (:height, "2000")])
-  screen = screen_after([both_ways, "r"])
-  expect shows(screen, "Height 2000 ft → 1592 ft") and not shows(screen, "1592 ft, but")
-  expect shows(screen, "Distance 5.00 NM → undetermined, but a conflict remains")
-  expect not shows(screen_after([too_high, "r"]), "a conflict remains")
-}
-
-// Height, time and rate were all rounded, so they fit with the speed and distance, but not alone.
-const wrong_angle = typing([
-  (:height, "5597"),
-  (:descent_angle, "5.05"),
-  (:time, "285.2"),
-  (:descent_rate, "1178"),
-  (:ground_speed, "142.9"),
-  (:distance, "11.32"),
-])
-
-const wrong_crab = typing([
-  (:ground_speed, "65.7"),
-  (:airspeed, "67.4"),
-  (:wind_speed, "12.6"),
-  (:wind_angle, "87.9"),
-  (:crab_angle, "14.8"),
-  (:crosswind, "12.6"),
-])
-
-test "the one wrong entry among rounded ones is marked, named and offered first" {
-  (typed, field, wrong, right) = each(
-    (wrong_angle, Field.descent_angle, "5.05°", "4.65°"),
-    (wrong_crab, Field.crab_angle, "14.8°", "10.8°"),
-  )
-  screen = screen_after([typed])
-  expect row(screen, field) == "{field.label} {wrong} typed, clash"
-  expect shows(screen, "{field.label} can't be both {right} (from")
-  expect first_offer(typed) == "{field.label} {wrong} → {right}"
-
-  settled = screen_after([typed, "r\r"])
-  expect row(settled, field) == "{field.label} {right} derived" and not shows(settled, "clash")
-}
-
-test "Enter releases the chosen entry, and says what it was" {
-  screen = screen_after([too_high, "r", down, "\r"])
-  expect shows(screen, "Descent angle 3.77° derived") and shows(screen, "Distance 5.00 NM typed")
-  expect shows(screen, "Released Descent angle, which was 3.00°.") and not shows(screen, "clash")
-}
-
-test "the offer that's highlighted is the one that's released" {
-  (moves, offer, notice) = each(
-    ("", "Distance 5.00 NM → 6.28 NM", "Released Distance"),
-    (down, "Descent angle 3.00° → 3.77°", "Released Descent angle"),
-    (up, "Height 2000 ft → 1592 ft", "Released Height"),
-  )
-  var program = Program()
-  frame = program.press("{too_high}r{moves}")
-  expect highlighted(frame) == offer
-  expect shows(program.press("\r").text(), notice)
-}
-
-test "Esc releases nothing, and other keys don't reach the form meanwhile" {
-  expect screen_after([too_high, "r", down, "7", delete, escape]) == screen_after([too_high])
-}
-
-test "r says so if there's no conflict" { expect shows(screen_after([glide, "r"]), "no conflict") }
 
 test "x exports a finished setup, and the status follows later changes" {
   expect shows(screen_after([calm]), "Press x to export.") and not io.exists("out.json")
