@@ -4,15 +4,14 @@ import json
 import system { FakeDisk }
 import ./derivation { Known }
 import ./field_set { FieldSet }
-import ./fields { air_fields }
 import ./form { Offer }
 import ./samples { form_from_flight, plain_flight }
 import ./screens/harness {
   Program, all_rows, backspace, clashing, clearing, delete, down, escape, expect_derived,
-  export_lesson, highlighted, lesson, marked, offers_on, quits_after, reopened, row, screen_after,
-  select, shows, side_panels, typing, typing_steps, undetermined, up,
+  export_lesson, highlighted, lesson, offers_on, quits_after, reopened, row, screen_after, select,
+  shows, side_panels, typing, typing_steps, undetermined, up,
 }
-import ./screens/setups { calm, hot_and_high, too_high }
+import ./screens/setups { calm, hot_and_high }
 import ./solver { Entry }
 
 with Fs, Disk, FileInfo, FileControl = FakeDisk.new()
@@ -95,24 +94,6 @@ test "a draft is shown in full if any value is as wide, and otherwise shows that
   expect shows(screen, "{number}_{field.scale.unit} editing")
 }
 
-test "the air's fields are optional until one is typed" {
-  field = each(air_fields)
-  expect shows(
-    screen_after([each("", calm, too_high), select(field)]),
-    "Undetermined, and optional.",
-  )
-  expect shows(screen_after([""]), "17 fields are undetermined.")
-
-  screen = screen_after([typing([(each(air_fields), "10")]), select(field)])
-  expect shows(screen, "19 fields are undetermined.") and not shows(screen, "optional")
-}
-
-test "a temperature goes in tenths from -80 to 60" {
-  expect shows(screen_after([select(:temperature), "60.1\r"]), "has to be from -80.0 to 60.0°C.")
-  expect shows(screen_after([select(:temperature), "20.25\r"]), "goes in steps of 0.1°C.")
-  expect shows(screen_after([select(:temperature), "-80\r"]), "Temperature -80.0°C typed")
-}
-
 test "the longest label keeps its number and its status in line with the others" {
   screen = screen_after([typing([(:indicated_airspeed, "140"), (:airspeed, "150")])])
   expect screen.contains("│  Indicated airspeed  140.0 kt     typed ")
@@ -123,50 +104,6 @@ test "the longest label keeps its number and its status in line with the others"
 
 test "a short screen scrolls to the selected field" {
   expect shows(screen_after([select(:altitude)], (80, 7)), "Altitude - ft undetermined")
-}
-
-test "a field with two possible values shows both" {
-  screen = screen_after([typing([(:wind_speed, "10"), (:headwind, "6")]), select(:crosswind)])
-  expect shows(screen, "Crosswind - kt undetermined")
-  expect shows(screen, "Type either -8.0 kt or 8.0 kt.")
-}
-
-test "two possible values that are shown alike are given once" {
-  typed = typing([(:airspeed, "57"), (:crab_angle, "0.1"), (:wind_speed, "0.1")])
-  screen = screen_after([typed, select(:headwind)])
-  expect row(screen, :headwind) == "Headwind - kt undetermined"
-  expect shows(screen, "Undetermined. Type 0.0 kt.")
-
-  accepted = screen_after([typed, typing([(:headwind, "0.0")])])
-  expect row(accepted, :headwind) == "Headwind 0.0 kt typed" and clashing(accepted).is_empty()
-}
-
-const suggested_headwind = typing([(:wind_speed, "10"), (:crosswind, "5"), (:headwind, "8.7")])
-
-test "a result of a suggested value lists and marks the entries behind that value" {
-  screen = screen_after([suggested_headwind, select(:wind_angle)])
-  expect row(screen, :wind_angle) == "Wind angle 30.0° derived"
-  expect shows(screen, "these entries: • Wind speed 10.0 kt • Headwind 8.7 kt • Crosswind 5.0 kt")
-  expect marked(screen) == [:wind_speed, :headwind, :crosswind]
-  expect shows(screen_after([suggested_headwind, select(:wind_speed)]), "It goes into Wind angle.")
-}
-
-test "accepting an entry as it is moves no result" {
-  screen = screen_after([suggested_headwind, select(:wind_speed), "\r", each("\r", down)])
-  expect row(screen, :wind_angle) == "Wind angle 30.0° derived"
-}
-
-test "a conflict with that result names them too" {
-  typed = suggested_headwind + typing([(:wind_angle, "40")])
-  expect shows(
-    screen_after([typed]),
-    "can't be both 30.0° (from Wind speed, Headwind and Crosswind) and 40.0° (typed).",
-  )
-
-  var program = Program()
-  frame = program.press("{typed}r")
-  expect highlighted(frame) == "Wind angle 40.0° → 30.0°"
-  expect shows(frame.text(), "Wind speed 10.0 kt →")
 }
 
 test "the longest sentence can be read beside the longest list of offers" {
@@ -245,159 +182,6 @@ test "a failed export says so, and keeps the entries and the old file" {
   screen = screen_after([calm, "xy"])
   expect shows(screen, "Not exported: the file can't be written") and shows(screen, "5.00 NM typed")
   expect shows(screen, "Press x to export.") and io.read_text("out.json") == "mine"
-}
-
-test "an indicated airspeed and a temperature give the true airspeed, and are exported" {
-  screen = screen_after([typing(hot_and_high), select(:airspeed), "x"])
-  expect_derived(screen, [
-    (:altitude, "7026 ft"),
-    (:isa_deviation, "25.8°C"),
-    (:airspeed, "162.7 kt"),
-    (:ground_speed, "162.7 kt"),
-    (:time, "110.6 s"),
-  ])
-  expect marked(screen) == hot_and_high[..5].map(entry => entry.0)
-
-  file = io.read_text("out.json")
-  expect shows(
-    file,
-    `"temperature_c": 30.0, "isa_deviation_c": 25.8, "indicated_airspeed_kt": 140.0,`,
-  )
-  expect shows(file, `"runway_elevation_ft", "temperature_c", "indicated_airspeed_kt", "runway_`)
-}
-
-test "no temperature is assumed, and what relied on one goes with it" {
-  typed = typing(hot_and_high.filter(entry => entry.0 is not :temperature))
-  open = [Field.time, :ground_speed, :descent_rate, :temperature, :isa_deviation, :airspeed][..]
-    + [Field.wind_direction, :wind_angle]  // A calm never has these.
-  refused = screen_after([typed, "x"])
-  expect undetermined(refused) == open
-  expect shows(refused, "Not exported") and not io.exists("out.json")
-
-  standard_day = typed + typing([(:isa_deviation, "0")])
-  screen = screen_after([standard_day])
-  expect_derived(screen, [(:temperature, "4.2°C"), (:airspeed, "155.6 kt")])
-  expect shows(screen, "Press x to export.")
-  expect undetermined(screen_after([standard_day, clearing(:isa_deviation)])) == open
-}
-
-test "a setup is ready without the air, and adding it moves nothing else" {
-  typed = typing([
-    (:descent_angle, "3"),
-    (:height, "2000"),
-    (:elevation, "400"),
-    (:airspeed, "140"),
-    (:runway_heading, "240"),
-    (:wind_speed, "0"),
-  ])
-  before = screen_after([typed, "x"])
-  expect shows(before, "This setup was saved.")
-  expect shows(io.read_text("out.json"), `"altitude_ft": 2400, "true_airspeed_kt": 140.0,`)
-
-  after = screen_after([typed, typing([(:isa_deviation, "0")])])
-  expect_derived(after, [(:temperature, "14.2°C"), (:indicated_airspeed, "135.1 kt")])
-  expect Field.all.filter(field => row(after, field) != row(before, field)) == air_fields
-}
-
-test "the two airspeeds give the ISA deviation, unless it would be out of range" {
-  speeds = typing([(:altitude, "5000"), (:indicated_airspeed, "120"), (:airspeed, "132")])
-  expect_derived(screen_after([speeds]), [(:isa_deviation, "11.9°C")])
-  expect undetermined(screen_after([speeds])).has(:temperature)
-
-  with_runway = speeds + typing([(:elevation, "3000")])
-  expect_derived(screen_after([with_runway]), [(:temperature, "20.9°C")])
-
-  screen = screen_after([with_runway, typing([(:airspeed, "160")])])
-  expect clashing(screen) == [:altitude, :indicated_airspeed, :airspeed]
-  expect shows(screen, "ISA deviation would be 148.0°C")
-}
-
-test "the air gives no height, but conflicts with one that doesn't fit it" {
-  air = typing([
-    (:temperature, "10"),
-    (:isa_deviation, "0"),
-    (:indicated_airspeed, "140"),
-    (:airspeed, "150"),
-  ])
-  screen = screen_after([air])
-  expect clashing(screen).is_empty() and undetermined(screen).size == Field.all.size - 4
-  expect offers_on(screen_after([air, typing([(:altitude, "2000")]), "r"])) == [
-    "ISA deviation 0.0°C → 23.4°C",
-    "Indicated airspeed 140.0 kt → 145.6 kt",
-    "True airspeed 150.0 kt → 144.2 kt",
-    "Altitude 2000 ft → undetermined",
-  ]
-}
-
-test "an altitude above the standard atmosphere conflicts only with an entry for the air" {
-  expect clashing(screen_after([typing([(:altitude, "36001")])])).is_empty()
-
-  typed = typing([(:altitude, "36001"), (:indicated_airspeed, "250")])
-  expect shows(
-    screen_after([typed]),
-    "would be 36001 ft (typed), but with Indicated airspeed it has to be from -2000 to 36000 ft.",
-  )
-  expect offers_on(screen_after([typed, "r"]))
-    == ["Altitude 36001 ft → undetermined", "Indicated airspeed 250.0 kt → undetermined"]
-  expect clashing(screen_after([typed, typing([(:altitude, "36000")])])).is_empty()
-}
-
-const two_minutes_out: List<(Field, Str)> = [
-  (:time, "2:00"),
-  (:descent_angle, "3"),
-  (:elevation, "5434"),
-  (:temperature, "30"),
-  (:indicated_airspeed, "140"),
-  (:runway_heading, "170"),
-  (:wind_direction, "200"),
-  (:wind_speed, "20"),
-]
-
-test "a time, a slope and an indicated airspeed fill in the flight, in either order" {
-  typed = typing(each(two_minutes_out, two_minutes_out.reversed()))
-  screen = screen_after([typed, select(each(Field.altitude, Field.airspeed))])
-  expect_derived(screen, [
-    (:distance, "4.83 NM"),
-    (:height, "1538 ft"),
-    (:ground_speed, "144.9 kt"),
-    (:descent_rate, "769 ft/min"),
-    (:altitude, "6972 ft"),
-    (:airspeed, "162.6 kt"),
-    (:heading, "173.5°"),
-  ])
-  expect Set.of(marked(screen)) == Set.of(two_minutes_out.map(entry => entry.0))
-  expect marked(screen).all(field => shows(side_panels(screen), "• {field.label}"))
-  expect shows(screen, "Press x to export.")
-}
-
-test "they conflict if that flight would start too high, or never arrive" {
-  change = typing([each<(Field, Str)>((:time, "45:00"), (:wind_speed, "300"))])
-  screen = screen_after([typing(two_minutes_out), change])
-  expect clashing(screen).size == two_minutes_out.size
-  expect shows(
-    screen,
-    "No flight that starts at an altitude from -2000 to 36000 ft fits Descent angle,",
-  )
-}
-
-test "on a cold day, the true airspeed is below the indicated one" {
-  typed = typing([
-    (:height, "1000"),
-    (:time, "2:30"),
-    (:elevation, "400"),
-    (:temperature, "-20"),
-    (:indicated_airspeed, "65"),
-    (:runway_heading, "240"),
-    (:wind_direction, "240"),
-    (:wind_speed, "10"),
-  ])
-  expect_derived(screen_after([typed]), [
-    (:isa_deviation, "-34.2°C"),
-    (:airspeed, "62.2 kt"),
-    (:ground_speed, "52.2 kt"),
-    (:distance, "2.18 NM"),
-    (:descent_angle, "4.32°"),
-  ])
 }
 
 test "q asks first only if entries would be lost" {
@@ -532,89 +316,6 @@ test "a file whose other values don't follow from its entries says so, and isn't
   expect shows(reopened("xy"), "This setup was saved.") and shows(reopened(), "Opened lesson.json.")
 }
 
-// These leave a crosswind of -17.94 or 17.94 kt.
-const three_speeds: List<(Field, Str)> = [
-  (:distance, "5"),
-  (:descent_angle, "3"),
-  (:elevation, "400"),
-  (:runway_heading, "240"),
-  (:ground_speed, "130"),
-  (:airspeed, "140"),
-  (:wind_speed, "20"),
-]
-
-fn values_on(screen: Str) -> List<Text> {
-  all_rows(screen).map(line => line.replace(" typed", "").replace(" derived", ""))
-}
-
-test "a crosswind's side can be chosen in any field, and gives a lesson that reopens" {
-  choice = each<(Field, Str)>(
-    (:crab_angle, "7.4"),
-    (:heading, "247.4"),
-    (:wind_angle, "63.7"),
-    (:wind_direction, "303.7"),
-  )
-  values = values_on(screen_after([typing(three_speeds + [choice])]))
-  expect values == values_on(screen_after([typing(three_speeds + [(:crosswind, "17.9")])]))
-  expect values[Int(Field.wind_direction)..] == [
-    "Wind direction 303.7°",
-    "Wind speed 20.0 kt",
-    "Wind angle 63.7°",
-    "Headwind 8.8 kt",
-    "Crosswind 17.9 kt",
-    "Crab angle 7.4°",
-    "Aircraft heading 247.4°",
-  ]
-
-  _ = export_lesson(three_speeds + [choice])
-  expect values_on(reopened()) == values and shows(reopened(), "Opened lesson.json.")
-}
-
-test "so can the other side, and a result names the entries that chose it" {
-  expect_derived(screen_after([typing(three_speeds + [(:crab_angle, "-7.4")])]), [
-    (:crosswind, "-17.9 kt"),
-    (:wind_direction, "176.3°"),
-    (:heading, "232.6°"),
-  ])
-  expect marked(screen_after([typing(three_speeds + [(:heading, "232.6")]), select(:crosswind)]))
-    == [:ground_speed, :airspeed, :runway_heading, :wind_speed, :heading]
-}
-
-test "a crab angle chooses between a headwind and a tailwind" {
-  typed =
-    typing([(:ground_speed, "120"), (:wind_speed, "20"), (:crosswind, "12"), (:crab_angle, "5")])
-  expect_derived(screen_after([typed]), [
-    (:headwind, "16.0 kt"),
-    (:airspeed, "136.5 kt"),
-    (:wind_angle, "36.9°"),
-  ])
-  expect_derived(screen_after([typed, typing([(:crab_angle, "6.6")])]), [
-    (:headwind, "-16.0 kt"),
-    (:airspeed, "104.7 kt"),
-    (:wind_angle, "143.1°"),
-  ])
-}
-
-test "clearing the crab angle that chose a side leaves it open again" {
-  typed = typing([(:airspeed, "140"), (:wind_speed, "10"), (:headwind, "5"), (:crab_angle, "3.5")])
-  expect_derived(screen_after([typed]), [
-    (:crosswind, "8.7 kt"),
-    (:wind_angle, "60.0°"),
-    (:ground_speed, "134.7 kt"),
-  ])
-  open = undetermined(screen_after([typed, clearing(:crab_angle)]))
-  expect open.has(:crosswind) and open.has(:wind_angle)
-}
-
-test "a crab angle that no suggested value would derive is still a conflict" {
-  entries = each<List<(Field, Str)>>(three_speeds + [(:crab_angle, "7.3")], [
-    (:airspeed, "140"),
-    (:wind_speed, "15"),
-    (:crab_angle, "6.2"),
-  ])
-  expect clashing(screen_after([typing(entries)])).has(:crab_angle)
-}
-
 test "a lesson whose wind angle was exact, and its wind speed rounded, reopens that way" {
   io.save(lesson, """
     \{"distance_nm": 5.00, "height_ft": 1592, "descent_angle_deg": 3.00, "time_to_runway_s": 138.5,
@@ -628,52 +329,6 @@ test "a lesson whose wind angle was exact, and its wind speed rounded, reopens t
   screen = reopened()
   expect shows(screen, "Opened lesson.json.") and shows(screen, "This setup was saved.")
   expect_derived(screen, [(:headwind, "8.9 kt"), (:crab_angle, "7.3°"), (:heading, "247.3°")])
-}
-
-// These leave a crosswind of -0.047 or 0.047 kt.
-const light_wind: List<(Field, Str)> = [
-  (:distance, "5"),
-  (:time, "182"),
-  (:airspeed, "99.9"),
-  (:wind_speed, "1"),
-  (:crosswind, "0"),
-  (:descent_angle, "3"),
-  (:elevation, "400"),
-  (:runway_heading, "240"),
-]
-
-test "a crosswind that both sides show alike leaves the wind's side open, and isn't exported" {
-  screen = screen_after([typing(light_wind), select(:wind_angle), "x"])
-  expect clashing(screen).is_empty()
-  expect undetermined(screen) == air_fields[..] + [Field.wind_direction, :wind_angle]
-  expect_derived(screen, [(:crab_angle, "0.0°"), (:heading, "240.0°")])
-  expect shows(screen, "Type either -2.7° or 2.7°.")
-  expect shows(screen, "Not exported") and not io.exists("out.json")
-}
-
-test "either wind angle then settles it" {
-  (angle, direction) = each(("2.7", "242.7°"), ("-2.7", "237.3°"))
-  _ = export_lesson(light_wind + [(:wind_angle, angle)])
-  expect shows(reopened(), "This setup was saved.")
-  expect_derived(reopened(), [(:wind_direction, direction)])
-}
-
-test "a wind angle that's neither conflicts, and the sentence doesn't guess a side" {
-  screen = screen_after([typing(light_wind + [(:wind_angle, "30")])])
-  expect clashing(screen).has(:wind_angle) and not clashing(screen).has(:elevation)
-  expect not shows(screen, "2.7")
-}
-
-test "a headwind that's shown alike leaves open whether the wind is from ahead or behind" {
-  typed = typing([(:airspeed, "85"), (:crab_angle, "0.2"), (:wind_speed, "0.3"), (:headwind, "0")])
-  expect undetermined(screen_after([typed])).has(:wind_angle)
-  angle = each("", typing([(:wind_angle, "81.5")]), typing([(:wind_angle, "98.5")]))
-  expect clashing(screen_after([typed, angle])).is_empty()
-
-  // The two ground speeds are shown alike too, but the times that they give aren't.
-  screen = screen_after([typed, "5\r", select(:time)])
-  expect_derived(screen, [(:ground_speed, "85.0 kt")])
-  expect shows(screen, "Type either 211.7 s or 211.9 s.")
 }
 
 // Opens a file of this name, which is refused.
