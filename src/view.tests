@@ -1,31 +1,19 @@
-// These tests type into the view and read its screen, with no terminal.
+// How the rows, the offers and the notice fit on the screen. The folder screens has the tests of
+// what an instructor does there, a subject to a file.
 import io
-import json
 import system { FakeDisk }
 import ./derivation { Known }
 import ./field_set { FieldSet }
 import ./form { Offer }
 import ./samples { form_from_flight, plain_flight }
 import ./screens/harness {
-  Program, all_rows, backspace, clashing, clearing, delete, down, escape, expect_derived,
-  export_lesson, highlighted, lesson, offers_on, quits_after, reopened, row, screen_after, select,
-  shows, side_panels, typing, typing_steps, undetermined, up,
+  Program, backspace, clearing, delete, down, escape, highlighted, row, screen_after, select, shows,
+  side_panels, typing, typing_steps, undetermined, up,
 }
-import ./screens/setups { calm, hot_and_high }
+import ./screens/setups { calm }
 import ./solver { Entry }
 
 with Fs, Disk, FileInfo, FileControl = FakeDisk.new()
-
-test "every field starts undetermined" {
-  screen = screen_after([""])
-  for field in Field.all {
-    expect shows(screen, "{field.label} -{field.scale.unit} undetermined")
-  }
-}
-
-test "a notice lasts until the next action" {
-  expect not shows(screen_after(["5\r", delete, "6\r"]), "Cleared")
-}
 
 // Between them, these make every field a source.
 const ways_to_fill: List<List<Field>> = [
@@ -44,6 +32,43 @@ const ways_to_fill: List<List<Field>> = [
   [:elevation, :altitude, :isa_deviation, :airspeed],
   [:altitude, :indicated_airspeed, :airspeed],
 ]
+
+const likely_keys = [
+  up,
+  down,
+  down,
+  down,
+  delete,
+  escape,
+  backspace,
+  "\r",
+  "\r",
+  "5\r",
+  "140\r",
+  "0\r",
+  "-",
+  ".",
+  "é",
+  "r",
+  "r\r",
+  "x",
+  "y",
+  "n",
+  "\x1b[6~",
+]
+
+// Opens a file of this name, which is refused.
+fn refusing(name: Str) -> App {
+  io.save("./{name}", `{"a":1}`)
+  App.open("./{name}")
+}
+
+test "every field starts undetermined" {
+  screen = screen_after([""])
+  for field in Field.all {
+    expect shows(screen, "{field.label} -{field.scale.unit} undetermined")
+  }
+}
 
 test "each row has its field's value and status, and a dot if the selected result relies on it" {
   given = each(ways_to_fill)
@@ -128,27 +153,8 @@ test "the longest sentence can be read beside the longest list of offers" {
   expect shows(frame.text(), wording.conflict(clash))
 }
 
-test "x exports a finished setup, and the status follows later changes" {
-  expect shows(screen_after([calm]), "Press x to export.") and not io.exists("out.json")
-  expect shows(screen_after([calm, "x"]), "This setup was saved.")
-  expect io.read_text("out.json").contains(`"altitude_ft": 1992`)
-  expect shows(screen_after([calm, "xy", "6\r"]), "Press x to export.")
-}
-
-test "accepting an entry as it is doesn't undo an export" {
-  expect shows(screen_after([calm, "x", each("\r\r", "5\r")]), "This setup was saved.")
-}
-
-test "x says why it can't export" {
-  expect shows(
-    screen_after([calm, typing([(:height, "2000")]), "xy"]),
-    "Not exported: the setup has a conflict.",
-  )
-  expect shows(
-    screen_after([calm, clearing(:elevation), "xy"]),
-    "Not exported: Runway elevation and Altitude are undetermined.",
-  )
-  expect not io.exists("out.json")
+test "a notice lasts until the next action" {
+  expect not shows(screen_after(["5\r", delete, "6\r"]), "Cleared")
 }
 
 test "a notice that takes two lines hides no field" {
@@ -161,180 +167,6 @@ test "a notice that takes two lines hides no field" {
   )
   expect Field.all.all(field => row(screen, field).starts_with(field.label))
   expect shows(screen, "q quit") == (rows == 25)
-}
-
-test "x in a draft doesn't export the value that's being replaced" {
-  expect shows(screen_after([calm, "6x"]), "Distance 6x_") and not io.exists("out.json")
-}
-
-test "a file is replaced only after y" {
-  io.save("out.json", "mine")
-  expect shows(screen_after([calm, "x", each("", "\r", "x", "7\r")]), "out.json already exists.")
-  expect shows(screen_after([calm, "x", each("n", escape), "y"]), "Press x to export.")
-  expect io.read_text("out.json") == "mine"
-  expect shows(screen_after([calm, "xy"]), "This setup was saved.")
-  expect io.read_text("out.json").contains("distance_nm")
-}
-
-test "a failed export says so, and keeps the entries and the old file" {
-  io.save("out.json", "mine")
-  Fs.free_bytes = 0
-  screen = screen_after([calm, "xy"])
-  expect shows(screen, "Not exported: the file can't be written") and shows(screen, "5.00 NM typed")
-  expect shows(screen, "Press x to export.") and io.read_text("out.json") == "mine"
-}
-
-test "q asks first only if entries would be lost" {
-  expect quits_after("q") and quits_after(calm + "xq")
-  expect not quits_after(calm + "6\rq") and not quits_after("5\rqny")
-  expect shows(screen_after(["5\rq"]), "These entries haven't been exported.")
-  expect quits_after("5\rqy")
-}
-
-test "a reopened lesson is the form that was exported, and exports the same file" {
-  file = export_lesson(hot_and_high)
-  screen = reopened()
-  expect shows(screen, "Opened lesson.json.") and shows(screen, "This setup was saved.")
-  expect all_rows(screen) == all_rows(screen_after([typing(hot_and_high)]))
-  expect Field.all.filter(field => row(screen, field).ends_with("typed"))
-    == hot_and_high.map(entry => entry.0)
-  expect_derived(screen, [(:altitude, "7026 ft"), (:airspeed, "162.7 kt")])
-  expect undetermined(screen) == [:wind_direction, :wind_angle]
-  expect quits_after("q", App.open(lesson))
-
-  expect shows(reopened("x"), "lesson.json already exists.")
-  var program = Program(App.open(lesson))
-  io.save(lesson, "mine")
-  _ = program.press("xy")
-  expect io.read_text(lesson) == file
-}
-
-test "a reopened entry can be retyped, which changes the form and not the file" {
-  file = export_lesson(hot_and_high)
-  colder = typing([(:temperature, "10")])
-  screen = reopened(colder)
-  expect_derived(screen, [(:isa_deviation, "5.8°C"), (:airspeed, "157.2 kt"), (:time, "114.5 s")])
-  expect shows(screen, "Press x to export.") and io.read_text(lesson) == file
-  expect shows(reopened(colder + "q"), "These entries haven't been exported.")
-  expect not quits_after(colder + "q", App.open(lesson)) and quits_after("\r\rq", App.open(lesson))
-}
-
-test "clearing a reopened entry clears what relied on it" {
-  _ = export_lesson(hot_and_high)
-  screen = reopened(delete)
-  expect undetermined(screen) == [
-    :distance,
-    :height,
-    :time,
-    :ground_speed,
-    :descent_rate,
-    :altitude,
-    :airspeed,
-    :wind_direction,
-    :wind_angle,
-  ]
-  expect_derived(screen, [(:isa_deviation, "25.8°C")])
-}
-
-test "reopened entries are older than a new one, however the file is laid out" {
-  file = export_lesson([
-    (:height, "2000"),
-    (:descent_angle, "3"),
-    (:elevation, "400"),
-    (:airspeed, "140"),
-    (:runway_heading, "240"),
-    (:wind_direction, "210"),
-    (:wind_speed, "20"),
-  ])
-  io.save(lesson, each(file, json.sort_keys(file) else panic("it's JSON")))
-  expect_derived(reopened(), [
-    (:distance, "6.28 NM"),
-    (:ground_speed, "122.3 kt"),
-    (:crosswind, "-10.0 kt"),
-    (:heading, "235.9°"),
-  ])
-  expect shows(reopened(select(:temperature)), "Undetermined, and optional.")
-  expect clashing(reopened("5\r")) == [:distance, :height, :descent_angle]
-  expect offers_on(reopened("5\rr"))
-    == ["Height 2000 ft → 1592 ft", "Descent angle 3.00° → 3.77°", "Distance 5.00 NM → 6.28 NM"]
-  expect shows(reopened("5\rx"), "Not exported: the setup has a conflict.")
-}
-
-test "a file that's refused gives a blank form and says why, and is left as it was" {
-  file = export_lesson(hot_and_high)
-  also_typed = `"typed": [`
-  distance_rule = "distance_nm has to be a number from 0.01 to 999999.99 NM, in steps of 0.01 NM."
-  (contents, reason) = each<(Text, Text)>(
-    ("", "it must be JSON, but is empty."),
-    ("hello", "it must be JSON, but has a syntax error at byte 0."),
-    (each("[1, 2]", `{"distance_nm": 5}`), `it isn't a JSON object with a "typed" list.`),
-    (
-      file.replace(also_typed, also_typed + `"flaps",`),
-      `it lists "flaps" as typed, which isn't a field.`,
-    ),
-    (
-      file.replace(also_typed, also_typed + json.quote("a".repeat(500)) + ","),
-      `a… as typed, which isn't a field.`,
-    ),
-    (
-      file.replace(also_typed, also_typed + `"distance_nm",`),
-      "it lists distance_nm as typed more than once.",
-    ),
-    (
-      file.replace(also_typed, also_typed + `"wind_direction_deg",`),
-      "wind_direction_deg is typed, but has no value.",
-    ),
-    (file.replace("5.00", each("-5", "5.001", `"five"`)), distance_rule),
-  )
-  io.save(lesson, contents)
-  screen = reopened()
-  expect shows(screen, "Can't open lesson.json:") and shows(screen, reason)
-  expect undetermined(screen) == Field.all and quits_after("q", App.open(lesson))
-  expect shows(reopened(calm + "x"), "lesson.json already exists.")
-  expect io.read_text(lesson) == contents
-}
-
-test "so does a file that can't be read" {
-  _ = export_lesson(hot_and_high)
-  Fs.denied.push("lesson.json")
-  screen = reopened()
-  expect shows(screen, "Can't open lesson.json: access is denied.")
-  expect undetermined(screen) == Field.all
-}
-
-test "a file whose other values don't follow from its entries says so, and isn't called saved" {
-  file = export_lesson(hot_and_high)
-  (before, after, difference) = each(
-    ("7026", "7000", "Altitude differs"),
-    ("162.7", "160", "Ground speed and True airspeed differ"),
-    ("5.00", "6", "6 fields differ"),
-  )
-  io.save(lesson, file.replace(before, after))
-  screen = reopened()
-  expect shows(screen, "Opened lesson.json, but {difference} from the file.")
-  expect shows(screen, "Press x to export.") and quits_after("q", App.open(lesson))
-  expect shows(reopened("xy"), "This setup was saved.") and shows(reopened(), "Opened lesson.json.")
-}
-
-test "a lesson whose wind angle was exact, and its wind speed rounded, reopens that way" {
-  io.save(lesson, """
-    \{"distance_nm": 5.00, "height_ft": 1592, "descent_angle_deg": 3.00, "time_to_runway_s": 138.5,
-    "ground_speed_kt": 130.0, "descent_rate_fpm": 690, "runway_elevation_ft": 400,
-    "altitude_ft": 1992, "true_airspeed_kt": 140.0, "runway_heading_deg": 240.0,
-    "wind_direction_deg": 303.7, "wind_speed_kt": 20.0, "wind_angle_deg": 63.7, "headwind_kt": 8.9,
-    "crosswind_kt": 17.9, "crab_angle_deg": 7.3, "aircraft_heading_deg": 247.3,
-    "typed": ["distance_nm", "descent_angle_deg", "ground_speed_kt", "runway_elevation_ft",
-    "true_airspeed_kt", "runway_heading_deg", "wind_speed_kt", "wind_angle_deg"]}
-    """)
-  screen = reopened()
-  expect shows(screen, "Opened lesson.json.") and shows(screen, "This setup was saved.")
-  expect_derived(screen, [(:headwind, "8.9 kt"), (:crab_angle, "7.3°"), (:heading, "247.3°")])
-}
-
-// Opens a file of this name, which is refused.
-fn refusing(name: Str) -> App {
-  io.save("./{name}", `{"a":1}`)
-  App.open("./{name}")
 }
 
 test "a notice that takes two lines because of wide characters hides no field" {
@@ -358,30 +190,6 @@ test "the help line goes just if a notice would otherwise hide a field, whatever
   expect has_help == (spare_rows > 0)
   expect shows(screen, "Aircraft heading") == (spare_rows >= 0)
 }
-
-const likely_keys = [
-  up,
-  down,
-  down,
-  down,
-  delete,
-  escape,
-  backspace,
-  "\r",
-  "\r",
-  "5\r",
-  "140\r",
-  "0\r",
-  "-",
-  ".",
-  "é",
-  "r",
-  "r\r",
-  "x",
-  "y",
-  "n",
-  "\x1b[6~",
-]
 
 test "no keys make the view panic, on a screen of any size" (
   choices: [u8; 40],
