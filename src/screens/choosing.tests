@@ -128,6 +128,25 @@ test "a crab angle chooses between a headwind and a tailwind" {
   ])
 }
 
+test "so does a time to the runway" {
+  typed = typing([(:distance, "5"), (:airspeed, "140"), (:wind_speed, "20"), (:crosswind, "12")])
+  screen = screen_after([typed, select(:headwind)])
+  expect_derived(screen, [(:crab_angle, "4.9°")])
+  expect shows(screen, "Type either -16.0 kt or 16.0 kt.")
+
+  slower = typed + typing([(:time, "145.8")])
+  expect_derived(screen_after([slower]), [
+    (:headwind, "16.0 kt"),
+    (:ground_speed, "123.5 kt"),
+    (:wind_angle, "36.9°"),
+  ])
+  expect_derived(screen_after([slower, typing([(:time, "115.8")])]), [
+    (:headwind, "-16.0 kt"),
+    (:ground_speed, "155.5 kt"),
+    (:wind_angle, "143.1°"),
+  ])
+}
+
 test "clearing the crab angle that chose a side leaves it open again" {
   typed = typing([(:airspeed, "140"), (:wind_speed, "10"), (:headwind, "5"), (:crab_angle, "3.5")])
   expect_derived(screen_after([typed]), [

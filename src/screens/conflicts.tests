@@ -1,4 +1,5 @@
 // How a conflict is marked and explained.
+import ../fields { Field }
 import ./harness { clashing, first_offer, row, screen_after, shows, typing }
 import ./setups { glide, too_high }
 
@@ -61,6 +62,16 @@ test "with the runway heading typed, only releasing that crosswind settles thing
   settled = screen_after([typed, "r\r"])
   expect row(settled, :wind_angle) == "Wind angle 35.0° derived"
   expect row(settled, :crab_angle) == "Crab angle 5.0° derived"
+}
+
+test "a tailwind from straight ahead is a conflict only once there's a runway heading" {
+  typed = typing([(:wind_direction, "240"), (:heading, "240"), (:headwind, "-10")])
+  screen = screen_after([typed])
+  expect clashing(screen).is_empty()
+  expect not Field.all.any(field => row(screen, field).ends_with("derived"))
+
+  with_runway = screen_after([typed, typing([(:runway_heading, "240")])])
+  expect clashing(with_runway) == [:runway_heading, :wind_direction, :headwind]
 }
 
 test "a result that's out of range says what it would be" {

@@ -13,6 +13,34 @@ test "x exports a finished setup, and the status follows later changes" {
   expect shows(screen_after([calm, "xy", "6\r"]), "Press x to export.")
 }
 
+test "a timed approach to a runway below sea level, with north typed as 0, is exported" {
+  typed = typing([
+    (:time, "1:30"),
+    (:descent_rate, "700"),
+    (:elevation, "-11"),
+    (:airspeed, "70"),
+    (:runway_heading, "0"),
+    (:wind_direction, "200"),
+    (:wind_speed, "10"),
+  ])
+  _ = screen_after([typed, "x"])
+  file = io.read_text("out.json")
+  for line in [
+    `"distance_nm": 1.98,`,
+    `"descent_angle_deg": 4.98,`,
+    `"time_to_runway_s": 90.0,`,
+    `"ground_speed_kt": 79.3,`,
+    `"altitude_ft": 1039,`,
+    `"runway_heading_deg": 0.0,`,
+    `"wind_angle_deg": -160.0,`,
+    `"headwind_kt": -9.4,`,
+    `"crosswind_kt": -3.4,`,
+    `"aircraft_heading_deg": 357.2,`,
+  ] {
+    expect file.contains(line)
+  }
+}
+
 test "accepting an entry as it is doesn't undo an export" {
   expect shows(screen_after([calm, "x", each("\r\r", "5\r")]), "This setup was saved.")
 }

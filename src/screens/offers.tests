@@ -5,8 +5,8 @@ import ../samples { shuffled_fields }
 import ../solver { Entry }
 import ../wording
 import ./harness {
-  Program, delete, down, escape, first_offer, highlighted, row, screen_after, shows, typing,
-  typing_steps, up,
+  Program, clashing, delete, down, escape, first_offer, highlighted, offers_on, row, screen_after,
+  shows, typing, typing_steps, up,
 }
 import ./setups { glide, too_high }
 
@@ -35,6 +35,24 @@ test "r offers each entry of a conflict, with what it would become" {
   expect shows(screen, "Descent angle 3.00° → 3.77°")
   expect shows(screen, "Height 2000 ft → 1592 ft")
   expect not shows(screen, "400 ft →")
+}
+
+test "offers that each settle the conflict come in the order that they were typed" {
+  typed =
+    typing([(:distance, "5.1"), (:descent_angle, "3"), (:elevation, "364"), (:altitude, "2000")])
+  screen = screen_after([typed])
+  expect clashing(screen) == [:distance, :descent_angle, :elevation, :altitude]
+  expect shows(
+    screen,
+    "Altitude can't be both 1988 ft (from Distance, Descent angle and Runway elevation) "
+      + "and 2000 ft (typed).",
+  )
+  expect offers_on(screen_after([typed, "r"])) == [
+    "Distance 5.10 NM → 5.14 NM",
+    "Descent angle 3.00° → 3.02°",
+    "Runway elevation 364 ft → 376 ft",
+    "Altitude 2000 ft → 1988 ft",
+  ]
 }
 
 test "the offers can be read with the sentence that explains their conflict" {

@@ -5,10 +5,10 @@ import system { FakeDisk }
 import ../app { App }
 import ../fields { Field }
 import ./harness {
-  Program, all_rows, clashing, delete, expect_derived, export_lesson, lesson, offers_on,
+  Program, all_rows, clashing, delete, down, expect_derived, export_lesson, lesson, offers_on,
   quits_after, reopened, row, screen_after, select, shows, typing, undetermined,
 }
-import ./setups { calm, hot_and_high }
+import ./setups { calm, hot_and_high, readme_example }
 
 with Fs, Disk, FileInfo, FileControl = FakeDisk.new()
 
@@ -27,6 +27,22 @@ test "a reopened lesson is the form that was exported, and exports the same file
   var program = Program(App.open(lesson))
   io.save(lesson, "mine")
   _ = program.press("xy")
+  expect io.read_text(lesson) == file
+}
+
+test "a name that was added to a lesson is ignored, and goes only when the file is replaced" {
+  _ = screen_after([readme_example, "x"])
+  file = io.read_text("out.json")
+  with_note = file.replace(`"typed":`, `"note": "gusty", "typed":`)
+  io.save(lesson, with_note)
+
+  screen = reopened(each("", " yn"))
+  expect shows(screen, "Opened lesson.json.") and shows(screen, "Exported")
+  expect not shows(reopened(down), "Opened")
+
+  _ = reopened("x")
+  expect io.read_text(lesson) == with_note
+  _ = reopened("xy")
   expect io.read_text(lesson) == file
 }
 

@@ -12,7 +12,12 @@ pub const too_high = glide + typing([(:height, "2000")])
 pub const calm = glide
   + typing([(:elevation, "400"), (:airspeed, "140"), (:runway_heading, "240"), (:wind_speed, "0")])
 
-// So is this, and it uses the air.
+// So is this, the first example in README.md. It releases the Distance.
+pub const readme_example = too_high
+  + "r\r"
+  + typing([(:elevation, "400"), (:airspeed, "140"), (:runway_heading, "240"), (:wind_speed, "0")])
+
+// These are a finished setup that uses the air.
 pub const hot_and_high: List<(Field, Str)> = [
   (:distance, "5"),
   (:descent_angle, "3"),
