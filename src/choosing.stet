@@ -6,8 +6,6 @@ part of solver
 // answers give, and no other tells them apart.
 pub data Fit { flight: Derivation, rivals: List<Derivation> = [] }
 
-fn Fit.is_exact(self, entry: Entry) -> Bool { @flight.is_fixed(entry.field) }
-
 // Whether the flights would show the field differently, which leaves it undetermined.
 pub fn Fit.is_disputed(self, field: Field) -> Bool {
   @rivals.any(rival => shown_in(rival, field) != shown_in(@flight, field))
@@ -41,7 +39,7 @@ fn Fit.looks_like(self, other: Fit) -> Bool {
 
 // Finds the flights that give every entry, by trying both answers of each fork that it takes.
 fn choose(found: Derivation, entries: [Entry]) -> Attempt {
-  claim if fixes_only(found, entries) and found.obeys_all_rules() { result.is_sound(entries) }
+  claim if relies_only_on(found, entries) and found.obeys_all_rules() { result.is_sound(entries) }
   decreases (found.unknown_count(), 1)
 
   if disagreement(found, entries) is some(blamed) { return :blames(blamed) }
@@ -73,7 +71,7 @@ fn pick(
   reasons: FieldSet = FieldSet.empty(),
 ) -> Attempt {
   proved require found.is_answer(fork, amount) and found.get(fork.rule.target) is none
-  claim if fixes_only(found, entries) and has_only_entries(reasons, entries) {
+  claim if relies_only_on(found, entries) and has_only_entries(reasons, entries) {
     result.is_sound(entries)
   }
 
@@ -85,9 +83,9 @@ fn pick(
     return :blames(fork.sources.union(FieldSet.only(entry.field)))
   }
 
-  picked = found.picking(fork, amount, reasons) catch clash { return :blames(clash.sources()) }
-  prove if fixes_only(found, entries) and has_only_entries(reasons, entries) {
-    fixes_only(picked, entries)
+  picked = found.with_answer(fork, amount, reasons) catch clash { return :blames(clash.sources()) }
+  prove if relies_only_on(found, entries) and has_only_entries(reasons, entries) {
+    relies_only_on(picked, entries)
   }
 
   choose(picked, entries)
@@ -108,8 +106,9 @@ fn fit_with_rounded_choices(entries: [Entry], at: Int) -> Attempt {
   reordered = entries.sorted_by(entry => entry != entries[position])
   as_choice = fit_with_rounded_choices(reordered, at + 1)
   :fits(chosen) = as_choice else return in_order
-  is_replaced =
-    entries[position..].any(entry => chosen.is_exact(entry) and not found.is_exact(entry))
+  is_replaced = entries[position..].any(
+    entry => chosen.flight.is_exact(entry.field) and not found.flight.is_exact(entry.field)
+  )
   if is_replaced or chosen.looks_like(found) { in_order } else { as_choice }
 }
 
@@ -121,7 +120,7 @@ fn exact_choice(found: Fit, entries: [Entry], at: Int) -> Int? {
 
   for position in reverse at..entries.size {
     (earlier, entry) = (entries[at..position], entries[position])
-    if not found.is_exact(entry) or not might_give(earlier, entry) { continue }
+    if not found.flight.is_exact(entry.field) or not might_give(earlier, entry) { continue }
     :fits(before) = fit_with_rounded_choices(earlier, 0) else continue
     if before.is_choice(entry) { return position }
   }
@@ -135,7 +134,7 @@ fn Fit.is_choice(self, entry: Entry) -> Bool {
 }
 
 spec fn Fit.is_of(self, entries: [Entry]) -> Bool {
-  fixes_only(@flight, entries)
+  relies_only_on(@flight, entries)
     and @flight.obeys_all_rules()
     and every entry in entries { agrees(@flight, entry) }
 }

@@ -32,7 +32,7 @@ fn DeadEnds.new(entries: [Entry]) -> DeadEnds {
   DeadEnds { typed: fields_of(entries), links }
 }
 
-// Returns the entries to blame if no choice from `at` on fits. `found` has fixed the `exact` ones.
+// Returns the entries to blame if no choice from `at` on fits. `found` has the `exact` ones.
 fn DeadEnds.rule_out(
   edit self,
   found: Derivation,
@@ -40,7 +40,7 @@ fn DeadEnds.rule_out(
   entries: [Entry],
   at: Int,
 ) -> FieldSet? {
-  proved require fixes_only(found, entries) and found.obeys_all_rules()
+  proved require relies_only_on(found, entries) and found.obeys_all_rules()
   decreases max(entries.size - at, 0)
 
   for entry in entries {
@@ -59,7 +59,7 @@ fn DeadEnds.rule_out(
     failed
   } else {
     {
-      next = found.fixing(entry.field, entry.amount())
+      next = found.with_exact(entry.field, entry.amount())
       try @rule_out(next, with_entry, entries, at + 1)
     } catch clash {
       @remember(clash.sources())

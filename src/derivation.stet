@@ -6,8 +6,8 @@ import ./rules { Outcome, Rule }
 // Two routes to one field may differ by this much of a step, which allows for floating-point error.
 const noise = 0.01
 
-// A fixed value has no rule, and is its own source. A picked one is an answer of its rule, so it
-// has that rule's sources as well as the reasons for picking it. `amount` is never rounded.
+// An exact value has no rule, and is its own source. One of a fork's answers has its rule's sources
+// as well as the reasons for picking it. `amount` is never rounded.
 pub data Known { amount: F64, sources: FieldSet, rule: Rule? = none }
 
 // Why some values can't all hold.
@@ -51,14 +51,14 @@ pub type Derivation {
   values: Values = [none; Field.all.size],
   agenda: List<Step> = [],
   forks: List<Fork> = [],
-  premises: FieldSet = FieldSet.empty(),  // the fields that were fixed, or were reasons for a pick
+  premises: FieldSet = FieldSet.empty(),  // the exact fields, and the reasons for each answer
 }
   // Every value, and every pair of answers, is traced back to premises.
   claim every field: Field {
     if @get(field) is some(known) { @can_cite(known.sources) }
   }
   claim every fork in @forks { @can_cite(fork.sources) }
-  // No temperature is assumed: a value for the air always comes from one that was given.
+  // No temperature is assumed: a value for the air always comes from a premise for the air.
   claim every field in air_fields {
     if @get(field) is some(known) { has_air(known.sources) }
   }
@@ -89,59 +89,63 @@ pub fn Derivation.new() -> Derivation {
 
 pub fn Derivation.get(self, field: Field) -> Known? { @values[Int(field)] }
 
-pub fn Derivation.is_fixed(self, field: Field) -> Bool {
+pub fn Derivation.is_exact(self, field: Field) -> Bool {
   @get(field) is some(known) and known.rule is none
 }
 
-// Returns what's known once this field is fixed too, or fails with a Clash.
-pub fn Derivation.fixing(self, field: Field, amount: F64) -> Derivation {
-  @given(field, Known { amount, sources: FieldSet.only(field) })
+// Returns what's known once this field is exact too, or fails with a Clash.
+pub fn Derivation.with_exact(self, field: Field, amount: F64) -> Derivation {
+  @with_known(field, Known { amount, sources: FieldSet.only(field) })
 }
 
 // The same, for one of a fork's answers. Whatever uses it relies on the fork's sources, and on the
 // fields whose values are the `reasons` for picking it.
-pub fn Derivation.picking(self, fork: Fork, amount: F64, reasons: FieldSet) -> Derivation {
+pub fn Derivation.with_answer(self, fork: Fork, amount: F64, reasons: FieldSet) -> Derivation {
   proved require @is_answer(fork, amount)
   claim if succeeds and @get(fork.rule.target) is none { result.unknown_count() < @unknown_count() }
 
-  @given(fork.rule.target, Known { amount, sources: fork.sources.union(reasons), rule: fork.rule })
+  @with_known(fork.rule.target, Known {
+    amount,
+    sources: fork.sources.union(reasons),
+    rule: fork.rule,
+  })
 }
 
-fn Derivation.given(self, field: Field, found: Known) -> Derivation {
-  proved require @explains(field, found) and found.sources.has_any()
+fn Derivation.with_known(self, field: Field, added: Known) -> Derivation {
+  proved require @explains(field, added) and added.sources.has_any()
 
   // No earlier value changes, and the new one is there, with all that the rules make of it.
   claim if succeeds { result.keeps(self) and result.obeys_all_rules() }
   claim if succeeds {
-    result.get(field) is some(known) and is_near(field, known.amount, found.amount)
+    result.get(field) is some(known) and is_near(field, known.amount, added.amount)
   }
 
   claim if succeeds {
     every other: Field {
-      if result.is_given(other) { @is_given(other) or found.sources.has(other) }
+      if result.is_premise(other) { @is_premise(other) or added.sources.has(other) }
     }
   }
 
   claim if succeeds {
     every other: Field {
-      if result.is_fixed(other) and not @is_fixed(other) {
-        other == field and identical(result.get(field), some(found))
+      if result.is_exact(other) and not @is_exact(other) {
+        other == field and identical(result.get(field), some(added))
       }
     }
   }
 
   claim if succeeds and @get(field) is none { result.unknown_count() < @unknown_count() }
 
-  // A clash blames at least one given value, and nothing else.
+  // A clash blames at least one premise, and nothing else.
   claim if fails clash {
     clash.sources().has_any() and every source: Field {
-      if clash.sources().has(source) { found.sources.has(source) or @is_given(source) }
+      if clash.sources().has(source) { added.sources.has(source) or @is_premise(source) }
     }
   }
 
   var next = copy self
-  next.premises = @premises.union(found.sources)
-  next.learn(field, found)
+  next.premises = @premises.union(added.sources)
+  next.learn(field, added)
   spec learned = next
   next.apply_rules()
   while next.forced_choice() is some((target, known)) {
@@ -302,13 +306,13 @@ fn sources_of(values: Values, rule: Rule) -> FieldSet? {
   sources
 }
 
-fn Derivation.learn(edit self, field: Field, found: Known) {
-  proved require @explains(field, found) and @can_cite(found.sources)
+fn Derivation.learn(edit self, field: Field, added: Known) {
+  proved require @explains(field, added) and @can_cite(added.sources)
 
   claim @premises == old @premises
   claim if fails or (old self).get(field) is not none { identical(self, old self) }
   claim if succeeds and (old self).get(field) is none {
-    identical(@get(field), some(found)) and @unknown_count() < (old self).unknown_count()
+    identical(@get(field), some(added)) and @unknown_count() < (old self).unknown_count()
   }
 
   claim every other: Field {
@@ -316,21 +320,21 @@ fn Derivation.learn(edit self, field: Field, found: Known) {
   }
 
   claim if succeeds {
-    @get(field) is some(known) and is_near(field, known.amount, found.amount)
+    @get(field) is some(known) and is_near(field, known.amount, added.amount)
   }
 
   claim if fails clash { @can_cite(clash.sources()) }
 
   if @get(field) is some(known) {
-    if field.steps_between(known.amount, found.amount) <= noise { return }
-    fail Clash.mismatch(field, known, found)
+    if field.steps_between(known.amount, added.amount) <= noise { return }
+    fail Clash.mismatch(field, known, added)
   }
 
-  if field.round(found.amount) is none { fail Clash.out_of_range(field, found) }
+  if field.round(added.amount) is none { fail Clash.out_of_range(field, added) }
   spec before = self
-  @values[Int(field)] = found
+  @values[Int(field)] = added
   add_steps(edit @agenda, @values, field)
-  prove every at in before.agenda.size..@agenda.size { @agenda[at].sources.has_all(found.sources) }
+  prove every at in before.agenda.size..@agenda.size { @agenda[at].sources.has_all(added.sources) }
   prove every rule: Rule {
     if before.has_inputs(rule) {
       identical(outcome_for(before.values, rule), outcome_for(@values, rule))
@@ -342,12 +346,12 @@ fn Derivation.learn(edit self, field: Field, found: Known) {
 
 // The rest of this file defines the terms that the claims use.
 
-pub spec fn Derivation.is_given(self, field: Field) -> Bool { @premises.has(field) }
+pub spec fn Derivation.is_premise(self, field: Field) -> Bool { @premises.has(field) }
 
-// Whether the set has at least one field, and only given ones.
+// Whether the set has at least one field, and only premises.
 pub spec fn Derivation.can_cite(self, sources: FieldSet) -> Bool {
   sources.has_any() and every source: Field {
-    if sources.has(source) { @is_given(source) }
+    if sources.has(source) { @is_premise(source) }
   }
 }
 
@@ -419,7 +423,7 @@ pub spec fn Derivation.keeps(self, earlier: Derivation) -> Bool {
 // Whether nothing but results has been added since `earlier`.
 spec fn Derivation.follows_from(self, earlier: Derivation) -> Bool {
   @keeps(earlier) and @premises == earlier.premises and every field: Field {
-    if @is_fixed(field) { earlier.is_fixed(field) }
+    if @is_exact(field) { earlier.is_exact(field) }
   }
 }
 

@@ -3,7 +3,7 @@ import ./samples { Flight, path_fields, plain_flight, random_flight, shuffled_fi
 
 fn derive(values: [(Field, F64)]) -> Derivation {
   var derivation = Derivation.new()
-  for (field, amount) in values { derivation = derivation.fixing(field, amount) }
+  for (field, amount) in values { derivation = derivation.with_exact(field, amount) }
   derivation
 }
 

@@ -921,7 +921,7 @@ test "a flight's timed descent gives that flight or leaves it open, in any order
     rng.shuffle(edit given)
 
     var exact = Derivation.new()
-    for field in given { exact = exact.fixing(field, flight.amount(field)) }
+    for field in given { exact = exact.with_exact(field, flight.amount(field)) }
     answers: List<F64> = if exact.fork_for(:airspeed) is some(fork) {
       [fork.low, fork.high]
     } else {

@@ -18,7 +18,7 @@ pub fn order_giving(results: [Entry], entries: [Entry]) -> List<Entry> {
 
     // The search starts after the results, so they have to agree but are never taken as exact.
     :fits(found) = fit_with_exact_calm(results + copy to_try, results.size) else break
-    order = to_try.sorted_by(entry => not found.flight.is_fixed(entry.field))
+    order = to_try.sorted_by(entry => not found.flight.is_exact(entry.field))
 
     // That order can still miss, mostly at a tie. One agrees with the value on either side, but
     // which is shown depends on the last bit of the arithmetic, and so on the route taken to it.

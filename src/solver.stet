@@ -157,9 +157,9 @@ fn derive_all(entries: [Entry]) -> Fit {
     :fits(earlier) = search(entries[..count]) else continue
     var found = earlier.flight
     for at, entry in entries[count..] {
-      invariant fixes_only(found, entries) and found.obeys_all_rules()
+      invariant relies_only_on(found, entries) and found.obeys_all_rules()
 
-      found = found.fixing(entry.field, entry.amount()) catch clash {
+      found = found.with_exact(entry.field, entry.amount()) catch clash {
         :mismatch(field, first, second) = clash else fail clash
         if found.get(field) is none { fail clash }
 
@@ -299,13 +299,15 @@ fn fit_with_exact_calm(entries: [Entry], at: Int) -> Attempt {
 
   in_order = fit_with_rounded_choices(entries, at)
   calms = calm_entries(in_order, entries[at..])
-  if calms.all(entry => in_order is :fits(found) and found.is_exact(entry)) { return in_order }
+  if calms.all(entry => in_order is :fits(found) and found.flight.is_exact(entry.field)) {
+    return in_order
+  }
 
   var still_air = Derivation.new()
   for entry in calms {
-    invariant fixes_only(still_air, entries) and still_air.obeys_all_rules()
+    invariant relies_only_on(still_air, entries) and still_air.obeys_all_rules()
 
-    still_air = still_air.fixing(entry.field, entry.amount()) catch _ { return in_order }
+    still_air = still_air.with_exact(entry.field, entry.amount()) catch _ { return in_order }
   }
 
   calm_first = fit(still_air, entries, at)
@@ -332,7 +334,7 @@ fn calm_entries(attempt: Attempt, entries: [Entry]) -> List<Entry> {
 // works. It's tried as rounded only if it's to blame, which keeps the search short. Where the
 // exact ones leave two flights, the rounded ones choose between those.
 fn fit(found: Derivation, entries: [Entry], at: Int) -> Attempt {
-  proved require fixes_only(found, entries) and found.obeys_all_rules()
+  proved require relies_only_on(found, entries) and found.obeys_all_rules()
   claim if result is :fits(fitted) { fitted.is_of(entries) }
   decreases max(entries.size - at, 0)
 
@@ -340,7 +342,7 @@ fn fit(found: Derivation, entries: [Entry], at: Int) -> Attempt {
   if disagreement(found, entries) is some(blamed) { return :blames(blamed) }
   if found.get(entry.field) is not none { return fit(found, entries, at + 1) }
 
-  as_exact = fit(found.fixing(entry.field, entry.amount()), entries, at + 1) catch clash {
+  as_exact = fit(found.with_exact(entry.field, entry.amount()), entries, at + 1) catch clash {
     :blames(clash.sources())
   }
 
@@ -364,7 +366,7 @@ fn disagreement(found: Derivation, entries: [Entry]) -> FieldSet? {
 }
 
 fn results(found: Fit, entries: [Entry]) -> Map<Field, Derived> {
-  proved require fixes_only(found.flight, entries)
+  proved require relies_only_on(found.flight, entries)
   claim are_read_from(result, found)
   claim every field: Field {
     if result.get(field) is some(derived) {
@@ -497,7 +499,7 @@ pub spec fn Solution.blames_culprits(self, entries: [Entry]) -> Bool {
 pub spec fn Solution.rests_on(self, exact: Fit, entries: [Entry]) -> Bool {
   opaque
   exact.flight.obeys_all_rules()
-    and fixes_only(exact.flight, entries)
+    and relies_only_on(exact.flight, entries)
     and are_read_from(@derived, exact)
     and every entry in entries {
       is_blamed(entry.field, @conflicts) or agrees(exact.flight, entry)
@@ -541,12 +543,12 @@ spec fn is_read_from(derived: Derived?, exact: Fit, field: Field) -> Bool {
     and field.round(known.amount) == value.steps
 }
 
-// Whether every given value is an entry, and every fixed one is exactly as it was typed. Any other
+// Whether every premise is an entry, and every exact value is just as it was typed. Any other
 // amount has to come from a rule, and so names the entries behind that rule's inputs.
-pub spec fn fixes_only(found: Derivation, entries: [Entry]) -> Bool {
+pub spec fn relies_only_on(found: Derivation, entries: [Entry]) -> Bool {
   every field: Field {
-    (if found.is_given(field) { is_entry(field, entries) })
-      and if found.is_fixed(field) {
+    (if found.is_premise(field) { is_entry(field, entries) })
+      and if found.is_exact(field) {
         any entry in entries {
           entry.field == field and identical(found.get(field)?.amount, some(entry.amount()))
         }
