@@ -18,7 +18,7 @@ fn Fit.shown(self, field: Field) -> Int? {
 fn shown_in(flight: Derivation, field: Field) -> Int? { field.round(try flight.get(field)?.amount) }
 
 // Returns the two values that are left for a field that isn't shown, if there are no others.
-fn Fit.choice(self, field: Field) -> (Int, Int)? {
+fn Fit.suggestion(self, field: Field) -> (Int, Int)? {
   if @shown(field) is not none { return none }
   var values = try possible_in(@flight, field)
   for rival in @rivals { values.append(try possible_in(rival, field)) }
@@ -33,22 +33,20 @@ fn possible_in(flight: Derivation, field: Field) -> List<Int>? {
 
 fn Fit.looks_like(self, other: Fit) -> Bool {
   Field.all.all(
-    field => @shown(field) == other.shown(field) and @choice(field) == other.choice(field)
+    field => @shown(field) == other.shown(field) and @suggestion(field) == other.suggestion(field)
   )
 }
 
 // Finds the flights that give every entry, by trying both answers of each fork that it takes.
-fn choose(found: Derivation, entries: [Entry]) -> Attempt {
-  claim if relies_only_on(found, entries) and found.obeys_all_rules() { result.is_sound(entries) }
-  decreases (found.unknown_count(), 1)
+fn choose(flight: Derivation, entries: [Entry]) -> Attempt {
+  claim if relies_only_on(flight, entries) and flight.obeys_all_rules() { result.is_sound(entries) }
+  decreases (flight.unknown_count(), 1)
 
-  if disagreement(found, entries) is some(blamed) { return :blames(blamed) }
-  if entries.all(entry => found.get(entry.field) is not none) {
-    return :fits(Fit { flight: found })
-  }
+  if disagreement(flight, entries) is some(blamed) { return :blames(blamed) }
+  if entries.all(entry => flight.get(entry.field) is not none) { return :fits(Fit { flight }) }
 
-  fork = found.open_fork() else return :blames(FieldSet.empty())
-  attempts = (pick(found, entries, fork, fork.low), pick(found, entries, fork, fork.high))
+  fork = flight.open_fork() else return :blames(FieldSet.empty())
+  attempts = (pick(flight, entries, fork, fork.low), pick(flight, entries, fork, fork.high))
   (left, amount, reasons) = match attempts {
     (:fits(low), :fits(high)) =>
       return :fits(Fit { ..low, rivals: low.rivals + [high.flight] + high.rivals })
@@ -59,23 +57,23 @@ fn choose(found: Derivation, entries: [Entry]) -> Attempt {
 
   // The answer that's left is picked again, so that it names the entries that ruled out the other.
   // Those can change the route to a result, which mustn't tip a tie.
-  again = pick(found, entries, fork, amount, reasons)
+  again = pick(flight, entries, fork, amount, reasons)
   if again is :fits(named) and named.looks_like(left) { again } else { :fits(left) }
 }
 
 fn pick(
-  found: Derivation,
+  flight: Derivation,
   entries: [Entry],
   fork: Fork,
   amount: F64,
   reasons: FieldSet = FieldSet.empty(),
 ) -> Attempt {
-  proved require found.is_answer(fork, amount) and found.get(fork.rule.target) is none
-  claim if relies_only_on(found, entries) and has_only_entries(reasons, entries) {
+  proved require flight.is_answer(fork, amount) and flight.get(fork.rule.target) is none
+  claim if relies_only_on(flight, entries) and has_only_entries(reasons, entries) {
     result.is_sound(entries)
   }
 
-  decreases (found.unknown_count(), 0)
+  decreases (flight.unknown_count(), 0)
 
   // An entry in the fork's own field can rule out an answer before anything is derived from it.
   own = entries.first_where(entry => entry.field == fork.rule.target)
@@ -83,52 +81,52 @@ fn pick(
     return :blames(fork.sources.union(FieldSet.only(entry.field)))
   }
 
-  picked = found.with_answer(fork, amount, reasons) catch clash { return :blames(clash.sources()) }
-  prove if relies_only_on(found, entries) and has_only_entries(reasons, entries) {
+  picked = flight.with_answer(fork, amount, reasons) catch clash { return :blames(clash.sources()) }
+  prove if relies_only_on(flight, entries) and has_only_entries(reasons, entries) {
     relies_only_on(picked, entries)
   }
 
   choose(picked, entries)
 }
 
-// Like `fit`, but an entry that only chose between two flights counts as rounded. It may fit as
-// exact too, and then the flight would depend on the field that it was chosen in. It stays exact if
-// that makes no difference, or if a newer entry would be exact in its place.
-fn fit_with_rounded_choices(entries: [Entry], at: Int) -> Attempt {
-  claim if result is :fits(found) { found.is_of(entries) }
+// Like `fit_in_order`, but an entry that only chose between two flights counts as rounded. It may
+// fit as exact too, and then the flight would depend on the field that it was chosen in. It stays
+// exact if that makes no difference, or if a newer entry would be exact in its place.
+fn fit_with_rounded_choosers(entries: [Entry], at: Int) -> Attempt {
+  claim if result is :fits(fit) { fit.is_of(entries) }
   decreases (max(entries.size - at, 0), 1)
 
-  in_order = fit(Derivation.new(), entries, at)
-  :fits(found) = in_order else return in_order
-  position = exact_choice(found, entries, at) else return in_order
+  in_order = fit_in_order(Derivation.new(), entries, at)
+  :fits(fit) = in_order else return in_order
+  position = exact_chooser(fit, entries, at) else return in_order
 
   // The search starts after that entry, so it has to agree but is never taken as exact.
   reordered = entries.sorted_by(entry => entry != entries[position])
-  as_choice = fit_with_rounded_choices(reordered, at + 1)
-  :fits(chosen) = as_choice else return in_order
+  as_chooser = fit_with_rounded_choosers(reordered, at + 1)
+  :fits(chosen) = as_chooser else return in_order
   is_replaced = entries[position..].any(
-    entry => chosen.flight.is_exact(entry.field) and not found.flight.is_exact(entry.field)
+    entry => chosen.flight.is_exact(entry.field) and not fit.flight.is_exact(entry.field)
   )
-  if is_replaced or chosen.looks_like(found) { in_order } else { as_choice }
+  if is_replaced or chosen.looks_like(fit) { in_order } else { as_chooser }
 }
 
 // Returns the position of the newest entry that was taken as exact, though it only chose between
 // the flights that the form had when it was typed.
-fn exact_choice(found: Fit, entries: [Entry], at: Int) -> Int? {
+fn exact_chooser(fit: Fit, entries: [Entry], at: Int) -> Int? {
   claim if result is some(position) { at <= position < entries.size }
   decreases (max(entries.size - at, 0), 0)
 
   for position in reverse at..entries.size {
     (earlier, entry) = (entries[at..position], entries[position])
-    if not found.flight.is_exact(entry.field) or not might_give(earlier, entry) { continue }
-    :fits(before) = fit_with_rounded_choices(earlier, 0) else continue
-    if before.is_choice(entry) { return position }
+    if not fit.flight.is_exact(entry.field) or not might_give(earlier, entry) { continue }
+    :fits(before) = fit_with_rounded_choosers(earlier, 0) else continue
+    if before.is_chosen_by(entry) { return position }
   }
 
   none
 }
 
-fn Fit.is_choice(self, entry: Entry) -> Bool {
+fn Fit.is_chosen_by(self, entry: Entry) -> Bool {
   if @rivals.is_empty() and @flight.get(entry.field) is not none { return false }
   ([@flight] + @rivals).any(flight => choose(flight, [entry]) is :fits(_))
 }
@@ -141,7 +139,7 @@ spec fn Fit.is_of(self, entries: [Entry]) -> Bool {
 
 spec fn Attempt.is_sound(self, entries: [Entry]) -> Bool {
   match self {
-    :fits(found) => found.is_of(entries)
+    :fits(fit) => fit.is_of(entries)
     :blames(blamed) => has_only_entries(blamed, entries)
   }
 }

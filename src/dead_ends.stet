@@ -1,5 +1,6 @@
-// Shows quickly that some entries have no fit. It makes the same choices as `fit`, but in an order
-// of its own, and skips those that are bound to fail. It never decides which fit the form shows.
+// Shows quickly that some entries have no fit. It makes the same choices as `fit_in_order`, but in
+// an order of its own, and skips those that are bound to fail. It never decides which fit the form
+// shows.
 part of solver
 
 fn is_hopeless(entries: [Entry]) -> Bool {
@@ -32,34 +33,34 @@ fn DeadEnds.new(entries: [Entry]) -> DeadEnds {
   DeadEnds { typed: fields_of(entries), links }
 }
 
-// Returns the entries to blame if no choice from `at` on fits. `found` has the `exact` ones.
+// Returns the entries to blame if no choice from `at` on fits. `flight` has the `exact` ones.
 fn DeadEnds.rule_out(
   edit self,
-  found: Derivation,
+  flight: Derivation,
   exact: FieldSet,
   entries: [Entry],
   at: Int,
 ) -> FieldSet? {
-  proved require relies_only_on(found, entries) and found.obeys_all_rules()
+  proved require relies_only_on(flight, entries) and flight.obeys_all_rules()
   decreases max(entries.size - at, 0)
 
   for entry in entries {
-    known = found.get(entry.field) else continue
+    known = flight.get(entry.field) else continue
     if not entry.is_rounded_from(known.amount) { return @remember(known.sources) }
   }
 
   entry = entries.get(at) else {
-    return if fit(found, entries, at) is :blames(blamed) { blamed } else { none }
+    return if fit_in_order(flight, entries, at) is :blames(blamed) { blamed } else { none }
   }
 
-  if found.get(entry.field) is not none { return @rule_out(found, exact, entries, at + 1) }
+  if flight.get(entry.field) is not none { return @rule_out(flight, exact, entries, at + 1) }
 
   with_entry = exact.union(FieldSet.only(entry.field))
   suspects = if @failed.first_where(failed => with_entry.includes(failed)) is some(failed) {
     failed
   } else {
     {
-      next = found.with_exact(entry.field, entry.amount())
+      next = flight.with_exact(entry.field, entry.amount())
       try @rule_out(next, with_entry, entries, at + 1)
     } catch clash {
       @remember(clash.sources())
@@ -67,7 +68,8 @@ fn DeadEnds.rule_out(
   }
 
   if not suspects.has(entry.field) { return suspects }
-  others = @ahead(exact, fields_of(entries[at + 1..])) else @rule_out(found, exact, entries, at + 1)
+  others =
+    @ahead(exact, fields_of(entries[at + 1..])) else @rule_out(flight, exact, entries, at + 1)
   suspects.union(try others)
 }
 

@@ -148,7 +148,7 @@ fn Derivation.with_known(self, field: Field, added: Known) -> Derivation {
   next.learn(field, added)
   spec learned = next
   next.apply_rules()
-  while next.forced_choice() is some((target, known)) {
+  while next.forced_answer() is some((target, known)) {
     invariant next.follows_from(learned)
     decreases next.unknown_count()
 
@@ -178,7 +178,7 @@ pub fn Derivation.open_fork(self) -> Fork? {
 
 // Finds a fork with one answer that leads to a clash. The other answer then also relies on the
 // entries that ruled it out.
-fn Derivation.forced_choice(self) -> (Field, Known)? {
+fn Derivation.forced_answer(self) -> (Field, Known)? {
   claim if fails clash { @can_cite(clash.sources()) }
   claim if succeeds and result is some((target, known)) {
     @get(target) is none and known.rule is not none and @can_cite(known.sources)

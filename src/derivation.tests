@@ -219,7 +219,7 @@ test "any four independent values fill in the path" {
   }
 }
 
-test "the runway heading and any three independent values fill in the wind, or leave two choices" {
+test "the runway heading and any three independent values fill in the wind, or leave two answers" {
   for given in subsets(wind_fields, 4) {
     if not given.has(:runway_heading) or freedom(given) < 4 { continue }
     expect derive_from(plain_flight, given).is_full_or_forked(wind_fields)

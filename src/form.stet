@@ -28,7 +28,7 @@ pub type Form { pub readonly entries: List<Entry>, solution: Solution }
     entry.field.allows(entry.steps) and @typed(entry.field) == entry.steps
   }
   // These repeat claims of `solve`, for the proofs below.
-  claim any exact: Fit { @solution.rests_on(exact, @entries) }
+  claim any fit: Fit { @solution.rests_on(fit, @entries) }
   claim @solution.conflicts.is_empty() == solver.all_fit(@entries)
   claim @solution.conflicts.is_empty() or @solution.blames_culprits(@entries)
 
@@ -132,7 +132,7 @@ pub fn Form.value(self, field: Field) -> Int? {
 }
 
 // Returns the two values that an undetermined field could have, if the entries leave no others.
-pub fn Form.choice(self, field: Field) -> (Int, Int)? { @solution.choices.get(field) }
+pub fn Form.suggestion(self, field: Field) -> (Int, Int)? { @solution.suggestions.get(field) }
 
 // Returns the derived fields that this entry helped to produce.
 pub fn Form.results_of(self, entry: Field) -> List<Field> {
@@ -181,9 +181,9 @@ pub fn Form.conflicts(self) -> [Clash] {
   // No contradiction among the values that the form has goes unreported.
   claim if result.is_empty() { @is_consistent() }
 
-  prove every exact: Fit {
-    if @solution.conflicts.is_empty() and @solution.rests_on(exact, @entries) {
-      @is_rounded_from(exact)
+  prove every fit: Fit {
+    if @solution.conflicts.is_empty() and @solution.rests_on(fit, @entries) {
+      @is_rounded_from(fit)
     }
   }
 
@@ -192,17 +192,17 @@ pub fn Form.conflicts(self) -> [Clash] {
 
 // Whether the form's values are some exact amounts, rounded, and those amounts obey every rule.
 pub spec fn Form.is_consistent(self) -> Bool {
-  any exact: Fit { exact.flight.obeys_all_rules() and @is_rounded_from(exact) }
+  any fit: Fit { fit.flight.obeys_all_rules() and @is_rounded_from(fit) }
 }
 
-pub spec fn Form.is_rounded_from(self, exact: Fit) -> Bool {
+pub spec fn Form.is_rounded_from(self, fit: Fit) -> Bool {
   opaque
   every field: Field {
     match @cell(field) {
-      :typed(steps) => solver.agrees(exact.flight, Entry { field, steps })
+      :typed(steps) => solver.agrees(fit.flight, Entry { field, steps })
       :derived(derived) =>
-        exact.flight.get(field) is some(known) and field.round(known.amount) == derived.steps
-      :undetermined => exact.flight.get(field) is none or exact.is_disputed(field)
+        fit.flight.get(field) is some(known) and field.round(known.amount) == derived.steps
+      :undetermined => fit.flight.get(field) is none or fit.is_disputed(field)
     }
   }
 }

@@ -363,9 +363,9 @@ test "offers settle a form whose every field is typed" {
   expect_offers_settle(Field.all.map(field => (field, u8(rng.below(256)))))
 }
 
-fn expect_choices_fit(filled: Form) {
+fn expect_suggestions_fit(filled: Form) {
   for field in Field.all {
-    (low, high) = filled.choice(field) else continue
+    (low, high) = filled.suggestion(field) else continue
     for steps in [low, high] {
       var chosen = copy filled
       chosen.enter(field, steps)
@@ -383,7 +383,7 @@ test "either of a field's two possible values can be typed" {
     [Field.ground_speed, :airspeed, :wind_angle][..],
     [Field.ground_speed, :wind_speed, :crab_angle][..],
   )
-  expect_choices_fit(form_from_flight(random_flight(edit rng), given))
+  expect_suggestions_fit(form_from_flight(random_flight(edit rng), given))
 }
 
 test "so can those of any wind" (choices: [(u8, u8); 4]) {
@@ -391,13 +391,13 @@ test "so can those of any wind" (choices: [(u8, u8); 4]) {
   for (row, choice) in choices {
     field = wind_fields[row % wind_fields.size]
     filled.enter(field, likely_steps(field, choice))
-    if filled.conflicts().is_empty() { expect_choices_fit(filled) }
+    if filled.conflicts().is_empty() { expect_suggestions_fit(filled) }
   }
 }
 
 test "a value that the form suggested fits, even if no other entry can pass for the rounded one" {
   speeds: List<(Field, Str)> = [(:ground_speed, "150"), (:airspeed, "180"), (:wind_speed, "180")]
-  expect form_from_text(speeds).choice(:crosswind) == (-1636, 1636)
+  expect form_from_text(speeds).suggestion(:crosswind) == (-1636, 1636)
 
   var entries = speeds + [(:crosswind, "-163.6")], rng = random.new(each(0..24))
   rng.shuffle(edit entries)
@@ -447,8 +447,8 @@ test "entries that fit with a suggested value fit in any order" {
   for _ in 0..1000 {
     order = shuffled_fields(edit rng).filter(field => triangle_fields.has(field))
     var filled = form_from_flight(random_flight(edit rng), order[..3])
-    open = order.first_where(field => filled.choice(field) is not none) else continue
-    (low, high) = filled.choice(open) else panic("it has a choice")
+    open = order.first_where(field => filled.suggestion(field) is not none) else continue
+    (low, high) = filled.suggestion(open) else panic("it has a suggestion")
     filled.enter(open, if rng.below(2) == 0 { low } else { high })
     for field in order[3..][..1 + rng.below(4)] {
       if filled.cell(field) is :derived(derived) { filled.enter(field, derived.steps) }
@@ -474,7 +474,7 @@ fn expect_any_field_chooses(filled: Form) -> Int {
   var tried = 0
   open = Field.all.filter(field => filled.value(field) is none)
   for suggesting in open {
-    (low, high) = filled.choice(suggesting) else continue
+    (low, high) = filled.suggestion(suggesting) else continue
     outcomes = [low, high].map(steps => filled.with_entry(suggesting, steps))
     for field in open.filter(field => outcomes[0].value(field) != outcomes[1].value(field)) {
       for outcome in outcomes {
@@ -547,7 +547,7 @@ test "a suggested calm is exact, whichever field it's chosen in" {
     (:runway_heading, "240"),
     (:wind_angle, "130"),
   ])
-  expect filled.choice(:wind_speed) == (0, 1414)
+  expect filled.suggestion(:wind_speed) == (0, 1414)
   expect shown(filled, :descent_rate) == "1965"
   expect shown(filled.with_entry(:crab_angle, 0), :descent_rate) == "1964"
   expect expect_any_field_chooses(filled) > 2
@@ -607,14 +607,14 @@ test "while two flights both fit the entries, the form shows nothing that's true
       form_from_flight(twins[0], shuffled_fields(edit rng).filter(field => given.has(field)))
     for field in shuffled_fields(edit rng)
         .filter(field => first[Int(field)] == second[Int(field)]) {
-      if filled.choice(field) is not none { alike += 1 }
+      if filled.suggestion(field) is not none { alike += 1 }
       filled.enter(field, first[Int(field)] else panic("a flight is in range"))
       expect filled.conflicts().is_empty()
       for at, value in filled.values() {
         expect value is none or (value == first[at] and value == second[at])
       }
 
-      expect_choices_fit(filled)
+      expect_suggestions_fit(filled)
       expect_sources_give_results(filled)
     }
   }
@@ -628,7 +628,7 @@ fn can_finish_triangle(filled: Form) -> Bool {
   if not filled.conflicts().is_empty() { return false }
   missing = triangle_fields.filter(field => filled.value(field) is none)
   for field in missing {
-    values: List<Int> = if filled.choice(field) is some((low, high)) {
+    values: List<Int> = if filled.suggestion(field) is some((low, high)) {
       [low, high]
     } else {
       [0, 50, 1000, 10_000]
@@ -848,7 +848,7 @@ test "a result's entries give it in a blank form, whichever suggested values wer
     var filled = Form.new()
     for field in shuffled_fields(edit rng).filter(field => wind_fields.has(field)) {
       if filled.value(field) is not none { continue }
-      steps = if filled.choice(field) is some((low, high)) {
+      steps = if filled.suggestion(field) is some((low, high)) {
         if rng.below(2) == 0 { low } else { high }
       } else {
         field.round(flight.amount(field)) else panic("a flight is in range")
@@ -856,7 +856,7 @@ test "a result's entries give it in a blank form, whichever suggested values wer
 
       filled.enter(field, steps)
       expect_sources_give_results(filled)
-      if filled.conflicts().is_empty() { expect_choices_fit(filled) }
+      if filled.conflicts().is_empty() { expect_suggestions_fit(filled) }
     }
   }
 }
@@ -889,15 +889,15 @@ fn timed_descent(time: Str, angle: Str, headwind: Str, crosswind: Str) -> Form {
 test "if two flights fit a timed descent, neither is picked, and either can be typed" {
   filled = timed_descent("25:00", "6", "25", "98")
   expect filled.conflicts().is_empty() and shown(filled, :altitude) == "?"
-  expect filled.choice(:airspeed) == (1043, 1172)
-  expect_choices_fit(filled)
+  expect filled.suggestion(:airspeed) == (1043, 1172)
+  expect_suggestions_fit(filled)
   expect expect_any_field_chooses(filled) > 2
 }
 
 test "nor is one of three" {
   var filled = timed_descent("20:00", "9", "40", "92")
   expect filled.conflicts().is_empty() and shown(filled, :airspeed) == "?"
-  expect filled.choice(:airspeed) is none
+  expect filled.suggestion(:airspeed) is none
 
   filled.enter(:airspeed, each(1027, 1175, 1519))
   expect filled.conflicts().is_empty() and filled.value(:altitude) is not none
@@ -905,7 +905,7 @@ test "nor is one of three" {
 
 test "a flight that's out of range doesn't count among them" {
   // The slowest of three flights would start under 0.005 NM out.
-  expect timed_descent("2", "89.4", "40", "92").choice(:airspeed) == (1199, 1479)
+  expect timed_descent("2", "89.4", "40", "92").suggestion(:airspeed) == (1199, 1479)
 
   // So would it here, and the fastest would descend at over 999999 ft/min.
   expect shown(timed_descent("1", "89.7", "40", "92"), :airspeed) == "119.9"
@@ -932,7 +932,7 @@ test "a flight's timed descent gives that flight or leaves it open, in any order
 
     filled = form_from_flight(flight, given)
     expect_sources_give_results(filled)
-    expect_choices_fit(filled)
+    expect_suggestions_fit(filled)
   }
 }
 

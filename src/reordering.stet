@@ -17,8 +17,8 @@ pub fn order_giving(results: [Entry], entries: [Entry]) -> List<Entry> {
     if gives(order, results) { break }
 
     // The search starts after the results, so they have to agree but are never taken as exact.
-    :fits(found) = fit_with_exact_calm(results + copy to_try, results.size) else break
-    order = to_try.sorted_by(entry => not found.flight.is_exact(entry.field))
+    :fits(fit) = fit_with_exact_calm(results + copy to_try, results.size) else break
+    order = to_try.sorted_by(entry => not fit.flight.is_exact(entry.field))
 
     // That order can still miss, mostly at a tie. One agrees with the value on either side, but
     // which is shown depends on the last bit of the arithmetic, and so on the route taken to it.
@@ -29,6 +29,6 @@ pub fn order_giving(results: [Entry], entries: [Entry]) -> List<Entry> {
 }
 
 fn gives(entries: [Entry], results: [Entry]) -> Bool {
-  :fits(found) = search(entries) else return false
-  results.all(wanted => found.shown(wanted.field) == wanted.steps)
+  :fits(fit) = search(entries) else return false
+  results.all(wanted => fit.shown(wanted.field) == wanted.steps)
 }

@@ -205,7 +205,7 @@ pub fn random_setup(edit rng: random.Rng, has_air: Bool) -> Form {
   for field in shuffled_fields(edit rng, has_air) {
     steps = if filled.value(field) is some(derived) {
       if rng.below(4) < eagerness { derived } else { continue }
-    } else if filled.choice(field) is some((low, high)) {
+    } else if filled.suggestion(field) is some((low, high)) {
       if rng.below(2) == 0 { low } else { high }
     } else {
       unit = field.amount(coarseness)

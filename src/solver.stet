@@ -22,11 +22,11 @@ const calm = Entry { field: :wind_speed, steps: 0 }
 // `sources` are the entries that produced the value, and `rule` was the last step.
 pub data Derived { steps: Int, sources: FieldSet, rule: Rule }
 
-// No entry is in two conflicts, and nothing is derived from an entry that's in one. `choices` has
-// the fields for which the entries leave just two values.
+// No entry is in two conflicts, and nothing is derived from an entry that's in one. `suggestions`
+// has the fields for which the entries leave just two values.
 pub data Solution {
   derived: Map<Field, Derived>,
-  choices: Map<Field, (Int, Int)>,
+  suggestions: Map<Field, (Int, Int)>,
   conflicts: List<Clash>,
 }
 
@@ -108,7 +108,7 @@ fn solve_blaming(first: Clash?, entries: [Entry]) -> Solution {
 
     decreases trusted.size
 
-    found = derive_all(trusted) catch clash {
+    fit = derive_all(trusted) catch clash {
       conflict = wrong_side_behind(trusted, clash) else real_conflict(trusted, clash)
       trusted.retain(entry => not conflict.sources().has(entry.field))
       conflicts.push(conflict)
@@ -121,10 +121,10 @@ fn solve_blaming(first: Clash?, entries: [Entry]) -> Solution {
       }
     }
 
-    solution = Solution { derived: results(found, trusted), choices: choices(found), conflicts }
+    solution = Solution { derived: results(fit, trusted), suggestions: suggestions(fit), conflicts }
 
     // These are the exact amounts that the claim asks for.
-    prove solution.rests_on(found, entries)
+    prove solution.rests_on(fit, entries)
     return solution
   }
 }
@@ -138,7 +138,7 @@ pub fn without(entries: [Entry], field: Field) -> List<Entry> {
 
 // This is quicker than `derive_all`, since it doesn't look for the reason.
 pub fn all_fit(entries: [Entry]) -> Bool {
-  search(entries) is :fits(found) and unseen_wrong_side(found.flight, entries) is none
+  search(entries) is :fits(fit) and unseen_wrong_side(fit.flight, entries) is none
 }
 
 // Returns all that follows from the entries. If they don't fit, it finds the entry at which they
@@ -148,20 +148,20 @@ fn derive_all(entries: [Entry]) -> Fit {
   claim if succeeds { result.is_of(entries) }
   claim if fails clash { are_entries(clash.sources(), entries) }
 
-  if search(entries) is :fits(found) {
-    if unseen_wrong_side(found.flight, entries) is some(clash) { fail clash }
-    return found
+  if search(entries) is :fits(fit) {
+    if unseen_wrong_side(fit.flight, entries) is some(clash) { fail clash }
+    return fit
   }
 
   for count in reverse 0..entries.size {
     :fits(earlier) = search(entries[..count]) else continue
-    var found = earlier.flight
+    var flight = earlier.flight
     for at, entry in entries[count..] {
-      invariant relies_only_on(found, entries) and found.obeys_all_rules()
+      invariant relies_only_on(flight, entries) and flight.obeys_all_rules()
 
-      found = found.with_exact(entry.field, entry.amount()) catch clash {
+      flight = flight.with_exact(entry.field, entry.amount()) catch clash {
         :mismatch(field, first, second) = clash else fail clash
-        if found.get(field) is none { fail clash }
+        if flight.get(field) is none { fail clash }
 
         // If the flights differ there, the sentence mustn't give one's value as the field's.
         if earlier.is_disputed(field) { fail Clash.no_fit(clash.sources()) }
@@ -181,8 +181,8 @@ fn derive_all(entries: [Entry]) -> Fit {
 // The rules find a crosswind from the wrong side once there's a runway heading. This isn't one of
 // them, because it would change which entries count as exact in a finished setup whose wind only
 // rounds to the nose.
-fn unseen_wrong_side(found: Derivation, entries: [Entry]) -> Clash? {
-  if found.get(:runway_heading) is none { wrong_side(entries) } else { none }
+fn unseen_wrong_side(flight: Derivation, entries: [Entry]) -> Clash? {
+  if flight.get(:runway_heading) is none { wrong_side(entries) } else { none }
 }
 
 // A crosswind comes from the side of the nose that the wind is on.
@@ -282,7 +282,7 @@ type Attempt = fits(Fit) | blames(FieldSet)
 // lists that have no fit. That could miss one whose exact entries only agree to a hundredth of a
 // step, so it's never used without air, where the conflicts mustn't change.
 fn search(entries: [Entry]) -> Attempt {
-  claim if result is :fits(fitted) { fitted.is_of(entries) }
+  claim if result is :fits(fit) { fit.is_of(entries) }
 
   has_air = entries.any(entry => air_fields.has(entry.field))
   if has_air and entries.size > few_entries and is_hopeless(entries) {
@@ -292,14 +292,14 @@ fn search(entries: [Entry]) -> Attempt {
   fit_with_exact_calm(entries, 0)
 }
 
-// Like `fit`, but a calm is exact wherever the entries fit that way, even if it was typed last.
-// Otherwise what rounding leaves of the other entries would blow as a light wind.
+// Like `fit_in_order`, but a calm is exact wherever the entries fit that way, even if it was typed
+// last. Otherwise what rounding leaves of the other entries would blow as a light wind.
 fn fit_with_exact_calm(entries: [Entry], at: Int) -> Attempt {
-  claim if result is :fits(fitted) { fitted.is_of(entries) }
+  claim if result is :fits(fit) { fit.is_of(entries) }
 
-  in_order = fit_with_rounded_choices(entries, at)
+  in_order = fit_with_rounded_choosers(entries, at)
   calms = calm_entries(in_order, entries[at..])
-  if calms.all(entry => in_order is :fits(found) and found.flight.is_exact(entry.field)) {
+  if calms.all(entry => in_order is :fits(fit) and fit.flight.is_exact(entry.field)) {
     return in_order
   }
 
@@ -310,7 +310,7 @@ fn fit_with_exact_calm(entries: [Entry], at: Int) -> Attempt {
     still_air = still_air.with_exact(entry.field, entry.amount()) catch _ { return in_order }
   }
 
-  calm_first = fit(still_air, entries, at)
+  calm_first = fit_in_order(still_air, entries, at)
   if calm_first is :fits(_) { calm_first } else { in_order }
 }
 
@@ -333,30 +333,34 @@ fn calm_entries(attempt: Attempt, entries: [Entry]) -> List<Entry> {
 // Each entry from `at` on is first tried as exact, so the earliest are the sources wherever that
 // works. It's tried as rounded only if it's to blame, which keeps the search short. Where the
 // exact ones leave two flights, the rounded ones choose between those.
-fn fit(found: Derivation, entries: [Entry], at: Int) -> Attempt {
-  proved require relies_only_on(found, entries) and found.obeys_all_rules()
-  claim if result is :fits(fitted) { fitted.is_of(entries) }
+fn fit_in_order(flight: Derivation, entries: [Entry], at: Int) -> Attempt {
+  proved require relies_only_on(flight, entries) and flight.obeys_all_rules()
+  claim if result is :fits(fit) { fit.is_of(entries) }
   decreases max(entries.size - at, 0)
 
-  entry = entries.get(at) else return choose(found, entries)
-  if disagreement(found, entries) is some(blamed) { return :blames(blamed) }
-  if found.get(entry.field) is not none { return fit(found, entries, at + 1) }
+  entry = entries.get(at) else return choose(flight, entries)
+  if disagreement(flight, entries) is some(blamed) { return :blames(blamed) }
+  if flight.get(entry.field) is not none { return fit_in_order(flight, entries, at + 1) }
 
-  as_exact = fit(found.with_exact(entry.field, entry.amount()), entries, at + 1) catch clash {
+  as_exact = fit_in_order(
+    flight.with_exact(entry.field, entry.amount()),
+    entries,
+    at + 1,
+  ) catch clash {
     :blames(clash.sources())
   }
 
   :blames(suspects) = as_exact else return as_exact
   if not suspects.has(entry.field) { return as_exact }
 
-  as_rounded = fit(found, entries, at + 1)
+  as_rounded = fit_in_order(flight, entries, at + 1)
   if as_rounded is :blames(others) { :blames(suspects.union(others)) } else { as_rounded }
 }
 
 // Returns the first entry that isn't its field's amount, rounded, with the sources of that amount.
-fn disagreement(found: Derivation, entries: [Entry]) -> FieldSet? {
+fn disagreement(flight: Derivation, entries: [Entry]) -> FieldSet? {
   for entry in entries {
-    known = found.get(entry.field) else continue
+    known = flight.get(entry.field) else continue
     if not entry.is_rounded_from(known.amount) {
       return known.sources.union(FieldSet.only(entry.field))
     }
@@ -365,13 +369,13 @@ fn disagreement(found: Derivation, entries: [Entry]) -> FieldSet? {
   none
 }
 
-fn results(found: Fit, entries: [Entry]) -> Map<Field, Derived> {
-  proved require relies_only_on(found.flight, entries)
-  claim are_read_from(result, found)
+fn results(fit: Fit, entries: [Entry]) -> Map<Field, Derived> {
+  proved require relies_only_on(fit.flight, entries)
+  claim are_read_from(result, fit)
   claim every field: Field {
     if result.get(field) is some(derived) {
       are_entries(derived.sources, entries)
-        and found.flight.get(field) is some(known)
+        and fit.flight.get(field) is some(known)
         and derived.sources == relied_on(entries, field, known)
     }
   }
@@ -380,7 +384,7 @@ fn results(found: Fit, entries: [Entry]) -> Map<Field, Derived> {
   for at, field in Field.all {
     invariant every other: Field {
       if Int(other) < at {
-        is_read_from(derived.get(other), found, other)
+        is_read_from(derived.get(other), fit, other)
       } else {
         not derived.has(other)
       }
@@ -389,14 +393,14 @@ fn results(found: Fit, entries: [Entry]) -> Map<Field, Derived> {
     invariant every other: Field {
       if derived.get(other) is some(value) {
         are_entries(value.sources, entries)
-          and found.flight.get(other) is some(known)
+          and fit.flight.get(other) is some(known)
           and value.sources == relied_on(entries, other, known)
       }
     }
 
-    known = found.flight.get(field) else continue
+    known = fit.flight.get(field) else continue
     rule = known.rule else continue
-    if found.is_disputed(field) { continue }
+    if fit.is_disputed(field) { continue }
     sources = relied_on(entries, field, known)
     derived[field] = Derived { steps: rounded(field, known.amount), sources, rule }
   }
@@ -439,7 +443,7 @@ fn are_enough(chosen: FieldSet, entries: [Entry], field: Field, known: Known) ->
 // Returns what the chosen entries give by themselves, in the same order, or none if they don't fit.
 fn fit_alone(chosen: FieldSet, entries: [Entry]) -> Fit? {
   attempt = search(entries.filter(entry => chosen.has(entry.field)))
-  if attempt is :fits(found) { found } else { none }
+  if attempt is :fits(fit) { fit } else { none }
 }
 
 fn fields_of(entries: [Entry]) -> FieldSet {
@@ -450,9 +454,9 @@ fn fields_of(entries: [Entry]) -> FieldSet {
   set
 }
 
-fn choices(found: Fit) -> Map<Field, (Int, Int)> {
+fn suggestions(fit: Fit) -> Map<Field, (Int, Int)> {
   var pairs = Map<Field, (Int, Int)>()
-  for field in Field.all { pairs[field] = found.choice(field) else continue }
+  for field in Field.all { pairs[field] = fit.suggestion(field) else continue }
   pairs
 }
 
@@ -487,7 +491,7 @@ pub spec fn Solution.accounts_for(self, entries: [Entry]) -> Bool {
     })
     // One set of exact amounts obeys every rule, and agrees with all the results and with every
     // entry that's not in a conflict.
-    and any exact: Fit { @rests_on(exact, entries) }
+    and any fit: Fit { @rests_on(fit, entries) }
 }
 
 pub spec fn Solution.blames_culprits(self, entries: [Entry]) -> Bool {
@@ -496,13 +500,13 @@ pub spec fn Solution.blames_culprits(self, entries: [Entry]) -> Bool {
   }
 }
 
-pub spec fn Solution.rests_on(self, exact: Fit, entries: [Entry]) -> Bool {
+pub spec fn Solution.rests_on(self, fit: Fit, entries: [Entry]) -> Bool {
   opaque
-  exact.flight.obeys_all_rules()
-    and relies_only_on(exact.flight, entries)
-    and are_read_from(@derived, exact)
+  fit.flight.obeys_all_rules()
+    and relies_only_on(fit.flight, entries)
+    and are_read_from(@derived, fit)
     and every entry in entries {
-      is_blamed(entry.field, @conflicts) or agrees(exact.flight, entry)
+      is_blamed(entry.field, @conflicts) or agrees(fit.flight, entry)
     }
 }
 
@@ -522,21 +526,21 @@ pub spec fn is_blamed(field: Field, conflicts: [Clash]) -> Bool {
 
 // Whether the entry is its field's exact amount, rounded. The limit isn't written as `rounding`, so
 // that the proof fails if that grows.
-pub spec fn agrees(exact: Derivation, entry: Entry) -> Bool {
-  exact.get(entry.field) is some(known)
+pub spec fn agrees(flight: Derivation, entry: Entry) -> Bool {
+  flight.get(entry.field) is some(known)
     and (identical(known.amount, entry.amount())
       or entry.field.steps_between(known.amount, entry.amount()) <= 0.500_001)
 }
 
 // Whether these are all of the results that the flights show alike, each rounded, with its own rule
 // and all of its sources.
-pub spec fn are_read_from(derived: Map<Field, Derived>, exact: Fit) -> Bool {
-  every field: Field { is_read_from(derived.get(field), exact, field) }
+pub spec fn are_read_from(derived: Map<Field, Derived>, fit: Fit) -> Bool {
+  every field: Field { is_read_from(derived.get(field), fit, field) }
 }
 
-spec fn is_read_from(derived: Derived?, exact: Fit, field: Field) -> Bool {
-  known = exact.flight.get(field) else return derived is none
-  if known.rule is none or exact.is_disputed(field) { return derived is none }
+spec fn is_read_from(derived: Derived?, fit: Fit, field: Field) -> Bool {
+  known = fit.flight.get(field) else return derived is none
+  if known.rule is none or fit.is_disputed(field) { return derived is none }
   derived is some(value)
     and known.rule == value.rule
     and value.sources.has_all(known.sources)
@@ -545,12 +549,12 @@ spec fn is_read_from(derived: Derived?, exact: Fit, field: Field) -> Bool {
 
 // Whether every premise is an entry, and every exact value is just as it was typed. Any other
 // amount has to come from a rule, and so names the entries behind that rule's inputs.
-pub spec fn relies_only_on(found: Derivation, entries: [Entry]) -> Bool {
+pub spec fn relies_only_on(flight: Derivation, entries: [Entry]) -> Bool {
   every field: Field {
-    (if found.is_premise(field) { is_entry(field, entries) })
-      and if found.is_exact(field) {
+    (if flight.is_premise(field) { is_entry(field, entries) })
+      and if flight.is_exact(field) {
         any entry in entries {
-          entry.field == field and identical(found.get(field)?.amount, some(entry.amount()))
+          entry.field == field and identical(flight.get(field)?.amount, some(entry.amount()))
         }
       }
   }

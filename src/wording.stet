@@ -106,11 +106,11 @@ fn origin(field: Field, known: Known, extra_places: Int) -> Text {
   "{number}{field.scale.unit} ({source})"
 }
 
-pub fn offer(choice: Offer) -> Text {
-  field = choice.entry.field
-  becomes = choice.becomes.map(steps => field.with_unit(steps)) else "undetermined"
-  rest = if choice.conflicts_left > 0 { ", but a conflict remains" } else { "" }
-  "{field.label} {field.with_unit(choice.entry.steps)} → {becomes}{rest}"
+pub fn offer(offered: Offer) -> Text {
+  field = offered.entry.field
+  becomes = offered.becomes.map(steps => field.with_unit(steps)) else "undetermined"
+  rest = if offered.conflicts_left > 0 { ", but a conflict remains" } else { "" }
+  "{field.label} {field.with_unit(offered.entry.steps)} → {becomes}{rest}"
 }
 
 // Returns the lines that explain how a field got its value, or how it could get one.
@@ -127,7 +127,7 @@ pub fn explanation(filled: Form, field: Field, side_effect: SideEffect?) -> List
     :undetermined if not filled.conflicts().is_empty() => [
       "Undetermined. Nothing is derived from entries that conflict.",
     ]
-    :undetermined if filled.choice(field) is some((low, high)) => [
+    :undetermined if filled.suggestion(field) is some((low, high)) => [
       "Undetermined. Type {suggestion(field, low, high)}.",
     ]
     :undetermined => ["Undetermined. Type it, or fill in:"] + ways_to_derive(filled, field)

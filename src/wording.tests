@@ -60,7 +60,7 @@ test "any entry whose release would leave no conflict is marked, named and offer
 
       expect filled.is_in_conflict(typed.field)
       expect filled.conflicts().any(clash => conflict(clash).contains(typed.field.label))
-      expect offers.any(choice => choice.entry == typed and choice.conflicts_left == 0)
+      expect offers.any(offered => offered.entry == typed and offered.conflicts_left == 0)
     }
   }
 }
@@ -77,7 +77,7 @@ test "a suggestion gives each possible value once, and each can be typed" {
 
     if not filled.conflicts().is_empty() { continue }
     for field in Field.all {
-      (low, high) = filled.choice(field) else continue
+      (low, high) = filled.suggestion(field) else continue
       words = explanation(filled, field, none).join(" ").words().list().map(word => "{word}")
       suggested = words.filter_map(word => field.parse(word) catch _ { return none })
       expect suggested == Set.of([low, high]).keys()
