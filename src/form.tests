@@ -1,17 +1,12 @@
 import random
 import ./derivation { Derivation }
-import ./fields { air_fields }
+import ./form_checks {
+  conflicting, expect_any_field_chooses, expect_sources_give_results, expect_suggestions_fit, shown,
+  sources_of, values_of, with_entry,
+}
 import ./samples {
-  Flight, exact_fields, form_from_flight, form_from_text, random_flight, shown, shuffled_fields,
-  slipped_entries, wind_fields,
-}
-
-fn Form.conflicting(self) -> List<List<Field>> {
-  @conflicts().map(conflict => conflict.sources().list())
-}
-
-fn Form.sources(self, field: Field) -> List<Field> {
-  if @cell(field) is :derived(derived) { derived.sources.list() } else { [] }
+  Flight, either_headwind, exact_fields, form_from_flight, form_from_text, likely_steps,
+  random_flight, random_setup, shuffled_fields, slipped_entries, triangle_fields, wind_fields,
 }
 
 test "clearing an entry clears all that relied on it, and nothing else" {
@@ -48,7 +43,7 @@ test "a conflict keeps every typed value, and names just the entries that are in
     (:descent_angle, "3"),
     (:height, "2000"),
   ])
-  expect filled.conflicting() == [[:distance, :height, :descent_angle]]
+  expect conflicting(filled) == [[:distance, :height, :descent_angle]]
   expect filled.cell(:distance) == :typed(500) and filled.cell(:height) == :typed(2000)
   expect filled.cell(:descent_angle) == :typed(300)
 }
@@ -66,7 +61,7 @@ test "nothing is derived from an entry that's in a conflict" {
 test "the entries outside a conflict still give their results" {
   filled =
     form_from_text([(:elevation, "900"), (:altitude, "500"), (:distance, "5"), (:time, "120")])
-  expect filled.conflicting() == [[:elevation, :altitude]]
+  expect conflicting(filled) == [[:elevation, :altitude]]
   expect shown(filled, :ground_speed) == "150.0"
 }
 
@@ -78,7 +73,7 @@ test "two separate conflicts are both found" {
     (:time, "120"),
     (:ground_speed, "99"),
   ])
-  expect filled.conflicting() == [[:elevation, :altitude], [:distance, :time, :ground_speed]]
+  expect conflicting(filled) == [[:elevation, :altitude], [:distance, :time, :ground_speed]]
 }
 
 test "speeds and angles that no wind can give are a conflict, in any order" {
@@ -96,7 +91,7 @@ test "speeds and angles that no wind can give are a conflict, in any order" {
   )
   var entries = copy typed, rng = random.new(each(0..12))
   rng.shuffle(edit entries)
-  expect form_from_text(entries).conflicting() == [blamed]
+  expect conflicting(form_from_text(entries)) == [blamed]
 }
 
 test "two entries that no third could reconcile are a conflict, and a third isn't blamed" {
@@ -109,10 +104,10 @@ test "two entries that no third could reconcile are a conflict, and a third isn'
     [(:wind_angle, "3"), (:crab_angle, "5")],
   )
   fields = pair.map(entry => entry.0)
-  expect form_from_text(pair).conflicting() == [fields]
+  expect conflicting(form_from_text(pair)) == [fields]
 
   third: List<(Field, Str)> = [(if fields.has(:headwind) { :crosswind } else { :airspeed }, "90")]
-  expect form_from_text(third + pair).conflicting() == [fields]
+  expect conflicting(form_from_text(third + pair)) == [fields]
 }
 
 // The time was rounded, and as typed it leaves a headwind of 0.03 kt.
@@ -158,7 +153,7 @@ test "a calm is exact whenever it's typed, so it doesn't turn a slow aircraft's 
   filled = form_from_text(entries)
   expect filled.conflicts().is_empty() and shown(filled, :crab_angle) == "0.0"
   expect shown(filled, :heading) == "240.0" and shown(filled, :runway_heading) == "240.0"
-  expect filled.sources(:crab_angle) == [:wind_speed]
+  expect sources_of(filled, :crab_angle) == [:wind_speed]
 }
 
 test "a calm is still rounded if the entries fit no other way" {
@@ -176,7 +171,7 @@ test "a calm that can be exact in its turn leaves the earlier entries exact too"
     (:altitude, "2000"),
     (:isa_deviation, "0"),
   ])
-  expect filled.sources(:indicated_airspeed) == [:altitude, :isa_deviation, :airspeed]
+  expect sources_of(filled, :indicated_airspeed) == [:altitude, :isa_deviation, :airspeed]
 }
 
 test "when a calm was typed makes no difference to any value" {
@@ -236,7 +231,7 @@ test "a conflict is blamed on the entries that cause it, and not on rounded ones
     (:wind_speed, "5"),
     (:headwind, "9"),
   ])
-  expect filled.conflicting() == [[:wind_speed, :headwind]]
+  expect conflicting(filled) == [[:wind_speed, :headwind]]
 }
 
 test "a conflict names the entries that are at fault, and not others that could be rounded" {
@@ -247,7 +242,7 @@ test "a conflict names the entries that are at fault, and not others that could 
     (:airspeed, "206.9"),
     (:crosswind, "4.1"),
   ])
-  expect filled.conflicting() == [[:wind_speed, :crosswind]]
+  expect conflicting(filled) == [[:wind_speed, :crosswind]]
   expect filled.offers().map(offer => (offer.entry.field, offer.conflicts_left))
     == [(:wind_speed, 0), (:crosswind, 0)]
 }
@@ -284,14 +279,6 @@ test "accepting derived values as entries changes no value" (seed: u64) {
     expect filled.conflicts().is_empty()
     expect Field.all.all(other => filled.value(other) == original.value(other))
   }
-}
-
-// A few values for each field, so that entries often agree, and often just fail to.
-fn likely_steps(field: Field, choice: u8) -> Int {
-  scale = field.scale
-  typical = [0, 1, 10, 90, 100, 180, -10, -90].map(units => units * scale.steps_per_unit)
-  allowed = (typical + [scale.low, scale.high]).filter(steps => field.allows(steps))
-  allowed[choice % allowed.size]
 }
 
 test "whatever is typed, each result relies on entries that are there and not in conflict" (
@@ -363,17 +350,6 @@ test "offers settle a form whose every field is typed" {
   expect_offers_settle(Field.all.map(field => (field, u8(rng.below(256)))))
 }
 
-fn expect_suggestions_fit(filled: Form) {
-  for field in Field.all {
-    (low, high) = filled.suggestion(field) else continue
-    for steps in [low, high] {
-      var chosen = copy filled
-      chosen.enter(field, steps)
-      expect chosen.conflicts().is_empty()
-    }
-  }
-}
-
 test "either of a field's two possible values can be typed" {
   var rng = random.new(each(0..50))
   given = each(
@@ -431,16 +407,6 @@ test "a suggested value fits even if it's typed before the entries behind it" {
   expect filled.conflicts().is_empty() and shown(filled, :crab_angle) == "-14.2"
 }
 
-const triangle_fields = [
-  Field.ground_speed,
-  :airspeed,
-  :wind_speed,
-  :wind_angle,
-  :headwind,
-  :crosswind,
-  :crab_angle,
-]
-
 // The search skips the entries that it doesn't blame, and which those are depends on the order.
 test "entries that fit with a suggested value fit in any order" {
   var rng = random.new(each(0..10))
@@ -463,38 +429,12 @@ test "entries that fit with a suggested value fit in any order" {
   }
 }
 
-fn Form.with_entry(self, field: Field, steps: Int) -> Form {
-  var next = copy self
-  next.enter(field, steps)
-  next
-}
-
-// Types each value that just one of two suggestions would derive, and returns how many there were.
-fn expect_any_field_chooses(filled: Form) -> Int {
-  var tried = 0
-  open = Field.all.filter(field => filled.value(field) is none)
-  for suggesting in open {
-    (low, high) = filled.suggestion(suggesting) else continue
-    outcomes = [low, high].map(steps => filled.with_entry(suggesting, steps))
-    for field in open.filter(field => outcomes[0].value(field) != outcomes[1].value(field)) {
-      for outcome in outcomes {
-        chosen = filled.with_entry(field, outcome.value(field) else continue)
-        expect chosen.conflicts().is_empty() and chosen.values() == outcome.values()
-        expect_sources_give_results(chosen)
-        tried += 1
-      }
-    }
-  }
-
-  tried
-}
-
 test "choosing between two suggested values gives the same flight, whichever field it's done in" {
   has_air = each(false, true)
   var rng = random.new(each(0..5)), tried = 0
   for _ in 0..60 {
     var filled = Form.new()
-    for entry in samples.random_setup(edit rng, has_air).entries {
+    for entry in random_setup(edit rng, has_air).entries {
       filled.enter(entry.field, entry.steps)
       tried += expect_any_field_chooses(filled)
     }
@@ -549,7 +489,7 @@ test "a suggested calm is exact, whichever field it's chosen in" {
   ])
   expect filled.suggestion(:wind_speed) == (0, 1414)
   expect shown(filled, :descent_rate) == "1965"
-  expect shown(filled.with_entry(:crab_angle, 0), :descent_rate) == "1964"
+  expect shown(with_entry(filled, :crab_angle, 0), :descent_rate) == "1964"
   expect expect_any_field_chooses(filled) > 2
 }
 
@@ -590,7 +530,7 @@ fn twin_flights(edit rng: random.Rng) -> (List<Flight>, List<Field>) {
 
 fn next_tenth(knots: F64) -> F64 { (knots * 10.0 + 0.001).ceil() / 10.0 }
 
-fn values_of(flight: Flight) -> List<Int?> {
+fn rounded_values(flight: Flight) -> List<Int?> {
   Field.all.map(field => if air_fields.has(field) {
     none
   } else {
@@ -602,7 +542,7 @@ test "while two flights both fit the entries, the form shows nothing that's true
   var rng = random.new(each(0..4)), alike = 0
   for _ in 0..200 {
     (twins, given) = twin_flights(edit rng)
-    (first, second) = (values_of(twins[0]), values_of(twins[1]))
+    (first, second) = (rounded_values(twins[0]), rounded_values(twins[1]))
     var filled =
       form_from_flight(twins[0], shuffled_fields(edit rng).filter(field => given.has(field)))
     for field in shuffled_fields(edit rng)
@@ -610,7 +550,7 @@ test "while two flights both fit the entries, the form shows nothing that's true
       if filled.suggestion(field) is not none { alike += 1 }
       filled.enter(field, first[Int(field)] else panic("a flight is in range"))
       expect filled.conflicts().is_empty()
-      for at, value in filled.values() {
+      for at, value in values_of(filled) {
         expect value is none or (value == first[at] and value == second[at])
       }
 
@@ -690,8 +630,7 @@ const nearly_on_the_nose: List<(Field, Str)> = [
 test "a crosswind fits a wind that other entries show is only rounded to the nose" {
   filled = form_from_text(nearly_on_the_nose)
   expect filled.conflicts().is_empty() and shown(filled, :wind_speed) == "79.6"
-  expect form_from_text(nearly_on_the_nose + [(:elevation, "900"), (:altitude, "500")])
-      .conflicting()
+  expect conflicting(form_from_text(nearly_on_the_nose + [(:elevation, "900"), (:altitude, "500")]))
     == [[:elevation, :altitude]]
 }
 
@@ -728,29 +667,27 @@ test "a crosswind from the wrong side is blamed on those three entries, whatever
   ]
   var rng = random.new(each(0..12))
   rng.shuffle(edit entries)
-  expect form_from_text(entries).conflicting() == [[:wind_direction, :crosswind, :heading]]
+  expect conflicting(form_from_text(entries)) == [[:wind_direction, :crosswind, :heading]]
 }
-
-// These leave a headwind of -8.66 or 8.66 kt, which the form suggests as -8.7 or 8.7.
-const either_headwind: List<(Field, Str)> = [(:wind_speed, "10"), (:crosswind, "5")]
 
 test "a result names the entries behind a suggested value, and changes if one is cleared" {
   var filled = form_from_text(either_headwind + [(:headwind, "8.7")])
   expect shown(filled, :wind_angle) == "30.0"
-  expect filled.sources(:wind_angle) == [:wind_speed, :headwind, :crosswind]
+  expect sources_of(filled, :wind_angle) == [:wind_speed, :headwind, :crosswind]
   expect filled.results_of(:wind_speed) == [:wind_angle]
 
   filled.clear(:wind_speed)
   expect shown(filled, :wind_angle) == "29.9"
-  expect filled.sources(:wind_angle) == [:headwind, :crosswind]
+  expect sources_of(filled, :wind_angle) == [:headwind, :crosswind]
   expect filled.cell(:wind_speed) is :derived(_) and shown(filled, :wind_speed) == "10.0"
 }
 
 test "so does a result that's derived from that result" {
   filled = form_from_text(either_headwind + [(:headwind, "-8.7"), (:runway_heading, "240")])
   expect shown(filled, :wind_angle) == "150.0" and shown(filled, :wind_direction) == "30.0"
-  expect filled.sources(:wind_angle) == [:wind_speed, :headwind, :crosswind]
-  expect filled.sources(:wind_direction) == [:runway_heading, :wind_speed, :headwind, :crosswind]
+  expect sources_of(filled, :wind_angle) == [:wind_speed, :headwind, :crosswind]
+  expect sources_of(filled, :wind_direction)
+    == [:runway_heading, :wind_speed, :headwind, :crosswind]
 }
 
 test "a result that was there before the suggested value doesn't name it" {
@@ -761,8 +698,8 @@ test "a result that was there before the suggested value doesn't name it" {
     (:crosswind, "17.9"),
   ])
   expect shown(filled, :crab_angle) == "7.4" and shown(filled, :headwind) == "8.8"
-  expect filled.sources(:crab_angle) == [:ground_speed, :airspeed, :wind_speed, :crosswind]
-  expect filled.sources(:headwind) == [:ground_speed, :airspeed, :wind_speed]
+  expect sources_of(filled, :crab_angle) == [:ground_speed, :airspeed, :wind_speed, :crosswind]
+  expect sources_of(filled, :headwind) == [:ground_speed, :airspeed, :wind_speed]
 }
 
 test "a later result names those entries only if it uses the suggested value" {
@@ -777,16 +714,17 @@ test "a later result names those entries only if it uses the suggested value" {
     ]
   )
   expect shown(filled, :ground_speed) == "131.3"
-  expect filled.sources(:ground_speed) == [:airspeed, :wind_speed, :headwind, :crosswind]
+  expect sources_of(filled, :ground_speed) == [:airspeed, :wind_speed, :headwind, :crosswind]
   expect shown(filled, :crab_angle) == "2.0"
-  expect filled.sources(:crab_angle) == [:airspeed, :crosswind]
-  expect shown(filled, :height) == "1592" and filled.sources(:height) == [:distance, :descent_angle]
+  expect sources_of(filled, :crab_angle) == [:airspeed, :crosswind]
+  expect shown(filled, :height) == "1592"
+    and sources_of(filled, :height) == [:distance, :descent_angle]
 }
 
 test "an extra entry that only agrees with the others is no source" {
   filled = form_from_text([(:headwind, "8.7"), (:crosswind, "5"), (:wind_speed, "10")])
   expect shown(filled, :wind_angle) == "29.9"
-  expect filled.sources(:wind_angle) == [:headwind, :crosswind]
+  expect sources_of(filled, :wind_angle) == [:headwind, :crosswind]
   expect filled.results_of(:wind_speed).is_empty()
 }
 
@@ -811,9 +749,9 @@ const rounded_by_speeds: List<(Field, Str)> = [
 test "a result names the entries that make another one count as rounded" {
   var filled = form_from_text(rounded_by_speeds)
   expect shown(filled, :wind_angle) == "30.0"
-  expect filled.sources(:wind_angle)
+  expect sources_of(filled, :wind_angle)
     == [:ground_speed, :airspeed, :wind_speed, :headwind, :crosswind]
-  expect filled.sources(:crab_angle) == [:airspeed, :crosswind]
+  expect sources_of(filled, :crab_angle) == [:airspeed, :crosswind]
   expect filled.results_of(:ground_speed) == [:wind_angle]
 
   filled.clear(:ground_speed)
@@ -825,18 +763,6 @@ test "a conflict with that result names the same entries" {
   expect filled.conflicts() is [:mismatch(:wind_angle, result, _)]
     and result.sources.list() == [:ground_speed, :airspeed, :wind_speed, :headwind, :crosswind]
   expect filled.offers().size == 6 and filled.offers()[0].becomes == 300
-}
-
-fn expect_sources_give_results(filled: Form) {
-  for field in Field.all {
-    :derived(derived) = filled.cell(field) else continue
-    var retyped = Form.new()
-    for entry in filled.entries {
-      if derived.sources.has(entry.field) { retyped.enter(entry.field, entry.steps) }
-    }
-
-    expect retyped.value(field) == derived.steps
-  }
 }
 
 test "a result's entries give it in a blank form, whichever suggested values were typed" (
@@ -944,13 +870,11 @@ test "nothing about the air is derived without the entries that fix its temperat
     expect_sources_give_results(filled)
     for field in air_fields {
       if filled.cell(field) is :derived(_) {
-        expect filled.sources(field).any(source => air_fields.has(source))
+        expect sources_of(filled, field).any(source => air_fields.has(source))
       }
     }
   }
 }
-
-fn Form.values(self) -> List<Int?> { Field.all.map(field => @value(field)) }
 
 // Returns the form that comes back if only its values are kept, and which of them were typed.
 fn Form.without_order(self) -> Form {
@@ -991,7 +915,7 @@ test "a result near a tie is restored as it was shown, whichever way it went" {
   for _ in 0..50 {
     rng.shuffle(edit entries)
     filled = form_from_text(entries)
-    expect filled.without_order().values() == filled.values()
+    expect values_of(filled.without_order()) == values_of(filled)
     heights.add(shown(filled, :height))
   }
 
@@ -1009,9 +933,9 @@ test "any setup is restored with the same values" {
   has_air = each(false, true)
   var rng = random.new(each(0..5)), reordered = 0
   for _ in 0..100 {
-    filled = samples.random_setup(edit rng, has_air)
+    filled = random_setup(edit rng, has_air)
     restored = filled.without_order()
-    expect restored.values() == filled.values()
+    expect values_of(restored) == values_of(filled)
     if not restored.order().map(field => Int(field)).is_sorted() { reordered += 1 }
   }
 

@@ -1,4 +1,4 @@
-// Helpers that the tests of several modules share.
+// Entries, flights and forms that the tests of several modules start from.
 import random
 import ./fields { Field, air_fields }
 import ./form { Form }
@@ -19,9 +19,15 @@ pub fn form_from_flight(flight: Flight, order: [Field]) -> Form {
   form_from_entries(flight.entries(order))
 }
 
-// Returns "?" for a field that's undetermined.
-pub fn shown(filled: Form, field: Field) -> Text {
-  filled.value(field).map(steps => field.number(steps)) else "?"
+// These leave a headwind of -8.66 or 8.66 kt, which the form suggests as -8.7 or 8.7.
+pub const either_headwind: List<(Field, Str)> = [(:wind_speed, "10"), (:crosswind, "5")]
+
+// A few values for each field, so that entries often agree, and often just fail to.
+pub fn likely_steps(field: Field, choice: u8) -> Int {
+  scale = field.scale
+  typical = [0, 1, 10, 90, 100, 180, -10, -90].map(units => units * scale.steps_per_unit)
+  allowed = (typical + [scale.low, scale.high]).filter(steps => field.allows(steps))
+  allowed[choice % allowed.size]
 }
 
 // Any approach is fixed by these eight numbers, and `amount` works out the rest with vectors and
@@ -133,6 +139,16 @@ pub fn shuffled_fields(edit rng: random.Rng, has_air: Bool = false) -> List<Fiel
 pub const path_fields = Field.all[..=Int(Field.altitude)]
 pub const wind_fields = [Field.ground_speed] + Field.all[Int(Field.airspeed)..]
 pub const air_and_heights = [Field.height] + Field.all[Int(Field.elevation)..=Int(Field.airspeed)]
+
+pub const triangle_fields = [
+  Field.ground_speed,
+  :airspeed,
+  :wind_speed,
+  :wind_angle,
+  :headwind,
+  :crosswind,
+  :crab_angle,
+]
 
 // The fields that `random_flight` chooses, which therefore need no rounding.
 pub fn exact_fields(has_air: Bool) -> List<Field> {
