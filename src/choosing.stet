@@ -28,7 +28,7 @@ fn Fit.suggestion(self, field: Field) -> (Int, Int)? {
 
 fn possible_in(flight: Derivation, field: Field) -> List<Int>? {
   fork = flight.fork_for(field) else return [try shown_in(flight, field)]
-  [rounded(field, fork.low), rounded(field, fork.high)]
+  [nearest_steps(field, fork.low), nearest_steps(field, fork.high)]
 }
 
 fn Fit.looks_like(self, other: Fit) -> Bool {
@@ -36,6 +36,9 @@ fn Fit.looks_like(self, other: Fit) -> Bool {
     field => @shown(field) == other.shown(field) and @suggestion(field) == other.suggestion(field)
   )
 }
+
+// `blames` has the entries that can't all be exact, and any rounded one that shows it.
+type Attempt = fits(Fit) | blames(FieldSet)
 
 // Finds the flights that give every entry, by trying both answers of each fork that it takes.
 fn choose(flight: Derivation, entries: [Entry]) -> Attempt {
@@ -89,47 +92,26 @@ fn pick(
   choose(picked, entries)
 }
 
-// Like `fit_in_order`, but an entry that only chose between two flights counts as rounded. It may
-// fit as exact too, and then the flight would depend on the field that it was chosen in. It stays
-// exact if that makes no difference, or if a newer entry would be exact in its place.
-fn fit_with_rounded_choosers(entries: [Entry], at: Int) -> Attempt {
-  claim if result is :fits(fit) { fit.is_of(entries) }
-  decreases (max(entries.size - at, 0), 1)
-
-  in_order = fit_in_order(Derivation.new(), entries, at)
-  :fits(fit) = in_order else return in_order
-  position = exact_chooser(fit, entries, at) else return in_order
-
-  // The search starts after that entry, so it has to agree but is never taken as exact.
-  reordered = entries.sorted_by(entry => entry != entries[position])
-  as_chooser = fit_with_rounded_choosers(reordered, at + 1)
-  :fits(chosen) = as_chooser else return in_order
-  is_replaced = entries[position..].any(
-    entry => chosen.flight.is_exact(entry.field) and not fit.flight.is_exact(entry.field)
-  )
-  if is_replaced or chosen.looks_like(fit) { in_order } else { as_chooser }
-}
-
-// Returns the position of the newest entry that was taken as exact, though it only chose between
-// the flights that the form had when it was typed.
-fn exact_chooser(fit: Fit, entries: [Entry], at: Int) -> Int? {
-  claim if result is some(position) { at <= position < entries.size }
-  decreases (max(entries.size - at, 0), 0)
-
-  for position in reverse at..entries.size {
-    (earlier, entry) = (entries[at..position], entries[position])
-    if not fit.flight.is_exact(entry.field) or not might_give(earlier, entry) { continue }
-    :fits(before) = fit_with_rounded_choosers(earlier, 0) else continue
-    if before.is_chosen_by(entry) { return position }
+// Returns the first entry that isn't its field's amount, rounded, with the sources of that amount.
+fn disagreement(flight: Derivation, entries: [Entry]) -> FieldSet? {
+  for entry in entries {
+    known = flight.get(entry.field) else continue
+    if not entry.is_rounded_from(known.amount) {
+      return known.sources.union(FieldSet.only(entry.field))
+    }
   }
 
   none
 }
 
+// Whether the entry would only choose among these flights, or among the answers that they leave
+// open.
 fn Fit.is_chosen_by(self, entry: Entry) -> Bool {
   if @rivals.is_empty() and @flight.get(entry.field) is not none { return false }
   ([@flight] + @rivals).any(flight => choose(flight, [entry]) is :fits(_))
 }
+
+// The rest of this file defines the terms that the claims use.
 
 spec fn Fit.is_of(self, entries: [Entry]) -> Bool {
   relies_only_on(@flight, entries)

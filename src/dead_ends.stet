@@ -1,4 +1,4 @@
-// Shows quickly that some entries have no fit. It makes the same choices as `fit_in_order`, but in
+// Shows quickly that some entries have no fit. It tries the same ways as `fit_in_order`, but in
 // an order of its own, and skips those that are bound to fail. It never decides which fit the form
 // shows.
 part of solver
@@ -7,7 +7,7 @@ fn is_hopeless(entries: [Entry]) -> Bool {
   // The fields that the most rules read go first, since they fail soonest.
   sorted = entries.sorted_by(entry => -readers[Int(entry.field)].size)
   var dead_ends = DeadEnds(entries)
-  dead_ends.rule_out(Derivation.new(), FieldSet.empty(), sorted, 0) is not none
+  dead_ends.rule_out(Derivation.new(), FieldSet.empty(), sorted, sorted) is not none
 }
 
 // Whether any rules lead from these entries to that one.
@@ -33,27 +33,28 @@ fn DeadEnds.new(entries: [Entry]) -> DeadEnds {
   DeadEnds { typed: fields_of(entries), links }
 }
 
-// Returns the entries to blame if no choice from `at` on fits. `flight` has the `exact` ones.
+// Returns the entries to blame if they don't fit, whichever candidates are added to the `exact`
+// ones that the flight has.
 fn DeadEnds.rule_out(
   edit self,
   flight: Derivation,
   exact: FieldSet,
   entries: [Entry],
-  at: Int,
+  candidates: [Entry],
 ) -> FieldSet? {
-  proved require relies_only_on(flight, entries) and flight.obeys_all_rules()
-  decreases max(entries.size - at, 0)
+  decreases candidates.size
 
   for entry in entries {
     known = flight.get(entry.field) else continue
     if not entry.is_rounded_from(known.amount) { return @remember(known.sources) }
   }
 
-  entry = entries.get(at) else {
-    return if fit_in_order(flight, entries, at) is :blames(blamed) { blamed } else { none }
+  entry = candidates.first() else {
+    return if choose(flight, entries) is :blames(blamed) { blamed } else { none }
   }
 
-  if flight.get(entry.field) is not none { return @rule_out(flight, exact, entries, at + 1) }
+  rest = candidates[1..]
+  if flight.get(entry.field) is not none { return @rule_out(flight, exact, entries, rest) }
 
   with_entry = exact.union(FieldSet.only(entry.field))
   suspects = if @failed.first_where(failed => with_entry.includes(failed)) is some(failed) {
@@ -61,15 +62,14 @@ fn DeadEnds.rule_out(
   } else {
     {
       next = flight.with_exact(entry.field, entry.amount())
-      try @rule_out(next, with_entry, entries, at + 1)
+      try @rule_out(next, with_entry, entries, rest)
     } catch clash {
       @remember(clash.sources())
     }
   }
 
   if not suspects.has(entry.field) { return suspects }
-  others =
-    @ahead(exact, fields_of(entries[at + 1..])) else @rule_out(flight, exact, entries, at + 1)
+  others = @ahead(exact, fields_of(rest)) else @rule_out(flight, exact, entries, rest)
   suspects.union(try others)
 }
 
@@ -78,7 +78,7 @@ fn DeadEnds.remember(edit self, failed: FieldSet) -> FieldSet {
   failed
 }
 
-// If no choice among the undecided entries can complete the exact ones, returns those to blame.
+// If the undecided entries can't complete the exact ones, returns those to blame.
 fn DeadEnds.ahead(self, exact: FieldSet, undecided: FieldSet) -> FieldSet? {
   var usable = undecided, blamed = FieldSet.empty()
   for failed in @failed {

@@ -16,8 +16,8 @@ pub fn order_giving(results: [Entry], entries: [Entry]) -> List<Entry> {
 
     if gives(order, results) { break }
 
-    // The search starts after the results, so they have to agree but are never taken as exact.
-    :fits(fit) = fit_with_exact_calm(results + copy to_try, results.size) else break
+    // The entries that are exact in a fit of these results go first.
+    :fits(fit) = fit_with_exact_calm(rounded: results, candidates: to_try) else break
     order = to_try.sorted_by(entry => not fit.flight.is_exact(entry.field))
 
     // That order can still miss, mostly at a tie. One agrees with the value on either side, but

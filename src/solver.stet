@@ -5,19 +5,14 @@ import ./field_set { FieldSet }
 import ./fields { Field, air_fields }
 import ./rules { Rule }
 
-part choosing, dead_ends, reordering
+part choosing, dead_ends, reordering, search
 
 // Half a step, and a little more so that an exact tie can be rounded either way.
 const rounding = 0.500_001
 
-// This many entries leave few enough choices to try them all.
-const few_entries = 12
-
 const half_turn = 180 * Field.heading.scale.steps_per_unit
 
 pub data Entry { field: Field, steps: Int }
-
-const calm = Entry { field: :wind_speed, steps: 0 }
 
 // `sources` are the entries that produced the value, and `rule` was the last step.
 pub data Derived { steps: Int, sources: FieldSet, rule: Rule }
@@ -275,100 +270,6 @@ fn fewest_at_fault(entries: [Entry], kept: FieldSet) -> FieldSet {
   at_fault
 }
 
-// `blames` has the entries that can't all be exact, and any rounded one that shows it.
-type Attempt = fits(Fit) | blames(FieldSet)
-
-// The air's fields give several times as many choices, so a quicker search first rules out long
-// lists that have no fit. That could miss one whose exact entries only agree to a hundredth of a
-// step, so it's never used without air, where the conflicts mustn't change.
-fn search(entries: [Entry]) -> Attempt {
-  claim if result is :fits(fit) { fit.is_of(entries) }
-
-  has_air = entries.any(entry => air_fields.has(entry.field))
-  if has_air and entries.size > few_entries and is_hopeless(entries) {
-    return :blames(fields_of(entries))
-  }
-
-  fit_with_exact_calm(entries, 0)
-}
-
-// Like `fit_in_order`, but a calm is exact wherever the entries fit that way, even if it was typed
-// last. Otherwise what rounding leaves of the other entries would blow as a light wind.
-fn fit_with_exact_calm(entries: [Entry], at: Int) -> Attempt {
-  claim if result is :fits(fit) { fit.is_of(entries) }
-
-  in_order = fit_with_rounded_choosers(entries, at)
-  calms = calm_entries(in_order, entries[at..])
-  if calms.all(entry => in_order is :fits(fit) and fit.flight.is_exact(entry.field)) {
-    return in_order
-  }
-
-  var still_air = Derivation.new()
-  for entry in calms {
-    invariant relies_only_on(still_air, entries) and still_air.obeys_all_rules()
-
-    still_air = still_air.with_exact(entry.field, entry.amount()) catch _ { return in_order }
-  }
-
-  calm_first = fit_in_order(still_air, entries, at)
-  if calm_first is :fits(_) { calm_first } else { in_order }
-}
-
-// Returns the entries that say that there's a calm. That's a Wind speed of 0, or else those that
-// chose it from two wind speeds, as a Crab angle of 0 can.
-fn calm_entries(attempt: Attempt, entries: [Entry]) -> List<Entry> {
-  claim every entry in result { entries.has(entry) }
-
-  if entries.has(calm) { return [calm] }
-  :fits(Fit { flight, .. }) = attempt else return []
-  wind = flight.get(calm.field) else return []
-  if not calm.is_rounded_from(wind.amount) { return [] }
-  reasons = flight.reasons_for(wind) else return []
-  entries.filter(entry => reasons.has(entry.field))
-}
-
-// Someone who types more values than are needed has had to round some of them. So the entries fit
-// if some can be taken as exact, and each of the others is what those give, rounded.
-//
-// Each entry from `at` on is first tried as exact, so the earliest are the sources wherever that
-// works. It's tried as rounded only if it's to blame, which keeps the search short. Where the
-// exact ones leave two flights, the rounded ones choose between those.
-fn fit_in_order(flight: Derivation, entries: [Entry], at: Int) -> Attempt {
-  proved require relies_only_on(flight, entries) and flight.obeys_all_rules()
-  claim if result is :fits(fit) { fit.is_of(entries) }
-  decreases max(entries.size - at, 0)
-
-  entry = entries.get(at) else return choose(flight, entries)
-  if disagreement(flight, entries) is some(blamed) { return :blames(blamed) }
-  if flight.get(entry.field) is not none { return fit_in_order(flight, entries, at + 1) }
-
-  as_exact = fit_in_order(
-    flight.with_exact(entry.field, entry.amount()),
-    entries,
-    at + 1,
-  ) catch clash {
-    :blames(clash.sources())
-  }
-
-  :blames(suspects) = as_exact else return as_exact
-  if not suspects.has(entry.field) { return as_exact }
-
-  as_rounded = fit_in_order(flight, entries, at + 1)
-  if as_rounded is :blames(others) { :blames(suspects.union(others)) } else { as_rounded }
-}
-
-// Returns the first entry that isn't its field's amount, rounded, with the sources of that amount.
-fn disagreement(flight: Derivation, entries: [Entry]) -> FieldSet? {
-  for entry in entries {
-    known = flight.get(entry.field) else continue
-    if not entry.is_rounded_from(known.amount) {
-      return known.sources.union(FieldSet.only(entry.field))
-    }
-  }
-
-  none
-}
-
 fn results(fit: Fit, entries: [Entry]) -> Map<Field, Derived> {
   proved require relies_only_on(fit.flight, entries)
   claim are_read_from(result, fit)
@@ -402,7 +303,7 @@ fn results(fit: Fit, entries: [Entry]) -> Map<Field, Derived> {
     rule = known.rule else continue
     if fit.is_disputed(field) { continue }
     sources = relied_on(entries, field, known)
-    derived[field] = Derived { steps: rounded(field, known.amount), sources, rule }
+    derived[field] = Derived { steps: nearest_steps(field, known.amount), sources, rule }
   }
 
   derived
@@ -460,7 +361,7 @@ fn suggestions(fit: Fit) -> Map<Field, (Int, Int)> {
   pairs
 }
 
-fn rounded(field: Field, amount: F64) -> Int {
+fn nearest_steps(field: Field, amount: F64) -> Int {
   field.round(amount) else panic("an amount that's out of range is a clash")
 }
 

@@ -26,7 +26,7 @@ test "entries are hopeless just if the full search finds no fit" {
     given = shuffled_fields(edit rng, has_air: true)
     count = 6 + rng.below(13)
     entries = slipped_entries(edit rng, flight, given[..count], one_in: 8, max_steps: 2)
-    in_full = fit_in_order(Derivation.new(), entries, 0)
+    in_full = fit_in_order(Derivation.new(), entries, candidates: entries)
     expect is_hopeless(entries) == (in_full is :blames(_))
     if in_full is :fits(_) { fitted += 1 }
   }
