@@ -6,32 +6,12 @@ part of solver
 fn is_hopeless(entries: [Entry]) -> Bool {
   // The fields that the most rules read go first, since they fail soonest.
   sorted = entries.sorted_by(entry => -readers[Int(entry.field)].size)
-  var dead_ends = DeadEnds(entries)
+  var dead_ends = DeadEnds { goal: Goal(entries) }
   dead_ends.rule_out(Derivation.new(), FieldSet.empty(), sorted, sorted) is not none
 }
 
-// Whether any rules lead from these entries to that one.
-fn might_give(earlier: [Entry], entry: Entry) -> Bool {
-  DeadEnds(earlier + [entry]).might_give_all(fields_of(earlier))
-}
-
-// A way in which one field might be derived.
-data Link { inputs: FieldSet, target: FieldSet, gives_only_zero: Bool }
-
-const all_links = Rule.all.filter(rule => not rule.is_limit()).map(rule => Link {
-  inputs: FieldSet.of(rule.inputs),
-  target: FieldSet.only(rule.target),
-  gives_only_zero: rule.gives_only_zero(),
-})
-
 // The entries in each of the `failed` sets can't all be exact.
-type DeadEnds { typed: FieldSet, links: List<Link>, failed: List<FieldSet> = [] }
-
-fn DeadEnds.new(entries: [Entry]) -> DeadEnds {
-  nonzero = fields_of(entries.filter(entry => entry.steps != 0))
-  links = all_links.filter(link => not (link.gives_only_zero and nonzero.includes(link.target)))
-  DeadEnds { typed: fields_of(entries), links }
-}
+type DeadEnds { goal: Goal, failed: List<FieldSet> = [] }
 
 // Returns the entries to blame if they don't fit, whichever candidates are added to the `exact`
 // ones that the flight has.
@@ -89,20 +69,5 @@ fn DeadEnds.ahead(self, exact: FieldSet, undecided: FieldSet) -> FieldSet? {
     }
   }
 
-  if @might_give_all(exact.union(usable)) { none } else { blamed }
-}
-
-// Whether rules lead from these fields to every entry, if each of them has an answer.
-fn DeadEnds.might_give_all(self, given: FieldSet) -> Bool {
-  var reached = given
-  for _ in Field.all {
-    before = reached
-    for link in @links {
-      if reached.includes(link.inputs) { reached = reached.union(link.target) }
-    }
-
-    if reached == before or reached.includes(@typed) { break }
-  }
-
-  reached.includes(@typed)
+  if @goal.might_follow_from(exact.union(usable)) { none } else { blamed }
 }

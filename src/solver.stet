@@ -5,7 +5,7 @@ import ./field_set { FieldSet }
 import ./fields { Field, air_fields }
 import ./rules { Rule }
 
-part choosing, dead_ends, reordering, search
+part choosing, dead_ends, reach, reordering, search
 
 // Half a step, and a little more so that an exact tie can be rounded either way.
 const rounding = 0.500_001
