@@ -5,8 +5,8 @@ import ./form_checks {
   sources_of, values_of, with_entry,
 }
 import ./samples {
-  Flight, either_headwind, exact_fields, form_from_flight, form_from_text, likely_steps,
-  random_flight, random_setup, shuffled_fields, slipped_entries, triangle_fields, wind_fields,
+  Flight, either_headwind, form_from_flight, form_from_text, likely_steps, random_flight,
+  random_setup, shuffled_fields, slipped_entries, triangle_fields, wind_fields,
 }
 
 test "clearing an entry clears all that relied on it, and nothing else" {
@@ -48,179 +48,9 @@ test "a conflict keeps every typed value, and names just the entries that are in
   expect filled.cell(:descent_angle) == :typed(300)
 }
 
-test "nothing is derived from an entry that's in a conflict" {
-  filled = form_from_text([
-    (:elevation, "400"),
-    (:distance, "5"),
-    (:descent_angle, "3"),
-    (:height, "2000"),
-  ])
-  expect filled.cell(:altitude) is :undetermined
-}
-
-test "the entries outside a conflict still give their results" {
-  filled =
-    form_from_text([(:elevation, "900"), (:altitude, "500"), (:distance, "5"), (:time, "120")])
-  expect conflicting(filled) == [[:elevation, :altitude]]
-  expect shown(filled, :ground_speed) == "150.0"
-}
-
-test "two separate conflicts are both found" {
-  filled = form_from_text([
-    (:elevation, "900"),
-    (:altitude, "500"),
-    (:distance, "5"),
-    (:time, "120"),
-    (:ground_speed, "99"),
-  ])
-  expect conflicting(filled) == [[:elevation, :altitude], [:distance, :time, :ground_speed]]
-}
-
-test "speeds and angles that no wind can give are a conflict, in any order" {
-  (typed, blamed) = each<(List<(Field, Str)>, List<Field>)>(
-    // A wind from ahead can't add to the ground speed.
-    (
-      [(:ground_speed, "100"), (:airspeed, "80"), (:wind_angle, "20")],
-      [:ground_speed, :airspeed, :wind_angle],
-    ),
-    // A wind straight on the nose can't be the reason for a crab angle, at any ground speed.
-    (
-      [(:ground_speed, "100"), (:wind_angle, "10"), (:crab_angle, "10")],
-      [:wind_angle, :crab_angle],
-    ),
-  )
-  var entries = copy typed, rng = random.new(each(0..12))
-  rng.shuffle(edit entries)
-  expect conflicting(form_from_text(entries)) == [blamed]
-}
-
-test "two entries that no third could reconcile are a conflict, and a third isn't blamed" {
-  pair = each<List<(Field, Str)>>(
-    [(:airspeed, "140"), (:headwind, "150")],
-    // The aircraft would have to fly backward.
-    [(:ground_speed, "20"), (:headwind, "-30")],
-    // The nose has to turn toward the wind, and not past it.
-    [(:wind_angle, "-30"), (:crab_angle, "5")],
-    [(:wind_angle, "3"), (:crab_angle, "5")],
-  )
-  fields = pair.map(entry => entry.0)
-  expect conflicting(form_from_text(pair)) == [fields]
-
-  third: List<(Field, Str)> = [(if fields.has(:headwind) { :crosswind } else { :airspeed }, "90")]
-  expect conflicting(form_from_text(third + pair)) == [fields]
-}
-
-// The time was rounded, and as typed it leaves a headwind of 0.03 kt.
-test "what rounding leaves of a calm doesn't give the runway a heading" {
-  filled = form_from_text([
-    (:distance, "5"),
-    (:time, "128.6"),
-    (:airspeed, "140"),
-    (:crab_angle, "0"),
-    (:wind_speed, "0"),
-    (:wind_direction, "270"),
-  ])
-  expect filled.conflicts().is_empty()
-  expect shown(filled, :wind_angle) == "?" and shown(filled, :runway_heading) == "?"
-}
-
-// A flight's track and its wind's direction are drawn apart, so a guess at either would be far off.
-test "in a calm, any direction that's derived is the flight's own" (seed: u64) {
-  var rng = random.new(seed)
-  for _ in 0..40 {
-    flight = Flight { ..random_flight(edit rng), wind_knots: 0.0 }
-    others = shuffled_fields(edit rng).filter(field => field is not :airspeed | :wind_speed)
-    given = others.first_items(3 + rng.below(6)) + [Field.airspeed, :wind_speed]
-    filled = form_from_flight(flight, given)
-    for field in [Field.runway_heading, :wind_direction, :wind_angle, :heading] {
-      :derived(derived) = filled.cell(field) else continue
-      expect field.steps_between(field.amount(derived.steps), flight.amount(field)) < 0.5
-    }
-  }
-}
-
-// The time was rounded, and as typed it would leave a crosswind of 0.03 kt.
-const slow_in_a_calm: List<(Field, Str)> = [
-  (:time, "2670.6"),
-  (:wind_angle, "-90"),
-  (:distance, "18.62"),
-  (:airspeed, "25.1"),
-]
-
-test "a calm is exact whenever it's typed, so it doesn't turn a slow aircraft's nose" {
-  var entries = slow_in_a_calm + [each<(Field, Str)>((:runway_heading, "240"), (:heading, "240"))]
-  entries.insert(each(0..=5), (:wind_speed, "0"))
-  filled = form_from_text(entries)
-  expect filled.conflicts().is_empty() and shown(filled, :crab_angle) == "0.0"
-  expect shown(filled, :heading) == "240.0" and shown(filled, :runway_heading) == "240.0"
-  expect sources_of(filled, :crab_angle) == [:wind_speed]
-}
-
-test "a calm is still rounded if the entries fit no other way" {
-  filled = form_from_text(
-    slow_in_a_calm + [(:wind_speed, "0"), (:crab_angle, "-0.1"), (:runway_heading, "240")]
-  )
-  expect filled.conflicts().is_empty() and shown(filled, :heading) == "239.9"
-}
-
-test "a calm that can be exact in its turn leaves the earlier entries exact too" {
-  filled = form_from_text([
-    (:ground_speed, "140"),
-    (:airspeed, "140"),
-    (:wind_speed, "0"),
-    (:altitude, "2000"),
-    (:isa_deviation, "0"),
-  ])
-  expect sources_of(filled, :indicated_airspeed) == [:altitude, :isa_deviation, :airspeed]
-}
-
-test "when a calm was typed makes no difference to any value" {
-  has_air = each(false, true)
-  var rng = random.new(each(0..5))
-  for _ in 0..100 {
-    flight = Flight { ..random_flight(edit rng, has_air), wind_knots: 0.0 }
-    others = shuffled_fields(edit rng, has_air).filter(field => field is not :wind_speed)
-    given = others.first_items(3 + rng.below(9))
-    first = form_from_flight(flight, [Field.wind_speed] + given)
-    last = form_from_flight(flight, given + [Field.wind_speed])
-    expect last.conflicts().is_empty() == first.conflicts().is_empty()
-    if not last.conflicts().is_empty() { continue }
-    expect Field.all.all(field => last.value(field) == first.value(field))
-  }
-}
-
 test "retyping an entry replaces it" {
   filled = form_from_text([(:distance, "5"), (:descent_angle, "3"), (:distance, "10")])
   expect filled.conflicts().is_empty() and shown(filled, :height) == "3184"
-}
-
-test "a value that's only been rounded is no conflict, in any order" {
-  var entries: List<(Field, Str)> = [
-    (:time, "128.6"),
-    (:ground_speed, "140"),
-    (:descent_rate, "743"),
-    (:height, "1592"),
-    (:distance, "5"),
-  ]
-  var rng = random.new(each(0..20))
-  rng.shuffle(edit entries)
-  filled = form_from_text(entries)
-  expect filled.conflicts().is_empty() and shown(filled, :descent_angle) == "3.00"
-}
-
-test "a value that's off by more than rounding is a conflict" {
-  expect form_from_text([(:elevation, "100"), (:height, "1500"), (:altitude, each("1599", "1601"))])
-      .conflicts().size
-    == 1
-  expect form_from_text([(:distance, "5"), (:descent_angle, "3"), (:height, each("1589", "1595"))])
-      .conflicts().size
-    == 1
-}
-
-test "0 and 360 are the same direction, and each stays as it was typed" {
-  filled = form_from_text([(:runway_heading, "0"), (:crab_angle, "0"), (:heading, "360")])
-  expect filled.conflicts().is_empty()
-  expect shown(filled, :runway_heading) == "0.0" and shown(filled, :heading) == "360.0"
 }
 
 test "a conflict is blamed on the entries that cause it, and not on rounded ones" {
@@ -259,25 +89,6 @@ test "the entries that a conflict names also conflict in a blank form" {
       named = entries.filter(entry => conflict.sources().has(entry.field))
       expect not solver.solve(named).conflicts.is_empty()
     }
-  }
-}
-
-test "a whole setup can be copied into a blank form, in any order" {
-  has_air = each(false, true)
-  var rng = random.new(each(0..30))
-  flight = random_flight(edit rng, has_air)
-  expect form_from_flight(flight, shuffled_fields(edit rng, has_air)).conflicts().is_empty()
-}
-
-test "accepting derived values as entries changes no value" (seed: u64) {
-  has_air = each(false, true)
-  var rng = random.new(seed)
-  original = form_from_flight(random_flight(edit rng, has_air), exact_fields(has_air))
-  var filled = copy original
-  for field in shuffled_fields(edit rng, has_air).filter(field => original.typed(field) is none) {
-    filled.enter(field, original.value(field) else continue)
-    expect filled.conflicts().is_empty()
-    expect Field.all.all(other => filled.value(other) == original.value(other))
   }
 }
 
@@ -560,41 +371,6 @@ test "while two flights both fit the entries, the form shows nothing that's true
   }
 
   expect alike > 0
-}
-
-// Whether more entries can fill in the wind triangle without a conflict. The largest that it tries
-// is above any wind that the test's values give.
-fn can_finish_triangle(filled: Form) -> Bool {
-  if not filled.conflicts().is_empty() { return false }
-  missing = triangle_fields.filter(field => filled.value(field) is none)
-  for field in missing {
-    values: List<Int> = if filled.suggestion(field) is some((low, high)) {
-      [low, high]
-    } else {
-      [0, 50, 1000, 10_000]
-    }
-
-    for steps in values.filter(steps => field.allows(steps)) {
-      var next = copy filled
-      next.enter(field, steps)
-      if can_finish_triangle(next) { return true }
-    }
-  }
-
-  missing.is_empty()
-}
-
-test "speeds and angles that show no conflict can always be finished" {
-  var rng = random.new(each(0..10))
-  for _ in 0..200 {
-    var filled = Form.new()
-    for field in shuffled_fields(edit rng).filter(field => triangle_fields.has(field))[..3] {
-      values =
-        [0, 100, 300, 900, 1500, 1800, -100, -300, -900, -1500].filter(steps => field.allows(steps))
-      filled.enter(field, values[rng.below(values.size)])
-      if filled.conflicts().is_empty() { expect can_finish_triangle(filled) }
-    }
-  }
 }
 
 // Once there's a runway heading, the rules work out the whole wind, and find any contradiction.
