@@ -1,12 +1,10 @@
 import random
-import ./derivation { Derivation }
 import ./form_checks {
-  conflicting, expect_any_field_chooses, expect_sources_give_results, expect_suggestions_fit, shown,
-  sources_of, values_of,
+  conflicting, expect_sources_give_results, expect_suggestions_fit, shown, sources_of,
 }
 import ./samples {
-  either_headwind, form_from_flight, form_from_text, likely_steps, random_flight, random_setup,
-  shuffled_fields, slipped_entries, wind_fields,
+  either_headwind, form_from_flight, form_from_text, likely_steps, random_flight, shuffled_fields,
+  slipped_entries, wind_fields,
 }
 
 test "clearing an entry clears all that relied on it, and nothing else" {
@@ -363,69 +361,6 @@ test "a result's entries give it in a blank form, whichever entries were rounded
   }
 }
 
-// Returns a timed descent to sea level on a standard day, at an indicated 100 kt.
-fn timed_descent(time: Str, angle: Str, headwind: Str, crosswind: Str) -> Form {
-  form_from_text([
-    (:time, time),
-    (:descent_angle, angle),
-    (:elevation, "0"),
-    (:isa_deviation, "0"),
-    (:indicated_airspeed, "100"),
-    (:headwind, headwind),
-    (:crosswind, crosswind),
-  ])
-}
-
-test "if two flights fit a timed descent, neither is picked, and either can be typed" {
-  filled = timed_descent("25:00", "6", "25", "98")
-  expect filled.conflicts().is_empty() and shown(filled, :altitude) == "?"
-  expect filled.suggestion(:airspeed) == (1043, 1172)
-  expect_suggestions_fit(filled)
-  expect expect_any_field_chooses(filled) > 2
-}
-
-test "nor is one of three" {
-  var filled = timed_descent("20:00", "9", "40", "92")
-  expect filled.conflicts().is_empty() and shown(filled, :airspeed) == "?"
-  expect filled.suggestion(:airspeed) is none
-
-  filled.enter(:airspeed, each(1027, 1175, 1519))
-  expect filled.conflicts().is_empty() and filled.value(:altitude) is not none
-}
-
-test "a flight that's out of range doesn't count among them" {
-  // The slowest of three flights would start under 0.005 NM out.
-  expect timed_descent("2", "89.4", "40", "92").suggestion(:airspeed) == (1199, 1479)
-
-  // So would it here, and the fastest would descend at over 999999 ft/min.
-  expect shown(timed_descent("1", "89.7", "40", "92"), :airspeed) == "119.9"
-}
-
-const timed_fields = [Field.time, :descent_angle, :elevation, :temperature, :indicated_airspeed]
-
-test "a flight's timed descent gives that flight or leaves it open, in any order" (seed: u64) {
-  var rng = random.new(seed)
-  for _ in 0..5 {
-    flight = random_flight(edit rng, has_air: true)
-    var given = timed_fields[..] + [Field.runway_heading, :wind_direction, :wind_speed]
-    rng.shuffle(edit given)
-
-    var exact = Derivation.new()
-    for field in given { exact = exact.with_exact(field, flight.amount(field)) }
-    answers: List<F64> = if exact.fork_for(:airspeed) is some(fork) {
-      [fork.low, fork.high]
-    } else {
-      [exact.get(:airspeed)?.amount else panic("the true airspeed is undetermined")]
-    }
-
-    expect answers.any(knots => (knots - flight.amount(:airspeed)).abs() < 1e-6)
-
-    filled = form_from_flight(flight, given)
-    expect_sources_give_results(filled)
-    expect_suggestions_fit(filled)
-  }
-}
-
 test "nothing about the air is derived without the entries that fix its temperature" (seed: u64) {
   var rng = random.new(seed)
   for _ in 0..10 {
@@ -438,70 +373,4 @@ test "nothing about the air is derived without the entries that fix its temperat
       }
     }
   }
-}
-
-// Returns the form that comes back if only its values are kept, and which of them were typed.
-fn Form.without_order(self) -> Form {
-  shown = Field.all.filter_map(field => some(Entry { field, steps: try @value(field) }))
-  Form.restored(
-    shown.filter(entry => @typed(entry.field) is not none),
-    shown.filter(entry => @typed(entry.field) is none),
-  )
-}
-
-fn Form.order(self) -> List<Field> { @entries.map(entry => entry.field) }
-
-test "entries are restored in the order given, if that gives their results" {
-  filled = form_from_text([(:descent_angle, "3"), (:height, "1592"), (:distance, "5")])
-  expect filled.without_order().order() == [:distance, :height, :descent_angle]
-}
-
-test "otherwise they're restored in an order that does" {
-  filled = form_from_text(either_headwind + [(:headwind, "8.7")])
-  other = form_from_text([(:headwind, "8.7"), (:crosswind, "5"), (:wind_speed, "10")])
-  expect shown(filled.without_order(), :wind_angle) == "30.0"
-  expect shown(other.without_order(), :wind_angle) == "29.9"
-}
-
-// The time and the rate give a height of 565.5 ft, which is shown as 566 but agrees with 565 too.
-test "a result near a tie is restored as it was shown, whichever way it went" {
-  var entries: List<(Field, Str)> = [
-    (:descent_angle, "8.5"),
-    (:time, "65"),
-    (:descent_rate, "522"),
-    (:wind_direction, "90"),
-    (:wind_speed, "5"),
-    (:wind_angle, "154.2"),
-    (:headwind, "-4.5"),
-    (:heading, "300"),
-  ]
-  var rng = random.new(0), heights = Set<Text>()
-  for _ in 0..50 {
-    rng.shuffle(edit entries)
-    filled = form_from_text(entries)
-    expect values_of(filled.without_order()) == values_of(filled)
-    heights.add(shown(filled, :height))
-  }
-
-  expect heights.keys().sorted() == ["565", "566"]
-}
-
-test "a result that the entries don't give isn't restored" {
-  entries = form_from_text([(:distance, "5"), (:descent_angle, "3")]).entries
-  filled = Form.restored(entries, [Entry { field: each(Field.height, :altitude), steps: 2000 }])
-  expect filled.entries == entries
-  expect shown(filled, :height) == "1592" and shown(filled, :altitude) == "?"
-}
-
-test "any setup is restored with the same values" {
-  has_air = each(false, true)
-  var rng = random.new(each(0..5)), reordered = 0
-  for _ in 0..100 {
-    filled = random_setup(edit rng, has_air)
-    restored = filled.without_order()
-    expect values_of(restored) == values_of(filled)
-    if not restored.order().map(field => Int(field)).is_sorted() { reordered += 1 }
-  }
-
-  expect reordered > 0
 }

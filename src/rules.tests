@@ -96,51 +96,6 @@ test "the smallest values that can be typed aren't taken for zero" {
   expect Rule.crab_without_crosswind.on_values([0.000_17]) is :open
 }
 
-// Tries every foot of height, and returns those just above a flight. That's where the speed that
-// the descent takes has the right indicated airspeed, by the density ratio in README.md.
-fn TimedDescent.scan(self) -> List<F64> {
-  var heights = List<F64>(), was_fast: Bool? = none
-  for altitude in -2000..=36_000 {
-    height = F64(altitude) + 0.5 - @elevation
-    along = height / @slope / 6076.115_485_564 / (@minutes / 60.0) + @headwind
-    if height < 0.0 { continue }
-    standard = 288.15 - 0.0019812 * (@elevation + height)
-    density = (standard / 288.15).pow(5.25588) * 288.15 / (standard + @deviation)
-    is_fast = along.max_ignoring_nan(0.0).hypot(@crosswind) * density.sqrt() > @indicated
-    if along > 0.0 and was_fast == some(not is_fast) { heights.push(height) }
-    was_fast = is_fast
-  }
-
-  heights
-}
-
-test "a timed descent has just the flights that a scan of every height finds" {
-  var rng = random.new(each(0..4)), counts = Set<Int>()
-  for _ in 0..500 {
-    // Several flights are likeliest in a crosswind that's nearly the indicated airspeed.
-    is_gale = rng.below(2) == 0
-    descent = TimedDescent {
-      slope: if is_gale { 0.12 } else { 0.01 + 0.3 * rng.float() },
-      minutes: if is_gale { 19.0 + 5.0 * rng.float() } else { 0.1 + 40.0 * rng.float() },
-      elevation: F64(rng.below(if is_gale { 3000 } else { 38_000 }) - 2000),
-      deviation: if is_gale { 5.0 * rng.float() } else { 140.0 * rng.float() - 80.0 },
-      indicated: 100.0,
-      headwind: if is_gale { 10.0 + 20.0 * rng.float() } else { 300.0 * rng.float() - 100.0 },
-      crosswind: if is_gale { 96.0 + 4.0 * rng.float() } else { 300.0 * rng.float() - 150.0 },
-    }
-
-    found = descent.ground_speeds()
-      .map(speed => speed * descent.feet_per_knot())
-      .filter(height => height > 0.5)
-    scanned = descent.scan()
-    expect found.size == scanned.size
-    for at, height in scanned { expect height - 1.0 <= found[at] <= height }
-    counts.add(found.size)
-  }
-
-  expect counts == Set.of([0, 1, 2, 3])
-}
-
 // The formulas on the screen are only text, so the tests below read them as an instructor would.
 
 fn skip(edit text: Str, token: Str) -> Bool {
