@@ -5,7 +5,7 @@ import ./field_set { FieldSet }
 import ./fields { Field, air_fields }
 import ./rules { Rule }
 
-part choosing, dead_ends, reach, reordering, search
+part choosing, dead_ends, reach, reordering, results, search
 
 // Half a step, and a little more so that an exact tie can be rounded either way.
 const rounding = 0.500_001
@@ -270,77 +270,6 @@ fn fewest_at_fault(entries: [Entry], kept: FieldSet) -> FieldSet {
   at_fault
 }
 
-fn results(fit: Fit, entries: [Entry]) -> Map<Field, Derived> {
-  proved require relies_only_on(fit.flight, entries)
-  claim are_read_from(result, fit)
-  claim every field: Field {
-    if result.get(field) is some(derived) {
-      are_entries(derived.sources, entries)
-        and fit.flight.get(field) is some(known)
-        and derived.sources == relied_on(entries, field, known)
-    }
-  }
-
-  var derived = Map<Field, Derived>()
-  for at, field in Field.all {
-    invariant every other: Field {
-      if Int(other) < at {
-        is_read_from(derived.get(other), fit, other)
-      } else {
-        not derived.has(other)
-      }
-    }
-
-    invariant every other: Field {
-      if derived.get(other) is some(value) {
-        are_entries(value.sources, entries)
-          and fit.flight.get(other) is some(known)
-          and value.sources == relied_on(entries, other, known)
-      }
-    }
-
-    known = fit.flight.get(field) else continue
-    rule = known.rule else continue
-    if fit.is_disputed(field) { continue }
-    sources = relied_on(entries, field, known)
-    derived[field] = Derived { steps: nearest_steps(field, known.amount), sources, rule }
-  }
-
-  derived
-}
-
-// Returns the entries that it takes to get a value that this list gives. Those are usually just its
-// sources. But an entry may stand for an unrounded amount only because others don't fit with the
-// typed one, and then the value relies on those others too.
-fn relied_on(entries: [Entry], field: Field, known: Known) -> FieldSet {
-  // They give the value in a blank form, or else no entry is left out.
-  claim are_enough(result, entries, field, known)
-    or every entry in entries { result.has(entry.field) }
-
-  // They're the value's sources, and others only if those aren't enough.
-  claim result.has_all(known.sources)
-  claim if are_enough(known.sources, entries, field, known) { result == known.sources }
-  claim every source: Field {
-    if result.has(source) { known.sources.has(source) or is_entry(source, entries) }
-  }
-
-  if are_enough(known.sources, entries, field, known) { return known.sources }
-
-  var needed = known.sources.union(fields_of(entries))
-  for entry in entries {
-    if known.sources.has(entry.field) { continue }
-    fewer = needed.without(entry.field)
-    if are_enough(fewer, entries, field, known) { needed = fewer }
-  }
-
-  needed
-}
-
-// Whether the chosen entries would show the same value by themselves.
-fn are_enough(chosen: FieldSet, entries: [Entry], field: Field, known: Known) -> Bool {
-  fit_alone(chosen, entries)?.shown(field) is some(again) and field.round(known.amount) == again
-}
-
 // Returns what the chosen entries give by themselves, in the same order, or none if they don't fit.
 fn fit_alone(chosen: FieldSet, entries: [Entry]) -> Fit? {
   attempt = search(entries.filter(entry => chosen.has(entry.field)))
@@ -353,12 +282,6 @@ fn fields_of(entries: [Entry]) -> FieldSet {
   var set = FieldSet.empty()
   for entry in entries { set = set.union(FieldSet.only(entry.field)) }
   set
-}
-
-fn suggestions(fit: Fit) -> Map<Field, (Int, Int)> {
-  var pairs = Map<Field, (Int, Int)>()
-  for field in Field.all { pairs[field] = fit.suggestion(field) else continue }
-  pairs
 }
 
 fn nearest_steps(field: Field, amount: F64) -> Int {
@@ -431,21 +354,6 @@ pub spec fn agrees(flight: Derivation, entry: Entry) -> Bool {
   flight.get(entry.field) is some(known)
     and (identical(known.amount, entry.amount())
       or entry.field.steps_between(known.amount, entry.amount()) <= 0.500_001)
-}
-
-// Whether these are all of the results that the flights show alike, each rounded, with its own rule
-// and all of its sources.
-pub spec fn are_read_from(derived: Map<Field, Derived>, fit: Fit) -> Bool {
-  every field: Field { is_read_from(derived.get(field), fit, field) }
-}
-
-spec fn is_read_from(derived: Derived?, fit: Fit, field: Field) -> Bool {
-  known = fit.flight.get(field) else return derived is none
-  if known.rule is none or fit.is_disputed(field) { return derived is none }
-  derived is some(value)
-    and known.rule == value.rule
-    and value.sources.has_all(known.sources)
-    and field.round(known.amount) == value.steps
 }
 
 // Whether every premise is an entry, and every exact value is just as it was typed. Any other
