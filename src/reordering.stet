@@ -28,6 +28,8 @@ pub fn order_giving(results: [Entry], entries: [Entry]) -> List<Entry> {
   order
 }
 
+// This needs no `verdict`. It only picks an order, and the form then judges the entries in that
+// one.
 fn gives(entries: [Entry], results: [Entry]) -> Bool {
   :fits(fit) = search(entries) else return false
   results.all(wanted => fit.shown(wanted.field) == wanted.steps)

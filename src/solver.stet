@@ -5,12 +5,10 @@ import ./field_set { FieldSet }
 import ./fields { Field, air_fields }
 import ./rules { Rule }
 
-part choosing, dead_ends, reach, reordering, results, search
+part choosing, dead_ends, reach, reordering, results, search, wrong_side
 
 // Half a step, and a little more so that an exact tie can be rounded either way.
 const rounding = 0.500_001
-
-const half_turn = 180 * Field.heading.scale.steps_per_unit
 
 pub data Entry { field: Field, steps: Int }
 
@@ -104,7 +102,7 @@ fn solve_blaming(first: Clash?, entries: [Entry]) -> Solution {
     decreases trusted.size
 
     fit = derive_all(trusted) catch clash {
-      conflict = wrong_side_behind(trusted, clash) else real_conflict(trusted, clash)
+      conflict = conflict_behind(trusted, clash)
       trusted.retain(entry => not conflict.sources().has(entry.field))
       conflicts.push(conflict)
       continue
@@ -131,22 +129,38 @@ pub fn without(entries: [Entry], field: Field) -> List<Entry> {
   entries.filter(entry => entry.field != field)
 }
 
-// This is quicker than `derive_all`, since it doesn't look for the reason.
-pub fn all_fit(entries: [Entry]) -> Bool {
-  search(entries) is :fits(fit) and unseen_wrong_side(fit.flight, entries) is none
+type Verdict = fits(Fit) | wrong_side(Clash) | no_fit
+
+// Judges these entries as a whole form. That takes the search, and a check of the crosswind's side
+// if there's no runway heading for the rules to check it by.
+fn verdict(entries: [Entry]) -> Verdict {
+  :fits(fit) = search(entries) else return :no_fit
+  if fit.flight.get(:runway_heading) is none and wrong_side(entries) is some(clash) {
+    return :wrong_side(clash)
+  }
+
+  :fits(fit)
 }
 
-// Returns all that follows from the entries. If they don't fit, it finds the entry at which they
-// stopped fitting, and fails with the Clash that adding it causes.
+// This is quicker than `derive_all`, since it doesn't look for the reason.
+pub fn all_fit(entries: [Entry]) -> Bool { verdict(entries) is :fits(_) }
+
+// Returns all that follows from the entries, or fails with a Clash if they don't fit.
 fn derive_all(entries: [Entry]) -> Fit {
   claim succeeds == all_fit(entries)
   claim if succeeds { result.is_of(entries) }
   claim if fails clash { are_entries(clash.sources(), entries) }
 
-  if search(entries) is :fits(fit) {
-    if unseen_wrong_side(fit.flight, entries) is some(clash) { fail clash }
-    return fit
+  match verdict(entries) {
+    :fits(fit) => fit
+    :wrong_side(clash) => fail clash
+    :no_fit => fail first_clash(entries)
   }
+}
+
+// Finds the entry at which these stopped fitting, and returns the Clash that adding it causes.
+fn first_clash(entries: [Entry]) -> Clash {
+  claim are_entries(result.sources(), entries)
 
   for count in reverse 0..entries.size {
     :fits(earlier) = search(entries[..count]) else continue
@@ -155,52 +169,36 @@ fn derive_all(entries: [Entry]) -> Fit {
       invariant relies_only_on(flight, entries) and flight.obeys_all_rules()
 
       flight = flight.with_exact(entry.field, entry.amount()) catch clash {
-        :mismatch(field, first, second) = clash else fail clash
-        if flight.get(field) is none { fail clash }
+        :mismatch(field, first, second) = clash else return clash
+        if flight.get(field) is none { return clash }
 
         // If the flights differ there, the sentence mustn't give one's value as the field's.
-        if earlier.is_disputed(field) { fail Clash.no_fit(clash.sources()) }
+        if earlier.is_disputed(field) { return :no_fit(clash.sources()) }
 
         // A value that was there before this entry names what it named as a result.
         sources = relied_on(entries[..count + at], field, first)
-        fail Clash.mismatch(field, Known { ..first, sources }, second)
+        return :mismatch(field, Known { ..first, sources }, second)
       }
     }
 
-    fail Clash.no_fit(fields_of(entries))
+    return :no_fit(fields_of(entries))
   }
 
   panic("an empty list fits")
 }
 
-// The rules find a crosswind from the wrong side once there's a runway heading. This isn't one of
-// them, because it would change which entries count as exact in a finished setup whose wind only
-// rounds to the nose.
-fn unseen_wrong_side(flight: Derivation, entries: [Entry]) -> Clash? {
-  if flight.get(:runway_heading) is none { wrong_side(entries) } else { none }
-}
+// Returns the conflict to report for a clash. If that involves a crosswind from the wrong side, it
+// blames just the three entries that show it, and not others such as the runway heading.
+fn conflict_behind(entries: [Entry], clash: Clash) -> Clash {
+  proved require are_entries(clash.sources(), entries)
+  claim are_entries(result.sources(), entries)
 
-// A crosswind comes from the side of the nose that the wind is on.
-fn wrong_side(entries: [Entry]) -> Clash? {
-  claim if result is some(clash) { are_entries(clash.sources(), entries) }
+  if wrong_side(entries) is some(conflict)
+      and conflict.sources().list().any(field => clash.sources().has(field)) {
+    return conflict
+  }
 
-  direction = try entries.first_where(entry => entry.field is :wind_direction)
-  heading = try entries.first_where(entry => entry.field is :heading)
-  crosswind = try entries.first_where(entry => entry.field is :crosswind)
-  off_nose = (direction.steps - heading.steps).floor_mod(2 * half_turn)
-  side = if off_nose == 0 { 0 } else { (half_turn - off_nose).sign() }
-  if crosswind.steps == 0 or crosswind.steps.sign() == side { return none }
-  :no_value(:runway_heading, fields_of([direction, heading, crosswind]))
-}
-
-// If a clash involves a crosswind from the wrong side, this blames just the three entries that show
-// it, and not others such as the runway heading.
-fn wrong_side_behind(entries: [Entry], clash: Clash) -> Clash? {
-  claim if result is some(conflict) { are_entries(conflict.sources(), entries) }
-
-  conflict = try wrong_side(entries)
-  is_involved = conflict.sources().list().any(field => clash.sources().has(field))
-  if is_involved { conflict } else { none }
+  real_conflict(entries, clash)
 }
 
 // A clash shows that its entries can't all be exact, but they may still fit once one is rounded. In
@@ -271,6 +269,10 @@ fn fewest_at_fault(entries: [Entry], kept: FieldSet) -> FieldSet {
 }
 
 // Returns what the chosen entries give by themselves, in the same order, or none if they don't fit.
+//
+// This is the search without the `verdict`. Part of a form may lack the runway heading that lets
+// its crosswind fit, and then the check of its side would find a conflict that the form doesn't
+// have.
 fn fit_alone(chosen: FieldSet, entries: [Entry]) -> Fit? {
   attempt = search(entries.filter(entry => chosen.has(entry.field)))
   if attempt is :fits(fit) { fit } else { none }
