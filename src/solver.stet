@@ -1,4 +1,8 @@
 // Decides whether the entries fit together, and what they say about the other fields.
+//
+// The part `search` looks for a fit, with the help of `choosing`, `dead_ends` and `reach`, and then
+// `wrong_side` checks it. If there's none, `blame` says which entries to set aside. Once the rest
+// fit, `results` reads out their values. `reordering` is only for reopening a lesson.
 import random
 import ./derivation { Clash, Derivation, Fork, Known, readers }
 import ./field_set { FieldSet }
@@ -143,9 +147,9 @@ fn derive_all(entries: [Entry]) -> Fit {
 
 // Returns what the chosen entries give by themselves, in the same order, or none if they don't fit.
 //
-// This is the search without the `verdict`. Part of a form may lack the runway heading that lets
-// its crosswind fit, and then the check of its side would find a conflict that the form doesn't
-// have.
+// It skips the `verdict`'s check of the crosswind's side. Part of a form may lack the runway
+// heading that lets its crosswind fit, and the check would then find a conflict that the form
+// doesn't have.
 fn fit_alone(chosen: FieldSet, entries: [Entry]) -> Fit? {
   attempt = search(entries.filter(entry => chosen.has(entry.field)))
   if attempt is :fits(fit) { fit } else { none }
