@@ -42,6 +42,10 @@ pub type Action =
 
 const first_field = Field.distance
 
+// What the file held when it was last opened or written. One that was edited by hand can have other
+// results than its entries give.
+data OnFile { entries: List<Entry>, has_other_results: Bool }
+
 pub type App {
   pub readonly file: Path,
   pub readonly form: Form,
@@ -50,8 +54,7 @@ pub type App {
   pub readonly mode: Mode = :browsing,
   pub readonly notice: Notice? = none,
   pub readonly has_quit: Bool = false,
-  last_export: List<Entry>? = none,  // the entries that were last written or opened
-  has_other_results: Bool = false,   // whether the file's other values aren't what those give
+  on_file: OnFile? = none,
 }
 
 pub fn App.new(file: Path) -> App {
@@ -69,7 +72,7 @@ pub fn App.open(file: Path) -> App {
   claim result.form.entries.is_empty() or result.notice is some(:opened(_, _))
   claim if export.open failed _ { result.notice is some(:not_opened(_, _)) }
   claim if result.notice is some(:opened(_, differing)) {
-    result.last_export == result.form.entries
+    result.on_file?.entries == result.form.entries
       and result.is_exported() == differing.is_empty()
       and any export.open(path) returned some(lesson) {
         path == file and identical(result.form, lesson.form) and differing == lesson.differing
@@ -85,13 +88,17 @@ pub fn App.open(file: Path) -> App {
     form: lesson.form,
     side_effect: lesson.form.side_effect(first_field),
     notice: :opened(file.display(), lesson.differing),
-    last_export: lesson.form.entries,
-    has_other_results: not lesson.differing.is_empty(),
+    on_file: OnFile {
+      entries: lesson.form.entries,
+      has_other_results: not lesson.differing.is_empty(),
+    },
   }
 }
 
 // Whether the file has the form as it is now.
-pub fn App.is_exported(self) -> Bool { @last_export == @form.entries and not @has_other_results }
+pub fn App.is_exported(self) -> Bool {
+  @on_file is some(held) and held.entries == @form.entries and not held.has_other_results
+}
 
 pub fn App.apply(edit self, action: Action) {
   // Only the entry that the instructor is acting on can change.
@@ -165,12 +172,15 @@ pub fn App.apply(edit self, action: Action) {
   claim @file == old @file
 
   // Entries count as exported just when they've been saved.
-  claim @last_export == if export.save returned _ { some(@form.entries) } else { old @last_export }
-  claim @has_other_results == (old @has_other_results and not export.save returned _)
+  claim if export.save returned _ {
+    @on_file is some(held) and held.entries == @form.entries and not held.has_other_results
+  } else {
+    @on_file == old @on_file
+  }
 
   // It doesn't quit with entries that weren't exported, unless the instructor agrees to that.
   claim if @has_quit and not old @has_quit {
-    (action is :quit and (@form.entries.is_empty() or @last_export == @form.entries))
+    (action is :quit and (@form.entries.is_empty() or @on_file?.entries == @form.entries))
       or (old @mode is :asking(:discard_entries) and action is :agree)
   }
 
@@ -219,7 +229,7 @@ fn App.browse(edit self, action: Action) {
     :clear | :erase => @clear(@selected)
     :release => @open_offers()
     :export => @export(may_replace: false)
-    :quit if @form.entries.is_empty() or @last_export == @form.entries => @has_quit = true
+    :quit if @form.entries.is_empty() or @on_file?.entries == @form.entries => @has_quit = true
     :quit => @mode = :asking(:discard_entries)
     :cancel | :agree => {}
   }
@@ -311,8 +321,7 @@ fn App.export(edit self, may_replace: Bool) {
     return
   }
 
-  @last_export = @form.entries
-  @has_other_results = false
+  @on_file = OnFile { entries: @form.entries, has_other_results: false }
 }
 
 fn App.move(edit self, rows: Int) {
