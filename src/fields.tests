@@ -31,7 +31,7 @@ test "a value has to be in the field's range" {
   expect Field.time.parse("99999999999999999:00") fails :out_of_range
 }
 
-test "each field's range is the one in NOTES.md" {
+test "each field's range is the one in README.md" {
   field = each(Field.all)
   expect "{field.number(field.scale.low)} to {field.with_unit(field.scale.high)}" == match field {
     :distance => "0.01 to 999999.99 NM"
