@@ -79,8 +79,8 @@ The notice at the bottom says "Opened approach.json.", and the form is as you ex
 the lesson a wind, type Wind direction 210 and Wind speed 20, and press `x` and then `y`. The file
 doesn't change until that `y`. To keep the old lesson too, copy the file first, and open the copy.
 
-**A name that you add to a file by hand is dropped at the next export,** with no warning. A `"note"`,
-for example, is ignored when the file is opened, and isn't written again.
+**A name that you add to a file by hand is dropped at the next export,** with no warning. A
+`"note"`, for example, is ignored when the file is opened, and isn't written again.
 
 **Results always come from the entries.** If the file has other values, the notice names up to three
 of them, as in "Opened approach.json, but Altitude differs from the file." If there are more, it
@@ -282,7 +282,7 @@ that are known, exports it and reopens it.
 | form, export, lesson | The entries, their results and the offers, and writing and reading the file |
 | app, keys, view, wording, main | The interface |
 
-The tests of x.stet are in x.tests, except that export.tests covers lesson too. The tests in
-src/screens type keys and read the screen, with a file for each subject. The tests share their
-flights and entries through samples.tests, and their checks of a form through form_checks.tests.
-The script is test/run.stet.
+A file's tests are beside it, as blame.tests is for blame.stet, though export.tests covers lesson
+too. The interface is tested mostly in src/screens, which types keys and reads the screen, with a
+file for each subject. The tests share their flights and entries through samples.tests, and their
+checks of a form through form_checks.tests. The script is test/run.stet.
